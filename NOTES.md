@@ -1,0 +1,13 @@
+# Notes
+
+## Open questions
+- **May a field be left out altogether?** SPEC.md wants an ellipsis whenever something is hidden, and a field with no line has nowhere to put one. So every field with content gets a first line, even before a more important field's second. A minimum is at least 1, and a card that's too short for those first lines is refused, with the height that it needs.
+- **What becomes of an item that's wider than the card?** It can't be broken, and mustn't stick out. So the field is cut there, and what follows is hidden too. A caller who wants a long word broken passes it as several items.
+
+## Rules that must always hold
+1. I see an ellipsis exactly when something in that field is hidden.
+2. Nothing is lost or repeated: a field's shown and hidden ranges together are its content, and what's drawn is the shown range, in order.
+3. No field gets an optional line while a more important one is still below its minimum.
+4. Nothing sticks out of the card, and nothing is drawn over anything else, including the ellipsis and the link.
+5. Nothing is hidden that the card's spare room could show, unless rule 3 or the field's own maximum forbids it.
+6. In a row, each field starts at the same height on every card.
