@@ -1,0 +1,50 @@
+// Breaks a field's items into lines, as if the card's height had no limit.
+
+import ../textcards { Item, Length }
+
+// Holds the items in start..end. `top` is measured from the top of the field.
+pub data Line { start: Size, end: Size, top: Int, width: Int, height: Length }
+
+pub fn Line.empty(start: Size, top: Int, line_height: Length) -> Line {
+  Line { start, end: start, top, width: 0, height: line_height }
+}
+
+pub fn Line.is_empty(self) -> Bool { @start == @end }
+
+pub fn Line.bottom(self) -> Int { @top + @height }
+
+// Returns the line with the next item added, however wide that makes it.
+pub fn Line.extended(self, items: [Item]) -> Line {
+  item = items[@end]
+  space = if @is_empty() { 0 } else { items[@end - 1].space_after }
+  Line {
+    ..self,
+    end: @end + 1,
+    width: @width + space + item.width,
+    height: max(@height, item.height else @height),
+  }
+}
+
+// Fills each line before it starts the next, and stops at the first item that's wider than `width`.
+// The last line is always empty, so that an ellipsis or a link can have a line to itself.
+pub fn wrap(items: [Item], width: Length, line_height: Length) -> List<Line> {
+  var lines = List<Line>(), next = Line.empty(0, 0, line_height)
+  loop {
+    line = filled(next, items, width)
+    lines.push(line)
+    if line.is_empty() { return lines }
+    next = Line.empty(line.end, line.bottom(), line_height)
+  }
+}
+
+fn filled(empty: Line, items: [Item], width: Length) -> Line {
+  var line = empty
+  while line.end < items.size {
+    longer = line.extended(items)
+    if longer.width > width { break }
+    line = longer
+    if items[line.end - 1].ends_line { break }
+  }
+
+  line
+}
