@@ -1,6 +1,6 @@
 // Breaks a field's items into lines, as if the card's height had no limit.
 
-import ../textcards { Item, Length }
+import ../textcards { Field, Item, Length }
 
 // Holds the items in start..end. `top` is measured from the top of the field.
 pub data Line { start: Size, end: Size, top: Int, width: Int, height: Length }
@@ -26,14 +26,14 @@ pub fn Line.extended(self, items: [Item]) -> Line {
 }
 
 // Fills each line before it starts the next, and stops at the first item that's wider than `width`.
-// The last line is always empty, so that an ellipsis or a link can have a line to itself.
-pub fn wrap(items: [Item], width: Length, line_height: Length) -> List<Line> {
-  var lines = List<Line>(), next = Line.empty(0, 0, line_height)
+// If `max_lines` allows, an empty line comes last, so that an ellipsis or a link can have it.
+pub fn wrap(field: Field, width: Length) -> List<Line> {
+  var lines = List<Line>(), next = Line.empty(0, 0, field.line_height)
   loop {
-    line = filled(next, items, width)
+    line = filled(next, field.items, width)
     lines.push(line)
-    if line.is_empty() { return lines }
-    next = Line.empty(line.end, line.bottom(), line_height)
+    if line.is_empty() or lines.size == field.max_lines { return lines }
+    next = Line.empty(line.end, line.bottom(), field.line_height)
   }
 }
 

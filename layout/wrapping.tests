@@ -1,7 +1,7 @@
-fn words(widths: [Length]) -> List<Item> { widths.map(width => Item { width, space_after: 1 }) }
+import ../tests/samples { text, words }
 
 fn spans(items: [Item], width: Length) -> List<(Int, Int)> {
-  wrap(items, width, 1).map(line => (Int(line.start), Int(line.end)))
+  wrap(Field { ..text([]), items }, width).map(line => (Int(line.start), Int(line.end)))
 }
 
 test "a line may be exactly full, and the space after it takes no room" {
@@ -23,5 +23,9 @@ test "an item can end its line early" {
 
 test "a tall item makes only its own line taller, and a short one changes nothing" {
   items = [Item { width: 6, height: 3 }, Item { width: 6, height: 25 }, Item { width: 6 }]
-  expect wrap(items, 10, 10).map(line => line.bottom()) == [10, 35, 45, 55]
+  expect wrap(Field { ..text([]), items }, 10).map(line => line.bottom()) == [10, 35, 45, 55]
+}
+
+test "wrapping stops at the field's maximum" {
+  expect wrap(Field { ..text([9, 9, 9]), max_lines: 2 }, 10).map(line => Int(line.end)) == [1, 2]
 }
