@@ -1,0 +1,69 @@
+// Shares a height among fields. It knows the heights that each can use, and nothing about text.
+
+pub data Demand {
+  priority: Int,
+  // The height of the first line, which is always granted.
+  least: Int,
+  // The height at which the field has its minimum number of lines.
+  minimum: Int,
+  // The heights at which the field shows more, without and with optional lines, in any order.
+  required: List<Int>,
+  optional: List<Int>,
+}
+
+// Asks that the demand at `index` grow to `height`.
+data Request { index: Size, priority: Int, height: Int }
+
+// Returns a height for each demand. `spare` is the room that's left once each has its least.
+pub fn share(demands: [Demand], spare: Int) -> List<Int> {
+  var heights = demands.map(demand => demand.least), left = spare
+  var required = List<Request>()
+  for index, demand in demands {
+    required.append(demand.required.map(height => Request {
+      index,
+      priority: demand.priority,
+      height,
+    }))
+  }
+
+  grant(required, edit heights, edit left)
+
+  var optional = List<Request>()
+  cutoff = optional_cutoff(demands, heights)
+  for index, demand in demands {
+    if demand.priority < cutoff { continue }
+    optional.append(demand.optional.map(height => Request {
+      index,
+      priority: demand.priority,
+      height,
+    }))
+  }
+
+  grant(optional, edit heights, edit left)
+  heights
+}
+
+// Returns the lowest priority that may have optional lines, which is that of the most important
+// field that's below its minimum.
+pub fn optional_cutoff(demands: [Demand], heights: [Int]) -> Int {
+  var cutoff = Int.min_value()
+  for index, demand in demands {
+    if heights[index] < demand.minimum { cutoff = max(cutoff, demand.priority) }
+  }
+
+  cutoff
+}
+
+// Grants every request that fits, the most important first. Among equals the lowest height goes
+// first, so they grow evenly.
+fn grant(take requests: List<Request>, edit heights: [Int], edit left: Int) {
+  // `~` reverses the order as `-` would, but can't overflow.
+  requests.sort_by(request => (~request.priority, request.height))
+  for request in requests {
+    extra = request.height - heights[request.index]
+    if 0 < extra <= left {
+      heights[request.index] = request.height
+      left -= extra
+    }
+  }
+}
