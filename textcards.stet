@@ -3,6 +3,10 @@
 
 pub module
 
+import ./layout/fitting { Options }
+import ./layout/placing
+import ./layout/sharing
+
 // A distance in a unit of the caller's choice, such as a terminal cell or 1/64 of a pixel. Whole
 // numbers make "it fits" exact, and 32 bits leave room to add them up.
 pub type Length = Int where 0 <= it <= 0xffff_ffff
@@ -45,3 +49,76 @@ pub data Field {
   min_lines: LineCount = 1,
   max_lines: LineCount? = none,
 } where min_lines <= (max_lines else min_lines)
+
+// The room inside a card's padding, and its fields from top to bottom.
+pub data Card {
+  width: Length,
+  height: Length,
+  // The space between fields. An empty field gets none.
+  gap: Length = 0,
+  fields: List<Field>,
+}
+
+// An item's number is its index in its field's `items`.
+pub type PieceKind = item(Size) | ellipsis | link
+
+// Something to draw. `x` and `y` give its top left corner, measured from the card's.
+pub data Piece { kind: PieceKind, line: Size, x: Int, y: Int, width: Length, height: Length }
+
+// The items from `start` up to, but not including, `end`.
+pub data ItemRange { start: Size, end: Size }
+
+pub fn ItemRange.is_empty(self) -> Bool { @start >= @end }
+
+pub data FieldLayout {
+  top: Int,
+  height: Int,
+  line_count: Size,
+  // In reading order: the shown items, then any ellipsis, then any link.
+  pieces: List<Piece>,
+  shown: ItemRange,
+  hidden: ItemRange,
+}
+
+// A field's ellipsis and link don't fit on a line together. This is refused even if the text is
+// short, or the design would work until the first long text arrived.
+pub data TooNarrow { field: Size, needed_width: Int }
+
+// The card can't give a line to each field that has content, so one would vanish with no ellipsis.
+pub data TooShort { needed_height: Int }
+
+pub type LayoutError = too_narrow(TooNarrow) | too_short(TooShort)
+
+LayoutError is Shown {
+  fn text(self) -> LogLine {
+    match self {
+      :too_narrow(e) =>
+        "field {e.field} needs a width of {e.needed_width} for its ellipsis and link"
+      :too_short(e) => "a height of {e.needed_height} is needed for one line of each field"
+    }
+  }
+}
+
+// Returns a layout for each of the card's fields, in the same order.
+export fn lay_out(card: Card) -> List<FieldLayout> fails LayoutError {
+  for index, field in card.fields {
+    needed_width = fitting.least_width(field)
+    if needed_width > card.width { fail :too_narrow(TooNarrow { field: index, needed_width }) }
+  }
+
+  options = card.fields.map(field => Options(field, card.width))
+  demands = List.filled_by(options.size, index => options[index].demand(card.fields[index]))
+  needed_height = sharing.least_height(demands, card.gap)
+  if needed_height > card.height { fail :too_short(TooShort { needed_height }) }
+
+  heights = sharing.share(demands, card.height - needed_height)
+  cutoff = sharing.optional_cutoff(demands, heights)
+  tops = placing.tops(heights, card.gap)
+  var layouts = List<FieldLayout>()
+  for index, field in card.fields {
+    fit = options[index].best_fit(field, heights[index], cutoff)
+    layouts.push(placing.place(field, options[index].lines, fit, tops[index]))
+  }
+
+  layouts
+}

@@ -2,10 +2,49 @@
 // link that it would need.
 
 import ../textcards { Field, Length, Link }
+import ./sharing { Demand }
 import ./wrapping { Line }
 
 // One way to show a field: its first `shown` items, on its first `line_count` lines.
 pub data Fit { line_count: Size, shown: Size, height: Int }
+
+// A field's lines, and the ways to show them, shortest first.
+pub type Options { pub readonly lines: List<Line>, fits: List<Fit> }
+
+pub fn Options.new(field: Field, width: Length) -> Options {
+  require least_width(field) <= width
+
+  lines = wrapping.wrap(field, width)
+  Options { fits: fits_of(field, lines, width), lines }
+}
+
+pub fn Options.demand(self, field: Field) -> Demand {
+  wanted = min(field.min_lines, @fits[@fits.size - 1].line_count)
+  minimum = @fits.first_where(fit => fit.line_count >= wanted) else panic("the last fit has enough")
+  Demand {
+    priority: field.priority,
+    least: @fits[0].height,
+    minimum: minimum.height,
+    required: @fits.filter(fit => fit.line_count <= field.min_lines).map(fit => fit.height),
+    optional: @fits.filter(fit => fit.line_count > field.min_lines).map(fit => fit.height),
+  }
+}
+
+// Returns the fit that shows the most in `height`. It has optional lines only if the field's
+// priority is at least `cutoff`.
+pub fn Options.best_fit(self, field: Field, height: Int, cutoff: Int) -> Fit {
+  best = @fits.last_where(fit => {
+    fit.height <= height and (fit.line_count <= field.min_lines or field.priority >= cutoff)
+  })
+
+  best else panic("a field's first line is always granted")
+}
+
+// Returns the width of a line that holds only the field's ellipsis and link.
+pub fn least_width(field: Field) -> Int {
+  link = field.link else return field.ellipsis_width
+  field.ellipsis_width + link.space_before + link.width
+}
 
 // Returns the link that follows the field's first `shown` items.
 pub fn link_after(field: Field, shown: Size) -> Link? {
@@ -24,7 +63,7 @@ pub fn width_as_last(field: Field, line: Line) -> Int {
 
 // Returns the field's fits, shortest first. The first is never more than one line height tall, so
 // that a tall item is hidden, and doesn't cost the whole card its layout.
-pub fn fits_of(field: Field, lines: [Line], width: Length) -> List<Fit> {
+fn fits_of(field: Field, lines: [Line], width: Length) -> List<Fit> {
   if field.items.is_empty() and link_after(field, 0) is none {
     return [Fit { line_count: 0, shown: 0, height: 0 }]
   }

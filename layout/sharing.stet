@@ -14,6 +14,12 @@ pub data Demand {
 // Asks that the demand at `index` grow to `height`.
 data Request { index: Size, priority: Int, height: Int }
 
+// Returns the height of every demand's first line, with the gaps between them.
+pub fn least_height(demands: [Demand], gap: Int) -> Int {
+  gap_count = max(demands.count(demand => demand.least > 0) - 1, 0)
+  demands.sum(demand => demand.least) + gap_count * gap
+}
+
 // Returns a height for each demand. `spare` is the room that's left once each has its least.
 pub fn share(demands: [Demand], spare: Int) -> List<Int> {
   var heights = demands.map(demand => demand.least), left = spare

@@ -25,6 +25,13 @@ pub fn Line.extended(self, items: [Item]) -> Line {
   }
 }
 
+// Returns the line without the items from `end` on, which may make it less tall.
+pub fn Line.cut_at(self, end: Size, field: Field) -> Line {
+  var part = Line.empty(@start, @top, field.line_height)
+  for _ in @start..end { part = part.extended(field.items) }
+  part
+}
+
 // Fills each line before it starts the next, and stops at the first item that's wider than `width`.
 // If `max_lines` allows, an empty line comes last, so that an ellipsis or a link can have it.
 pub fn wrap(field: Field, width: Length) -> List<Line> {

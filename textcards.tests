@@ -1,0 +1,90 @@
+import ./tests/samples { text }
+
+// A field with one word on each of its lines, on a card that's 10 wide.
+fn lines(count: Size, priority: Int = 0, min_lines: LineCount = 1) -> Field {
+  Field { ..text(List.filled(count, Length(8))), priority, min_lines }
+}
+
+fn card(height: Length, take fields: List<Field>) -> Card { Card { width: 10, height, fields } }
+
+fn line_counts(layouts: [FieldLayout]) -> List<Int> {
+  layouts.map(layout => Int(layout.line_count))
+}
+
+fn corners(layout: FieldLayout) -> List<(PieceKind, Int, Int)> {
+  layout.pieces.map(piece => (piece.kind, piece.x, piece.y))
+}
+
+test "a field that fits has no ellipsis, and no More link" {
+  layout = lay_out(card(20, [Field { ..text([4, 5, 3]), link: Link { width: 4 } }]))[0]
+  expect corners(layout) == [(:item(0), 0, 0), (:item(1), 5, 0), (:item(2), 0, 10)]
+  expect layout.shown == ItemRange { start: 0, end: 3 } and layout.hidden.is_empty()
+}
+
+test "a cut field's last line is refitted around its ellipsis and link" {
+  field = Field { ..text([9, 2, 2, 2, 9]), link: Link { width: 4, space_before: 1 } }
+  layout = lay_out(card(29, [field]))[0]
+  expect corners(layout)
+    == [(:item(0), 0, 0), (:item(1), 0, 10), (:ellipsis, 2, 10), (:link, 4, 10)]
+  expect layout.shown == ItemRange { start: 0, end: 2 }
+  expect layout.hidden == ItemRange { start: 2, end: 5 }
+}
+
+test "a link that starts a line has no space before it" {
+  link = Link { width: 4, space_before: 1, visibility: :always }
+  layout = lay_out(card(20, [Field { ..text([9]), link }]))[0]
+  expect corners(layout) == [(:item(0), 0, 0), (:link, 0, 10)]
+}
+
+test "a short title's unused minimum goes to the summary" {
+  layouts = lay_out(card(60, [lines(1, 3, min_lines: 3), lines(9, 2), lines(9, 1, min_lines: 2)]))
+  expect line_counts(layouts) == [1, 3, 2]
+}
+
+test "every field has a line for its ellipsis before any has a second" {
+  layouts = lay_out(card(30, [lines(5, 9, min_lines: 3), lines(5)]))
+  expect line_counts(layouts) == [2, 1]
+  expect corners(layouts[1]) == [(:item(0), 0, 20), (:ellipsis, 8, 20)]
+}
+
+test "an empty field takes neither a line nor a gap" {
+  layouts = lay_out(Card { ..card(23, [lines(0), lines(1), lines(0), lines(1), lines(0)]), gap: 3 })
+  expect layouts.map(layout => (layout.top, layout.height))
+    == [(0, 0), (0, 10), (10, 0), (13, 10), (23, 0)]
+  expect lay_out(card(0, [])) == []
+}
+
+test "pieces are centered on a tall item's line, which shrinks if that item is cut" {
+  var field = text([2, 2])
+  field.items[1].height = 16
+  expect corners(lay_out(card(16, [field]))[0]) == [(:item(0), 0, 3), (:item(1), 3, 0)]
+  expect corners(lay_out(card(15, [field]))[0]) == [(:item(0), 0, 0), (:ellipsis, 2, 0)]
+}
+
+test "a card with no room for a line of each field is refused" {
+  expect lay_out(Card { ..card(22, [lines(1), lines(4)]), gap: 3 }) fails :too_short(TooShort {
+    needed_height: 23,
+  })
+}
+
+test "a card with no room for an ellipsis and link is refused" {
+  field = Field { ..text([1]), link: Link { width: 9, space_before: 1 } }
+  expect lay_out(card(99, [lines(1), field])) fails :too_narrow(TooNarrow {
+    field: 1,
+    needed_width: 11,
+  })
+}
+
+test "the largest lengths don't overflow" {
+  most: Length = 0xffff_ffff
+  item = Item { width: most, space_after: most, height: most }
+  field = Field {
+    items: [item, item, item],
+    line_height: most,
+    ellipsis_width: most,
+    min_lines: Int.max_value(),
+  }
+
+  layout = lay_out(Card { width: most, height: most, gap: most, fields: [field] })[0]
+  expect corners(layout) == [(:ellipsis, 0, 0)]
+}
