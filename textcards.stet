@@ -5,7 +5,7 @@ pub module
 
 import ./layout/fitting { Options }
 import ./layout/placing
-import ./layout/sharing
+import ./layout/sharing { Demand }
 
 // A distance in a unit of the caller's choice, such as a terminal cell or 1/64 of a pixel. Whole
 // numbers make "it fits" exact, and 32 bits leave room to add them up.
@@ -82,43 +82,86 @@ pub data FieldLayout {
 
 // A field's ellipsis and link don't fit on a line together. This is refused even if the text is
 // short, or the design would work until the first long text arrived.
-pub data TooNarrow { field: Size, needed_width: Int }
+pub data TooNarrow { card: Size, field: Size, needed_width: Int }
 
 // The card can't give a line to each field that has content, so one would vanish with no ellipsis.
 pub data TooShort { needed_height: Int }
 
-pub type LayoutError = too_narrow(TooNarrow) | too_short(TooShort)
+// A card's height, gap, number of fields or priorities differ from those of the first in its row.
+pub data Mismatched { card: Size }
+
+pub type LayoutError = too_narrow(TooNarrow) | too_short(TooShort) | mismatched(Mismatched)
 
 LayoutError is Shown {
   fn text(self) -> LogLine {
     match self {
       :too_narrow(e) =>
-        "field {e.field} needs a width of {e.needed_width} for its ellipsis and link"
+        "card {e.card} needs a width of {e.needed_width} for field {e.field}'s ellipsis and link"
       :too_short(e) => "a height of {e.needed_height} is needed for one line of each field"
+      :mismatched(e) =>
+        "card {e.card} differs from card 0 in height, gap, field count or priorities"
     }
   }
 }
 
 // Returns a layout for each of the card's fields, in the same order.
 export fn lay_out(card: Card) -> List<FieldLayout> fails LayoutError {
-  for index, field in card.fields {
-    needed_width = fitting.least_width(field)
-    if needed_width > card.width { fail :too_narrow(TooNarrow { field: index, needed_width }) }
-  }
+  var row = lay_out_row([card])
+  row.remove(0)
+}
 
-  options = card.fields.map(field => Options(field, card.width))
-  demands = List.filled_by(options.size, index => options[index].demand(card.fields[index]))
-  needed_height = sharing.least_height(demands, card.gap)
-  if needed_height > card.height { fail :too_short(TooShort { needed_height }) }
+// Lays out cards that stand side by side, so that each field starts at the same height on all of
+// them. Each card's positions are measured from its own corner.
+export fn lay_out_row(cards: [Card]) -> List<List<FieldLayout>> fails LayoutError {
+  first = cards.first() else return []
+  check_row(cards)
+  options = cards.map(card => card.fields.map(field => Options(field, card.width)))
+  demands = List.filled_by(first.fields.size, index => row_demand(cards, options, index))
+  needed_height = sharing.least_height(demands, first.gap)
+  if needed_height > first.height { fail :too_short(TooShort { needed_height }) }
 
-  heights = sharing.share(demands, card.height - needed_height)
+  heights = sharing.share(demands, first.height - needed_height)
   cutoff = sharing.optional_cutoff(demands, heights)
-  tops = placing.tops(heights, card.gap)
-  var layouts = List<FieldLayout>()
-  for index, field in card.fields {
-    fit = options[index].best_fit(field, heights[index], cutoff)
-    layouts.push(placing.place(field, options[index].lines, fit, tops[index]))
+  tops = placing.tops(heights, first.gap)
+  var row = List<List<FieldLayout>>()
+  for at, card in cards {
+    var layouts = List<FieldLayout>()
+    for index, field in card.fields {
+      fit = options[at][index].best_fit(field, heights[index], cutoff)
+      layouts.push(placing.place(field, options[at][index].lines, fit, tops[index]))
+    }
+
+    row.push(layouts)
   }
 
-  layouts
+  row
+}
+
+fn check_row(cards: [Card]) fails LayoutError {
+  for at, card in cards {
+    if not can_align(card, cards[0]) { fail :mismatched(Mismatched { card: at }) }
+    for index, field in card.fields {
+      needed_width = fitting.least_width(field)
+      if needed_width > card.width {
+        fail :too_narrow(TooNarrow { card: at, field: index, needed_width })
+      }
+    }
+  }
+}
+
+fn can_align(a: Card, b: Card) -> Bool {
+  a.height == b.height
+    and a.gap == b.gap
+    and a.fields.size == b.fields.size
+    and every index, field in a.fields { field.priority == b.fields[index].priority }
+}
+
+// Returns what the field at `index` asks for, on all the cards together.
+fn row_demand(cards: [Card], options: [List<Options>], index: Size) -> Demand {
+  var demand = options[0][index].demand(cards[0].fields[index])
+  for at in 1..cards.size {
+    demand.include(options[at][index].demand(cards[at].fields[index]))
+  }
+
+  demand
 }

@@ -70,6 +70,7 @@ test "a card with no room for a line of each field is refused" {
 test "a card with no room for an ellipsis and link is refused" {
   field = Field { ..text([1]), link: Link { width: 9, space_before: 1 } }
   expect lay_out(card(99, [lines(1), field])) fails :too_narrow(TooNarrow {
+    card: 0,
     field: 1,
     needed_width: 11,
   })
@@ -88,3 +89,50 @@ test "the largest lengths don't overflow" {
   layout = lay_out(Card { width: most, height: most, gap: most, fields: [field] })[0]
   expect corners(layout) == [(:ellipsis, 0, 0)]
 }
+
+fn tops(layouts: [FieldLayout]) -> List<Int> { layouts.map(layout => layout.top) }
+
+test "in a row, each field starts below the tallest of the fields before it" {
+  row = lay_out_row([card(60, [lines(1, 2), lines(9, 1)]), card(60, [lines(3, 2), lines(2, 1)])])
+  expect row.map(line_counts) == [[1, 3], [3, 2]]
+  expect row.map(tops) == [[0, 30], [0, 30]]
+}
+
+test "a field that's empty on one card keeps its place, unless it's empty on all" {
+  row = lay_out_row([
+    Card { ..card(23, [lines(0), lines(0), lines(1)]), gap: 3 },
+    Card { ..card(23, [lines(1), lines(0), lines(1)]), gap: 3 },
+  ])
+
+  expect row.map(line_counts) == [[0, 0, 1], [1, 0, 1]]
+  expect row.map(tops) == [[0, 10, 13], [0, 10, 13]]
+}
+
+test "one card's huge item doesn't hold its neighbor back" {
+  var huge = lines(3)
+  huge.items[0].height = 500
+  row = lay_out_row([card(30, [huge]), card(30, [lines(3)])])
+  expect corners(row[0][0]) == [(:ellipsis, 0, 0)] and row[1][0].hidden.is_empty()
+}
+
+test "room that a neighbor opens up gives no optional line while a title is below its minimum" {
+  title = Field { ..lines(2, 9, min_lines: 2), line_height: 50 }
+  tall = Field { ..lines(1), line_height: 30 }
+  row = lay_out_row([card(90, [title, tall]), card(90, [lines(1, 9), lines(5)])])
+  expect row.map(line_counts) == [[1, 1], [1, 1]]
+}
+
+test "cards in a row may differ in width" {
+  narrow = card(50, [lines(2), lines(1)])
+  row = lay_out_row([narrow, Card { ..narrow, width: 17 }])
+  expect row.map(line_counts) == [[2, 1], [1, 1]] and tops(row[1]) == [0, 20]
+}
+
+test "cards that can't be aligned are refused" {
+  first = card(50, [lines(1)])
+  other =
+    each(card(51, [lines(1)]), Card { ..first, gap: 1 }, card(50, []), card(50, [lines(1, 7)]))
+  expect lay_out_row([first, first, other]) fails :mismatched(Mismatched { card: 2 })
+}
+
+expect lay_out_row([]) == []

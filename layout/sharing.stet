@@ -11,6 +11,14 @@ pub data Demand {
   optional: List<Int>,
 }
 
+// Adds the demand of the same field on another card of the row.
+pub fn Demand.include(edit self, other: Demand) {
+  @least = max(@least, other.least)
+  @minimum = max(@minimum, other.minimum)
+  @required.extend(other.required)
+  @optional.extend(other.optional)
+}
+
 // Asks that the demand at `index` grow to `height`.
 data Request { index: Size, priority: Int, height: Int }
 
