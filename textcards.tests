@@ -136,3 +136,9 @@ test "cards that can't be aligned are refused" {
 }
 
 expect lay_out_row([]) == []
+
+test "a one-line field that's cut at a tall item is still below a minimum of two" {
+  var title = Field { ..text([2, 2]), priority: 9, min_lines: 2 }
+  title.items[1].height = 50
+  expect line_counts(lay_out(card(40, [title, lines(5)]))) == [1, 1]
+}

@@ -19,8 +19,8 @@ pub fn Options.new(field: Field, width: Length) -> Options {
 }
 
 pub fn Options.demand(self, field: Field) -> Demand {
-  wanted = min(field.min_lines, @fits[@fits.size - 1].line_count)
-  minimum = @fits.first_where(fit => fit.line_count >= wanted) else panic("the last fit has enough")
+  // A field that's too short to reach its minimum is satisfied only by showing all that it can.
+  minimum = @fits.first_where(fit => fit.line_count >= field.min_lines) else @fits[@fits.size - 1]
   Demand {
     priority: field.priority,
     least: @fits[0].height,
