@@ -11,3 +11,6 @@
 4. Nothing sticks out of the card, and nothing is drawn over anything else, including the ellipsis and the link.
 5. Nothing is hidden that the card's spare room could show, unless rule 3 or the field's own maximum forbids it.
 6. In a row, each field starts at the same height on every card.
+
+## Other rules
+- Cutting a field changes only its final line. The lines above it break where they would if all of it were shown.

@@ -1,0 +1,43 @@
+// Draws cards whose sizes are small and close together, so that most of them cut something, and
+// exact fits and ties are common.
+import random { Rng }
+import ../textcards { Card, Field, Item, Link }
+
+// Returns up to `most_cards` cards that can be aligned. The row may be too short or too narrow.
+pub fn random_row(edit rng: Rng, most_cards: Int) -> List<Card> {
+  height = rng.below(36)
+  gap = rng.below(3)
+  priorities = List.filled_by(rng.below(5), _ => rng.below(3) - 1)
+  List.filled_by(1 + rng.below(most_cards), _ => {
+    fields = priorities.map(priority => random_field(edit rng, priority))
+    Card { width: 6 + rng.below(10), height, gap, fields }
+  })
+}
+
+fn random_field(edit rng: Rng, priority: Int) -> Field {
+  min_lines = 1 + rng.below(3)
+  link = Link {
+    width: rng.below(5),
+    space_before: rng.below(2),
+    visibility: if rng.below(2) == 0 { :always } else { :when_cut },
+  }
+
+  Field {
+    items: List.filled_by(rng.below(14), _ => random_item(edit rng)),
+    line_height: 1 + rng.below(4),
+    ellipsis_width: rng.below(3),
+    link: if rng.below(2) == 0 { link } else { none },
+    priority,
+    min_lines,
+    max_lines: if rng.below(4) == 0 { min_lines + rng.below(3) } else { none },
+  }
+}
+
+fn random_item(edit rng: Rng) -> Item {
+  Item {
+    width: if rng.below(12) == 0 { rng.below(18) } else { rng.below(7) },
+    space_after: rng.below(3),
+    height: if rng.below(8) == 0 { rng.below(12) } else { none },
+    ends_line: rng.below(12) == 0,
+  }
+}

@@ -1,0 +1,148 @@
+// Checks each rule of NOTES.md on random rows, by looking only at what a caller gets back.
+import random
+import ../textcards { Card, Field, FieldLayout, ItemRange, Piece, PieceKind }
+import ./plain
+import ./random_cards { random_row }
+
+test "every rule holds on random rows" (seed: u64) {
+  var rng = random.new(seed)
+  for _ in 0..40 {
+    cards = random_row(edit rng, 3)
+    if is_too_narrow(cards) {
+      expect textcards.lay_out_row(cards) fails :too_narrow(_)
+    } else if first_lines_height(cards) > cards[0].height {
+      expect textcards.lay_out_row(cards) fails :too_short(_)
+    } else {
+      check_row(cards, textcards.lay_out_row(cards))
+    }
+  }
+}
+
+fn is_too_narrow(cards: [Card]) -> Bool {
+  cards.any(card => card.fields.any(field => {
+    field.ellipsis_width + (field.link.map(link => link.space_before + link.width) else 0)
+      > card.width
+  }))
+}
+
+fn first_lines_height(cards: [Card]) -> Int {
+  var heights = List<Int>()
+  for index in 0..cards[0].fields.size {
+    fields = cards.map(card => card.fields[index]).filter(plain.has_content)
+    if fields.map(field => field.line_height).max() is some(height) { heights.push(height) }
+  }
+
+  heights.sum() + max(heights.size - 1, 0) * cards[0].gap
+}
+
+fn check_row(cards: [Card], row: [List<FieldLayout>]) {
+  expect row.map(layouts => layouts.size) == cards.map(card => card.fields.size)
+  for at, card in cards {
+    for index, field in card.fields { check_content(field, row[at][index]) }
+    check_geometry(card, row[at])
+  }
+
+  check_alignment(cards[0], row)
+  check_sharing(cards, row)
+}
+
+// Rules 1 and 2, and that the link comes last.
+fn check_content(field: Field, layout: FieldLayout) {
+  expect layout.shown.start == 0
+  expect layout.hidden == ItemRange { start: layout.shown.end, end: field.items.size }
+  is_cut = layout.shown.end < field.items.size
+  var kinds = List.filled_by(layout.shown.end, index => PieceKind.item(index))
+  if is_cut { kinds.push(:ellipsis) }
+  if field.link is some(link) and (is_cut or link.visibility == :always) { kinds.push(:link) }
+  expect layout.pieces.map(piece => piece.kind) == kinds
+}
+
+// Rule 4, and that each piece has the size and spacing that it was given.
+fn check_geometry(card: Card, layouts: [FieldLayout]) {
+  for index, layout in layouts {
+    expect 0 <= layout.top and layout.top + layout.height <= card.height
+    var top = layout.top, number = 0
+    for line in layout.pieces.chunks_by(piece => piece.line) {
+      expect line[0].line == number
+      top += check_line(card, card.fields[index], line, top)
+      number += 1
+    }
+
+    expect top == layout.top + layout.height and number == layout.line_count
+  }
+
+  pieces = layouts.flat_map(layout => layout.pieces)
+  for index, b in pieces {
+    expect pieces[..index].all(a => a.x + a.width <= b.x or a.y + a.height <= b.y)
+  }
+}
+
+// Returns the line's height.
+fn check_line(card: Card, field: Field, line: [Piece], top: Int) -> Int {
+  height = max(field.line_height, line.map(piece => piece.height).max() else 0)
+  var right = 0
+  for position, piece in line {
+    space = if position == 0 { 0 } else { space_before(field, piece.kind) }
+    expect (Int(piece.width), Int(piece.height)) == measured_size(field, piece.kind)
+    expect piece.x == right + space and piece.y == top + (height - piece.height) / 2
+    right = piece.x + piece.width
+  }
+
+  expect right <= card.width
+  height
+}
+
+fn space_before(field: Field, kind: PieceKind) -> Int {
+  match kind {
+    :item(index) => field.items[index - 1].space_after
+    :ellipsis => 0
+    :link => field.link?.space_before else panic("the field has no link")
+  }
+}
+
+fn measured_size(field: Field, kind: PieceKind) -> (Int, Int) {
+  match kind {
+    :item(index) => (field.items[index].width, field.items[index].height else field.line_height)
+    :ellipsis => (field.ellipsis_width, field.line_height)
+    :link => (field.link?.width else panic("the field has no link"), field.line_height)
+  }
+}
+
+// Rule 6, and that a field starts one gap below the tallest of those before it.
+fn check_alignment(first: Card, row: [List<FieldLayout>]) {
+  var bottom = 0
+  for index in 0..first.fields.size {
+    if bottom > 0 and tallest(row, index) > 0 { bottom += first.gap }
+    expect row.all(layouts => layouts[index].top == bottom)
+    bottom += tallest(row, index)
+  }
+}
+
+fn tallest(row: [List<FieldLayout>], index: Size) -> Int {
+  row.map(layouts => layouts[index].height).max() else panic("the row has a card")
+}
+
+// Rules 3 and 5.
+fn check_sharing(cards: [Card], row: [List<FieldLayout>]) {
+  last = row[0].last() else return
+  spare = cards[0].height - last.top - tallest(row, row[0].size - 1)
+  var lacking = List<Int>()
+  for at, card in cards {
+    for index, layout in row[at] {
+      if plain.lacks_lines(card, index, layout.line_count, layout.shown.end) {
+        lacking.push(card.fields[index].priority)
+      }
+    }
+  }
+
+  for at, card in cards {
+    for index, field in card.fields {
+      is_blocked = lacking.any(priority => priority > field.priority)
+      allowed = if is_blocked { field.min_lines } else { field.max_lines else Int.max_value() }
+      layout = row[at][index]
+      expect layout.line_count <= allowed
+      expect plain.most_shown(field, card.width, allowed, tallest(row, index) + spare)
+        == layout.shown.end
+    }
+  }
+}
