@@ -6,6 +6,7 @@ pub module
 import ./layout/fitting { Options }
 import ./layout/placing
 import ./layout/sharing { Demand }
+import ./rules
 
 // A distance in a unit of the caller's choice, such as a terminal cell or 1/64 of a pixel. Whole
 // numbers make "it fits" exact, and 32 bits leave room to add them up.
@@ -106,6 +107,8 @@ LayoutError is Shown {
 
 // Returns a layout for each of the card's fields, in the same order.
 export fn lay_out(card: Card) -> List<FieldLayout> fails LayoutError {
+  claim if succeeds { rules.keeps_content(result, card) }
+
   var row = lay_out_row([card])
   row.remove(0)
 }
@@ -113,6 +116,11 @@ export fn lay_out(card: Card) -> List<FieldLayout> fails LayoutError {
 // Lays out cards that stand side by side, so that each field starts at the same height on all of
 // them. Each card's positions are measured from its own corner.
 export fn lay_out_row(cards: [Card]) -> List<List<FieldLayout>> fails LayoutError {
+  claim if succeeds { result.size == cards.size }
+  claim if succeeds {
+    every at, card in cards { rules.keeps_content(result[at], card) }
+  }
+
   first = cards.first() else return []
   check_row(cards)
   options = cards.map(card => card.fields.map(field => Options(field, card.width)))

@@ -13,6 +13,7 @@ pub type Options { pub readonly lines: List<Line>, fits: List<Fit> }
 
 pub fn Options.new(field: Field, width: Length) -> Options {
   require least_width(field) <= width
+  claim result.are_for(field)
 
   lines = wrapping.wrap(field, width)
   Options { fits: fits_of(field, lines, width), lines }
@@ -33,6 +34,9 @@ pub fn Options.demand(self, field: Field) -> Demand {
 // Returns the fit that shows the most in `height`. It has optional lines only if the field's
 // priority is at least `cutoff`.
 pub fn Options.best_fit(self, field: Field, height: Int, cutoff: Int) -> Fit {
+  proved require @are_for(field)
+  claim ends_in(result, @lines, field)
+
   best = @fits.last_where(fit => {
     fit.height <= height and (fit.line_count <= field.min_lines or field.priority >= cutoff)
   })
@@ -64,6 +68,9 @@ pub fn width_as_last(field: Field, line: Line) -> Int {
 // Returns the field's fits, shortest first. The first is never more than one line height tall, so
 // that a tall item is hidden, and doesn't cost the whole card its layout.
 fn fits_of(field: Field, lines: [Line], width: Length) -> List<Fit> {
+  proved require wrapping.is_wrapping(lines, field)
+  claim every fit in result { ends_in(fit, lines, field) }
+
   if field.items.is_empty() and link_after(field, 0) is none {
     return [Fit { line_count: 0, shown: 0, height: 0 }]
   }
@@ -97,4 +104,14 @@ fn keep_if_useful(edit fits: List<Fit>, fit: Fit, min_lines: Int) {
   }
 
   fits.push(fit)
+}
+
+pub spec fn Options.are_for(self, field: Field) -> Bool {
+  wrapping.is_wrapping(@lines, field) and every fit in @fits { ends_in(fit, @lines, field) }
+}
+
+// The fit stops somewhere on its last line.
+pub spec fn ends_in(fit: Fit, lines: [Line], field: Field) -> Bool {
+  if fit.line_count == 0 { return fit.shown == 0 and field.items.size == 0 }
+  lines.get(fit.line_count - 1) is some(line) and line.start <= fit.shown <= line.end
 }

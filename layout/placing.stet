@@ -1,5 +1,6 @@
 // Turns the heights and fits that were chosen into positions.
 
+import ../rules
 import ../textcards { Field, FieldLayout, ItemRange, Length, Piece, PieceKind }
 import ./fitting { Fit }
 import ./wrapping { Line }
@@ -18,13 +19,22 @@ pub fn tops(heights: [Int], gap: Length) -> List<Int> {
 
 // Positions what `fit` shows of a field that starts at `top`.
 pub fn place(field: Field, lines: [Line], fit: Fit, top: Int) -> FieldLayout {
+  proved require wrapping.is_wrapping(lines, field) and fitting.ends_in(fit, lines, field)
+  claim rules.has_ellipsis_exactly_if_cut(result)
+  claim rules.accounts_for_content(result, field)
+
   var pieces = List<Piece>()
-  for number, whole in lines[..fit.line_count] {
-    is_last = number == fit.line_count - 1
-    var line = if is_last { whole.cut_at(fit.shown, field) } else { whole }
-    line.top += top
-    place_items(edit pieces, field, line, number)
-    if is_last { place_ending(edit pieces, field, line, number) }
+  if fit.line_count > 0 {
+    last_number = fit.line_count - 1
+    for number, line in lines[..last_number] {
+      invariant are_first_items(pieces, lines[number].start)
+
+      place_items(edit pieces, field, line.moved_down(top), number)
+    }
+
+    last = lines[last_number].cut_at(fit.shown, field).moved_down(top)
+    place_items(edit pieces, field, last, last_number)
+    place_ending(edit pieces, field, last, last_number)
   }
 
   FieldLayout {
@@ -38,8 +48,13 @@ pub fn place(field: Field, lines: [Line], fit: Fit, top: Int) -> FieldLayout {
 }
 
 fn place_items(edit pieces: List<Piece>, field: Field, line: Line, number: Size) {
+  proved require are_first_items(pieces, line.start) and line.start <= line.end
+  claim are_first_items(pieces, line.end)
+
   var x = 0
   for index in line.start..line.end {
+    invariant are_first_items(pieces, index)
+
     item = field.items[index]
     pieces.push(
       centered(:item(index), line, number, x, item.width, item.height else field.line_height)
@@ -70,4 +85,9 @@ fn centered(
   height: Length,
 ) -> Piece {
   Piece { kind, line: number, x, y: line.top + (line.height - height) / 2, width, height }
+}
+
+spec fn are_first_items(pieces: [Piece], count: Int) -> Bool {
+  pieces.size == count
+    and every index, piece in pieces { piece.kind is :item(number) and number == index }
 }

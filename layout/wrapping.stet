@@ -13,6 +13,8 @@ pub fn Line.is_empty(self) -> Bool { @start == @end }
 
 pub fn Line.bottom(self) -> Int { @top + @height }
 
+pub fn Line.moved_down(self, distance: Int) -> Line { Line { ..self, top: @top + distance } }
+
 // Returns the line with the next item added, however wide that makes it.
 pub fn Line.extended(self, items: [Item]) -> Line {
   item = items[@end]
@@ -27,16 +29,28 @@ pub fn Line.extended(self, items: [Item]) -> Line {
 
 // Returns the line without the items from `end` on, which may make it less tall.
 pub fn Line.cut_at(self, end: Size, field: Field) -> Line {
+  require @start <= end
+  claim result.start == @start and result.end == end and result.top == @top
+
   var part = Line.empty(@start, @top, field.line_height)
-  for _ in @start..end { part = part.extended(field.items) }
+  while part.end < end { part = part.extended(field.items) }
   part
 }
 
 // Fills each line before it starts the next, and stops at the first item that's wider than `width`.
 // If `max_lines` allows, an empty line comes last, so that an ellipsis or a link can have it.
 pub fn wrap(field: Field, width: Length) -> List<Line> {
+  claim is_wrapping(result, field)
+
   var lines = List<Line>(), next = Line.empty(0, 0, field.line_height)
   loop {
+    invariant next.is_empty() and next.end <= field.items.size
+    invariant if lines.is_empty() {
+      next.start == 0
+    } else {
+      is_wrapping(lines, field) and next.start == lines[lines.size - 1].end
+    }
+
     line = filled(next, field.items, width)
     lines.push(line)
     if line.is_empty() or lines.size == field.max_lines { return lines }
@@ -45,6 +59,9 @@ pub fn wrap(field: Field, width: Length) -> List<Line> {
 }
 
 fn filled(empty: Line, items: [Item], width: Length) -> Line {
+  proved require empty.is_empty() and empty.end <= items.size
+  claim result.start == empty.start and result.start <= result.end <= items.size
+
   var line = empty
   while line.end < items.size {
     longer = line.extended(items)
@@ -54,4 +71,12 @@ fn filled(empty: Line, items: [Item], width: Length) -> Line {
   }
 
   line
+}
+
+// The lines hold the field's first items, in order and with none left out.
+pub spec fn is_wrapping(lines: [Line], field: Field) -> Bool {
+  lines.size > 0
+    and lines[0].start == 0
+    and (every line in lines { line.start <= line.end <= field.items.size })
+    and every index in 1..lines.size { lines[index].start == lines[index - 1].end }
 }
