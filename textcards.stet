@@ -3,9 +3,10 @@
 
 pub module
 
-import ./layout/fitting { Options }
+import ./layout/aligning
+import ./layout/fitting
 import ./layout/placing
-import ./layout/sharing { Demand }
+import ./layout/sharing
 import ./rules
 
 // A distance in a unit of the caller's choice, such as a terminal cell or 1/64 of a pixel. Whole
@@ -108,6 +109,7 @@ LayoutError is Shown {
 // Returns a layout for each of the card's fields, in the same order.
 export fn lay_out(card: Card) -> List<FieldLayout> fails LayoutError {
   claim if succeeds { rules.keeps_content(result, card) }
+  claim if succeeds { rules.defers_to(result, card, result, card) }
 
   var row = lay_out_row([card])
   row.remove(0)
@@ -121,10 +123,16 @@ export fn lay_out_row(cards: [Card]) -> List<List<FieldLayout>> fails LayoutErro
     every at, card in cards { rules.keeps_content(result[at], card) }
   }
 
+  claim if succeeds {
+    every at, card in cards {
+      every other, rival in cards { rules.defers_to(result[at], card, result[other], rival) }
+    }
+  }
+
   first = cards.first() else return []
   check_row(cards)
-  options = cards.map(card => card.fields.map(field => Options(field, card.width)))
-  demands = List.filled_by(first.fields.size, index => row_demand(cards, options, index))
+  options = cards.map(card => aligning.options_of(card))
+  demands = aligning.demands_of(cards, options)
   needed_height = sharing.least_height(demands, first.gap)
   if needed_height > first.height { fail :too_short(TooShort { needed_height }) }
 
@@ -133,21 +141,22 @@ export fn lay_out_row(cards: [Card]) -> List<List<FieldLayout>> fails LayoutErro
   tops = placing.tops(heights, first.gap)
   var row = List<List<FieldLayout>>()
   for at, card in cards {
-    var layouts = List<FieldLayout>()
-    for index, field in card.fields {
-      fit = options[at][index].best_fit(field, heights[index], cutoff)
-      layouts.push(placing.place(field, options[at][index].lines, fit, tops[index]))
-    }
+    invariant row.size == at
+    invariant every done in 0..at { aligning.is_sound(row[done], cards[done], cutoff) }
 
-    row.push(layouts)
+    row.push(aligning.place_card(card, options[at], tops, heights, cutoff))
   }
 
   row
 }
 
 fn check_row(cards: [Card]) fails LayoutError {
+  claim if succeeds {
+    every card in cards { aligning.can_align(card, cards[0]) }
+  }
+
   for at, card in cards {
-    if not can_align(card, cards[0]) { fail :mismatched(Mismatched { card: at }) }
+    if not aligning.can_align(card, cards[0]) { fail :mismatched(Mismatched { card: at }) }
     for index, field in card.fields {
       needed_width = fitting.least_width(field)
       if needed_width > card.width {
@@ -155,21 +164,4 @@ fn check_row(cards: [Card]) fails LayoutError {
       }
     }
   }
-}
-
-fn can_align(a: Card, b: Card) -> Bool {
-  a.height == b.height
-    and a.gap == b.gap
-    and a.fields.size == b.fields.size
-    and every index, field in a.fields { field.priority == b.fields[index].priority }
-}
-
-// Returns what the field at `index` asks for, on all the cards together.
-fn row_demand(cards: [Card], options: [List<Options>], index: Size) -> Demand {
-  var demand = options[0][index].demand(cards[0].fields[index])
-  for at in 1..cards.size {
-    demand.include(options[at][index].demand(cards[at].fields[index]))
-  }
-
-  demand
 }

@@ -1,6 +1,7 @@
 // Lists the ways in which a field can end, each with room on its last line for the ellipsis and the
 // link that it would need.
 
+import ../rules { is_below_minimum }
 import ../textcards { Field, Length, Link }
 import ./sharing { Demand }
 import ./wrapping { Line }
@@ -9,17 +10,19 @@ import ./wrapping { Line }
 pub data Fit { line_count: Size, shown: Size, height: Int }
 
 // A field's lines, and the ways to show them, shortest first.
-pub type Options { pub readonly lines: List<Line>, fits: List<Fit> }
+pub type Options { pub readonly width: Length, pub readonly lines: List<Line>, fits: List<Fit> }
 
 pub fn Options.new(field: Field, width: Length) -> Options {
   require least_width(field) <= width
-  claim result.are_for(field)
+  claim result.are_for(field) and result.width == width
 
   lines = wrapping.wrap(field, width)
-  Options { fits: fits_of(field, lines, width), lines }
+  Options { width, fits: fits_of(field, lines, width), lines }
 }
 
 pub fn Options.demand(self, field: Field) -> Demand {
+  claim result.priority == field.priority and @reach_minimum_in(result.minimum, field)
+
   // A field that's too short to reach its minimum is satisfied only by showing all that it can.
   minimum = @fits.first_where(fit => fit.line_count >= field.min_lines) else @fits[@fits.size - 1]
   Demand {
@@ -36,6 +39,10 @@ pub fn Options.demand(self, field: Field) -> Demand {
 pub fn Options.best_fit(self, field: Field, height: Int, cutoff: Int) -> Fit {
   proved require @are_for(field)
   claim ends_in(result, @lines, field)
+  claim if result.line_count > field.min_lines { field.priority >= cutoff }
+  claim if field.priority >= cutoff and @reach_minimum_in(height, field) {
+    not is_below_minimum(field, @width, result.line_count, result.shown)
+  }
 
   best = @fits.last_where(fit => {
     fit.height <= height and (fit.line_count <= field.min_lines or field.priority >= cutoff)
@@ -69,6 +76,8 @@ pub fn width_as_last(field: Field, line: Line) -> Int {
 // that a tall item is hidden, and doesn't cost the whole card its layout.
 fn fits_of(field: Field, lines: [Line], width: Length) -> List<Fit> {
   proved require wrapping.is_wrapping(lines, field)
+  proved require wrapping.reaches_minimum(lines, field, width) and least_width(field) <= width
+  claim are_in_order(result) and last_has_minimum(result, field, width)
   claim every fit in result { ends_in(fit, lines, field) }
 
   if field.items.is_empty() and link_after(field, 0) is none {
@@ -78,10 +87,22 @@ fn fits_of(field: Field, lines: [Line], width: Length) -> List<Fit> {
   reachable = lines[lines.size - 1].end
   var fits = List<Fit>()
   for index, line in lines {
+    invariant are_in_order(fits) and every fit in fits { fit.line_count <= index }
+    invariant if index > 0 { has_lines(fits, min(index, field.min_lines)) }
+    invariant if index > 0 { lines[index - 1].start != reachable }
+
     // Every part of the line is tried, since the whole field may fit where less of it wouldn't fit
     // with an ellipsis.
     var part = Line.empty(line.start, line.top, field.line_height)
     loop {
+      invariant part.start == line.start and line.start <= part.end <= line.end
+      invariant are_in_order(fits) and every fit in fits { fit.line_count <= index + 1 }
+      invariant if part.is_empty() {
+        part.width == 0
+      } else {
+        has_lines(fits, min(index + 1, field.min_lines)) and line.start != reachable
+      }
+
       if width_as_last(field, part) <= width {
         fit = Fit { line_count: index + 1, shown: part.end, height: part.bottom() }
         keep_if_useful(edit fits, fit, field.min_lines)
@@ -107,11 +128,35 @@ fn keep_if_useful(edit fits: List<Fit>, fit: Fit, min_lines: Int) {
 }
 
 pub spec fn Options.are_for(self, field: Field) -> Bool {
-  wrapping.is_wrapping(@lines, field) and every fit in @fits { ends_in(fit, @lines, field) }
+  wrapping.is_wrapping(@lines, field)
+    and are_in_order(@fits)
+    and last_has_minimum(@fits, field, @width)
+    and every fit in @fits { ends_in(fit, @lines, field) }
 }
 
 // The fit stops somewhere on its last line.
 pub spec fn ends_in(fit: Fit, lines: [Line], field: Field) -> Bool {
   if fit.line_count == 0 { return fit.shown == 0 and field.items.size == 0 }
   lines.get(fit.line_count - 1) is some(line) and line.start <= fit.shown <= line.end
+}
+
+spec fn are_in_order(fits: [Fit]) -> Bool {
+  every later in 0..fits.size {
+    every earlier in 0..later { fits[earlier].line_count <= fits[later].line_count }
+  }
+}
+
+spec fn has_lines(fits: [Fit], count: Int) -> Bool {
+  fits.last() is some(last) and last.line_count >= count
+}
+
+spec fn last_has_minimum(fits: [Fit], field: Field, width: Int) -> Bool {
+  fits.last() is some(last) and not is_below_minimum(field, width, last.line_count, last.shown)
+}
+
+// There's room for a fit with the field's minimum of lines, or else for all that it can show.
+pub spec fn Options.reach_minimum_in(self, height: Int, field: Field) -> Bool {
+  any index, fit in @fits {
+    fit.height <= height and (fit.line_count >= field.min_lines or index == @fits.size - 1)
+  }
 }

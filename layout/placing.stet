@@ -22,6 +22,7 @@ pub fn place(field: Field, lines: [Line], fit: Fit, top: Int) -> FieldLayout {
   proved require wrapping.is_wrapping(lines, field) and fitting.ends_in(fit, lines, field)
   claim rules.has_ellipsis_exactly_if_cut(result)
   claim rules.accounts_for_content(result, field)
+  claim result.line_count == fit.line_count and result.shown.end == fit.shown
 
   var pieces = List<Piece>()
   if fit.line_count > 0 {

@@ -3,12 +3,12 @@
 pub data Demand {
   priority: Int,
   // The height of the first line, which is always granted.
-  least: Int,
+  least: Int = 0,
   // The height at which the field has its minimum number of lines.
-  minimum: Int,
+  minimum: Int = 0,
   // The heights at which the field shows more, without and with optional lines, in any order.
-  required: List<Int>,
-  optional: List<Int>,
+  required: List<Int> = [],
+  optional: List<Int> = [],
 }
 
 // Adds the demand of the same field on another card of the row.
@@ -60,6 +60,11 @@ pub fn share(demands: [Demand], spare: Int) -> List<Int> {
 // Returns the lowest priority that may have optional lines, which is that of the most important
 // field that's below its minimum.
 pub fn optional_cutoff(demands: [Demand], heights: [Int]) -> Int {
+  require heights.size == demands.size
+  claim every index, demand in demands {
+    if demand.priority > result { heights[index] >= demand.minimum }
+  }
+
   var cutoff = Int.min_value()
   for index, demand in demands {
     if heights[index] < demand.minimum { cutoff = max(cutoff, demand.priority) }

@@ -1,5 +1,6 @@
 // Breaks a field's items into lines, as if the card's height had no limit.
 
+import ../rules { is_below_minimum }
 import ../textcards { Field, Item, Length }
 
 // Holds the items in start..end. `top` is measured from the top of the field.
@@ -41,10 +42,12 @@ pub fn Line.cut_at(self, end: Size, field: Field) -> Line {
 // If `max_lines` allows, an empty line comes last, so that an ellipsis or a link can have it.
 pub fn wrap(field: Field, width: Length) -> List<Line> {
   claim is_wrapping(result, field)
+  claim reaches_minimum(result, field, width)
 
   var lines = List<Line>(), next = Line.empty(0, 0, field.line_height)
   loop {
-    invariant next.is_empty() and next.end <= field.items.size
+    invariant next.is_empty() and next.width == 0 and next.end <= field.items.size
+    invariant every line in lines { line.end <= next.start }
     invariant if lines.is_empty() {
       next.start == 0
     } else {
@@ -59,8 +62,9 @@ pub fn wrap(field: Field, width: Length) -> List<Line> {
 }
 
 fn filled(empty: Line, items: [Item], width: Length) -> Line {
-  proved require empty.is_empty() and empty.end <= items.size
+  proved require empty.is_empty() and empty.width == 0 and empty.end <= items.size
   claim result.start == empty.start and result.start <= result.end <= items.size
+  claim if result.is_empty() and items.get(result.end) is some(next) { next.width > width }
 
   var line = empty
   while line.end < items.size {
@@ -79,4 +83,13 @@ pub spec fn is_wrapping(lines: [Line], field: Field) -> Bool {
     and lines[0].start == 0
     and (every line in lines { line.start <= line.end <= field.items.size })
     and every index in 1..lines.size { lines[index].start == lines[index - 1].end }
+}
+
+// Wrapping didn't stop while the field was still below its minimum.
+pub spec fn reaches_minimum(lines: [Line], field: Field, width: Int) -> Bool {
+  last = lines.last() else return false
+  (last.start == last.end or lines.size >= field.min_lines) and every index, line in lines {
+    line.end <= last.end
+      and if line.end == last.end { not is_below_minimum(field, width, index + 1, line.end) }
+  }
 }

@@ -1,0 +1,99 @@
+// Treats the same field on each card of a row as one, so that they all get the same share.
+
+import ../rules
+import ../textcards { Card, FieldLayout }
+import ./fitting { Options }
+import ./placing
+import ./sharing { Demand }
+
+pub fn can_align(a: Card, b: Card) -> Bool {
+  a.height == b.height
+    and a.gap == b.gap
+    and a.fields.size == b.fields.size
+    and every index, field in a.fields { field.priority == b.fields[index].priority }
+}
+
+pub fn options_of(card: Card) -> List<Options> {
+  claim are_for(result, card)
+
+  card.fields.map(field => Options(field, card.width))
+}
+
+// Returns what each field asks for, on all the cards together.
+pub fn demands_of(cards: [Card], options: [List<Options>]) -> List<Demand> {
+  proved require options.size == cards.size and cards.size > 0
+  proved require every at, card in cards {
+    are_for(options[at], card) and can_align(card, cards[0])
+  }
+
+  claim every at, card in cards { cover(result, options[at], card) }
+
+  var demands = cards[0].fields.map(field => Demand { priority: field.priority })
+  for at, card in cards {
+    invariant have_priorities(demands, cards[0])
+    invariant every done in 0..at { cover(demands, options[done], cards[done]) }
+
+    include_card(edit demands, card, options[at])
+  }
+
+  demands
+}
+
+fn include_card(edit demands: [Demand], card: Card, options: [Options]) {
+  proved require are_for(options, card) and have_priorities(demands, card)
+  claim cover(demands, options, card)
+  claim every index, demand in demands { demand.minimum >= (old demands)[index].minimum }
+
+  for index, field in card.fields { demands[index].include(options[index].demand(field)) }
+}
+
+// Shows as much of each field as its share of the height allows.
+pub fn place_card(
+  card: Card,
+  options: [Options],
+  tops: [Int],
+  heights: [Int],
+  cutoff: Int,
+) -> List<FieldLayout> {
+  proved require are_for(options, card) and heights.size == options.size
+  proved require every index, field in card.fields {
+    if field.priority > cutoff { options[index].reach_minimum_in(heights[index], field) }
+  }
+
+  claim is_sound(result, card, cutoff)
+
+  List.filled_by(card.fields.size, index => {
+    field = card.fields[index]
+    fit = options[index].best_fit(field, heights[index], cutoff)
+    placing.place(field, options[index].lines, fit, tops[index])
+  })
+}
+
+spec fn are_for(options: [Options], card: Card) -> Bool {
+  options.size == card.fields.size and every index, field in card.fields {
+    options[index].are_for(field) and options[index].width == card.width
+  }
+}
+
+spec fn have_priorities(demands: [Demand], card: Card) -> Bool {
+  demands.size == card.fields.size
+    and every index, field in card.fields { demands[index].priority == field.priority }
+}
+
+// Each demand's minimum is enough for that field of this card.
+spec fn cover(demands: [Demand], options: [Options], card: Card) -> Bool {
+  have_priorities(demands, card)
+    and options.size == demands.size
+    and every index, field in card.fields {
+      options[index].reach_minimum_in(demands[index].minimum, field)
+    }
+}
+
+// Rule 3 holds between any two cards that are sound for the same cutoff.
+pub spec fn is_sound(layouts: [FieldLayout], card: Card, cutoff: Int) -> Bool {
+  rules.keeps_content(layouts, card)
+    and rules.meets_minimums_above(cutoff, layouts, card)
+    and every index, field in card.fields {
+      if layouts[index].line_count > field.min_lines { field.priority >= cutoff }
+    }
+}
