@@ -1,6 +1,6 @@
 // The rules of NOTES.md, in terms of what a caller passes in and gets back. Only claims use them.
 
-import ./textcards { Card, Field, FieldLayout }
+import ./textcards { Card, Field, FieldLayout, Piece }
 
 pub spec fn has_ellipsis_exactly_if_cut(layout: FieldLayout) -> Bool {
   layout.pieces.any(piece => piece.kind is :ellipsis) == (layout.hidden.start < layout.hidden.end)
@@ -56,4 +56,42 @@ pub spec fn defers_to(
       meets_minimums_above(field.priority, rival_layouts, rival)
     }
   }
+}
+
+pub spec fn lies_within(piece: Piece, width: Int, top: Int, bottom: Int) -> Bool {
+  0 <= piece.x
+    and piece.x + piece.width <= width
+    and top <= piece.y
+    and piece.y + piece.height <= bottom
+}
+
+// Each piece is wholly to the right of, or wholly below, every piece before it.
+pub spec fn are_apart(pieces: [Piece]) -> Bool {
+  every index, later in pieces {
+    every earlier in 0..index { ends_before(pieces[earlier], later.x, later.y) }
+  }
+}
+
+pub spec fn ends_before(piece: Piece, x: Int, y: Int) -> Bool {
+  piece.x + piece.width <= x or piece.y + piece.height <= y
+}
+
+pub spec fn holds_its_pieces(layout: FieldLayout, width: Int) -> Bool {
+  are_apart(layout.pieces) and every piece in layout.pieces {
+    lies_within(piece, width, layout.top, layout.top + layout.height)
+  }
+}
+
+// Each piece is inside its field, and each field is inside the card and below those before it.
+pub spec fn fits_without_overlap(layouts: [FieldLayout], card: Card) -> Bool {
+  every index, layout in layouts {
+    holds_its_pieces(layout, card.width)
+      and 0 <= layout.top
+      and layout.top + layout.height <= card.height
+      and every earlier in 0..index { layouts[earlier].top + layouts[earlier].height <= layout.top }
+  }
+}
+
+pub spec fn are_aligned(a: [FieldLayout], b: [FieldLayout]) -> Bool {
+  a.size == b.size and every index, layout in a { layout.top == b[index].top }
 }

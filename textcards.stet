@@ -110,6 +110,7 @@ LayoutError is Shown {
 export fn lay_out(card: Card) -> List<FieldLayout> fails LayoutError {
   claim if succeeds { rules.keeps_content(result, card) }
   claim if succeeds { rules.defers_to(result, card, result, card) }
+  claim if succeeds { rules.fits_without_overlap(result, card) }
 
   var row = lay_out_row([card])
   row.remove(0)
@@ -129,6 +130,14 @@ export fn lay_out_row(cards: [Card]) -> List<List<FieldLayout>> fails LayoutErro
     }
   }
 
+  claim if succeeds {
+    every at, card in cards { rules.fits_without_overlap(result[at], card) }
+  }
+
+  claim if succeeds {
+    every layouts in result { rules.are_aligned(layouts, result[0]) }
+  }
+
   first = cards.first() else return []
   check_row(cards)
   options = cards.map(card => aligning.options_of(card))
@@ -142,7 +151,7 @@ export fn lay_out_row(cards: [Card]) -> List<List<FieldLayout>> fails LayoutErro
   var row = List<List<FieldLayout>>()
   for at, card in cards {
     invariant row.size == at
-    invariant every done in 0..at { aligning.is_sound(row[done], cards[done], cutoff) }
+    invariant every done in 0..at { aligning.is_sound(row[done], cards[done], tops, cutoff) }
 
     row.push(aligning.place_card(card, options[at], tops, heights, cutoff))
   }

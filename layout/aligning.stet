@@ -27,10 +27,12 @@ pub fn demands_of(cards: [Card], options: [List<Options>]) -> List<Demand> {
   }
 
   claim every at, card in cards { cover(result, options[at], card) }
+  claim every demand in result { demand.is_consistent() }
 
   var demands = cards[0].fields.map(field => Demand { priority: field.priority })
   for at, card in cards {
     invariant have_priorities(demands, cards[0])
+    invariant every demand in demands { demand.is_consistent() }
     invariant every done in 0..at { cover(demands, options[done], cards[done]) }
 
     include_card(edit demands, card, options[at])
@@ -41,6 +43,8 @@ pub fn demands_of(cards: [Card], options: [List<Options>]) -> List<Demand> {
 
 fn include_card(edit demands: [Demand], card: Card, options: [Options]) {
   proved require are_for(options, card) and have_priorities(demands, card)
+  proved require every demand in demands { demand.is_consistent() }
+  claim every demand in demands { demand.is_consistent() }
   claim cover(demands, options, card)
   claim every index, demand in demands { demand.minimum >= (old demands)[index].minimum }
 
@@ -60,12 +64,13 @@ pub fn place_card(
     if field.priority > cutoff { options[index].reach_minimum_in(heights[index], field) }
   }
 
-  claim is_sound(result, card, cutoff)
+  proved require placing.are_stacked(tops, heights, card.height)
+  claim is_sound(result, card, tops, cutoff)
 
   List.filled_by(card.fields.size, index => {
     field = card.fields[index]
     fit = options[index].best_fit(field, heights[index], cutoff)
-    placing.place(field, options[index].lines, fit, tops[index])
+    placing.place(field, options[index], fit, tops[index])
   })
 }
 
@@ -89,9 +94,12 @@ spec fn cover(demands: [Demand], options: [Options], card: Card) -> Bool {
     }
 }
 
-// Rule 3 holds between any two cards that are sound for the same cutoff.
-pub spec fn is_sound(layouts: [FieldLayout], card: Card, cutoff: Int) -> Bool {
+// Any two cards that are sound for the same tops and cutoff are aligned, and defer to each other.
+pub spec fn is_sound(layouts: [FieldLayout], card: Card, tops: [Int], cutoff: Int) -> Bool {
   rules.keeps_content(layouts, card)
+    and rules.fits_without_overlap(layouts, card)
+    and tops.size == layouts.size
+    and (every index, layout in layouts { layout.top == tops[index] })
     and rules.meets_minimums_above(cutoff, layouts, card)
     and every index, field in card.fields {
       if layouts[index].line_count > field.min_lines { field.priority >= cutoff }

@@ -22,6 +22,7 @@ pub fn Options.new(field: Field, width: Length) -> Options {
 
 pub fn Options.demand(self, field: Field) -> Demand {
   claim result.priority == field.priority and @reach_minimum_in(result.minimum, field)
+  claim if @are_for(field) { result.is_consistent() }
 
   // A field that's too short to reach its minimum is satisfied only by showing all that it can.
   minimum = @fits.first_where(fit => fit.line_count >= field.min_lines) else @fits[@fits.size - 1]
@@ -38,7 +39,7 @@ pub fn Options.demand(self, field: Field) -> Demand {
 // priority is at least `cutoff`.
 pub fn Options.best_fit(self, field: Field, height: Int, cutoff: Int) -> Fit {
   proved require @are_for(field)
-  claim ends_in(result, @lines, field)
+  claim ends_in(result, @lines, field, @width) and result.height <= height
   claim if result.line_count > field.min_lines { field.priority >= cutoff }
   claim if field.priority >= cutoff and @reach_minimum_in(height, field) {
     not is_below_minimum(field, @width, result.line_count, result.shown)
@@ -75,10 +76,11 @@ pub fn width_as_last(field: Field, line: Line) -> Int {
 // Returns the field's fits, shortest first. The first is never more than one line height tall, so
 // that a tall item is hidden, and doesn't cost the whole card its layout.
 fn fits_of(field: Field, lines: [Line], width: Length) -> List<Fit> {
-  proved require wrapping.is_wrapping(lines, field)
+  proved require wrapping.is_wrapping(lines, field, width)
   proved require wrapping.reaches_minimum(lines, field, width) and least_width(field) <= width
   claim are_in_order(result) and last_has_minimum(result, field, width)
-  claim every fit in result { ends_in(fit, lines, field) }
+  claim are_all_blank_or_none(result)
+  claim every fit in result { ends_in(fit, lines, field, width) }
 
   if field.items.is_empty() and link_after(field, 0) is none {
     return [Fit { line_count: 0, shown: 0, height: 0 }]
@@ -88,6 +90,7 @@ fn fits_of(field: Field, lines: [Line], width: Length) -> List<Fit> {
   var fits = List<Fit>()
   for index, line in lines {
     invariant are_in_order(fits) and every fit in fits { fit.line_count <= index }
+    invariant every fit in fits { ends_in(fit, lines, field, width) and fit.height > 0 }
     invariant if index > 0 { has_lines(fits, min(index, field.min_lines)) }
     invariant if index > 0 { lines[index - 1].start != reachable }
 
@@ -96,6 +99,8 @@ fn fits_of(field: Field, lines: [Line], width: Length) -> List<Fit> {
     var part = Line.empty(line.start, line.top, field.line_height)
     loop {
       invariant part.start == line.start and line.start <= part.end <= line.end
+      invariant part.top == line.top and part.is_measured(field)
+      invariant every fit in fits { ends_in(fit, lines, field, width) and fit.height > 0 }
       invariant are_in_order(fits) and every fit in fits { fit.line_count <= index + 1 }
       invariant if part.is_empty() {
         part.width == 0
@@ -128,22 +133,42 @@ fn keep_if_useful(edit fits: List<Fit>, fit: Fit, min_lines: Int) {
 }
 
 pub spec fn Options.are_for(self, field: Field) -> Bool {
-  wrapping.is_wrapping(@lines, field)
+  wrapping.is_wrapping(@lines, field, @width)
     and are_in_order(@fits)
+    and are_all_blank_or_none(@fits)
     and last_has_minimum(@fits, field, @width)
-    and every fit in @fits { ends_in(fit, @lines, field) }
+    and every fit in @fits { ends_in(fit, @lines, field, @width) }
 }
 
-// The fit stops somewhere on its last line.
-pub spec fn ends_in(fit: Fit, lines: [Line], field: Field) -> Bool {
+// The fit stops somewhere on its last line, and leaves room there for its ending.
+pub spec fn ends_in(fit: Fit, lines: [Line], field: Field, width: Int) -> Bool {
   if fit.line_count == 0 { return fit.shown == 0 and field.items.size == 0 }
-  lines.get(fit.line_count - 1) is some(line) and line.start <= fit.shown <= line.end
+  line = lines.get(fit.line_count - 1) else return false
+  line.start <= fit.shown <= line.end
+    and fit.height == line.top + wrapping.run_height(field, line.start, fit.shown)
+    and width_with_ending(field, line.start, fit.shown) <= width
+}
+
+// The width of a last line that holds the items in start..end.
+pub spec fn width_with_ending(field: Field, start: Int, end: Int) -> Int {
+  is_cut = end < field.items.size
+  text =
+    wrapping.run_width(field.items, start, end) + (if is_cut { field.ellipsis_width } else { 0 })
+  if field.link is some(link) and (is_cut or link.visibility is :always) {
+    text + (if is_cut or start < end { link.space_before } else { 0 }) + link.width
+  } else {
+    text
+  }
 }
 
 spec fn are_in_order(fits: [Fit]) -> Bool {
   every later in 0..fits.size {
     every earlier in 0..later { fits[earlier].line_count <= fits[later].line_count }
   }
+}
+
+spec fn are_all_blank_or_none(fits: [Fit]) -> Bool {
+  fits.all(fit => fit.height == 0) or fits.all(fit => fit.height > 0)
 }
 
 spec fn has_lines(fits: [Fit], count: Int) -> Bool {

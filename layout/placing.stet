@@ -2,13 +2,22 @@
 
 import ../rules
 import ../textcards { Field, FieldLayout, ItemRange, Length, Piece, PieceKind }
-import ./fitting { Fit }
+import ./fitting { Fit, Options }
+import ./sharing
 import ./wrapping { Line }
 
 // Stacks the heights, with `gap` between those that aren't 0, and returns where each starts.
 pub fn tops(heights: [Int], gap: Length) -> List<Int> {
+  proved require every height in heights { height >= 0 }
+  claim are_stacked(result, heights, sharing.stacked_height(heights, gap))
+
   var starts = List<Int>(), bottom = 0
-  for height in heights {
+  for index, height in heights {
+    invariant bottom == sharing.stacked_height(heights[..index], gap)
+    invariant (bottom > 0) == (heights[..index].count(each_height => each_height > 0) > 0)
+      and bottom >= 0
+    invariant are_stacked(starts, heights[..index], bottom)
+
     top = if bottom > 0 and height > 0 { bottom + gap } else { bottom }
     starts.push(top)
     bottom = top + height
@@ -18,17 +27,24 @@ pub fn tops(heights: [Int], gap: Length) -> List<Int> {
 }
 
 // Positions what `fit` shows of a field that starts at `top`.
-pub fn place(field: Field, lines: [Line], fit: Fit, top: Int) -> FieldLayout {
-  proved require wrapping.is_wrapping(lines, field) and fitting.ends_in(fit, lines, field)
+pub fn place(field: Field, options: Options, fit: Fit, top: Int) -> FieldLayout {
+  proved require options.are_for(field)
+    and fitting.ends_in(fit, options.lines, field, options.width)
   claim rules.has_ellipsis_exactly_if_cut(result)
   claim rules.accounts_for_content(result, field)
   claim result.line_count == fit.line_count and result.shown.end == fit.shown
+  claim result.top == top and result.height == fit.height
+  claim rules.holds_its_pieces(result, options.width)
 
+  lines = options.lines
   var pieces = List<Piece>()
   if fit.line_count > 0 {
     last_number = fit.line_count - 1
     for number, line in lines[..last_number] {
-      invariant are_first_items(pieces, lines[number].start)
+      invariant are_first_items(pieces, lines[number].start) and rules.are_apart(pieces)
+      invariant every piece in pieces {
+        rules.lies_within(piece, options.width, top, top + lines[number].top)
+      }
 
       place_items(edit pieces, field, line.moved_down(top), number)
     }
@@ -49,13 +65,20 @@ pub fn place(field: Field, lines: [Line], fit: Fit, top: Int) -> FieldLayout {
 }
 
 fn place_items(edit pieces: List<Piece>, field: Field, line: Line, number: Size) {
-  proved require are_first_items(pieces, line.start) and line.start <= line.end
-  claim are_first_items(pieces, line.end)
+  proved require are_first_items(pieces, line.start) and line.is_measured(field)
+  proved require rules.are_apart(pieces)
+    and every piece in pieces { piece.y + piece.height <= line.top }
+  claim are_first_items(pieces, line.end) and adds_to_line(pieces, old pieces, line, line.width)
 
   var x = 0
   for index in line.start..line.end {
-    invariant are_first_items(pieces, index)
+    invariant are_first_items(pieces, index) and adds_to_line(pieces, old pieces, line, line.width)
+    invariant every piece in pieces { rules.ends_before(piece, x, line.top) }
+    invariant x
+      == wrapping.run_width(field.items, line.start, index)
+        + (if index == line.start { 0 } else { field.items[index - 1].space_after })
 
+    proof wrapping.runs_only_grow(field, line.start, index + 1, line.end)
     item = field.items[index]
     pieces.push(
       centered(:item(index), line, number, x, item.width, item.height else field.line_height)
@@ -91,4 +114,24 @@ fn centered(
 spec fn are_first_items(pieces: [Piece], count: Int) -> Bool {
   pieces.size == count
     and every index, piece in pieces { piece.kind is :item(number) and number == index }
+}
+
+// `pieces` is `before`, and then pieces on `line` that overlap nothing.
+spec fn adds_to_line(pieces: [Piece], before: [Piece], line: Line, width: Int) -> Bool {
+  rules.are_apart(pieces) and every index, piece in pieces {
+    if index < before.size {
+      piece == before[index]
+    } else {
+      rules.lies_within(piece, width, line.top, line.top + line.height)
+    }
+  }
+}
+
+// The bands that these tops and heights describe are in order, apart, and within 0..=bottom.
+pub spec fn are_stacked(starts: [Int], heights: [Int], bottom: Int) -> Bool {
+  starts.size == heights.size and every index, top in starts {
+    0 <= top
+      and top + heights[index] <= bottom
+      and every earlier in 0..index { starts[earlier] + heights[earlier] <= top }
+  }
 }

@@ -24,12 +24,18 @@ data Request { index: Size, priority: Int, height: Int }
 
 // Returns the height of every demand's first line, with the gaps between them.
 pub fn least_height(demands: [Demand], gap: Int) -> Int {
+  claim result == stacked_height(demands.map(demand => demand.least), gap)
+
   gap_count = max(demands.count(demand => demand.least > 0) - 1, 0)
   demands.sum(demand => demand.least) + gap_count * gap
 }
 
 // Returns a height for each demand. `spare` is the room that's left once each has its least.
 pub fn share(demands: [Demand], spare: Int) -> List<Int> {
+  proved require spare >= 0 and every demand in demands { demand.is_consistent() }
+  claim grew_from(result, demands.map(demand => demand.least))
+  claim result.sum() <= demands.map(demand => demand.least).sum() + spare
+
   var heights = demands.map(demand => demand.least), left = spare
   var required = List<Request>()
   for index, demand in demands {
@@ -76,13 +82,43 @@ pub fn optional_cutoff(demands: [Demand], heights: [Int]) -> Int {
 // Grants every request that fits, the most important first. Among equals the lowest height goes
 // first, so they grow evenly.
 fn grant(take requests: List<Request>, edit heights: [Int], edit left: Int) {
+  proved require left >= 0 and every request in requests { request.suits(heights) }
+  claim grew_from(heights, old heights)
+  claim left >= 0 and heights.sum() + left == (old heights).sum() + old left
+
   // `~` reverses the order as `-` would, but can't overflow.
   requests.sort_by(request => (~request.priority, request.height))
   for request in requests {
+    invariant grew_from(heights, old heights)
+    invariant left >= 0 and heights.sum() + left == (old heights).sum() + old left
+
     extra = request.height - heights[request.index]
     if 0 < extra <= left {
       heights[request.index] = request.height
       left -= extra
     }
   }
+}
+
+// The total of the heights, with a gap between those that aren't 0.
+pub spec fn stacked_height(heights: [Int], gap: Int) -> Int {
+  heights.sum() + max(heights.count(height => height > 0) - 1, 0) * gap
+}
+
+// A field with no first line asks for nothing, so growing never adds a gap.
+pub spec fn Demand.is_consistent(self) -> Bool {
+  @least > 0
+    or (@least == 0
+      and @required.all(height => height == 0)
+      and @optional.all(height => height == 0))
+}
+
+spec fn Request.suits(self, heights: [Int]) -> Bool {
+  @index < heights.size and (heights[@index] > 0 or @height == 0)
+}
+
+spec fn grew_from(heights: [Int], before: [Int]) -> Bool {
+  heights.size == before.size
+    and heights.count(height => height > 0) == before.count(height => height > 0)
+    and every index, height in heights { height >= before[index] }
 }

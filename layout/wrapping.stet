@@ -30,59 +30,106 @@ pub fn Line.extended(self, items: [Item]) -> Line {
 
 // Returns the line without the items from `end` on, which may make it less tall.
 pub fn Line.cut_at(self, end: Size, field: Field) -> Line {
-  require @start <= end
+  require @start <= end <= field.items.size
   claim result.start == @start and result.end == end and result.top == @top
+  claim result.is_measured(field)
 
   var part = Line.empty(@start, @top, field.line_height)
-  while part.end < end { part = part.extended(field.items) }
+  while part.end < end {
+    invariant part.is_measured(field)
+
+    part = part.extended(field.items)
+  }
+
   part
 }
 
 // Fills each line before it starts the next, and stops at the first item that's wider than `width`.
 // If `max_lines` allows, an empty line comes last, so that an ellipsis or a link can have it.
 pub fn wrap(field: Field, width: Length) -> List<Line> {
-  claim is_wrapping(result, field)
+  claim is_wrapping(result, field, width)
   claim reaches_minimum(result, field, width)
 
   var lines = List<Line>(), next = Line.empty(0, 0, field.line_height)
   loop {
-    invariant next.is_empty() and next.width == 0 and next.end <= field.items.size
+    invariant next.is_empty() and next.is_measured(field) and next.top >= 0
     invariant every line in lines { line.end <= next.start }
     invariant if lines.is_empty() {
-      next.start == 0
+      next.start == 0 and next.top == 0
     } else {
-      is_wrapping(lines, field) and next.start == lines[lines.size - 1].end
+      is_wrapping(lines, field, width) and next.follows(lines[lines.size - 1])
     }
 
-    line = filled(next, field.items, width)
+    line = filled(next, field, width)
     lines.push(line)
     if line.is_empty() or lines.size == field.max_lines { return lines }
     next = Line.empty(line.end, line.bottom(), field.line_height)
   }
 }
 
-fn filled(empty: Line, items: [Item], width: Length) -> Line {
-  proved require empty.is_empty() and empty.width == 0 and empty.end <= items.size
-  claim result.start == empty.start and result.start <= result.end <= items.size
-  claim if result.is_empty() and items.get(result.end) is some(next) { next.width > width }
+fn filled(empty: Line, field: Field, width: Length) -> Line {
+  proved require empty.is_empty() and empty.is_measured(field)
+  claim result.start == empty.start and result.top == empty.top
+  claim result.is_measured(field) and result.width <= width
+  claim if result.is_empty() and field.items.get(result.end) is some(next) { next.width > width }
 
   var line = empty
-  while line.end < items.size {
-    longer = line.extended(items)
+  while line.end < field.items.size {
+    invariant line.is_measured(field)
+
+    longer = line.extended(field.items)
     if longer.width > width { break }
     line = longer
-    if items[line.end - 1].ends_line { break }
+    if field.items[line.end - 1].ends_line { break }
   }
 
   line
 }
 
-// The lines hold the field's first items, in order and with none left out.
-pub spec fn is_wrapping(lines: [Line], field: Field) -> Bool {
+// The width of the items in start..end, with the spaces between them.
+pub spec fn run_width(items: [Item], start: Int, end: Int) -> Int {
+  claim result >= 0
+
+  if not (0 <= start < end <= items.size) { return 0 }
+  space = if end - 1 == start { 0 } else { items[end - 2].space_after }
+  run_width(items, start, end - 1) + space + items[end - 1].width
+}
+
+// The height of a line that holds the items in start..end.
+pub spec fn run_height(field: Field, start: Int, end: Int) -> Int {
+  claim result >= field.line_height
+
+  if not (0 <= start < end <= field.items.size) { return field.line_height }
+  max(run_height(field, start, end - 1), field.items[end - 1].height else 0)
+}
+
+pub proof fn runs_only_grow(field: Field, start: Int, middle: Int, end: Int) {
+  require 0 <= start <= middle <= end <= field.items.size
+  claim run_width(field.items, start, middle) <= run_width(field.items, start, end)
+  claim run_height(field, start, middle) <= run_height(field, start, end)
+
+  if middle < end { runs_only_grow(field, start, middle, end - 1) }
+}
+
+pub spec fn Line.is_measured(self, field: Field) -> Bool {
+  @start <= @end <= field.items.size
+    and @width == run_width(field.items, @start, @end)
+    and @height == run_height(field, @start, @end)
+}
+
+spec fn Line.follows(self, previous: Line) -> Bool {
+  @start == previous.end and @top == previous.top + previous.height
+}
+
+// The lines hold the field's first items, in order and with none left out, and each fits `width`.
+pub spec fn is_wrapping(lines: [Line], field: Field, width: Int) -> Bool {
   lines.size > 0
     and lines[0].start == 0
-    and (every line in lines { line.start <= line.end <= field.items.size })
-    and every index in 1..lines.size { lines[index].start == lines[index - 1].end }
+    and lines[0].top == 0
+    and (every line in lines {
+      line.is_measured(field) and line.width <= width and line.top >= 0
+    })
+    and every index in 1..lines.size { lines[index].follows(lines[index - 1]) }
 }
 
 // Wrapping didn't stop while the field was still below its minimum.
