@@ -119,6 +119,7 @@ export fn lay_out(card: Card) -> List<FieldLayout> fails LayoutError {
 // Lays out cards that stand side by side, so that each field starts at the same height on all of
 // them. Each card's positions are measured from its own corner.
 export fn lay_out_row(cards: [Card]) -> List<List<FieldLayout>> fails LayoutError {
+  claim terminates
   claim if succeeds { result.size == cards.size }
   claim if succeeds {
     every at, card in cards { rules.keeps_content(result[at], card) }

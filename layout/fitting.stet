@@ -98,6 +98,7 @@ fn fits_of(field: Field, lines: [Line], width: Length) -> List<Fit> {
     // with an ellipsis.
     var part = Line.empty(line.start, line.top, field.line_height)
     loop {
+      decreases line.end - part.end
       invariant part.start == line.start and line.start <= part.end <= line.end
       invariant part.top == line.top and part.is_measured(field)
       invariant every fit in fits { ends_in(fit, lines, field, width) and fit.height > 0 }

@@ -52,6 +52,7 @@ pub fn wrap(field: Field, width: Length) -> List<Line> {
 
   var lines = List<Line>(), next = Line.empty(0, 0, field.line_height)
   loop {
+    decreases field.items.size - next.start
     invariant next.is_empty() and next.is_measured(field) and next.top >= 0
     invariant every line in lines { line.end <= next.start }
     invariant if lines.is_empty() {
