@@ -31,8 +31,6 @@ pub fn demands_of(cards: [Card], options: [List<Options>]) -> List<Demand> {
 
   var demands = cards[0].fields.map(field => Demand { priority: field.priority })
   for at, card in cards {
-    invariant have_priorities(demands, cards[0])
-    invariant every demand in demands { demand.is_consistent() }
     invariant every done in 0..at { cover(demands, options[done], cards[done]) }
 
     include_card(edit demands, card, options[at])

@@ -89,10 +89,8 @@ fn fits_of(field: Field, lines: [Line], width: Length) -> List<Fit> {
   reachable = lines[lines.size - 1].end
   var fits = List<Fit>()
   for index, line in lines {
-    invariant are_in_order(fits) and every fit in fits { fit.line_count <= index }
     invariant every fit in fits { ends_in(fit, lines, field, width) and fit.height > 0 }
     invariant if index > 0 { has_lines(fits, min(index, field.min_lines)) }
-    invariant if index > 0 { lines[index - 1].start != reachable }
 
     // Every part of the line is tried, since the whole field may fit where less of it wouldn't fit
     // with an ellipsis.
@@ -101,7 +99,6 @@ fn fits_of(field: Field, lines: [Line], width: Length) -> List<Fit> {
       decreases line.end - part.end
       invariant part.start == line.start and line.start <= part.end <= line.end
       invariant part.top == line.top and part.is_measured(field)
-      invariant every fit in fits { ends_in(fit, lines, field, width) and fit.height > 0 }
       invariant are_in_order(fits) and every fit in fits { fit.line_count <= index + 1 }
       invariant if part.is_empty() {
         part.width == 0

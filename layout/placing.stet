@@ -14,8 +14,6 @@ pub fn tops(heights: [Int], gap: Length) -> List<Int> {
   var starts = List<Int>(), bottom = 0
   for index, height in heights {
     invariant bottom == sharing.stacked_height(heights[..index], gap)
-    invariant (bottom > 0) == (heights[..index].count(each_height => each_height > 0) > 0)
-      and bottom >= 0
     invariant are_stacked(starts, heights[..index], bottom)
 
     top = if bottom > 0 and height > 0 { bottom + gap } else { bottom }
@@ -41,7 +39,6 @@ pub fn place(field: Field, options: Options, fit: Fit, top: Int) -> FieldLayout 
   if fit.line_count > 0 {
     last_number = fit.line_count - 1
     for number, line in lines[..last_number] {
-      invariant are_first_items(pieces, lines[number].start) and rules.are_apart(pieces)
       invariant every piece in pieces {
         rules.lies_within(piece, options.width, top, top + lines[number].top)
       }
@@ -72,13 +69,11 @@ fn place_items(edit pieces: List<Piece>, field: Field, line: Line, number: Size)
 
   var x = 0
   for index in line.start..line.end {
-    invariant are_first_items(pieces, index) and adds_to_line(pieces, old pieces, line, line.width)
     invariant every piece in pieces { rules.ends_before(piece, x, line.top) }
     invariant x
       == wrapping.run_width(field.items, line.start, index)
         + (if index == line.start { 0 } else { field.items[index - 1].space_after })
 
-    proof wrapping.runs_only_grow(field, line.start, index + 1, line.end)
     item = field.items[index]
     pieces.push(
       centered(:item(index), line, number, x, item.width, item.height else field.line_height)

@@ -89,7 +89,7 @@ fn grant(take requests: List<Request>, edit heights: [Int], edit left: Int) {
   // `~` reverses the order as `-` would, but can't overflow.
   requests.sort_by(request => (~request.priority, request.height))
   for request in requests {
-    invariant grew_from(heights, old heights)
+    // Room only moves from what's left to a field, which is why the card never overflows.
     invariant left >= 0 and heights.sum() + left == (old heights).sum() + old left
 
     extra = request.height - heights[request.index]

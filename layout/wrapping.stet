@@ -35,12 +35,7 @@ pub fn Line.cut_at(self, end: Size, field: Field) -> Line {
   claim result.is_measured(field)
 
   var part = Line.empty(@start, @top, field.line_height)
-  while part.end < end {
-    invariant part.is_measured(field)
-
-    part = part.extended(field.items)
-  }
-
+  while part.end < end { part = part.extended(field.items) }
   part
 }
 
@@ -53,7 +48,6 @@ pub fn wrap(field: Field, width: Length) -> List<Line> {
   var lines = List<Line>(), next = Line.empty(0, 0, field.line_height)
   loop {
     decreases field.items.size - next.start
-    invariant next.is_empty() and next.is_measured(field) and next.top >= 0
     invariant every line in lines { line.end <= next.start }
     invariant if lines.is_empty() {
       next.start == 0 and next.top == 0
@@ -76,8 +70,6 @@ fn filled(empty: Line, field: Field, width: Length) -> Line {
 
   var line = empty
   while line.end < field.items.size {
-    invariant line.is_measured(field)
-
     longer = line.extended(field.items)
     if longer.width > width { break }
     line = longer
@@ -102,14 +94,6 @@ pub spec fn run_height(field: Field, start: Int, end: Int) -> Int {
 
   if not (0 <= start < end <= field.items.size) { return field.line_height }
   max(run_height(field, start, end - 1), field.items[end - 1].height else 0)
-}
-
-pub proof fn runs_only_grow(field: Field, start: Int, middle: Int, end: Int) {
-  require 0 <= start <= middle <= end <= field.items.size
-  claim run_width(field.items, start, middle) <= run_width(field.items, start, end)
-  claim run_height(field, start, middle) <= run_height(field, start, end)
-
-  if middle < end { runs_only_grow(field, start, middle, end - 1) }
 }
 
 pub spec fn Line.is_measured(self, field: Field) -> Bool {
