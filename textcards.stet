@@ -108,6 +108,7 @@ LayoutError is Shown {
 
 // Returns a layout for each of the card's fields, in the same order.
 export fn lay_out(card: Card) -> List<FieldLayout> fails LayoutError {
+  claim terminates
   claim if succeeds { rules.keeps_content(result, card) }
   claim if succeeds { rules.defers_to(result, card, result, card) }
   claim if succeeds { rules.fits_without_overlap(result, card) }
