@@ -14,3 +14,9 @@
 
 ## Other rules
 - Cutting a field changes only its final line. The lines above it break where they would if all of it were shown.
+- Lines start at the left, and each is filled before the next. A piece is centered in its line's height, rounding toward the top.
+- The ellipsis follows the last shown item with no space. It and the link stay together, and may have a line to themselves. If that line is optional, it's granted only when it lets more items be shown.
+- `ends_line` doesn't push an ellipsis or a link to a new line.
+- A link that's always visible is kept even if words must be hidden for it, and a field with only such a link counts as having content.
+- In a row, a field that's empty on one card keeps its place there, unless it's empty on all of them.
+- Room that no field uses is left at the bottom of the card.
