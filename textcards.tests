@@ -135,6 +135,36 @@ test "cards that can't be aligned are refused" {
   expect lay_out_row([first, first, other]) fails :mismatched(Mismatched { card: 2 })
 }
 
+test "a row's refusal names the first card that's too narrow, and its field" {
+  linked = Field { ..text([1]), link: Link { width: 8, space_before: 1 } }
+  wide = card(99, [lines(1), linked, linked])
+  narrow = Card { ..wide, width: 9 }
+  expect lay_out_row([wide, wide, narrow, narrow]) fails :too_narrow(TooNarrow {
+    card: 2,
+    field: 1,
+    needed_width: 10,
+  })
+}
+
+test "a row needs the tallest first line of each field, which is more than any one card needs" {
+  large = Field { ..lines(1), line_height: 25 }
+  cards = [
+    Card { ..card(38, [large, lines(1)]), gap: 3 },
+    Card { ..card(38, [lines(1), large]), gap: 3 },
+  ]
+  for one in cards { expect lay_out(one) succeeds }
+  expect lay_out_row(cards) fails :too_short(TooShort { needed_height: 53 })
+}
+
+test "each refusal's message says what to change" {
+  narrow = LayoutError.too_narrow(TooNarrow { card: 2, field: 1, needed_width: 10 })
+  short = LayoutError.too_short(TooShort { needed_height: 53 })
+  mismatched = LayoutError.mismatched(Mismatched { card: 3 })
+  expect "{narrow}" == "card 2 needs a width of 10 for field 1's ellipsis and link"
+  expect "{short}" == "a height of 53 is needed for one line of each field"
+  expect "{mismatched}" == "card 3 differs from card 0 in height, gap, field count or priorities"
+}
+
 expect lay_out_row([]) == []
 
 test "a one-line field that's cut at a tall item is still below a minimum of two" {

@@ -1,6 +1,8 @@
 // Checks each rule of NOTES.md on random rows, by looking only at what a caller gets back.
 import random
-import ../textcards { Card, Field, FieldLayout, ItemRange, Piece, PieceKind }
+import ../textcards {
+  Card, Field, FieldLayout, ItemRange, LayoutError, Piece, PieceKind, TooNarrow, TooShort,
+}
 import ./plain
 import ./random_cards { random_row }
 
@@ -8,21 +10,47 @@ test "every rule holds on random rows" (seed: u64) {
   var rng = random.new(seed)
   for _ in 0..40 {
     cards = random_row(edit rng, 3)
-    if is_too_narrow(cards) {
-      expect textcards.lay_out_row(cards) fails :too_narrow(_)
-    } else if first_lines_height(cards) > cards[0].height {
-      expect textcards.lay_out_row(cards) fails :too_short(_)
+    needed_height = first_lines_height(cards)
+    if first_too_narrow(cards) is some(expected) {
+      expect refusal(cards) == :too_narrow(expected)
+    } else if needed_height > cards[0].height {
+      expect refusal(cards) == :too_short(TooShort { needed_height })
     } else {
       check_row(cards, textcards.lay_out_row(cards))
     }
   }
 }
 
-fn is_too_narrow(cards: [Card]) -> Bool {
-  cards.any(card => card.fields.any(field => {
-    field.ellipsis_width + (field.link.map(link => link.space_before + link.width) else 0)
-      > card.width
-  }))
+test "the height that a refusal asks for is enough, and no less would be" (seed: u64) {
+  var rng = random.new(seed)
+  for _ in 0..40 {
+    cards = with_height(random_row(edit rng, 3), 0)
+    if refusal(cards) is some(:too_short(short)) {
+      expect refusal(with_height(cards, short.needed_height)) is none
+      expect refusal(with_height(cards, short.needed_height - 1)) == :too_short(short)
+    }
+  }
+}
+
+fn with_height(cards: [Card], height: Int) -> List<Card> {
+  cards.map(card => Card { ..card, height })
+}
+
+fn refusal(cards: [Card]) -> LayoutError? {
+  _ = textcards.lay_out_row(cards) catch error { return error }
+  none
+}
+
+fn first_too_narrow(cards: [Card]) -> TooNarrow? {
+  for at, card in cards {
+    for index, field in card.fields {
+      link_width = field.link.map(link => link.space_before + link.width) else 0
+      needed_width = field.ellipsis_width + link_width
+      if needed_width > card.width { return TooNarrow { card: at, field: index, needed_width } }
+    }
+  }
+
+  none
 }
 
 fn first_lines_height(cards: [Card]) -> Int {
