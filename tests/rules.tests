@@ -54,13 +54,8 @@ fn first_too_narrow(cards: [Card]) -> TooNarrow? {
 }
 
 fn first_lines_height(cards: [Card]) -> Int {
-  var heights = List<Int>()
-  for index in 0..cards[0].fields.size {
-    fields = cards.map(card => card.fields[index]).filter(plain.has_content)
-    if fields.map(field => field.line_height).max() is some(height) { heights.push(height) }
-  }
-
-  heights.sum() + max(heights.size - 1, 0) * cards[0].gap
+  heights = List.filled_by(cards[0].fields.size, index => plain.first_line_height(cards, index))
+  plain.stacked(heights, cards[0].gap)
 }
 
 fn check_row(cards: [Card], row: [List<FieldLayout>]) {
@@ -169,8 +164,7 @@ fn check_sharing(cards: [Card], row: [List<FieldLayout>]) {
       allowed = if is_blocked { field.min_lines } else { field.max_lines else Int.max_value() }
       layout = row[at][index]
       expect layout.line_count <= allowed
-      expect plain.most_shown(field, card.width, allowed, tallest(row, index) + spare)
-        == layout.shown.end
+      expect plain.most_shown(field, card, allowed, tallest(row, index) + spare) == layout.shown.end
     }
   }
 }
