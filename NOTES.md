@@ -2,7 +2,8 @@
 
 ## Open questions
 - **May a field be left out altogether?** SPEC.md wants an ellipsis whenever something is hidden, and a field with no line has nowhere to put one. So every field with content gets a first line, even before a more important field's second. A minimum is at least 1, and a card that's too short for those first lines is refused, with the height that it needs.
-- **What becomes of an item that's wider than the card?** It can't be broken, and mustn't stick out. So the field is cut there, and what follows is hidden too. A caller who wants a long word broken passes it as several items.
+- **What becomes of an item that's wider or taller than the card?** It can't be broken, and mustn't stick out. So its line ends before it, the field is cut there, and what follows is hidden too. More lines couldn't help, so a field that's shown up to such an item counts as having its minimum. A caller who wants a long word broken passes it as several items.
+- **Should a minimum that's out of reach for another reason hold other fields back?** An item may be no taller than the card, and still not fit with the lines above it and the other fields' first lines. If that leaves its field below its minimum, SPEC.md's rule applies as it's written: less important fields get no optional lines on any card of the row, even if the room stays blank.
 
 ## Rules that must always hold
 1. I see an ellipsis exactly when something in that field is hidden.

@@ -61,9 +61,9 @@ For JavaScript, build it with `stet build --lib js textcards.stet -o dist/js`, a
 2. Fields grow to their `min_lines`, highest `priority` first.
 3. The rest goes to optional lines, highest priority first, up to each field's `max_lines`. A field gets none while a more important one, on any card of the row, is below its minimum.
 
-Room that a field doesn't need or can't use passes to the next. A field with nothing more that it could show counts as having its minimum. Between equal priorities, the next line goes to the field that it leaves shorter, or else to the earlier one.
+Room that a field doesn't need or can't use passes to the next. A field counts as having its minimum once it shows all of its items, or all up to one that's wider or taller than the card. Between equal priorities, the next line goes to the field that it leaves shorter, or else to the earlier one.
 
-An item is never split, so a last line gives up whole items to make room for its ellipsis and link. A field is cut at an item that's wider than the card, so pass a long address as several items with no space between them. A tall item makes its line taller, and the field is cut there if there's no room for that.
+An item is never split, so a last line gives up whole items to make room for its ellipsis and link. A field is cut at an item that's wider or taller than the card, so pass a long address as several items with no space between them. A tall item makes its line taller, and the field is cut there if there's no room for that. If the item is no taller than the card, that can leave the field below its minimum, and then less important fields get no optional lines, even if the room stays blank.
 
 | Failure | When |
 |-|-|

@@ -1,6 +1,7 @@
 // The rules of NOTES.md, in terms of what a caller passes in and gets back. Only claims use them.
 
-import ./textcards { Card, Field, FieldLayout, Piece }
+import ./layout/wrapping { Frame }
+import ./textcards { Card, Field, FieldLayout, Item, Piece }
 
 pub spec fn has_ellipsis_exactly_if_cut(layout: FieldLayout) -> Bool {
   layout.pieces.any(piece => piece.kind is :ellipsis) == (layout.hidden.start < layout.hidden.end)
@@ -28,17 +29,30 @@ pub spec fn keeps_content(layouts: [FieldLayout], card: Card) -> Bool {
   }
 }
 
+pub spec fn frame_of(card: Card) -> Frame { Frame { width: card.width, height: card.height } }
+
+pub spec fn is_too_large(item: Item, frame: Frame) -> Bool {
+  item.width > frame.width or (item.height is some(height) and height > frame.height)
+}
+
 // A field isn't below its minimum if more lines would be of no use to it, because all of it is
-// shown or its next item is wider than the card.
-pub spec fn is_below_minimum(field: Field, width: Int, line_count: Int, shown: Int) -> Bool {
-  line_count < field.min_lines and field.items.get(shown) is some(next) and next.width <= width
+// shown or its next item is wider or taller than the card.
+pub spec fn is_below_minimum(field: Field, frame: Frame, line_count: Int, shown: Int) -> Bool {
+  line_count < field.min_lines
+    and field.items.get(shown) is some(next)
+    and not is_too_large(next, frame)
 }
 
 // No field of the card that's more important than `priority` is below its minimum.
 pub spec fn meets_minimums_above(priority: Int, layouts: [FieldLayout], card: Card) -> Bool {
   layouts.size == card.fields.size and every index, field in card.fields {
     if field.priority > priority {
-      not is_below_minimum(field, card.width, layouts[index].line_count, layouts[index].shown.end)
+      not is_below_minimum(
+        field,
+        frame_of(card),
+        layouts[index].line_count,
+        layouts[index].shown.end,
+      )
     }
   }
 }

@@ -167,8 +167,26 @@ test "each refusal's message says what to change" {
 
 expect lay_out_row([]) == []
 
-test "a one-line field that's cut at a tall item is still below a minimum of two" {
+test "a field that's cut at a tall item is below its minimum, unless the card could never hold it" {
+  (height, expected) = each((40, [1, 1]), (41, [1, 3]), (50, [1, 3]))
   var title = Field { ..text([2, 2]), priority: 9, min_lines: 2 }
-  title.items[1].height = 50
-  expect line_counts(lay_out(card(40, [title, lines(5)]))) == [1, 1]
+  title.items[1].height = height
+  expect line_counts(lay_out(card(40, [title, lines(5)]))) == expected
+}
+
+test "an item that's taller than the card costs the row's summaries no lines" {
+  title = Field { ..text([2, 2]), line_height: 60, priority: 9, min_lines: 2 }
+  summary = Field { ..lines(20, 1, min_lines: 2), line_height: 20 }
+  var with_poster = title
+  with_poster.items[1].height = 400
+  row = lay_out_row([card(300, [with_poster, summary]), card(300, [title, summary])])
+  expect row.map(line_counts) == [[1, 12], [1, 12]]
+  expect corners(row[0][0]) == [(:item(0), 0, 0), (:ellipsis, 2, 0)]
+}
+
+test "a line ends before an item that's larger than the card, so the link can go below it" {
+  var field = Field { ..text([4, 3]), link: Link { width: 4 } }
+  field.items.push(each(Item { width: 11 }, Item { width: 1, height: 21 }))
+  expect corners(lay_out(card(20, [field]))[0])
+    == [(:item(0), 0, 0), (:item(1), 5, 0), (:ellipsis, 0, 10), (:link, 1, 10)]
 }

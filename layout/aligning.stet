@@ -5,6 +5,7 @@ import ../textcards { Card, FieldLayout }
 import ./fitting { Options }
 import ./placing
 import ./sharing { Demand }
+import ./wrapping { Frame }
 
 pub fn can_align(a: Card, b: Card) -> Bool {
   a.height == b.height
@@ -16,7 +17,8 @@ pub fn can_align(a: Card, b: Card) -> Bool {
 pub fn options_of(card: Card) -> List<Options> {
   claim are_for(result, card)
 
-  card.fields.map(field => Options(field, card.width))
+  frame = Frame { width: card.width, height: card.height }
+  card.fields.map(field => Options(field, frame))
 }
 
 // Returns what each field asks for, on all the cards together.
@@ -74,7 +76,7 @@ pub fn place_card(
 
 spec fn are_for(options: [Options], card: Card) -> Bool {
   options.size == card.fields.size and every index, field in card.fields {
-    options[index].are_for(field) and options[index].width == card.width
+    options[index].are_for(field) and options[index].frame == rules.frame_of(card)
   }
 }
 

@@ -2,22 +2,22 @@
 // link that it would need.
 
 import ../rules { is_below_minimum }
-import ../textcards { Field, Length, Link }
+import ../textcards { Field, Link }
 import ./sharing { Demand }
-import ./wrapping { Line }
+import ./wrapping { Frame, Line }
 
 // One way to show a field: its first `shown` items, on its first `line_count` lines.
 pub data Fit { line_count: Size, shown: Size, height: Int }
 
 // A field's lines, and the ways to show them, shortest first.
-pub type Options { pub readonly width: Length, pub readonly lines: List<Line>, fits: List<Fit> }
+pub type Options { pub readonly frame: Frame, pub readonly lines: List<Line>, fits: List<Fit> }
 
-pub fn Options.new(field: Field, width: Length) -> Options {
-  require least_width(field) <= width
-  claim result.are_for(field) and result.width == width
+pub fn Options.new(field: Field, frame: Frame) -> Options {
+  require least_width(field) <= frame.width
+  claim result.are_for(field) and result.frame == frame
 
-  lines = wrapping.wrap(field, width)
-  Options { width, fits: fits_of(field, lines, width), lines }
+  lines = wrapping.wrap(field, frame)
+  Options { frame, fits: fits_of(field, lines, frame), lines }
 }
 
 pub fn Options.demand(self, field: Field) -> Demand {
@@ -39,10 +39,10 @@ pub fn Options.demand(self, field: Field) -> Demand {
 // priority is at least `cutoff`.
 pub fn Options.best_fit(self, field: Field, height: Int, cutoff: Int) -> Fit {
   proved require @are_for(field)
-  claim ends_in(result, @lines, field, @width) and result.height <= height
+  claim ends_in(result, @lines, field, @frame) and result.height <= height
   claim if result.line_count > field.min_lines { field.priority >= cutoff }
   claim if field.priority >= cutoff and @reach_minimum_in(height, field) {
-    not is_below_minimum(field, @width, result.line_count, result.shown)
+    not is_below_minimum(field, @frame, result.line_count, result.shown)
   }
 
   best = @fits.last_where(fit => {
@@ -75,12 +75,12 @@ pub fn width_as_last(field: Field, line: Line) -> Int {
 
 // Returns the field's fits, shortest first. The first is never more than one line height tall, so
 // that a tall item is hidden, and doesn't cost the whole card its layout.
-fn fits_of(field: Field, lines: [Line], width: Length) -> List<Fit> {
-  proved require wrapping.is_wrapping(lines, field, width)
-  proved require wrapping.reaches_minimum(lines, field, width) and least_width(field) <= width
-  claim are_in_order(result) and last_has_minimum(result, field, width)
+fn fits_of(field: Field, lines: [Line], frame: Frame) -> List<Fit> {
+  proved require wrapping.is_wrapping(lines, field, frame)
+  proved require wrapping.reaches_minimum(lines, field, frame) and least_width(field) <= frame.width
+  claim are_in_order(result) and last_has_minimum(result, field, frame)
   claim are_all_blank_or_none(result)
-  claim every fit in result { ends_in(fit, lines, field, width) }
+  claim every fit in result { ends_in(fit, lines, field, frame) }
 
   if field.items.is_empty() and link_after(field, 0) is none {
     return [Fit { line_count: 0, shown: 0, height: 0 }]
@@ -89,7 +89,7 @@ fn fits_of(field: Field, lines: [Line], width: Length) -> List<Fit> {
   reachable = lines[lines.size - 1].end
   var fits = List<Fit>()
   for index, line in lines {
-    invariant every fit in fits { ends_in(fit, lines, field, width) and fit.height > 0 }
+    invariant every fit in fits { ends_in(fit, lines, field, frame) and fit.height > 0 }
     invariant if index > 0 { has_lines(fits, min(index, field.min_lines)) }
 
     // Every part of the line is tried, since the whole field may fit where less of it wouldn't fit
@@ -106,7 +106,7 @@ fn fits_of(field: Field, lines: [Line], width: Length) -> List<Fit> {
         has_lines(fits, min(index + 1, field.min_lines)) and line.start != reachable
       }
 
-      if width_as_last(field, part) <= width {
+      if width_as_last(field, part) <= frame.width {
         fit = Fit { line_count: index + 1, shown: part.end, height: part.bottom() }
         keep_if_useful(edit fits, fit, field.min_lines)
         if fit.shown == reachable { return fits }
@@ -131,20 +131,20 @@ fn keep_if_useful(edit fits: List<Fit>, fit: Fit, min_lines: Int) {
 }
 
 pub spec fn Options.are_for(self, field: Field) -> Bool {
-  wrapping.is_wrapping(@lines, field, @width)
+  wrapping.is_wrapping(@lines, field, @frame)
     and are_in_order(@fits)
     and are_all_blank_or_none(@fits)
-    and last_has_minimum(@fits, field, @width)
-    and every fit in @fits { ends_in(fit, @lines, field, @width) }
+    and last_has_minimum(@fits, field, @frame)
+    and every fit in @fits { ends_in(fit, @lines, field, @frame) }
 }
 
 // The fit stops somewhere on its last line, and leaves room there for its ending.
-pub spec fn ends_in(fit: Fit, lines: [Line], field: Field, width: Int) -> Bool {
+pub spec fn ends_in(fit: Fit, lines: [Line], field: Field, frame: Frame) -> Bool {
   if fit.line_count == 0 { return fit.shown == 0 and field.items.size == 0 }
   line = lines.get(fit.line_count - 1) else return false
   line.start <= fit.shown <= line.end
     and fit.height == line.top + wrapping.run_height(field, line.start, fit.shown)
-    and width_with_ending(field, line.start, fit.shown) <= width
+    and width_with_ending(field, line.start, fit.shown) <= frame.width
 }
 
 // The width of a last line that holds the items in start..end.
@@ -173,8 +173,8 @@ spec fn has_lines(fits: [Fit], count: Int) -> Bool {
   fits.last() is some(last) and last.line_count >= count
 }
 
-spec fn last_has_minimum(fits: [Fit], field: Field, width: Int) -> Bool {
-  fits.last() is some(last) and not is_below_minimum(field, width, last.line_count, last.shown)
+spec fn last_has_minimum(fits: [Fit], field: Field, frame: Frame) -> Bool {
+  fits.last() is some(last) and not is_below_minimum(field, frame, last.line_count, last.shown)
 }
 
 // There's room for a fit with the field's minimum of lines, or else for all that it can show.

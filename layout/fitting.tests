@@ -2,8 +2,9 @@ import ../tests/samples { text }
 
 // Returns the line count, shown items and height of each fit, on a card that's 10 wide.
 fn fits(field: Field) -> List<(Int, Int, Int)> {
-  lines = wrapping.wrap(field, 10)
-  fits_of(field, lines, 10).map(fit => (Int(fit.line_count), Int(fit.shown), fit.height))
+  frame = Frame { width: 10, height: 100 }
+  lines = wrapping.wrap(field, frame)
+  fits_of(field, lines, frame).map(fit => (Int(fit.line_count), Int(fit.shown), fit.height))
 }
 
 test "a full line gives up its last word for the ellipsis" {

@@ -27,12 +27,12 @@ pub fn tops(heights: [Int], gap: Length) -> List<Int> {
 // Positions what `fit` shows of a field that starts at `top`.
 pub fn place(field: Field, options: Options, fit: Fit, top: Int) -> FieldLayout {
   proved require options.are_for(field)
-    and fitting.ends_in(fit, options.lines, field, options.width)
+    and fitting.ends_in(fit, options.lines, field, options.frame)
   claim rules.has_ellipsis_exactly_if_cut(result)
   claim rules.accounts_for_content(result, field)
   claim result.line_count == fit.line_count and result.shown.end == fit.shown
   claim result.top == top and result.height == fit.height
-  claim rules.holds_its_pieces(result, options.width)
+  claim rules.holds_its_pieces(result, options.frame.width)
 
   lines = options.lines
   var pieces = List<Piece>()
@@ -40,7 +40,7 @@ pub fn place(field: Field, options: Options, fit: Fit, top: Int) -> FieldLayout 
     last_number = fit.line_count - 1
     for number, line in lines[..last_number] {
       invariant every piece in pieces {
-        rules.lies_within(piece, options.width, top, top + lines[number].top)
+        rules.lies_within(piece, options.frame.width, top, top + lines[number].top)
       }
 
       place_items(edit pieces, field, line.moved_down(top), number)

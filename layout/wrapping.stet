@@ -1,7 +1,10 @@
-// Breaks a field's items into lines, as if the card's height had no limit.
+// Breaks a field's items into lines, however many of them the card has room for.
 
-import ../rules { is_below_minimum }
+import ../rules { is_below_minimum, is_too_large }
 import ../textcards { Field, Item, Length }
+
+// The size of a card.
+pub data Frame { width: Length, height: Length }
 
 // Holds the items in start..end. `top` is measured from the top of the field.
 pub data Line { start: Size, end: Size, top: Int, width: Int, height: Length }
@@ -39,11 +42,12 @@ pub fn Line.cut_at(self, end: Size, field: Field) -> Line {
   part
 }
 
-// Fills each line before it starts the next, and stops at the first item that's wider than `width`.
-// If `max_lines` allows, an empty line comes last, so that an ellipsis or a link can have it.
-pub fn wrap(field: Field, width: Length) -> List<Line> {
-  claim is_wrapping(result, field, width)
-  claim reaches_minimum(result, field, width)
+// Fills each line before it starts the next, and stops at the first item that's larger than
+// `frame`. If `max_lines` allows, an empty line comes last, so that an ellipsis or a link can have
+// it.
+pub fn wrap(field: Field, frame: Frame) -> List<Line> {
+  claim is_wrapping(result, field, frame)
+  claim reaches_minimum(result, field, frame)
 
   var lines = List<Line>(), next = Line.empty(0, 0, field.line_height)
   loop {
@@ -52,26 +56,28 @@ pub fn wrap(field: Field, width: Length) -> List<Line> {
     invariant if lines.is_empty() {
       next.start == 0 and next.top == 0
     } else {
-      is_wrapping(lines, field, width) and next.follows(lines[lines.size - 1])
+      is_wrapping(lines, field, frame) and next.follows(lines[lines.size - 1])
     }
 
-    line = filled(next, field, width)
+    line = filled(next, field, frame)
     lines.push(line)
     if line.is_empty() or lines.size == field.max_lines { return lines }
     next = Line.empty(line.end, line.bottom(), field.line_height)
   }
 }
 
-fn filled(empty: Line, field: Field, width: Length) -> Line {
+fn filled(empty: Line, field: Field, frame: Frame) -> Line {
   proved require empty.is_empty() and empty.is_measured(field)
   claim result.start == empty.start and result.top == empty.top
-  claim result.is_measured(field) and result.width <= width
-  claim if result.is_empty() and field.items.get(result.end) is some(next) { next.width > width }
+  claim result.is_measured(field) and result.width <= frame.width
+  claim if result.is_empty() and field.items.get(result.end) is some(next) {
+    is_too_large(next, frame)
+  }
 
   var line = empty
   while line.end < field.items.size {
     longer = line.extended(field.items)
-    if longer.width > width { break }
+    if longer.width > frame.width or (field.items[line.end].height else 0) > frame.height { break }
     line = longer
     if field.items[line.end - 1].ends_line { break }
   }
@@ -106,22 +112,22 @@ spec fn Line.follows(self, previous: Line) -> Bool {
   @start == previous.end and @top == previous.top + previous.height
 }
 
-// The lines hold the field's first items, in order and with none left out, and each fits `width`.
-pub spec fn is_wrapping(lines: [Line], field: Field, width: Int) -> Bool {
+// The lines hold the field's first items, in order and with none left out, and each fits `frame`.
+pub spec fn is_wrapping(lines: [Line], field: Field, frame: Frame) -> Bool {
   lines.size > 0
     and lines[0].start == 0
     and lines[0].top == 0
     and (every line in lines {
-      line.is_measured(field) and line.width <= width and line.top >= 0
+      line.is_measured(field) and line.width <= frame.width and line.top >= 0
     })
     and every index in 1..lines.size { lines[index].follows(lines[index - 1]) }
 }
 
 // Wrapping didn't stop while the field was still below its minimum.
-pub spec fn reaches_minimum(lines: [Line], field: Field, width: Int) -> Bool {
+pub spec fn reaches_minimum(lines: [Line], field: Field, frame: Frame) -> Bool {
   last = lines.last() else return false
   (last.start == last.end or lines.size >= field.min_lines) and every index, line in lines {
     line.end <= last.end
-      and if line.end == last.end { not is_below_minimum(field, width, index + 1, line.end) }
+      and if line.end == last.end { not is_below_minimum(field, frame, index + 1, line.end) }
   }
 }

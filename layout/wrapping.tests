@@ -1,7 +1,10 @@
 import ../tests/samples { text, words }
 
+const small_card = Frame { width: 10, height: 100 }
+
 fn spans(items: [Item], width: Length) -> List<(Int, Int)> {
-  wrap(Field { ..text([]), items }, width).map(line => (Int(line.start), Int(line.end)))
+  wrap(Field { ..text([]), items }, Frame { ..small_card, width })
+    .map(line => (Int(line.start), Int(line.end)))
 }
 
 test "a line may be exactly full, and the space after it takes no room" {
@@ -16,6 +19,11 @@ test "wrapping stops at an item that's too wide for any line" {
   expect spans(words([11, 3]), 10) == [(0, 0)]
 }
 
+test "wrapping stops at an item that's taller than the card" {
+  expect spans([Item { width: 2 }, Item { width: 2, height: 100 }], 10) == [(0, 2), (2, 2)]
+  expect spans([Item { width: 2 }, Item { width: 2, height: 101 }], 10) == [(0, 1), (1, 1)]
+}
+
 test "an item can end its line early" {
   items = [Item { width: 2, ends_line: true }, Item { width: 2, ends_line: true }]
   expect spans(items, 10) == [(0, 1), (1, 2), (2, 2)]
@@ -23,9 +31,11 @@ test "an item can end its line early" {
 
 test "a tall item makes only its own line taller, and a short one changes nothing" {
   items = [Item { width: 6, height: 3 }, Item { width: 6, height: 25 }, Item { width: 6 }]
-  expect wrap(Field { ..text([]), items }, 10).map(line => line.bottom()) == [10, 35, 45, 55]
+  expect wrap(Field { ..text([]), items }, small_card).map(line => line.bottom())
+    == [10, 35, 45, 55]
 }
 
 test "wrapping stops at the field's maximum" {
-  expect wrap(Field { ..text([9, 9, 9]), max_lines: 2 }, 10).map(line => Int(line.end)) == [1, 2]
+  expect wrap(Field { ..text([9, 9, 9]), max_lines: 2 }, small_card).map(line => Int(line.end))
+    == [1, 2]
 }

@@ -22,7 +22,9 @@ fn set_items(field: Field, count: Int, card: Card) -> Lines? {
   Lines { heights, last_width: x }
 }
 
-fn is_too_large(item: Item, card: Card) -> Bool { item.width > card.width }
+fn is_too_large(item: Item, card: Card) -> Bool {
+  item.width > card.width or (item.height else 0) > card.height
+}
 
 // Returns how many lines it takes to reach the item at `index`.
 pub fn line_count_through(field: Field, index: Int, card: Card) -> Int {
@@ -37,6 +39,7 @@ pub fn line_heights(field: Field, shown: Int, card: Card) -> List<Int>? {
   is_mid_line = field.items.get(shown - 1) is some(last)
     and field.items.get(shown) is some(next)
     and not last.ends_line
+    and not is_too_large(next, card)
     and x + last.space_after + next.width <= card.width
 
   is_cut = shown < field.items.size
@@ -76,7 +79,7 @@ fn has_content(field: Field) -> Bool {
   not field.items.is_empty() or field.link?.visibility == :always
 }
 
-// A field with nothing more that it could show isn't below its minimum, however few lines it has.
+// A field that's shown whole, or up to an item that's too large, isn't below its minimum.
 pub fn lacks_lines(card: Card, index: Size, line_count: Int, shown: Int) -> Bool {
   field = card.fields[index]
   line_count < field.min_lines
