@@ -109,3 +109,12 @@ pub spec fn fits_without_overlap(layouts: [FieldLayout], card: Card) -> Bool {
 pub spec fn are_aligned(a: [FieldLayout], b: [FieldLayout]) -> Bool {
   a.size == b.size and every index, layout in a { layout.top == b[index].top }
 }
+
+pub spec fn has_content(field: Field) -> Bool {
+  field.items.size > 0 or (field.link is some(link) and link.visibility is :always)
+}
+
+// The total of the heights, with a gap between those that aren't 0.
+pub spec fn stacked_height(heights: [Int], gap: Int) -> Int {
+  heights.sum() + max(heights.count(height => height > 0) - 1, 0) * gap
+}

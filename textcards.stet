@@ -8,6 +8,7 @@ import ./layout/fitting
 import ./layout/placing
 import ./layout/sharing
 import ./rules
+import ./rules/refusals
 
 // A distance in a unit of the caller's choice, such as a terminal cell or 1/64 of a pixel. Whole
 // numbers make "it fits" exact, and 32 bits leave room to add them up.
@@ -109,6 +110,8 @@ LayoutError is Shown {
 // Returns a layout for each of the card's fields, in the same order.
 export fn lay_out(card: Card) -> List<FieldLayout> fails LayoutError {
   claim terminates
+  claim succeeds == refusals.is_acceptable([card])
+  claim if fails error { refusals.explains(error, [card]) }
   claim if succeeds { rules.keeps_content(result, card) }
   claim if succeeds { rules.defers_to(result, card, result, card) }
   claim if succeeds { rules.fits_without_overlap(result, card) }
@@ -121,6 +124,8 @@ export fn lay_out(card: Card) -> List<FieldLayout> fails LayoutError {
 // them. Each card's positions are measured from its own corner.
 export fn lay_out_row(cards: [Card]) -> List<List<FieldLayout>> fails LayoutError {
   claim terminates
+  claim succeeds == refusals.is_acceptable(cards)
+  claim if fails error { refusals.explains(error, cards) }
   claim if succeeds { result.size == cards.size }
   claim if succeeds {
     every at, card in cards { rules.keeps_content(result[at], card) }
@@ -145,6 +150,9 @@ export fn lay_out_row(cards: [Card]) -> List<List<FieldLayout>> fails LayoutErro
   options = cards.map(card => aligning.options_of(card))
   demands = aligning.demands_of(cards, options)
   needed_height = sharing.least_height(demands, first.gap)
+  prove demands.map(demand => demand.least)
+    == range_list(0, first.fields.size).map(index => refusals.first_line_height(cards, index))
+  prove needed_height == refusals.needed_height(cards)
   if needed_height > first.height { fail :too_short(TooShort { needed_height }) }
 
   heights = sharing.share(demands, first.height - needed_height)
@@ -162,11 +170,12 @@ export fn lay_out_row(cards: [Card]) -> List<List<FieldLayout>> fails LayoutErro
 }
 
 fn check_row(cards: [Card]) fails LayoutError {
-  claim if succeeds {
-    every card in cards { aligning.can_align(card, cards[0]) }
-  }
+  claim succeeds == every card in cards { refusals.suits_row(card, cards[0]) }
+  claim if fails error { refusals.explains(error, cards) }
 
   for at, card in cards {
+    invariant every done in 0..at { refusals.suits_row(cards[done], cards[0]) }
+
     if not aligning.can_align(card, cards[0]) { fail :mismatched(Mismatched { card: at }) }
     for index, field in card.fields {
       needed_width = fitting.least_width(field)

@@ -1,6 +1,7 @@
 // Treats the same field on each card of a row as one, so that they all get the same share.
 
 import ../rules
+import ../rules/refusals { first_line_height }
 import ../textcards { Card, FieldLayout }
 import ./fitting { Options }
 import ./placing
@@ -30,10 +31,14 @@ pub fn demands_of(cards: [Card], options: [List<Options>]) -> List<Demand> {
 
   claim every at, card in cards { cover(result, options[at], card) }
   claim every demand in result { demand.is_consistent() }
+  claim every index, demand in result { demand.least == first_line_height(cards, index) }
 
   var demands = cards[0].fields.map(field => Demand { priority: field.priority })
   for at, card in cards {
     invariant every done in 0..at { cover(demands, options[done], cards[done]) }
+    invariant every index, demand in demands {
+      demand.least == first_line_height(cards[..at], index)
+    }
 
     include_card(edit demands, card, options[at])
   }
@@ -47,6 +52,9 @@ fn include_card(edit demands: [Demand], card: Card, options: [Options]) {
   claim every demand in demands { demand.is_consistent() }
   claim cover(demands, options, card)
   claim every index, demand in demands { demand.minimum >= (old demands)[index].minimum }
+  claim every index, demand in demands {
+    demand.least == max((old demands)[index].least, fitting.least_height(card.fields[index]))
+  }
 
   for index, field in card.fields { demands[index].include(options[index].demand(field)) }
 }

@@ -1,7 +1,7 @@
 // Lists the ways in which a field can end, each with room on its last line for the ellipsis and the
 // link that it would need.
 
-import ../rules { is_below_minimum }
+import ../rules { has_content, is_below_minimum }
 import ../textcards { Field, Link }
 import ./sharing { Demand }
 import ./wrapping { Frame, Line }
@@ -22,7 +22,9 @@ pub fn Options.new(field: Field, frame: Frame) -> Options {
 
 pub fn Options.demand(self, field: Field) -> Demand {
   claim result.priority == field.priority and @reach_minimum_in(result.minimum, field)
-  claim if @are_for(field) { result.is_consistent() }
+  claim if @are_for(field) {
+    result.is_consistent() and result.least == least_height(field)
+  }
 
   // A field that's too short to reach its minimum is satisfied only by showing all that it can.
   minimum = @fits.first_where(fit => fit.line_count >= field.min_lines) else @fits[@fits.size - 1]
@@ -79,7 +81,7 @@ fn fits_of(field: Field, lines: [Line], frame: Frame) -> List<Fit> {
   proved require wrapping.is_wrapping(lines, field, frame)
   proved require wrapping.reaches_minimum(lines, field, frame) and least_width(field) <= frame.width
   claim are_in_order(result) and last_has_minimum(result, field, frame)
-  claim are_all_blank_or_none(result)
+  claim are_all_blank_or_none(result) and starts_with_least(result, field)
   claim every fit in result { ends_in(fit, lines, field, frame) }
 
   if field.items.is_empty() and link_after(field, 0) is none {
@@ -91,6 +93,7 @@ fn fits_of(field: Field, lines: [Line], frame: Frame) -> List<Fit> {
   for index, line in lines {
     invariant every fit in fits { ends_in(fit, lines, field, frame) and fit.height > 0 }
     invariant if index > 0 { has_lines(fits, min(index, field.min_lines)) }
+    invariant if index == 0 { fits.is_empty() } else { starts_with_least(fits, field) }
 
     // Every part of the line is tried, since the whole field may fit where less of it wouldn't fit
     // with an ellipsis.
@@ -100,6 +103,12 @@ fn fits_of(field: Field, lines: [Line], frame: Frame) -> List<Fit> {
       invariant part.start == line.start and line.start <= part.end <= line.end
       invariant part.top == line.top and part.is_measured(field)
       invariant are_in_order(fits) and every fit in fits { fit.line_count <= index + 1 }
+      invariant if index == 0 and part.is_empty() {
+        fits.is_empty()
+      } else {
+        starts_with_least(fits, field)
+      }
+
       invariant if part.is_empty() {
         part.width == 0
       } else {
@@ -134,6 +143,7 @@ pub spec fn Options.are_for(self, field: Field) -> Bool {
   wrapping.is_wrapping(@lines, field, @frame)
     and are_in_order(@fits)
     and are_all_blank_or_none(@fits)
+    and starts_with_least(@fits, field)
     and last_has_minimum(@fits, field, @frame)
     and every fit in @fits { ends_in(fit, @lines, field, @frame) }
 }
@@ -167,6 +177,14 @@ spec fn are_in_order(fits: [Fit]) -> Bool {
 
 spec fn are_all_blank_or_none(fits: [Fit]) -> Bool {
   fits.all(fit => fit.height == 0) or fits.all(fit => fit.height > 0)
+}
+
+pub spec fn least_height(field: Field) -> Int {
+  if has_content(field) { field.line_height } else { 0 }
+}
+
+spec fn starts_with_least(fits: [Fit], field: Field) -> Bool {
+  fits.size > 0 and fits[0].height == least_height(field)
 }
 
 spec fn has_lines(fits: [Fit], count: Int) -> Bool {

@@ -3,17 +3,16 @@
 import ../rules
 import ../textcards { Field, FieldLayout, ItemRange, Length, Piece, PieceKind }
 import ./fitting { Fit, Options }
-import ./sharing
 import ./wrapping { Line }
 
 // Stacks the heights, with `gap` between those that aren't 0, and returns where each starts.
 pub fn tops(heights: [Int], gap: Length) -> List<Int> {
   proved require every height in heights { height >= 0 }
-  claim are_stacked(result, heights, sharing.stacked_height(heights, gap))
+  claim are_stacked(result, heights, rules.stacked_height(heights, gap))
 
   var starts = List<Int>(), bottom = 0
   for index, height in heights {
-    invariant bottom == sharing.stacked_height(heights[..index], gap)
+    invariant bottom == rules.stacked_height(heights[..index], gap)
     invariant are_stacked(starts, heights[..index], bottom)
 
     top = if bottom > 0 and height > 0 { bottom + gap } else { bottom }

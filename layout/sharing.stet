@@ -1,5 +1,7 @@
 // Shares a height among fields. It knows the heights that each can use, and nothing about text.
 
+import ../rules { stacked_height }
+
 pub data Demand {
   priority: Int,
   // The height of the first line, which is always granted.
@@ -98,11 +100,6 @@ fn grant(take requests: List<Request>, edit heights: [Int], edit left: Int) {
       left -= extra
     }
   }
-}
-
-// The total of the heights, with a gap between those that aren't 0.
-pub spec fn stacked_height(heights: [Int], gap: Int) -> Int {
-  heights.sum() + max(heights.count(height => height > 0) - 1, 0) * gap
 }
 
 // A field with no first line asks for nothing, so growing never adds a gap.
