@@ -2,6 +2,7 @@
 // link that it would need.
 
 import ../rules { has_content, is_below_minimum }
+import ../rules/typesetting { can_end, height_of, run_height, width_with_ending }
 import ../textcards { Field, Link }
 import ./sharing { Demand }
 import ./wrapping { Frame, Line }
@@ -42,6 +43,8 @@ pub fn Options.demand(self, field: Field) -> Demand {
 pub fn Options.best_fit(self, field: Field, height: Int, cutoff: Int) -> Fit {
   proved require @are_for(field)
   claim ends_in(result, @lines, field, @frame) and result.height <= height
+  claim can_end(field, @frame, result.line_count, result.shown)
+  claim result.height == height_of(field, @frame, result.line_count, result.shown)
   claim if result.line_count > field.min_lines { field.priority >= cutoff }
   claim if field.priority >= cutoff and @reach_minimum_in(height, field) {
     not is_below_minimum(field, @frame, result.line_count, result.shown)
@@ -141,6 +144,7 @@ fn keep_if_useful(edit fits: List<Fit>, fit: Fit, min_lines: Int) {
 
 pub spec fn Options.are_for(self, field: Field) -> Bool {
   wrapping.is_wrapping(@lines, field, @frame)
+    and wrapping.are_typeset(@lines, field, @frame)
     and are_in_order(@fits)
     and are_all_blank_or_none(@fits)
     and starts_with_least(@fits, field)
@@ -150,23 +154,14 @@ pub spec fn Options.are_for(self, field: Field) -> Bool {
 
 // The fit stops somewhere on its last line, and leaves room there for its ending.
 pub spec fn ends_in(fit: Fit, lines: [Line], field: Field, frame: Frame) -> Bool {
-  if fit.line_count == 0 { return fit.shown == 0 and field.items.size == 0 }
+  if not has_content(field) {
+    return fit.line_count == 0 and fit.shown == 0 and fit.height == 0
+  }
+
   line = lines.get(fit.line_count - 1) else return false
   line.start <= fit.shown <= line.end
-    and fit.height == line.top + wrapping.run_height(field, line.start, fit.shown)
+    and fit.height == line.top + run_height(field, line.start, fit.shown)
     and width_with_ending(field, line.start, fit.shown) <= frame.width
-}
-
-// The width of a last line that holds the items in start..end.
-pub spec fn width_with_ending(field: Field, start: Int, end: Int) -> Int {
-  is_cut = end < field.items.size
-  text =
-    wrapping.run_width(field.items, start, end) + (if is_cut { field.ellipsis_width } else { 0 })
-  if field.link is some(link) and (is_cut or link.visibility is :always) {
-    text + (if is_cut or start < end { link.space_before } else { 0 }) + link.width
-  } else {
-    text
-  }
 }
 
 spec fn are_in_order(fits: [Fit]) -> Bool {

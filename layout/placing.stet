@@ -1,6 +1,7 @@
 // Turns the heights and fits that were chosen into positions.
 
 import ../rules
+import ../rules/typesetting
 import ../textcards { Field, FieldLayout, ItemRange, Length, Piece, PieceKind }
 import ./fitting { Fit, Options }
 import ./wrapping { Line }
@@ -70,7 +71,7 @@ fn place_items(edit pieces: List<Piece>, field: Field, line: Line, number: Size)
   for index in line.start..line.end {
     invariant every piece in pieces { rules.ends_before(piece, x, line.top) }
     invariant x
-      == wrapping.run_width(field.items, line.start, index)
+      == typesetting.run_width(field.items, line.start, index)
         + (if index == line.start { 0 } else { field.items[index - 1].space_after })
 
     item = field.items[index]

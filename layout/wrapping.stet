@@ -1,6 +1,7 @@
 // Breaks a field's items into lines, however many of them the card has room for.
 
 import ../rules { is_below_minimum, is_too_large }
+import ../rules/typesetting { line_end, line_start, line_top, run_height, run_width }
 import ../textcards { Field, Item, Length }
 
 // The size of a card.
@@ -48,11 +49,16 @@ pub fn Line.cut_at(self, end: Size, field: Field) -> Line {
 pub fn wrap(field: Field, frame: Frame) -> List<Line> {
   claim is_wrapping(result, field, frame)
   claim reaches_minimum(result, field, frame)
+  claim are_typeset(result, field, frame)
 
   var lines = List<Line>(), next = Line.empty(0, 0, field.line_height)
   loop {
     decreases field.items.size - next.start
     invariant every line in lines { line.end <= next.start }
+    invariant are_typeset(lines, field, frame) and lines.size != field.max_lines
+    invariant every line in lines { line.start < line.end }
+    invariant next.start == line_start(field, frame, lines.size)
+      and next.top == line_top(field, frame, lines.size)
     invariant if lines.is_empty() {
       next.start == 0 and next.top == 0
     } else {
@@ -69,6 +75,7 @@ pub fn wrap(field: Field, frame: Frame) -> List<Line> {
 fn filled(empty: Line, field: Field, frame: Frame) -> Line {
   proved require empty.is_empty() and empty.is_measured(field)
   claim result.start == empty.start and result.top == empty.top
+  claim result.end == line_end(field, frame, empty.start, empty.start)
   claim result.is_measured(field) and result.width <= frame.width
   claim if result.is_empty() and field.items.get(result.end) is some(next) {
     is_too_large(next, frame)
@@ -76,30 +83,19 @@ fn filled(empty: Line, field: Field, frame: Frame) -> Line {
 
   var line = empty
   while line.end < field.items.size {
+    invariant line.start == empty.start and line.is_measured(field)
+    invariant line.is_empty() or not field.items[line.end - 1].ends_line
+    invariant line_end(field, frame, empty.start, line.end)
+      == line_end(field, frame, empty.start, empty.start)
+
     longer = line.extended(field.items)
+    prove longer.is_measured(field)
     if longer.width > frame.width or (field.items[line.end].height else 0) > frame.height { break }
     line = longer
     if field.items[line.end - 1].ends_line { break }
   }
 
   line
-}
-
-// The width of the items in start..end, with the spaces between them.
-pub spec fn run_width(items: [Item], start: Int, end: Int) -> Int {
-  claim result >= 0
-
-  if not (0 <= start < end <= items.size) { return 0 }
-  space = if end - 1 == start { 0 } else { items[end - 2].space_after }
-  run_width(items, start, end - 1) + space + items[end - 1].width
-}
-
-// The height of a line that holds the items in start..end.
-pub spec fn run_height(field: Field, start: Int, end: Int) -> Int {
-  claim result >= field.line_height
-
-  if not (0 <= start < end <= field.items.size) { return field.line_height }
-  max(run_height(field, start, end - 1), field.items[end - 1].height else 0)
 }
 
 pub spec fn Line.is_measured(self, field: Field) -> Bool {
@@ -121,6 +117,16 @@ pub spec fn is_wrapping(lines: [Line], field: Field, frame: Frame) -> Bool {
       line.is_measured(field) and line.width <= frame.width and line.top >= 0
     })
     and every index in 1..lines.size { lines[index].follows(lines[index - 1]) }
+}
+
+// The lines break where they should, there aren't too many, and only the last can be empty.
+pub spec fn are_typeset(lines: [Line], field: Field, frame: Frame) -> Bool {
+  lines.size <= (field.max_lines else lines.size) and every number, line in lines {
+    line.start == line_start(field, frame, number)
+      and line.end == line_start(field, frame, number + 1)
+      and line.top == line_top(field, frame, number)
+      and (line.start < line.end or number == lines.size - 1)
+  }
 }
 
 // Wrapping didn't stop while the field was still below its minimum.
