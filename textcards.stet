@@ -8,6 +8,7 @@ import ./layout/fitting
 import ./layout/placing
 import ./layout/sharing
 import ./rules
+import ./rules/drawing
 import ./rules/refusals
 
 // A distance in a unit of the caller's choice, such as a terminal cell or 1/64 of a pixel. Whole
@@ -115,6 +116,7 @@ export fn lay_out(card: Card) -> List<FieldLayout> fails LayoutError {
   claim if succeeds { rules.keeps_content(result, card) }
   claim if succeeds { rules.defers_to(result, card, result, card) }
   claim if succeeds { rules.fits_without_overlap(result, card) }
+  claim if succeeds { drawing.draws_card(result, card) }
 
   var row = lay_out_row([card])
   row.remove(0)
@@ -139,6 +141,10 @@ export fn lay_out_row(cards: [Card]) -> List<List<FieldLayout>> fails LayoutErro
 
   claim if succeeds {
     every at, card in cards { rules.fits_without_overlap(result[at], card) }
+  }
+
+  claim if succeeds {
+    every at, card in cards { drawing.draws_card(result[at], card) }
   }
 
   claim if succeeds {

@@ -1,6 +1,7 @@
 // Treats the same field on each card of a row as one, so that they all get the same share.
 
 import ../rules
+import ../rules/drawing
 import ../rules/refusals { first_line_height }
 import ../textcards { Card, FieldLayout }
 import ./fitting { Options }
@@ -106,6 +107,7 @@ spec fn cover(demands: [Demand], options: [Options], card: Card) -> Bool {
 pub spec fn is_sound(layouts: [FieldLayout], card: Card, tops: [Int], cutoff: Int) -> Bool {
   rules.keeps_content(layouts, card)
     and rules.fits_without_overlap(layouts, card)
+    and drawing.draws_card(layouts, card)
     and tops.size == layouts.size
     and (every index, layout in layouts { layout.top == tops[index] })
     and rules.meets_minimums_above(cutoff, layouts, card)

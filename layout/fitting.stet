@@ -96,6 +96,7 @@ fn fits_of(field: Field, lines: [Line], frame: Frame) -> List<Fit> {
   for index, line in lines {
     invariant every fit in fits { ends_in(fit, lines, field, frame) and fit.height > 0 }
     invariant if index > 0 { has_lines(fits, min(index, field.min_lines)) }
+    invariant if index > 0 { has_more(field, lines[index - 1].end) }
     invariant if index == 0 { fits.is_empty() } else { starts_with_least(fits, field) }
 
     // Every part of the line is tried, since the whole field may fit where less of it wouldn't fit
@@ -160,8 +161,14 @@ pub spec fn ends_in(fit: Fit, lines: [Line], field: Field, frame: Frame) -> Bool
 
   line = lines.get(fit.line_count - 1) else return false
   line.start <= fit.shown <= line.end
+    and has_more(field, line.start)
     and fit.height == line.top + run_height(field, line.start, fit.shown)
     and width_with_ending(field, line.start, fit.shown) <= frame.width
+}
+
+// A line that starts at this item wouldn't be blank.
+spec fn has_more(field: Field, start: Int) -> Bool {
+  start < field.items.size or (field.link is some(link) and link.visibility is :always)
 }
 
 spec fn are_in_order(fits: [Fit]) -> Bool {

@@ -1,10 +1,11 @@
 // Turns the heights and fits that were chosen into positions.
 
 import ../rules
+import ../rules/drawing
 import ../rules/typesetting
 import ../textcards { Field, FieldLayout, ItemRange, Length, Piece, PieceKind }
 import ./fitting { Fit, Options }
-import ./wrapping { Line }
+import ./wrapping { Frame, Line }
 
 // Stacks the heights, with `gap` between those that aren't 0, and returns where each starts.
 pub fn tops(heights: [Int], gap: Length) -> List<Int> {
@@ -33,12 +34,15 @@ pub fn place(field: Field, options: Options, fit: Fit, top: Int) -> FieldLayout 
   claim result.line_count == fit.line_count and result.shown.end == fit.shown
   claim result.top == top and result.height == fit.height
   claim rules.holds_its_pieces(result, options.frame.width)
+  claim drawing.draws_field(result, field, options.frame)
 
   lines = options.lines
   var pieces = List<Piece>()
   if fit.line_count > 0 {
     last_number = fit.line_count - 1
     for number, line in lines[..last_number] {
+      invariant drawing.fill_lines(pieces, number)
+        and are_drawn(pieces, field, options.frame, top, fit)
       invariant every piece in pieces {
         rules.lies_within(piece, options.frame.width, top, top + lines[number].top)
       }
@@ -48,8 +52,13 @@ pub fn place(field: Field, options: Options, fit: Fit, top: Int) -> FieldLayout 
 
     last = lines[last_number].cut_at(fit.shown, field).moved_down(top)
     place_items(edit pieces, field, last, last_number)
+    prove are_drawn(pieces, field, options.frame, top, fit)
     place_ending(edit pieces, field, last, last_number)
   }
+
+  prove are_drawn(pieces, field, options.frame, top, fit)
+  prove drawing.fill_lines(pieces, fit.line_count)
+  prove drawing.have_ending(pieces, field, fit.shown)
 
   FieldLayout {
     top,
@@ -66,6 +75,10 @@ fn place_items(edit pieces: List<Piece>, field: Field, line: Line, number: Size)
   proved require rules.are_apart(pieces)
     and every piece in pieces { piece.y + piece.height <= line.top }
   claim are_first_items(pieces, line.end) and adds_to_line(pieces, old pieces, line, line.width)
+  claim draws_on_line(pieces, old pieces, field, line, number)
+  claim if drawing.fill_lines(old pieces, number) {
+    drawing.fill_lines(pieces, if line.is_empty() { number } else { number + 1 })
+  }
 
   var x = 0
   for index in line.start..line.end {
@@ -119,6 +132,32 @@ spec fn adds_to_line(pieces: [Piece], before: [Piece], line: Line, width: Int) -
     } else {
       rules.lies_within(piece, width, line.top, line.top + line.height)
     }
+  }
+}
+
+// `pieces` is `before`, and then pieces that have their sizes and places on the line with `number`.
+spec fn draws_on_line(
+  pieces: [Piece],
+  before: [Piece],
+  field: Field,
+  line: Line,
+  number: Int,
+) -> Bool {
+  pieces.size >= before.size and every index, piece in pieces {
+    if index < before.size {
+      piece == before[index]
+    } else {
+      piece.line == number
+        and drawing.has_given_size(piece, field)
+        and drawing.is_on_line(piece, field, line.start, line.end, line.top)
+    }
+  }
+}
+
+spec fn are_drawn(pieces: [Piece], field: Field, frame: Frame, top: Int, fit: Fit) -> Bool {
+  every piece in pieces {
+    drawing.has_given_size(piece, field)
+      and drawing.is_in_place(piece, field, frame, top, fit.line_count, fit.shown)
   }
 }
 
