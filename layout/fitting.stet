@@ -1,8 +1,12 @@
 // Lists the ways in which a field can end, each with room on its last line for the ellipsis and the
 // link that it would need.
 
+part proofs/fitting
+
 import ../rules { has_content, is_below_minimum }
-import ../rules/typesetting { can_end, height_of, run_height, width_with_ending }
+import ../rules/typesetting {
+  can_end, height_of, line_start, line_top, run_height, width_with_ending,
+}
 import ../textcards { Field, Link }
 import ./sharing { Demand }
 import ./wrapping { Frame, Line }
@@ -83,6 +87,9 @@ pub fn width_as_last(field: Field, line: Line) -> Int {
 fn fits_of(field: Field, lines: [Line], frame: Frame) -> List<Fit> {
   proved require wrapping.is_wrapping(lines, field, frame)
   proved require wrapping.reaches_minimum(lines, field, frame) and least_width(field) <= frame.width
+  proved require wrapping.are_typeset(lines, field, frame)
+  proved require wrapping.hold_all_they_can(lines, field, frame)
+  claim are_complete(result, field, frame) and approach_minimum(result, field, frame)
   claim are_in_order(result) and last_has_minimum(result, field, frame)
   claim are_all_blank_or_none(result) and starts_with_least(result, field)
   claim every fit in result { ends_in(fit, lines, field, frame) }
@@ -94,10 +101,11 @@ fn fits_of(field: Field, lines: [Line], frame: Frame) -> List<Fit> {
   reachable = lines[lines.size - 1].end
   var fits = List<Fit>()
   for index, line in lines {
-    invariant every fit in fits { ends_in(fit, lines, field, frame) and fit.height > 0 }
-    invariant if index > 0 { has_lines(fits, min(index, field.min_lines)) }
-    invariant if index > 0 { has_more(field, lines[index - 1].end) }
-    invariant if index == 0 { fits.is_empty() } else { starts_with_least(fits, field) }
+    invariant are_listed_before(fits, field, frame, index, line_start(field, frame, index))
+    invariant every fit in fits { ends_in(fit, lines, field, frame) and fit.shown < reachable }
+    invariant if index > 0 {
+      has_more(field, lines[index - 1].end) and not lines[index - 1].is_empty()
+    }
 
     // Every part of the line is tried, since the whole field may fit where less of it wouldn't fit
     // with an ellipsis.
@@ -106,13 +114,8 @@ fn fits_of(field: Field, lines: [Line], frame: Frame) -> List<Fit> {
       decreases line.end - part.end
       invariant part.start == line.start and line.start <= part.end <= line.end
       invariant part.top == line.top and part.is_measured(field)
-      invariant are_in_order(fits) and every fit in fits { fit.line_count <= index + 1 }
-      invariant if index == 0 and part.is_empty() {
-        fits.is_empty()
-      } else {
-        starts_with_least(fits, field)
-      }
-
+      invariant are_listed_before(fits, field, frame, index, part.end)
+      invariant every fit in fits { ends_in(fit, lines, field, frame) and fit.shown < reachable }
       invariant if part.is_empty() {
         part.width == 0
       } else {
@@ -121,8 +124,14 @@ fn fits_of(field: Field, lines: [Line], frame: Frame) -> List<Fit> {
 
       if width_as_last(field, part) <= frame.width {
         fit = Fit { line_count: index + 1, shown: part.end, height: part.bottom() }
+        prove ends_in(fit, lines, field, frame)
+        spec before = fits
         keep_if_useful(edit fits, fit, field.min_lines)
-        if fit.shown == reachable { return fits }
+        proof one_more_is_matched(fits, before, field, frame, index, part.end)
+        if fit.shown == reachable {
+          proof later_endings_add_nothing(fits, lines, field, frame, index)
+          return fits
+        }
       }
 
       if part.end == line.end { break }
@@ -134,6 +143,17 @@ fn fits_of(field: Field, lines: [Line], frame: Frame) -> List<Fit> {
 }
 
 fn keep_if_useful(edit fits: List<Fit>, fit: Fit, min_lines: Int) {
+  proved require if fits.last() is some(previous) {
+    previous.is_within(fit)
+      and previous.line_count >= min(fit.line_count - 1, min_lines)
+      and (previous.height < fit.height or previous.line_count == fit.line_count)
+  }
+
+  claim have_match(fits, min_lines, fit.line_count, fit.shown, fit.height)
+  claim every earlier in old fits {
+    have_match(fits, min_lines, earlier.line_count, earlier.shown, earlier.height)
+  }
+
   if fits.last() is some(previous) {
     // An optional line that would hold only the ellipsis is better given to another field.
     if fit.shown == previous.shown and fit.line_count > min_lines { return }
@@ -147,6 +167,8 @@ pub spec fn Options.are_for(self, field: Field) -> Bool {
   wrapping.is_wrapping(@lines, field, @frame)
     and wrapping.are_typeset(@lines, field, @frame)
     and are_in_order(@fits)
+    and are_complete(@fits, field, @frame)
+    and approach_minimum(@fits, field, @frame)
     and are_all_blank_or_none(@fits)
     and starts_with_least(@fits, field)
     and last_has_minimum(@fits, field, @frame)
@@ -173,8 +195,58 @@ spec fn has_more(field: Field, start: Int) -> Bool {
 
 spec fn are_in_order(fits: [Fit]) -> Bool {
   every later in 0..fits.size {
-    every earlier in 0..later { fits[earlier].line_count <= fits[later].line_count }
+    every earlier in 0..later { fits[earlier].is_within(fits[later]) }
   }
+}
+
+pub spec fn Fit.is_within(self, other: Fit) -> Bool {
+  @line_count <= other.line_count and @shown <= other.shown and @height <= other.height
+}
+
+// No fit skips past the minimum, and only the last can have it with fewer lines.
+spec fn approach_minimum(fits: [Fit], field: Field, frame: Frame) -> Bool {
+  every index, fit in fits {
+    if fit.line_count > field.min_lines {
+      index > 0 and fits[index - 1].line_count >= field.min_lines
+    } else if fit.line_count < field.min_lines and index < fits.size - 1 {
+      is_below_minimum(field, frame, fit.line_count, fit.shown)
+    } else {
+      true
+    }
+  }
+}
+
+// Wherever the field could end, one of the fits is as good.
+spec fn are_complete(fits: [Fit], field: Field, frame: Frame) -> Bool {
+  opaque
+
+  last = fits.last() else return false
+  every line_count: Int {
+    every shown: Int {
+      if can_end(field, frame, line_count, shown) {
+        have_match(
+          fits,
+          field.min_lines,
+          line_count,
+          shown,
+          height_of(field, frame, line_count, shown),
+        ) or last.is_as_good(line_count, shown, height_of(field, frame, line_count, shown))
+      }
+    }
+  }
+}
+
+// A fit is as good as this ending, and as near to the field's minimum.
+spec fn have_match(fits: [Fit], min_lines: Int, line_count: Int, shown: Int, height: Int) -> Bool {
+  opaque
+
+  any fit in fits {
+    fit.is_as_good(line_count, shown, height) and fit.line_count >= min(line_count, min_lines)
+  }
+}
+
+spec fn Fit.is_as_good(self, line_count: Int, shown: Int, height: Int) -> Bool {
+  @line_count <= line_count and @shown >= shown and @height <= height
 }
 
 spec fn are_all_blank_or_none(fits: [Fit]) -> Bool {

@@ -49,16 +49,18 @@ pub fn Line.cut_at(self, end: Size, field: Field) -> Line {
 pub fn wrap(field: Field, frame: Frame) -> List<Line> {
   claim is_wrapping(result, field, frame)
   claim reaches_minimum(result, field, frame)
-  claim are_typeset(result, field, frame)
+  claim are_typeset(result, field, frame) and hold_all_they_can(result, field, frame)
 
   var lines = List<Line>(), next = Line.empty(0, 0, field.line_height)
   loop {
     decreases field.items.size - next.start
+    invariant next.start <= field.items.size
     invariant every line in lines { line.end <= next.start }
     invariant are_typeset(lines, field, frame) and lines.size != field.max_lines
     invariant every line in lines { line.start < line.end }
     invariant next.start == line_start(field, frame, lines.size)
       and next.top == line_top(field, frame, lines.size)
+    invariant every index in 0..next.start { not is_too_large(field.items[index], frame) }
     invariant if lines.is_empty() {
       next.start == 0 and next.top == 0
     } else {
@@ -77,6 +79,7 @@ fn filled(empty: Line, field: Field, frame: Frame) -> Line {
   claim result.start == empty.start and result.top == empty.top
   claim result.end == line_end(field, frame, empty.start, empty.start)
   claim result.is_measured(field) and result.width <= frame.width
+  claim every index in result.start..result.end { not is_too_large(field.items[index], frame) }
   claim if result.is_empty() and field.items.get(result.end) is some(next) {
     is_too_large(next, frame)
   }
@@ -127,6 +130,15 @@ pub spec fn are_typeset(lines: [Line], field: Field, frame: Frame) -> Bool {
       and line.top == line_top(field, frame, number)
       and (line.start < line.end or number == lines.size - 1)
   }
+}
+
+// Wrapping went on as long as it could, and took no item that's too large.
+pub spec fn hold_all_they_can(lines: [Line], field: Field, frame: Frame) -> Bool {
+  last = lines.last() else return false
+  (last.start == last.end or (field.max_lines is some(most) and lines.size == most))
+    and every index, item in field.items {
+      if index < last.end { not is_too_large(item, frame) }
+    }
 }
 
 // Wrapping didn't stop while the field was still below its minimum.

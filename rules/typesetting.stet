@@ -78,3 +78,18 @@ pub spec fn height_of(field: Field, frame: Frame, line_count: Int, shown: Int) -
   line_top(field, frame, line_count - 1)
     + run_height(field, line_start(field, frame, line_count - 1), shown)
 }
+
+pub proof fn nothing_follows_empty_line(field: Field, frame: Frame, empty: Int, later: Int) {
+  require 0 <= empty <= later
+    and line_start(field, frame, empty + 1) == line_start(field, frame, empty)
+  claim line_start(field, frame, later) == line_start(field, frame, empty)
+
+  if later > empty { nothing_follows_empty_line(field, frame, empty, later - 1) }
+}
+
+pub proof fn lines_go_down(field: Field, frame: Frame, earlier: Int, later: Int) {
+  require 0 <= earlier <= later
+  claim line_top(field, frame, earlier) <= line_top(field, frame, later)
+
+  if later > earlier { lines_go_down(field, frame, earlier, later - 1) }
+}

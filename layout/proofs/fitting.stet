@@ -1,0 +1,99 @@
+// Shows that `fits_of` misses no way for a field to end.
+
+part of fitting
+
+// What holds of the fits found so far, if the next to try would show `next` items and end on the
+// line with this number.
+spec fn are_listed_before(fits: [Fit], field: Field, frame: Frame, number: Int, next: Int) -> Bool {
+  are_in_order(fits)
+    and approach_minimum(fits, field, frame)
+    and are_complete_before(fits, field, frame, number, next)
+    and (if number == 0 and next == 0 { fits.size == 0 } else { starts_with_least(fits, field) })
+    and (if number > 0 { has_lines(fits, min(number, field.min_lines)) })
+    and every fit in fits {
+      fit.shown <= next
+        and if fit.line_count <= number {
+          fit.height <= line_top(field, frame, number)
+        } else {
+          fit.line_count == number + 1 and fit.height <= height_of(field, frame, number + 1, next)
+        }
+    }
+}
+
+spec fn are_complete_before(
+  fits: [Fit],
+  field: Field,
+  frame: Frame,
+  number: Int,
+  next: Int,
+) -> Bool {
+  every line_count: Int {
+    every shown: Int {
+      if can_end(field, frame, line_count, shown)
+          and (line_count <= number or (line_count == number + 1 and shown < next)) {
+        have_match(
+          fits,
+          field.min_lines,
+          line_count,
+          shown,
+          height_of(field, frame, line_count, shown),
+        )
+      }
+    }
+  }
+}
+
+proof fn one_more_is_matched(
+  fits: [Fit],
+  before: [Fit],
+  field: Field,
+  frame: Frame,
+  number: Int,
+  next: Int,
+) {
+  require are_complete_before(before, field, frame, number, next)
+  require every fit in before {
+    have_match(fits, field.min_lines, fit.line_count, fit.shown, fit.height)
+  }
+
+  require have_match(
+    fits,
+    field.min_lines,
+    number + 1,
+    next,
+    height_of(field, frame, number + 1, next),
+  )
+  claim are_complete_before(fits, field, frame, number, next + 1)
+}
+
+// Once a fit shows all that the lines hold, any later ending is only taller.
+proof fn later_endings_add_nothing(
+  fits: [Fit],
+  lines: [Line],
+  field: Field,
+  frame: Frame,
+  number: Int,
+) {
+  require 0 <= number < lines.size and has_content(field)
+  require wrapping.are_typeset(lines, field, frame)
+    and wrapping.hold_all_they_can(lines, field, frame)
+  require every line in lines { line.end <= lines[number].end }
+  require are_complete_before(fits, field, frame, number, lines[number].end + 1)
+  require fits.last() is some(last)
+    and last.is_as_good(number + 1, lines[number].end, line_top(field, frame, number + 1))
+  claim are_complete(fits, field, frame)
+
+  prove every line_count: Int {
+    if number + 1 < line_count <= (field.max_lines else line_count) {
+      line_start(field, frame, line_count) <= lines[number].end
+        and line_top(field, frame, line_count - 1) >= line_top(field, frame, number + 1)
+    }
+  } by {
+    typesetting.lines_go_down(field, frame, number + 1, line_count - 1)
+    if line_count > lines.size {
+      typesetting.nothing_follows_empty_line(field, frame, lines.size - 1, line_count)
+    } else {
+      prove line_start(field, frame, line_count) == lines[line_count - 1].end
+    }
+  }
+}
