@@ -31,7 +31,7 @@ pub fn demands_of(cards: [Card], options: [List<Options>]) -> List<Demand> {
   }
 
   claim every at, card in cards { cover(result, options[at], card) }
-  claim every demand in result { demand.is_consistent() }
+  claim every demand in result { demand.is_consistent() and demand.asks_for_minimum() }
   claim every index, demand in result { demand.least == first_line_height(cards, index) }
 
   var demands = cards[0].fields.map(field => Demand { priority: field.priority })
@@ -49,8 +49,8 @@ pub fn demands_of(cards: [Card], options: [List<Options>]) -> List<Demand> {
 
 fn include_card(edit demands: [Demand], card: Card, options: [Options]) {
   proved require are_for(options, card) and have_priorities(demands, card)
-  proved require every demand in demands { demand.is_consistent() }
-  claim every demand in demands { demand.is_consistent() }
+  proved require every demand in demands { demand.is_consistent() and demand.asks_for_minimum() }
+  claim every demand in demands { demand.is_consistent() and demand.asks_for_minimum() }
   claim cover(demands, options, card)
   claim every index, demand in demands { demand.minimum >= (old demands)[index].minimum }
   claim every index, demand in demands {

@@ -28,7 +28,7 @@ pub fn Options.new(field: Field, frame: Frame) -> Options {
 pub fn Options.demand(self, field: Field) -> Demand {
   claim result.priority == field.priority and @reach_minimum_in(result.minimum, field)
   claim if @are_for(field) {
-    result.is_consistent() and result.least == least_height(field)
+    result.is_consistent() and result.asks_for_minimum() and result.least == least_height(field)
   }
 
   // A field that's too short to reach its minimum is satisfied only by showing all that it can.

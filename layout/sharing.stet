@@ -34,13 +34,30 @@ pub fn least_height(demands: [Demand], gap: Int) -> Int {
 
 // Returns a height for each demand. `spare` is the room that's left once each has its least.
 pub fn share(demands: [Demand], spare: Int) -> List<Int> {
-  proved require spare >= 0 and every demand in demands { demand.is_consistent() }
+  proved require spare >= 0
+    and every demand in demands { demand.is_consistent() and demand.asks_for_minimum() }
   claim grew_from(result, demands.map(demand => demand.least))
   claim result.sum() <= demands.map(demand => demand.least).sum() + spare
+  claim every lowest: Int {
+    if is_cutoff(lowest, demands, result) {
+      are_settled(
+        demands,
+        result,
+        demands.map(demand => demand.least).sum() + spare - result.sum(),
+        lowest,
+      )
+    }
+  }
 
   var heights = demands.map(demand => demand.least), left = spare
   var required = List<Request>()
   for index, demand in demands {
+    invariant every at: Int {
+      every height: Int {
+        asks(required, at, height) == (0 <= at < index and demands[at].required.has(height))
+      }
+    }
+
     required.append(demand.required.map(height => Request {
       index,
       priority: demand.priority,
@@ -53,6 +70,15 @@ pub fn share(demands: [Demand], spare: Int) -> List<Int> {
   var optional = List<Request>()
   cutoff = optional_cutoff(demands, heights)
   for index, demand in demands {
+    invariant every at: Int {
+      every height: Int {
+        asks(optional, at, height)
+          == (0 <= at < index
+            and demands[at].priority >= cutoff
+            and demands[at].optional.has(height))
+      }
+    }
+
     if demand.priority < cutoff { continue }
     optional.append(demand.optional.map(height => Request {
       index,
@@ -62,6 +88,10 @@ pub fn share(demands: [Demand], spare: Int) -> List<Int> {
   }
 
   grant(optional, edit heights, edit left)
+
+  // A minimum that didn't fit before the optional lines were granted doesn't fit after.
+  prove is_cutoff(cutoff, demands, heights)
+  prove are_settled(demands, heights, left, cutoff)
   heights
 }
 
@@ -69,6 +99,7 @@ pub fn share(demands: [Demand], spare: Int) -> List<Int> {
 // field that's below its minimum.
 pub fn optional_cutoff(demands: [Demand], heights: [Int]) -> Int {
   require heights.size == demands.size
+  claim is_cutoff(result, demands, heights)
   claim every index, demand in demands {
     if demand.priority > result { heights[index] >= demand.minimum }
   }
@@ -86,13 +117,25 @@ pub fn optional_cutoff(demands: [Demand], heights: [Int]) -> Int {
 fn grant(take requests: List<Request>, edit heights: [Int], edit left: Int) {
   proved require left >= 0 and every request in requests { request.suits(heights) }
   claim grew_from(heights, old heights)
+  claim every index, height in heights { height + left <= (old heights)[index] + old left }
+  claim every index, height in heights {
+    height == (old heights)[index] or asks(old requests, index, height)
+  }
+
+  claim every request in old requests { not (0 < request.height - heights[request.index] <= left) }
   claim left >= 0 and heights.sum() + left == (old heights).sum() + old left
 
   // `~` reverses the order as `-` would, but can't overflow.
   requests.sort_by(request => (~request.priority, request.height))
-  for request in requests {
+  for at, request in requests {
     // Room only moves from what's left to a field, which is why the card never overflows.
     invariant left >= 0 and heights.sum() + left == (old heights).sum() + old left
+    invariant every index, height in heights { height + left <= (old heights)[index] + old left }
+    invariant every index, height in heights {
+      height == (old heights)[index] or asks(requests, index, height)
+    }
+
+    invariant every done in requests[..at] { not (0 < done.height - heights[done.index] <= left) }
 
     extra = request.height - heights[request.index]
     if 0 < extra <= left {
@@ -108,6 +151,37 @@ pub spec fn Demand.is_consistent(self) -> Bool {
     or (@least == 0
       and @required.all(height => height == 0)
       and @optional.all(height => height == 0))
+}
+
+pub spec fn Demand.asks_for_minimum(self) -> Bool { @minimum == 0 or @required.has(@minimum) }
+
+// `cutoff` is the priority of the most important demand that's below its minimum, if there is one.
+pub spec fn is_cutoff(cutoff: Int, demands: [Demand], heights: [Int]) -> Bool {
+  heights.size == demands.size
+    and (every index, demand in demands {
+      if heights[index] < demand.minimum { demand.priority <= cutoff }
+    })
+    and (cutoff == Int.min_value() or any index, demand in demands {
+      heights[index] < demand.minimum and demand.priority == cutoff
+    })
+}
+
+// Each demand has a height that it asked for, and `left` is too little to give it another.
+pub spec fn are_settled(demands: [Demand], heights: [Int], left: Int, cutoff: Int) -> Bool {
+  heights.size == demands.size and every index, demand in demands {
+    (heights[index] == demand.least or demand.may_have(heights[index], cutoff))
+      and every height: Int {
+        if demand.may_have(height, cutoff) { not (0 < height - heights[index] <= left) }
+      }
+  }
+}
+
+pub spec fn Demand.may_have(self, height: Int, cutoff: Int) -> Bool {
+  @required.has(height) or (@priority >= cutoff and @optional.has(height))
+}
+
+spec fn asks(requests: [Request], index: Int, height: Int) -> Bool {
+  any request in requests { request.index == index and request.height == height }
 }
 
 spec fn Request.suits(self, heights: [Int]) -> Bool {
