@@ -10,6 +10,7 @@ import ./layout/sharing
 import ./rules
 import ./rules/drawing
 import ./rules/refusals
+import ./rules/spare_room
 
 // A distance in a unit of the caller's choice, such as a terminal cell or 1/64 of a pixel. Whole
 // numbers make "it fits" exact, and 32 bits leave room to add them up.
@@ -117,8 +118,12 @@ export fn lay_out(card: Card) -> List<FieldLayout> fails LayoutError {
   claim if succeeds { rules.defers_to(result, card, result, card) }
   claim if succeeds { rules.fits_without_overlap(result, card) }
   claim if succeeds { drawing.draws_card(result, card) }
+  claim if succeeds {
+    spare_room.is_used([result], [card]) and spare_room.is_at_bottom([result], [card])
+  }
 
   var row = lay_out_row([card])
+  prove row == [row[0]]
   row.remove(0)
 }
 
@@ -151,6 +156,10 @@ export fn lay_out_row(cards: [Card]) -> List<List<FieldLayout>> fails LayoutErro
     every layouts in result { rules.are_aligned(layouts, result[0]) }
   }
 
+  claim if succeeds {
+    spare_room.is_used(result, cards) and spare_room.is_at_bottom(result, cards)
+  }
+
   first = cards.first() else return []
   check_row(cards)
   options = cards.map(card => aligning.options_of(card))
@@ -168,10 +177,14 @@ export fn lay_out_row(cards: [Card]) -> List<List<FieldLayout>> fails LayoutErro
   for at, card in cards {
     invariant row.size == at
     invariant every done in 0..at { aligning.is_sound(row[done], cards[done], tops, cutoff) }
+    invariant every done in 0..at {
+      aligning.has_best_fits(row[done], cards[done], options[done], heights, cutoff)
+    }
 
     row.push(aligning.place_card(card, options[at], tops, heights, cutoff))
   }
 
+  proof aligning.wastes_no_room(row, cards, options, demands, heights, cutoff)
   row
 }
 

@@ -1,9 +1,12 @@
 // Treats the same field on each card of a row as one, so that they all get the same share.
 
+part proofs/aligning
+
 import ../rules
 import ../rules/drawing
 import ../rules/refusals { first_line_height }
-import ../textcards { Card, FieldLayout }
+import ../rules/spare_room
+import ../textcards { Card, Field, FieldLayout }
 import ./fitting { Options }
 import ./placing
 import ./sharing { Demand }
@@ -31,12 +34,14 @@ pub fn demands_of(cards: [Card], options: [List<Options>]) -> List<Demand> {
   }
 
   claim every at, card in cards { cover(result, options[at], card) }
-  claim every demand in result { demand.is_consistent() and demand.asks_for_minimum() }
+  claim every demand in result { demand.is_consistent() and demand.lists_its_needs() }
   claim every index, demand in result { demand.least == first_line_height(cards, index) }
+  claim gather(result, cards, options, cards.size)
 
   var demands = cards[0].fields.map(field => Demand { priority: field.priority })
   for at, card in cards {
     invariant every done in 0..at { cover(demands, options[done], cards[done]) }
+    invariant gather(demands, cards, options, at)
     invariant every index, demand in demands {
       demand.least == first_line_height(cards[..at], index)
     }
@@ -49,12 +54,16 @@ pub fn demands_of(cards: [Card], options: [List<Options>]) -> List<Demand> {
 
 fn include_card(edit demands: [Demand], card: Card, options: [Options]) {
   proved require are_for(options, card) and have_priorities(demands, card)
-  proved require every demand in demands { demand.is_consistent() and demand.asks_for_minimum() }
-  claim every demand in demands { demand.is_consistent() and demand.asks_for_minimum() }
+  proved require every demand in demands { demand.is_consistent() and demand.lists_its_needs() }
+  claim every demand in demands { demand.is_consistent() and demand.lists_its_needs() }
   claim cover(demands, options, card)
   claim every index, demand in demands { demand.minimum >= (old demands)[index].minimum }
   claim every index, demand in demands {
     demand.least == max((old demands)[index].least, fitting.least_height(card.fields[index]))
+  }
+
+  claim every index, demand in demands {
+    is_joined(demand, (old demands)[index], options[index], card.fields[index])
   }
 
   for index, field in card.fields { demands[index].include(options[index].demand(field)) }
@@ -75,6 +84,7 @@ pub fn place_card(
 
   proved require placing.are_stacked(tops, heights, card.height)
   claim is_sound(result, card, tops, cutoff)
+  claim has_best_fits(result, card, options, heights, cutoff)
 
   List.filled_by(card.fields.size, index => {
     field = card.fields[index]
@@ -113,5 +123,52 @@ pub spec fn is_sound(layouts: [FieldLayout], card: Card, tops: [Int], cutoff: In
     and rules.meets_minimums_above(cutoff, layouts, card)
     and every index, field in card.fields {
       if layouts[index].line_count > field.min_lines { field.priority >= cutoff }
+    }
+}
+
+// The demands ask for what the first `count` cards offer, and nothing else.
+pub spec fn gather(demands: [Demand], cards: [Card], options: [List<Options>], count: Int) -> Bool {
+  count <= cards.size
+    and options.size == cards.size
+    and (every at, card in cards {
+      card.fields.size == demands.size and options[at].size == demands.size
+    })
+    and every index, demand in demands {
+      (demand.minimum == 0 or any at in 0..count {
+        not options[at][index].reach_minimum_in(demand.minimum - 1, cards[at].fields[index])
+      })
+        and every height: Int {
+          every cutoff: Int {
+            demand.may_have(height, cutoff) == any at in 0..count {
+              options[at][index].offer(height, cards[at].fields[index], cutoff)
+            }
+          }
+        }
+    }
+}
+
+// `demand` asks for what `before` did, and for what `options` offer.
+spec fn is_joined(demand: Demand, before: Demand, options: Options, field: Field) -> Bool {
+  (demand.minimum == before.minimum or not options.reach_minimum_in(demand.minimum - 1, field))
+    and every height: Int {
+      every cutoff: Int {
+        demand.may_have(height, cutoff)
+          == (before.may_have(height, cutoff) or options.offer(height, field, cutoff))
+      }
+    }
+}
+
+pub spec fn has_best_fits(
+  layouts: [FieldLayout],
+  card: Card,
+  options: [Options],
+  heights: [Int],
+  cutoff: Int,
+) -> Bool {
+  layouts.size == card.fields.size
+    and options.size == layouts.size
+    and heights.size == layouts.size
+    and every index, field in card.fields {
+      options[index].have_as_best(fitting.fit_of(layouts[index]), field, heights[index], cutoff)
     }
 }

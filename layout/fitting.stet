@@ -4,10 +4,11 @@
 part proofs/fitting
 
 import ../rules { has_content, is_below_minimum }
+import ../rules/spare_room
 import ../rules/typesetting {
   can_end, height_of, line_start, line_top, run_height, width_with_ending,
 }
-import ../textcards { Field, Link }
+import ../textcards { Card, Field, FieldLayout, Link }
 import ./sharing { Demand }
 import ./wrapping { Frame, Line }
 
@@ -28,7 +29,14 @@ pub fn Options.new(field: Field, frame: Frame) -> Options {
 pub fn Options.demand(self, field: Field) -> Demand {
   claim result.priority == field.priority and @reach_minimum_in(result.minimum, field)
   claim if @are_for(field) {
-    result.is_consistent() and result.asks_for_minimum() and result.least == least_height(field)
+    result.is_consistent() and result.lists_its_needs() and result.least == least_height(field)
+  }
+
+  claim if @are_for(field) { not @reach_minimum_in(result.minimum - 1, field) }
+  claim every height: Int {
+    every cutoff: Int {
+      result.may_have(height, cutoff) == @offer(height, field, cutoff)
+    }
   }
 
   // A field that's too short to reach its minimum is satisfied only by showing all that it can.
@@ -47,6 +55,7 @@ pub fn Options.demand(self, field: Field) -> Demand {
 pub fn Options.best_fit(self, field: Field, height: Int, cutoff: Int) -> Fit {
   proved require @are_for(field)
   claim ends_in(result, @lines, field, @frame) and result.height <= height
+  claim @have_as_best(result, field, height, cutoff)
   claim can_end(field, @frame, result.line_count, result.shown)
   claim result.height == height_of(field, @frame, result.line_count, result.shown)
   claim if result.line_count > field.min_lines { field.priority >= cutoff }
@@ -274,4 +283,27 @@ pub spec fn Options.reach_minimum_in(self, height: Int, field: Field) -> Bool {
   any index, fit in @fits {
     fit.height <= height and (fit.line_count >= field.min_lines or index == @fits.size - 1)
   }
+}
+
+// One of the fits that the field may use has exactly this height.
+pub spec fn Options.offer(self, height: Int, field: Field, cutoff: Int) -> Bool {
+  any fit in @fits { fit.height == height and fit.is_allowed(field, cutoff) }
+}
+
+pub spec fn Options.have_as_best(self, best: Fit, field: Field, height: Int, cutoff: Int) -> Bool {
+  best.height <= height
+    and (@reach_minimum_in(height, field)
+      or is_below_minimum(field, @frame, best.line_count, best.shown))
+    and @fits.has(best)
+    and every fit in @fits {
+      if fit.height <= height and fit.is_allowed(field, cutoff) { fit.is_within(best) }
+    }
+}
+
+spec fn Fit.is_allowed(self, field: Field, cutoff: Int) -> Bool {
+  @line_count <= field.min_lines or field.priority >= cutoff
+}
+
+pub spec fn fit_of(layout: FieldLayout) -> Fit {
+  Fit { line_count: layout.line_count, shown: layout.shown.end, height: layout.height }
 }

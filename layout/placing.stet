@@ -11,11 +11,17 @@ import ./wrapping { Frame, Line }
 pub fn tops(heights: [Int], gap: Length) -> List<Int> {
   proved require every height in heights { height >= 0 }
   claim are_stacked(result, heights, rules.stacked_height(heights, gap))
+  claim every index, start in result {
+    start + heights[index] == rules.stacked_height(heights[..index + 1], gap)
+  }
 
   var starts = List<Int>(), bottom = 0
   for index, height in heights {
     invariant bottom == rules.stacked_height(heights[..index], gap)
     invariant are_stacked(starts, heights[..index], bottom)
+    invariant every done, start in starts {
+      start + heights[done] == rules.stacked_height(heights[..done + 1], gap)
+    }
 
     top = if bottom > 0 and height > 0 { bottom + gap } else { bottom }
     starts.push(top)

@@ -35,7 +35,7 @@ pub fn least_height(demands: [Demand], gap: Int) -> Int {
 // Returns a height for each demand. `spare` is the room that's left once each has its least.
 pub fn share(demands: [Demand], spare: Int) -> List<Int> {
   proved require spare >= 0
-    and every demand in demands { demand.is_consistent() and demand.asks_for_minimum() }
+    and every demand in demands { demand.is_consistent() and demand.lists_its_needs() }
   claim grew_from(result, demands.map(demand => demand.least))
   claim result.sum() <= demands.map(demand => demand.least).sum() + spare
   claim every lowest: Int {
@@ -153,7 +153,9 @@ pub spec fn Demand.is_consistent(self) -> Bool {
       and @optional.all(height => height == 0))
 }
 
-pub spec fn Demand.asks_for_minimum(self) -> Bool { @minimum == 0 or @required.has(@minimum) }
+pub spec fn Demand.lists_its_needs(self) -> Bool {
+  (@least == 0 or @required.has(@least)) and (@minimum == 0 or @required.has(@minimum))
+}
 
 // `cutoff` is the priority of the most important demand that's below its minimum, if there is one.
 pub spec fn is_cutoff(cutoff: Int, demands: [Demand], heights: [Int]) -> Bool {

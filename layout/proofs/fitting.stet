@@ -1,4 +1,4 @@
-// Shows that `fits_of` misses no way for a field to end.
+// Shows that `fits_of` misses no way for a field to end, so the best fit is the best of them all.
 
 part of fitting
 
@@ -95,5 +95,34 @@ proof fn later_endings_add_nothing(
     } else {
       prove line_start(field, frame, line_count) == lines[line_count - 1].end
     }
+  }
+}
+
+// If `left` more room wouldn't reach another fit, it wouldn't reach a better ending of any kind.
+pub proof fn best_fit_makes_most_of(
+  options: Options,
+  layout: FieldLayout,
+  field: Field,
+  card: Card,
+  share: Int,
+  left: Int,
+  cutoff: Int,
+  allows_optional: Bool,
+) {
+  require options.are_for(field) and options.frame == rules.frame_of(card)
+  require options.have_as_best(fit_of(layout), field, share, cutoff)
+  require every height: Int {
+    if options.offer(height, field, cutoff) { not (0 < height - share <= left) }
+  }
+
+  require if allows_optional { field.priority >= cutoff }
+  claim spare_room.makes_most_of(share + left, allows_optional, layout, field, card)
+
+  prove every fit in options.fits {
+    if fit.height <= share + left and fit.is_allowed(field, cutoff) {
+      fit.is_within(fit_of(layout))
+    }
+  } by {
+    prove options.offer(fit.height, field, cutoff)
   }
 }

@@ -1,0 +1,141 @@
+// Shows that a row wastes no room, if its demands were settled and each field took its best fit.
+
+part of aligning
+
+pub proof fn wastes_no_room(
+  row: [List<FieldLayout>],
+  cards: [Card],
+  options: [List<Options>],
+  demands: [Demand],
+  heights: [Int],
+  cutoff: Int,
+) {
+  require is_made_from(row, cards, options, demands, heights, cutoff)
+  claim spare_room.is_used(row, cards) and spare_room.is_at_bottom(row, cards)
+
+  prove every index, height in heights { spare_room.tallest(row, index) == height } by {
+    share_is_filled(row, cards, options, demands, heights, cutoff, index)
+  }
+
+  prove every count in 0..=heights.size {
+    spare_room.used_height(row, count, cards[0].gap)
+      == rules.stacked_height(heights[..count], cards[0].gap)
+  } by {
+    prove range_list(0, count).map(index => spare_room.tallest(row, index)) == heights[..count]
+  }
+
+  prove every priority: Int {
+    if spare_room.may_have_optional(priority, row, cards) { priority >= cutoff }
+  } by {
+    cutoff_has_cause(row, cards, options, demands, heights, cutoff, priority)
+  }
+
+  left = cards[0].height - rules.stacked_height(heights, cards[0].gap)
+  prove left == cards[0].height - spare_room.used_height(row, heights.size, cards[0].gap)
+  prove every at, card in cards {
+    every index, field in card.fields {
+      spare_room.makes_most_of(
+        heights[index] + left,
+        spare_room.may_have_optional(field.priority, row, cards),
+        row[at][index],
+        field,
+        card,
+      )
+    }
+  } by {
+    fitting.best_fit_makes_most_of(
+      options[at][index],
+      row[at][index],
+      field,
+      card,
+      heights[index],
+      left,
+      cutoff,
+      spare_room.may_have_optional(field.priority, row, cards),
+    )
+  }
+}
+
+// A share is a height that some card asked for, so that card fills it.
+proof fn share_is_filled(
+  row: [List<FieldLayout>],
+  cards: [Card],
+  options: [List<Options>],
+  demands: [Demand],
+  heights: [Int],
+  cutoff: Int,
+  index: Int,
+) {
+  require is_made_from(row, cards, options, demands, heights, cutoff) and 0 <= index < heights.size
+  claim spare_room.tallest(row, index) == heights[index]
+
+  prove every layouts in row {
+    index < layouts.size and layouts[index].height <= heights[index]
+  }
+
+  prove heights[index] == 0 or demands[index].may_have(heights[index], cutoff)
+  prove every at, card in cards {
+    if options[at][index].offer(heights[index], card.fields[index], cutoff) {
+      row[at][index].height == heights[index]
+    }
+  }
+}
+
+// A field is only held back if the caller can see a more important one that's below its minimum.
+proof fn cutoff_has_cause(
+  row: [List<FieldLayout>],
+  cards: [Card],
+  options: [List<Options>],
+  demands: [Demand],
+  heights: [Int],
+  cutoff: Int,
+  priority: Int,
+) {
+  require is_made_from(row, cards, options, demands, heights, cutoff)
+  require priority >= Int.min_value() and spare_room.may_have_optional(priority, row, cards)
+  claim priority >= cutoff
+
+  prove every at, card in cards {
+    every index, field in card.fields {
+      if field.priority > priority { options[at][index].reach_minimum_in(heights[index], field) }
+    }
+  }
+
+  prove every index, demand in demands {
+    if demand.priority > priority { heights[index] >= demand.minimum }
+  }
+}
+
+// What each stage of `lay_out_row` says of its result.
+pub spec fn is_made_from(
+  row: [List<FieldLayout>],
+  cards: [Card],
+  options: [List<Options>],
+  demands: [Demand],
+  heights: [Int],
+  cutoff: Int,
+) -> Bool {
+  first = cards.first() else return false
+  row.size == cards.size
+    and Int.min_value() <= cutoff <= Int.max_value()
+    and (every height in heights { 0 <= height <= first.height })
+    and gather(demands, cards, options, cards.size)
+    and sharing.is_cutoff(cutoff, demands, heights)
+    and sharing.are_settled(
+      demands,
+      heights,
+      first.height - rules.stacked_height(heights, first.gap),
+      cutoff,
+    )
+    and (every demand in demands { demand.lists_its_needs() })
+    and every at, card in cards {
+      card.height == first.height
+        and card.gap == first.gap
+        and are_for(options[at], card)
+        and have_priorities(demands, card)
+        and has_best_fits(row[at], card, options[at], heights, cutoff)
+        and every index, layout in row[at] {
+          layout.top + heights[index] == rules.stacked_height(heights[..index + 1], first.gap)
+        }
+    }
+}

@@ -1,0 +1,81 @@
+// That no room is wasted, which is rule 5 of NOTES.md. Only claims use these.
+
+import ../rules { frame_of, is_below_minimum, meets_minimums_above, stacked_height }
+import ../textcards { Card, Field, FieldLayout }
+import ./typesetting { can_end, height_of }
+
+// No field could do better, even if it were given all the room that's left at the bottom of the
+// row.
+pub spec fn is_used(row: [List<FieldLayout>], cards: [Card]) -> Bool {
+  opaque
+
+  row.size == cards.size and every at, card in cards {
+    row[at].size == card.fields.size and every index, field in card.fields {
+      makes_most_of(
+        tallest(row, index) + card.height - used_height(row, card.fields.size, card.gap),
+        may_have_optional(field.priority, row, cards),
+        row[at][index],
+        field,
+        card,
+      )
+    }
+  }
+}
+
+// No way of ending within `room` shows more, or comes nearer to a minimum that hasn't been met.
+pub spec fn makes_most_of(
+  room: Int,
+  allows_optional: Bool,
+  layout: FieldLayout,
+  field: Field,
+  card: Card,
+) -> Bool {
+  opaque
+
+  frame = frame_of(card)
+  is_lacking = is_below_minimum(field, frame, layout.line_count, layout.shown.end)
+  every line_count: Int {
+    every shown: Int {
+      if can_end(field, frame, line_count, shown)
+          and height_of(field, frame, line_count, shown) <= room
+          and (line_count <= field.min_lines or allows_optional) {
+        shown <= layout.shown.end and not (is_lacking and line_count > layout.line_count)
+      }
+    }
+  }
+}
+
+pub spec fn may_have_optional(priority: Int, row: [List<FieldLayout>], cards: [Card]) -> Bool {
+  row.size == cards.size
+    and every at, card in cards { meets_minimums_above(priority, row[at], card) }
+}
+
+// Each field starts one gap below the tallest of those before it. An empty one gets no gap.
+pub spec fn is_at_bottom(row: [List<FieldLayout>], cards: [Card]) -> Bool {
+  opaque
+
+  row.size == cards.size and every at, card in cards {
+    every index, layout in row[at] {
+      layout.top + tallest(row, index) == used_height(row, index + 1, card.gap)
+    }
+  }
+}
+
+// The height of the row's first `count` fields, with their gaps.
+pub spec fn used_height(row: [List<FieldLayout>], count: Int, gap: Int) -> Int {
+  stacked_height(range_list(0, count).map(index => tallest(row, index)), gap)
+}
+
+// The field's greatest height on any card.
+pub spec fn tallest(row: [List<FieldLayout>], index: Int) -> Int {
+  claim result >= 0 and every layouts in row {
+    if 0 <= index < layouts.size { layouts[index].height <= result }
+  }
+
+  claim result == 0 or any layouts in row {
+    0 <= index < layouts.size and layouts[index].height == result
+  }
+
+  last = row.last() else return 0
+  max(tallest(row[..row.size - 1], index), last.get(index)?.height else 0)
+}
