@@ -7,14 +7,17 @@ import ./layout/aligning
 import ./layout/fitting
 import ./layout/placing
 import ./layout/sharing
+import ./layout/wrapping
 import ./rules
 import ./rules/drawing
 import ./rules/refusals
 import ./rules/spare_room
 
+internal const max_length = 0xffff_ffff
+
 // A distance in a unit of the caller's choice, such as a terminal cell or 1/64 of a pixel. Whole
 // numbers make "it fits" exact, and 32 bits leave room to add them up.
-pub type Length = Int where 0 <= it <= 0xffff_ffff
+pub type Length = Int where 0 <= it <= max_length
 pub type LineHeight = Length where it >= 1
 
 // There's no count of 0, since a field with no line would have nowhere to show its ellipsis.
@@ -112,6 +115,7 @@ LayoutError is Shown {
 // Returns a layout for each of the card's fields, in the same order.
 export fn lay_out(card: Card) -> List<FieldLayout> fails LayoutError {
   claim terminates
+  claim never panics except [wrapping.Line.bottom, sharing.least_height, prelude.Slice.sum]
   claim succeeds == refusals.is_acceptable([card])
   claim if fails error { refusals.explains(error, [card]) }
   claim if succeeds { rules.keeps_content(result, card) }
@@ -131,6 +135,10 @@ export fn lay_out(card: Card) -> List<FieldLayout> fails LayoutError {
 // them. Each card's positions are measured from its own corner.
 export fn lay_out_row(cards: [Card]) -> List<List<FieldLayout>> fails LayoutError {
   claim terminates
+
+  // These only add up heights, which takes over a billion lines or fields to overflow.
+  claim never panics except [wrapping.Line.bottom, sharing.least_height, prelude.Slice.sum]
+
   claim succeeds == refusals.is_acceptable(cards)
   claim if fails error { refusals.explains(error, cards) }
   claim if succeeds { result.size == cards.size }

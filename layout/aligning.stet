@@ -20,6 +20,7 @@ pub fn can_align(a: Card, b: Card) -> Bool {
 }
 
 pub fn options_of(card: Card) -> List<Options> {
+  proved require every field in card.fields { fitting.least_width(field) <= card.width }
   claim are_for(result, card)
 
   frame = Frame { width: card.width, height: card.height }
@@ -82,6 +83,7 @@ pub fn place_card(
     if field.priority > cutoff { options[index].reach_minimum_in(heights[index], field) }
   }
 
+  proved require every index, field in card.fields { heights[index] >= fitting.least_height(field) }
   proved require placing.are_stacked(tops, heights, card.height)
   claim is_sound(result, card, tops, cutoff)
   claim has_best_fits(result, card, options, heights, cutoff)

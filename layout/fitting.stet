@@ -8,7 +8,7 @@ import ../rules/spare_room
 import ../rules/typesetting {
   can_end, height_of, line_start, line_top, run_height, width_with_ending,
 }
-import ../textcards { Card, Field, FieldLayout, Link }
+import ../textcards { Card, Field, FieldLayout, Link, max_length }
 import ./sharing { Demand }
 import ./wrapping { Frame, Line }
 
@@ -53,7 +53,7 @@ pub fn Options.demand(self, field: Field) -> Demand {
 // Returns the fit that shows the most in `height`. It has optional lines only if the field's
 // priority is at least `cutoff`.
 pub fn Options.best_fit(self, field: Field, height: Int, cutoff: Int) -> Fit {
-  proved require @are_for(field)
+  proved require @are_for(field) and height >= least_height(field)
   claim ends_in(result, @lines, field, @frame) and result.height <= height
   claim @have_as_best(result, field, height, cutoff)
   claim can_end(field, @frame, result.line_count, result.shown)
@@ -84,6 +84,8 @@ pub fn link_after(field: Field, shown: Size) -> Link? {
 
 // Returns the width of `line` if the field ends with it, including any ellipsis and link.
 pub fn width_as_last(field: Field, line: Line) -> Int {
+  proved require line.width <= max_length
+
   is_cut = line.end < field.items.size
   width = if is_cut { line.width + field.ellipsis_width } else { line.width }
   link = link_after(field, line.end) else return width
@@ -131,6 +133,7 @@ fn fits_of(field: Field, lines: [Line], frame: Frame) -> List<Fit> {
         has_lines(fits, min(index + 1, field.min_lines)) and line.start != reachable
       }
 
+      proof typesetting.runs_widen(field.items, line.start, part.end, line.end)
       if width_as_last(field, part) <= frame.width {
         fit = Fit { line_count: index + 1, shown: part.end, height: part.bottom() }
         prove ends_in(fit, lines, field, frame)

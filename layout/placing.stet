@@ -3,13 +3,14 @@
 import ../rules
 import ../rules/drawing
 import ../rules/typesetting
-import ../textcards { Field, FieldLayout, ItemRange, Length, Piece, PieceKind }
+import ../textcards { Field, FieldLayout, ItemRange, Length, Piece, PieceKind, max_length }
 import ./fitting { Fit, Options }
 import ./wrapping { Frame, Line }
 
 // Stacks the heights, with `gap` between those that aren't 0, and returns where each starts.
 pub fn tops(heights: [Int], gap: Length) -> List<Int> {
   proved require every height in heights { height >= 0 }
+  proved require rules.stacked_height(heights, gap) <= max_length
   claim are_stacked(result, heights, rules.stacked_height(heights, gap))
   claim every index, start in result {
     start + heights[index] == rules.stacked_height(heights[..index + 1], gap)
@@ -23,6 +24,7 @@ pub fn tops(heights: [Int], gap: Length) -> List<Int> {
       start + heights[done] == rules.stacked_height(heights[..done + 1], gap)
     }
 
+    prove rules.stacked_height(heights[..index + 1], gap) <= rules.stacked_height(heights, gap)
     top = if bottom > 0 and height > 0 { bottom + gap } else { bottom }
     starts.push(top)
     bottom = top + height
@@ -35,6 +37,7 @@ pub fn tops(heights: [Int], gap: Length) -> List<Int> {
 pub fn place(field: Field, options: Options, fit: Fit, top: Int) -> FieldLayout {
   proved require options.are_for(field)
     and fitting.ends_in(fit, options.lines, field, options.frame)
+  proved require 0 <= top and top + fit.height <= max_length
   claim rules.has_ellipsis_exactly_if_cut(result)
   claim rules.accounts_for_content(result, field)
   claim result.line_count == fit.line_count and result.shown.end == fit.shown
@@ -78,6 +81,7 @@ pub fn place(field: Field, options: Options, fit: Fit, top: Int) -> FieldLayout 
 
 fn place_items(edit pieces: List<Piece>, field: Field, line: Line, number: Size) {
   proved require are_first_items(pieces, line.start) and line.is_measured(field)
+  proved require is_on_a_card(line)
   proved require rules.are_apart(pieces)
     and every piece in pieces { piece.y + piece.height <= line.top }
   claim are_first_items(pieces, line.end) and adds_to_line(pieces, old pieces, line, line.width)
@@ -102,6 +106,8 @@ fn place_items(edit pieces: List<Piece>, field: Field, line: Line, number: Size)
 }
 
 fn place_ending(edit pieces: List<Piece>, field: Field, line: Line, number: Size) {
+  proved require is_on_a_card(line)
+
   if line.end < field.items.size {
     pieces.push(
       centered(:ellipsis, line, number, line.width, field.ellipsis_width, field.line_height)
@@ -122,7 +128,14 @@ fn centered(
   width: Length,
   height: Length,
 ) -> Piece {
+  proved require is_on_a_card(line)
+
   Piece { kind, line: number, x, y: line.top + (line.height - height) / 2, width, height }
+}
+
+// Positions on such a line can't overflow.
+spec fn is_on_a_card(line: Line) -> Bool {
+  0 <= line.top <= max_length and 0 <= line.width <= max_length
 }
 
 spec fn are_first_items(pieces: [Piece], count: Int) -> Bool {

@@ -135,6 +135,7 @@ fn grant(take requests: List<Request>, edit heights: [Int], edit left: Int) {
       height == (old heights)[index] or asks(requests, index, height)
     }
 
+    invariant every one in requests { one.suits(heights) }
     invariant every done in requests[..at] { not (0 < done.height - heights[done.index] <= left) }
 
     extra = request.height - heights[request.index]
@@ -147,10 +148,9 @@ fn grant(take requests: List<Request>, edit heights: [Int], edit left: Int) {
 
 // A field with no first line asks for nothing, so growing never adds a gap.
 pub spec fn Demand.is_consistent(self) -> Bool {
-  @least > 0
-    or (@least == 0
-      and @required.all(height => height == 0)
-      and @optional.all(height => height == 0))
+  @least >= 0
+    and @required.all(height => height == 0 or (height > 0 and @least > 0))
+    and @optional.all(height => height == 0 or (height > 0 and @least > 0))
 }
 
 pub spec fn Demand.lists_its_needs(self) -> Bool {
@@ -187,7 +187,7 @@ spec fn asks(requests: [Request], index: Int, height: Int) -> Bool {
 }
 
 spec fn Request.suits(self, heights: [Int]) -> Bool {
-  @index < heights.size and (heights[@index] > 0 or @height == 0)
+  @index < heights.size and @height >= 0 and (heights[@index] > 0 or heights[@index] == @height)
 }
 
 spec fn grew_from(heights: [Int], before: [Int]) -> Bool {

@@ -2,7 +2,7 @@
 
 import ../rules { is_below_minimum, is_too_large }
 import ../rules/typesetting { line_end, line_start, line_top, run_height, run_width }
-import ../textcards { Field, Item, Length }
+import ../textcards { Field, Item, Length, max_length }
 
 // The size of a card.
 pub data Frame { width: Length, height: Length }
@@ -18,10 +18,12 @@ pub fn Line.is_empty(self) -> Bool { @start == @end }
 
 pub fn Line.bottom(self) -> Int { @top + @height }
 
-pub fn Line.moved_down(self, distance: Int) -> Line { Line { ..self, top: @top + distance } }
+pub inline fn Line.moved_down(self, distance: Int) -> Line { Line { ..self, top: @top + distance } }
 
 // Returns the line with the next item added, however wide that makes it.
 pub fn Line.extended(self, items: [Item]) -> Line {
+  proved require @start <= @end < items.size and @width <= max_length
+
   item = items[@end]
   space = if @is_empty() { 0 } else { items[@end - 1].space_after }
   Line {
@@ -35,11 +37,16 @@ pub fn Line.extended(self, items: [Item]) -> Line {
 // Returns the line without the items from `end` on, which may make it less tall.
 pub fn Line.cut_at(self, end: Size, field: Field) -> Line {
   require @start <= end <= field.items.size
+  proved require run_width(field.items, @start, end) <= max_length
   claim result.start == @start and result.end == end and result.top == @top
   claim result.is_measured(field)
 
   var part = Line.empty(@start, @top, field.line_height)
-  while part.end < end { part = part.extended(field.items) }
+  while part.end < end {
+    proof typesetting.runs_widen(field.items, @start, part.end, end)
+    part = part.extended(field.items)
+  }
+
   part
 }
 

@@ -59,6 +59,10 @@ pub spec fn needed_height(cards: [Card]) -> Int {
 
 // The field's greatest line height among the cards where it has content, or 0 if there are none.
 pub spec fn first_line_height(cards: [Card], index: Int) -> Int {
+  claim every card in cards {
+    if card.fields.get(index) is some(field) and has_content(field) { result >= field.line_height }
+  }
+
   last = cards.last() else return 0
   others = first_line_height(cards[..cards.size - 1], index)
   if last.fields.get(index) is some(field) and has_content(field) {

@@ -93,3 +93,10 @@ pub proof fn lines_go_down(field: Field, frame: Frame, earlier: Int, later: Int)
 
   if later > earlier { lines_go_down(field, frame, earlier, later - 1) }
 }
+
+pub proof fn runs_widen(items: [Item], start: Int, earlier: Int, later: Int) {
+  require 0 <= earlier <= later <= items.size
+  claim run_width(items, start, earlier) <= run_width(items, start, later)
+
+  if later > earlier { runs_widen(items, start, earlier, later - 1) }
+}
