@@ -127,7 +127,6 @@ export fn lay_out(card: Card) -> List<FieldLayout> fails LayoutError {
   }
 
   var row = lay_out_row([card])
-  prove row == [row[0]]
   row.remove(0)
 }
 

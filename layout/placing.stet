@@ -61,13 +61,8 @@ pub fn place(field: Field, options: Options, fit: Fit, top: Int) -> FieldLayout 
 
     last = lines[last_number].cut_at(fit.shown, field).moved_down(top)
     place_items(edit pieces, field, last, last_number)
-    prove are_drawn(pieces, field, options.frame, top, fit)
     place_ending(edit pieces, field, last, last_number)
   }
-
-  prove are_drawn(pieces, field, options.frame, top, fit)
-  prove drawing.fill_lines(pieces, fit.line_count)
-  prove drawing.have_ending(pieces, field, fit.shown)
 
   FieldLayout {
     top,

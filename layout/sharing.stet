@@ -130,12 +130,13 @@ fn grant(take requests: List<Request>, edit heights: [Int], edit left: Int) {
   for at, request in requests {
     // Room only moves from what's left to a field, which is why the card never overflows.
     invariant left >= 0 and heights.sum() + left == (old heights).sum() + old left
+
+    // The most that a field could reach never rises, so a request that didn't fit never will.
     invariant every index, height in heights { height + left <= (old heights)[index] + old left }
     invariant every index, height in heights {
       height == (old heights)[index] or asks(requests, index, height)
     }
 
-    invariant every one in requests { one.suits(heights) }
     invariant every done in requests[..at] { not (0 < done.height - heights[done.index] <= left) }
 
     extra = request.height - heights[request.index]

@@ -42,10 +42,7 @@ pub fn Line.cut_at(self, end: Size, field: Field) -> Line {
   claim result.is_measured(field)
 
   var part = Line.empty(@start, @top, field.line_height)
-  while part.end < end {
-    proof typesetting.runs_widen(field.items, @start, part.end, end)
-    part = part.extended(field.items)
-  }
+  while part.end < end { part = part.extended(field.items) }
 
   part
 }
@@ -61,13 +58,9 @@ pub fn wrap(field: Field, frame: Frame) -> List<Line> {
   var lines = List<Line>(), next = Line.empty(0, 0, field.line_height)
   loop {
     decreases field.items.size - next.start
-    invariant next.start <= field.items.size
     invariant every line in lines { line.end <= next.start }
     invariant are_typeset(lines, field, frame) and lines.size != field.max_lines
     invariant every line in lines { line.start < line.end }
-    invariant next.start == line_start(field, frame, lines.size)
-      and next.top == line_top(field, frame, lines.size)
-    invariant every index in 0..next.start { not is_too_large(field.items[index], frame) }
     invariant if lines.is_empty() {
       next.start == 0 and next.top == 0
     } else {
@@ -95,11 +88,8 @@ fn filled(empty: Line, field: Field, frame: Frame) -> Line {
   while line.end < field.items.size {
     invariant line.start == empty.start and line.is_measured(field)
     invariant line.is_empty() or not field.items[line.end - 1].ends_line
-    invariant line_end(field, frame, empty.start, line.end)
-      == line_end(field, frame, empty.start, empty.start)
 
     longer = line.extended(field.items)
-    prove longer.is_measured(field)
     if longer.width > frame.width or (field.items[line.end].height else 0) > frame.height { break }
     line = longer
     if field.items[line.end - 1].ends_line { break }

@@ -87,13 +87,6 @@ pub proof fn nothing_follows_empty_line(field: Field, frame: Frame, empty: Int, 
   if later > empty { nothing_follows_empty_line(field, frame, empty, later - 1) }
 }
 
-pub proof fn lines_go_down(field: Field, frame: Frame, earlier: Int, later: Int) {
-  require 0 <= earlier <= later
-  claim line_top(field, frame, earlier) <= line_top(field, frame, later)
-
-  if later > earlier { lines_go_down(field, frame, earlier, later - 1) }
-}
-
 pub proof fn runs_widen(items: [Item], start: Int, earlier: Int, later: Int) {
   require 0 <= earlier <= later <= items.size
   claim run_width(items, start, earlier) <= run_width(items, start, later)

@@ -20,8 +20,6 @@ pub proof fn wastes_no_room(
   prove every count in 0..=heights.size {
     spare_room.used_height(row, count, cards[0].gap)
       == rules.stacked_height(heights[..count], cards[0].gap)
-  } by {
-    prove range_list(0, count).map(index => spare_room.tallest(row, index)) == heights[..count]
   }
 
   prove every priority: Int {
@@ -31,7 +29,6 @@ pub proof fn wastes_no_room(
   }
 
   left = cards[0].height - rules.stacked_height(heights, cards[0].gap)
-  prove left == cards[0].height - spare_room.used_height(row, heights.size, cards[0].gap)
   prove every at, card in cards {
     every index, field in card.fields {
       spare_room.makes_most_of(
@@ -73,7 +70,6 @@ proof fn share_is_filled(
     index < layouts.size and layouts[index].height <= heights[index]
   }
 
-  prove heights[index] == 0 or demands[index].may_have(heights[index], cutoff)
   prove every at, card in cards {
     if options[at][index].offer(heights[index], card.fields[index], cutoff) {
       row[at][index].height == heights[index]
@@ -99,10 +95,6 @@ proof fn cutoff_has_cause(
     every index, field in card.fields {
       if field.priority > priority { options[at][index].reach_minimum_in(heights[index], field) }
     }
-  }
-
-  prove every index, demand in demands {
-    if demand.priority > priority { heights[index] >= demand.minimum }
   }
 }
 

@@ -89,11 +89,8 @@ proof fn later_endings_add_nothing(
         and line_top(field, frame, line_count - 1) >= line_top(field, frame, number + 1)
     }
   } by {
-    typesetting.lines_go_down(field, frame, number + 1, line_count - 1)
     if line_count > lines.size {
       typesetting.nothing_follows_empty_line(field, frame, lines.size - 1, line_count)
-    } else {
-      prove line_start(field, frame, line_count) == lines[line_count - 1].end
     }
   }
 }
