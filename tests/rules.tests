@@ -8,15 +8,25 @@ import ./random_cards { random_row }
 
 test "every rule holds on random rows" (seed: u64) {
   var rng = random.new(seed)
+  for _ in 0..40 { check_outcome(random_row(edit rng, 3)) }
+}
+
+// Random rows are small, but generated values reach the ends of their types' ranges.
+test "every rule holds for any lengths and priorities" (card: Card) {
+  check_outcome([card])
+
+  // Most generated cards are refused, so their fields are tried on the largest card too.
+  largest = Card { ..card, width: 0xffff_ffff, height: 0xffff_ffff }
+  check_outcome([largest])
+  check_outcome([largest, Card { ..largest, width: card.width }])
+}
+
+test "a card by itself is laid out as a row of one" (seed: u64) {
+  var rng = random.new(seed)
   for _ in 0..40 {
-    cards = random_row(edit rng, 3)
-    needed_height = first_lines_height(cards)
-    if first_too_narrow(cards) is some(expected) {
-      expect refusal(cards) == :too_narrow(expected)
-    } else if needed_height > cards[0].height {
-      expect refusal(cards) == :too_short(TooShort { needed_height })
-    } else {
-      check_row(cards, textcards.lay_out_row(cards))
+    cards = random_row(edit rng, 1)
+    if refusal(cards) is none {
+      expect textcards.lay_out(cards[0]) == textcards.lay_out_row(cards)[0]
     }
   }
 }
@@ -29,6 +39,17 @@ test "the height that a refusal asks for is enough, and no less would be" (seed:
       expect refusal(with_height(cards, short.needed_height)) is none
       expect refusal(with_height(cards, short.needed_height - 1)) == :too_short(short)
     }
+  }
+}
+
+fn check_outcome(cards: [Card]) {
+  needed_height = first_lines_height(cards)
+  if first_too_narrow(cards) is some(expected) {
+    expect refusal(cards) == :too_narrow(expected)
+  } else if needed_height > cards[0].height {
+    expect refusal(cards) == :too_short(TooShort { needed_height })
+  } else {
+    check_row(cards, textcards.lay_out_row(cards))
   }
 }
 
