@@ -14,6 +14,7 @@
 6. In a row, each field starts at the same height on every card.
 
 ## Other rules
+- A row with several faults is refused for the first card that has one, and for a mismatch there before a lack of width. Its height is judged last.
 - Cutting a field changes only its final line. The lines above it break where they would if all of it were shown.
 - Lines start at the left, and each is filled before the next. A piece is centered in its line's height, rounding toward the top.
 - The ellipsis follows the last shown item with no space. It and the link stay together, and may have a line to themselves. If that line is optional, it's granted only when it lets more items be shown.

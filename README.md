@@ -67,23 +67,37 @@ An item is never split, so a last line gives up whole items to make room for its
 
 | Failure | When |
 |-|-|
-| `:too_short` | The card can't hold one line of each field with content, and the gaps. It gives the height that's needed, so that you can enlarge the card or leave a field out. |
+| `:too_short` | The card can't hold one line of each field with content, and the gaps. In a row, each field needs its tallest line height among the cards where it has content. It gives the height that's needed, so that you can enlarge the card or leave a field out. |
 | `:too_narrow` | A field's ellipsis and link together are wider than the card, even if its text would fit. |
 | `:mismatched` | The cards of a row differ in height, gap, number of fields or priorities. Their widths may differ. |
 
 Time grows about in step with the input. A field of a million words takes around 0.2 s.
 
 ## What's proved
-Both calls always end, and these hold for every layout that they return (rules.stet):
+These hold for both calls, on every input. The claims are in textcards.stet, and rules.stet and rules/ define their terms, without calling any of the code that they judge.
+
+**The spec's rules**
 - A field has an ellipsis exactly when something in it is hidden.
 - Its shown and hidden ranges together are its content, and the items drawn are the shown ones, once each and in order.
-- No field has an optional line while a more important one in the row is below its minimum.
-- Every piece is inside the card, and no two on a card overlap.
-- Each field starts at the same height on every card of a row.
+- No field has an optional line while a more important one in the row is below its minimum. A field that shows all of its items, or all up to one that's wider or taller than the card, isn't below it.
 
-The rest is only tested, by examples, on random rows and against a slow model:
-- A card is refused only for the reasons above, and valid input doesn't cause a panic.
-- Spare room is used, goes to the right field, and respects `max_lines`.
-- Links appear when they should, and pieces keep their measured sizes, spaces and gaps.
+**What's drawn**
+- Each piece has the size that you gave it, and is centered on its line with the spaces that you asked for. Lines above the last are as full as they can be.
+- `line_count` is the number of lines that have pieces on them, and is at most `max_lines`. `height` is those lines' total.
+- A link is there, once and last, exactly when it's due.
+- Every piece is inside the card, and no two on a card overlap.
+- Each field starts at the same height on every card of a row, one gap below the tallest of the fields above it. A field that's empty on every card takes no room and no gap.
+
+**Spare room**
+- No field could show more, or come nearer to its minimum, even with all the room that's left at the bottom of the row, unless `max_lines` or a more important field's minimum forbids it. This is among the layouts that refit only the field's last line and take no room from another field.
+
+**Refusals**
+- A card or a row is refused exactly when the table above says. The failure names the first card and field at fault, or the exact height that's needed. For a field that's too wide, it gives the exact width too.
+- The calls always end. They can't panic, except where they add up the heights of a field's lines or of a card's first lines. Those sums aren't proved to fit in 64 bits, but it takes over a billion lines or fields to overflow them. Running out of memory isn't covered.
+
+## What's only tested
+- Which field gets room that several could use: the order in "How lines are handed out", beyond the rule on minimums above, and how ties are settled. Random rows with tall items are compared with a slow model.
+- That an optional line which holds only the ellipsis and link is granted only if it lets more items be shown. The same model checks this.
+- The wording of a failure's message, the JavaScript build, and that large inputs are laid out in good time.
 
 The ranges of lengths and line counts are checked at run time. In Stet a bad one panics where you build it, and in JavaScript the call throws.
