@@ -146,6 +146,13 @@ test "a row's refusal names the first card that's too narrow, and its field" {
   })
 }
 
+test "a card that's both mismatched and too narrow is refused for the mismatch" {
+  first = card(50, [lines(1)])
+  expect lay_out_row([first, Card { ..first, width: 0, gap: 1 }]) fails :mismatched(Mismatched {
+    card: 1,
+  })
+}
+
 test "a row needs the tallest first line of each field, which is more than any one card needs" {
   large = Field { ..lines(1), line_height: 25 }
   cards = [

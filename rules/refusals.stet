@@ -14,6 +14,7 @@ pub spec fn explains(error: LayoutError, cards: [Card]) -> Bool {
   match error {
     :mismatched(e) => is_first_unsuited(e.card, cards) and not matches(cards[e.card], cards[0])
     :too_narrow(e) => is_first_unsuited(e.card, cards)
+      and matches(cards[e.card], cards[0])
       and is_first_too_wide(e.field, cards[e.card])
       and e.needed_width == needed_width(cards[e.card].fields[e.field])
     :too_short(e) => e.needed_height == needed_height(cards)
