@@ -90,6 +90,7 @@ These hold for both calls, on every input. The claims are in textcards.stet, and
 
 **Spare room**
 - No field could show more, or come nearer to its minimum, even with all the room that's left at the bottom of the row, unless `max_lines` or a more important field's minimum forbids it. This is among the layouts that refit only the field's last line and take no room from another field.
+- No field is padded: with one line fewer, it would show less or be below its minimum.
 
 **Refusals**
 - A card or a row is refused exactly when the table above says. The failure names the first card and field at fault, or the exact height that's needed. For a field that's too wide, it gives the exact width too.
@@ -97,7 +98,6 @@ These hold for both calls, on every input. The claims are in textcards.stet, and
 
 ## What's only tested
 - Which field gets room that several could use: the order in "How lines are handed out", beyond the rule on minimums above, and how ties are settled. Random rows with tall items are compared with a slow model.
-- That an optional line which holds only the ellipsis and link is granted only if it lets more items be shown. The same model checks this.
 - The wording of a failure's message, the JavaScript build, and that large inputs are laid out in good time.
 
 The ranges of lengths and line counts are checked at run time. In Stet a bad one panics where you build it, and in JavaScript the call throws.

@@ -122,6 +122,7 @@ export fn lay_out(card: Card) -> List<FieldLayout> fails LayoutError {
   claim if succeeds { rules.defers_to(result, card, result, card) }
   claim if succeeds { rules.fits_without_overlap(result, card) }
   claim if succeeds { drawing.draws_card(result, card) }
+  claim if succeeds { spare_room.pads_no_field(result, card) }
   claim if succeeds {
     spare_room.is_used([result], [card]) and spare_room.is_at_bottom([result], [card])
   }
@@ -157,6 +158,10 @@ export fn lay_out_row(cards: [Card]) -> List<List<FieldLayout>> fails LayoutErro
 
   claim if succeeds {
     every at, card in cards { drawing.draws_card(result[at], card) }
+  }
+
+  claim if succeeds {
+    every at, card in cards { spare_room.pads_no_field(result[at], card) }
   }
 
   claim if succeeds {

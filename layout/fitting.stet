@@ -104,6 +104,7 @@ fn fits_of(field: Field, lines: [Line], frame: Frame) -> List<Fit> {
   claim are_in_order(result) and last_has_minimum(result, field, frame)
   claim are_all_blank_or_none(result) and starts_with_least(result, field)
   claim every fit in result { ends_in(fit, lines, field, frame) }
+  claim are_unpadded(result, field, frame)
 
   if field.items.is_empty() and link_after(field, 0) is none {
     return [Fit { line_count: 0, shown: 0, height: 0 }]
@@ -114,6 +115,7 @@ fn fits_of(field: Field, lines: [Line], frame: Frame) -> List<Fit> {
   for index, line in lines {
     invariant are_listed_before(fits, field, frame, index, line_start(field, frame, index))
     invariant every fit in fits { ends_in(fit, lines, field, frame) and fit.shown < reachable }
+    invariant are_unpadded(fits, field, frame)
     invariant if index > 0 {
       has_more(field, lines[index - 1].end) and not lines[index - 1].is_empty()
     }
@@ -127,6 +129,7 @@ fn fits_of(field: Field, lines: [Line], frame: Frame) -> List<Fit> {
       invariant part.top == line.top and part.is_measured(field)
       invariant are_listed_before(fits, field, frame, index, part.end)
       invariant every fit in fits { ends_in(fit, lines, field, frame) and fit.shown < reachable }
+      invariant are_unpadded(fits, field, frame)
       invariant if part.is_empty() {
         part.width == 0
       } else {
@@ -139,6 +142,7 @@ fn fits_of(field: Field, lines: [Line], frame: Frame) -> List<Fit> {
         prove ends_in(fit, lines, field, frame)
         spec before = fits
         keep_if_useful(edit fits, fit, field.min_lines)
+        proof padding_is_left_out(fits, before, fit, lines, field, frame)
         proof one_more_is_matched(fits, before, field, frame, index, part.end)
         if fit.shown == reachable {
           proof later_endings_add_nothing(fits, lines, field, frame, index)
@@ -166,6 +170,8 @@ fn keep_if_useful(edit fits: List<Fit>, fit: Fit, min_lines: Int) {
     have_match(fits, min_lines, earlier.line_count, earlier.shown, earlier.height)
   }
 
+  claim adds_if_useful(fits, old fits, fit, min_lines)
+
   if fits.last() is some(previous) {
     // An optional line that would hold only the ellipsis is better given to another field.
     if fit.shown == previous.shown and fit.line_count > min_lines { return }
@@ -181,6 +187,7 @@ pub spec fn Options.are_for(self, field: Field) -> Bool {
     and are_in_order(@fits)
     and are_complete(@fits, field, @frame)
     and approach_minimum(@fits, field, @frame)
+    and are_unpadded(@fits, field, @frame)
     and are_all_blank_or_none(@fits)
     and starts_with_least(@fits, field)
     and last_has_minimum(@fits, field, @frame)
@@ -259,6 +266,14 @@ spec fn have_match(fits: [Fit], min_lines: Int, line_count: Int, shown: Int, hei
 
 spec fn Fit.is_as_good(self, line_count: Int, shown: Int, height: Int) -> Bool {
   @line_count <= line_count and @shown >= shown and @height <= height
+}
+
+spec fn are_unpadded(fits: [Fit], field: Field, frame: Frame) -> Bool {
+  opaque
+
+  every fit in fits {
+    spare_room.needs_last_line(field, frame, fit.line_count, fit.shown)
+  }
 }
 
 spec fn are_all_blank_or_none(fits: [Fit]) -> Bool {

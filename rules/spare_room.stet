@@ -1,5 +1,6 @@
 // That no room is wasted, which is rule 5 of NOTES.md. Only claims use these.
 
+import ../layout/wrapping { Frame }
 import ../rules { frame_of, is_below_minimum, meets_minimums_above, stacked_height }
 import ../textcards { Card, Field, FieldLayout }
 import ./typesetting { can_end, height_of }
@@ -48,6 +49,20 @@ pub spec fn makes_most_of(
 pub spec fn may_have_optional(priority: Int, row: [List<FieldLayout>], cards: [Card]) -> Bool {
   row.size == cards.size
     and every at, card in cards { meets_minimums_above(priority, row[at], card) }
+}
+
+pub spec fn pads_no_field(layouts: [FieldLayout], card: Card) -> Bool {
+  layouts.size == card.fields.size and every index, layout in layouts {
+    needs_last_line(card.fields[index], frame_of(card), layout.line_count, layout.shown.end)
+  }
+}
+
+// With one line fewer, the field would either show less or be below its minimum.
+pub spec fn needs_last_line(field: Field, frame: Frame, line_count: Int, shown: Int) -> Bool {
+  opaque
+
+  not can_end(field, frame, line_count - 1, shown)
+    or is_below_minimum(field, frame, line_count - 1, shown)
 }
 
 // Each field starts one gap below the tallest of those before it. An empty one gets no gap.

@@ -12,6 +12,7 @@ pub proof fn wastes_no_room(
 ) {
   require is_made_from(row, cards, options, demands, heights, cutoff)
   claim spare_room.is_used(row, cards) and spare_room.is_at_bottom(row, cards)
+  claim every at, card in cards { spare_room.pads_no_field(row[at], card) }
 
   prove every index, height in heights { spare_room.tallest(row, index) == height } by {
     share_is_filled(row, cards, options, demands, heights, cutoff, index)

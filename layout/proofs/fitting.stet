@@ -66,6 +66,41 @@ proof fn one_more_is_matched(
   claim are_complete_before(fits, field, frame, number, next + 1)
 }
 
+// The only fit that's new is `fit`, and it has an optional line only if that shows more.
+spec fn adds_if_useful(fits: [Fit], before: [Fit], fit: Fit, min_lines: Int) -> Bool {
+  opaque
+
+  every kept in fits {
+    before.has(kept)
+      or (kept == fit
+        and if before.last() is some(previous) {
+          fit.shown != previous.shown or fit.line_count <= min_lines
+        })
+  }
+}
+
+// If a fit could do with one line fewer, the fit before it shows as much.
+proof fn padding_is_left_out(
+  fits: [Fit],
+  before: [Fit],
+  fit: Fit,
+  lines: [Line],
+  field: Field,
+  frame: Frame,
+) {
+  require has_content(field) and fit.line_count >= 1
+  require wrapping.is_wrapping(lines, field, frame)
+  require wrapping.hold_all_they_can(lines, field, frame)
+  require are_listed_before(before, field, frame, fit.line_count - 1, fit.shown)
+  require every earlier in before { earlier.shown < lines[lines.size - 1].end }
+  require are_unpadded(before, field, frame) and adds_if_useful(fits, before, fit, field.min_lines)
+  claim are_unpadded(fits, field, frame)
+
+  prove if can_end(field, frame, fit.line_count - 1, fit.shown) {
+    before.last() is some(previous) and previous.shown == fit.shown
+  }
+}
+
 // Once a fit shows all that the lines hold, any later ending is only taller.
 proof fn later_endings_add_nothing(
   fits: [Fit],
