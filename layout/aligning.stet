@@ -139,9 +139,9 @@ pub spec fn gather(demands: [Demand], cards: [Card], options: [List<Options>], c
         not options[at][index].reach_minimum_in(demand.minimum - 1, cards[at].fields[index])
       })
         and every height: Int {
-          every cutoff: Int {
-            demand.may_have(height, cutoff) == any at in 0..count {
-              options[at][index].offer(height, cards[at].fields[index], cutoff)
+          every allows_optional: Bool {
+            demand.may_have(height, allows_optional) == any at in 0..count {
+              options[at][index].offer(height, cards[at].fields[index], allows_optional)
             }
           }
         }
@@ -152,9 +152,10 @@ pub spec fn gather(demands: [Demand], cards: [Card], options: [List<Options>], c
 spec fn is_joined(demand: Demand, before: Demand, options: Options, field: Field) -> Bool {
   (demand.minimum == before.minimum or not options.reach_minimum_in(demand.minimum - 1, field))
     and every height: Int {
-      every cutoff: Int {
-        demand.may_have(height, cutoff)
-          == (before.may_have(height, cutoff) or options.offer(height, field, cutoff))
+      every allows_optional: Bool {
+        demand.may_have(height, allows_optional)
+          == (before.may_have(height, allows_optional)
+            or options.offer(height, field, allows_optional))
       }
     }
 }

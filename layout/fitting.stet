@@ -34,8 +34,8 @@ pub fn Options.demand(self, field: Field) -> Demand {
 
   claim if @are_for(field) { not @reach_minimum_in(result.minimum - 1, field) }
   claim every height: Int {
-    every cutoff: Int {
-      result.may_have(height, cutoff) == @offer(height, field, cutoff)
+    every allows_optional: Bool {
+      result.may_have(height, allows_optional) == @offer(height, field, allows_optional)
     }
   }
 
@@ -304,8 +304,10 @@ pub spec fn Options.reach_minimum_in(self, height: Int, field: Field) -> Bool {
 }
 
 // One of the fits that the field may use has exactly this height.
-pub spec fn Options.offer(self, height: Int, field: Field, cutoff: Int) -> Bool {
-  any fit in @fits { fit.height == height and fit.is_allowed(field, cutoff) }
+pub spec fn Options.offer(self, height: Int, field: Field, allows_optional: Bool) -> Bool {
+  any fit in @fits {
+    fit.height == height and fit.is_allowed(field, allows_optional)
+  }
 }
 
 pub spec fn Options.have_as_best(self, best: Fit, field: Field, height: Int, cutoff: Int) -> Bool {
@@ -314,12 +316,14 @@ pub spec fn Options.have_as_best(self, best: Fit, field: Field, height: Int, cut
       or is_below_minimum(field, @frame, best.line_count, best.shown))
     and @fits.has(best)
     and every fit in @fits {
-      if fit.height <= height and fit.is_allowed(field, cutoff) { fit.is_within(best) }
+      if fit.height <= height and fit.is_allowed(field, field.priority >= cutoff) {
+        fit.is_within(best)
+      }
     }
 }
 
-spec fn Fit.is_allowed(self, field: Field, cutoff: Int) -> Bool {
-  @line_count <= field.min_lines or field.priority >= cutoff
+spec fn Fit.is_allowed(self, field: Field, allows_optional: Bool) -> Bool {
+  @line_count <= field.min_lines or allows_optional
 }
 
 pub spec fn fit_of(layout: FieldLayout) -> Fit {

@@ -172,15 +172,17 @@ pub spec fn is_cutoff(cutoff: Int, demands: [Demand], heights: [Int]) -> Bool {
 // Each demand has a height that it asked for, and `left` is too little to give it another.
 pub spec fn are_settled(demands: [Demand], heights: [Int], left: Int, cutoff: Int) -> Bool {
   heights.size == demands.size and every index, demand in demands {
-    (heights[index] == demand.least or demand.may_have(heights[index], cutoff))
+    (heights[index] == demand.least or demand.may_have(heights[index], demand.priority >= cutoff))
       and every height: Int {
-        if demand.may_have(height, cutoff) { not (0 < height - heights[index] <= left) }
+        if demand.may_have(height, demand.priority >= cutoff) {
+          not (0 < height - heights[index] <= left)
+        }
       }
   }
 }
 
-pub spec fn Demand.may_have(self, height: Int, cutoff: Int) -> Bool {
-  @required.has(height) or (@priority >= cutoff and @optional.has(height))
+pub spec fn Demand.may_have(self, height: Int, allows_optional: Bool) -> Bool {
+  @required.has(height) or (allows_optional and @optional.has(height))
 }
 
 spec fn asks(requests: [Request], index: Int, height: Int) -> Bool {

@@ -41,17 +41,66 @@ pub proof fn wastes_no_room(
       )
     }
   } by {
-    fitting.best_fit_makes_most_of(
-      options[at][index],
-      row[at][index],
-      field,
-      card,
-      heights[index],
-      left,
+    settled_field_makes_most_of(
+      row,
+      cards,
+      options,
+      demands,
+      heights,
       cutoff,
+      at,
+      index,
+      heights[index] + left,
       spare_room.may_have_optional(field.priority, row, cards),
     )
   }
+}
+
+// If `room` wouldn't meet another of a field's requests, it wouldn't help that field on any card.
+proof fn settled_field_makes_most_of(
+  row: [List<FieldLayout>],
+  cards: [Card],
+  options: [List<Options>],
+  demands: [Demand],
+  heights: [Int],
+  cutoff: Int,
+  at: Int,
+  index: Int,
+  room: Int,
+  allows_optional: Bool,
+) {
+  require is_made_from(row, cards, options, demands, heights, cutoff)
+  require 0 <= at < cards.size and 0 <= index < heights.size
+  require if allows_optional { demands[index].priority >= cutoff }
+  require every height: Int {
+    if demands[index].may_have(height, allows_optional) { not (heights[index] < height <= room) }
+  }
+
+  claim spare_room.makes_most_of(
+    room,
+    allows_optional,
+    row[at][index],
+    cards[at].fields[index],
+    cards[at],
+  )
+
+  field = cards[at].fields[index]
+  prove every height: Int {
+    if options[at][index].offer(height, field, allows_optional) {
+      demands[index].may_have(height, allows_optional)
+    }
+  }
+
+  fitting.best_fit_makes_most_of(
+    options[at][index],
+    row[at][index],
+    field,
+    cards[at],
+    heights[index],
+    room,
+    cutoff,
+    allows_optional,
+  )
 }
 
 // A share is a height that some card asked for, so that card fills it.
@@ -72,7 +121,11 @@ proof fn share_is_filled(
   }
 
   prove every at, card in cards {
-    if options[at][index].offer(heights[index], card.fields[index], cutoff) {
+    if options[at][index].offer(
+      heights[index],
+      card.fields[index],
+      demands[index].priority >= cutoff,
+    ) {
       row[at][index].height == heights[index]
     }
   }

@@ -130,31 +130,31 @@ proof fn later_endings_add_nothing(
   }
 }
 
-// If `left` more room wouldn't reach another fit, it wouldn't reach a better ending of any kind.
+// If `room` wouldn't reach another fit, it wouldn't reach a better ending of any kind.
 pub proof fn best_fit_makes_most_of(
   options: Options,
   layout: FieldLayout,
   field: Field,
   card: Card,
   share: Int,
-  left: Int,
+  room: Int,
   cutoff: Int,
   allows_optional: Bool,
 ) {
   require options.are_for(field) and options.frame == rules.frame_of(card)
   require options.have_as_best(fit_of(layout), field, share, cutoff)
   require every height: Int {
-    if options.offer(height, field, cutoff) { not (0 < height - share <= left) }
+    if options.offer(height, field, allows_optional) { not (share < height <= room) }
   }
 
   require if allows_optional { field.priority >= cutoff }
-  claim spare_room.makes_most_of(share + left, allows_optional, layout, field, card)
+  claim spare_room.makes_most_of(room, allows_optional, layout, field, card)
 
   prove every fit in options.fits {
-    if fit.height <= share + left and fit.is_allowed(field, cutoff) {
+    if fit.height <= room and fit.is_allowed(field, allows_optional) {
       fit.is_within(fit_of(layout))
     }
   } by {
-    prove options.offer(fit.height, field, cutoff)
+    prove options.offer(fit.height, field, allows_optional)
   }
 }
