@@ -1,6 +1,9 @@
 // Shares a height among fields. It knows the heights that each can use, and nothing about text.
 
+part proofs/sharing
+
 import ../rules { stacked_height }
+import ../rules/priorities { are_at_most, kept_from }
 
 pub data Demand {
   priority: Int,
@@ -49,7 +52,10 @@ pub fn share(demands: [Demand], spare: Int) -> List<Int> {
     }
   }
 
+  claim follow_priorities(demands, result, demands.map(demand => demand.least).sum() + spare)
+
   var heights = demands.map(demand => demand.least), left = spare
+  spec total = heights.sum() + left
   var required = List<Request>()
   for index, demand in demands {
     invariant every at: Int {
@@ -65,7 +71,9 @@ pub fn share(demands: [Demand], spare: Int) -> List<Int> {
     }))
   }
 
-  grant(required, edit heights, edit left)
+  spec first_round = required
+  grant(required, edit heights, edit left, proof_only(ranks_of(demands)))
+  spec middle = heights
 
   var optional = List<Request>()
   cutoff = optional_cutoff(demands, heights)
@@ -87,11 +95,13 @@ pub fn share(demands: [Demand], spare: Int) -> List<Int> {
     }))
   }
 
-  grant(optional, edit heights, edit left)
+  spec second_round = optional
+  grant(optional, edit heights, edit left, proof_only(ranks_of(demands)))
 
   // A minimum that didn't fit before the optional lines were granted doesn't fit after.
   prove is_cutoff(cutoff, demands, heights)
   prove are_settled(demands, heights, left, cutoff)
+  proof rounds_follow_priorities(demands, first_round, second_round, middle, heights, total, cutoff)
   heights
 }
 
@@ -113,9 +123,16 @@ pub fn optional_cutoff(demands: [Demand], heights: [Int]) -> Int {
 }
 
 // Grants every request that fits, the most important first. Among equals the lowest height goes
-// first, so they grow evenly.
-fn grant(take requests: List<Request>, edit heights: [Int], edit left: Int) {
+// first, so they grow evenly. `ranks` is each demand's priority.
+fn grant(
+  take requests: List<Request>,
+  edit heights: [Int],
+  edit left: Int,
+  ranks: ProofOnly<List<Int>>,
+) {
   proved require left >= 0 and every request in requests { request.suits(heights) }
+  proved require ranks.size == heights.size
+    and every request in requests { request.priority == ranks[request.index] }
   claim grew_from(heights, old heights)
   claim every index, height in heights { height + left <= (old heights)[index] + old left }
   claim every index, height in heights {
@@ -124,6 +141,9 @@ fn grant(take requests: List<Request>, edit heights: [Int], edit left: Int) {
 
   claim every request in old requests { not (0 < request.height - heights[request.index] <= left) }
   claim left >= 0 and heights.sum() + left == (old heights).sum() + old left
+  claim are_met_or_outranked(old requests, ranks, old heights, heights, heights.sum() + left)
+
+  spec total = heights.sum() + left
 
   // `~` reverses the order as `-` would, but can't overflow.
   requests.sort_by(request => (~request.priority, request.height))
@@ -138,12 +158,21 @@ fn grant(take requests: List<Request>, edit heights: [Int], edit left: Int) {
     }
 
     invariant every done in requests[..at] { not (0 < done.height - heights[done.index] <= left) }
+    invariant are_met_or_outranked(requests[..at], ranks, old heights, heights, total)
 
+    // A field hasn't grown before every more important one has had its turn.
+    invariant every index, height in heights {
+      height == (old heights)[index] or (at > 0 and ranks[index] >= requests[at - 1].priority)
+    }
+
+    spec before = heights
     extra = request.height - heights[request.index]
     if 0 < extra <= left {
       heights[request.index] = request.height
       left -= extra
     }
+
+    proof one_more_is_decided(requests, at, ranks, old heights, before, heights, total)
   }
 }
 
@@ -179,6 +208,52 @@ pub spec fn are_settled(demands: [Demand], heights: [Int], left: Int, cutoff: In
         }
       }
   }
+}
+
+// A height that a demand didn't get wouldn't fit in `total`, even with all that it outranks. A
+// required height outranks every optional line, and the required lines of a less important demand
+// after its first. An optional one outranks only the optional lines of a less important demand.
+pub spec fn follow_priorities(demands: [Demand], heights: [Int], total: Int) -> Bool {
+  opaque
+
+  ranks = ranks_of(demands)
+  firsts = demands.map(demand => demand.least)
+  bases = required_parts(demands, heights)
+  heights.size == demands.size and every index, demand in demands {
+    every height: Int {
+      (if demand.required.has(height) {
+        not (heights[index] < height <= total - kept_from(index, ranks, firsts, bases, ranks.size))
+      })
+        and every cutoff: Int {
+          if is_cutoff(cutoff, demands, heights)
+              and demand.priority >= cutoff
+              and demand.optional.has(height) {
+            not (heights[index]
+              < height
+              <= total - kept_from(index, ranks, bases, heights, ranks.size))
+          }
+        }
+    }
+  }
+}
+
+pub spec fn ranks_of(demands: [Demand]) -> [Int] { demands.map(demand => demand.priority) }
+
+// How much of each height is taken up by required lines.
+pub spec fn required_parts(demands: [Demand], heights: [Int]) -> [Int] {
+  range_list(0, min(demands.size, heights.size))
+    .map(index => greatest_within(demands[index].required, heights[index]))
+}
+
+// The greatest of the heights that are at most `limit`, or 0 if there are none.
+spec fn greatest_within(heights: [Int], limit: Int) -> Int {
+  claim result == 0 or (result <= limit and heights.has(result))
+  claim result >= 0 and every height in heights {
+    if height <= limit { height <= result }
+  }
+
+  last = heights.last() else return 0
+  max(greatest_within(heights[..heights.size - 1], limit), if last <= limit { last } else { 0 })
 }
 
 pub spec fn Demand.may_have(self, height: Int, allows_optional: Bool) -> Bool {
