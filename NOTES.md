@@ -12,6 +12,7 @@
 4. Nothing sticks out of the card, and nothing is drawn over anything else, including the ellipsis and the link.
 5. Nothing is hidden that the card's spare room could show, unless rule 3 or the field's own maximum forbids it.
 6. In a row, each field starts at the same height on every card.
+7. No field is cut to give a less important one an optional line, or is kept below its minimum to give any field one.
 
 ## Other rules
 - A row with several faults is refused for the first card that has one, and for a mismatch there before a lack of width. Its height is judged last.

@@ -92,12 +92,18 @@ These hold for both calls, on every input. The claims are in textcards.stet, and
 - No field could show more, or come nearer to its minimum, even with all the room that's left at the bottom of the row, unless `max_lines` or a more important field's minimum forbids it. This is among the layouts that refit only the field's last line and take no room from another field.
 - No field is padded: with one line fewer, it would show less or be below its minimum.
 
+**Priorities**
+- No field could show more within its `min_lines`, or come nearer to them, even with the spare room, the room of every other field's optional lines, and that of all but the first line of each less important field.
+- No field that may have optional lines could show more, even with the spare room and the room of every less important field's optional lines.
+
+As above, these are among the layouts that refit only the field's last line. In a row, a field's room is the most that it takes on any card.
+
 **Refusals**
 - A card or a row is refused exactly when the table above says. The failure names the first card and field at fault, or the exact height that's needed. For a field that's too wide, it gives the exact width too.
 - The calls always end. They can't panic, except where they add up the heights of a field's lines or of a card's first lines. Those sums aren't proved to fit in 64 bits, but it takes over a billion lines or fields to overflow them. Running out of memory isn't covered.
 
 ## What's only tested
-- Which field gets room that several could use: the order in "How lines are handed out", beyond the rule on minimums above, and how ties are settled. Random rows with tall items are compared with a slow model.
+- Which of several equally important fields gets room that each could use. Random rows with tall items are compared with a slow model.
 - The wording of a failure's message, the JavaScript build, and that large inputs are laid out in good time.
 
 The ranges of lengths and line counts are checked at run time. In Stet a bad one panics where you build it, and in JavaScript the call throws.

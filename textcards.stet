@@ -10,6 +10,7 @@ import ./layout/sharing
 import ./layout/wrapping
 import ./rules
 import ./rules/drawing
+import ./rules/priorities
 import ./rules/refusals
 import ./rules/spare_room
 
@@ -123,6 +124,7 @@ export fn lay_out(card: Card) -> List<FieldLayout> fails LayoutError {
   claim if succeeds { rules.fits_without_overlap(result, card) }
   claim if succeeds { drawing.draws_card(result, card) }
   claim if succeeds { spare_room.pads_no_field(result, card) }
+  claim if succeeds { priorities.are_followed([result], [card]) }
   claim if succeeds {
     spare_room.is_used([result], [card]) and spare_room.is_at_bottom([result], [card])
   }
@@ -172,6 +174,8 @@ export fn lay_out_row(cards: [Card]) -> List<List<FieldLayout>> fails LayoutErro
     spare_room.is_used(result, cards) and spare_room.is_at_bottom(result, cards)
   }
 
+  claim if succeeds { priorities.are_followed(result, cards) }
+
   first = cards.first() else return []
   check_row(cards)
   options = cards.map(card => aligning.options_of(card))
@@ -197,6 +201,8 @@ export fn lay_out_row(cards: [Card]) -> List<List<FieldLayout>> fails LayoutErro
   }
 
   proof aligning.wastes_no_room(row, cards, options, demands, heights, cutoff)
+  spec total = demands.map(demand => demand.least).sum() + first.height - needed_height
+  proof aligning.follows_priorities(row, cards, options, demands, heights, cutoff, total)
   row
 }
 

@@ -4,6 +4,7 @@ part proofs/aligning
 
 import ../rules
 import ../rules/drawing
+import ../rules/priorities { are_at_most, kept_from }
 import ../rules/refusals { first_line_height }
 import ../rules/spare_room
 import ../textcards { Card, Field, FieldLayout }

@@ -1,5 +1,59 @@
 // That room goes to the field with the best right to it. Only claims use these.
 
+import ../rules { frame_of }
+import ../textcards { Card, FieldLayout }
+import ./refusals { first_line_height }
+import ./spare_room { makes_most_of, may_have_optional, tallest, used_height }
+import ./typesetting { line_top }
+
+// No field could do better, even with the spare room and all the room that it outranks.
+pub spec fn are_followed(row: [List<FieldLayout>], cards: [Card]) -> Bool {
+  opaque
+
+  first = cards.first() else return true
+  count = first.fields.size
+  ranks = first.fields.map(field => field.priority)
+  firsts = range_list(0, count).map(index => first_line_height(cards, index))
+  bases = range_list(0, count).map(index => required_height(row, cards, index))
+  shares = range_list(0, count).map(index => tallest(row, index))
+  total = shares.sum() + first.height - used_height(row, count, first.gap)
+  row.size == cards.size and every at, card in cards {
+    row[at].size == card.fields.size and every index, field in card.fields {
+      // Its required lines outrank every optional line, and all but the first line of a less
+      // important field.
+      for_required = total - kept_from(index, ranks, firsts, bases, count)
+
+      // Its optional lines outrank only those of a less important field.
+      for_optional = total - kept_from(index, ranks, bases, shares, count)
+      allows_optional = may_have_optional(field.priority, row, cards)
+      makes_most_of(for_required, false, row[at][index], field, card)
+        and makes_most_of(for_optional, allows_optional, row[at][index], field, card)
+    }
+  }
+}
+
+// The field's greatest height on any card, leaving out its optional lines.
+pub spec fn required_height(row: [List<FieldLayout>], cards: [Card], index: Int) -> Int {
+  claim result >= 0 and every at, card in cards {
+    if at < row.size { height_to_minimum(row[at], card, index) <= result }
+  }
+
+  last = cards.last() else return 0
+  others = required_height(row, cards[..cards.size - 1], index)
+  if row.get(cards.size - 1) is some(layouts) {
+    max(others, height_to_minimum(layouts, last, index))
+  } else {
+    others
+  }
+}
+
+pub spec fn height_to_minimum(layouts: [FieldLayout], card: Card, index: Int) -> Int {
+  layout = layouts.get(index) else return 0
+  field = card.fields.get(index) else return 0
+  if layout.line_count <= field.min_lines { return layout.height }
+  line_top(field, frame_of(card), field.min_lines)
+}
+
 // The total height that the first `count` fields may keep from the one at `index`. A less important
 // field keeps its height in `lesser`, and any other keeps its height in `others`.
 pub spec fn kept_from(index: Int, ranks: [Int], lesser: [Int], others: [Int], count: Int) -> Int {

@@ -1,4 +1,5 @@
-// Shows that a row wastes no room, if its demands were settled and each field took its best fit.
+// Shows that a row wastes no room and follows its priorities, if its demands were settled and each
+// field took its best fit.
 
 part of aligning
 
@@ -53,6 +54,126 @@ pub proof fn wastes_no_room(
       heights[index] + left,
       spare_room.may_have_optional(field.priority, row, cards),
     )
+  }
+}
+
+pub proof fn follows_priorities(
+  row: [List<FieldLayout>],
+  cards: [Card],
+  options: [List<Options>],
+  demands: [Demand],
+  heights: [Int],
+  cutoff: Int,
+  total: Int,
+) {
+  require is_made_from(row, cards, options, demands, heights, cutoff)
+  require every index, demand in demands {
+    demand.least == first_line_height(cards, index) and demand.least <= heights[index]
+  }
+
+  require total == heights.sum() + cards[0].height - rules.stacked_height(heights, cards[0].gap)
+  require sharing.follow_priorities(demands, heights, total)
+  claim priorities.are_followed(row, cards)
+
+  count = demands.size
+  ranks = sharing.ranks_of(demands)
+  firsts = demands.map(demand => demand.least)
+  parts = sharing.required_parts(demands, heights)
+  bases = range_list(0, count).map(index => priorities.required_height(row, cards, index))
+  prove every index, height in heights { spare_room.tallest(row, index) == height } by {
+    share_is_filled(row, cards, options, demands, heights, cutoff, index)
+  }
+
+  prove every index in 0..count { parts[index] <= bases[index] } by {
+    required_part_is_filled(row, cards, options, demands, heights, cutoff, index)
+  }
+
+  prove every priority: Int {
+    if spare_room.may_have_optional(priority, row, cards) { priority >= cutoff }
+  } by {
+    cutoff_has_cause(row, cards, options, demands, heights, cutoff, priority)
+  }
+
+  prove range_list(0, count).map(index => spare_room.tallest(row, index)) == heights
+  prove range_list(0, count).map(index => first_line_height(cards, index)) == firsts
+  prove cards[0].fields.map(field => field.priority) == ranks
+  prove are_at_most(firsts, bases) and are_at_most(parts, bases) and are_at_most(parts, heights)
+  prove every at, card in cards {
+    every index, field in card.fields {
+      spare_room.makes_most_of(
+        total - kept_from(index, ranks, firsts, bases, count),
+        false,
+        row[at][index],
+        field,
+        card,
+      )
+    }
+  } by {
+    priorities.taller_fields_keep_more(index, ranks, firsts, parts, firsts, bases, count)
+    settled_field_makes_most_of(
+      row,
+      cards,
+      options,
+      demands,
+      heights,
+      cutoff,
+      at,
+      index,
+      total - kept_from(index, ranks, firsts, bases, count),
+      false,
+    )
+  }
+
+  prove every at, card in cards {
+    every index, field in card.fields {
+      spare_room.makes_most_of(
+        total - kept_from(index, ranks, bases, heights, count),
+        spare_room.may_have_optional(field.priority, row, cards),
+        row[at][index],
+        field,
+        card,
+      )
+    }
+  } by {
+    priorities.taller_fields_keep_more(index, ranks, firsts, parts, bases, heights, count)
+    priorities.taller_fields_keep_more(index, ranks, parts, heights, bases, heights, count)
+    settled_field_makes_most_of(
+      row,
+      cards,
+      options,
+      demands,
+      heights,
+      cutoff,
+      at,
+      index,
+      total - kept_from(index, ranks, bases, heights, count),
+      spare_room.may_have_optional(field.priority, row, cards),
+    )
+  }
+}
+
+// Some card asked for the required part of a share, so that card's required lines fill it.
+proof fn required_part_is_filled(
+  row: [List<FieldLayout>],
+  cards: [Card],
+  options: [List<Options>],
+  demands: [Demand],
+  heights: [Int],
+  cutoff: Int,
+  index: Int,
+) {
+  require is_made_from(row, cards, options, demands, heights, cutoff) and 0 <= index < heights.size
+  claim sharing.required_parts(demands, heights)[index]
+    <= priorities.required_height(row, cards, index)
+
+  height = sharing.required_parts(demands, heights)[index]
+  prove height == 0 or (height <= heights[index] and demands[index].may_have(height, false))
+  prove every at, card in cards {
+    if height <= heights[index] and options[at][index].offer(height, card.fields[index], false) {
+      height <= priorities.height_to_minimum(row[at], card, index)
+    }
+  } by {
+    fitting.required_fit_ends_in_time(options[at][index], card.fields[index], height)
   }
 }
 

@@ -158,3 +158,20 @@ pub proof fn best_fit_makes_most_of(
     prove options.offer(fit.height, field, allows_optional)
   }
 }
+
+// A fit with no optional line ends above where the first optional line would start.
+pub proof fn required_fit_ends_in_time(options: Options, field: Field, height: Int) {
+  require options.are_for(field) and options.offer(height, field, false)
+  claim height <= line_top(field, options.frame, field.min_lines)
+
+  prove every fit in options.fits {
+    if fit.line_count <= field.min_lines {
+      fit.height <= line_top(field, options.frame, field.min_lines)
+    }
+  } by {
+    typesetting.lines_go_down(field, options.frame, fit.line_count, field.min_lines)
+    if options.lines.get(fit.line_count - 1) is some(line) {
+      typesetting.runs_grow_taller(field, line.start, fit.shown, line.end)
+    }
+  }
+}
