@@ -43,9 +43,6 @@ pub fn demands_of(cards: [Card], options: [List<Options>]) -> List<Demand> {
   var demands = cards[0].fields.map(field => Demand { priority: field.priority })
   for at, card in cards {
     invariant gather(demands, cards, options, at)
-    invariant every index, demand in demands {
-      demand.least == first_line_height(cards[..at], index)
-    }
 
     include_card(edit demands, card, options[at])
   }

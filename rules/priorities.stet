@@ -85,17 +85,3 @@ pub proof fn taller_fields_keep_more(
     taller_fields_keep_more(index, ranks, lesser, others, taller_lesser, taller_others, count - 1)
   }
 }
-
-// If the less important fields have nothing to give up, every other field keeps all that it has.
-pub proof fn all_is_kept(index: Int, ranks: [Int], lesser: [Int], others: [Int], count: Int) {
-  require 0 <= index < ranks.size and 0 <= count <= ranks.size
-  require lesser.size == ranks.size and others.size == ranks.size
-  require every at, rank in ranks {
-    if rank < ranks[index] { lesser[at] == others[at] }
-  }
-
-  claim kept_from(index, ranks, lesser, others, count)
-    == others[..count].sum() - (if index < count { others[index] } else { 0 })
-
-  if count > 0 { all_is_kept(index, ranks, lesser, others, count - 1) }
-}

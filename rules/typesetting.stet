@@ -100,10 +100,3 @@ pub proof fn runs_grow_taller(field: Field, start: Int, earlier: Int, later: Int
 
   if later > earlier { runs_grow_taller(field, start, earlier, later - 1) }
 }
-
-pub proof fn lines_go_down(field: Field, frame: Frame, earlier: Int, later: Int) {
-  require 0 <= earlier <= later
-  claim line_top(field, frame, earlier) <= line_top(field, frame, later)
-
-  if later > earlier { lines_go_down(field, frame, earlier, later - 1) }
-}

@@ -19,11 +19,7 @@ pub proof fn wastes_no_room(
     share_is_filled(row, cards, options, demands, heights, cutoff, index)
   }
 
-  prove every count in 0..=heights.size {
-    spare_room.used_height(row, count, cards[0].gap)
-      == rules.stacked_height(heights[..count], cards[0].gap)
-  }
-
+  // Sharing held back no field that the rules allow to have optional lines.
   prove every priority: Int {
     if spare_room.may_have_optional(priority, row, cards) { priority >= cutoff }
   } by {
@@ -57,6 +53,8 @@ pub proof fn wastes_no_room(
   }
 }
 
+// Sharing judged by each demand's required part. The rules judge by the required lines that a
+// caller sees, which are at least as tall, so they offer a field no more room than sharing did.
 pub proof fn follows_priorities(
   row: [List<FieldLayout>],
   cards: [Card],
@@ -173,7 +171,7 @@ proof fn required_part_is_filled(
       height <= priorities.height_to_minimum(row[at], card, index)
     }
   } by {
-    fitting.required_fit_ends_in_time(options[at][index], card.fields[index], height)
+    fitting.required_fit_ends_above_optional(options[at][index], card.fields[index], height)
   }
 }
 
@@ -205,17 +203,10 @@ proof fn settled_field_makes_most_of(
     cards[at],
   )
 
-  field = cards[at].fields[index]
-  prove every height: Int {
-    if options[at][index].offer(height, field, allows_optional) {
-      demands[index].may_have(height, allows_optional)
-    }
-  }
-
   fitting.best_fit_makes_most_of(
     options[at][index],
     row[at][index],
-    field,
+    cards[at].fields[index],
     cards[at],
     heights[index],
     room,
@@ -265,12 +256,6 @@ proof fn cutoff_has_cause(
   require is_made_from(row, cards, options, demands, heights, cutoff)
   require priority >= Int.min_value() and spare_room.may_have_optional(priority, row, cards)
   claim priority >= cutoff
-
-  prove every at, card in cards {
-    every index, field in card.fields {
-      if field.priority > priority { options[at][index].reach_minimum_in(heights[index], field) }
-    }
-  }
 }
 
 // What each stage of `lay_out_row` says of its result.

@@ -160,7 +160,7 @@ pub proof fn best_fit_makes_most_of(
 }
 
 // A fit with no optional line ends above where the first optional line would start.
-pub proof fn required_fit_ends_in_time(options: Options, field: Field, height: Int) {
+pub proof fn required_fit_ends_above_optional(options: Options, field: Field, height: Int) {
   require options.are_for(field) and options.offer(height, field, false)
   claim height <= line_top(field, options.frame, field.min_lines)
 
@@ -169,7 +169,6 @@ pub proof fn required_fit_ends_in_time(options: Options, field: Field, height: I
       fit.height <= line_top(field, options.frame, field.min_lines)
     }
   } by {
-    typesetting.lines_go_down(field, options.frame, fit.line_count, field.min_lines)
     if options.lines.get(fit.line_count - 1) is some(line) {
       typesetting.runs_grow_taller(field, line.start, fit.shown, line.end)
     }

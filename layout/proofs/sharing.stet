@@ -38,14 +38,6 @@ proof fn one_more_is_decided(
 
   require not (0 < requests[at].height - heights[requests[at].index] <= total - heights.sum())
   claim are_met_or_outranked(requests[..at + 1], ranks, start, heights, total)
-
-  priorities.all_is_kept(requests[at].index, ranks, start, heights, ranks.size)
-  prove every index in 0..ranks.size {
-    kept_from(index, ranks, start, before, ranks.size)
-      <= kept_from(index, ranks, start, heights, ranks.size)
-  } by {
-    priorities.taller_fields_keep_more(index, ranks, start, before, start, heights, ranks.size)
-  }
 }
 
 // `middle` is the heights after the required round, and before the optional one.
@@ -82,14 +74,10 @@ proof fn rounds_follow_priorities(
   ranks = ranks_of(demands)
   firsts = demands.map(demand => demand.least)
   bases = required_parts(demands, heights)
-  prove are_at_most(middle, bases)
   prove every index in 0..ranks.size {
     kept_from(index, ranks, firsts, middle, ranks.size)
         <= kept_from(index, ranks, firsts, bases, ranks.size)
       and kept_from(index, ranks, middle, heights, ranks.size)
         <= kept_from(index, ranks, bases, heights, ranks.size)
-  } by {
-    priorities.taller_fields_keep_more(index, ranks, firsts, middle, firsts, bases, ranks.size)
-    priorities.taller_fields_keep_more(index, ranks, middle, heights, bases, heights, ranks.size)
   }
 }
