@@ -52,13 +52,13 @@ The title needs only one of its two lines, so the summary gets the other. It rea
 | `lay_out(card)` | For each field: its `top`, `height` and `line_count`, the `pieces` to draw, and its `shown` and `hidden` ranges of items. |
 | `lay_out_row(cards)` | The same for each card, with each field starting at the same height on all of them. |
 
-textcards.stet describes every option. Lengths are whole numbers from 0 to 2^32 - 1, in any unit. For fractional pixels, count in 1/64 of a pixel and round each measurement up. `min_lines` is at least 1, and at most `max_lines`.
+textcards.stet describes every option. Lengths are whole numbers from 0 to 2^32 - 1, in any unit, and a `line_height` is at least 1. For fractional pixels, count in 1/64 of a pixel, round the card's size down, and round everything else up. `min_lines` is at least 1, and at most `max_lines`.
 
-For JavaScript, build it with `stet build --lib js textcards.stet -o dist/js`, and call `layOut` as hosts/js/cards.mjs does.
+For JavaScript, build it with `stet release --lib js textcards.stet -o dist/js`, and call `layOut` as hosts/js/cards.mjs does.
 
 ## How lines are handed out
 1. Each field with content gets one line, so that it can at least show an ellipsis. An empty field gets no line and no gap.
-2. Fields grow to their `min_lines`, highest `priority` first.
+2. Fields grow to their `min_lines`, highest `priority` first. That includes the room for any tall items on those lines.
 3. The rest goes to optional lines, highest priority first, up to each field's `max_lines`. A field gets none while a more important one, on any card of the row, is below its minimum.
 
 Room that a field doesn't need or can't use passes to the next. A field counts as having its minimum once it shows all of its items, or all up to one that's wider or taller than the card. Between equal priorities, the next line goes to the field that it leaves shorter, or else to the earlier one.
@@ -71,7 +71,7 @@ An item is never split, so a last line gives up whole items to make room for its
 | `:too_narrow` | A field's ellipsis and link together are wider than the card, even if its text would fit. |
 | `:mismatched` | The cards of a row differ in height, gap, number of fields or priorities. Their widths may differ. |
 
-Time grows about in step with the input. A field of a million words takes around 0.2 s.
+Time grows about in step with the input. A field of a million words takes around 0.2 s, or 2 s from JavaScript.
 
 ## What's proved
 These hold for both calls, on every input. The claims are in textcards.stet, and rules.stet and rules/ define their terms, without calling any of the code that they judge.
@@ -94,13 +94,13 @@ These hold for both calls, on every input. The claims are in textcards.stet, and
 
 **Priorities**
 - No field could show more within its `min_lines`, or come nearer to them, even with the spare room, the room of every other field's optional lines, and that of all but the first line of each less important field.
-- No field that may have optional lines could show more, even with the spare room and the room of every less important field's optional lines.
+- No field that may have optional lines could show more within its `max_lines`, even with the spare room and the room of every less important field's optional lines.
 
 As above, these are among the layouts that refit only the field's last line. In a row, a field's room is the most that it takes on any card.
 
 **Refusals**
 - A card or a row is refused exactly when the table above says. The failure names the first card and field at fault, or the exact height that's needed. For a field that's too wide, it gives the exact width too.
-- The calls always end. They can't panic, except where they add up the heights of a field's lines or of a card's first lines. Those sums aren't proved to fit in 64 bits, but it takes over a billion lines or fields to overflow them. Running out of memory isn't covered.
+- The calls always end. They can't panic, except where they add up the heights of a field's lines or of a card's first lines. Those sums aren't proved to fit in 64 bits, but it takes over a billion lines or fields to overflow them. Running out of memory isn't covered, and nor is passing an answer to JavaScript: a needed height of 2^53 or more, which takes over a million fields, throws `AnswerLost` in place of `too_short`.
 
 ## What's only tested
 - Which of several equally important fields gets room that each could use. Random rows with tall items are compared with a slow model.

@@ -181,6 +181,13 @@ test "a field that's cut at a tall item is below its minimum, unless the card co
   expect line_counts(lay_out(card(40, [title, lines(5)]))) == expected
 }
 
+test "a tall item on a required line comes before a less important field's minimum" {
+  var title = Field { ..text([2, 2]), priority: 9 }
+  title.items[1].height = 30
+  layouts = lay_out(card(40, [title, lines(5, min_lines: 3)]))
+  expect layouts.map(layout => layout.height) == [30, 10]
+}
+
 test "an item that's taller than the card costs the row's summaries no lines" {
   title = Field { ..text([2, 2]), line_height: 60, priority: 9, min_lines: 2 }
   summary = Field { ..lines(20, 1, min_lines: 2), line_height: 20 }
