@@ -3,24 +3,39 @@
 import ./layout/wrapping { Frame }
 import ./textcards { Card, Field, FieldLayout, Item, Piece }
 
+// An ellipsis comes before the items exactly if some are hidden before them, and the same after.
 pub spec fn has_ellipsis_exactly_if_cut(layout: FieldLayout) -> Bool {
-  layout.pieces.any(piece => piece.kind is :ellipsis) == (layout.hidden.start < layout.hidden.end)
+  is_cut_before = layout.hidden_before.start < layout.hidden_before.end
+  is_cut_after = layout.hidden.start < layout.hidden.end
+  after_items = (if is_cut_before { 1 } else { 0 }) + layout.shown.end - layout.shown.start
+  layout.pieces.size >= after_items + (if is_cut_after { 1 } else { 0 })
+    and every index, piece in layout.pieces {
+      (piece.kind is :ellipsis)
+        == ((is_cut_before and index == 0) or (is_cut_after and index == after_items))
+    }
 }
 
-// The two ranges split the content between them, and the items drawn are those shown, in order.
+// The three ranges split the content between them, and the items drawn are those shown, in order.
 pub spec fn accounts_for_content(layout: FieldLayout, field: Field) -> Bool {
-  layout.shown.start == 0
-    and layout.shown.end == layout.hidden.start
+  shown = layout.shown
+  lead = leading_count(shown.start)
+  layout.hidden_before.start == 0
+    and layout.hidden_before.end == shown.start
+    and shown.start <= shown.end
+    and shown.end == layout.hidden.start
     and layout.hidden.start <= layout.hidden.end
     and layout.hidden.end == field.items.size
-    and layout.shown.end <= layout.pieces.size
+    and lead + shown.end - shown.start <= layout.pieces.size
     and every index, piece in layout.pieces {
-      if piece.kind is :item(number) {
-        number == index and index < layout.shown.end
-      } else {
-        index >= layout.shown.end
-      }
+      due = shown.start + index - lead
+      is_item = shown.start <= due < shown.end
+      if piece.kind is :item(number) { is_item and number == due } else { not is_item }
     }
+}
+
+// How many pieces come before the items, in an excerpt that starts at `first`.
+pub spec fn leading_count(first: Int) -> Int {
+  if first > 0 { 1 } else { 0 }
 }
 
 pub spec fn keeps_content(layouts: [FieldLayout], card: Card) -> Bool {

@@ -83,9 +83,11 @@ pub data FieldLayout {
   top: Int,
   height: Int,
   line_count: Size,
-  // In reading order: the shown items, then any ellipsis, then any link.
+  // In reading order: any leading ellipsis, the shown items, any trailing ellipsis, and any link.
   pieces: List<Piece>,
+  hidden_before: ItemRange,
   shown: ItemRange,
+  // The items after those that are shown.
   hidden: ItemRange,
 }
 

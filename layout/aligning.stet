@@ -88,7 +88,7 @@ pub fn place_card(
   List.filled_by(card.fields.size, index => {
     field = card.fields[index]
     fit = options[index].best_fit(field, heights[index], cutoff)
-    placing.place(field, options[index], fit, tops[index])
+    placing.place(field, options[index].frame, fit, tops[index])
   })
 }
 

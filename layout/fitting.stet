@@ -12,11 +12,11 @@ import ../textcards { Card, Field, FieldLayout, Link, max_length }
 import ./sharing { Demand }
 import ./wrapping { Frame, Line }
 
-// One way to show a field: its first `shown` items, on its first `line_count` lines.
-pub data Fit { line_count: Size, shown: Size, height: Int }
+// One way to show a field: the items in start..end, on `line_count` lines.
+pub data Fit { start: Size = 0, end: Size, line_count: Size, height: Int }
 
 // A field's lines, and the ways to show them, shortest first.
-pub type Options { pub readonly frame: Frame, pub readonly lines: List<Line>, fits: List<Fit> }
+pub type Options { pub readonly frame: Frame, lines: List<Line>, fits: List<Fit> }
 
 pub fn Options.new(field: Field, frame: Frame) -> Options {
   require least_width(field) <= frame.width
@@ -56,11 +56,11 @@ pub fn Options.best_fit(self, field: Field, height: Int, cutoff: Int) -> Fit {
   proved require @are_for(field) and height >= least_height(field)
   claim ends_in(result, @lines, field, @frame) and result.height <= height
   claim @have_as_best(result, field, height, cutoff)
-  claim can_end(field, @frame, result.line_count, result.shown)
-  claim result.height == height_of(field, @frame, result.line_count, result.shown)
+  claim can_end(field, @frame, 0, result.line_count, result.end)
+  claim result.height == height_of(field, @frame, 0, result.line_count, result.end)
   claim if result.line_count > field.min_lines { field.priority >= cutoff }
   claim if field.priority >= cutoff and @reach_minimum_in(height, field) {
-    not is_below_minimum(field, @frame, result.line_count, result.shown)
+    not is_below_minimum(field, @frame, result.line_count, result.end)
   }
 
   best = @fits.last_where(fit => {
@@ -76,19 +76,20 @@ pub fn least_width(field: Field) -> Int {
   field.ellipsis_width + link.space_before + link.width
 }
 
-// Returns the link that follows the field's first `shown` items.
-pub fn link_after(field: Field, shown: Size) -> Link? {
+// Returns the link that follows the items in start..end.
+pub fn link_after(field: Field, start: Size, end: Size) -> Link? {
   link = try field.link
-  if link.visibility == :always or shown < field.items.size { link } else { none }
+  if link.visibility == :always or start > 0 or end < field.items.size { link } else { none }
 }
 
-// Returns the width of `line` if the field ends with it, including any ellipsis and link.
-pub fn width_as_last(field: Field, line: Line) -> Int {
+// Returns the width of `line` if an excerpt that starts at `first` ends with it, including any
+// trailing ellipsis and link.
+pub fn width_as_last(field: Field, first: Size, line: Line) -> Int {
   proved require line.width <= max_length
 
   is_cut = line.end < field.items.size
   width = if is_cut { line.width + field.ellipsis_width } else { line.width }
-  link = link_after(field, line.end) else return width
+  link = link_after(field, first, line.end) else return width
   space = if line.is_empty() and not is_cut { 0 } else { link.space_before }
   width + space + link.width
 }
@@ -106,15 +107,15 @@ fn fits_of(field: Field, lines: [Line], frame: Frame) -> List<Fit> {
   claim every fit in result { ends_in(fit, lines, field, frame) }
   claim are_unpadded(result, field, frame)
 
-  if field.items.is_empty() and link_after(field, 0) is none {
-    return [Fit { line_count: 0, shown: 0, height: 0 }]
+  if field.items.is_empty() and link_after(field, 0, 0) is none {
+    return [Fit { line_count: 0, end: 0, height: 0 }]
   }
 
   reachable = lines[lines.size - 1].end
   var fits = List<Fit>()
   for index, line in lines {
-    invariant are_listed_before(fits, field, frame, index, line_start(field, frame, index))
-    invariant every fit in fits { ends_in(fit, lines, field, frame) and fit.shown < reachable }
+    invariant are_listed_before(fits, field, frame, index, line_start(field, frame, 0, index))
+    invariant every fit in fits { ends_in(fit, lines, field, frame) and fit.end < reachable }
     invariant are_unpadded(fits, field, frame)
     invariant if index > 0 {
       has_more(field, lines[index - 1].end) and not lines[index - 1].is_empty()
@@ -128,7 +129,7 @@ fn fits_of(field: Field, lines: [Line], frame: Frame) -> List<Fit> {
       invariant part.start == line.start and line.start <= part.end <= line.end
       invariant part.top == line.top and part.is_measured(field)
       invariant are_listed_before(fits, field, frame, index, part.end)
-      invariant every fit in fits { ends_in(fit, lines, field, frame) and fit.shown < reachable }
+      invariant every fit in fits { ends_in(fit, lines, field, frame) and fit.end < reachable }
       invariant are_unpadded(fits, field, frame)
       invariant if part.is_empty() {
         part.width == 0
@@ -137,14 +138,14 @@ fn fits_of(field: Field, lines: [Line], frame: Frame) -> List<Fit> {
       }
 
       proof typesetting.runs_widen(field.items, line.start, part.end, line.end)
-      if width_as_last(field, part) <= frame.width {
-        fit = Fit { line_count: index + 1, shown: part.end, height: part.bottom() }
+      if width_as_last(field, 0, part) <= frame.width {
+        fit = Fit { line_count: index + 1, end: part.end, height: part.bottom() }
         prove ends_in(fit, lines, field, frame)
         spec before = fits
         keep_if_useful(edit fits, fit, field.min_lines)
         proof padding_is_left_out(fits, before, fit, lines, field, frame)
         proof one_more_is_matched(fits, before, field, frame, index, part.end)
-        if fit.shown == reachable {
+        if fit.end == reachable {
           proof later_endings_add_nothing(fits, lines, field, frame, index)
           return fits
         }
@@ -165,16 +166,16 @@ fn keep_if_useful(edit fits: List<Fit>, fit: Fit, min_lines: Int) {
       and (previous.height < fit.height or previous.line_count == fit.line_count)
   }
 
-  claim have_match(fits, min_lines, fit.line_count, fit.shown, fit.height)
+  claim have_match(fits, min_lines, fit.line_count, fit.end, fit.height)
   claim every earlier in old fits {
-    have_match(fits, min_lines, earlier.line_count, earlier.shown, earlier.height)
+    have_match(fits, min_lines, earlier.line_count, earlier.end, earlier.height)
   }
 
   claim adds_if_useful(fits, old fits, fit, min_lines)
 
   if fits.last() is some(previous) {
     // An optional line that would hold only the ellipsis is better given to another field.
-    if fit.shown == previous.shown and fit.line_count > min_lines { return }
+    if fit.end == previous.end and fit.line_count > min_lines { return }
     if fit.height == previous.height { _ = fits.pop() }
   }
 
@@ -197,14 +198,14 @@ pub spec fn Options.are_for(self, field: Field) -> Bool {
 // The fit stops somewhere on its last line, and leaves room there for its ending.
 pub spec fn ends_in(fit: Fit, lines: [Line], field: Field, frame: Frame) -> Bool {
   if not has_content(field) {
-    return fit.line_count == 0 and fit.shown == 0 and fit.height == 0
+    return fit.line_count == 0 and fit.end == 0 and fit.height == 0
   }
 
   line = lines.get(fit.line_count - 1) else return false
-  line.start <= fit.shown <= line.end
+  line.start <= fit.end <= line.end
     and has_more(field, line.start)
-    and fit.height == line.top + run_height(field, line.start, fit.shown)
-    and width_with_ending(field, line.start, fit.shown) <= frame.width
+    and fit.height == line.top + run_height(field, line.start, fit.end)
+    and width_with_ending(field, 0, line.start, fit.end) <= frame.width
 }
 
 // A line that starts at this item wouldn't be blank.
@@ -219,7 +220,7 @@ spec fn are_in_order(fits: [Fit]) -> Bool {
 }
 
 pub spec fn Fit.is_within(self, other: Fit) -> Bool {
-  @line_count <= other.line_count and @shown <= other.shown and @height <= other.height
+  @line_count <= other.line_count and @end <= other.end and @height <= other.height
 }
 
 // No fit skips past the minimum, and only the last can have it with fewer lines.
@@ -228,7 +229,7 @@ spec fn approach_minimum(fits: [Fit], field: Field, frame: Frame) -> Bool {
     if fit.line_count > field.min_lines {
       index > 0 and fits[index - 1].line_count >= field.min_lines
     } else if fit.line_count < field.min_lines and index < fits.size - 1 {
-      is_below_minimum(field, frame, fit.line_count, fit.shown)
+      is_below_minimum(field, frame, fit.line_count, fit.end)
     } else {
       true
     }
@@ -242,14 +243,14 @@ spec fn are_complete(fits: [Fit], field: Field, frame: Frame) -> Bool {
   last = fits.last() else return false
   every line_count: Int {
     every shown: Int {
-      if can_end(field, frame, line_count, shown) {
+      if can_end(field, frame, 0, line_count, shown) {
         have_match(
           fits,
           field.min_lines,
           line_count,
           shown,
-          height_of(field, frame, line_count, shown),
-        ) or last.is_as_good(line_count, shown, height_of(field, frame, line_count, shown))
+          height_of(field, frame, 0, line_count, shown),
+        ) or last.is_as_good(line_count, shown, height_of(field, frame, 0, line_count, shown))
       }
     }
   }
@@ -265,14 +266,14 @@ spec fn have_match(fits: [Fit], min_lines: Int, line_count: Int, shown: Int, hei
 }
 
 spec fn Fit.is_as_good(self, line_count: Int, shown: Int, height: Int) -> Bool {
-  @line_count <= line_count and @shown >= shown and @height <= height
+  @line_count <= line_count and @end >= shown and @height <= height
 }
 
 spec fn are_unpadded(fits: [Fit], field: Field, frame: Frame) -> Bool {
   opaque
 
   every fit in fits {
-    spare_room.needs_last_line(field, frame, fit.line_count, fit.shown)
+    spare_room.needs_last_line(field, frame, fit.line_count, fit.end)
   }
 }
 
@@ -293,7 +294,7 @@ spec fn has_lines(fits: [Fit], count: Int) -> Bool {
 }
 
 spec fn last_has_minimum(fits: [Fit], field: Field, frame: Frame) -> Bool {
-  fits.last() is some(last) and not is_below_minimum(field, frame, last.line_count, last.shown)
+  fits.last() is some(last) and not is_below_minimum(field, frame, last.line_count, last.end)
 }
 
 // There's room for a fit with the field's minimum of lines, or else for all that it can show.
@@ -313,7 +314,7 @@ pub spec fn Options.offer(self, height: Int, field: Field, allows_optional: Bool
 pub spec fn Options.have_as_best(self, best: Fit, field: Field, height: Int, cutoff: Int) -> Bool {
   best.height <= height
     and (@reach_minimum_in(height, field)
-      or is_below_minimum(field, @frame, best.line_count, best.shown))
+      or is_below_minimum(field, @frame, best.line_count, best.end))
     and @fits.has(best)
     and every fit in @fits {
       if fit.height <= height and fit.is_allowed(field, field.priority >= cutoff) {
@@ -327,5 +328,10 @@ spec fn Fit.is_allowed(self, field: Field, allows_optional: Bool) -> Bool {
 }
 
 pub spec fn fit_of(layout: FieldLayout) -> Fit {
-  Fit { line_count: layout.line_count, shown: layout.shown.end, height: layout.height }
+  Fit {
+    start: layout.shown.start,
+    end: layout.shown.end,
+    line_count: layout.line_count,
+    height: layout.height,
+  }
 }

@@ -4,7 +4,7 @@ import ../tests/samples { text }
 fn fits(field: Field) -> List<(Int, Int, Int)> {
   frame = Frame { width: 10, height: 100 }
   lines = wrapping.wrap(field, frame)
-  fits_of(field, lines, frame).map(fit => (Int(fit.line_count), Int(fit.shown), fit.height))
+  fits_of(field, lines, frame).map(fit => (Int(fit.line_count), Int(fit.end), fit.height))
 }
 
 test "a full line gives up its last word for the ellipsis" {

@@ -18,8 +18,6 @@ pub fn Line.is_empty(self) -> Bool { @start == @end }
 
 pub fn Line.bottom(self) -> Int { @top + @height }
 
-pub inline fn Line.moved_down(self, distance: Int) -> Line { Line { ..self, top: @top + distance } }
-
 // Returns the line with the next item added, however wide that makes it.
 pub fn Line.extended(self, items: [Item]) -> Line {
   proved require @start <= @end < items.size and @width <= max_length
@@ -67,20 +65,26 @@ pub fn wrap(field: Field, frame: Frame) -> List<Line> {
       is_wrapping(lines, field, frame) and next.follows(lines[lines.size - 1])
     }
 
-    line = filled(next, field, frame)
+    line = filled(next, field, frame, 0)
     lines.push(line)
     if line.is_empty() or lines.size == field.max_lines { return lines }
     next = Line.empty(line.end, line.bottom(), field.line_height)
   }
 }
 
-fn filled(empty: Line, field: Field, frame: Frame) -> Line {
-  proved require empty.is_empty() and empty.is_measured(field)
+// Returns the room that the leading ellipsis takes on a line, in an excerpt that starts at `first`.
+pub fn indent(field: Field, first: Size, line_number: Int) -> Length {
+  if first > 0 and line_number == 0 { field.ellipsis_width } else { 0 }
+}
+
+// Returns the line with all the items that it can take, leaving `reserved` of its width free.
+pub fn filled(empty: Line, field: Field, frame: Frame, reserved: Length) -> Line {
+  proved require empty.is_empty() and empty.is_measured(field) and reserved <= frame.width
   claim result.start == empty.start and result.top == empty.top
-  claim result.end == line_end(field, frame, empty.start, empty.start)
-  claim result.is_measured(field) and result.width <= frame.width
+  claim result.end == line_end(field, frame, reserved, empty.start, empty.start)
+  claim result.is_measured(field) and reserved + result.width <= frame.width
   claim every index in result.start..result.end { not is_too_large(field.items[index], frame) }
-  claim if result.is_empty() and field.items.get(result.end) is some(next) {
+  claim if reserved == 0 and result.is_empty() and field.items.get(result.end) is some(next) {
     is_too_large(next, frame)
   }
 
@@ -90,7 +94,8 @@ fn filled(empty: Line, field: Field, frame: Frame) -> Line {
     invariant line.is_empty() or not field.items[line.end - 1].ends_line
 
     longer = line.extended(field.items)
-    if longer.width > frame.width or (field.items[line.end].height else 0) > frame.height { break }
+    is_too_tall = (field.items[line.end].height else 0) > frame.height
+    if is_too_tall or reserved + longer.width > frame.width { break }
     line = longer
     if field.items[line.end - 1].ends_line { break }
   }
@@ -122,9 +127,9 @@ pub spec fn is_wrapping(lines: [Line], field: Field, frame: Frame) -> Bool {
 // The lines break where they should, there aren't too many, and only the last can be empty.
 pub spec fn are_typeset(lines: [Line], field: Field, frame: Frame) -> Bool {
   lines.size <= (field.max_lines else lines.size) and every number, line in lines {
-    line.start == line_start(field, frame, number)
-      and line.end == line_start(field, frame, number + 1)
-      and line.top == line_top(field, frame, number)
+    line.start == line_start(field, frame, 0, number)
+      and line.end == line_start(field, frame, 0, number + 1)
+      and line.top == line_top(field, frame, 0, number)
       and (line.start < line.end or number == lines.size - 1)
   }
 }

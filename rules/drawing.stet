@@ -1,11 +1,12 @@
 // Ties every number in a field's layout to the caller's measurements, so that the rules about those
 // numbers hold on the screen too. Only claims use these.
 
+import ../layout/fitting { Fit, fit_of }
 import ../layout/wrapping { Frame }
-import ../rules { frame_of }
+import ../rules { frame_of, leading_count }
 import ../textcards { Card, Field, FieldLayout, Piece }
 import ./typesetting {
-  can_end, height_of, line_start, line_top, run_height, run_width, width_with_ending,
+  can_end, height_of, indent_of, line_start, line_top, run_height, run_width, width_with_ending,
 }
 
 pub spec fn draws_card(layouts: [FieldLayout], card: Card) -> Bool {
@@ -16,14 +17,13 @@ pub spec fn draws_card(layouts: [FieldLayout], card: Card) -> Bool {
 pub spec fn draws_field(layout: FieldLayout, field: Field, frame: Frame) -> Bool {
   opaque
 
-  shown = layout.shown.end
-  can_end(field, frame, layout.line_count, shown)
-    and layout.height == height_of(field, frame, layout.line_count, shown)
+  fit = fit_of(layout)
+  can_end(field, frame, fit.start, fit.line_count, fit.end)
+    and layout.height == height_of(field, frame, fit.start, fit.line_count, fit.end)
     and fill_lines(layout.pieces, layout.line_count)
-    and have_ending(layout.pieces, field, shown)
-    and every piece in layout.pieces {
-      has_given_size(piece, field)
-        and is_in_place(piece, field, frame, layout.top, layout.line_count, shown)
+    and have_ending(layout.pieces, field, fit)
+    and every index, piece in layout.pieces {
+      has_given_size(piece, field) and is_in_place(piece, index, field, frame, layout.top, fit)
     }
 }
 
@@ -36,11 +36,13 @@ pub spec fn fill_lines(pieces: [Piece], line_count: Int) -> Bool {
 }
 
 // After the shown items come one ellipsis if it's due, one link if it's due, and nothing else.
-pub spec fn have_ending(pieces: [Piece], field: Field, shown: Size) -> Bool {
-  is_cut = shown < field.items.size
-  has_link = field.link is some(link) and (is_cut or link.visibility is :always)
-  pieces.size == shown + (if is_cut { 1 } else { 0 }) + (if has_link { 1 } else { 0 })
-    and (if is_cut { pieces[shown].kind is :ellipsis })
+pub spec fn have_ending(pieces: [Piece], field: Field, fit: Fit) -> Bool {
+  is_cut = fit.end < field.items.size
+  has_link = field.link is some(link) and (fit.start > 0 or is_cut or link.visibility is :always)
+  after_items = leading_count(fit.start) + fit.end - fit.start
+  after_items >= 0
+    and pieces.size == after_items + (if is_cut { 1 } else { 0 }) + (if has_link { 1 } else { 0 })
+    and (if is_cut { pieces[after_items].kind is :ellipsis })
     and (if has_link { pieces[pieces.size - 1].kind is :link })
 }
 
@@ -55,30 +57,29 @@ pub spec fn has_given_size(piece: Piece, field: Field) -> Bool {
   }
 }
 
-// The piece is where it belongs, in a field that starts at `top` and shows `shown` items on
-// `line_count` lines.
+// The piece at `index` is spaced and centered on its line, in a field that starts at `top`.
 pub spec fn is_in_place(
   piece: Piece,
+  index: Int,
   field: Field,
   frame: Frame,
   top: Int,
-  line_count: Int,
-  shown: Int,
+  fit: Fit,
 ) -> Bool {
-  start = line_start(field, frame, piece.line)
-  y = top + line_top(field, frame, piece.line)
-  if piece.line == line_count - 1 { return is_on_line(piece, field, start, shown, y) }
-  piece.line < line_count
-    and piece.kind is :item(_)
-    and is_on_line(piece, field, start, line_start(field, frame, piece.line + 1), y)
-}
+  opaque
 
-// The piece is spaced and centered on a line at `top` that holds the items in start..end.
-pub spec fn is_on_line(piece: Piece, field: Field, start: Int, end: Int, top: Int) -> Bool {
-  right = piece.x + piece.width
-  piece.y == top + (run_height(field, start, end) - piece.height) / 2 and match piece.kind {
-    :item(index) => start <= index < end and right == run_width(field.items, start, index + 1)
-    :ellipsis => piece.x == run_width(field.items, start, end)
-    :link => right == width_with_ending(field, start, end)
-  }
+  is_last = piece.line == fit.line_count - 1
+  start = line_start(field, frame, fit.start, piece.line)
+  end = if is_last { fit.end } else { line_start(field, frame, fit.start, piece.line + 1) }
+  y = top + line_top(field, frame, fit.start, piece.line)
+  left = piece.x - indent_of(field, fit.start, piece.line)
+  right = left + piece.width
+  piece.line < fit.line_count
+    and piece.y == y + (run_height(field, start, end) - piece.height) / 2
+    and match piece.kind {
+      :item(number) => start <= number < end and right == run_width(field.items, start, number + 1)
+      :ellipsis if index < leading_count(fit.start) => piece.line == 0 and piece.x == 0
+      :ellipsis => is_last and left == run_width(field.items, start, end)
+      :link => is_last and right == width_with_ending(field, fit.start, start, end)
+    }
 }

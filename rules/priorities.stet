@@ -51,7 +51,7 @@ pub spec fn height_to_minimum(layouts: [FieldLayout], card: Card, index: Int) ->
   layout = layouts.get(index) else return 0
   field = card.fields.get(index) else return 0
   if layout.line_count <= field.min_lines { return layout.height }
-  line_top(field, frame_of(card), field.min_lines)
+  line_top(field, frame_of(card), 0, field.min_lines)
 }
 
 // The total height that the first `count` fields may keep from the one at `index`. A less important

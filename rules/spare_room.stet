@@ -37,8 +37,8 @@ pub spec fn makes_most_of(
   is_lacking = is_below_minimum(field, frame, layout.line_count, layout.shown.end)
   every line_count: Int {
     every shown: Int {
-      if can_end(field, frame, line_count, shown)
-          and height_of(field, frame, line_count, shown) <= room
+      if can_end(field, frame, 0, line_count, shown)
+          and height_of(field, frame, 0, line_count, shown) <= room
           and (line_count <= field.min_lines or allows_optional) {
         shown <= layout.shown.end and not (is_lacking and line_count > layout.line_count)
       }
@@ -61,7 +61,7 @@ pub spec fn pads_no_field(layouts: [FieldLayout], card: Card) -> Bool {
 pub spec fn needs_last_line(field: Field, frame: Frame, line_count: Int, shown: Int) -> Bool {
   opaque
 
-  not can_end(field, frame, line_count - 1, shown)
+  not can_end(field, frame, 0, line_count - 1, shown)
     or is_below_minimum(field, frame, line_count - 1, shown)
 }
 

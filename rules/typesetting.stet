@@ -1,5 +1,6 @@
 // Where a field's lines break and how large they are, from the caller's measurements alone. Only
-// claims use these, so that a slip in the code can't change them too.
+// claims use these, so that a slip in the code can't change them too. `first` is the first
+// item that the field shows.
 
 import ../layout/wrapping { Frame }
 import ../rules { has_content, is_too_large }
@@ -22,69 +23,85 @@ pub spec fn run_height(field: Field, start: Int, end: Int) -> Int {
   max(run_height(field, start, end - 1), field.items[end - 1].height else 0)
 }
 
-// A line that holds the items in start..end can take the next one too.
-spec fn takes_next(field: Field, frame: Frame, start: Int, end: Int) -> Bool {
+// The room that a leading ellipsis takes on the line with this number, counting from 0.
+pub spec fn indent_of(field: Field, first: Int, number: Int) -> Int {
+  if first > 0 and number == 0 { field.ellipsis_width } else { 0 }
+}
+
+// A line that holds the items in start..end can take the next one too, and keep `reserved` free.
+spec fn takes_next(field: Field, frame: Frame, reserved: Int, start: Int, end: Int) -> Bool {
   0 <= start <= end < field.items.size
     and (end == start or not field.items[end - 1].ends_line)
     and not is_too_large(field.items[end], frame)
-    and run_width(field.items, start, end + 1) <= frame.width
+    and reserved + run_width(field.items, start, end + 1) <= frame.width
 }
 
 // Where a line that holds the items in start..end ends, once it has taken all that it can.
-pub spec fn line_end(field: Field, frame: Frame, start: Int, end: Int) -> Int {
+pub spec fn line_end(field: Field, frame: Frame, reserved: Int, start: Int, end: Int) -> Int {
   decreases field.items.size - end
 
-  if takes_next(field, frame, start, end) { line_end(field, frame, start, end + 1) } else { end }
+  if not takes_next(field, frame, reserved, start, end) { return end }
+  line_end(field, frame, reserved, start, end + 1)
 }
 
-// The first item of the line with this number, counting from 0.
-pub spec fn line_start(field: Field, frame: Frame, number: Int) -> Int {
-  if number <= 0 { return 0 }
-  previous = line_start(field, frame, number - 1)
-  line_end(field, frame, previous, previous)
+// The first item of the line with this number.
+pub spec fn line_start(field: Field, frame: Frame, first: Int, number: Int) -> Int {
+  if number <= 0 { return first }
+  previous = line_start(field, frame, first, number - 1)
+  line_end(field, frame, indent_of(field, first, number - 1), previous, previous)
 }
 
 // The distance from the top of the field to the line with this number.
-pub spec fn line_top(field: Field, frame: Frame, number: Int) -> Int {
+pub spec fn line_top(field: Field, frame: Frame, first: Int, number: Int) -> Int {
   if number <= 0 { return 0 }
-  line_top(field, frame, number - 1)
-    + run_height(field, line_start(field, frame, number - 1), line_start(field, frame, number))
+  previous = line_start(field, frame, first, number - 1)
+  line_top(field, frame, first, number - 1)
+    + run_height(field, previous, line_start(field, frame, first, number))
 }
 
-// The width of a last line that holds the items in start..end.
-pub spec fn width_with_ending(field: Field, start: Int, end: Int) -> Int {
+// The width of a last line that holds the items in start..end, apart from any leading ellipsis.
+pub spec fn width_with_ending(field: Field, first: Int, start: Int, end: Int) -> Int {
   is_cut = end < field.items.size
   text = run_width(field.items, start, end) + (if is_cut { field.ellipsis_width } else { 0 })
-  if field.link is some(link) and (is_cut or link.visibility is :always) {
+  if field.link is some(link) and (first > 0 or is_cut or link.visibility is :always) {
     text + (if is_cut or start < end { link.space_before } else { 0 }) + link.width
   } else {
     text
   }
 }
 
-// The field may have this many lines, and the last can stop after `shown` items with room for its
-// ellipsis and link.
-pub spec fn can_end(field: Field, frame: Frame, line_count: Int, shown: Int) -> Bool {
-  if not has_content(field) { return line_count == 0 and shown == 0 }
-  start = line_start(field, frame, line_count - 1)
+// The field may have this many lines, and the last can stop before the item at `end`, with room for
+// its ellipsis and link.
+pub spec fn can_end(field: Field, frame: Frame, first: Int, line_count: Int, end: Int) -> Bool {
+  if not has_content(field) { return line_count == 0 and end == 0 }
+  start = line_start(field, frame, first, line_count - 1)
+  indent = indent_of(field, first, line_count - 1)
   1 <= line_count <= (field.max_lines else line_count)
-    and start <= shown <= line_start(field, frame, line_count)
-    and width_with_ending(field, start, shown) <= frame.width
+    and start <= end <= line_start(field, frame, first, line_count)
+    and indent + width_with_ending(field, first, start, end) <= frame.width
 }
 
 // The height of the field if it ends there.
-pub spec fn height_of(field: Field, frame: Frame, line_count: Int, shown: Int) -> Int {
+pub spec fn height_of(field: Field, frame: Frame, first: Int, line_count: Int, end: Int) -> Int {
   if line_count <= 0 { return 0 }
-  line_top(field, frame, line_count - 1)
-    + run_height(field, line_start(field, frame, line_count - 1), shown)
+  line_top(field, frame, first, line_count - 1)
+    + run_height(field, line_start(field, frame, first, line_count - 1), end)
 }
 
-pub proof fn nothing_follows_empty_line(field: Field, frame: Frame, empty: Int, later: Int) {
-  require 0 <= empty <= later
-    and line_start(field, frame, empty + 1) == line_start(field, frame, empty)
-  claim line_start(field, frame, later) == line_start(field, frame, empty)
+pub proof fn nothing_follows_empty_line(
+  field: Field,
+  frame: Frame,
+  first: Int,
+  empty: Int,
+  later: Int,
+) {
+  require 0 <= empty <= later and indent_of(field, first, empty) == 0
+  require line_start(field, frame, first, empty + 1) == line_start(field, frame, first, empty)
+  claim line_start(field, frame, first, later) == line_start(field, frame, first, empty)
 
-  if later > empty { nothing_follows_empty_line(field, frame, empty, later - 1) }
+  if later > empty {
+    nothing_follows_empty_line(field, frame, first, empty, later - 1)
+  }
 }
 
 pub proof fn runs_widen(items: [Item], start: Int, earlier: Int, later: Int) {

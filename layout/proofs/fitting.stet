@@ -11,11 +11,12 @@ spec fn are_listed_before(fits: [Fit], field: Field, frame: Frame, number: Int, 
     and (if number == 0 and next == 0 { fits.size == 0 } else { starts_with_least(fits, field) })
     and (if number > 0 { has_lines(fits, min(number, field.min_lines)) })
     and every fit in fits {
-      fit.shown <= next
+      fit.end <= next
         and if fit.line_count <= number {
-          fit.height <= line_top(field, frame, number)
+          fit.height <= line_top(field, frame, 0, number)
         } else {
-          fit.line_count == number + 1 and fit.height <= height_of(field, frame, number + 1, next)
+          fit.line_count == number + 1
+            and fit.height <= height_of(field, frame, 0, number + 1, next)
         }
     }
 }
@@ -29,14 +30,14 @@ spec fn are_complete_before(
 ) -> Bool {
   every line_count: Int {
     every shown: Int {
-      if can_end(field, frame, line_count, shown)
+      if can_end(field, frame, 0, line_count, shown)
           and (line_count <= number or (line_count == number + 1 and shown < next)) {
         have_match(
           fits,
           field.min_lines,
           line_count,
           shown,
-          height_of(field, frame, line_count, shown),
+          height_of(field, frame, 0, line_count, shown),
         )
       }
     }
@@ -53,7 +54,7 @@ proof fn one_more_is_matched(
 ) {
   require are_complete_before(before, field, frame, number, next)
   require every fit in before {
-    have_match(fits, field.min_lines, fit.line_count, fit.shown, fit.height)
+    have_match(fits, field.min_lines, fit.line_count, fit.end, fit.height)
   }
 
   require have_match(
@@ -61,7 +62,7 @@ proof fn one_more_is_matched(
     field.min_lines,
     number + 1,
     next,
-    height_of(field, frame, number + 1, next),
+    height_of(field, frame, 0, number + 1, next),
   )
   claim are_complete_before(fits, field, frame, number, next + 1)
 }
@@ -74,7 +75,7 @@ spec fn adds_if_useful(fits: [Fit], before: [Fit], fit: Fit, min_lines: Int) -> 
     before.has(kept)
       or (kept == fit
         and if before.last() is some(previous) {
-          fit.shown != previous.shown or fit.line_count <= min_lines
+          fit.end != previous.end or fit.line_count <= min_lines
         })
   }
 }
@@ -91,13 +92,13 @@ proof fn padding_is_left_out(
   require has_content(field) and fit.line_count >= 1
   require wrapping.is_wrapping(lines, field, frame)
   require wrapping.hold_all_they_can(lines, field, frame)
-  require are_listed_before(before, field, frame, fit.line_count - 1, fit.shown)
-  require every earlier in before { earlier.shown < lines[lines.size - 1].end }
+  require are_listed_before(before, field, frame, fit.line_count - 1, fit.end)
+  require every earlier in before { earlier.end < lines[lines.size - 1].end }
   require are_unpadded(before, field, frame) and adds_if_useful(fits, before, fit, field.min_lines)
   claim are_unpadded(fits, field, frame)
 
-  prove if can_end(field, frame, fit.line_count - 1, fit.shown) {
-    before.last() is some(previous) and previous.shown == fit.shown
+  prove if can_end(field, frame, 0, fit.line_count - 1, fit.end) {
+    before.last() is some(previous) and previous.end == fit.end
   }
 }
 
@@ -115,17 +116,17 @@ proof fn later_endings_add_nothing(
   require every line in lines { line.end <= lines[number].end }
   require are_complete_before(fits, field, frame, number, lines[number].end + 1)
   require fits.last() is some(last)
-    and last.is_as_good(number + 1, lines[number].end, line_top(field, frame, number + 1))
+    and last.is_as_good(number + 1, lines[number].end, line_top(field, frame, 0, number + 1))
   claim are_complete(fits, field, frame)
 
   prove every line_count: Int {
     if number + 1 < line_count <= (field.max_lines else line_count) {
-      line_start(field, frame, line_count) <= lines[number].end
-        and line_top(field, frame, line_count - 1) >= line_top(field, frame, number + 1)
+      line_start(field, frame, 0, line_count) <= lines[number].end
+        and line_top(field, frame, 0, line_count - 1) >= line_top(field, frame, 0, number + 1)
     }
   } by {
     if line_count > lines.size {
-      typesetting.nothing_follows_empty_line(field, frame, lines.size - 1, line_count)
+      typesetting.nothing_follows_empty_line(field, frame, 0, lines.size - 1, line_count)
     }
   }
 }
@@ -162,15 +163,15 @@ pub proof fn best_fit_makes_most_of(
 // A fit with no optional line ends above where the first optional line would start.
 pub proof fn required_fit_ends_above_optional(options: Options, field: Field, height: Int) {
   require options.are_for(field) and options.offer(height, field, false)
-  claim height <= line_top(field, options.frame, field.min_lines)
+  claim height <= line_top(field, options.frame, 0, field.min_lines)
 
   prove every fit in options.fits {
     if fit.line_count <= field.min_lines {
-      fit.height <= line_top(field, options.frame, field.min_lines)
+      fit.height <= line_top(field, options.frame, 0, field.min_lines)
     }
   } by {
     if options.lines.get(fit.line_count - 1) is some(line) {
-      typesetting.runs_grow_taller(field, line.start, fit.shown, line.end)
+      typesetting.runs_grow_taller(field, line.start, fit.end, line.end)
     }
   }
 }
