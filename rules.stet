@@ -52,7 +52,7 @@ pub spec fn is_too_large(item: Item, frame: Frame) -> Bool {
 
 // A field isn't below its minimum if more lines would be of no use to it, because all of it is
 // shown or its next item is wider or taller than the card.
-pub spec fn is_below_minimum(field: Field, frame: Frame, line_count: Int, shown: Int) -> Bool {
+pub spec fn stops_short(field: Field, frame: Frame, line_count: Int, shown: Int) -> Bool {
   line_count < field.min_lines
     and field.items.get(shown) is some(next)
     and not is_too_large(next, frame)
@@ -62,12 +62,7 @@ pub spec fn is_below_minimum(field: Field, frame: Frame, line_count: Int, shown:
 pub spec fn meets_minimums_above(priority: Int, layouts: [FieldLayout], card: Card) -> Bool {
   layouts.size == card.fields.size and every index, field in card.fields {
     if field.priority > priority {
-      not is_below_minimum(
-        field,
-        frame_of(card),
-        layouts[index].line_count,
-        layouts[index].shown.end,
-      )
+      not stops_short(field, frame_of(card), layouts[index].line_count, layouts[index].shown.end)
     }
   }
 }

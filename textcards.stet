@@ -180,32 +180,14 @@ export fn lay_out_row(cards: [Card]) -> List<List<FieldLayout>> fails LayoutErro
 
   first = cards.first() else return []
   check_row(cards)
-  options = cards.map(card => aligning.options_of(card))
-  demands = aligning.demands_of(cards, options)
-  needed_height = sharing.least_height(demands, first.gap)
-  prove demands.map(demand => demand.least)
-    == range_list(0, first.fields.size).map(index => refusals.first_line_height(cards, index))
-  prove needed_height == refusals.needed_height(cards)
+  demands = aligning.Demands(cards)
+  first_lines = demands.first_lines()
+  needed_height = sharing.least_height(first_lines, first.gap)
   if needed_height > first.height { fail :too_short(TooShort { needed_height }) }
 
-  heights = sharing.share(demands, first.height - needed_height)
-  cutoff = sharing.optional_cutoff(demands, heights)
-  tops = placing.tops(heights, first.gap)
-  var row = List<List<FieldLayout>>()
-  for at, card in cards {
-    invariant row.size == at
-    invariant every done in 0..at { aligning.is_sound(row[done], cards[done], tops, cutoff) }
-    invariant every done in 0..at {
-      aligning.has_best_fits(row[done], cards[done], options[done], heights, cutoff)
-    }
-
-    row.push(aligning.place_card(card, options[at], tops, heights, cutoff))
-  }
-
-  proof aligning.wastes_no_room(row, cards, options, demands, heights, cutoff)
-  spec total = demands.map(demand => demand.least).sum() + first.height - needed_height
-  proof aligning.follows_priorities(row, cards, options, demands, heights, cutoff, total)
-  row
+  shares = sharing.share(demands, first_lines, first.height - needed_height)
+  tops = placing.tops(shares.heights, first.gap)
+  List.filled_by(cards.size, at => demands.place_card(at, tops, shares.heights, shares.cutoff))
 }
 
 fn check_row(cards: [Card]) fails LayoutError {

@@ -3,71 +3,49 @@
 
 part proofs/fitting
 
-import ../rules { has_content, is_below_minimum }
-import ../rules/spare_room
+import ../rules { has_content, stops_short }
+import ../rules/excerpts { is_best, is_excerpt, needs_last_line }
 import ../rules/typesetting {
   can_end, height_of, line_start, line_top, run_height, width_with_ending,
 }
-import ../textcards { Card, Field, FieldLayout, Link, max_length }
-import ./sharing { Demand }
+import ../textcards { Card, Field, FieldLayout, Length, Link, max_length }
 import ./wrapping { Frame, Line }
 
 // One way to show a field: the items in start..end, on `line_count` lines.
 pub data Fit { start: Size = 0, end: Size, line_count: Size, height: Int }
 
-// A field's lines, and the ways to show them, shortest first.
-pub type Options { pub readonly frame: Frame, lines: List<Line>, fits: List<Fit> }
+// The ways to show a field, shortest first.
+pub type Options { pub readonly frame: Frame, fits: List<Fit> }
 
 pub fn Options.new(field: Field, frame: Frame) -> Options {
   require least_width(field) <= frame.width
   claim result.are_for(field) and result.frame == frame
 
-  lines = wrapping.wrap(field, frame)
-  Options { frame, fits: fits_of(field, lines, frame), lines }
+  Options { frame, fits: fits_of(field, wrapping.wrap(field, frame), frame) }
 }
 
-pub fn Options.demand(self, field: Field) -> Demand {
-  claim result.priority == field.priority and @reach_minimum_in(result.minimum, field)
-  claim if @are_for(field) {
-    result.is_consistent() and result.lists_its_needs() and result.least == least_height(field)
-  }
+// Returns the best excerpt that's no taller than `room`.
+pub fn Options.best_fit(self, field: Field, room: Int, allows_optional: Bool) -> Fit {
+  proved require @are_for(field) and room >= least_height(field)
+  claim is_best(result, field, @frame, room, allows_optional)
 
-  claim if @are_for(field) { not @reach_minimum_in(result.minimum - 1, field) }
-  claim every height: Int {
-    every allows_optional: Bool {
-      result.may_have(height, allows_optional) == @offer(height, field, allows_optional)
-    }
-  }
-
-  // A field that's too short to reach its minimum is satisfied only by showing all that it can.
-  minimum = @fits.first_where(fit => fit.line_count >= field.min_lines) else @fits[@fits.size - 1]
-  Demand {
-    priority: field.priority,
-    least: @fits[0].height,
-    minimum: minimum.height,
-    required: @fits.filter(fit => fit.line_count <= field.min_lines).map(fit => fit.height),
-    optional: @fits.filter(fit => fit.line_count > field.min_lines).map(fit => fit.height),
-  }
-}
-
-// Returns the fit that shows the most in `height`. It has optional lines only if the field's
-// priority is at least `cutoff`.
-pub fn Options.best_fit(self, field: Field, height: Int, cutoff: Int) -> Fit {
-  proved require @are_for(field) and height >= least_height(field)
-  claim ends_in(result, @lines, field, @frame) and result.height <= height
-  claim @have_as_best(result, field, height, cutoff)
-  claim can_end(field, @frame, 0, result.line_count, result.end)
-  claim result.height == height_of(field, @frame, 0, result.line_count, result.end)
-  claim if result.line_count > field.min_lines { field.priority >= cutoff }
-  claim if field.priority >= cutoff and @reach_minimum_in(height, field) {
-    not is_below_minimum(field, @frame, result.line_count, result.end)
-  }
-
-  best = @fits.last_where(fit => {
-    fit.height <= height and (fit.line_count <= field.min_lines or field.priority >= cutoff)
+  count = @fits.partition_point(fit => {
+    fit.height <= room and (fit.line_count <= field.min_lines or allows_optional)
   })
 
-  best else panic("a field's first line is always granted")
+  @fits[count - 1]
+}
+
+pub fn Options.is_below_minimum(self, field: Field, fit: Fit) -> Bool {
+  claim result == stops_short(field, @frame, fit.line_count, fit.end)
+
+  if fit.line_count >= field.min_lines { return false }
+  field.items.get(fit.end) is some(next) and @frame.can_hold(next)
+}
+
+// Returns the height of the field's first line, which is always granted.
+pub fn least_height(field: Field) -> Length {
+  if field.items.is_empty() and link_after(field, 0, 0) is none { 0 } else { field.line_height }
 }
 
 // Returns the width of a line that holds only the field's ellipsis and link.
@@ -107,9 +85,7 @@ fn fits_of(field: Field, lines: [Line], frame: Frame) -> List<Fit> {
   claim every fit in result { ends_in(fit, lines, field, frame) }
   claim are_unpadded(result, field, frame)
 
-  if field.items.is_empty() and link_after(field, 0, 0) is none {
-    return [Fit { line_count: 0, end: 0, height: 0 }]
-  }
+  if least_height(field) == 0 { return [Fit { line_count: 0, end: 0, height: 0 }] }
 
   reachable = lines[lines.size - 1].end
   var fits = List<Fit>()
@@ -183,8 +159,9 @@ fn keep_if_useful(edit fits: List<Fit>, fit: Fit, min_lines: Int) {
 }
 
 pub spec fn Options.are_for(self, field: Field) -> Bool {
-  wrapping.is_wrapping(@lines, field, @frame)
-    and wrapping.are_typeset(@lines, field, @frame)
+  opaque
+
+  least_width(field) <= @frame.width
     and are_in_order(@fits)
     and are_complete(@fits, field, @frame)
     and approach_minimum(@fits, field, @frame)
@@ -192,11 +169,11 @@ pub spec fn Options.are_for(self, field: Field) -> Bool {
     and are_all_blank_or_none(@fits)
     and starts_with_least(@fits, field)
     and last_has_minimum(@fits, field, @frame)
-    and every fit in @fits { ends_in(fit, @lines, field, @frame) }
+    and every fit in @fits { is_excerpt(fit, field, @frame) }
 }
 
 // The fit stops somewhere on its last line, and leaves room there for its ending.
-pub spec fn ends_in(fit: Fit, lines: [Line], field: Field, frame: Frame) -> Bool {
+spec fn ends_in(fit: Fit, lines: [Line], field: Field, frame: Frame) -> Bool {
   if not has_content(field) {
     return fit.line_count == 0 and fit.end == 0 and fit.height == 0
   }
@@ -229,7 +206,7 @@ spec fn approach_minimum(fits: [Fit], field: Field, frame: Frame) -> Bool {
     if fit.line_count > field.min_lines {
       index > 0 and fits[index - 1].line_count >= field.min_lines
     } else if fit.line_count < field.min_lines and index < fits.size - 1 {
-      is_below_minimum(field, frame, fit.line_count, fit.end)
+      stops_short(field, frame, fit.line_count, fit.end)
     } else {
       true
     }
@@ -272,17 +249,11 @@ spec fn Fit.is_as_good(self, line_count: Int, shown: Int, height: Int) -> Bool {
 spec fn are_unpadded(fits: [Fit], field: Field, frame: Frame) -> Bool {
   opaque
 
-  every fit in fits {
-    spare_room.needs_last_line(field, frame, fit.line_count, fit.end)
-  }
+  every fit in fits { needs_last_line(fit, field, frame) }
 }
 
 spec fn are_all_blank_or_none(fits: [Fit]) -> Bool {
   fits.all(fit => fit.height == 0) or fits.all(fit => fit.height > 0)
-}
-
-pub spec fn least_height(field: Field) -> Int {
-  if has_content(field) { field.line_height } else { 0 }
 }
 
 spec fn starts_with_least(fits: [Fit], field: Field) -> Bool {
@@ -294,37 +265,7 @@ spec fn has_lines(fits: [Fit], count: Int) -> Bool {
 }
 
 spec fn last_has_minimum(fits: [Fit], field: Field, frame: Frame) -> Bool {
-  fits.last() is some(last) and not is_below_minimum(field, frame, last.line_count, last.end)
-}
-
-// There's room for a fit with the field's minimum of lines, or else for all that it can show.
-pub spec fn Options.reach_minimum_in(self, height: Int, field: Field) -> Bool {
-  any index, fit in @fits {
-    fit.height <= height and (fit.line_count >= field.min_lines or index == @fits.size - 1)
-  }
-}
-
-// One of the fits that the field may use has exactly this height.
-pub spec fn Options.offer(self, height: Int, field: Field, allows_optional: Bool) -> Bool {
-  any fit in @fits {
-    fit.height == height and fit.is_allowed(field, allows_optional)
-  }
-}
-
-pub spec fn Options.have_as_best(self, best: Fit, field: Field, height: Int, cutoff: Int) -> Bool {
-  best.height <= height
-    and (@reach_minimum_in(height, field)
-      or is_below_minimum(field, @frame, best.line_count, best.end))
-    and @fits.has(best)
-    and every fit in @fits {
-      if fit.height <= height and fit.is_allowed(field, field.priority >= cutoff) {
-        fit.is_within(best)
-      }
-    }
-}
-
-spec fn Fit.is_allowed(self, field: Field, allows_optional: Bool) -> Bool {
-  @line_count <= field.min_lines or allows_optional
+  fits.last() is some(last) and not stops_short(field, frame, last.line_count, last.end)
 }
 
 pub spec fn fit_of(layout: FieldLayout) -> Fit {

@@ -1,11 +1,15 @@
 // Breaks a field's items into lines, however many of them the card has room for.
 
-import ../rules { is_below_minimum, is_too_large }
+import ../rules { stops_short, is_too_large }
 import ../rules/typesetting { line_end, line_start, line_top, run_height, run_width }
 import ../textcards { Field, Item, Length, max_length }
 
 // The size of a card.
 pub data Frame { width: Length, height: Length }
+
+pub fn Frame.can_hold(self, item: Item) -> Bool {
+  item.width <= @width and (item.height else 0) <= @height
+}
 
 // Holds the items in start..end. `top` is measured from the top of the field.
 pub data Line { start: Size, end: Size, top: Int, width: Int, height: Length }
@@ -94,8 +98,7 @@ pub fn filled(empty: Line, field: Field, frame: Frame, reserved: Length) -> Line
     invariant line.is_empty() or not field.items[line.end - 1].ends_line
 
     longer = line.extended(field.items)
-    is_too_tall = (field.items[line.end].height else 0) > frame.height
-    if is_too_tall or reserved + longer.width > frame.width { break }
+    if reserved + longer.width > frame.width or not frame.can_hold(field.items[line.end]) { break }
     line = longer
     if field.items[line.end - 1].ends_line { break }
   }
@@ -148,6 +151,6 @@ pub spec fn reaches_minimum(lines: [Line], field: Field, frame: Frame) -> Bool {
   last = lines.last() else return false
   (last.start == last.end or lines.size >= field.min_lines) and every index, line in lines {
     line.end <= last.end
-      and if line.end == last.end { not is_below_minimum(field, frame, index + 1, line.end) }
+      and if line.end == last.end { not stops_short(field, frame, index + 1, line.end) }
   }
 }

@@ -2,9 +2,9 @@
 
 import ../rules { frame_of }
 import ../textcards { Card, FieldLayout }
+import ./excerpts { asks_for }
 import ./refusals { first_line_height }
 import ./spare_room { makes_most_of, may_have_optional, tallest, used_height }
-import ./typesetting { line_top }
 
 // No field could do better, even with the spare room and all the room that it outranks.
 pub spec fn are_followed(row: [List<FieldLayout>], cards: [Card]) -> Bool {
@@ -14,7 +14,7 @@ pub spec fn are_followed(row: [List<FieldLayout>], cards: [Card]) -> Bool {
   count = first.fields.size
   ranks = first.fields.map(field => field.priority)
   firsts = range_list(0, count).map(index => first_line_height(cards, index))
-  bases = range_list(0, count).map(index => required_height(row, cards, index))
+  bases = range_list(0, count).map(index => required_part(tallest(row, index), cards, index))
   shares = range_list(0, count).map(index => tallest(row, index))
   total = shares.sum() + first.height - used_height(row, count, first.gap)
   row.size == cards.size and every at, card in cards {
@@ -32,26 +32,15 @@ pub spec fn are_followed(row: [List<FieldLayout>], cards: [Card]) -> Bool {
   }
 }
 
-// The field's greatest height on any card, leaving out its optional lines.
-pub spec fn required_height(row: [List<FieldLayout>], cards: [Card], index: Int) -> Int {
-  claim result >= 0 and every at, card in cards {
-    if at < row.size { height_to_minimum(row[at], card, index) <= result }
+// How much of `share` the field would use, on any card, if it had no optional lines.
+pub spec fn required_part(share: Int, cards: [Card], index: Int) -> Int {
+  claim result <= share
+  claim every height in 0..=share {
+    if asks_for(height, cards, index, false) { height <= result }
   }
 
-  last = cards.last() else return 0
-  others = required_height(row, cards[..cards.size - 1], index)
-  if row.get(cards.size - 1) is some(layouts) {
-    max(others, height_to_minimum(layouts, last, index))
-  } else {
-    others
-  }
-}
-
-pub spec fn height_to_minimum(layouts: [FieldLayout], card: Card, index: Int) -> Int {
-  layout = layouts.get(index) else return 0
-  field = card.fields.get(index) else return 0
-  if layout.line_count <= field.min_lines { return layout.height }
-  line_top(field, frame_of(card), 0, field.min_lines)
+  if share <= 0 or asks_for(share, cards, index, false) { return share }
+  required_part(share - 1, cards, index)
 }
 
 // The total height that the first `count` fields may keep from the one at `index`. A less important

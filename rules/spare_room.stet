@@ -1,9 +1,9 @@
 // That no room is wasted, which is rule 5 of NOTES.md. Only claims use these.
 
-import ../layout/wrapping { Frame }
-import ../rules { frame_of, is_below_minimum, meets_minimums_above, stacked_height }
+import ../layout/fitting { fit_of }
+import ../rules { frame_of, stops_short, meets_minimums_above, stacked_height }
 import ../textcards { Card, Field, FieldLayout }
-import ./typesetting { can_end, height_of }
+import ./excerpts { is_unbeaten, needs_last_line }
 
 // No field could do better, even if it were given all the room that's left at the bottom of the
 // row.
@@ -33,17 +33,7 @@ pub spec fn makes_most_of(
 ) -> Bool {
   opaque
 
-  frame = frame_of(card)
-  is_lacking = is_below_minimum(field, frame, layout.line_count, layout.shown.end)
-  every line_count: Int {
-    every shown: Int {
-      if can_end(field, frame, 0, line_count, shown)
-          and height_of(field, frame, 0, line_count, shown) <= room
-          and (line_count <= field.min_lines or allows_optional) {
-        shown <= layout.shown.end and not (is_lacking and line_count > layout.line_count)
-      }
-    }
-  }
+  is_unbeaten(fit_of(layout), field, frame_of(card), room, allows_optional)
 }
 
 pub spec fn may_have_optional(priority: Int, row: [List<FieldLayout>], cards: [Card]) -> Bool {
@@ -53,16 +43,8 @@ pub spec fn may_have_optional(priority: Int, row: [List<FieldLayout>], cards: [C
 
 pub spec fn pads_no_field(layouts: [FieldLayout], card: Card) -> Bool {
   layouts.size == card.fields.size and every index, layout in layouts {
-    needs_last_line(card.fields[index], frame_of(card), layout.line_count, layout.shown.end)
+    needs_last_line(fit_of(layout), card.fields[index], frame_of(card))
   }
-}
-
-// With one line fewer, the field would either show less or be below its minimum.
-pub spec fn needs_last_line(field: Field, frame: Frame, line_count: Int, shown: Int) -> Bool {
-  opaque
-
-  not can_end(field, frame, 0, line_count - 1, shown)
-    or is_below_minimum(field, frame, line_count - 1, shown)
 }
 
 // Each field starts one gap below the tallest of those before it. An empty one gets no gap.

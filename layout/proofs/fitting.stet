@@ -130,48 +130,3 @@ proof fn later_endings_add_nothing(
     }
   }
 }
-
-// If `room` wouldn't reach another fit, it wouldn't reach a better ending of any kind.
-pub proof fn best_fit_makes_most_of(
-  options: Options,
-  layout: FieldLayout,
-  field: Field,
-  card: Card,
-  share: Int,
-  room: Int,
-  cutoff: Int,
-  allows_optional: Bool,
-) {
-  require options.are_for(field) and options.frame == rules.frame_of(card)
-  require options.have_as_best(fit_of(layout), field, share, cutoff)
-  require every height: Int {
-    if options.offer(height, field, allows_optional) { not (share < height <= room) }
-  }
-
-  require if allows_optional { field.priority >= cutoff }
-  claim spare_room.makes_most_of(room, allows_optional, layout, field, card)
-
-  prove every fit in options.fits {
-    if fit.height <= room and fit.is_allowed(field, allows_optional) {
-      fit.is_within(fit_of(layout))
-    }
-  } by {
-    prove options.offer(fit.height, field, allows_optional)
-  }
-}
-
-// A fit with no optional line ends above where the first optional line would start.
-pub proof fn required_fit_ends_above_optional(options: Options, field: Field, height: Int) {
-  require options.are_for(field) and options.offer(height, field, false)
-  claim height <= line_top(field, options.frame, 0, field.min_lines)
-
-  prove every fit in options.fits {
-    if fit.line_count <= field.min_lines {
-      fit.height <= line_top(field, options.frame, 0, field.min_lines)
-    }
-  } by {
-    if options.lines.get(fit.line_count - 1) is some(line) {
-      typesetting.runs_grow_taller(field, line.start, fit.end, line.end)
-    }
-  }
-}
