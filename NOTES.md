@@ -24,6 +24,7 @@
 - Cutting a field's end changes only its final line. The lines above it break where they would if all the rest were shown.
 - Lines start at the left, and each is filled before the next. A piece is centered in its line's height, rounding toward the top.
 - The trailing ellipsis follows the last shown item with no space. It and the link stay together, and may have a line to themselves. They get one only if that lets more items be shown, or if it's a required line on which the next item belongs.
+- Optional lines never make a field shorter. If its best excerpt with them is shorter than its best without them, it does without. If the two are equally tall, it takes the better.
 - A field never takes a worse excerpt to reach its minimum. So a tall hit on one line beats two lines without it, even if that leaves the field below its minimum.
 - `ends_line` doesn't push an ellipsis or a link to a new line, and has no effect on a hidden item.
 - A link that's always visible is kept even if words must be hidden for it, and a field with only such a link counts as having content.

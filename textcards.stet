@@ -1,5 +1,5 @@
 // Shares a card's height among several wrapping text fields. A field that's cut ends with an
-// ellipsis, and leaves room for its link.
+// ellipsis, and leaves room for its link. One with a search hit starts late enough to show it.
 
 pub module
 
@@ -57,7 +57,11 @@ pub data Field {
   // Any further line is optional. A field that needs fewer lines isn't padded.
   min_lines: LineCount = 1,
   max_lines: LineCount? = none,
-} where min_lines <= (max_lines else min_lines)
+  // The items to keep in view, such as a search's match and any words that you want after it.
+  hit: ItemRange? = none,
+}
+  where min_lines <= (max_lines else min_lines)
+    and (if hit is some(range) { range.start < range.end <= items.size } else { true })
 
 // The room inside a card's padding, and its fields from top to bottom.
 pub data Card {
@@ -180,11 +184,11 @@ export fn lay_out_row(cards: [Card]) -> List<List<FieldLayout>> fails LayoutErro
 
   first = cards.first() else return []
   check_row(cards)
-  demands = aligning.Demands(cards)
-  first_lines = demands.first_lines()
+  first_lines = aligning.first_lines(cards)
   needed_height = sharing.least_height(first_lines, first.gap)
   if needed_height > first.height { fail :too_short(TooShort { needed_height }) }
 
+  demands = aligning.Demands(cards)
   shares = sharing.share(demands, first_lines, first.height - needed_height)
   tops = placing.tops(shares.heights, first.gap)
   List.filled_by(cards.size, at => demands.place_card(at, tops, shares.heights, shares.cutoff))

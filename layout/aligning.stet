@@ -17,6 +17,21 @@ pub fn can_align(a: Card, b: Card) -> Bool {
     and every index, field in a.fields { field.priority == b.fields[index].priority }
 }
 
+// Returns the height of each field's first line, which is always granted.
+pub fn first_lines(cards: [Card]) -> List<Int> {
+  claim result.size == cards[0].fields.size
+  claim every index, height in result { height == first_line_height(cards, index) }
+
+  var heights = List.filled(cards[0].fields.size, 0)
+  for card in cards {
+    for index, field in card.fields {
+      heights[index] = max(heights[index], fitting.least_height(field))
+    }
+  }
+
+  heights
+}
+
 // Says what each field can use, on all the cards together.
 pub type Demands { pub readonly cards: [Card], options: List<List<Options>> }
 
@@ -34,26 +49,11 @@ fn options_of(card: Card) -> List<Options> {
 
 pub fn Demands.priorities(self) -> List<Int> { @cards[0].fields.map(field => field.priority) }
 
-// Returns the height of each field's first line, which is always granted.
-pub fn Demands.first_lines(self) -> List<Int> {
-  claim result.size == @cards[0].fields.size
-  claim every index, height in result { height == first_line_height(@cards, index) }
-
-  var heights = List.filled(@cards[0].fields.size, 0)
-  for card in @cards {
-    for index, field in card.fields {
-      heights[index] = max(heights[index], fitting.least_height(field))
-    }
-  }
-
-  heights
-}
-
 // Returns how much of `room` the field at `index` would use.
 pub fn Demands.height_used(self, index: Size, room: Int, allows_optional: Bool) -> Int {
   var height = 0
   for at, card in @cards {
-    fit = @options[at][index].best_fit(card.fields[index], room, allows_optional)
+    fit = @options[at][index].choose(card.fields[index], room, allows_optional)
     height = max(height, fit.height)
     if height == room { break }
   }
@@ -67,7 +67,7 @@ pub fn Demands.is_below_minimum(self, index: Size, height: Int) -> Bool {
   for at, card in @cards {
     field = card.fields[index]
     options = @options[at][index]
-    if options.is_below_minimum(field, options.best_fit(field, height, true)) { return true }
+    if options.is_below_minimum(field, options.choose(field, height, true)) { return true }
   }
 
   false
@@ -86,7 +86,7 @@ pub fn Demands.place_card(
   List.filled_by(card.fields.size, index => {
     field = card.fields[index]
     options = @options[at][index]
-    fit = options.best_fit(field, heights[index], field.priority >= cutoff)
+    fit = options.choose(field, heights[index], field.priority >= cutoff)
     placing.place(field, options.frame, fit, tops[index])
   })
 }

@@ -4,43 +4,66 @@
 part proofs/fitting
 
 import ../rules { has_content, stops_short }
-import ../rules/excerpts { is_best, is_excerpt, needs_last_line }
+import ../rules/excerpts { is_best, is_choice, is_excerpt, needs_last_line }
 import ../rules/typesetting {
   can_end, height_of, line_start, line_top, run_height, width_with_ending,
 }
 import ../textcards { Card, Field, FieldLayout, Length, Link, max_length }
+import ./excerpting { Finder, Limits }
 import ./wrapping { Frame, Line }
 
 // One way to show a field: the items in start..end, on `line_count` lines.
 pub data Fit { start: Size = 0, end: Size, line_count: Size, height: Int }
 
-// The ways to show a field, shortest first.
-pub type Options { pub readonly frame: Frame, fits: List<Fit> }
+// The field has fewer lines than its minimum, and a next item that the card could hold.
+pub fn Fit.stops_short(self, field: Field, frame: Frame) -> Bool {
+  @line_count < field.min_lines and field.items.get(@end) is some(next) and frame.can_hold(next)
+}
+
+// The ways to show a field from its first item, shortest first, and a finder for any others.
+pub type Options { pub readonly frame: Frame, fits: List<Fit>, finder: Box<Finder>? }
 
 pub fn Options.new(field: Field, frame: Frame) -> Options {
-  require least_width(field) <= frame.width
+  require least_width(field) <= frame.width and least_height(field) <= frame.height
   claim result.are_for(field) and result.frame == frame
 
-  Options { frame, fits: fits_of(field, wrapping.wrap(field, frame), frame) }
+  Options {
+    frame,
+    fits: fits_of(field, wrapping.wrap(field, frame), frame),
+    finder: if field.hit is none { none } else { Box.of(Finder(field, frame)) },
+  }
+}
+
+// Returns what the field shows in `room`. That's its best excerpt, unless optional lines would make
+// it shorter. By then the others' minimums are settled, so it would be too late to pass the room
+// on.
+pub fn Options.choose(self, field: Field, room: Int, allows_optional: Bool) -> Fit {
+  proved require @are_for(field) and room >= least_height(field)
+  claim is_choice(result, field, @frame, room, allows_optional)
+
+  best = @best_fit(field, room, allows_optional)
+  if field.hit is none or best.line_count <= field.min_lines { return best }
+  required = @best_fit(field, room, false)
+  if best.height < required.height { required } else { best }
 }
 
 // Returns the best excerpt that's no taller than `room`.
-pub fn Options.best_fit(self, field: Field, room: Int, allows_optional: Bool) -> Fit {
+fn Options.best_fit(self, field: Field, room: Int, allows_optional: Bool) -> Fit {
   proved require @are_for(field) and room >= least_height(field)
   claim is_best(result, field, @frame, room, allows_optional)
 
-  count = @fits.partition_point(fit => {
-    fit.height <= room and (fit.line_count <= field.min_lines or allows_optional)
-  })
-
-  @fits[count - 1]
+  line_count = if allows_optional { field.max_lines else Int.max_value() } else { field.min_lines }
+  count = @fits.partition_point(fit => fit.height <= room and fit.line_count <= line_count)
+  opening = @fits[count - 1]
+  if field.hit is some(hit) and @finder is some(finder) {
+    finder.best_fit(opening, field, hit, Limits { line_count, height: room })
+  } else {
+    opening
+  }
 }
 
 pub fn Options.is_below_minimum(self, field: Field, fit: Fit) -> Bool {
-  claim result == stops_short(field, @frame, fit.line_count, fit.end)
-
-  if fit.line_count >= field.min_lines { return false }
-  field.items.get(fit.end) is some(next) and @frame.can_hold(next)
+  fit.stops_short(field, @frame)
 }
 
 // Returns the height of the field's first line, which is always granted.

@@ -8,8 +8,7 @@ fn lines(priority: Int, min_lines: Size, count: Size, height: Int = 10) -> Field
 
 fn heights_of(take fields: List<Field>, spare: Int) -> List<Int> {
   cards = [Card { width: 10, height: 1000, fields }]
-  demands = Demands(cards)
-  share(demands, demands.first_lines(), spare).heights
+  share(Demands(cards), aligning.first_lines(cards), spare).heights
 }
 
 test "minimums are met in order of priority, wherever a field is on the card" {

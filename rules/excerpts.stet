@@ -10,13 +10,20 @@ import ./typesetting { can_end, height_of }
 pub spec fn is_excerpt(fit: Fit, field: Field, frame: Frame) -> Bool {
   opaque
 
-  fit.start == 0
+  fit.start <= (field.hit?.start else 0)
     and can_end(field, frame, fit.start, fit.line_count, fit.end)
     and fit.height == height_of(field, frame, fit.start, fit.line_count, fit.end)
 }
 
-pub spec fn is_better(a: Fit, b: Fit, _field: Field) -> Bool {
+// `a` shows more of the hit, or else starts earlier, or else ends later.
+pub spec fn is_better(a: Fit, b: Fit, field: Field) -> Bool {
+  if hit_count(a, field) != hit_count(b, field) { return hit_count(a, field) > hit_count(b, field) }
   a.start < b.start or (a.start == b.start and a.end > b.end)
+}
+
+spec fn hit_count(fit: Fit, field: Field) -> Int {
+  hit = field.hit else return 0
+  max(min(fit.end, hit.end) - max(fit.start, hit.start), 0)
 }
 
 // `a` is better, or shows the same and comes nearer to a minimum that `b` stops short of.
@@ -67,6 +74,26 @@ pub spec fn is_best(
     and is_allowed(fit, field, room, allows_optional)
     and needs_last_line(fit, field, frame)
     and is_unbeaten(fit, field, frame, room, allows_optional)
+}
+
+// `fit` is the best excerpt. But if that has optional lines, and is shorter than the best without
+// them, `fit` is the best without them. Only a hit can bring that about.
+pub spec fn is_choice(
+  fit: Fit,
+  field: Field,
+  frame: Frame,
+  room: Int,
+  allows_optional: Bool,
+) -> Bool {
+  opaque
+
+  if field.hit is none { return is_best(fit, field, frame, room, allows_optional) }
+  any best: Fit {
+    is_best(best, field, frame, room, allows_optional) and any required: Fit {
+      is_best(required, field, frame, room, false)
+        and fit == (if best.height < required.height { required } else { best })
+    }
+  }
 }
 
 // The field wouldn't pass on any of this height.

@@ -3,7 +3,7 @@
 import ../layout/fitting { fit_of }
 import ../rules { frame_of, stops_short, meets_minimums_above, stacked_height }
 import ../textcards { Card, Field, FieldLayout }
-import ./excerpts { is_unbeaten, needs_last_line }
+import ./excerpts { is_choice, needs_last_line }
 
 // No field could do better, even if it were given all the room that's left at the bottom of the
 // row.
@@ -23,7 +23,7 @@ pub spec fn is_used(row: [List<FieldLayout>], cards: [Card]) -> Bool {
   }
 }
 
-// No way of ending within `room` shows more, or comes nearer to a minimum that hasn't been met.
+// The field shows just what it should if it had all of `room`.
 pub spec fn makes_most_of(
   room: Int,
   allows_optional: Bool,
@@ -33,7 +33,7 @@ pub spec fn makes_most_of(
 ) -> Bool {
   opaque
 
-  is_unbeaten(fit_of(layout), field, frame_of(card), room, allows_optional)
+  is_choice(fit_of(layout), field, frame_of(card), room, allows_optional)
 }
 
 pub spec fn may_have_optional(priority: Int, row: [List<FieldLayout>], cards: [Card]) -> Bool {
