@@ -1,6 +1,8 @@
 // The rules of NOTES.md, in terms of what a caller passes in and gets back. Only claims use them.
 
+import ./layout/fitting { Fit, fit_of }
 import ./layout/wrapping { Frame }
+import ./rules/excerpts { is_allowed, is_better, is_excerpt }
 import ./textcards { Card, Field, FieldLayout, Item, Piece }
 
 // An ellipsis comes before the items exactly if some are hidden before them, and the same after.
@@ -50,8 +52,21 @@ pub spec fn is_too_large(item: Item, frame: Frame) -> Bool {
   item.width > frame.width or (item.height is some(height) and height > frame.height)
 }
 
-// A field isn't below its minimum if more lines would be of no use to it, because all of it is
-// shown or its next item is wider or taller than the card.
+// The field has fewer lines than its minimum, and either has a next item to show or could show a
+// better excerpt within that minimum, given the height.
+pub spec fn is_below_minimum(fit: Fit, field: Field, frame: Frame) -> Bool {
+  opaque
+
+  if stops_short(field, frame, fit.line_count, fit.end) { return true }
+  fit.line_count < field.min_lines and field.hit is not none and any other: Fit {
+    is_excerpt(other, field, frame)
+      and is_allowed(other, field, Int.max_value(), false)
+      and is_better(other, fit, field)
+  }
+}
+
+// A field doesn't stop short of its minimum if it couldn't go on, because its last item is shown or
+// its next is wider or taller than the card.
 pub spec fn stops_short(field: Field, frame: Frame, line_count: Int, shown: Int) -> Bool {
   line_count < field.min_lines
     and field.items.get(shown) is some(next)
@@ -62,7 +77,7 @@ pub spec fn stops_short(field: Field, frame: Frame, line_count: Int, shown: Int)
 pub spec fn meets_minimums_above(priority: Int, layouts: [FieldLayout], card: Card) -> Bool {
   layouts.size == card.fields.size and every index, field in card.fields {
     if field.priority > priority {
-      not stops_short(field, frame_of(card), layouts[index].line_count, layouts[index].shown.end)
+      not is_below_minimum(fit_of(layouts[index]), field, frame_of(card))
     }
   }
 }

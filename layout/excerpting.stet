@@ -48,7 +48,7 @@ pub fn Finder.best_fit(self, opening: Fit, field: Field, hit: ItemRange, limits:
   for start in 1..hit.start + 1 {
     if best.end >= hit.end { break }
     fit = @furthest(start, field, limits) else continue
-    if fit.end > max(best.end, hit.start) { best = fit }
+    if fit.is_better_than(best, hit) { best = fit }
   }
 
   if best.start == 0 { best } else { @unpadded(best, field) }

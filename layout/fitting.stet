@@ -8,12 +8,20 @@ import ../rules/excerpts { is_best, is_choice, is_excerpt, needs_last_line }
 import ../rules/typesetting {
   can_end, height_of, line_start, line_top, run_height, width_with_ending,
 }
-import ../textcards { Card, Field, FieldLayout, Length, Link, max_length }
+import ../textcards { Card, Field, FieldLayout, ItemRange, Length, Link, max_length }
 import ./excerpting { Finder, Limits }
 import ./wrapping { Frame, Line }
 
 // One way to show a field: the items in start..end, on `line_count` lines.
 pub data Fit { start: Size = 0, end: Size, line_count: Size, height: Int }
+
+pub fn Fit.is_better_than(self, other: Fit, hit: ItemRange) -> Bool {
+  (@count_within(hit), -@start, @end) > (other.count_within(hit), -other.start, other.end)
+}
+
+fn Fit.count_within(self, range: ItemRange) -> Int {
+  max(min(@end, range.end) - max(@start, range.start), 0)
+}
 
 // The field has fewer lines than its minimum, and a next item that the card could hold.
 pub fn Fit.stops_short(self, field: Field, frame: Frame) -> Bool {
@@ -63,7 +71,13 @@ fn Options.best_fit(self, field: Field, room: Int, allows_optional: Bool) -> Fit
 }
 
 pub fn Options.is_below_minimum(self, field: Field, fit: Fit) -> Bool {
-  fit.stops_short(field, @frame)
+  proved require @are_for(field)
+  claim result == rules.is_below_minimum(fit, field, @frame)
+
+  if fit.line_count >= field.min_lines { return false }
+  if fit.stops_short(field, @frame) { return true }
+  hit = field.hit else return false
+  @best_fit(field, Int.max_value(), false).is_better_than(fit, hit)
 }
 
 // Returns the height of the field's first line, which is always granted.

@@ -117,6 +117,32 @@ test "optional lines may leave a field as tall as it was, but never make it shor
   expect readings(height, [field]) == [expected]
 }
 
+test "a better excerpt within the minimum holds others back, even if it's out of reach" {
+  var first = Field { ..with_hit(9, 10), priority: 1, min_lines: 2 }
+  first.items[7].height = 4
+  expect readings(4, [first, field_of(numbers)]) == ["…nine ten", "one two three…"]
+
+  // No excerpt can hold an item that's taller than the card.
+  expect readings(3, [first, field_of(numbers)]) == ["…nine ten", "one two three / four five six…"]
+}
+
+test "a field gives up its minimum for a tall hit, and then holds others back" {
+  var first = Field { ..with_hit(7, 8), line_height: 2, priority: 1, min_lines: 2 }
+  first.items[7].height = 5
+  expect readings(5, [first, field_of(numbers)])
+    == ["one two three / four five six…", "one two three…"]
+  expect readings(7, [first, field_of(numbers)]) == ["…seven eight…", "one two three…"]
+}
+
+test "a field that gets past its minimum only by optional lines holds nobody back" {
+  var first = Field { ..with_hit(7, 8), priority: 1, min_lines: 2, max_lines: 3 }
+
+  // No excerpt with the hit has two lines, since "seven" can't share one with an ellipsis.
+  first.items[6].width = 16
+  first.items[8].height = 5
+  expect lay_out(card(5, [first, field_of(numbers)])).map(layout => layout.height) == [3, 2]
+}
+
 test "the cards of a row may have different hits" {
   title = Field { ..with_hit(8, 9), priority: 1, min_lines: 2 }
   short_title = Field { ..field_of(["tent"]), priority: 1, min_lines: 2 }
