@@ -2,37 +2,41 @@
 // wouldn't notice if spare room went to the wrong field.
 import random
 import ../textcards { Card }
-import ./plain
-import ./random_cards { random_row }
+import ./plain { Ways }
+import ./random_cards { random_row, with_hits }
 
 test "room is handed out as the model does" (seed: u64) {
   var rng = random.new(seed)
-  for _ in 0..40 {
-    cards = random_row(edit rng, 3)
-    row = textcards.lay_out_row(cards) catch _ { continue }  // rules.tests covers refusals.
-    shares = model_shares(cards)
-    for at, card in cards {
-      for index, layout in row[at] {
-        expect Ending {
-          shown: layout.shown.end,
-          line_count: layout.line_count,
-          height: layout.height,
-        } == best_ending(card, index, shares[index], may_have_optional(cards, shares, index))
-      }
+  for _ in 0..40 { compare(random_row(edit rng, 3)) }
+}
+
+test "with hits, room is handed out and excerpts are chosen as the model does" (seed: u64) {
+  var rng = random.new(seed)
+  for _ in 0..40 { compare(with_hits(edit rng, random_row(edit rng, 3))) }
+}
+
+fn compare(cards: [Card]) {
+  row = textcards.lay_out_row(cards) catch _ { return }  // rules.tests covers refusals.
+  ways = cards.map(card => plain.ways_of(card))
+  shares = model_shares(cards, ways)
+  for at, layouts in row {
+    for index, layout in layouts {
+      expect plain.excerpt_of(layout)
+        == ways[at][index].choice(shares[index], may_have_optional(ways, shares, index))
     }
   }
 }
 
-data Ending { shown: Int, line_count: Int, height: Int }
 data Offer { index: Size, is_optional: Bool, priority: Int, height: Int }
 
 // Returns the height that each field gets, on all the cards alike.
-fn model_shares(cards: [Card]) -> List<Int> {
+fn model_shares(cards: [Card], ways: [List<Ways>]) -> List<Int> {
   indexes = List.filled_by(cards[0].fields.size, index => index)
   var shares = indexes.map(index => plain.first_line_height(cards, index))
   loop {
+    spare = cards[0].height - plain.stacked(shares, cards[0].gap)
     offers = indexes.filter_map(index => {
-      offer(cards, shares, index, false) else offer(cards, shares, index, true)
+      offer(ways, shares, spare, index, false) else offer(ways, shares, spare, index, true)
     })
 
     best = offers.min_by(one => (one.is_optional, -one.priority, one.height)) else return shares
@@ -41,44 +45,27 @@ fn model_shares(cards: [Card]) -> List<Int> {
 }
 
 // Returns the next height at which a field would change on any card, if there's room for it.
-fn offer(cards: [Card], shares: [Int], index: Size, is_optional: Bool) -> Offer? {
-  if is_optional and not may_have_optional(cards, shares, index) { return none }
-  spare = cards[0].height - plain.stacked(shares, cards[0].gap)
-  now = cards.map(card => best_ending(card, index, shares[index], is_optional))
+fn offer(ways: [List<Ways>], shares: [Int], spare: Int, index: Size, is_optional: Bool) -> Offer? {
+  if is_optional and not may_have_optional(ways, shares, index) { return none }
+  now = ways.map(card => card[index].choice(shares[index], is_optional))
   for height in shares[index] + 1..=shares[index] + spare {
-    if cards.map(card => best_ending(card, index, height, is_optional)) != now {
-      return Offer { index, is_optional, priority: cards[0].fields[index].priority, height }
+    if ways.map(card => card[index].choice(height, is_optional)) != now {
+      return Offer { index, is_optional, priority: ways[0][index].field.priority, height }
     }
   }
 
   none
 }
 
-fn may_have_optional(cards: [Card], shares: [Int], index: Size) -> Bool {
-  for card in cards {
-    for other, rival in card.fields {
-      if rival.priority <= card.fields[index].priority { continue }
-      ending = best_ending(card, other, shares[other], false)
-      if plain.lacks_lines(card, other, ending.line_count, ending.shown) { return false }
+fn may_have_optional(ways: [List<Ways>], shares: [Int], index: Size) -> Bool {
+  for card in ways {
+    for other, rival in card {
+      if rival.field.priority <= card[index].field.priority { continue }
+
+      // If the rival is held back itself, then whatever holds it back holds this field back too.
+      if rival.lacks_lines(rival.choice(shares[other], true)) { return false }
     }
   }
 
   true
-}
-
-fn best_ending(card: Card, index: Size, room: Int, allows_optional: Bool) -> Ending {
-  field = card.fields[index]
-  allowed = if allows_optional { field.max_lines else Int.max_value() } else { field.min_lines }
-  shown = plain.most_shown(field, card, allowed, room) else panic("an ellipsis fits on one line")
-  var heights = plain.line_heights(field, shown, card) else panic("the field can end there")
-
-  // A field reaches its minimum by moving its ellipsis down to the line where the next item
-  // belongs.
-  if plain.lacks_lines(card, index, heights.size, shown)
-      and plain.line_count_through(field, shown, card) > heights.size
-      and heights.sum() + field.line_height <= room {
-    heights.push(field.line_height)
-  }
-
-  Ending { shown, line_count: heights.size, height: heights.sum() }
 }

@@ -1,5 +1,5 @@
 // A slow, plain account of what fits, for the other tests. It uses only the package's types.
-import ../textcards { Card, Field, Item }
+import ../textcards { Card, Field, FieldLayout, Item, Link }
 
 // Each line's height, and the width of the last.
 data Lines { heights: List<Int>, last_width: Int }
@@ -27,13 +27,13 @@ fn is_too_large(item: Item, card: Card) -> Bool {
 }
 
 // Returns how many lines it takes to reach the item at `index`.
-pub fn line_count_through(field: Field, index: Int, card: Card) -> Int {
+fn line_count_through(field: Field, index: Int, card: Card) -> Int {
   set_items(field, index + 1, card)?.heights.size else panic("the item can be shown")
 }
 
 // Sets the first `shown` items, and then the ellipsis and link as one block. Returns each line's
 // height, or none if the field can't end there.
-pub fn line_heights(field: Field, shown: Int, card: Card) -> List<Int>? {
+fn line_heights(field: Field, shown: Int, card: Card) -> List<Int>? {
   lines = try set_items(field, shown, card)
   var heights = lines.heights, x = lines.last_width
   is_mid_line = field.items.get(shown - 1) is some(last)
@@ -55,14 +55,82 @@ pub fn line_heights(field: Field, shown: Int, card: Card) -> List<Int>? {
   heights
 }
 
-// Returns the most items that fit in `line_count` lines and `height`.
-pub fn most_shown(field: Field, card: Card, line_count: Int, height: Int) -> Int? {
-  for shown in reverse 0..=field.items.size {
-    heights = line_heights(field, shown, card) else continue
-    if heights.size <= line_count and heights.sum() <= height { return shown }
+pub data Excerpt { start: Int, end: Int, line_count: Int, height: Int }
+
+pub fn excerpt_of(layout: FieldLayout) -> Excerpt {
+  shown = layout.shown
+  Excerpt {
+    start: shown.start,
+    end: shown.end,
+    line_count: layout.line_count,
+    height: layout.height,
+  }
+}
+
+// Every way to show a field on a card, the best first.
+pub data Ways { field: Field, card: Card, excerpts: List<Excerpt> }
+
+pub fn ways_of(card: Card) -> List<Ways> {
+  card.fields.map(field => {
+    var excerpts = List<Excerpt>()
+    for start in 0..=(field.hit?.start else 0) {
+      excerpts.append(excerpts_from(start, field, card))
+    }
+
+    excerpts.sort_by(one => (rank(one, field), -one.line_count))
+    Ways { field, card, excerpts }
+  })
+}
+
+// A lower rank is better.
+fn rank(excerpt: Excerpt, field: Field) -> (Int, Int, Int) {
+  hit_count = field.hit.map(hit => excerpt.end.clamp(hit.start, hit.end) - hit.start) else 0
+  (-hit_count, excerpt.start, -excerpt.end)
+}
+
+fn excerpts_from(start: Int, field: Field, card: Card) -> List<Excerpt> {
+  rest = if start == 0 { field } else { behind_ellipsis(start, field) }
+  var excerpts = List<Excerpt>()
+  for end in start..=field.items.size {
+    count = rest.items.size - (field.items.size - end)
+    heights = line_heights(rest, count, card) else continue
+    excerpt = Excerpt { start, end, line_count: heights.size, height: heights.sum() }
+    excerpts.push(excerpt)
+
+    // A field reaches its minimum by moving its ellipsis down to the line where the next item
+    // belongs.
+    if stops_short(excerpt, field, card) and line_count_through(rest, count, card) > heights.size {
+      height = excerpt.height + field.line_height
+      excerpts.push(Excerpt { ..excerpt, line_count: heights.size + 1, height })
+    }
   }
 
-  none
+  excerpts
+}
+
+// Returns the field with one item, its leading ellipsis, in place of those before `start`.
+fn behind_ellipsis(start: Int, field: Field) -> Field {
+  var items = copy field.items[start - 1..]
+  items[0] = Item { width: field.ellipsis_width }
+  link = field.link.map(given => Link { ..given, visibility: :always })
+  Field { ..field, items, link, hit: none }
+}
+
+pub fn Ways.best(self, line_count: Int, height: Int) -> Excerpt {
+  @excerpts.first_where(one => one.line_count <= line_count and one.height <= height)
+    else panic("an ellipsis fits on one line")
+}
+
+// Optional lines never make a field shorter.
+pub fn Ways.choice(self, height: Int, allows_optional: Bool) -> Excerpt {
+  required = @best(@field.min_lines, height)
+  best = @best(@field.max_lines else Int.max_value(), height)
+  if allows_optional and best.height >= required.height { best } else { required }
+}
+
+pub fn Ways.lacks_lines(self, shown: Excerpt) -> Bool {
+  could_be_better = rank(@best(@field.min_lines, Int.max_value()), @field) < rank(shown, @field)
+  stops_short(shown, @field, @card) or (shown.line_count < @field.min_lines and could_be_better)
 }
 
 // Returns the height of a field's tallest first line on any card, or 0 if it's empty on all.
@@ -79,10 +147,9 @@ fn has_content(field: Field) -> Bool {
   not field.items.is_empty() or field.link?.visibility == :always
 }
 
-// A field that's shown whole, or up to an item that's too large, isn't below its minimum.
-pub fn lacks_lines(card: Card, index: Size, line_count: Int, shown: Int) -> Bool {
-  field = card.fields[index]
-  line_count < field.min_lines
-    and field.items.get(shown) is some(next)
+// A field that's shown to its end, or up to an item that's too large, doesn't stop short.
+fn stops_short(excerpt: Excerpt, field: Field, card: Card) -> Bool {
+  excerpt.line_count < field.min_lines
+    and field.items.get(excerpt.end) is some(next)
     and not is_too_large(next, card)
 }

@@ -1,7 +1,7 @@
 // Draws cards whose sizes are small and close together, so that most of them cut something, and
 // exact fits and ties are common.
 import random { Rng }
-import ../textcards { Card, Field, Item, Link }
+import ../textcards { Card, Field, Item, ItemRange, Link }
 
 // Returns up to `most_cards` cards that can be aligned. The row may be too short or too narrow.
 pub fn random_row(edit rng: Rng, most_cards: Int) -> List<Card> {
@@ -12,6 +12,20 @@ pub fn random_row(edit rng: Rng, most_cards: Int) -> List<Card> {
     fields = priorities.map(priority => random_field(edit rng, priority))
     Card { width: 6 + rng.below(10), height, gap, fields }
   })
+}
+
+// Returns the row with a hit in most of its fields.
+pub fn with_hits(edit rng: Rng, take cards: List<Card>) -> List<Card> {
+  for edit card in cards {
+    for edit field in card.fields {
+      if field.items.is_empty() or rng.below(4) == 0 { continue }
+      start = rng.below(field.items.size)
+      longest = if rng.below(2) == 0 { 1 } else { field.items.size - start }
+      field.hit = ItemRange { start, end: start + 1 + rng.below(longest) }
+    }
+  }
+
+  cards
 }
 
 fn random_field(edit rng: Rng, priority: Int) -> Field {

@@ -4,21 +4,29 @@ import ../textcards {
   Card, Field, FieldLayout, ItemRange, LayoutError, Piece, PieceKind, TooNarrow, TooShort,
 }
 import ./plain
-import ./random_cards { random_row }
+import ./random_cards { random_row, with_hits }
 
 test "every rule holds on random rows" (seed: u64) {
   var rng = random.new(seed)
   for _ in 0..40 { check_outcome(random_row(edit rng, 3)) }
 }
 
+test "every rule holds on random rows with hits" (seed: u64) {
+  var rng = random.new(seed)
+  for _ in 0..40 { check_outcome(with_hits(edit rng, random_row(edit rng, 3))) }
+}
+
 // Random rows are small, but generated values reach the ends of their types' ranges.
-test "every rule holds for any lengths and priorities" (card: Card) {
+test "every rule holds for any lengths and priorities" (card: Card, seed: u64) {
   check_outcome([card])
 
   // Most generated cards are refused, so their fields are tried on the largest card too.
   largest = Card { ..card, width: 0xffff_ffff, height: 0xffff_ffff }
   check_outcome([largest])
   check_outcome([largest, Card { ..largest, width: card.width }])
+
+  var rng = random.new(seed)
+  check_outcome(with_hits(edit rng, [largest]))
 }
 
 test "a card by itself is laid out as a row of one" (seed: u64) {
@@ -92,11 +100,15 @@ fn check_row(cards: [Card], row: [List<FieldLayout>]) {
 
 // Rules 1 and 2, and that the link comes last.
 fn check_content(field: Field, layout: FieldLayout) {
-  expect layout.shown.start == 0
-  expect layout.hidden == ItemRange { start: layout.shown.end, end: field.items.size }
-  is_cut = layout.shown.end < field.items.size
-  var kinds = List.filled_by(layout.shown.end, index => PieceKind.item(index))
-  if is_cut { kinds.push(:ellipsis) }
+  shown = layout.shown
+  expect shown.start <= min(shown.end, field.hit?.start else 0)
+  expect layout.hidden_before == ItemRange { start: 0, end: shown.start }
+  expect layout.hidden == ItemRange { start: shown.end, end: field.items.size }
+  var kinds = List<PieceKind>()
+  if shown.start > 0 { kinds.push(:ellipsis) }
+  for index in shown.start..shown.end { kinds.push(:item(index)) }
+  if shown.end < field.items.size { kinds.push(:ellipsis) }
+  is_cut = kinds.has(:ellipsis)
   if field.link is some(link) and (is_cut or link.visibility == :always) { kinds.push(:link) }
   expect layout.pieces.map(piece => piece.kind) == kinds
 }
@@ -126,7 +138,12 @@ fn check_line(card: Card, field: Field, line: [Piece], top: Int) -> Int {
   height = max(field.line_height, line.map(piece => piece.height).max() else 0)
   var right = 0
   for position, piece in line {
-    space = if position == 0 { 0 } else { space_before(field, piece.kind) }
+    space = if position == 0 {
+      0
+    } else {
+      space_between(field, line[position - 1].kind, piece.kind)
+    }
+
     expect (Int(piece.width), Int(piece.height)) == measured_size(field, piece.kind)
     expect piece.x == right + space and piece.y == top + (height - piece.height) / 2
     right = piece.x + piece.width
@@ -136,8 +153,9 @@ fn check_line(card: Card, field: Field, line: [Piece], top: Int) -> Int {
   height
 }
 
-fn space_before(field: Field, kind: PieceKind) -> Int {
+fn space_between(field: Field, previous: PieceKind, kind: PieceKind) -> Int {
   match kind {
+    :item(_) if previous == :ellipsis => 0
     :item(index) => field.items[index - 1].space_after
     :ellipsis => 0
     :link => field.link?.space_before else panic("the field has no link")
@@ -166,14 +184,15 @@ fn tallest(row: [List<FieldLayout>], index: Size) -> Int {
   row.map(layouts => layouts[index].height).max() else panic("the row has a card")
 }
 
-// Rules 3 and 5.
+// Rules 3, 5 and 8.
 fn check_sharing(cards: [Card], row: [List<FieldLayout>]) {
   last = row[0].last() else return
   spare = cards[0].height - last.top - tallest(row, row[0].size - 1)
+  ways = cards.map(card => plain.ways_of(card))
   var lacking = List<Int>()
   for at, card in cards {
     for index, layout in row[at] {
-      if plain.lacks_lines(card, index, layout.line_count, layout.shown.end) {
+      if ways[at][index].lacks_lines(plain.excerpt_of(layout)) {
         lacking.push(card.fields[index].priority)
       }
     }
@@ -183,9 +202,16 @@ fn check_sharing(cards: [Card], row: [List<FieldLayout>]) {
     for index, field in card.fields {
       is_blocked = lacking.any(priority => priority > field.priority)
       allowed = if is_blocked { field.min_lines } else { field.max_lines else Int.max_value() }
-      layout = row[at][index]
-      expect layout.line_count <= allowed
-      expect plain.most_shown(field, card, allowed, tallest(row, index) + spare) == layout.shown.end
+      shown = plain.excerpt_of(row[at][index])
+      expect shown.line_count <= allowed
+      expect ways[at][index].choice(tallest(row, index) + spare, not is_blocked) == shown
+      if field.hit is some(hit) and shown.end < hit.end {
+        expect not ways[at][index].excerpts.any(one => {
+          one.end >= hit.end
+            and one.line_count <= shown.line_count
+            and one.height <= tallest(row, index)
+        })
+      }
     }
   }
 }
