@@ -1,5 +1,5 @@
 // Lays out inputs that are large in each direction. Quadratic work on any of them would take hours.
-import textcards { Card, Field, Item }
+import textcards { Card, Field, Item, ItemRange }
 
 const count = 200_000
 
@@ -14,11 +14,16 @@ fn check(name: Str, cards: [Card], expected_shown: Int) {
   start = Clock.monotonic()
   row = textcards.lay_out_row(cards)
   Console.print("{name}: {Clock.monotonic() - start}")
-  shown = row.sum(layouts => layouts.sum(layout => Int(layout.shown.end)))
+  shown = row.sum(layouts => layouts.sum(layout => layout.shown.end - layout.shown.start))
   if shown != expected_shown { panic("the wrong number of items was shown") }
 }
 
 fn main() {
+  check_without_hits()
+  check_with_hits()
+}
+
+fn check_without_hits() {
   long = field(words(5 * count))
   check("a long field", [Card { width: 10, height: 4 * count, fields: [long] }], 4 * count)
   check("a long field on a small card", [Card { width: 10, height: 3, fields: [long] }], 3)
@@ -35,4 +40,43 @@ fn main() {
 
   card = Card { width: 10, height: 7, fields: [field(words(2)), field(words(6)), field(words(2))] }
   check("many cards", List.filled(count, card), 7 * count)
+}
+
+fn with_hit(take items: List<Item>, start: Size, end: Size) -> Field {
+  Field { ..field(items), hit: ItemRange { start, end } }
+}
+
+fn check_with_hits() {
+  half = count / 2
+  late = with_hit(words(count), count - 1, count)
+  check("a late hit on a small card", [Card { width: 10, height: 3, fields: [late] }], 3)
+  check("a late hit on a tall card", [Card { width: 10, height: half, fields: [late] }], half)
+  check("a late hit on a wide card", [Card { width: 9 * half, height: 1, fields: [late] }], half)
+  check("hits that tie", [Card { width: 10, height: count, fields: [late, late, late] }], count)
+
+  long = with_hit(words(count), half, count)
+  check("a long hit", [Card { width: 10, height: half / 2, fields: [long] }], half / 2)
+
+  stairs = List.filled_by(count, index => Item { width: 0, height: count - index })
+  check(
+    "a hit after a line of ever shorter items",
+    [Card { width: 10, height: half, fields: [with_hit(stairs, count - 1, count)] }],
+    half,
+  )
+
+  // This field has a different excerpt at each of 4 billion heights.
+  posters = List.filled(half, Item { width: 8, height: 40_000 })
+  gallery = with_hit(posters + words(half), half, half + 1)
+  check(
+    "hits after many tall items",
+    [Card { width: 10, height: 4_000_000_020, fields: [gallery, gallery] }],
+    half + 20,
+  )
+
+  short = with_hit(words(4), 3, 4)
+  fields = List.filled(count, short)
+  check("many fields with hits", [Card { width: 10, height: 5 * half, fields }], 5 * half)
+
+  card = Card { width: 10, height: 5, fields: [short, short] }
+  check("many cards with hits", List.filled(half, card), 5 * half)
 }
