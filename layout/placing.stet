@@ -44,6 +44,7 @@ pub fn place(field: Field, frame: Frame, fit: Fit, top: Int) -> FieldLayout {
 
   var pieces = List<Piece>()
   if fit.line_count > 0 {
+    pieces.reserve(fit.end - fit.start + 3)  // There may also be two ellipses and a link.
     last_number = fit.line_count - 1
     var next = Line.empty(fit.start, top, field.line_height)
     for number in 0..last_number {
