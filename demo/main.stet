@@ -1,12 +1,14 @@
-// Prints three product cards, first each by itself and then aligned as a row. The unit of length
-// is a terminal cell. With a proportional font, only the measuring and the drawing would change.
-import textcards { Card, Field, FieldLayout, Item, Link }
+// Prints three product cards: each by itself, aligned as a row, and as the results of a search. The
+// unit of length is a terminal cell. With a proportional font, only the measuring and the drawing
+// would change.
+import textcards { Card, Field, FieldLayout, Item, ItemRange, Link }
 import unicode { display_width }
 
 const card_width = 24
 const card_height = 9
 const ellipsis = "…"
 const link_label = "More>"
+const query = "folds gales wet"
 
 data Product { title: Text, summary: Text, badges: List<Text> }
 
@@ -39,10 +41,17 @@ fn measured(labels: [Text]) -> Field {
   }
 }
 
-fn Product.card(self) -> Card {
+// Returns the first word that matches a term, and the word after it for context.
+fn find_hit(labels: [Text], terms: [Text]) -> ItemRange? {
+  start = try labels.find_where(label => terms.any(term => label.starts_with(term)))
+  ItemRange { start, end: min(start + 2, labels.size) }
+}
+
+fn Product.card(self, terms: [Text]) -> Card {
   more = Link { width: display_width(link_label), space_before: 1 }
   title = Field { ..measured(words(@title)), priority: 3, min_lines: 2, max_lines: 2 }
-  summary = Field { ..measured(words(@summary)), priority: 2, link: more }
+  hit = find_hit(words(@summary), terms)
+  summary = Field { ..measured(words(@summary)), priority: 2, link: more, hit }
   details = Field { ..measured(@badges), priority: 1, min_lines: 2 }
   Card { width: card_width, height: card_height, gap: 1, fields: [title, summary, details] }
 }
@@ -75,9 +84,11 @@ fn print_row(row: [List<FieldLayout>]) {
 }
 
 fn main() {
-  cards = products.map(product => product.card())
+  cards = products.map(product => product.card([]))
   Console.print("Each card by itself:")
   print_row(cards.map(card => textcards.lay_out(card)))
   Console.print("Aligned as a row:")
   print_row(textcards.lay_out_row(cards))
+  Console.print("Search results for: {query}")
+  print_row(textcards.lay_out_row(products.map(product => product.card(words(query)))))
 }

@@ -25,9 +25,21 @@ const expected = """
   │ [$24] [In stock]         │ │ [$610] [2 left]          │ │ [$12] [In stock]         │
   │                          │ │ [Free delivery]…         │ │                          │
   └──────────────────────────┘ └──────────────────────────┘ └──────────────────────────┘
+  Search results for: folds gales wet
+  ┌──────────────────────────┐ ┌──────────────────────────┐ ┌──────────────────────────┐
+  │ Camp kettle              │ │ Four-season expedition   │ │ Wool socks               │
+  │                          │ │ tent with two porches,…  │ │                          │
+  │                          │ │                          │ │                          │
+  │ …inside our largest pot. │ │ …in five minutes, even   │ │ Warm when wet.           │
+  │ Its handle stays cool    │ │ in gloves, and has stood │ │                          │
+  │ and folds flat… More>    │ │ through gales on… More>  │ │                          │
+  │                          │ │                          │ │                          │
+  │ [$24] [In stock]         │ │ [$610] [2 left]          │ │ [$12] [In stock]         │
+  │                          │ │ [Free delivery]…         │ │                          │
+  └──────────────────────────┘ └──────────────────────────┘ └──────────────────────────┘
   """
 
-test "the demo prints its cards alone and aligned" {
+test "the demo prints its cards alone, aligned and as search results" {
   var stdout = FakeStdout.new()
   code = with Console = edit stdout, Log = FakeLog.new() { main() }
   expect code == 0

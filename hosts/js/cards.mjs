@@ -16,6 +16,7 @@ assert.deepEqual(
   [[{ tag: "item", value: 0 }, 0], ["ellipsis", 20], ["link", 40]],
 );
 assert.deepEqual(layout.hidden, { start: 1, end: 4 });
+assert.deepEqual(layout.hiddenBefore, { start: 0, end: 0 });
 assert.deepEqual(layOutRow([card, card]), [[layout], [layout]]);
 
 assert.throws(() => layOut({ ...card, height: 15 }), {
@@ -25,4 +26,30 @@ assert.throws(() => layOut({ ...card, height: 15 }), {
 
 for (const bad of [{ lineHeight: 0 }, { ellipsisWidth: 1.5 }, { minLines: 0 }, { minLines: 3, maxLines: 2 }]) {
   assert.throws(() => layOut({ ...card, fields: [{ ...field, ...bad }] }), InvalidArgument);
+}
+
+const words = "one two three four five six seven eight nine ten".split(" ");
+const items = words.map((word) => ({ width: word.length, spaceAfter: 1 }));
+const withHit = (start, end) => ({
+  width: 16,
+  height: 1,
+  fields: [{ items, lineHeight: 1, ellipsisWidth: 1, hit: { start, end } }],
+});
+
+const [excerpt] = layOut(withHit(7, 8));
+assert.deepEqual(
+  excerpt.pieces.map(({ kind, x }) => [kind === "ellipsis" ? "…" : words[kind.value], x]),
+  [["…", 0], ["seven", 1], ["eight", 7], ["…", 12]],
+);
+assert.deepEqual(
+  [excerpt.hiddenBefore, excerpt.shown, excerpt.hidden],
+  [{ start: 0, end: 6 }, { start: 6, end: 8 }, { start: 8, end: 10 }],
+);
+assert.deepEqual(
+  layOutRow([withHit(7, 8), withHit(0, 10)]).map(([{ shown }]) => shown),
+  [{ start: 6, end: 8 }, { start: 0, end: 3 }],
+);
+
+for (const [start, end] of [[3, 3], [5, 4], [9, 11], [-1, 2]]) {
+  assert.throws(() => layOut(withHit(start, end)), InvalidArgument);
 }
