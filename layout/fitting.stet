@@ -61,8 +61,12 @@ fn Options.best_fit(self, field: Field, room: Int, allows_optional: Bool) -> Fit
   claim is_best(result, field, @frame, room, allows_optional)
 
   line_count = if allows_optional { field.max_lines else Int.max_value() } else { field.min_lines }
+  prove are_in_order(@fits)
+    and starts_with_least(@fits, field)
+    and @fits[0].line_count <= field.min_lines
   count = @fits.partition_point(fit => fit.height <= room and fit.line_count <= line_count)
   opening = @fits[count - 1]
+  proof last_within_is_best(@fits, count, field, @frame, Limits { line_count, height: room })
   if field.hit is some(hit) and @finder is some(finder) {
     finder.best_fit(opening, field, hit, Limits { line_count, height: room })
   } else {
@@ -119,7 +123,7 @@ fn fits_of(field: Field, lines: [Line], frame: Frame) -> List<Fit> {
   claim are_complete(result, field, frame) and approach_minimum(result, field, frame)
   claim are_in_order(result) and last_has_minimum(result, field, frame)
   claim are_all_blank_or_none(result) and starts_with_least(result, field)
-  claim every fit in result { ends_in(fit, lines, field, frame) }
+  claim every fit in result { is_opening(fit, field, frame) }
   claim are_unpadded(result, field, frame)
 
   if least_height(field) == 0 { return [Fit { line_count: 0, end: 0, height: 0 }] }
@@ -206,7 +210,12 @@ pub spec fn Options.are_for(self, field: Field) -> Bool {
     and are_all_blank_or_none(@fits)
     and starts_with_least(@fits, field)
     and last_has_minimum(@fits, field, @frame)
-    and every fit in @fits { is_excerpt(fit, field, @frame) }
+    and (if field.hit is not none { @finder is some(finder) and finder.is_for(field, @frame) })
+    and every fit in @fits { is_opening(fit, field, @frame) }
+}
+
+spec fn is_opening(fit: Fit, field: Field, frame: Frame) -> Bool {
+  fit.start == 0 and is_excerpt(fit, field, frame)
 }
 
 // The fit stops somewhere on its last line, and leaves room there for its ending.
@@ -216,7 +225,8 @@ spec fn ends_in(fit: Fit, lines: [Line], field: Field, frame: Frame) -> Bool {
   }
 
   line = lines.get(fit.line_count - 1) else return false
-  line.start <= fit.end <= line.end
+  fit.start == 0
+    and line.start <= fit.end <= line.end
     and has_more(field, line.start)
     and fit.height == line.top + run_height(field, line.start, fit.end)
     and width_with_ending(field, 0, line.start, fit.end) <= frame.width

@@ -2,7 +2,8 @@
 
 import ../rules
 import ../rules/drawing
-import ../rules/typesetting { can_end, height_of, indent_of, line_start, line_top }
+import ../rules/excerpts
+import ../rules/typesetting { line_start, line_top, lines_advance, run_width }
 import ../textcards { Field, FieldLayout, ItemRange, Length, Piece, PieceKind, max_length }
 import ./fitting { Fit }
 import ./wrapping { Frame, Line }
@@ -35,7 +36,9 @@ pub fn tops(heights: [Int], gap: Length) -> List<Int> {
 
 // Positions what `fit` shows of a field that starts at `top`.
 pub fn place(field: Field, frame: Frame, fit: Fit, top: Int) -> FieldLayout {
-  proved require can_draw(fit, field, frame, top)
+  proved require excerpts.is_excerpt(fit, field, frame)
+    and excerpts.needs_last_line(fit, field, frame)
+  proved require field.ellipsis_width <= frame.width and 0 <= top and top + fit.height <= max_length
   claim rules.has_ellipsis_exactly_if_cut(result)
   claim rules.accounts_for_content(result, field)
   claim fitting.fit_of(result) == fit and result.top == top
@@ -48,14 +51,34 @@ pub fn place(field: Field, frame: Frame, fit: Fit, top: Int) -> FieldLayout {
     last_number = fit.line_count - 1
     var next = Line.empty(fit.start, top, field.line_height)
     for number in 0..last_number {
+      invariant next == Line.empty(next.start, next.top, field.line_height)
+      invariant next.start == line_start(field, frame, fit.start, number)
+      invariant next.top == top + line_top(field, frame, fit.start, number)
+      invariant lead_up_to(pieces, fit.start, next, number)
+      invariant drawing.fill_lines(pieces, number) and are_drawn(pieces, field, frame, top, fit)
+      invariant every piece in pieces { rules.lies_within(piece, frame.width, top, next.top) }
+      invariant if number > 0 {
+        typesetting.indent_of(field, fit.start, number - 1)
+            + run_width(field.items, line_start(field, frame, fit.start, number - 1), next.start)
+          <= frame.width
+      }
+
+      proof lines_advance(field, frame, fit.start, number + 1, last_number)
+      proof excerpts.no_line_is_blank(fit, field, frame, number)
       line = wrapping.filled(next, field, frame, wrapping.indent(field, fit.start, number))
+      spec before = pieces
       place_line(edit pieces, field, fit.start, line, number)
+      proof one_more_is_drawn(pieces, before, field, frame, top, fit, line, number)
       next = Line.empty(line.end, line.bottom(), field.line_height)
     }
 
     last = next.cut_at(fit.end, field)
+    spec above = pieces
     place_line(edit pieces, field, fit.start, last, last_number)
+    proof one_more_is_drawn(pieces, above, field, frame, top, fit, last, last_number)
+    spec items = pieces
     place_ending(edit pieces, field, fit.start, last, last_number)
+    proof one_more_is_drawn(pieces, items, field, frame, top, fit, last, last_number)
   }
 
   FieldLayout {
@@ -71,7 +94,14 @@ pub fn place(field: Field, frame: Frame, fit: Fit, top: Int) -> FieldLayout {
 
 // Places any leading ellipsis and then the line's items, in an excerpt that starts at `first`.
 fn place_line(edit pieces: List<Piece>, field: Field, first: Size, line: Line, number: Size) {
-  proved require is_on_a_card(line)
+  proved require is_on_a_card(line) and line.is_measured(field)
+  proved require lead_up_to(pieces, first, line, number)
+  claim are_items(pieces, first, line.end)
+  claim adds_to_line(pieces, old pieces, line, wrapping.indent(field, first, number) + line.width)
+  claim draws_on_line(pieces, old pieces, field, first, line, number)
+  claim if drawing.fill_lines(old pieces, number) {
+    drawing.fill_lines(pieces, if pieces.size == old pieces.size { number } else { number + 1 })
+  }
 
   if first > 0 and number == 0 {
     pieces.push(centered(:ellipsis, line, number, 0, field.ellipsis_width, field.line_height))
@@ -79,6 +109,15 @@ fn place_line(edit pieces: List<Piece>, field: Field, first: Size, line: Line, n
 
   var x: Int = wrapping.indent(field, first, number)
   for index in line.start..line.end {
+    invariant are_items(pieces, first, index) and rules.are_apart(pieces)
+    invariant every piece in pieces { rules.ends_before(piece, x, line.top) }
+    invariant x
+      == wrapping.indent(field, first, number)
+        + run_width(field.items, line.start, index)
+        + (if index == line.start { 0 } else { field.items[index - 1].space_after })
+
+    proof typesetting.runs_widen(field.items, line.start, index + 1, line.end)
+    proof typesetting.runs_grow_taller(field, line.start, index + 1, line.end)
     item = field.items[index]
     pieces.push(
       centered(:item(index), line, number, x, item.width, item.height else field.line_height)
@@ -120,11 +159,98 @@ spec fn is_on_a_card(line: Line) -> Bool {
   0 <= line.top <= max_length and 0 <= line.width <= max_length
 }
 
-spec fn can_draw(fit: Fit, field: Field, frame: Frame, top: Int) -> Bool {
-  can_end(field, frame, fit.start, fit.line_count, fit.end)
-    and fit.height == height_of(field, frame, fit.start, fit.line_count, fit.end)
-    and fitting.least_width(field) <= frame.width
-    and 0 <= top <= max_length - fit.height
+// The pieces are any leading ellipsis, and then the items in first..end.
+spec fn are_items(pieces: [Piece], first: Int, end: Int) -> Bool {
+  lead = rules.leading_count(first)
+  first <= end and pieces.size == lead + end - first and every index, piece in pieces {
+    if index < lead {
+      piece.kind is :ellipsis
+    } else {
+      piece.kind is :item(number) and number == first + index - lead
+    }
+  }
+}
+
+// The pieces are all that comes before the line with `number`.
+spec fn lead_up_to(pieces: [Piece], first: Int, line: Line, number: Int) -> Bool {
+  (if number == 0 {
+    pieces.size == 0 and line.start == first
+  } else {
+    are_items(pieces, first, line.start)
+  })
+    and rules.are_apart(pieces)
+    and every piece in pieces { piece.y + piece.height <= line.top }
+}
+
+// `pieces` is `before`, and then pieces on `line` that overlap nothing.
+spec fn adds_to_line(pieces: [Piece], before: [Piece], line: Line, width: Int) -> Bool {
+  rules.are_apart(pieces) and every index, piece in pieces {
+    if index < before.size {
+      piece == before[index]
+    } else {
+      rules.lies_within(piece, width, line.top, line.top + line.height)
+    }
+  }
+}
+
+// `pieces` is `before`, and then pieces that have their sizes and places on the line with `number`.
+spec fn draws_on_line(
+  pieces: [Piece],
+  before: [Piece],
+  field: Field,
+  first: Int,
+  line: Line,
+  number: Int,
+) -> Bool {
+  pieces.size >= before.size and every index, piece in pieces {
+    left = piece.x - typesetting.indent_of(field, first, number)
+    if index < before.size {
+      piece == before[index]
+    } else {
+      piece.line == number
+        and drawing.has_given_size(piece, field)
+        and piece.y == line.top + (line.height - piece.height) / 2
+        and match piece.kind {
+          :item(at) => line.start <= at < line.end
+            and left + piece.width == run_width(field.items, line.start, at + 1)
+          :ellipsis if index < rules.leading_count(first) => number == 0 and piece.x == 0
+          :ellipsis => left == line.width
+          :link =>
+            left + piece.width == typesetting.width_with_ending(field, first, line.start, line.end)
+        }
+    }
+  }
+}
+
+spec fn are_drawn(pieces: [Piece], field: Field, frame: Frame, top: Int, fit: Fit) -> Bool {
+  every index, piece in pieces {
+    drawing.has_given_size(piece, field)
+      and drawing.is_in_place(piece, index, field, frame, top, fit)
+  }
+}
+
+proof fn one_more_is_drawn(
+  pieces: [Piece],
+  before: [Piece],
+  field: Field,
+  frame: Frame,
+  top: Int,
+  fit: Fit,
+  line: Line,
+  number: Int,
+) {
+  require are_drawn(before, field, frame, top, fit)
+    and draws_on_line(pieces, before, field, fit.start, line, number)
+  require line.is_measured(field) and line.start == line_start(field, frame, fit.start, number)
+  require line.top == top + line_top(field, frame, fit.start, number) and number < fit.line_count
+  require if number == fit.line_count - 1 {
+    line.end == fit.end
+  } else {
+    line.end == line_start(field, frame, fit.start, number + 1)
+      and are_items(pieces, fit.start, line.end)
+  }
+
+  claim are_drawn(pieces, field, frame, top, fit)
 }
 
 // The bands that these tops and heights describe are in order, apart, and within 0..=bottom.

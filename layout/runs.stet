@@ -1,7 +1,8 @@
 // Fills a line from any item in logarithmic time, however many items the line holds. Finding an
 // excerpt tries every start, so taking them one at a time would be quadratic on a wide card.
 
-import ../textcards { Field, Item, Length }
+import ../rules/typesetting { line_end, lines_take_all_they_can, share_line }
+import ../textcards { Field, Length, max_length }
 import ./wrapping { Frame, Line }
 
 // For each item, a run of items that starts there and fits on a line. Where the two runs after an
@@ -10,14 +11,22 @@ import ./wrapping { Frame, Line }
 pub type Runs { runs: List<Line> }
 
 pub fn Runs.new(field: Field, frame: Frame) -> Runs {
+  claim result.are_for(field)
+
   items = field.items
   var runs = List.filled_by(items.size, at => Line.empty(at, 0, field.line_height).extended(items))
   for at in reverse 0..items.size {
+    invariant runs.size == items.size and every start, run in runs {
+      run.start == start and start < run.end and is_run(run, field)
+    }
+
+    invariant every start in 0..at { runs[start].end == start + 1 }
+
     near = runs.get(at + 1) else continue
     far = runs.get(near.end) else continue
     if near.end - near.start != far.end - far.start { continue }
-    half = joined(runs[at], near, items, frame, 0) else continue
-    runs[at] = joined(half, far, items, frame, 0) else continue
+    half = joined(runs[at], near, field, frame, 0) else continue
+    runs[at] = joined(half, far, field, frame, 0) else continue
   }
 
   Runs { runs }
@@ -25,23 +34,63 @@ pub fn Runs.new(field: Field, frame: Frame) -> Runs {
 
 // Returns what `wrapping.filled` would for a line that starts at `start`.
 pub fn Runs.filled(self, start: Size, field: Field, frame: Frame, reserved: Length) -> Line {
+  proved require @are_for(field) and start <= field.items.size
+  proved require reserved <= frame.width and field.line_height <= frame.height
+  claim result.start == start and result.end == line_end(field, frame, reserved, start, start)
+  claim result.is_measured(field) and share_line(field, frame, reserved, start, result.end)
+
   items = field.items
   var line = Line.empty(start, 0, field.line_height)
   while line.end < items.size {
+    decreases items.size - line.end
+    invariant line.start == start
+      and is_run(line, field)
+      and share_line(field, frame, reserved, start, line.end)
+
     single = Line.empty(line.end, 0, field.line_height).extended(items)
-    line = joined(line, @runs[line.end], items, frame, reserved)
-      else joined(line, single, items, frame, reserved)
+    line = joined(line, @runs[line.end], field, frame, reserved)
+      else joined(line, single, field, frame, reserved)
       else break
   }
 
+  proof lines_take_all_they_can(field, frame, reserved, start, line.end)
   line
 }
 
 // Returns the line with the run that follows it added, if it can take it.
-inline fn joined(line: Line, run: Line, items: [Item], frame: Frame, reserved: Length) -> Line? {
+inline fn joined(line: Line, run: Line, field: Field, frame: Frame, reserved: Length) -> Line? {
+  proved require is_run(line, field)
+    and is_run(run, field)
+    and line.end == run.start
+    and run.start < run.end
+  claim (result is not none) == share_line(field, frame, reserved, line.start, run.end)
+  claim if result is some(whole) {
+    whole.start == line.start and whole.end == run.end and is_run(whole, field)
+  }
+
+  items = field.items
+  if not line.is_empty() {
+    proof typesetting.runs_add_up(field, line.start, line.end, run.end)
+  }
+
   if not line.is_empty() and items[line.end - 1].ends_line { return none }
   space = if line.is_empty() { 0 } else { items[line.end - 1].space_after }
   width = line.width + space + run.width
-  if reserved + width > frame.width or run.height > frame.height { return none }
-  Line { ..line, end: run.end, width, height: max(line.height, run.height) }
+  height = max(line.height, run.height)
+  if reserved + width > frame.width or height > frame.height { return none }
+  Line { ..line, end: run.end, width, height }
+}
+
+pub spec fn Runs.are_for(self, field: Field) -> Bool {
+  opaque
+
+  @runs.size == field.items.size and every start, run in @runs {
+    run.start == start and start < run.end and is_run(run, field)
+  }
+}
+
+spec fn is_run(run: Line, field: Field) -> Bool {
+  run.is_measured(field)
+    and run.width <= max_length
+    and every index in run.start..run.end - 1 { not field.items[index].ends_line }
 }

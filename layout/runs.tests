@@ -2,7 +2,7 @@ import random
 
 test "runs fill a line just as single items do" (seed: u64) {
   var rng = random.new(seed)
-  items = List.filled_by(rng.below(150), _ => Item {
+  items = List.filled_by(rng.below(150), _ => textcards.Item {
     width: rng.below(3),
     space_after: rng.below(2),
     height: if rng.below(10) == 0 { rng.below(12) } else { none },

@@ -4,7 +4,7 @@ import ../layout/fitting { Fit }
 import ../layout/wrapping { Frame }
 import ../rules { frame_of, stops_short }
 import ../textcards { Card, Field }
-import ./typesetting { can_end, height_of }
+import ./typesetting { can_end, height_of, line_start, lines_advance, nothing_follows_empty_line }
 
 // The field can be set this way, given the height.
 pub spec fn is_excerpt(fit: Fit, field: Field, frame: Frame) -> Bool {
@@ -113,5 +113,83 @@ pub spec fn asks_for(height: Int, cards: [Card], index: Int, allows_optional: Bo
     card.fields.get(index) is some(field)
       and (uses_all_of(height, field, frame_of(card), false)
         or (allows_optional and uses_all_of(height, field, frame_of(card), true)))
+  }
+}
+
+// Of two excerpts with one start, the one that ends further on is no shorter.
+pub proof fn later_ending_is_no_shorter(a: Fit, b: Fit, field: Field, frame: Frame) {
+  require is_excerpt(a, field, frame) and is_excerpt(b, field, frame) and a.start == b.start
+  require a.line_count < b.line_count
+  claim a.end <= b.end and a.height <= b.height
+  claim if a.end == b.end { can_end(field, frame, b.start, b.line_count - 1, b.end) }
+
+  start = line_start(field, frame, a.start, a.line_count - 1)
+  typesetting.runs_grow_taller(field, start, a.end, line_start(field, frame, a.start, a.line_count))
+  lines_advance(field, frame, a.start, a.line_count, b.line_count - 1)
+  if a.line_count < b.line_count - 1 {
+    lines_advance(field, frame, a.start, a.line_count, b.line_count - 2)
+  }
+}
+
+// The best excerpt in some room is the only best one in any less room that holds it.
+pub proof fn best_is_unique(
+  a: Fit,
+  b: Fit,
+  field: Field,
+  frame: Frame,
+  less: Int,
+  more: Int,
+  allows_optional: Bool,
+) {
+  require is_best(a, field, frame, less, allows_optional)
+    and is_best(b, field, frame, more, allows_optional)
+  require b.height <= less <= more
+  claim a == b
+
+  prove not improves_on(a, b, field, frame) and not improves_on(b, a, field, frame)
+
+  if a.line_count < b.line_count { later_ending_is_no_shorter(a, b, field, frame) }
+  if b.line_count < a.line_count { later_ending_is_no_shorter(b, a, field, frame) }
+}
+
+pub proof fn best_uses_all_it_can(
+  fit: Fit,
+  field: Field,
+  frame: Frame,
+  room: Int,
+  allows_optional: Bool,
+) {
+  require is_best(fit, field, frame, room, allows_optional)
+  claim fit.height <= room and uses_all_of(fit.height, field, frame, allows_optional)
+  claim every height in fit.height + 1..=room {
+    not uses_all_of(height, field, frame, allows_optional)
+  }
+
+  prove every other: Fit {
+    if is_best(other, field, frame, fit.height, allows_optional) { other == fit }
+  } by {
+    best_is_unique(other, fit, field, frame, fit.height, room, allows_optional)
+  }
+
+  prove every height in fit.height + 1..=room {
+    not uses_all_of(height, field, frame, allows_optional)
+  } by {
+    prove is_best(fit, field, frame, height, allows_optional)
+  }
+}
+
+// If a line above the last were blank, the last wouldn't be needed.
+pub proof fn no_line_is_blank(fit: Fit, field: Field, frame: Frame, number: Int) {
+  require is_excerpt(fit, field, frame) and needs_last_line(fit, field, frame)
+  require 0 <= number < fit.line_count - 1
+  claim (number == 0 and fit.start > 0)
+    or line_start(field, frame, fit.start, number) < line_start(field, frame, fit.start, number + 1)
+
+  if (number > 0 or fit.start == 0)
+      and line_start(field, frame, fit.start, number)
+        == line_start(field, frame, fit.start, number + 1) {
+    nothing_follows_empty_line(field, frame, fit.start, number, fit.line_count - 2)
+    nothing_follows_empty_line(field, frame, fit.start, number, fit.line_count)
+    prove can_end(field, frame, fit.start, fit.line_count - 1, fit.end)
   }
 }

@@ -39,13 +39,24 @@ spec fn takes_next(field: Field, frame: Frame, reserved: Int, start: Int, end: I
 // Where a line that holds the items in start..end ends, once it has taken all that it can.
 pub spec fn line_end(field: Field, frame: Frame, reserved: Int, start: Int, end: Int) -> Int {
   decreases field.items.size - end
+  claim end <= result <= max(end, field.items.size)
 
   if not takes_next(field, frame, reserved, start, end) { return end }
   line_end(field, frame, reserved, start, end + 1)
 }
 
+// The items in start..end can share a line, and keep `reserved` free.
+pub spec fn share_line(field: Field, frame: Frame, reserved: Int, start: Int, end: Int) -> Bool {
+  0 <= start <= end <= field.items.size
+    and reserved + run_width(field.items, start, end) <= frame.width
+    and run_height(field, start, end) <= frame.height
+    and every index in start..end - 1 { not field.items[index].ends_line }
+}
+
 // The first item of the line with this number.
 pub spec fn line_start(field: Field, frame: Frame, first: Int, number: Int) -> Int {
+  claim first <= result <= max(first, field.items.size)
+
   if number <= 0 { return first }
   previous = line_start(field, frame, first, number - 1)
   line_end(field, frame, indent_of(field, first, number - 1), previous, previous)
@@ -53,6 +64,8 @@ pub spec fn line_start(field: Field, frame: Frame, first: Int, number: Int) -> I
 
 // The distance from the top of the field to the line with this number.
 pub spec fn line_top(field: Field, frame: Frame, first: Int, number: Int) -> Int {
+  claim result >= 0
+
   if number <= 0 { return 0 }
   previous = line_start(field, frame, first, number - 1)
   line_top(field, frame, first, number - 1)
@@ -116,4 +129,44 @@ pub proof fn runs_grow_taller(field: Field, start: Int, earlier: Int, later: Int
   claim run_height(field, start, earlier) <= run_height(field, start, later)
 
   if later > earlier { runs_grow_taller(field, start, earlier, later - 1) }
+}
+
+pub proof fn runs_add_up(field: Field, start: Int, middle: Int, end: Int) {
+  require 0 <= start < middle < end <= field.items.size
+  claim run_width(field.items, start, end)
+    == run_width(field.items, start, middle)
+      + field.items[middle - 1].space_after
+      + run_width(field.items, middle, end)
+  claim run_height(field, start, end)
+    == max(run_height(field, start, middle), run_height(field, middle, end))
+
+  if end > middle + 1 { runs_add_up(field, start, middle, end - 1) }
+}
+
+pub proof fn lines_take_all_they_can(
+  field: Field,
+  frame: Frame,
+  reserved: Int,
+  start: Int,
+  end: Int,
+) {
+  require 0 <= reserved <= frame.width and field.line_height <= frame.height
+  require 0 <= start <= end <= field.items.size
+  claim if share_line(field, frame, reserved, start, end) {
+    line_end(field, frame, reserved, start, start) == line_end(field, frame, reserved, start, end)
+  } else {
+    line_end(field, frame, reserved, start, start) < end
+  }
+
+  if end > start {
+    lines_take_all_they_can(field, frame, reserved, start, end - 1)
+  }
+}
+
+pub proof fn lines_advance(field: Field, frame: Frame, first: Int, earlier: Int, later: Int) {
+  require 0 <= earlier <= later
+  claim line_start(field, frame, first, earlier) <= line_start(field, frame, first, later)
+  claim line_top(field, frame, first, earlier) <= line_top(field, frame, first, later)
+
+  if later > earlier { lines_advance(field, frame, first, earlier, later - 1) }
 }

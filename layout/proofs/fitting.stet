@@ -89,7 +89,7 @@ proof fn padding_is_left_out(
   field: Field,
   frame: Frame,
 ) {
-  require has_content(field) and fit.line_count >= 1
+  require has_content(field) and fit.start == 0 and fit.line_count >= 1
   require wrapping.is_wrapping(lines, field, frame)
   require wrapping.hold_all_they_can(lines, field, frame)
   require are_listed_before(before, field, frame, fit.line_count - 1, fit.end)
@@ -129,4 +129,17 @@ proof fn later_endings_add_nothing(
       typesetting.nothing_follows_empty_line(field, frame, 0, lines.size - 1, line_count)
     }
   }
+}
+
+// The last fit that's within some limits is the best of all that start at the first item.
+proof fn last_within_is_best(fits: [Fit], count: Int, field: Field, frame: Frame, limits: Limits) {
+  require are_in_order(fits)
+    and are_complete(fits, field, frame)
+    and last_has_minimum(fits, field, frame)
+  require 0 < count <= fits.size and is_opening(fits[count - 1], field, frame)
+  require every index, fit in fits {
+    (index < count) == (fit.height <= limits.height and fit.line_count <= limits.line_count)
+  }
+
+  claim excerpting.is_best_from(0, 1, fits[count - 1], field, frame, limits)
 }
