@@ -7,6 +7,8 @@ import ./textcards { Card, Field, FieldLayout, Item, Piece }
 
 // An ellipsis comes before the items exactly if some are hidden before them, and the same after.
 pub spec fn has_ellipsis_exactly_if_cut(layout: FieldLayout) -> Bool {
+  opaque
+
   is_cut_before = layout.hidden_before.start < layout.hidden_before.end
   is_cut_after = layout.hidden.start < layout.hidden.end
   after_items = (if is_cut_before { 1 } else { 0 }) + layout.shown.end - layout.shown.start
@@ -19,6 +21,8 @@ pub spec fn has_ellipsis_exactly_if_cut(layout: FieldLayout) -> Bool {
 
 // The three ranges split the content between them, and the items drawn are those shown, in order.
 pub spec fn accounts_for_content(layout: FieldLayout, field: Field) -> Bool {
+  opaque
+
   shown = layout.shown
   lead = leading_count(shown.start)
   layout.hidden_before.start == 0

@@ -10,6 +10,7 @@ import ./layout/sharing
 import ./layout/wrapping
 import ./rules
 import ./rules/drawing
+import ./rules/hits
 import ./rules/priorities
 import ./rules/refusals
 import ./rules/spare_room
@@ -131,6 +132,7 @@ export fn lay_out(card: Card) -> List<FieldLayout> fails LayoutError {
   claim if succeeds { drawing.draws_card(result, card) }
   claim if succeeds { spare_room.pads_no_field(result, card) }
   claim if succeeds { priorities.are_followed([result], [card]) }
+  claim if succeeds { hits.are_in_view([result], [card]) }
   claim if succeeds {
     spare_room.is_used([result], [card]) and spare_room.is_at_bottom([result], [card])
   }
@@ -181,17 +183,30 @@ export fn lay_out_row(cards: [Card]) -> List<List<FieldLayout>> fails LayoutErro
   }
 
   claim if succeeds { priorities.are_followed(result, cards) }
+  claim if succeeds { hits.are_in_view(result, cards) }
 
   first = cards.first() else return []
   check_row(cards)
   first_lines = aligning.first_lines(cards)
   needed_height = sharing.least_height(first_lines, first.gap)
+  prove first_lines
+    == range_list(0, first.fields.size).map(index => refusals.first_line_height(cards, index))
+  prove needed_height == refusals.needed_height(cards)
+  prove every height in first_lines { 0 <= height <= needed_height }
   if needed_height > first.height { fail :too_short(TooShort { needed_height }) }
 
   demands = aligning.Demands(cards)
+  spec total = first_lines.sum() + first.height - needed_height
   shares = sharing.share(demands, first_lines, first.height - needed_height)
   tops = placing.tops(shares.heights, first.gap)
-  List.filled_by(cards.size, at => demands.place_card(at, tops, shares.heights, shares.cutoff))
+  row = List.filled_by(
+    cards.size,
+    at => demands.place_card(at, tops, shares.heights, shares.cutoff),
+  )
+  proof aligning.chooses_well(row, cards, shares)
+  proof aligning.wastes_no_room(row, cards, shares, total)
+  proof aligning.follows_priorities(row, cards, shares, total)
+  row
 }
 
 fn check_row(cards: [Card]) fails LayoutError {

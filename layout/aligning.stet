@@ -1,13 +1,18 @@
 // Treats the same field on each card of a row as one, so that they all get the same share.
 
-import ../rules
+part proofs/aligning
+
+import ../rules { frame_of }
 import ../rules/drawing
-import ../rules/excerpts
+import ../rules/excerpts { asks_for, is_choice, is_sated, wants }
+import ../rules/hits
+import ../rules/priorities { are_at_most, kept_from }
 import ../rules/refusals { first_line_height }
 import ../rules/spare_room
-import ../textcards { Card, Field, FieldLayout }
-import ./fitting { Options }
+import ../textcards { Card, Field, FieldLayout, max_length }
+import ./fitting { Fit, Options, fit_of }
 import ./placing
+import ./sharing { Shares }
 import ./wrapping { Frame }
 
 pub fn can_align(a: Card, b: Card) -> Bool {
@@ -19,11 +24,14 @@ pub fn can_align(a: Card, b: Card) -> Bool {
 
 // Returns the height of each field's first line, which is always granted.
 pub fn first_lines(cards: [Card]) -> List<Int> {
+  proved require cards.size > 0 and every card in cards { card.fields.size == cards[0].fields.size }
   claim result.size == cards[0].fields.size
   claim every index, height in result { height == first_line_height(cards, index) }
 
   var heights = List.filled(cards[0].fields.size, 0)
-  for card in cards {
+  for at, card in cards {
+    invariant every index, height in heights { height == first_line_height(cards[..at], index) }
+
     for index, field in card.fields {
       heights[index] = max(heights[index], fitting.least_height(field))
     }
@@ -36,11 +44,14 @@ pub fn first_lines(cards: [Card]) -> List<Int> {
 pub type Demands { pub readonly cards: [Card], options: List<List<Options>> }
 
 pub fn Demands.new(cards: [Card]) -> Demands {
+  proved require cards.size > 0 and every card in cards { suits(card, cards[0]) }
+  claim result.are_sound() and identical(result.cards, cards)
+
   Demands { cards, options: cards.map(card => options_of(card)) }
 }
 
 fn options_of(card: Card) -> List<Options> {
-  proved require every field in card.fields { fitting.least_width(field) <= card.width }
+  proved require has_room(card)
   claim are_for(result, card)
 
   frame = Frame { width: card.width, height: card.height }
@@ -51,9 +62,31 @@ pub fn Demands.priorities(self) -> List<Int> { @cards[0].fields.map(field => fie
 
 // Returns how much of `room` the field at `index` would use.
 pub fn Demands.height_used(self, index: Size, room: Int, allows_optional: Bool) -> Int {
+  proved require @are_sound()
+    and index < @cards[0].fields.size
+    and room >= first_line_height(@cards, index)
+  claim 0 <= result <= room and (result == 0 or can_grow_to(result, @cards, index, allows_optional))
+  claim is_sated(result, room, @cards, index, allows_optional)
+
   var height = 0
   for at, card in @cards {
+    invariant 0 <= height <= room
+      and (height == 0 or can_grow_to(height, @cards, index, allows_optional))
+    invariant every done in 0..at {
+      every more in height + 1..=room {
+        not wants(more, @cards[done].fields[index], frame_of(@cards[done]), allows_optional)
+      }
+    }
+
     fit = @options[at][index].choose(card.fields[index], room, allows_optional)
+    proof excerpts.choice_uses_all_it_can(
+      fit,
+      card.fields[index],
+      frame_of(card),
+      room,
+      allows_optional,
+    )
+    prove asks_for(fit.height, @cards, index, allows_optional)
     height = max(height, fit.height)
     if height == room { break }
   }
@@ -64,10 +97,21 @@ pub fn Demands.height_used(self, index: Size, room: Int, allows_optional: Bool) 
 // Returns whether `height` leaves the field below its minimum on any card, even if it may have
 // optional lines.
 pub fn Demands.is_below_minimum(self, index: Size, height: Int) -> Bool {
+  proved require @are_sound()
+    and index < @cards[0].fields.size
+    and height >= first_line_height(@cards, index)
+  claim result == lacks_minimum(height, @cards, index)
+
   for at, card in @cards {
+    invariant every done in 0..at {
+      not is_too_low(height, @cards[done].fields[index], frame_of(@cards[done]))
+    }
+
     field = card.fields[index]
     options = @options[at][index]
-    if options.is_below_minimum(field, options.choose(field, height, true)) { return true }
+    fit = options.choose(field, height, true)
+    proof choice_decides_minimum(fit, field, options.frame, height)
+    if options.is_below_minimum(field, fit) { return true }
   }
 
   false
@@ -82,17 +126,101 @@ pub fn Demands.place_card(
   heights: [Int],
   cutoff: Int,
 ) -> List<FieldLayout> {
+  proved require @are_sound() and at < @cards.size and heights.size == @cards[at].fields.size
+  proved require every index, height in heights { height >= first_line_height(@cards, index) }
+  proved require placing.are_stacked(tops, heights, @cards[at].height)
+  claim is_sound(result, @cards[at], tops)
+  claim has_choices(result, @cards[at], heights, cutoff)
+
   card = @cards[at]
   List.filled_by(card.fields.size, index => {
     field = card.fields[index]
-    options = @options[at][index]
-    fit = options.choose(field, heights[index], field.priority >= cutoff)
-    placing.place(field, options.frame, fit, tops[index])
+    place_field(field, @options[at][index], tops[index], heights[index], field.priority >= cutoff)
   })
+}
+
+fn place_field(
+  field: Field,
+  options: Options,
+  top: Int,
+  share: Int,
+  allows_optional: Bool,
+) -> FieldLayout {
+  proved require options.are_for(field) and share >= fitting.least_height(field)
+  proved require 0 <= top and top + share <= max_length
+  claim is_choice(fit_of(result), field, options.frame, share, allows_optional)
+  claim result.top == top and result.height <= share
+  claim rules.has_ellipsis_exactly_if_cut(result) and rules.accounts_for_content(result, field)
+  claim rules.holds_its_pieces(result, options.frame.width)
+  claim drawing.draws_field(result, field, options.frame)
+
+  fit = options.choose(field, share, allows_optional)
+  proof excerpts.choice_uses_all_it_can(fit, field, options.frame, share, allows_optional)
+  placing.place(field, options.frame, fit, top)
 }
 
 spec fn are_for(options: [Options], card: Card) -> Bool {
   options.size == card.fields.size and every index, field in card.fields {
     options[index].are_for(field) and options[index].frame == rules.frame_of(card)
   }
+}
+
+spec fn has_room(card: Card) -> Bool {
+  every field in card.fields {
+    fitting.least_width(field) <= card.width and fitting.least_height(field) <= card.height
+  }
+}
+
+spec fn suits(card: Card, first: Card) -> Bool {
+  card.fields.size == first.fields.size and has_room(card)
+}
+
+pub spec fn Demands.are_sound(self) -> Bool {
+  @cards.size > 0
+    and @options.size == @cards.size
+    and every at, card in @cards { suits(card, @cards[0]) and are_for(@options[at], card) }
+}
+
+// A field with no first line asks for nothing, so growing never adds a gap.
+pub spec fn can_grow_to(height: Int, cards: [Card], index: Int, allows_optional: Bool) -> Bool {
+  first_line_height(cards, index) > 0 and asks_for(height, cards, index, allows_optional)
+}
+
+pub spec fn lacks_minimum(height: Int, cards: [Card], index: Int) -> Bool {
+  opaque
+
+  any card in cards {
+    card.fields.get(index) is some(field) and is_too_low(height, field, frame_of(card))
+  }
+}
+
+spec fn is_too_low(height: Int, field: Field, frame: Frame) -> Bool {
+  opaque
+
+  any fit: Fit {
+    is_choice(fit, field, frame, height, true) and rules.is_below_minimum(fit, field, frame)
+  }
+}
+
+// Any two cards that are sound for the same tops are aligned.
+pub spec fn is_sound(layouts: [FieldLayout], card: Card, tops: [Int]) -> Bool {
+  rules.keeps_content(layouts, card)
+    and rules.fits_without_overlap(layouts, card)
+    and drawing.draws_card(layouts, card)
+    and tops.size == layouts.size
+    and every index, layout in layouts { layout.top == tops[index] }
+}
+
+pub spec fn has_choices(layouts: [FieldLayout], card: Card, heights: [Int], cutoff: Int) -> Bool {
+  layouts.size == card.fields.size
+    and heights.size == layouts.size
+    and every index, field in card.fields {
+      is_choice(
+        fit_of(layouts[index]),
+        field,
+        frame_of(card),
+        heights[index],
+        field.priority >= cutoff,
+      )
+    }
 }

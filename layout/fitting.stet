@@ -50,6 +50,7 @@ pub fn Options.choose(self, field: Field, room: Int, allows_optional: Bool) -> F
   claim is_choice(result, field, @frame, room, allows_optional)
 
   best = @best_fit(field, room, allows_optional)
+  proof required_opening_is_no_taller(self, best, field, room, allows_optional)
   if field.hit is none or best.line_count <= field.min_lines { return best }
   required = @best_fit(field, room, false)
   if best.height < required.height { required } else { best }

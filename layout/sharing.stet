@@ -1,9 +1,14 @@
 // Shares a height among fields. It asks how much of some room each would use, and knows nothing
 // about text.
 
+part proofs/sharing
+
 import ../rules { stacked_height }
-import ../textcards { max_length }
-import ./aligning { Demands }
+import ../rules/excerpts { asks_for, is_sated }
+import ../rules/priorities { are_at_most, kept_from, required_part }
+import ../rules/refusals { first_line_height }
+import ../textcards { Card, max_length }
+import ./aligning { Demands, can_grow_to, lacks_minimum }
 
 // A height for each field, and the lowest priority that may have optional lines.
 pub data Shares { heights: List<Int>, cutoff: Int }
@@ -24,25 +29,115 @@ pub fn least_height(first_lines: [Int], gap: Int) -> Int {
 
 // `spare` is the room that's left once each field has its first line.
 pub fn share(demands: Demands, take first_lines: List<Int>, spare: Int) -> Shares {
-  var heights = first_lines, left = spare
+  proved require demands.are_sound() and first_lines == firsts_of(demands.cards)
+  proved require can_grow(first_lines, spare, demands.cards)
+  claim grew_from(result.heights, old first_lines) and result.are_asked_for(demands.cards)
+  claim result.heights.sum() <= (old first_lines).sum() + spare
+  claim result.are_settled(demands.cards, (old first_lines).sum() + spare)
+  claim result.follow_priorities(demands.cards, (old first_lines).sum() + spare)
+
   ranks = demands.priorities()
-  var order = List<Size>.filled_by(ranks.size, index => index)
-
-  // `~` reverses the order as `-` would, but can't overflow.
-  order.sort_by(index => ~ranks[index])
-  tiers = order.chunks_by(index => ranks[index])
-  for tier in tiers { grant(demands, tier, false, edit heights, edit left) }
-  for tier in tiers {
-    grant(demands, tier, true, edit heights, edit left)
-    if tier.any(index => demands.is_below_minimum(index, heights[index])) {
-      return Shares { heights, cutoff: ranks[tier[0]] }
-    }
-  }
-
-  Shares { heights, cutoff: Int.min_value() }
+  order = most_important_first(ranks)
+  var heights = first_lines, left = spare
+  _ = grant_in_order(demands, order, ranks, false, edit heights, edit left)
+  spec middle = heights
+  cutoff = grant_in_order(demands, order, ranks, true, edit heights, edit left)
+  shares = Shares { heights, cutoff }
+  proof rounds_follow_priorities(demands.cards, middle, shares, shares.heights.sum() + left)
+  shares
 }
 
-// Gives some equally important fields all that they can use of what's left.
+// Returns the indexes of the priorities, with equal ones still in order.
+fn most_important_first(ranks: [Int]) -> List<Size> {
+  claim is_order(result, ranks)
+
+  // `~` reverses the order as `-` would, but can't overflow.
+  var keyed = List.filled_by(ranks.size, index => (~ranks[index], Size(index)))
+  prove every index in 0..ranks.size { keyed[index].1 == index and keyed.has(keyed[index]) }
+  keyed.sort_by(pair => pair.0)
+  keyed.map(pair => pair.1)
+}
+
+// Gives the fields all that they can use, the most important first. Optional lines stop at the
+// first priority where a field is left below its minimum. Returns the lowest priority that had its
+// turn.
+fn grant_in_order(
+  demands: Demands,
+  order: [Size],
+  ranks: [Int],
+  allows_optional: Bool,
+  edit heights: [Int],
+  edit left: Int,
+) -> Int {
+  proved require demands.are_sound() and can_grow(heights, left, demands.cards)
+  proved require ranks.size == heights.size and is_order(order, ranks)
+  claim is_growth(heights, left, old heights, old left, demands.cards, allows_optional)
+  claim had_turns(
+    result,
+    ranks,
+    old heights,
+    heights,
+    heights.sum() + left,
+    demands.cards,
+    allows_optional,
+  )
+  claim if allows_optional {
+    is_cutoff(result, ranks, heights, demands.cards)
+  } else {
+    result == Int.min_value()
+  }
+
+  spec total = heights.sum() + left
+  var start = 0
+  while start < order.size {
+    decreases order.size - start
+    invariant 0 <= start <= order.size
+    invariant start == 0 or start == order.size or ranks[order[start - 1]] > ranks[order[start]]
+    invariant is_growth(heights, left, old heights, old left, demands.cards, allows_optional)
+    invariant had_turns(
+      lowest_done(order, ranks, start),
+      ranks,
+      old heights,
+      heights,
+      total,
+      demands.cards,
+      allows_optional,
+    )
+    invariant every index, rank in ranks {
+      if allows_optional and rank >= lowest_done(order, ranks, start) {
+        not lacks_minimum(heights[index], demands.cards, index)
+      }
+    }
+
+    priority = ranks[order[start]]
+    end = order.partition_point(index => ranks[index] >= priority)
+    proof tier_is_whole(order, ranks, start, end)
+    tier = order[start..end]
+    spec before = heights
+    grant(demands, tier, allows_optional, edit heights, edit left)
+    proof one_more_had_turn(
+      priority,
+      lowest_done(order, ranks, end),
+      ranks,
+      old heights,
+      before,
+      heights,
+      total,
+      demands.cards,
+      allows_optional,
+    )
+    if allows_optional and tier.any(index => demands.is_below_minimum(index, heights[index])) {
+      return priority
+    }
+
+    start = end
+  }
+
+  Int.min_value()
+}
+
+// Gives some equally important fields all that they can use of what's left. `grow_evenly` settles
+// their ties, and the loop after it is what the claims rest on.
 fn grant(
   demands: Demands,
   tier: [Size],
@@ -50,11 +145,25 @@ fn grant(
   edit heights: [Int],
   edit left: Int,
 ) {
+  proved require demands.are_sound() and can_grow(heights, left, demands.cards)
+  proved require every index in tier { index < heights.size }
+  claim is_growth(heights, left, old heights, old left, demands.cards, allows_optional)
+  claim changes_only(tier, heights, old heights)
+  claim every index in tier {
+    is_sated(heights[index], heights[index] + left, demands.cards, index, allows_optional)
+  }
+
   if tier.size > 1 {
     grow_evenly(demands, tier, allows_optional, edit heights, edit left)
   }
 
-  for index in tier {
+  for at, index in tier {
+    invariant is_growth(heights, left, old heights, old left, demands.cards, allows_optional)
+    invariant changes_only(tier, heights, old heights)
+    invariant every done in tier[..at] {
+      is_sated(heights[done], heights[done] + left, demands.cards, done, allows_optional)
+    }
+
     height = demands.height_used(index, heights[index] + left, allows_optional)
     grow_if_it_fits(Request { index, height }, edit heights, edit left)
   }
@@ -71,33 +180,72 @@ fn grow_evenly(
   edit heights: [Int],
   edit left: Int,
 ) {
+  proved require demands.are_sound() and can_grow(heights, left, demands.cards)
+  proved require every index in tier { index < heights.size }
+  claim is_growth(heights, left, old heights, old left, demands.cards, allows_optional)
+  claim changes_only(tier, heights, old heights)
+
   unlimited = tier.map(index => Request { index, height: Int.max_value() })
   var batches: List<Batch> = [Batch { ceiling: max_length, requests: unlimited }]
 
   // Every height up to this one has been granted or refused.
   var decided = 0
-  while edit batches.last() is some(batch) {
-    batch.trim(demands, allows_optional, heights, left)
-    var highest = 0, extra = 0
-    for request in batch.requests {
-      highest = max(highest, request.height)
-      if extra <= left { extra += request.height - heights[request.index] }
-    }
+  while not batches.is_empty() {
+    decreases (max_length - decided, batches.last()?.ceiling else 0)
+    invariant is_growth(heights, left, old heights, old left, demands.cards, allows_optional)
+    invariant changes_only(tier, heights, old heights)
+    invariant 0 <= decided <= max_length and are_nested(batches, decided)
+    invariant every batch in batches { batch.is_from(tier, demands.cards, allows_optional) }
 
-    if extra > left and highest > decided + 1 {
+    var batch = batches.remove(batches.size - 1)
+    batch.trim(demands, allows_optional, heights, left)
+    highest = batch.requests.max_by(request => request.height)?.height else 0
+    if highest > decided + 1 and not batch.fits(heights, left) {
       lower = Batch { ceiling: (decided + highest) / 2, requests: batch.requests }
+      batches.push(batch)
       batches.push(lower)
     } else {
-      for request in batch.requests { grow_if_it_fits(request, edit heights, edit left) }
+      for request in batch.requests {
+        invariant is_growth(heights, left, old heights, old left, demands.cards, allows_optional)
+        invariant changes_only(tier, heights, old heights)
+
+        grow_if_it_fits(request, edit heights, edit left)
+      }
+
       decided = batch.ceiling
-      _ = batches.pop()
     }
   }
+}
+
+fn Batch.fits(self, heights: [Int], left: Int) -> Bool {
+  proved require left >= 0 and every request in @requests {
+    request.index < heights.size and 0 <= heights[request.index] < request.height
+  }
+
+  var rest = left
+  for request in @requests {
+    rest -= request.height - heights[request.index]
+    if rest < 0 { return false }
+  }
+
+  true
 }
 
 // Lowers each request to what its field would use of the room that it could still get, and drops
 // those that are met.
 fn Batch.trim(edit self, demands: Demands, allows_optional: Bool, heights: [Int], left: Int) {
+  proved require demands.are_sound() and can_grow(heights, left, demands.cards)
+  proved require every request in @requests {
+    request.index < heights.size and request.is_real(demands.cards, allows_optional)
+  }
+
+  claim @ceiling == old @ceiling and every request in @requests {
+    request.is_real(demands.cards, allows_optional)
+      and request.index < heights.size
+      and heights[request.index] < request.height <= @ceiling
+      and any earlier in old @requests { earlier.index == request.index }
+  }
+
   for edit request in @requests {
     room = @ceiling.clamp(heights[request.index], heights[request.index] + left)
     if request.height > room {
@@ -109,9 +257,81 @@ fn Batch.trim(edit self, demands: Demands, allows_optional: Bool, heights: [Int]
 }
 
 fn grow_if_it_fits(request: Request, edit heights: [Int], edit left: Int) {
+  proved require request.index < heights.size
+    and request.height >= 0
+    and heights[request.index] >= 0
+
   extra = request.height - heights[request.index]
   if 0 < extra <= left {
     heights[request.index] = request.height
     left -= extra
   }
+}
+
+// Each field has a height that it asked for, and the cutoff is where it should be.
+pub spec fn Shares.are_asked_for(self, cards: [Card]) -> Bool {
+  ranks = ranks_of(cards)
+  is_cutoff(@cutoff, ranks, @heights, cards)
+    and every index, height in @heights { asks_for(height, cards, index, ranks[index] >= @cutoff) }
+}
+
+// What's left of `total` is too little to give any field another height that it asks for.
+pub spec fn Shares.are_settled(self, cards: [Card], total: Int) -> Bool {
+  ranks = ranks_of(cards)
+  left = total - @heights.sum()
+  left >= 0 and @heights.size == ranks.size and every index, height in @heights {
+    is_sated(height, height + left, cards, index, ranks[index] >= @cutoff)
+  }
+}
+
+// A height that a field didn't get wouldn't fit in `total`, even with all that it outranks. A
+// required height outranks every optional line, and the required lines of a less important field
+// after its first. An optional one outranks only the optional lines of a less important field.
+pub spec fn Shares.follow_priorities(self, cards: [Card], total: Int) -> Bool {
+  ranks = ranks_of(cards)
+  bases = required_parts(@heights, cards)
+  @heights.size == ranks.size and every index, height in @heights {
+    for_required = total - kept_from(index, ranks, firsts_of(cards), bases, ranks.size)
+    for_optional = total - kept_from(index, ranks, bases, @heights, ranks.size)
+    height <= for_optional
+      and is_sated(height, for_required, cards, index, false)
+      and is_sated(height, for_optional, cards, index, ranks[index] >= @cutoff)
+  }
+}
+
+// `cutoff` is the priority of the most important field that's below its minimum, if there is one.
+spec fn is_cutoff(cutoff: Int, ranks: [Int], heights: [Int], cards: [Card]) -> Bool {
+  heights.size == ranks.size
+    and (every index, height in heights {
+      if ranks[index] > cutoff { not lacks_minimum(height, cards, index) }
+    })
+    and (cutoff == Int.min_value() or any index, height in heights {
+      ranks[index] == cutoff and lacks_minimum(height, cards, index)
+    })
+}
+
+pub spec fn ranks_of(cards: [Card]) -> [Int] {
+  first = cards.first() else return []
+  first.fields.map(field => field.priority)
+}
+
+pub spec fn firsts_of(cards: [Card]) -> [Int] {
+  range_list(0, ranks_of(cards).size).map(index => first_line_height(cards, index))
+}
+
+pub spec fn required_parts(heights: [Int], cards: [Card]) -> [Int] {
+  range_list(0, heights.size).map(index => required_part(heights[index], cards, index))
+}
+
+// Each field has its first line, and no card is too short for it to take all that's left.
+spec fn can_grow(heights: [Int], left: Int, cards: [Card]) -> Bool {
+  left >= 0 and heights.size == ranks_of(cards).size and every index, height in heights {
+    0 <= first_line_height(cards, index) <= height <= max_length - left
+  }
+}
+
+spec fn grew_from(heights: [Int], before: [Int]) -> Bool {
+  heights.size == before.size
+    and heights.count(height => height > 0) == before.count(height => height > 0)
+    and every index, height in heights { height >= before[index] }
 }

@@ -87,11 +87,14 @@ pub spec fn is_choice(
 ) -> Bool {
   opaque
 
-  if field.hit is none { return is_best(fit, field, frame, room, allows_optional) }
   any best: Fit {
     is_best(best, field, frame, room, allows_optional) and any required: Fit {
       is_best(required, field, frame, room, false)
-        and fit == (if best.height < required.height { required } else { best })
+        and if best.height < required.height {
+          fit == required and field.hit is not none
+        } else {
+          fit == best
+        }
     }
   }
 }
@@ -105,15 +108,28 @@ pub spec fn uses_all_of(height: Int, field: Field, frame: Frame, allows_optional
   }
 }
 
+pub spec fn wants(height: Int, field: Field, frame: Frame, allows_optional: Bool) -> Bool {
+  uses_all_of(height, field, frame, false) or uses_all_of(height, field, frame, allows_optional)
+}
+
 // On one of the cards, the field at `index` would use all of this height.
 pub spec fn asks_for(height: Int, cards: [Card], index: Int, allows_optional: Bool) -> Bool {
   opaque
 
   any card in cards {
-    card.fields.get(index) is some(field)
-      and (uses_all_of(height, field, frame_of(card), false)
-        or (allows_optional and uses_all_of(height, field, frame_of(card), true)))
+    card.fields.get(index) is some(field) and wants(height, field, frame_of(card), allows_optional)
   }
+}
+
+// The field at `index` has no use for more than `height` of `room`.
+pub spec fn is_sated(
+  height: Int,
+  room: Int,
+  cards: [Card],
+  index: Int,
+  allows_optional: Bool,
+) -> Bool {
+  every more in height + 1..=room { not asks_for(more, cards, index, allows_optional) }
 }
 
 // Of two excerpts with one start, the one that ends further on is no shorter.
@@ -191,5 +207,123 @@ pub proof fn no_line_is_blank(fit: Fit, field: Field, frame: Frame, number: Int)
     nothing_follows_empty_line(field, frame, fit.start, number, fit.line_count - 2)
     nothing_follows_empty_line(field, frame, fit.start, number, fit.line_count)
     prove can_end(field, frame, fit.start, fit.line_count - 1, fit.end)
+  }
+}
+
+pub proof fn choice_uses_all_it_can(
+  fit: Fit,
+  field: Field,
+  frame: Frame,
+  room: Int,
+  allows_optional: Bool,
+) {
+  require is_choice(fit, field, frame, room, allows_optional)
+  claim is_excerpt(fit, field, frame)
+    and needs_last_line(fit, field, frame)
+    and is_allowed(fit, field, room, allows_optional)
+  claim wants(fit.height, field, frame, allows_optional)
+  claim every height in fit.height + 1..=room { not wants(height, field, frame, allows_optional) }
+
+  prove every best: Fit {
+    every allows: Bool {
+      if is_best(best, field, frame, room, allows) {
+        uses_all_of(best.height, field, frame, allows) and every height in best.height + 1..=room {
+          not uses_all_of(height, field, frame, allows)
+        }
+      }
+    }
+  } by {
+    best_uses_all_it_can(best, field, frame, room, allows)
+  }
+}
+
+pub proof fn choice_is_unique(fit: Fit, field: Field, frame: Frame, room: Int) {
+  require is_choice(fit, field, frame, room, true)
+  claim every other: Fit {
+    if is_choice(other, field, frame, room, true) { other == fit }
+  }
+
+  prove every a: Fit {
+    every b: Fit {
+      every allows: Bool {
+        if is_best(a, field, frame, room, allows) and is_best(b, field, frame, room, allows) {
+          a == b
+        }
+      }
+    }
+  } by {
+    best_is_unique(a, b, field, frame, room, room, allows)
+  }
+}
+
+proof fn best_stays_best(
+  fit: Fit,
+  field: Field,
+  frame: Frame,
+  less: Int,
+  more: Int,
+  allows_optional: Bool,
+) {
+  require is_best(fit, field, frame, less, allows_optional) and less <= more
+  require every height in less + 1..=more { not uses_all_of(height, field, frame, allows_optional) }
+  claim is_best(fit, field, frame, more, allows_optional)
+  decreases more - less
+
+  if more > less {
+    best_stays_best(fit, field, frame, less, more - 1, allows_optional)
+    prove not uses_all_of(more, field, frame, allows_optional)
+    prove every other: Fit {
+      if is_best(other, field, frame, more, allows_optional) and other.height != more {
+        other == fit
+      }
+    } by {
+      best_is_unique(fit, other, field, frame, more - 1, more, allows_optional)
+    }
+  }
+}
+
+// Room that a field doesn't want wouldn't change what it shows.
+pub proof fn choice_stays(
+  fit: Fit,
+  field: Field,
+  frame: Frame,
+  less: Int,
+  more: Int,
+  allows_optional: Bool,
+) {
+  require is_choice(fit, field, frame, less, allows_optional) and less <= more
+  require every height in less + 1..=more { not wants(height, field, frame, allows_optional) }
+  claim is_choice(fit, field, frame, more, allows_optional)
+
+  prove every best: Fit {
+    every allows: Bool {
+      if is_best(best, field, frame, less, allows) and (allows_optional or not allows) {
+        is_best(best, field, frame, more, allows)
+      }
+    }
+  } by {
+    best_stays_best(best, field, frame, less, more, allows)
+  }
+}
+
+// A field's choice is at least as good as anything that its required lines could show.
+pub proof fn choice_beats_required(
+  fit: Fit,
+  field: Field,
+  frame: Frame,
+  share: Int,
+  room: Int,
+  allows_optional: Bool,
+) {
+  require is_choice(fit, field, frame, share, allows_optional)
+  require every height in share + 1..=room { not uses_all_of(height, field, frame, false) }
+  claim is_unbeaten(fit, field, frame, room, false)
+
+  prove is_unbeaten(fit, field, frame, share, false)
+  prove every required: Fit {
+    if is_best(required, field, frame, share, false) { is_unbeaten(fit, field, frame, room, false) }
+  } by {
+    best_stays_best(required, field, frame, share, max(share, room), false)
+    prove not improves_on(required, fit, field, frame)
   }
 }

@@ -1,8 +1,9 @@
 // That room goes to the field with the best right to it. Only claims use these.
 
+import ../layout/fitting { fit_of }
 import ../rules { frame_of }
 import ../textcards { Card, FieldLayout }
-import ./excerpts { asks_for }
+import ./excerpts { asks_for, is_unbeaten }
 import ./refusals { first_line_height }
 import ./spare_room { makes_most_of, may_have_optional, tallest, used_height }
 
@@ -26,7 +27,7 @@ pub spec fn are_followed(row: [List<FieldLayout>], cards: [Card]) -> Bool {
       // Its optional lines outrank only those of a less important field.
       for_optional = total - kept_from(index, ranks, bases, shares, count)
       allows_optional = may_have_optional(field.priority, row, cards)
-      makes_most_of(for_required, false, row[at][index], field, card)
+      is_unbeaten(fit_of(row[at][index]), field, frame_of(card), for_required, false)
         and makes_most_of(for_optional, allows_optional, row[at][index], field, card)
     }
   }
@@ -73,4 +74,18 @@ pub proof fn taller_fields_keep_more(
   if count > 0 {
     taller_fields_keep_more(index, ranks, lesser, others, taller_lesser, taller_others, count - 1)
   }
+}
+
+// If every less important field keeps all that it has, so do all the fields.
+pub proof fn all_is_kept(index: Int, ranks: [Int], lesser: [Int], others: [Int], count: Int) {
+  require lesser.size == ranks.size and others.size == ranks.size
+  require 0 <= index < ranks.size and 0 <= count <= ranks.size
+  require every other, rank in ranks {
+    if rank < ranks[index] { lesser[other] == others[other] }
+  }
+
+  claim kept_from(index, ranks, lesser, others, count)
+    == others[..count].sum() - (if index < count { others[index] } else { 0 })
+
+  if count > 0 { all_is_kept(index, ranks, lesser, others, count - 1) }
 }

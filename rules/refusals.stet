@@ -64,6 +64,10 @@ pub spec fn first_line_height(cards: [Card], index: Int) -> Int {
     if card.fields.get(index) is some(field) and has_content(field) { result >= field.line_height }
   }
 
+  claim result == 0 or any card in cards {
+    card.fields.get(index) is some(field) and has_content(field) and result == field.line_height
+  }
+
   last = cards.last() else return 0
   others = first_line_height(cards[..cards.size - 1], index)
   if last.fields.get(index) is some(field) and has_content(field) {

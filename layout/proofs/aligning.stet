@@ -1,0 +1,266 @@
+// Shows that a row wastes no room and follows its priorities, if its shares were settled and each
+// field made its choice.
+
+part of aligning
+
+// What each stage of `lay_out_row` says of its result.
+pub spec fn is_made_from(row: [List<FieldLayout>], cards: [Card], shares: Shares) -> Bool {
+  first = cards.first() else return false
+  row.size == cards.size and shares.are_asked_for(cards) and every at, card in cards {
+    can_align(card, first) and has_choices(row[at], card, shares.heights, shares.cutoff)
+  }
+}
+
+proof fn choice_decides_minimum(fit: Fit, field: Field, frame: Frame, height: Int) {
+  require is_choice(fit, field, frame, height, true)
+  claim is_too_low(height, field, frame) == rules.is_below_minimum(fit, field, frame)
+
+  excerpts.choice_is_unique(fit, field, frame, height)
+}
+
+// No excerpt is shorter than its first line.
+pub proof fn first_line_is_asked_for(cards: [Card], index: Int) {
+  require cards.size > 0 and every card in cards { 0 <= index < card.fields.size }
+  claim asks_for(first_line_height(cards, index), cards, index, false)
+
+  height = first_line_height(cards, index)
+  prove every card in cards {
+    if height == fitting.least_height(card.fields[index]) {
+      excerpts.uses_all_of(height, card.fields[index], frame_of(card), false)
+    }
+  }
+
+  prove height > 0 or fitting.least_height(cards[0].fields[index]) == 0
+}
+
+// A share is a height that some card asked for, so that card fills it.
+proof fn shares_are_filled(row: [List<FieldLayout>], cards: [Card], shares: Shares) {
+  require is_made_from(row, cards, shares)
+  claim every index, height in shares.heights { spare_room.tallest(row, index) == height } by {
+    allows_optional = cards[0].fields[index].priority >= shares.cutoff
+    prove every at, layouts in row {
+      index < layouts.size
+        and layouts[index].height <= height
+        and if wants(height, cards[at].fields[index], frame_of(cards[at]), allows_optional) {
+          layouts[index].height == height
+        }
+    } by {
+      excerpts.choice_uses_all_it_can(
+        fit_of(layouts[index]),
+        cards[at].fields[index],
+        frame_of(cards[at]),
+        height,
+        allows_optional,
+      )
+    }
+
+    prove asks_for(height, cards, index, allows_optional)
+  }
+}
+
+// Sharing holds a field back exactly if the caller can see a more important one that's below its
+// minimum.
+proof fn cutoff_has_cause(row: [List<FieldLayout>], cards: [Card], shares: Shares, priority: Int) {
+  require is_made_from(row, cards, shares) and priority >= Int.min_value()
+  claim spare_room.may_have_optional(priority, row, cards) == (priority >= shares.cutoff)
+
+  prove every at, card in cards {
+    every index, field in card.fields {
+      if field.priority >= shares.cutoff {
+        is_too_low(shares.heights[index], field, frame_of(card))
+          == rules.is_below_minimum(fit_of(row[at][index]), field, frame_of(card))
+      }
+    }
+  } by {
+    choice_decides_minimum(fit_of(row[at][index]), field, frame_of(card), shares.heights[index])
+  }
+
+  prove if priority >= shares.cutoff { spare_room.may_have_optional(priority, row, cards) }
+}
+
+pub proof fn chooses_well(row: [List<FieldLayout>], cards: [Card], shares: Shares) {
+  require is_made_from(row, cards, shares) and every card in cards { has_room(card) }
+  claim every at, card in cards { spare_room.pads_no_field(row[at], card) }
+  claim every at, card in cards {
+    every other, rival in cards { rules.defers_to(row[at], card, row[other], rival) }
+  }
+
+  claim hits.are_in_view(row, cards)
+
+  shares_are_filled(row, cards, shares)
+  prove every at, card in cards {
+    every index, field in card.fields {
+      excerpts.needs_last_line(fit_of(row[at][index]), field, frame_of(card))
+        and hits.is_in_view(fit_of(row[at][index]), field, frame_of(card), shares.heights[index])
+        and (row[at][index].line_count <= field.min_lines
+          or spare_room.may_have_optional(field.priority, row, cards))
+    }
+  } by {
+    fit = fit_of(row[at][index])
+    share = shares.heights[index]
+    allows_optional = field.priority >= shares.cutoff
+    excerpts.choice_uses_all_it_can(fit, field, frame_of(card), share, allows_optional)
+    hits.choice_is_in_view(fit, field, frame_of(card), share, allows_optional)
+    cutoff_has_cause(row, cards, shares, field.priority)
+  }
+}
+
+// If `room` holds no more that a field asks for, it wouldn't help that field on any card.
+proof fn sated_field_makes_most_of(
+  row: [List<FieldLayout>],
+  cards: [Card],
+  shares: Shares,
+  at: Int,
+  index: Int,
+  room: Int,
+) {
+  require is_made_from(row, cards, shares)
+    and 0 <= at < cards.size
+    and 0 <= index < shares.heights.size
+  require shares.heights[index] <= room
+  require is_sated(
+    shares.heights[index],
+    room,
+    cards,
+    index,
+    cards[0].fields[index].priority >= shares.cutoff,
+  )
+  claim spare_room.makes_most_of(
+    room,
+    spare_room.may_have_optional(cards[at].fields[index].priority, row, cards),
+    row[at][index],
+    cards[at].fields[index],
+    cards[at],
+  )
+
+  field = cards[at].fields[index]
+  share = shares.heights[index]
+  allows_optional = field.priority >= shares.cutoff
+  cutoff_has_cause(row, cards, shares, field.priority)
+  sated_on_each_card(share, room, cards, at, index, allows_optional)
+  excerpts.choice_stays(
+    fit_of(row[at][index]),
+    field,
+    frame_of(cards[at]),
+    share,
+    room,
+    allows_optional,
+  )
+}
+
+proof fn sated_on_each_card(
+  share: Int,
+  room: Int,
+  cards: [Card],
+  at: Int,
+  index: Int,
+  allows_optional: Bool,
+) {
+  require 0 <= at < cards.size and 0 <= index < cards[at].fields.size
+  require is_sated(share, room, cards, index, allows_optional)
+  claim every height in share + 1..=room {
+    not wants(height, cards[at].fields[index], frame_of(cards[at]), allows_optional)
+  } by {
+    prove not asks_for(height, cards, index, allows_optional)
+  }
+}
+
+pub proof fn wastes_no_room(row: [List<FieldLayout>], cards: [Card], shares: Shares, total: Int) {
+  require is_made_from(row, cards, shares) and shares.are_settled(cards, total)
+  require total
+    == shares.heights.sum() + cards[0].height - rules.stacked_height(shares.heights, cards[0].gap)
+  require every layouts in row {
+    layouts.size == shares.heights.size and every index, layout in layouts {
+      layout.top + shares.heights[index]
+        == rules.stacked_height(shares.heights[..index + 1], cards[0].gap)
+    }
+  }
+
+  claim spare_room.is_used(row, cards) and spare_room.is_at_bottom(row, cards)
+
+  heights = shares.heights
+  left = total - heights.sum()
+  shares_are_filled(row, cards, shares)
+  prove every count in 0..=heights.size {
+    spare_room.used_height(row, count, cards[0].gap)
+      == rules.stacked_height(heights[..count], cards[0].gap)
+  } by {
+    prove range_list(0, count).map(index => spare_room.tallest(row, index)) == heights[..count]
+  }
+
+  prove every at, card in cards {
+    every index, field in card.fields {
+      spare_room.makes_most_of(
+        heights[index] + left,
+        spare_room.may_have_optional(field.priority, row, cards),
+        row[at][index],
+        field,
+        card,
+      )
+    }
+  } by {
+    sated_field_makes_most_of(row, cards, shares, at, index, heights[index] + left)
+  }
+}
+
+pub proof fn follows_priorities(
+  row: [List<FieldLayout>],
+  cards: [Card],
+  shares: Shares,
+  total: Int,
+) {
+  require is_made_from(row, cards, shares) and shares.follow_priorities(cards, total)
+  require total
+    == shares.heights.sum() + cards[0].height - rules.stacked_height(shares.heights, cards[0].gap)
+  claim priorities.are_followed(row, cards)
+
+  heights = shares.heights
+  count = heights.size
+  ranks = sharing.ranks_of(cards)
+  firsts = sharing.firsts_of(cards)
+  bases = sharing.required_parts(heights, cards)
+  shares_are_filled(row, cards, shares)
+  prove range_list(0, count).map(index => spare_room.tallest(row, index)) == heights
+  prove range_list(0, count).map(index => first_line_height(cards, index)) == firsts
+  prove range_list(0, count)
+      .map(index => priorities.required_part(spare_room.tallest(row, index), cards, index))
+    == bases
+  prove cards[0].fields.map(field => field.priority) == ranks
+  prove every at, card in cards {
+    every index, field in card.fields {
+      excerpts.is_unbeaten(
+        fit_of(row[at][index]),
+        field,
+        frame_of(card),
+        total - kept_from(index, ranks, firsts, bases, count),
+        false,
+      )
+    }
+  } by {
+    room = total - kept_from(index, ranks, firsts, bases, count)
+    sated_on_each_card(heights[index], room, cards, at, index, false)
+    excerpts.choice_beats_required(
+      fit_of(row[at][index]),
+      field,
+      frame_of(card),
+      heights[index],
+      room,
+      field.priority >= shares.cutoff,
+    )
+  }
+
+  prove every at, card in cards {
+    every index, field in card.fields {
+      spare_room.makes_most_of(
+        total - kept_from(index, ranks, bases, heights, count),
+        spare_room.may_have_optional(field.priority, row, cards),
+        row[at][index],
+        field,
+        card,
+      )
+    }
+  } by {
+    room = total - kept_from(index, ranks, bases, heights, count)
+    sated_field_makes_most_of(row, cards, shares, at, index, room)
+  }
+}

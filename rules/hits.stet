@@ -1,0 +1,53 @@
+// That a reader can see why a result matched, which is rule 8 of NOTES.md. These say nothing of how
+// excerpts are ranked, so that a slip there can't change them too. Only claims use these.
+
+import ../layout/fitting { Fit, fit_of }
+import ../layout/wrapping { Frame }
+import ../rules { frame_of }
+import ../textcards { Card, Field, FieldLayout }
+import ./excerpts { is_excerpt }
+import ./spare_room { tallest }
+
+pub spec fn are_in_view(row: [List<FieldLayout>], cards: [Card]) -> Bool {
+  opaque
+
+  row.size == cards.size and every at, card in cards {
+    row[at].size == card.fields.size and every index, field in card.fields {
+      is_in_view(fit_of(row[at][index]), field, frame_of(card), tallest(row, index))
+    }
+  }
+}
+
+// The field shows its whole hit if any excerpt could, in `room` and as many lines as it has or its
+// minimum. And it hides its start only to show some of the hit.
+pub spec fn is_in_view(shown: Fit, field: Field, frame: Frame, room: Int) -> Bool {
+  opaque
+
+  hit = field.hit else return shown.start == 0
+  shown.start <= hit.start and (shown.start == 0 or shown.end > hit.start) and every other: Fit {
+    if is_excerpt(other, field, frame)
+        and other.end >= hit.end
+        and other.line_count <= max(shown.line_count, field.min_lines)
+        and other.height <= room {
+      shown.end >= hit.end
+    }
+  }
+}
+
+pub proof fn choice_is_in_view(
+  fit: Fit,
+  field: Field,
+  frame: Frame,
+  room: Int,
+  allows_optional: Bool,
+) {
+  require excerpts.is_choice(fit, field, frame, room, allows_optional)
+  require fitting.least_width(field) <= frame.width
+  claim is_in_view(fit, field, frame, room)
+
+  prove excerpts.is_best(fit, field, frame, room, fit.line_count > field.min_lines)
+  prove if field.hit is not none {
+    field.line_height <= room
+      and is_excerpt(Fit { end: 0, line_count: 1, height: field.line_height }, field, frame)
+  }
+}
