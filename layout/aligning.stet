@@ -108,6 +108,7 @@ pub fn Demands.is_below_minimum(self, index: Size, height: Int) -> Bool {
     }
 
     field = card.fields[index]
+    if field.min_lines == 1 { continue }  // Its first line is always granted.
     options = @options[at][index]
     fit = options.choose(field, height, true)
     proof choice_decides_minimum(fit, field, options.frame, height)

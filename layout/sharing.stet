@@ -190,6 +190,7 @@ fn grow_evenly(
 
   // Every height up to this one has been granted or refused.
   var decided = 0
+  var found_nothing = false
   while not batches.is_empty() {
     decreases (max_length - decided, batches.last()?.ceiling else 0)
     invariant is_growth(heights, left, old heights, old left, demands.cards, allows_optional)
@@ -201,7 +202,10 @@ fn grow_evenly(
     batch.trim(demands, allows_optional, heights, left)
     highest = batch.requests.max_by(request => request.height)?.height else 0
     if highest > decided + 1 and not batch.fits(heights, left) {
-      lower = Batch { ceiling: (decided + highest) / 2, requests: batch.requests }
+      // If the lower half was empty, the fields probably tie for one height, and this settles it.
+      ceiling = if found_nothing { highest - 1 } else { (decided + highest) / 2 }
+      found_nothing = false
+      lower = Batch { ceiling, requests: batch.requests }
       batches.push(batch)
       batches.push(lower)
     } else {
@@ -213,6 +217,7 @@ fn grow_evenly(
       }
 
       decided = batch.ceiling
+      found_nothing = batch.requests.is_empty()
     }
   }
 }
