@@ -6,7 +6,7 @@ import ../rules { frame_of }
 import ../rules/drawing
 import ../rules/excerpts { asks_for, is_choice, is_sated, wants }
 import ../rules/hits
-import ../rules/priorities { are_at_most, kept_from }
+import ../rules/priorities { kept_from }
 import ../rules/refusals { first_line_height }
 import ../rules/spare_room
 import ../textcards { Card, Field, FieldLayout, max_length }
@@ -70,8 +70,6 @@ pub fn Demands.height_used(self, index: Size, room: Int, allows_optional: Bool) 
 
   var height = 0
   for at, card in @cards {
-    invariant 0 <= height <= room
-      and (height == 0 or can_grow_to(height, @cards, index, allows_optional))
     invariant every done in 0..at {
       every more in height + 1..=room {
         not wants(more, @cards[done].fields[index], frame_of(@cards[done]), allows_optional)
@@ -86,7 +84,6 @@ pub fn Demands.height_used(self, index: Size, room: Int, allows_optional: Bool) 
       room,
       allows_optional,
     )
-    prove asks_for(fit.height, @cards, index, allows_optional)
     height = max(height, fit.height)
     if height == room { break }
   }
@@ -156,7 +153,6 @@ fn place_field(
   claim drawing.draws_field(result, field, options.frame)
 
   fit = options.choose(field, share, allows_optional)
-  proof excerpts.choice_uses_all_it_can(fit, field, options.frame, share, allows_optional)
   placing.place(field, options.frame, fit, top)
 }
 

@@ -5,9 +5,7 @@ part proofs/excerpting
 
 import ../rules
 import ../rules/excerpts { improves_on, is_excerpt, later_ending_is_no_shorter, needs_last_line }
-import ../rules/typesetting {
-  can_end, height_of, line_end, line_start, line_top, run_height, share_line,
-}
+import ../rules/typesetting { can_end, height_of, line_end, line_start, line_top, run_height }
 import ../textcards { Field, ItemRange }
 import ./fitting { Fit }
 import ./runs { Runs }
@@ -71,7 +69,6 @@ pub fn Finder.best_fit(self, opening: Fit, field: Field, hit: ItemRange, limits:
     if fit.is_better_than(best, hit) { best = fit }
   }
 
-  prove is_best_from(0, hit.start + 1, best, field, @frame, limits)
   if best.start == 0 { best } else { @unpadded(best, field) }
 }
 
@@ -83,6 +80,8 @@ fn Finder.unpadded(self, padded: Fit, field: Field) -> Fit {
   var fit = padded
   while fit.line_count > 1 {
     decreases fit.line_count
+
+    // Only the line count and the height ever change.
     invariant can_replace(fit, padded, field, @frame)
 
     proof line_above_is_excerpt(fit, field, @frame)
@@ -129,7 +128,6 @@ fn Finder.furthest(self, start: Size, field: Field, limits: Limits) -> Fit? {
   }
 
   proof typesetting.lines_take_all_they_can(field, @frame, indent, above.end, last.end)
-  prove can_end(field, @frame, start, above.line_count + 1, last.end)
   Fit { start, end: last.end, line_count: above.line_count + 1, height: above.height + last.height }
 }
 

@@ -8,7 +8,7 @@ import ../rules/excerpts { is_best, is_choice, is_excerpt, needs_last_line }
 import ../rules/typesetting {
   can_end, height_of, line_start, line_top, run_height, width_with_ending,
 }
-import ../textcards { Card, Field, FieldLayout, ItemRange, Length, Link, max_length }
+import ../textcards { Field, FieldLayout, ItemRange, Length, Link, max_length }
 import ./excerpting { Finder, Limits }
 import ./wrapping { Frame, Line }
 
@@ -62,9 +62,6 @@ fn Options.best_fit(self, field: Field, room: Int, allows_optional: Bool) -> Fit
   claim is_best(result, field, @frame, room, allows_optional)
 
   line_count = if allows_optional { field.max_lines else Int.max_value() } else { field.min_lines }
-  prove are_in_order(@fits)
-    and starts_with_least(@fits, field)
-    and @fits[0].line_count <= field.min_lines
   count = @fits.partition_point(fit => fit.height <= room and fit.line_count <= line_count)
   opening = @fits[count - 1]
   proof last_within_is_best(@fits, count, field, @frame, Limits { line_count, height: room })

@@ -43,9 +43,6 @@ pub fn Runs.filled(self, start: Size, field: Field, frame: Frame, reserved: Leng
   var line = Line.empty(start, 0, field.line_height)
   while line.end < items.size {
     decreases items.size - line.end
-    invariant line.start == start
-      and is_run(line, field)
-      and share_line(field, frame, reserved, start, line.end)
 
     single = Line.empty(line.end, 0, field.line_height).extended(items)
     line = joined(line, @runs[line.end], field, frame, reserved)

@@ -53,7 +53,6 @@ fn most_important_first(ranks: [Int]) -> List<Size> {
 
   // `~` reverses the order as `-` would, but can't overflow.
   var keyed = List.filled_by(ranks.size, index => (~ranks[index], Size(index)))
-  prove every index in 0..ranks.size { keyed[index].1 == index and keyed.has(keyed[index]) }
   keyed.sort_by(pair => pair.0)
   keyed.map(pair => pair.1)
 }
@@ -157,12 +156,8 @@ fn grant(
     grow_evenly(demands, tier, allows_optional, edit heights, edit left)
   }
 
-  for at, index in tier {
+  for index in tier {
     invariant is_growth(heights, left, old heights, old left, demands.cards, allows_optional)
-    invariant changes_only(tier, heights, old heights)
-    invariant every done in tier[..at] {
-      is_sated(heights[done], heights[done] + left, demands.cards, done, allows_optional)
-    }
 
     height = demands.height_used(index, heights[index] + left, allows_optional)
     grow_if_it_fits(Request { index, height }, edit heights, edit left)
@@ -211,7 +206,6 @@ fn grow_evenly(
     } else {
       for request in batch.requests {
         invariant is_growth(heights, left, old heights, old left, demands.cards, allows_optional)
-        invariant changes_only(tier, heights, old heights)
 
         grow_if_it_fits(request, edit heights, edit left)
       }

@@ -141,7 +141,6 @@ pub proof fn later_ending_is_no_shorter(a: Fit, b: Fit, field: Field, frame: Fra
 
   start = line_start(field, frame, a.start, a.line_count - 1)
   typesetting.runs_grow_taller(field, start, a.end, line_start(field, frame, a.start, a.line_count))
-  lines_advance(field, frame, a.start, a.line_count, b.line_count - 1)
   if a.line_count < b.line_count - 1 {
     lines_advance(field, frame, a.start, a.line_count, b.line_count - 2)
   }
@@ -161,8 +160,6 @@ pub proof fn best_is_unique(
     and is_best(b, field, frame, more, allows_optional)
   require b.height <= less <= more
   claim a == b
-
-  prove not improves_on(a, b, field, frame) and not improves_on(b, a, field, frame)
 
   if a.line_count < b.line_count { later_ending_is_no_shorter(a, b, field, frame) }
   if b.line_count < a.line_count { later_ending_is_no_shorter(b, a, field, frame) }
@@ -186,12 +183,6 @@ pub proof fn best_uses_all_it_can(
   } by {
     best_is_unique(other, fit, field, frame, fit.height, room, allows_optional)
   }
-
-  prove every height in fit.height + 1..=room {
-    not uses_all_of(height, field, frame, allows_optional)
-  } by {
-    prove is_best(fit, field, frame, height, allows_optional)
-  }
 }
 
 // If a line above the last were blank, the last wouldn't be needed.
@@ -205,8 +196,6 @@ pub proof fn no_line_is_blank(fit: Fit, field: Field, frame: Frame, number: Int)
       and line_start(field, frame, fit.start, number)
         == line_start(field, frame, fit.start, number + 1) {
     nothing_follows_empty_line(field, frame, fit.start, number, fit.line_count - 2)
-    nothing_follows_empty_line(field, frame, fit.start, number, fit.line_count)
-    prove can_end(field, frame, fit.start, fit.line_count - 1, fit.end)
   }
 }
 
@@ -271,14 +260,6 @@ proof fn best_stays_best(
 
   if more > less {
     best_stays_best(fit, field, frame, less, more - 1, allows_optional)
-    prove not uses_all_of(more, field, frame, allows_optional)
-    prove every other: Fit {
-      if is_best(other, field, frame, more, allows_optional) and other.height != more {
-        other == fit
-      }
-    } by {
-      best_is_unique(fit, other, field, frame, more - 1, more, allows_optional)
-    }
   }
 }
 
@@ -319,11 +300,9 @@ pub proof fn choice_beats_required(
   require every height in share + 1..=room { not uses_all_of(height, field, frame, false) }
   claim is_unbeaten(fit, field, frame, room, false)
 
-  prove is_unbeaten(fit, field, frame, share, false)
   prove every required: Fit {
     if is_best(required, field, frame, share, false) { is_unbeaten(fit, field, frame, room, false) }
   } by {
     best_stays_best(required, field, frame, share, max(share, room), false)
-    prove not improves_on(required, fit, field, frame)
   }
 }

@@ -45,7 +45,6 @@ pub proof fn choice_is_in_view(
   require fitting.least_width(field) <= frame.width
   claim is_in_view(fit, field, frame, room)
 
-  prove excerpts.is_best(fit, field, frame, room, fit.line_count > field.min_lines)
   prove if field.hit is not none {
     field.line_height <= room
       and is_excerpt(Fit { end: 0, line_count: 1, height: field.line_height }, field, frame)

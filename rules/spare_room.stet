@@ -1,7 +1,7 @@
 // That no room is wasted, which is rule 5 of NOTES.md. Only claims use these.
 
 import ../layout/fitting { fit_of }
-import ../rules { frame_of, stops_short, meets_minimums_above, stacked_height }
+import ../rules { frame_of, meets_minimums_above, stacked_height }
 import ../textcards { Card, Field, FieldLayout }
 import ./excerpts { is_choice, needs_last_line }
 

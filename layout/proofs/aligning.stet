@@ -22,15 +22,6 @@ proof fn choice_decides_minimum(fit: Fit, field: Field, frame: Frame, height: In
 pub proof fn first_line_is_asked_for(cards: [Card], index: Int) {
   require cards.size > 0 and every card in cards { 0 <= index < card.fields.size }
   claim asks_for(first_line_height(cards, index), cards, index, false)
-
-  height = first_line_height(cards, index)
-  prove every card in cards {
-    if height == fitting.least_height(card.fields[index]) {
-      excerpts.uses_all_of(height, card.fields[index], frame_of(card), false)
-    }
-  }
-
-  prove height > 0 or fitting.least_height(cards[0].fields[index]) == 0
 }
 
 // A share is a height that some card asked for, so that card fills it.
@@ -74,8 +65,6 @@ proof fn cutoff_has_cause(row: [List<FieldLayout>], cards: [Card], shares: Share
   } by {
     choice_decides_minimum(fit_of(row[at][index]), field, frame_of(card), shares.heights[index])
   }
-
-  prove if priority >= shares.cutoff { spare_room.may_have_optional(priority, row, cards) }
 }
 
 pub proof fn chooses_well(row: [List<FieldLayout>], cards: [Card], shares: Shares) {
@@ -99,7 +88,6 @@ pub proof fn chooses_well(row: [List<FieldLayout>], cards: [Card], shares: Share
     fit = fit_of(row[at][index])
     share = shares.heights[index]
     allows_optional = field.priority >= shares.cutoff
-    excerpts.choice_uses_all_it_can(fit, field, frame_of(card), share, allows_optional)
     hits.choice_is_in_view(fit, field, frame_of(card), share, allows_optional)
     cutoff_has_cause(row, cards, shares, field.priority)
   }
@@ -137,7 +125,6 @@ proof fn sated_field_makes_most_of(
   share = shares.heights[index]
   allows_optional = field.priority >= shares.cutoff
   cutoff_has_cause(row, cards, shares, field.priority)
-  sated_on_each_card(share, room, cards, at, index, allows_optional)
   excerpts.choice_stays(
     fit_of(row[at][index]),
     field,
@@ -160,8 +147,6 @@ proof fn sated_on_each_card(
   require is_sated(share, room, cards, index, allows_optional)
   claim every height in share + 1..=room {
     not wants(height, cards[at].fields[index], frame_of(cards[at]), allows_optional)
-  } by {
-    prove not asks_for(height, cards, index, allows_optional)
   }
 }
 
@@ -181,12 +166,6 @@ pub proof fn wastes_no_room(row: [List<FieldLayout>], cards: [Card], shares: Sha
   heights = shares.heights
   left = total - heights.sum()
   shares_are_filled(row, cards, shares)
-  prove every count in 0..=heights.size {
-    spare_room.used_height(row, count, cards[0].gap)
-      == rules.stacked_height(heights[..count], cards[0].gap)
-  } by {
-    prove range_list(0, count).map(index => spare_room.tallest(row, index)) == heights[..count]
-  }
 
   prove every at, card in cards {
     every index, field in card.fields {
@@ -220,12 +199,9 @@ pub proof fn follows_priorities(
   firsts = sharing.firsts_of(cards)
   bases = sharing.required_parts(heights, cards)
   shares_are_filled(row, cards, shares)
-  prove range_list(0, count).map(index => spare_room.tallest(row, index)) == heights
-  prove range_list(0, count).map(index => first_line_height(cards, index)) == firsts
   prove range_list(0, count)
       .map(index => priorities.required_part(spare_room.tallest(row, index), cards, index))
     == bases
-  prove cards[0].fields.map(field => field.priority) == ranks
   prove every at, card in cards {
     every index, field in card.fields {
       excerpts.is_unbeaten(

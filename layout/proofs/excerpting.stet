@@ -126,8 +126,6 @@ proof fn last_line_is_bounded(
   claim ends_by(fit, above.line_count, field, frame, rest)
 
   number = above.line_count
-  prove can_end(field, frame, fit.start, fit.line_count, fit.end)
-    and fit.height == height_of(field, frame, fit.start, fit.line_count, fit.end)
   if fit.line_count <= number {
     typesetting.lines_advance(field, frame, fit.start, fit.line_count, number)
   } else if fit.line_count > number + 1 {
@@ -163,7 +161,6 @@ proof fn line_above_is_excerpt(fit: Fit, field: Field, frame: Frame) {
 
   if can_end(field, frame, fit.start, fit.line_count - 1, fit.end) {
     height = height_of(field, frame, fit.start, fit.line_count - 1, fit.end)
-    prove 0 <= height <= fit.height
     prove is_excerpt(Fit { ..fit, line_count: fit.line_count - 1, height }, field, frame)
   }
 }

@@ -162,9 +162,6 @@ proof fn required_opening_is_no_taller(
 
   if field.hit is none and best.line_count > field.min_lines {
     fits = options.fits
-    prove are_in_order(fits)
-      and starts_with_least(fits, field)
-      and fits[0].line_count <= field.min_lines
     count =
       fits.find_where(fit => fit.height > room or fit.line_count > field.min_lines) else fits.size
     last_within_is_best(fits, count, field, options.frame, Limits {

@@ -150,8 +150,6 @@ proof fn one_more_had_turn(
   } by {
     if ranks[index] == priority {
       priorities.all_is_kept(index, ranks, start, heights, ranks.size)
-    } else {
-      priorities.taller_fields_keep_more(index, ranks, start, before, start, heights, ranks.size)
     }
   }
 }
@@ -195,9 +193,7 @@ proof fn rounds_follow_priorities(cards: [Card], middle: [Int], shares: Shares, 
         <= heights.sum() - heights[index]
   } by {
     priorities.taller_fields_keep_more(index, ranks, firsts, middle, firsts, bases, count)
-    priorities.taller_fields_keep_more(index, ranks, firsts, bases, bases, heights, count)
     priorities.taller_fields_keep_more(index, ranks, middle, heights, bases, heights, count)
-    priorities.taller_fields_keep_more(index, ranks, bases, heights, heights, heights, count)
     priorities.all_is_kept(index, ranks, heights, heights, count)
   }
 }
