@@ -1,5 +1,5 @@
 # textcards
-Shares a card's height among several wrapping text fields, such as a search result's title, summary and details. You measure the words. It hands out the lines, ends each cut field with an ellipsis and its link, and says where to draw everything and what's hidden. It can also align the fields across a row of cards:
+Shares a card's height among several wrapping text fields, such as a search result's title, summary and details. You measure the words. It hands out the lines, ends each cut field with an ellipsis and its link, and says where to draw everything and what's hidden. It can also keep a search hit in view, and align the fields across a row of cards:
 
     ┌──────────────────────────┐ ┌──────────────────────────┐ ┌──────────────────────────┐
     │ Camp kettle              │ │ Four-season expedition   │ │ Wool socks               │
@@ -49,21 +49,58 @@ The title needs only one of its two lines, so the summary gets the other. It rea
 
 | Call | Returns |
 |-|-|
-| `lay_out(card)` | For each field: its `top`, `height` and `line_count`, the `pieces` to draw, and its `shown` and `hidden` ranges of items. |
+| `lay_out(card)` | For each field: its `top`, `height` and `line_count`, the `pieces` to draw, and three ranges of its items: `hidden_before`, `shown`, and `hidden`, which comes after. |
 | `lay_out_row(cards)` | The same for each card, with each field starting at the same height on all of them. |
 
 textcards.stet describes every option. Lengths are whole numbers from 0 to 2^32 - 1, in any unit, and a `line_height` is at least 1. For fractional pixels, count in 1/64 of a pixel, round the card's size down, and round everything else up. `min_lines` is at least 1, and at most `max_lines`.
 
 For JavaScript, build it with `stet release --lib js textcards.stet -o dist/js`, and call `layOut` as hosts/js/cards.mjs does.
 
+## Keeping a search hit in view
+Give a field a `hit`, which is a range of its items, and it starts late enough to show them. These are the same cards as results for "folds gales wet":
+
+    ┌──────────────────────────┐ ┌──────────────────────────┐ ┌──────────────────────────┐
+    │ Camp kettle              │ │ Four-season expedition   │ │ Wool socks               │
+    │                          │ │ tent with two porches,…  │ │                          │
+    │                          │ │                          │ │                          │
+    │ …inside our largest pot. │ │ …in five minutes, even   │ │ Warm when wet.           │
+    │ Its handle stays cool    │ │ in gloves, and has stood │ │                          │
+    │ and folds flat… More>    │ │ through gales on… More>  │ │                          │
+    │                          │ │                          │ │                          │
+    │ [$24] [In stock]         │ │ [$610] [2 left]          │ │ [$12] [In stock]         │
+    │                          │ │ [Free delivery]…         │ │                          │
+    └──────────────────────────┘ └──────────────────────────┘ └──────────────────────────┘
+
+In the example above, this makes the summary read "…any stove and / folds flat More":
+
+```stet
+summary = Field {
+  ..measured(texts[1]),
+  priority: 1,
+  link: Link { width: 32, space_before: 8 },
+  hit: textcards.ItemRange { start: 6, end: 8 },
+}
+```
+
+In JavaScript, that's `hit: { start: 6, end: 8 }`. A range leaves out its end, and a hit can't be empty or reach outside the items. If you want words after the match, include them in the hit.
+
+A field shows one unbroken run of items, its *excerpt*, which starts no later than its hit. Of those that fit its room and the lines that it's allowed, it takes the best:
+1. the one that shows the most items of the hit,
+2. then the one that starts earliest,
+3. then the one that ends latest.
+
+So a field starts at its first item if it has no hit, or none of the hit can be shown. If it starts later, `hidden_before` isn't empty, and the first piece is an `:ellipsis`. That wraps like an item with no space after it, so it may have a line to itself. A link that's shown when the field is cut is due when either end is hidden.
+
+Tall items can make a better excerpt have more lines than a worse one, and yet be no taller. The rule there is that **optional lines never make a field shorter.** If its best excerpt with them is shorter than its best within `min_lines`, it keeps the one within `min_lines`, even if that shows less of the hit. Otherwise the better one wins.
+
 ## How lines are handed out
 1. Each field with content gets one line, so that it can at least show an ellipsis. An empty field gets no line and no gap.
 2. Fields grow to their `min_lines`, highest `priority` first. That includes the room for any tall items on those lines.
 3. The rest goes to optional lines, highest priority first, up to each field's `max_lines`. A field gets none while a more important one, on any card of the row, is below its minimum.
 
-Room that a field doesn't need or can't use passes to the next. A field counts as having its minimum once it shows all of its items, or all up to one that's wider or taller than the card. Between equal priorities, the next line goes to the field that it leaves shorter, or else to the earlier one.
+Room that a field doesn't need or can't use passes to the next, and a hit makes no field more important. A field with fewer lines than its minimum counts as having it if its excerpt runs to its last item, or up to one that's wider or taller than the card, and no excerpt within that minimum would be better. Between equal priorities, the next line goes to the field that it leaves shorter, or else to the earlier one.
 
-An item is never split, so a last line gives up whole items to make room for its ellipsis and link. A field is cut at an item that's wider or taller than the card, so pass a long address as several items with no space between them. A tall item makes its line taller, and the field is cut there if there's no room for that. If the item is no taller than the card, that can leave the field below its minimum, and then less important fields get no optional lines, even if the room stays blank.
+An item is never split, so a last line gives up whole items to make room for its ellipsis and link. A field is cut at an item that's wider or taller than the card, so pass a long address as several items with no space between them. An excerpt may start after such an item, but never jumps over it. A tall item makes its line taller, and the field is cut there if there's no room for that. If the item is no taller than the card, that can leave the field below its minimum, and then less important fields get no optional lines, even if the room stays blank.
 
 | Failure | When |
 |-|-|
@@ -71,15 +108,19 @@ An item is never split, so a last line gives up whole items to make room for its
 | `:too_narrow` | A field's ellipsis and link together are wider than the card, even if its text would fit. |
 | `:mismatched` | The cards of a row differ in height, gap, number of fields or priorities. Their widths may differ. |
 
-Time grows about in step with the input. A field of a million words takes around 0.2 s, or 2 s from JavaScript.
+Time grows about in step with the input. A field of a million words takes around 0.2 s, or 2 s from JavaScript. With a hit, it takes 0.3 to 1 s, or 5 to 7 s from JavaScript, wherever the hit lies, however long it is and however tall the card. Equally important fields that compete for room are each searched again, about once for each doubling of the card's height. So three fields with hits and 200,000 words each, on a card of 200,000 lines, take 2.5 s.
 
 ## What's proved
 These hold for both calls, on every input. The claims are in textcards.stet, and rules.stet and rules/ define their terms, without calling any of the code that they judge.
 
 **The spec's rules**
-- A field has an ellipsis exactly when something in it is hidden.
-- Its shown and hidden ranges together are its content, and the items drawn are the shown ones, once each and in order.
-- No field has an optional line while a more important one in the row is below its minimum. A field that shows all of its items, or all up to one that's wider or taller than the card, isn't below it.
+- Each end of a field has an ellipsis exactly when something is hidden there.
+- Its three ranges together are its content, in order, and the items drawn are the shown ones, once each and in order.
+- No field has an optional line while a more important one in the row is below its minimum, as that's described above.
+
+**Hits**
+- If some excerpt could show the whole hit within the field's room and its lines, or its `min_lines` if that's more, the whole hit is shown.
+- A field never starts after its hit's first item, and hides its start only if it shows some of the hit.
 
 **What's drawn**
 - Each piece has the size that you gave it, and is centered on its line with the spaces that you asked for. Lines above the last are as full as they can be.
@@ -89,21 +130,21 @@ These hold for both calls, on every input. The claims are in textcards.stet, and
 - Each field starts at the same height on every card of a row, one gap below the tallest of the fields above it. A field that's empty on every card takes no room and no gap.
 
 **Spare room**
-- No field could show more, or come nearer to its minimum, even with all the room that's left at the bottom of the row, unless `max_lines` or a more important field's minimum forbids it. This is among the layouts that refit only the field's last line and take no room from another field.
+- Each field shows the best excerpt that it could even with all the room that's left at the bottom of the row, and comes as near to its minimum as that excerpt's next item lets it. The exceptions are what `max_lines` or a more important field's minimum forbids, and optional lines that would make a field with a hit shorter.
 - No field is padded: with one line fewer, it would show less or be below its minimum.
 
 **Priorities**
-- No field could show more within its `min_lines`, or come nearer to them, even with the spare room, the room of every other field's optional lines, and that of all but the first line of each less important field.
-- No field that may have optional lines could show more within its `max_lines`, even with the spare room and the room of every less important field's optional lines.
+- No field could show a better excerpt within its `min_lines`, or bring the same one nearer to them in that way, even with the spare room, the room that optional lines add to every other field, and that of all but the first line of each less important field.
+- No field would show anything different, even with the spare room and the room that optional lines add to every less important field.
 
-As above, these are among the layouts that refit only the field's last line. In a row, a field's room is the most that it takes on any card.
+All of these are among the excerpts that refit only their last line. In a row, a field's room is the most that it takes on any card.
 
 **Refusals**
-- A card or a row is refused exactly when the table above says. The failure names the first card and field at fault, or the exact height that's needed. For a field that's too wide, it gives the exact width too.
+- A card or a row is refused exactly when the table above says, so never for a hit. The failure names the first card and field at fault, or the exact height that's needed. For a field that's too wide, it gives the exact width too.
 - The calls always end. They can't panic, except where they add up the heights of a field's lines or of a card's first lines. Those sums aren't proved to fit in 64 bits, but it takes over a billion lines or fields to overflow them. Running out of memory isn't covered, and nor is passing an answer to JavaScript: a needed height of 2^53 or more, which takes over a million fields, throws `AnswerLost` in place of `too_short`.
 
 ## What's only tested
-- Which of several equally important fields gets room that each could use. Random rows with tall items are compared with a slow model.
+- Which of several equally important fields gets room that each could use. Random rows with tall items, with and without hits, are compared with a slow model.
 - The wording of a failure's message, the JavaScript build, and that large inputs are laid out in good time.
 
-The ranges of lengths and line counts are checked at run time. In Stet a bad one panics where you build it, and in JavaScript the call throws.
+The ranges of lengths, line counts and hits are checked at run time. In Stet a bad one panics where you build it, and in JavaScript the call throws.

@@ -36,7 +36,7 @@ pub data Item {
   ends_line: Bool = false,
 }
 
-// "More" is only wanted when something is hidden, but "View details" always is.
+// "More" is only wanted when either end is hidden, but "View details" always is.
 pub type LinkVisibility = when_cut | always
 
 // Comes last in its field, after any ellipsis. It's as tall as the field's line height.
@@ -51,6 +51,7 @@ pub data Link {
 pub data Field {
   items: List<Item>,
   line_height: LineHeight,
+  // The same at both ends.
   ellipsis_width: Length,
   link: Link? = none,
   // A higher number is more important.

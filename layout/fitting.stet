@@ -1,5 +1,5 @@
 // Lists the ways in which a field can end, each with room on its last line for the ellipsis and the
-// link that it would need.
+// link that it would need, and chooses the excerpt that it shows in a given room.
 
 part proofs/fitting
 
