@@ -1,7 +1,7 @@
 # Notes
 
 ## Open questions
-- **Should a field reach its minimum by moving its link down, if it has no next item to show?** Take "…nine ten More" with a minimum of 2, where a second line would start earlier but holds a picture that there's no room for. The field is below its minimum, and holds less important fields back. It stays on one line, since an ellipsis or a link only moves down to the line where the next item belongs. The alternative is to put "More" on a line of its own, and count the minimum as met.
+- **In a pinned row whose last fields differ in height, should they share a top or a bottom?** A pinned field is meant to end at the card's bottom edge, but rule 6 has it start at the same height on every card, and a one-line price beside a two-line one can't do both. Rule 6 is kept: the tallest ends at the edge, and a shorter one starts level with it and has blank room below. An empty one has that top too, unless it's empty on every card. The alternative is to exempt a pinned field from rule 6, so that each ends at the edge. Laying out each card by itself does that today, but doesn't align the other fields.
 
 ## Rules that must always hold
 1. Each end of a field has an ellipsis exactly when something is hidden there.
@@ -13,6 +13,8 @@
 7. No field shows a worse excerpt to give a less important one an optional line, or is kept below its minimum to give any field one.
 8. If some excerpt could show the whole hit within the lines and height that its field got, I see the whole hit.
 9. A hit never gets a card refused.
+10. Pinning never changes what's shown or hidden, where lines break, or any other field's place.
+11. A card that doesn't ask for pinning is laid out exactly as if there were no such option, and as fast.
 
 ## Other rules
 - No field with content is left out. Each gets a first line, even before a more important field's second, and a card that's too short for those lines is refused.
@@ -24,9 +26,13 @@
 - Cutting a field's end changes only its final line. The lines above it break where they would if all the rest were shown.
 - Lines start at the left, and each is filled before the next. A piece is centered in its line's height, rounding toward the top.
 - The trailing ellipsis follows the last shown item with no space. It and the link stay together, and may have a line to themselves. They get one only if that lets more items be shown, or if it's a required line on which the next item belongs.
+- A field with no next item to show doesn't move its link down to reach its minimum. It stays below its minimum if a better excerpt within it is out of reach, and holds less important fields back.
 - Optional lines never make a field shorter. If its best excerpt with them is shorter than its best without them, it does without. If the two are equally tall, it takes the better.
 - A field never takes a worse excerpt to reach its minimum. So a tall hit on one line beats two lines without it, even if that leaves the field below its minimum.
 - `ends_line` doesn't push an ellipsis or a link to a new line, and has no effect on a hidden item.
 - A link that's always visible is kept even if words must be hidden for it, and a field with only such a link counts as having content.
 - In a row, a field that's empty on one card keeps its place there, unless it's empty on all of them.
-- Room that no field uses is left at the bottom of the card.
+- Room that no field uses is left at the bottom of the card. If the last field is pinned, that room lies above it instead, on top of the usual gap, even if no other field has content.
+- A pinned field moves as a whole, with its top, ellipses and link, and ends at the card's bottom edge. In a row, it's the tallest that ends there, and the others start level with it.
+- A pinned field that's empty on every card has its top at the bottom edge, and no other field is pinned in its place. A card with no fields may ask for pinning too.
+- A row whose cards don't all make the same choice about pinning is refused as mismatched, even if they have no fields. Pinning causes no other refusal.
