@@ -72,6 +72,9 @@ pub data Card {
   // The space between fields. An empty field gets none.
   gap: Length = 0,
   fields: List<Field>,
+  // Whether the last field goes to the bottom edge, with the unused room above it. In a row it
+  // still starts at the same height on every card, so only the tallest reaches the edge.
+  pins_last_field: Bool = false,
 }
 
 // An item's number is its index in its field's `items`.
@@ -104,7 +107,7 @@ pub data TooNarrow { card: Size, field: Size, needed_width: Int }
 // The card can't give a line to each field that has content, so one would vanish with no ellipsis.
 pub data TooShort { needed_height: Int }
 
-// A card's height, gap, number of fields or priorities differ from those of the first in its row.
+// A card differs from the first in its row in height, gap, pinning, number of fields or priorities.
 pub data Mismatched { card: Size }
 
 pub type LayoutError = too_narrow(TooNarrow) | too_short(TooShort) | mismatched(Mismatched)
@@ -116,7 +119,7 @@ LayoutError is Shown {
         "card {e.card} needs a width of {e.needed_width} for field {e.field}'s ellipsis and link"
       :too_short(e) => "a height of {e.needed_height} is needed for one line of each field"
       :mismatched(e) =>
-        "card {e.card} differs from card 0 in height, gap, field count or priorities"
+        "card {e.card} differs from card 0 in height, gap, pinning, field count or priorities"
     }
   }
 }
@@ -199,7 +202,11 @@ export fn lay_out_row(cards: [Card]) -> List<List<FieldLayout>> fails LayoutErro
   demands = aligning.Demands(cards)
   spec total = first_lines.sum() + first.height - needed_height
   shares = sharing.share(demands, first_lines, first.height - needed_height)
-  tops = placing.tops(shares.heights, first.gap)
+  var tops = placing.tops(shares.heights, first.gap)
+  if first.pins_last_field and shares.heights.last() is some(height) {
+    tops[tops.size - 1] = first.height - height
+  }
+
   row = List.filled_by(
     cards.size,
     at => demands.place_card(at, tops, shares.heights, shares.cutoff),

@@ -169,7 +169,8 @@ test "each refusal's message says what to change" {
   mismatched = LayoutError.mismatched(Mismatched { card: 3 })
   expect "{narrow}" == "card 2 needs a width of 10 for field 1's ellipsis and link"
   expect "{short}" == "a height of 53 is needed for one line of each field"
-  expect "{mismatched}" == "card 3 differs from card 0 in height, gap, field count or priorities"
+  expect "{mismatched}"
+    == "card 3 differs from card 0 in height, gap, pinning, field count or priorities"
 }
 
 expect lay_out_row([]) == []

@@ -18,6 +18,7 @@ import ./wrapping { Frame }
 pub fn can_align(a: Card, b: Card) -> Bool {
   a.height == b.height
     and a.gap == b.gap
+    and a.pins_last_field == b.pins_last_field
     and a.fields.size == b.fields.size
     and every index, field in a.fields { field.priority == b.fields[index].priority }
 }

@@ -1,39 +1,10 @@
 // Examples of fields with hits, read back as text. A slash marks a new line.
 import sim
 import tasks
-import ../textcards { Card, Field, FieldLayout, ItemRange, Length, Link, lay_out, lay_out_row }
-import ./samples
-
-const numbers: List<Text> = [
-  "one", "two", "three", "four", "five", "six", "seven", "eight", "nine", "ten",
-]
-
-const more = Link { width: 4, space_before: 1 }
-
-fn field_of(words: [Text]) -> Field {
-  Field { ..samples.text(words.map(word => Length(word.size))), line_height: 1 }
-}
-
-fn with_hit(start: Size, end: Size) -> Field {
-  Field { ..field_of(numbers), hit: ItemRange { start, end } }
-}
+import ../textcards { Card, Field, ItemRange, Length, lay_out, lay_out_row }
+import ./worded { field_of, more, numbers, reading, with_hit }
 
 fn card(height: Length, take fields: List<Field>) -> Card { Card { width: 16, height, fields } }
-
-fn reading(layout: FieldLayout) -> Text {
-  var lines = List<Text>.filled(layout.line_count, "")
-  for piece in layout.pieces {
-    label: Str = match piece.kind {
-      :item(index) => numbers[index]
-      :ellipsis => "…"
-      :link => "More"
-    }
-
-    lines[piece.line] += " ".repeat(piece.x - lines[piece.line].char_count()) + label
-  }
-
-  lines.join(" / ")
-}
 
 fn readings(height: Length, take fields: List<Field>) -> List<Text> {
   lay_out(card(height, fields)).map(reading)

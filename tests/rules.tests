@@ -170,12 +170,14 @@ fn measured_size(field: Field, kind: PieceKind) -> (Int, Int) {
   }
 }
 
-// Rule 6, and that a field starts one gap below the tallest of those before it.
+// Rule 6, and that a field starts one gap below the tallest of those before it, unless it's pinned.
 fn check_alignment(first: Card, row: [List<FieldLayout>]) {
   var bottom = 0
   for index in 0..first.fields.size {
     if bottom > 0 and tallest(row, index) > 0 { bottom += first.gap }
-    expect row.all(layouts => layouts[index].top == bottom)
+    is_pinned = first.pins_last_field and index == first.fields.size - 1
+    top = if is_pinned { first.height - tallest(row, index) } else { bottom }
+    expect top >= bottom and row.all(layouts => layouts[index].top == top)
     bottom += tallest(row, index)
   }
 }
@@ -186,8 +188,8 @@ fn tallest(row: [List<FieldLayout>], index: Size) -> Int {
 
 // Rules 3, 5 and 8.
 fn check_sharing(cards: [Card], row: [List<FieldLayout>]) {
-  last = row[0].last() else return
-  spare = cards[0].height - last.top - tallest(row, row[0].size - 1)
+  heights = List.filled_by(row[0].size, index => tallest(row, index))
+  spare = cards[0].height - plain.stacked(heights, cards[0].gap)
   ways = cards.map(card => plain.ways_of(card))
   var lacking = List<Int>()
   for at, card in cards {

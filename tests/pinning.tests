@@ -1,0 +1,101 @@
+// Examples of cards whose last field is pinned to the bottom.
+import ../textcards {
+  Card, Field, FieldLayout, Length, Mismatched, PieceKind, TooShort, lay_out, lay_out_row,
+}
+import ./worded { field_of, more, numbers, reading, with_hit }
+
+const title = Field { ..field_of(["tent"]), priority: 2 }
+const summary = field_of(numbers)
+const price = Field { ..field_of(["$610"]), priority: 1 }
+const sale = field_of(["sale"])
+const empty = field_of([])
+
+fn pinned(height: Length, take fields: List<Field>) -> Card {
+  Card { width: 16, height, gap: 1, fields, pins_last_field: true }
+}
+
+fn unpinned(card: Card) -> Card { Card { ..card, pins_last_field: false } }
+
+fn tops(layouts: [FieldLayout]) -> List<Int> { layouts.map(layout => layout.top) }
+
+fn corners(layout: FieldLayout) -> List<(PieceKind, Int, Int)> {
+  layout.pieces.map(piece => (piece.kind, piece.x, piece.y))
+}
+
+test "a pinned field ends at the bottom edge, and the others stay where they are" {
+  card = pinned(10, [title, summary, price])
+  layouts = lay_out(card)
+  expect tops(layouts) == [0, 2, 9] and layouts[1].line_count == 4
+  expect corners(layouts[2]) == [(:item(0), 0, 9)]
+  expect tops(lay_out(unpinned(card))) == [0, 2, 7]
+}
+
+test "pinning changes nothing on a full card" {
+  card = pinned(6, [title, summary, price])
+  layouts = lay_out(card)
+  expect reading(layouts[1]) == "one two three / four five six…" and layouts[2].top == 5
+  expect layouts == lay_out(unpinned(card))
+}
+
+test "room that's too little for another line lies above the pinned field" {
+  card = pinned(7, [title, Field { ..summary, line_height: 2 }, price])
+  layouts = lay_out(card)
+  expect reading(layouts[1]) == "one two three…" and tops(layouts) == [0, 2, 6]
+  expect tops(lay_out(unpinned(card))) == [0, 2, 5]
+}
+
+test "a pinned field moves with its ellipses and link" {
+  layout = lay_out(pinned(8, [title, Field { ..with_hit(7, 8), max_lines: 2, link: more }]))[1]
+  expect reading(layout) == "…five six seven / eight nine… More"
+  expect layout.top == 6 and layout.pieces.map(piece => piece.y) == [6, 6, 6, 6, 7, 7, 7, 7]
+  expect corners(layout).last() == (:link, 12, 7)
+}
+
+test "a card's only field goes to the bottom, with the whole of its tall line" {
+  var field = field_of(["$610", "sale"])
+  field.items[1].height = 3
+  layout = lay_out(pinned(6, [field]))[0]
+  expect layout.top == 3 and layout.height == 3
+  expect corners(layout) == [(:item(0), 0, 4), (:item(1), 5, 3)]
+}
+
+test "the only field with content goes to the bottom, and leaves the empty ones at the top" {
+  expect tops(lay_out(pinned(6, [empty, empty, price]))) == [0, 0, 5]
+}
+
+test "an empty last field is at the bottom edge, and no other is pinned in its place" {
+  layouts = lay_out(pinned(6, [title, sale, empty]))
+  expect tops(layouts) == [0, 2, 6]
+  expect layouts[2].height == 0 and layouts[2].pieces.is_empty()
+}
+
+expect lay_out(pinned(6, [])) == []
+
+test "each card of a row has its last field pinned" {
+  row = lay_out_row([pinned(10, [title, summary, price]), pinned(10, [title, sale, price])])
+  expect row.map(tops) == [[0, 2, 9], [0, 2, 9]]
+  for layouts in row { expect corners(layouts[2]) == [(:item(0), 0, 9)] }
+}
+
+// Here the bottom edge clashes with rule 6 of NOTES.md, which is kept.
+test "in a row, a shorter or empty pinned field starts level with the tallest" {
+  cards = [pinned(10, [title, sale]), pinned(10, [title, summary]), pinned(10, [title, empty])]
+  expect lay_out_row(cards).map(layouts => (layouts[1].top, layouts[1].height))
+    == [(6, 1), (6, 4), (6, 0)]
+}
+
+test "a last field that's empty on every card of a row is at the bottom edge" {
+  row = lay_out_row([pinned(6, [title, empty]), pinned(6, [title, empty])])
+  expect row.map(tops) == [[0, 6], [0, 6]]
+}
+
+test "a row is refused unless its cards all make the same choice" {
+  card = each(pinned(10, [title, price]), pinned(10, []))
+  expect lay_out_row([card, unpinned(card)]) fails :mismatched(Mismatched { card: 1 })
+  expect lay_out_row([unpinned(card), card]) fails :mismatched(Mismatched { card: 1 })
+}
+
+test "a pinned card needs the same height as any other" {
+  expect lay_out(pinned(2, [title, price])) fails :too_short(TooShort { needed_height: 3 })
+  expect tops(lay_out(pinned(3, [title, price]))) == [0, 2]
+}
