@@ -21,6 +21,7 @@ fn check(name: Str, cards: [Card], expected_shown: Int) {
 fn main() {
   check_without_hits()
   check_with_hits()
+  check_pinned()
 }
 
 fn check_without_hits() {
@@ -79,4 +80,12 @@ fn check_with_hits() {
 
   card = Card { width: 10, height: 5, fields: [short, short] }
   check("many cards with hits", List.filled(half, card), 5 * half)
+}
+
+fn check_pinned() {
+  roomy = Card { width: 10, height: 0xffff_ffff, fields: [], pins_last_field: true }
+  check("a long pinned field", [Card { ..roomy, fields: [field(words(5 * count))] }], 5 * count)
+
+  card = Card { ..roomy, fields: [field(words(2)), field(words(3))] }
+  check("many pinned cards", List.filled(count, card), 5 * count)
 }

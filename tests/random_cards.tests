@@ -7,10 +7,11 @@ import ../textcards { Card, Field, Item, ItemRange, Link }
 pub fn random_row(edit rng: Rng, most_cards: Int) -> List<Card> {
   height = rng.below(36)
   gap = rng.below(3)
+  pins_last_field = rng.below(2) == 0
   priorities = List.filled_by(rng.below(5), _ => rng.below(3) - 1)
   List.filled_by(1 + rng.below(most_cards), _ => {
     fields = priorities.map(priority => random_field(edit rng, priority))
-    Card { width: 6 + rng.below(10), height, gap, fields }
+    Card { width: 6 + rng.below(10), height, gap, fields, pins_last_field }
   })
 }
 

@@ -50,6 +50,34 @@ test "the height that a refusal asks for is enough, and no less would be" (seed:
   }
 }
 
+test "pinning moves the last field down as a whole, and changes nothing else" (seed: u64) {
+  var rng = random.new(seed)
+  for _ in 0..40 {
+    cards = random_row(edit rng, 3)
+    check_pinning(cards)
+    check_pinning(with_hits(edit rng, cards))
+  }
+}
+
+// Rule 10, and that pinning a whole row causes no refusal.
+fn check_pinning(cards: [Card]) {
+  unpinned = cards.map(card => Card { ..card, pins_last_field: false })
+  pinned = cards.map(card => Card { ..card, pins_last_field: true })
+  expect refusal(pinned) == refusal(unpinned)
+  if refusal(unpinned) is not none { return }
+
+  var expected = textcards.lay_out_row(unpinned)
+  bottom = expected.flat_map(layouts => layouts.map(one => one.top + one.height)).max() else 0
+  drop = cards[0].height - bottom
+  for edit layouts in expected {
+    edit last = layouts.last() else continue
+    last.top += drop
+    for edit piece in last.pieces { piece.y += drop }
+  }
+
+  expect textcards.lay_out_row(pinned) == expected
+}
+
 fn check_outcome(cards: [Card]) {
   needed_height = first_lines_height(cards)
   if first_too_narrow(cards) is some(expected) {
