@@ -1,6 +1,6 @@
-// Prints three product cards: each by itself, aligned as a row, and as the results of a search. The
-// unit of length is a terminal cell. With a proportional font, only the measuring and the drawing
-// would change.
+// Prints three product cards: each by itself, with its price pinned, aligned as a row, and as the
+// results of a search. The unit of length is a terminal cell. With a proportional font, only the
+// measuring and the drawing would change.
 import textcards { Card, Field, FieldLayout, Item, ItemRange, Link }
 import unicode { display_width }
 
@@ -87,6 +87,8 @@ fn main() {
   cards = products.map(product => product.card([]))
   Console.print("Each card by itself:")
   print_row(cards.map(card => textcards.lay_out(card)))
+  Console.print("With the price pinned to the bottom:")
+  print_row(cards.map(card => textcards.lay_out(Card { ..card, pins_last_field: true })))
   Console.print("Aligned as a row:")
   print_row(textcards.lay_out_row(cards))
   Console.print("Search results for: {query}")

@@ -13,6 +13,18 @@ const expected = """
   │                          │ │ [$610] [2 left]          │ │                          │
   │ [$24] [In stock]         │ │ [Free delivery]…         │ │                          │
   └──────────────────────────┘ └──────────────────────────┘ └──────────────────────────┘
+  With the price pinned to the bottom:
+  ┌──────────────────────────┐ ┌──────────────────────────┐ ┌──────────────────────────┐
+  │ Camp kettle              │ │ Four-season expedition   │ │ Wool socks               │
+  │                          │ │ tent with two porches,…  │ │                          │
+  │ Boils a liter in three   │ │                          │ │ Warm when wet.           │
+  │ minutes on any stove,    │ │ Pitches in five minutes, │ │                          │
+  │ and nests inside our     │ │ even in gloves, and has  │ │                          │
+  │ largest pot. Its handle  │ │ stood through… More>     │ │                          │
+  │ stays cool and… More>    │ │                          │ │                          │
+  │                          │ │ [$610] [2 left]          │ │                          │
+  │ [$24] [In stock]         │ │ [Free delivery]…         │ │ [$12] [In stock]         │
+  └──────────────────────────┘ └──────────────────────────┘ └──────────────────────────┘
   Aligned as a row:
   ┌──────────────────────────┐ ┌──────────────────────────┐ ┌──────────────────────────┐
   │ Camp kettle              │ │ Four-season expedition   │ │ Wool socks               │
@@ -39,7 +51,7 @@ const expected = """
   └──────────────────────────┘ └──────────────────────────┘ └──────────────────────────┘
   """
 
-test "the demo prints its cards alone, aligned and as search results" {
+test "the demo prints its cards alone, pinned, aligned and as search results" {
   var stdout = FakeStdout.new()
   code = with Console = edit stdout, Log = FakeLog.new() { main() }
   expect code == 0

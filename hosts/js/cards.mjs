@@ -53,3 +53,16 @@ assert.deepEqual(
 for (const [start, end] of [[3, 3], [5, 4], [9, 11], [-1, 2]]) {
   assert.throws(() => layOut(withHit(start, end)), InvalidArgument);
 }
+
+const word = { items: [{ width: 4 }], lineHeight: 1, ellipsisWidth: 1 };
+const product = { width: 16, height: 10, gap: 1, fields: [word, word] };
+const pinned = { ...product, pinsLastField: true };
+const places = (layouts) => layouts.map(({ top, pieces }) => [top, pieces[0].y]);
+
+assert.deepEqual(places(layOut(product)), [[0, 0], [2, 2]]);
+assert.deepEqual(places(layOut(pinned)), [[0, 0], [9, 9]]);
+assert.deepEqual(layOutRow([pinned, pinned]), [layOut(pinned), layOut(pinned)]);
+assert.throws(() => layOutRow([pinned, product]), {
+  tag: "mismatched",
+  message: "card 1 differs from card 0 in height, gap, pinning, field count or priorities",
+});
