@@ -138,7 +138,11 @@ export fn lay_out(card: Card) -> List<FieldLayout> fails LayoutError {
   claim if succeeds { priorities.are_followed([result], [card]) }
   claim if succeeds { hits.are_in_view([result], [card]) }
   claim if succeeds {
-    spare_room.is_used([result], [card]) and spare_room.is_at_bottom([result], [card])
+    spare_room.is_used([result], [card]) and spare_room.lies_where_asked([result], [card])
+  }
+
+  claim if succeeds and card.pins_last_field and result.last() is some(last) {
+    last.top + last.height == card.height
   }
 
   var row = lay_out_row([card])
@@ -183,7 +187,7 @@ export fn lay_out_row(cards: [Card]) -> List<List<FieldLayout>> fails LayoutErro
   }
 
   claim if succeeds {
-    spare_room.is_used(result, cards) and spare_room.is_at_bottom(result, cards)
+    spare_room.is_used(result, cards) and spare_room.lies_where_asked(result, cards)
   }
 
   claim if succeeds { priorities.are_followed(result, cards) }

@@ -41,6 +41,7 @@ pub spec fn suits_row(card: Card, first: Card) -> Bool {
 spec fn matches(card: Card, first: Card) -> Bool {
   card.height == first.height
     and card.gap == first.gap
+    and card.pins_last_field == first.pins_last_field
     and card.fields.size == first.fields.size
     and every index, field in card.fields { field.priority == first.fields[index].priority }
 }

@@ -5,8 +5,7 @@ import ../rules { frame_of, meets_minimums_above, stacked_height }
 import ../textcards { Card, Field, FieldLayout }
 import ./excerpts { is_choice, needs_last_line }
 
-// No field could do better, even if it were given all the room that's left at the bottom of the
-// row.
+// No field could do better, even if it were given all the room that no field of the row uses.
 pub spec fn is_used(row: [List<FieldLayout>], cards: [Card]) -> Bool {
   opaque
 
@@ -47,13 +46,17 @@ pub spec fn pads_no_field(layouts: [FieldLayout], card: Card) -> Bool {
   }
 }
 
-// Each field starts one gap below the tallest of those before it. An empty one gets no gap.
-pub spec fn is_at_bottom(row: [List<FieldLayout>], cards: [Card]) -> Bool {
+// Each field starts one gap below the tallest of those before it. An empty one gets no gap. But a
+// pinned one has the spare room above it too, so that its tallest ends at the bottom edge.
+pub spec fn lies_where_asked(row: [List<FieldLayout>], cards: [Card]) -> Bool {
   opaque
 
   row.size == cards.size and every at, card in cards {
     every index, layout in row[at] {
-      layout.top + tallest(row, index) == used_height(row, index + 1, card.gap)
+      is_pinned = card.pins_last_field and index == card.fields.size - 1
+      stacked = used_height(row, index + 1, card.gap)
+      stacked <= card.height
+        and layout.top + tallest(row, index) == (if is_pinned { card.height } else { stacked })
     }
   }
 }

@@ -156,12 +156,15 @@ pub proof fn wastes_no_room(row: [List<FieldLayout>], cards: [Card], shares: Sha
     == shares.heights.sum() + cards[0].height - rules.stacked_height(shares.heights, cards[0].gap)
   require every layouts in row {
     layouts.size == shares.heights.size and every index, layout in layouts {
-      layout.top + shares.heights[index]
-        == rules.stacked_height(shares.heights[..index + 1], cards[0].gap)
+      is_pinned = cards[0].pins_last_field and index == layouts.size - 1
+      stacked = rules.stacked_height(shares.heights[..index + 1], cards[0].gap)
+      stacked <= cards[0].height
+        and layout.top + shares.heights[index]
+          == (if is_pinned { cards[0].height } else { stacked })
     }
   }
 
-  claim spare_room.is_used(row, cards) and spare_room.is_at_bottom(row, cards)
+  claim spare_room.is_used(row, cards) and spare_room.lies_where_asked(row, cards)
 
   heights = shares.heights
   left = total - heights.sum()
