@@ -1,5 +1,5 @@
 # textcards
-Shares a card's height among several wrapping text fields, such as a search result's title, summary and details. You measure the words. It hands out the lines, ends each cut field with an ellipsis and its link, and says where to draw everything and what's hidden. It can also keep a search hit in view, and align the fields across a row of cards:
+Shares a card's height among several wrapping text fields, such as a search result's title, summary and details. You measure the words. It hands out the lines, ends each cut field with an ellipsis and its link, and says where to draw everything and what's hidden. It can also keep a search hit in view, pin the last field to the bottom, and align the fields across a row of cards:
 
     ┌──────────────────────────┐ ┌──────────────────────────┐ ┌──────────────────────────┐
     │ Camp kettle              │ │ Four-season expedition   │ │ Wool socks               │
@@ -93,6 +93,29 @@ So a field starts at its first item if it has no hit, or none of the hit can be 
 
 Tall items can make a better excerpt have more lines than a worse one, and yet be no taller. The rule there is that **optional lines never make a field shorter.** If its best excerpt with them is shorter than its best within `min_lines`, it keeps the one within `min_lines`, even if that shows less of the hit. Otherwise the better one wins.
 
+## Pinning the last field to the bottom
+Room that no field uses is normally left at the bottom of the card. Set `pins_last_field`, and it lies above the last field instead, on top of the usual gap. These cards are each laid out by themselves, and all end with their price:
+
+    ┌──────────────────────────┐ ┌──────────────────────────┐ ┌──────────────────────────┐
+    │ Camp kettle              │ │ Four-season expedition   │ │ Wool socks               │
+    │                          │ │ tent with two porches,…  │ │                          │
+    │ Boils a liter in three   │ │                          │ │ Warm when wet.           │
+    │ minutes on any stove,    │ │ Pitches in five minutes, │ │                          │
+    │ and nests inside our     │ │ even in gloves, and has  │ │                          │
+    │ largest pot. Its handle  │ │ stood through… More>     │ │                          │
+    │ stays cool and… More>    │ │                          │ │                          │
+    │                          │ │ [$610] [2 left]          │ │                          │
+    │ [$24] [In stock]         │ │ [Free delivery]…         │ │ [$12] [In stock]         │
+    └──────────────────────────┘ └──────────────────────────┘ └──────────────────────────┘
+
+```stet
+card = Card { width: 128, height: 200, fields: [title, summary, price], pins_last_field: true }
+```
+
+In JavaScript, that's `pinsLastField: true`. The field's `top` and all its pieces move down together, so that its last line ends at the bottom edge. Nothing else changes, and it gets no more room or importance. If it's empty, its `top` is the card's height, and no other field is pinned in its place.
+
+The cards of a row have to make the same choice. **In a row, the pinned field still starts at the same height on every card.** So the tallest ends at the bottom edge, and a shorter or empty one starts level with it.
+
 ## How lines are handed out
 1. Each field with content gets one line, so that it can at least show an ellipsis. An empty field gets no line and no gap.
 2. Fields grow to their `min_lines`, highest `priority` first. That includes the room for any tall items on those lines.
@@ -106,12 +129,12 @@ An item is never split, so a last line gives up whole items to make room for its
 |-|-|
 | `:too_short` | The card can't hold one line of each field with content, and the gaps. In a row, each field needs its tallest line height among the cards where it has content. It gives the height that's needed, so that you can enlarge the card or leave a field out. |
 | `:too_narrow` | A field's ellipsis and link together are wider than the card, even if its text would fit. |
-| `:mismatched` | The cards of a row differ in height, gap, number of fields or priorities. Their widths may differ. |
+| `:mismatched` | The cards of a row differ in height, gap, pinning, number of fields or priorities. Their widths may differ. |
 
 Time grows about in step with the input. A field of a million words takes around 0.2 s, or 2 s from JavaScript. With a hit, it takes 0.3 to 1 s, or 5 to 7 s from JavaScript, wherever the hit lies, however long it is and however tall the card. Equally important fields that compete for room are each searched again, about once for each doubling of the card's height. So three fields with hits and 200,000 words each, on a card of 200,000 lines, take 2.5 s.
 
 ## What's proved
-These hold for both calls, on every input. The claims are in textcards.stet, and rules.stet and rules/ define their terms, without calling any of the code that they judge.
+These hold for both calls, on every input, pinned or not. The claims are in textcards.stet, and rules.stet and rules/ define their terms, without calling any of the code that they judge.
 
 **The spec's rules**
 - Each end of a field has an ellipsis exactly when something is hidden there.
@@ -127,10 +150,11 @@ These hold for both calls, on every input. The claims are in textcards.stet, and
 - `line_count` is the number of lines that have pieces on them, and is at most `max_lines`. `height` is those lines' total.
 - A link is there, once and last, exactly when it's due.
 - Every piece is inside the card, and no two on a card overlap.
-- Each field starts at the same height on every card of a row, one gap below the tallest of the fields above it. A field that's empty on every card takes no room and no gap.
+- Each field starts at the same height on every card of a row. Unless it's pinned, that's one gap below the tallest of the fields above it. A field that's empty on every card takes no room and no gap.
+- A pinned field ends at the card's bottom edge, and is never higher than it would be by that rule. In a row, it's the tallest of them that ends there.
 
 **Spare room**
-- Each field shows the best excerpt that it could even with all the room that's left at the bottom of the row, and comes as near to its minimum as that excerpt's next item lets it. The exceptions are what `max_lines` or a more important field's minimum forbids, and optional lines that would make a field with a hit shorter.
+- Each field shows the best excerpt that it could even with all the room that no field of the row uses, and comes as near to its minimum as that excerpt's next item lets it. The exceptions are what `max_lines` or a more important field's minimum forbids, and optional lines that would make a field with a hit shorter.
 - No field is padded: with one line fewer, it would show less or be below its minimum.
 
 **Priorities**
@@ -145,6 +169,7 @@ All of these are among the excerpts that refit only their last line. In a row, a
 
 ## What's only tested
 - Which of several equally important fields gets room that each could use. Random rows with tall items, with and without hits, are compared with a slow model.
+- That a card shows just the same pinned as unpinned. Each is proved to follow every rule above, but the two are only compared on random rows.
 - The wording of a failure's message, the JavaScript build, and that large inputs are laid out in good time.
 
 The ranges of lengths, line counts and hits are checked at run time. In Stet a bad one panics where you build it, and in JavaScript the call throws.
