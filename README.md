@@ -136,13 +136,17 @@ Time grows about in step with the input. A field of a million words takes around
 ## What's proved
 These hold for both calls, on every input, pinned or not. The claims are in textcards.stet, and rules.stet and rules/ define their terms, without calling any of the code that they judge.
 
+A field's *required* lines are its first `min_lines`, and any others are *optional*. Its *room* is its height, or in a row the most that it takes on any card. *Spare room* is what no field or gap takes.
+
+Where a rule says what a field could show, it assumes that each line is filled before the next, and that only the last is cut. Breaking a line early might fit more, as by putting two tall items together, but that's never tried.
+
 **The spec's rules**
 - Each end of a field has an ellipsis exactly when something is hidden there.
 - Its three ranges together are its content, in order, and the items drawn are the shown ones, once each and in order.
 - No field has an optional line while a more important one in the row is below its minimum, as that's described above.
 
 **Hits**
-- If some excerpt could show the whole hit within the field's room and its lines, or its `min_lines` if that's more, the whole hit is shown.
+- The whole hit is shown if it could be within the room and the number of lines that the field got, or its `min_lines` if that's more.
 - A field never starts after its hit's first item, and hides its start only if it shows some of the hit.
 
 **What's drawn**
@@ -150,18 +154,19 @@ These hold for both calls, on every input, pinned or not. The claims are in text
 - `line_count` is the number of lines that have pieces on them, and is at most `max_lines`. `height` is those lines' total.
 - A link is there, once and last, exactly when it's due.
 - Every piece is inside the card, and no two on a card overlap.
-- Each field starts at the same height on every card of a row. Unless it's pinned, that's one gap below the tallest of the fields above it. A field that's empty on every card takes no room and no gap.
+- Each field starts at the same height on every card of a row. Unless it's pinned, that's one gap below the room of the field above it. A field that's empty on every card takes no room and no gap.
 - A pinned field ends at the card's bottom edge, and is never higher than it would be by that rule. In a row, it's the tallest of them that ends there.
 
 **Spare room**
-- Each field shows the best excerpt that it could even with all the room that no field of the row uses, and comes as near to its minimum as that excerpt's next item lets it. The exceptions are what `max_lines` or a more important field's minimum forbids, and optional lines that would make a field with a hit shorter.
+- Given all the spare room, no field could show a better excerpt, or come nearer to its minimum by starting the line that its next item belongs on. Lines that `max_lines` or a more important field's minimum forbids don't count.
+  - The only other exception is that a field with a hit does without optional lines that would make it shorter. **So a field with a tall item can be cut, and even hide its whole hit, on a card with room to spare.**
 - No field is padded: with one line fewer, it would show less or be below its minimum.
 
 **Priorities**
-- No field could show a better excerpt within its `min_lines`, or bring the same one nearer to them in that way, even with the spare room, the room that optional lines add to every other field, and that of all but the first line of each less important field.
-- No field would show anything different, even with the spare room and the room that optional lines add to every less important field.
+- Required lines come first. No field could do better on its required lines, even with the spare room, the room that optional lines add to every other field, and all but the first line of each less important field.
+- Optional lines go by priority. No field would show anything different, even with the spare room and the room that optional lines add to every less important field.
 
-All of these are among the excerpts that refit only their last line. In a row, a field's room is the most that it takes on any card.
+Room that a field could fill with its required lines doesn't count as added. So a field with a hit may get room for a tall item, and then spend it on several plain lines that show more of the hit, while a more important field stays cut.
 
 **Refusals**
 - A card or a row is refused exactly when the table above says, so never for a hit. The failure names the first card and field at fault, or the exact height that's needed. For a field that's too wide, it gives the exact width too.
