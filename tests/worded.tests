@@ -16,11 +16,13 @@ pub fn with_hit(start: Size, end: Size) -> Field {
   Field { ..field_of(numbers), hit: ItemRange { start, end } }
 }
 
-pub fn reading(layout: FieldLayout) -> Text {
+pub fn reading(layout: FieldLayout) -> Text { reading_of(layout, numbers) }
+
+pub fn reading_of(layout: FieldLayout, words: [Text]) -> Text {
   var lines = List<Text>.filled(layout.line_count, "")
   for piece in layout.pieces {
     label: Str = match piece.kind {
-      :item(index) => numbers[index]
+      :item(index) => words[index]
       :ellipsis => "…"
       :link => "More"
     }

@@ -1,0 +1,124 @@
+// Examples of fields that have both a hit and a picture, so that a better excerpt can be shorter.
+import ../textcards { Card, Field, ItemRange, Length, LineCount, lay_out, lay_out_row }
+import ./worded { field_of, more, reading_of }
+
+// A field, and the words that it was measured from.
+data Passage { words: List<Text>, field: Field }
+
+// "PIC" is 3 tall, and "PICTURE" is 5 tall. `hit` is some of the words of `text`.
+fn passage(text: Str, hit: Str = "", priority: Int = 0, min_lines: LineCount = 1) -> Passage {
+  words = text.words().map(word => "{word}")
+  var field = Field { ..field_of(words), priority, min_lines }
+  for index, word in words {
+    field.items[index].height = match word {
+      "PIC" => 3
+      "PICTURE" => 5
+      else => 1
+    }
+  }
+
+  if not hit.is_empty() {
+    offset = text.find_bytes(hit) else panic("the hit is in the text")
+    start = text[..offset].words().count()
+    field.hit = ItemRange { start, end: start + hit.words().count() }
+  }
+
+  Passage { words, field }
+}
+
+fn numbers(priority: Int = 0, min_lines: LineCount = 1) -> Passage {
+  passage("one two three four five six seven eight nine ten", "", priority, min_lines)
+}
+
+fn summary(priority: Int = 1) -> Passage {
+  var result = passage("PIC one two three four five waterproof tent", "waterproof", priority)
+  result.field.max_lines = 2
+  result.field.link = more
+  result
+}
+
+const its_hit = "…three four five / waterproof… More"
+const its_picture = "PIC one… More"
+const one_line = "one two three…"
+const two_lines = "one two three / four five six…"
+
+fn card(height: Length, passages: [Passage]) -> Card {
+  Card { width: 16, height, fields: passages.map(one => one.field) }
+}
+
+// Returns each field's top, height and text.
+fn shown(height: Length, passages: [Passage]) -> List<(Int, Int, Text)> {
+  layouts = lay_out(card(height, passages))
+  List.filled_by(layouts.size, index => {
+    layout = layouts[index]
+    (layout.top, layout.height, reading_of(layout, passages[index].words))
+  })
+}
+
+test "a taller card doesn't hide a hit behind a picture" {
+  expect shown(each(2, 3, 100), [summary()]) == [(0, 2, its_hit)]
+}
+
+test "a pinned field ends at the bottom edge after it gives up room" {
+  expect lay_out(Card { ..card(100, [summary()]), pins_last_field: true })[0].top == 98
+}
+
+test "text that fits stays whole on a taller card" {
+  gallery = passage("one two three PICTURE PICTURE tent", "tent", min_lines: 2)
+  expect shown(each(7, 10, 100), [gallery]) == [(0, 7, "one two three / PICTURE PICTURE / tent")]
+}
+
+test "naming a hit that's already in view changes nothing" {
+  first = passage("one two three four five PIC", each("", "five"), priority: 1)
+  expect shown(4, [first, numbers(min_lines: 2)])
+    == [(0, 2, "one two three / four five…"), (2, 2, two_lines)]
+}
+
+test "room that's given up goes to a less important minimum" {
+  expect shown(4, [summary(), numbers(min_lines: 3)]) == [(0, 2, its_hit), (2, 2, two_lines)]
+}
+
+test "room that's given up goes to a more important optional line" {
+  expect shown(4, [numbers(priority: 2), summary()]) == [(0, 2, two_lines), (2, 2, its_hit)]
+}
+
+test "room that's given up goes to minimums before optional lines" {
+  expect shown(5, [numbers(priority: 2), summary(), numbers(min_lines: 2)])
+    == [(0, 1, one_line), (1, 2, its_hit), (3, 2, two_lines)]
+}
+
+test "a field that's held back gets no optional line, even one that would save room" {
+  title = passage("one two three PICTURE", priority: 2, min_lines: 3)
+  expect shown(6, [title, summary()]) == [(0, 2, "one two three / …"), (2, 3, its_picture)]
+}
+
+test "a row gives up only the room that none of its cards uses" {
+  (beside, top) = each(("tent", 2), ("PIC tent", 3))
+  sale = passage("sale")
+  row = lay_out_row([card(6, [summary(), sale]), card(6, [passage(beside, priority: 1), sale])])
+  expect row.map(layouts => layouts[1].top) == [top, top]
+  expect reading_of(row[0][0], summary().words) == its_hit and row[0][0].height == 2
+}
+
+test "room that a field wins for a picture is its own to spend on plain lines" {
+  text = "waterproof four person tents with two porches"
+  first = each(numbers(priority: 1), numbers(priority: -1, min_lines: 3))
+  expect shown(4, [first, passage("PIC {text}", text)])
+    == [(0, 1, one_line), (1, 3, "…waterproof four / person tents / with two porches")]
+}
+
+test "prices of different heights start level in a pinned row" {
+  prices = [passage("$12"), passage("$610 with free delivery")]
+  row = lay_out_row(prices.map(price => Card { ..card(10, [price]), pins_last_field: true }))
+  expect row.map(layouts => layouts[0].top) == [8, 8]
+}
+
+test "an ellipsis alone counts toward a minimum" {
+  expect shown(5, [passage("PICTURE tent", priority: 1), numbers()])
+    == [(0, 1, "…"), (1, 4, "one two three / four five six / seven eight nine / ten")]
+}
+
+test "an excerpt doesn't start after its hit's first item, even one that's too large" {
+  guide = passage("our internationalization guide is here", "internationalization guide")
+  expect shown(100, [guide]) == [(0, 1, "our…")]
+}
