@@ -5,30 +5,41 @@ import ../layout/fitting { Fit, fit_of }
 import ../layout/wrapping { Frame }
 import ../rules { frame_of }
 import ../textcards { Card, Field, FieldLayout }
-import ./excerpts { is_excerpt }
-import ./spare_room { tallest }
+import ./excerpts { is_allowed, is_excerpt }
+import ./spare_room { may_have_optional, tallest, used_height }
 
 pub spec fn are_in_view(row: [List<FieldLayout>], cards: [Card]) -> Bool {
   opaque
 
   row.size == cards.size and every at, card in cards {
     row[at].size == card.fields.size and every index, field in card.fields {
-      is_in_view(fit_of(row[at][index]), field, frame_of(card), tallest(row, index))
+      is_in_view(
+        fit_of(row[at][index]),
+        field,
+        frame_of(card),
+        tallest(row, index) + card.height - used_height(row, card.fields.size, card.gap),
+        may_have_optional(field.priority, row, cards),
+      )
     }
   }
 }
 
-// The field shows its whole hit if any excerpt could, in `room` and as many lines as it has or its
-// minimum. And it hides its start only to show some of the hit.
-pub spec fn is_in_view(shown: Fit, field: Field, frame: Frame, room: Int) -> Bool {
+// The field shows its whole hit if any excerpt could, in `room` and the lines that it's allowed.
+// And it hides its start only to show some of the hit.
+pub spec fn is_in_view(
+  shown: Fit,
+  field: Field,
+  frame: Frame,
+  room: Int,
+  allows_optional: Bool,
+) -> Bool {
   opaque
 
   hit = field.hit else return shown.start == 0
   shown.start <= hit.start and (shown.start == 0 or shown.end > hit.start) and every other: Fit {
     if is_excerpt(other, field, frame)
         and other.end >= hit.end
-        and other.line_count <= max(shown.line_count, field.min_lines)
-        and other.height <= room {
+        and is_allowed(other, field, room, allows_optional) {
       shown.end >= hit.end
     }
   }
@@ -43,7 +54,7 @@ pub proof fn choice_is_in_view(
 ) {
   require excerpts.is_choice(fit, field, frame, room, allows_optional)
   require fitting.least_width(field) <= frame.width
-  claim is_in_view(fit, field, frame, room)
+  claim is_in_view(fit, field, frame, room, allows_optional)
 
   prove if field.hit is not none {
     field.line_height <= room

@@ -3,7 +3,7 @@
 import ../layout/fitting { fit_of }
 import ../rules { frame_of, meets_minimums_above, stacked_height }
 import ../textcards { Card, Field, FieldLayout }
-import ./excerpts { is_choice, needs_last_line }
+import ./excerpts { is_best, needs_last_line }
 
 // No field could do better, even if it were given all the room that no field of the row uses.
 pub spec fn is_used(row: [List<FieldLayout>], cards: [Card]) -> Bool {
@@ -22,7 +22,7 @@ pub spec fn is_used(row: [List<FieldLayout>], cards: [Card]) -> Bool {
   }
 }
 
-// The field shows just what it should if it had all of `room`.
+// The field shows the best excerpt that all of `room` could hold.
 pub spec fn makes_most_of(
   room: Int,
   allows_optional: Bool,
@@ -32,7 +32,7 @@ pub spec fn makes_most_of(
 ) -> Bool {
   opaque
 
-  is_choice(fit_of(layout), field, frame_of(card), room, allows_optional)
+  is_best(fit_of(layout), field, frame_of(card), room, allows_optional)
 }
 
 pub spec fn may_have_optional(priority: Int, row: [List<FieldLayout>], cards: [Card]) -> Bool {

@@ -29,6 +29,32 @@ pub fn with_hits(edit rng: Rng, take cards: List<Card>) -> List<Card> {
   cards
 }
 
+// Returns a crowded row with hits, short lines and many tall items, so that a field's better
+// excerpt is often a shorter one.
+pub fn picture_row(edit rng: Rng) -> List<Card> {
+  priorities = List.filled_by(1 + rng.below(5), _ => rng.below(4))
+  height = priorities.size + rng.below(4 * priorities.size + 4)
+  cards = List.filled_by(1 + rng.below(4) / 3, _ => {
+    Card {
+      width: 10,
+      height,
+      fields: priorities.map(priority => picture_field(edit rng, priority)),
+    }
+  })
+
+  with_hits(edit rng, cards)
+}
+
+fn picture_field(edit rng: Rng, priority: Int) -> Field {
+  items = List.filled_by(4 + rng.below(5), _ => Item {
+    width: 2 + rng.below(9),
+    height: if rng.below(3) == 0 { 3 + rng.below(5) } else { none },
+  })
+
+  line_height = 1 + rng.below(6) / 5
+  Field { ..random_field(edit rng, priority), items, line_height }
+}
+
 fn random_field(edit rng: Rng, priority: Int) -> Field {
   min_lines = 1 + rng.below(3)
   link = Link {

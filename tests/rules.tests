@@ -4,7 +4,7 @@ import ../textcards {
   Card, Field, FieldLayout, ItemRange, LayoutError, Piece, PieceKind, TooNarrow, TooShort,
 }
 import ./plain
-import ./random_cards { random_row, with_hits }
+import ./random_cards { picture_row, random_row, with_hits }
 
 test "every rule holds on random rows" (seed: u64) {
   var rng = random.new(seed)
@@ -14,6 +14,11 @@ test "every rule holds on random rows" (seed: u64) {
 test "every rule holds on random rows with hits" (seed: u64) {
   var rng = random.new(seed)
   for _ in 0..40 { check_outcome(with_hits(edit rng, random_row(edit rng, 3))) }
+}
+
+test "every rule holds on random rows with hits and pictures" (seed: u64) {
+  var rng = random.new(seed)
+  for _ in 0..40 { check_outcome(picture_row(edit rng)) }
 }
 
 // Random rows are small, but generated values reach the ends of their types' ranges.
@@ -234,12 +239,11 @@ fn check_sharing(cards: [Card], row: [List<FieldLayout>]) {
       allowed = if is_blocked { field.min_lines } else { field.max_lines else Int.max_value() }
       shown = plain.excerpt_of(row[at][index])
       expect shown.line_count <= allowed
-      expect ways[at][index].choice(tallest(row, index) + spare, not is_blocked) == shown
+      room = tallest(row, index) + spare
+      expect ways[at][index].best(allowed, room) == shown
       if field.hit is some(hit) and shown.end < hit.end {
         expect not ways[at][index].excerpts.any(one => {
-          one.end >= hit.end
-            and one.line_count <= shown.line_count
-            and one.height <= tallest(row, index)
+          one.end >= hit.end and one.line_count <= allowed and one.height <= room
         })
       }
     }

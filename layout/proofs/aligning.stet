@@ -80,7 +80,13 @@ pub proof fn chooses_well(row: [List<FieldLayout>], cards: [Card], shares: Share
   prove every at, card in cards {
     every index, field in card.fields {
       excerpts.needs_last_line(fit_of(row[at][index]), field, frame_of(card))
-        and hits.is_in_view(fit_of(row[at][index]), field, frame_of(card), shares.heights[index])
+        and hits.is_in_view(
+          fit_of(row[at][index]),
+          field,
+          frame_of(card),
+          shares.heights[index],
+          field.priority >= shares.cutoff,
+        )
         and (row[at][index].line_count <= field.min_lines
           or spare_room.may_have_optional(field.priority, row, cards))
     }
