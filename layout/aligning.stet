@@ -4,7 +4,7 @@ part proofs/aligning
 
 import ../rules { frame_of }
 import ../rules/drawing
-import ../rules/excerpts { asks_for, is_choice, is_sated, wants }
+import ../rules/excerpts { asks_for, is_best, is_sated, uses_all_of }
 import ../rules/hits
 import ../rules/priorities { kept_from }
 import ../rules/refusals { first_line_height }
@@ -73,12 +73,12 @@ pub fn Demands.height_used(self, index: Size, room: Int, allows_optional: Bool) 
   for at, card in @cards {
     invariant every done in 0..at {
       every more in height + 1..=room {
-        not wants(more, @cards[done].fields[index], frame_of(@cards[done]), allows_optional)
+        not uses_all_of(more, @cards[done].fields[index], frame_of(@cards[done]), allows_optional)
       }
     }
 
-    fit = @options[at][index].choose(card.fields[index], room, allows_optional)
-    proof excerpts.choice_uses_all_it_can(
+    fit = @options[at][index].best_fit(card.fields[index], room, allows_optional)
+    proof excerpts.best_uses_all_it_can(
       fit,
       card.fields[index],
       frame_of(card),
@@ -108,8 +108,8 @@ pub fn Demands.is_below_minimum(self, index: Size, height: Int) -> Bool {
     field = card.fields[index]
     if field.min_lines == 1 { continue }  // Its first line is always granted.
     options = @options[at][index]
-    fit = options.choose(field, height, true)
-    proof choice_decides_minimum(fit, field, options.frame, height)
+    fit = options.best_fit(field, height, true)
+    proof best_decides_minimum(fit, field, options.frame, height)
     if options.is_below_minimum(field, fit) { return true }
   }
 
@@ -129,7 +129,7 @@ pub fn Demands.place_card(
   proved require every index, height in heights { height >= first_line_height(@cards, index) }
   proved require placing.are_stacked(tops, heights, @cards[at].height)
   claim is_sound(result, @cards[at], tops)
-  claim has_choices(result, @cards[at], heights, cutoff)
+  claim shows_the_best(result, @cards[at], heights, cutoff)
 
   card = @cards[at]
   List.filled_by(card.fields.size, index => {
@@ -147,13 +147,13 @@ fn place_field(
 ) -> FieldLayout {
   proved require options.are_for(field) and share >= fitting.least_height(field)
   proved require 0 <= top and top + share <= max_length
-  claim is_choice(fit_of(result), field, options.frame, share, allows_optional)
+  claim is_best(fit_of(result), field, options.frame, share, allows_optional)
   claim result.top == top and result.height <= share
   claim rules.has_ellipsis_exactly_if_cut(result) and rules.accounts_for_content(result, field)
   claim rules.holds_its_pieces(result, options.frame.width)
   claim drawing.draws_field(result, field, options.frame)
 
-  fit = options.choose(field, share, allows_optional)
+  fit = options.best_fit(field, share, allows_optional)
   placing.place(field, options.frame, fit, top)
 }
 
@@ -196,7 +196,7 @@ spec fn is_too_low(height: Int, field: Field, frame: Frame) -> Bool {
   opaque
 
   any fit: Fit {
-    is_choice(fit, field, frame, height, true) and rules.is_below_minimum(fit, field, frame)
+    is_best(fit, field, frame, height, true) and rules.is_below_minimum(fit, field, frame)
   }
 }
 
@@ -209,11 +209,16 @@ pub spec fn is_sound(layouts: [FieldLayout], card: Card, tops: [Int]) -> Bool {
     and every index, layout in layouts { layout.top == tops[index] }
 }
 
-pub spec fn has_choices(layouts: [FieldLayout], card: Card, heights: [Int], cutoff: Int) -> Bool {
+pub spec fn shows_the_best(
+  layouts: [FieldLayout],
+  card: Card,
+  heights: [Int],
+  cutoff: Int,
+) -> Bool {
   layouts.size == card.fields.size
     and heights.size == layouts.size
     and every index, field in card.fields {
-      is_choice(
+      is_best(
         fit_of(layouts[index]),
         field,
         frame_of(card),

@@ -4,7 +4,7 @@
 part proofs/fitting
 
 import ../rules { has_content, stops_short }
-import ../rules/excerpts { is_best, is_choice, is_excerpt, needs_last_line }
+import ../rules/excerpts { is_best, is_excerpt, needs_last_line }
 import ../rules/typesetting {
   can_end, height_of, line_start, line_top, run_height, width_with_ending,
 }
@@ -42,22 +42,8 @@ pub fn Options.new(field: Field, frame: Frame) -> Options {
   }
 }
 
-// Returns what the field shows in `room`. That's its best excerpt, unless optional lines would make
-// it shorter. By then the others' minimums are settled, so it would be too late to pass the room
-// on.
-pub fn Options.choose(self, field: Field, room: Int, allows_optional: Bool) -> Fit {
-  proved require @are_for(field) and room >= least_height(field)
-  claim is_choice(result, field, @frame, room, allows_optional)
-
-  best = @best_fit(field, room, allows_optional)
-  proof required_opening_is_no_taller(self, best, field, room, allows_optional)
-  if field.hit is none or best.line_count <= field.min_lines { return best }
-  required = @best_fit(field, room, false)
-  if best.height < required.height { required } else { best }
-}
-
 // Returns the best excerpt that's no taller than `room`.
-fn Options.best_fit(self, field: Field, room: Int, allows_optional: Bool) -> Fit {
+pub fn Options.best_fit(self, field: Field, room: Int, allows_optional: Bool) -> Fit {
   proved require @are_for(field) and room >= least_height(field)
   claim is_best(result, field, @frame, room, allows_optional)
 

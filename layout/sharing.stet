@@ -13,6 +13,10 @@ import ./aligning { Demands, can_grow_to, lacks_minimum }
 // A height for each field, and the lowest priority that may have optional lines.
 pub data Shares { heights: List<Int>, cutoff: Int }
 
+// The lowest priority that had its turn, and whether a field that had one has room that it doesn't
+// use.
+data Round { cutoff: Int, leaves_room_unused: Bool }
+
 // Asks that the field at `index` grow to `height`.
 data Request { index: Size, height: Int }
 
@@ -28,6 +32,11 @@ pub fn least_height(first_lines: [Int], gap: Int) -> Int {
 }
 
 // `spare` is the room that's left once each field has its first line.
+//
+// A round of required lines and a round of optional ones are usually enough. But a field may win
+// room for a tall item, and then find a better excerpt that's shorter. Others may have a better
+// right to that room than to what they were given, so the required round starts again, and this
+// time each field gives up such room as soon as it has won it.
 pub fn share(demands: Demands, take first_lines: List<Int>, spare: Int) -> Shares {
   proved require demands.are_sound() and first_lines == firsts_of(demands.cards)
   proved require can_grow(first_lines, spare, demands.cards)
@@ -38,13 +47,27 @@ pub fn share(demands: Demands, take first_lines: List<Int>, spare: Int) -> Share
 
   ranks = demands.priorities()
   order = most_important_first(ranks)
-  var heights = first_lines, left = spare
-  _ = grant_in_order(demands, order, ranks, false, edit heights, edit left)
-  spec middle = heights
-  cutoff = grant_in_order(demands, order, ranks, true, edit heights, edit left)
-  shares = Shares { heights, cutoff }
-  proof rounds_follow_priorities(demands.cards, middle, shares, shares.heights.sum() + left)
-  shares
+
+  // The fields before `start` in the order have won their room, and given up what they don't use.
+  // The others have only their first lines.
+  var held = first_lines, left = spare, start = 0, should_try = true
+  loop {
+    if should_try {
+      var heights = held, rest = left
+      _ = grant_in_order(demands, order, start, ranks, false, edit heights, edit rest)
+      round = grant_in_order(demands, order, 0, ranks, true, edit heights, edit rest)
+      if not round.leaves_room_unused { return Shares { heights, cutoff: round.cutoff } }
+      keep_minimums(demands, order[..start], heights, edit held, edit left)
+    }
+
+    tier = tier_at(order, ranks, start)
+    _ = grant(demands, tier, false, edit held, edit left)
+    pass_on_unused(demands, tier, edit held, edit left)
+    start += tier.size
+
+    // While a field is below its minimum, those after it may not use optional lines to save room.
+    should_try = start == order.size or any_is_below_minimum(demands, tier, held)
+  }
 }
 
 // Returns the indexes of the priorities, with equal ones still in order.
@@ -57,22 +80,33 @@ fn most_important_first(ranks: [Int]) -> List<Size> {
   keyed.map(pair => pair.1)
 }
 
-// Gives the fields all that they can use, the most important first. Optional lines stop at the
-// first priority where a field is left below its minimum. Returns the lowest priority that had its
-// turn.
+// Returns the fields from `start` in the order that are equally important.
+fn tier_at(order: [Size], ranks: [Int], start: Int) -> [Size] {
+  priority = ranks[order[start]]
+  end = order.partition_point(index => ranks[index] >= priority)
+  order[start..end]
+}
+
+fn any_is_below_minimum(demands: Demands, tier: [Size], heights: [Int]) -> Bool {
+  tier.any(index => demands.is_below_minimum(index, heights[index]))
+}
+
+// Gives the fields from `first` in the order all that they can use. Optional lines stop at the
+// first priority where a field is left below its minimum.
 fn grant_in_order(
   demands: Demands,
   order: [Size],
+  first: Int,
   ranks: [Int],
   allows_optional: Bool,
   edit heights: [Int],
   edit left: Int,
-) -> Int {
+) -> Round {
   proved require demands.are_sound() and can_grow(heights, left, demands.cards)
   proved require ranks.size == heights.size and is_order(order, ranks)
   claim is_growth(heights, left, old heights, old left, demands.cards, allows_optional)
   claim had_turns(
-    result,
+    result.cutoff,
     ranks,
     old heights,
     heights,
@@ -81,13 +115,13 @@ fn grant_in_order(
     allows_optional,
   )
   claim if allows_optional {
-    is_cutoff(result, ranks, heights, demands.cards)
+    is_cutoff(result.cutoff, ranks, heights, demands.cards)
   } else {
-    result == Int.min_value()
+    result.cutoff == Int.min_value()
   }
 
   spec total = heights.sum() + left
-  var start = 0
+  var start = first, leaves_room_unused = false
   while start < order.size {
     decreases order.size - start
     invariant 0 <= start <= order.size
@@ -109,11 +143,10 @@ fn grant_in_order(
     }
 
     priority = ranks[order[start]]
-    end = order.partition_point(index => ranks[index] >= priority)
-    proof tier_is_whole(order, ranks, start, end)
-    tier = order[start..end]
+    tier = tier_at(order, ranks, start)
+    end = start + tier.size
     spec before = heights
-    grant(demands, tier, allows_optional, edit heights, edit left)
+    if grant(demands, tier, allows_optional, edit heights, edit left) { leaves_room_unused = true }
     proof one_more_had_turn(
       priority,
       lowest_done(order, ranks, end),
@@ -125,25 +158,26 @@ fn grant_in_order(
       demands.cards,
       allows_optional,
     )
-    if allows_optional and tier.any(index => demands.is_below_minimum(index, heights[index])) {
-      return priority
+    if allows_optional and any_is_below_minimum(demands, tier, heights) {
+      return Round { cutoff: priority, leaves_room_unused }
     }
 
     start = end
   }
 
-  Int.min_value()
+  Round { cutoff: Int.min_value(), leaves_room_unused }
 }
 
 // Gives some equally important fields all that they can use of what's left. `grow_evenly` settles
-// their ties, and the loop after it is what the claims rest on.
+// their ties, and the loop after it is what the claims rest on. Returns whether any of them has
+// more than it would use.
 fn grant(
   demands: Demands,
   tier: [Size],
   allows_optional: Bool,
   edit heights: [Int],
   edit left: Int,
-) {
+) -> Bool {
   proved require demands.are_sound() and can_grow(heights, left, demands.cards)
   proved require every index in tier { index < heights.size }
   claim is_growth(heights, left, old heights, old left, demands.cards, allows_optional)
@@ -156,12 +190,61 @@ fn grant(
     grow_evenly(demands, tier, allows_optional, edit heights, edit left)
   }
 
+  var leaves_room_unused = false
   for index in tier {
     invariant is_growth(heights, left, old heights, old left, demands.cards, allows_optional)
 
     height = demands.height_used(index, heights[index] + left, allows_optional)
+    if height < heights[index] { leaves_room_unused = true }
     grow_if_it_fits(Request { index, height }, edit heights, edit left)
   }
+
+  leaves_room_unused
+}
+
+// Takes back the room that some equally important fields won for their required lines, and wouldn't
+// use with optional ones. Each in turn may then win more of it, and keeps only what it would use.
+fn pass_on_unused(demands: Demands, tier: [Size], edit heights: [Int], edit left: Int) {
+  for index in tier {
+    used = demands.height_used(index, heights[index], true)
+    left += heights[index] - used
+    heights[index] = used
+  }
+
+  for index in tier {
+    won = demands.height_used(index, heights[index] + left, false)
+    if won <= heights[index] { continue }
+    height = demands.height_used(index, won, true)
+    grow_if_it_fits(Request { index, height }, edit heights, edit left)
+  }
+}
+
+// Some of these fields may have needed optional lines to get past their minimums, as they did in
+// `enough`. They keep just those lines, since without them no less important field could give up
+// room.
+fn keep_minimums(
+  demands: Demands,
+  indexes: [Size],
+  enough: [Int],
+  edit heights: [Int],
+  edit left: Int,
+) {
+  for index in indexes {
+    if not demands.is_below_minimum(index, heights[index]) { continue }
+    height = least_with_minimum(demands, index, heights[index], enough[index])
+    grow_if_it_fits(Request { index, height }, edit heights, edit left)
+  }
+}
+
+// Returns the height at which a field gets past its minimum, by halving the distance between two.
+fn least_with_minimum(demands: Demands, index: Size, too_low: Int, enough: Int) -> Int {
+  var low = too_low, high = enough
+  while high - low > 1 {
+    middle = (low + high) / 2
+    if demands.is_below_minimum(index, middle) { low = middle } else { high = middle }
+  }
+
+  high
 }
 
 // Has the effect of granting each height that the fields ask for, the lowest first, if it fits. A

@@ -76,29 +76,6 @@ pub spec fn is_best(
     and is_unbeaten(fit, field, frame, room, allows_optional)
 }
 
-// `fit` is the best excerpt. But if that has optional lines, and is shorter than the best without
-// them, `fit` is the best without them. Only a hit can bring that about.
-pub spec fn is_choice(
-  fit: Fit,
-  field: Field,
-  frame: Frame,
-  room: Int,
-  allows_optional: Bool,
-) -> Bool {
-  opaque
-
-  any best: Fit {
-    is_best(best, field, frame, room, allows_optional) and any required: Fit {
-      is_best(required, field, frame, room, false)
-        and if best.height < required.height {
-          fit == required and field.hit is not none
-        } else {
-          fit == best
-        }
-    }
-  }
-}
-
 // The field wouldn't pass on any of this height.
 pub spec fn uses_all_of(height: Int, field: Field, frame: Frame, allows_optional: Bool) -> Bool {
   opaque
@@ -108,16 +85,13 @@ pub spec fn uses_all_of(height: Int, field: Field, frame: Frame, allows_optional
   }
 }
 
-pub spec fn wants(height: Int, field: Field, frame: Frame, allows_optional: Bool) -> Bool {
-  uses_all_of(height, field, frame, false) or uses_all_of(height, field, frame, allows_optional)
-}
-
 // On one of the cards, the field at `index` would use all of this height.
 pub spec fn asks_for(height: Int, cards: [Card], index: Int, allows_optional: Bool) -> Bool {
   opaque
 
   any card in cards {
-    card.fields.get(index) is some(field) and wants(height, field, frame_of(card), allows_optional)
+    card.fields.get(index) is some(field)
+      and uses_all_of(height, field, frame_of(card), allows_optional)
   }
 }
 
@@ -199,53 +173,17 @@ pub proof fn no_line_is_blank(fit: Fit, field: Field, frame: Frame, number: Int)
   }
 }
 
-pub proof fn choice_uses_all_it_can(
-  fit: Fit,
-  field: Field,
-  frame: Frame,
-  room: Int,
-  allows_optional: Bool,
-) {
-  require is_choice(fit, field, frame, room, allows_optional)
-  claim is_excerpt(fit, field, frame)
-    and needs_last_line(fit, field, frame)
-    and is_allowed(fit, field, room, allows_optional)
-  claim wants(fit.height, field, frame, allows_optional)
-  claim every height in fit.height + 1..=room { not wants(height, field, frame, allows_optional) }
-
-  prove every best: Fit {
-    every allows: Bool {
-      if is_best(best, field, frame, room, allows) {
-        uses_all_of(best.height, field, frame, allows) and every height in best.height + 1..=room {
-          not uses_all_of(height, field, frame, allows)
-        }
-      }
-    }
-  } by {
-    best_uses_all_it_can(best, field, frame, room, allows)
-  }
-}
-
-pub proof fn choice_is_unique(fit: Fit, field: Field, frame: Frame, room: Int) {
-  require is_choice(fit, field, frame, room, true)
+pub proof fn only_one_is_best(fit: Fit, field: Field, frame: Frame, room: Int) {
+  require is_best(fit, field, frame, room, true)
   claim every other: Fit {
-    if is_choice(other, field, frame, room, true) { other == fit }
-  }
-
-  prove every a: Fit {
-    every b: Fit {
-      every allows: Bool {
-        if is_best(a, field, frame, room, allows) and is_best(b, field, frame, room, allows) {
-          a == b
-        }
-      }
-    }
+    if is_best(other, field, frame, room, true) { other == fit }
   } by {
-    best_is_unique(a, b, field, frame, room, room, allows)
+    best_is_unique(other, fit, field, frame, room, room, true)
   }
 }
 
-proof fn best_stays_best(
+// Room that a field has no use for wouldn't change what it shows.
+pub proof fn best_stays_best(
   fit: Fit,
   field: Field,
   frame: Frame,
@@ -263,32 +201,8 @@ proof fn best_stays_best(
   }
 }
 
-// Room that a field doesn't want wouldn't change what it shows.
-pub proof fn choice_stays(
-  fit: Fit,
-  field: Field,
-  frame: Frame,
-  less: Int,
-  more: Int,
-  allows_optional: Bool,
-) {
-  require is_choice(fit, field, frame, less, allows_optional) and less <= more
-  require every height in less + 1..=more { not wants(height, field, frame, allows_optional) }
-  claim is_choice(fit, field, frame, more, allows_optional)
-
-  prove every best: Fit {
-    every allows: Bool {
-      if is_best(best, field, frame, less, allows) and (allows_optional or not allows) {
-        is_best(best, field, frame, more, allows)
-      }
-    }
-  } by {
-    best_stays_best(best, field, frame, less, more, allows)
-  }
-}
-
-// A field's choice is at least as good as anything that its required lines could show.
-pub proof fn choice_beats_required(
+// Room that a field could win with its required lines is no help, if it would show the same in it.
+pub proof fn best_beats_required(
   fit: Fit,
   field: Field,
   frame: Frame,
@@ -296,13 +210,20 @@ pub proof fn choice_beats_required(
   room: Int,
   allows_optional: Bool,
 ) {
-  require is_choice(fit, field, frame, share, allows_optional)
-  require every height in share + 1..=room { not uses_all_of(height, field, frame, false) }
-  claim is_unbeaten(fit, field, frame, room, false)
+  require is_best(fit, field, frame, share, allows_optional)
+  require every won in share + 1..=room {
+    if uses_all_of(won, field, frame, false) {
+      every height in share + 1..=won { not uses_all_of(height, field, frame, allows_optional) }
+    }
+  }
 
-  prove every required: Fit {
-    if is_best(required, field, frame, share, false) { is_unbeaten(fit, field, frame, room, false) }
-  } by {
-    best_stays_best(required, field, frame, share, max(share, room), false)
+  claim is_unbeaten(fit, field, frame, room, false)
+  decreases room - share
+
+  if room > share {
+    best_beats_required(fit, field, frame, share, room - 1, allows_optional)
+    if uses_all_of(room, field, frame, false) {
+      best_stays_best(fit, field, frame, share, room, allows_optional)
+    }
   }
 }

@@ -45,14 +45,14 @@ pub spec fn is_in_view(
   }
 }
 
-pub proof fn choice_is_in_view(
+pub proof fn best_is_in_view(
   fit: Fit,
   field: Field,
   frame: Frame,
   room: Int,
   allows_optional: Bool,
 ) {
-  require excerpts.is_choice(fit, field, frame, room, allows_optional)
+  require excerpts.is_best(fit, field, frame, room, allows_optional)
   require fitting.least_width(field) <= frame.width
   claim is_in_view(fit, field, frame, room, allows_optional)
 

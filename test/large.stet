@@ -21,6 +21,7 @@ fn check(name: Str, cards: [Card], expected_shown: Int) {
 fn main() {
   check_without_hits()
   check_with_hits()
+  check_giving_up()
   check_pinned()
 }
 
@@ -80,6 +81,24 @@ fn check_with_hits() {
 
   card = Card { width: 10, height: 5, fields: [short, short] }
   check("many cards with hits", List.filled(half, card), 5 * half)
+}
+
+// Each field wins 1,000 for its picture and uses 2, which leaves just enough for the next to win.
+fn check_giving_up() {
+  var summary = Field {
+    ..with_hit([Item { width: 8, height: 1000 }] + words(3), 3, 4),
+    max_lines: 2,
+  }
+
+  summary.items[3].width = 10
+  card = Card { width: 10, height: 2 * count + 998, fields: List.filled(count, summary) }
+  check("many fields that tie and give up room", [card], 2 * count)
+
+  fields = List.filled_by(count, index => Field { ..summary, priority: index })
+  check("many fields that give up room", [Card { ..card, fields }], 2 * count)
+
+  small = Card { width: 10, height: 1001, fields: [summary, summary] }
+  check("many cards that give up room", List.filled(count / 2, small), 2 * count)
 }
 
 fn check_pinned() {

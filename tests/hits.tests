@@ -81,11 +81,11 @@ test "a hit makes no field more important" {
     == ["one two three / four five six…", "…five six seven…"]
 }
 
-test "optional lines may leave a field as tall as it was, but never make it shorter" {
-  (height, expected) = each((2, "one two three / four five…"), (3, "…four five six…"))
+test "optional lines may leave a field as tall as it was, or make it shorter" {
+  height = each(2, 3)
   var field = Field { ..with_hit(3, 5), max_lines: 2 }
   field.items[5].height = height
-  expect readings(height, [field]) == [expected]
+  expect readings(height, [field]) == ["one two three / four five…"]
 }
 
 test "a better excerpt within the minimum holds others back, even if it's out of reach" {

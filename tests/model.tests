@@ -3,7 +3,7 @@
 import random
 import ../textcards { Card }
 import ./plain { Ways }
-import ./random_cards { random_row, with_hits }
+import ./random_cards { picture_row, random_row, with_hits }
 
 test "room is handed out as the model does" (seed: u64) {
   var rng = random.new(seed)
@@ -13,6 +13,11 @@ test "room is handed out as the model does" (seed: u64) {
 test "with hits, room is handed out and excerpts are chosen as the model does" (seed: u64) {
   var rng = random.new(seed)
   for _ in 0..40 { compare(with_hits(edit rng, random_row(edit rng, 3))) }
+}
+
+test "with pictures, room is given up and passed on as the model does" (seed: u64) {
+  var rng = random.new(seed)
+  for _ in 0..40 { compare(picture_row(edit rng)) }
 }
 
 fn compare(cards: [Card]) {
@@ -27,19 +32,57 @@ fn compare(cards: [Card]) {
   }
 }
 
-data Offer { index: Size, is_optional: Bool, priority: Int, height: Int }
-
 // Returns the height that each field gets, on all the cards alike.
 fn model_shares(cards: [Card], ways: [List<Ways>]) -> List<Int> {
-  indexes = List.filled_by(cards[0].fields.size, index => index)
-  var shares = indexes.map(index => plain.first_line_height(cards, index))
+  indexes = List.filled_by(cards[0].fields.size, index => Size(index))
+  var held = indexes.map(index => plain.first_line_height(cards, index)), waiting = copy indexes
   loop {
-    spare = cards[0].height - plain.stacked(shares, cards[0].gap)
-    offers = indexes.filter_map(index => {
-      offer(ways, shares, spare, index, false) else offer(ways, shares, spare, index, true)
+    shares = grown(ways, grown(ways, held, waiting, false), indexes, true)
+    is_all_used = indexes.all(index => {
+      used(ways, index, shares[index], may_have_optional(ways, shares, index)) == shares[index]
     })
 
-    best = offers.min_by(one => (one.is_optional, -one.priority, one.height)) else return shares
+    if is_all_used { return shares }
+
+    // Room is given up only by leave of the more important fields, so they keep their minimums.
+    for index in indexes.filter(index => not waiting.has(index)) {
+      while lacks_lines(ways, held, index) { held[index] += 1 }
+    }
+
+    while not waiting.is_empty() and may_have_optional(ways, held, most_important(ways, waiting)) {
+      priority = priority_of(ways, most_important(ways, waiting))
+      tier = waiting.filter(index => priority_of(ways, index) == priority)
+      waiting.retain(index => not tier.has(index))
+      held = after_giving_up(ways, grown(ways, held, tier, false), tier)
+    }
+  }
+}
+
+// Equally important fields give up what they don't use, and it's offered to them in order.
+fn after_giving_up(ways: [List<Ways>], take shares: List<Int>, tier: [Size]) -> List<Int> {
+  for index in tier { shares[index] = used(ways, index, shares[index], true) }
+  for index in tier {
+    won = grown(ways, shares, [index], false)[index]
+    shares[index] = used(ways, index, won, true)
+  }
+
+  shares
+}
+
+data Offer { index: Size, height: Int }
+
+// Hands out one kind of line to some of the fields, a step at a time, for as long as any fits.
+fn grown(
+  ways: [List<Ways>],
+  take shares: List<Int>,
+  indexes: [Size],
+  is_optional: Bool,
+) -> List<Int> {
+  card = ways[0].first()?.card else return shares
+  loop {
+    spare = card.height - plain.stacked(shares, card.gap)
+    offers = indexes.filter_map(index => offer(ways, shares, spare, index, is_optional))
+    best = offers.min_by(one => (-priority_of(ways, one.index), one.height)) else return shares
     shares[best.index] = best.height
   }
 }
@@ -50,20 +93,33 @@ fn offer(ways: [List<Ways>], shares: [Int], spare: Int, index: Size, is_optional
   now = ways.map(card => card[index].choice(shares[index], is_optional))
   for height in shares[index] + 1..=shares[index] + spare {
     if ways.map(card => card[index].choice(height, is_optional)) != now {
-      return Offer { index, is_optional, priority: ways[0][index].field.priority, height }
+      return Offer { index, height }
     }
   }
 
   none
 }
 
-fn may_have_optional(ways: [List<Ways>], shares: [Int], index: Size) -> Bool {
-  for card in ways {
-    for other, rival in card {
-      if rival.field.priority <= card[index].field.priority { continue }
+fn used(ways: [List<Ways>], index: Size, room: Int, allows_optional: Bool) -> Int {
+  heights = ways.map(card => card[index].choice(room, allows_optional).height)
+  heights.max() else panic("the row has a card")
+}
 
-      // If the rival is held back itself, then whatever holds it back holds this field back too.
-      if rival.lacks_lines(rival.choice(shares[other], true)) { return false }
+fn priority_of(ways: [List<Ways>], index: Size) -> Int { ways[0][index].field.priority }
+
+fn most_important(ways: [List<Ways>], indexes: [Size]) -> Size {
+  indexes.max_by(index => priority_of(ways, index)) else panic("there's a field")
+}
+
+fn lacks_lines(ways: [List<Ways>], shares: [Int], index: Size) -> Bool {
+  ways.any(card => card[index].lacks_lines(card[index].choice(shares[index], true)))
+}
+
+// If a rival is held back itself, then whatever holds it back holds this field back too.
+fn may_have_optional(ways: [List<Ways>], shares: [Int], index: Size) -> Bool {
+  for rival in 0..shares.size {
+    if priority_of(ways, rival) > priority_of(ways, index) and lacks_lines(ways, shares, rival) {
+      return false
     }
   }
 

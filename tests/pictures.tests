@@ -100,6 +100,49 @@ test "a row gives up only the room that none of its cards uses" {
   expect reading_of(row[0][0], summary().words) == its_hit and row[0][0].height == 2
 }
 
+test "room that's given up goes to a picture on a less important required line" {
+  expect shown(5, [summary(), summary(priority: 0)]) == [(0, 2, its_hit), (2, 2, its_hit)]
+  expect shown(5, [summary(), passage("PIC tent")]) == [(0, 2, its_hit), (2, 3, "PIC tent")]
+}
+
+test "a minimum takes back optional lines if room that's given up puts it within reach" {
+  var last = numbers(min_lines: 2)
+  last.field.line_height = 2
+  expect shown(7, [numbers(priority: 2), summary(), last])
+    == [(0, 1, one_line), (1, 2, its_hit), (3, 4, two_lines)]
+}
+
+test "a minimum takes back a less important picture if room that's given up puts it within reach" {
+  var middle = numbers(min_lines: 2)
+  middle.field.line_height = 3
+  expect shown(9, [summary(), middle, summary(priority: -1)]).map(one => one.1) == [2, 6, 1]
+}
+
+test "equally important minimums are offered room that's given up in the card's order" {
+  long = numbers(min_lines: 4)
+  expect shown(8, [summary(priority: 0), long, long]).map(one => one.1) == [2, 4, 2]
+}
+
+test "a field gives up nothing if it goes on to use all that it won" {
+  var first = summary()
+  first.field.max_lines = none
+  var last = numbers(min_lines: 2)
+  last.field.line_height = 3
+  expect shown(8, [first, last])
+    == [(0, 5, "PIC one two / three four five / waterproof tent"), (5, 3, one_line)]
+}
+
+// This is the open question in NOTES.md. The last field could reach its minimum with the title's
+// two optional lines and the spare room, but then the summary couldn't have given up that room.
+test "a field keeps the optional lines that let less important fields give up room" {
+  var title = passage("our characterization tent PICTURE", "tent", priority: 2, min_lines: 2)
+  title.field.items[3].height = 9
+  var last = numbers(min_lines: 2)
+  last.field.line_height = 3
+  expect shown(9, [title, summary(), last])
+    == [(0, 3, "our / characterization / tent…"), (3, 2, its_hit), (5, 3, one_line)]
+}
+
 test "room that a field wins for a picture is its own to spend on plain lines" {
   text = "waterproof four person tents with two porches"
   first = each(numbers(priority: 1), numbers(priority: -1, min_lines: 3))

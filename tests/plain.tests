@@ -121,11 +121,11 @@ pub fn Ways.best(self, line_count: Int, height: Int) -> Excerpt {
     else panic("an ellipsis fits on one line")
 }
 
-// Optional lines never make a field shorter.
 pub fn Ways.choice(self, height: Int, allows_optional: Bool) -> Excerpt {
-  required = @best(@field.min_lines, height)
-  best = @best(@field.max_lines else Int.max_value(), height)
-  if allows_optional and best.height >= required.height { best } else { required }
+  @best(
+    if allows_optional { @field.max_lines else Int.max_value() } else { @field.min_lines },
+    height,
+  )
 }
 
 pub fn Ways.lacks_lines(self, shown: Excerpt) -> Bool {

@@ -1,7 +1,7 @@
 // Draws cards whose sizes are small and close together, so that most of them cut something, and
 // exact fits and ties are common.
 import random { Rng }
-import ../textcards { Card, Field, Item, ItemRange, Link }
+import ../textcards { Card, Field, Item, ItemRange, Length, Link }
 
 // Returns up to `most_cards` cards that can be aligned. The row may be too short or too narrow.
 pub fn random_row(edit rng: Rng, most_cards: Int) -> List<Card> {
@@ -42,7 +42,21 @@ pub fn picture_row(edit rng: Rng) -> List<Card> {
     }
   })
 
-  with_hits(edit rng, cards)
+  var row = with_hits(edit rng, cards)
+  for edit field in row[0].fields {
+    if rng.below(8) == 0 { field = needing_optional_lines(field.priority, height) }
+  }
+
+  row
+}
+
+// On a card that's 10 wide, this field shows its hit on one line or on three, but never on the two
+// of its minimum. Fields that are drawn at random are seldom like that.
+fn needing_optional_lines(priority: Int, card_height: Length) -> Field {
+  wide = Item { width: 10 }
+  items: List<Item> = [wide, wide, Item { width: 2 }, Item { width: 2, height: card_height }]
+  hit = ItemRange { start: 2, end: 3 }
+  Field { items, line_height: 1, ellipsis_width: 1, priority, min_lines: 2, hit }
 }
 
 fn picture_field(edit rng: Rng, priority: Int) -> Field {

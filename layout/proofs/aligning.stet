@@ -1,5 +1,5 @@
 // Shows that a row wastes no room and follows its priorities, if its shares were settled and each
-// field made its choice.
+// field shows its best.
 
 part of aligning
 
@@ -7,15 +7,15 @@ part of aligning
 pub spec fn is_made_from(row: [List<FieldLayout>], cards: [Card], shares: Shares) -> Bool {
   first = cards.first() else return false
   row.size == cards.size and shares.are_asked_for(cards) and every at, card in cards {
-    can_align(card, first) and has_choices(row[at], card, shares.heights, shares.cutoff)
+    can_align(card, first) and shows_the_best(row[at], card, shares.heights, shares.cutoff)
   }
 }
 
-proof fn choice_decides_minimum(fit: Fit, field: Field, frame: Frame, height: Int) {
-  require is_choice(fit, field, frame, height, true)
+proof fn best_decides_minimum(fit: Fit, field: Field, frame: Frame, height: Int) {
+  require is_best(fit, field, frame, height, true)
   claim is_too_low(height, field, frame) == rules.is_below_minimum(fit, field, frame)
 
-  excerpts.choice_is_unique(fit, field, frame, height)
+  excerpts.only_one_is_best(fit, field, frame, height)
 }
 
 // No excerpt is shorter than its first line.
@@ -32,11 +32,11 @@ proof fn shares_are_filled(row: [List<FieldLayout>], cards: [Card], shares: Shar
     prove every at, layouts in row {
       index < layouts.size
         and layouts[index].height <= height
-        and if wants(height, cards[at].fields[index], frame_of(cards[at]), allows_optional) {
+        and if uses_all_of(height, cards[at].fields[index], frame_of(cards[at]), allows_optional) {
           layouts[index].height == height
         }
     } by {
-      excerpts.choice_uses_all_it_can(
+      excerpts.best_uses_all_it_can(
         fit_of(layouts[index]),
         cards[at].fields[index],
         frame_of(cards[at]),
@@ -63,7 +63,7 @@ proof fn cutoff_has_cause(row: [List<FieldLayout>], cards: [Card], shares: Share
       }
     }
   } by {
-    choice_decides_minimum(fit_of(row[at][index]), field, frame_of(card), shares.heights[index])
+    best_decides_minimum(fit_of(row[at][index]), field, frame_of(card), shares.heights[index])
   }
 }
 
@@ -94,7 +94,7 @@ pub proof fn chooses_well(row: [List<FieldLayout>], cards: [Card], shares: Share
     fit = fit_of(row[at][index])
     share = shares.heights[index]
     allows_optional = field.priority >= shares.cutoff
-    hits.choice_is_in_view(fit, field, frame_of(card), share, allows_optional)
+    hits.best_is_in_view(fit, field, frame_of(card), share, allows_optional)
     cutoff_has_cause(row, cards, shares, field.priority)
   }
 }
@@ -131,7 +131,7 @@ proof fn sated_field_makes_most_of(
   share = shares.heights[index]
   allows_optional = field.priority >= shares.cutoff
   cutoff_has_cause(row, cards, shares, field.priority)
-  excerpts.choice_stays(
+  excerpts.best_stays_best(
     fit_of(row[at][index]),
     field,
     frame_of(cards[at]),
@@ -152,7 +152,7 @@ proof fn sated_on_each_card(
   require 0 <= at < cards.size and 0 <= index < cards[at].fields.size
   require is_sated(share, room, cards, index, allows_optional)
   claim every height in share + 1..=room {
-    not wants(height, cards[at].fields[index], frame_of(cards[at]), allows_optional)
+    not uses_all_of(height, cards[at].fields[index], frame_of(cards[at]), allows_optional)
   }
 }
 
@@ -224,7 +224,7 @@ pub proof fn follows_priorities(
   } by {
     room = total - kept_from(index, ranks, firsts, bases, count)
     sated_on_each_card(heights[index], room, cards, at, index, false)
-    excerpts.choice_beats_required(
+    excerpts.best_beats_required(
       fit_of(row[at][index]),
       field,
       frame_of(card),

@@ -143,33 +143,3 @@ proof fn last_within_is_best(fits: [Fit], count: Int, field: Field, frame: Frame
 
   claim excerpting.is_best_from(0, 1, fits[count - 1], field, frame, limits)
 }
-
-// Without a hit, optional lines can't make a field shorter.
-proof fn required_opening_is_no_taller(
-  options: Options,
-  best: Fit,
-  field: Field,
-  room: Int,
-  allows_optional: Bool,
-) {
-  require options.are_for(field) and least_height(field) <= room <= Int.max_value()
-  require is_best(best, field, options.frame, room, allows_optional)
-  claim if field.hit is none and best.line_count > field.min_lines {
-    any required: Fit {
-      is_best(required, field, options.frame, room, false) and required.height <= best.height
-    }
-  }
-
-  if field.hit is none and best.line_count > field.min_lines {
-    fits = options.fits
-    count =
-      fits.find_where(fit => fit.height > room or fit.line_count > field.min_lines) else fits.size
-    last_within_is_best(fits, count, field, options.frame, Limits {
-      line_count: field.min_lines,
-      height: room,
-    })
-
-    prove is_best(fits[count - 1], field, options.frame, room, false)
-    excerpts.later_ending_is_no_shorter(fits[count - 1], best, field, options.frame)
-  }
-}
