@@ -217,6 +217,7 @@ export fn lay_out_row(cards: [Card]) -> List<List<FieldLayout>> fails LayoutErro
   )
   proof aligning.chooses_well(row, cards, shares)
   proof aligning.wastes_no_room(row, cards, shares, total)
+  proof aligning.keeps_hits_in_view(row, cards)
   proof aligning.follows_priorities(row, cards, shares, total)
   row
 }

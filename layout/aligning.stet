@@ -4,9 +4,11 @@ part proofs/aligning
 
 import ../rules { frame_of }
 import ../rules/drawing
-import ../rules/excerpts { asks_for, is_best, is_sated, uses_all_of }
+import ../rules/excerpts {
+  asks_for, is_best, is_content, is_sated, is_too_low, lacks_minimum, uses_all_of,
+}
 import ../rules/hits
-import ../rules/priorities { kept_from }
+import ../rules/priorities { room_for_optional, room_for_required }
 import ../rules/refusals { first_line_height }
 import ../rules/spare_room
 import ../textcards { Card, Field, FieldLayout, max_length }
@@ -66,9 +68,12 @@ pub fn Demands.height_used(self, index: Size, room: Int, allows_optional: Bool) 
   proved require @are_sound()
     and index < @cards[0].fields.size
     and room >= first_line_height(@cards, index)
-  claim 0 <= result <= room and (result == 0 or can_grow_to(result, @cards, index, allows_optional))
+  claim first_line_height(@cards, index) <= result <= room
+  claim asks_for(result, @cards, index, allows_optional)
+  claim result == 0 or first_line_height(@cards, index) > 0
   claim is_sated(result, room, @cards, index, allows_optional)
 
+  proof first_line_is_asked_for(@cards, index, allows_optional)
   var height = 0
   for at, card in @cards {
     invariant every done in 0..at {
@@ -182,22 +187,6 @@ pub spec fn Demands.are_sound(self) -> Bool {
 // A field with no first line asks for nothing, so growing never adds a gap.
 pub spec fn can_grow_to(height: Int, cards: [Card], index: Int, allows_optional: Bool) -> Bool {
   first_line_height(cards, index) > 0 and asks_for(height, cards, index, allows_optional)
-}
-
-pub spec fn lacks_minimum(height: Int, cards: [Card], index: Int) -> Bool {
-  opaque
-
-  any card in cards {
-    card.fields.get(index) is some(field) and is_too_low(height, field, frame_of(card))
-  }
-}
-
-spec fn is_too_low(height: Int, field: Field, frame: Frame) -> Bool {
-  opaque
-
-  any fit: Fit {
-    is_best(fit, field, frame, height, true) and rules.is_below_minimum(fit, field, frame)
-  }
 }
 
 // Any two cards that are sound for the same tops are aligned.

@@ -4,11 +4,14 @@
 part proofs/sharing
 
 import ../rules { stacked_height }
-import ../rules/excerpts { asks_for, is_sated }
-import ../rules/priorities { are_at_most, kept_from, required_part }
+import ../rules/excerpts { asks_for, is_content, is_sated, lacks_minimum }
+import ../rules/priorities {
+  are_at_most, firsts_of, is_own, is_won, kept_from, most_to_win, ranks_of, room_for_optional,
+  room_for_required,
+}
 import ../rules/refusals { first_line_height }
 import ../textcards { Card, max_length }
-import ./aligning { Demands, can_grow_to, lacks_minimum }
+import ./aligning { Demands, can_grow_to }
 
 // A height for each field, and the lowest priority that may have optional lines.
 pub data Shares { heights: List<Int>, cutoff: Int }
@@ -51,19 +54,50 @@ pub fn share(demands: Demands, take first_lines: List<Int>, spare: Int) -> Share
   // The fields before `start` in the order have won their room, and given up what they don't use.
   // The others have only their first lines.
   var held = first_lines, left = spare, start = 0, should_try = true
+  spec cards = demands.cards
+  spec total = held.sum() + left
+  spec top = lowest_done(order, ranks, 0)
+  proof nobody_has_won(order, cards, total)
   loop {
+    decreases order.size - start
+    invariant starts_tier(start, order, ranks) and (should_try or start < order.size)
+    invariant can_grow(held, left, cards)
+      and held.sum() + left == total
+      and grew_from(held, firsts_of(cards))
+    invariant have_won(lowest_done(order, ranks, start), held, cards, total)
+    invariant are_let_through(lowest_done(order, ranks, start), held, cards)
+    invariant should_try or have_minimums(lowest_done(order, ranks, start), held, cards)
+
+    spec lowest = lowest_done(order, ranks, start)
+    proof order_splits(order, ranks, 0)
+    proof order_splits(order, ranks, start)
     if should_try {
       var heights = held, rest = left
       _ = grant_in_order(demands, order, start, ranks, false, edit heights, edit rest)
+      spec middle = heights
       round = grant_in_order(demands, order, 0, ranks, true, edit heights, edit rest)
-      if not round.leaves_room_unused { return Shares { heights, cutoff: round.cutoff } }
-      keep_minimums(demands, order[..start], heights, edit held, edit left)
+      shares = Shares { heights, cutoff: round.cutoff }
+      if not round.leaves_room_unused {
+        proof rounds_follow_priorities(lowest, top, held, middle, shares, cards, total)
+        return shares
+      }
+
+      proof unused_room_has_leave(lowest, top, held, middle, shares, cards, total)
+      spec before = held
+      keep_minimums(demands, order[..start], shares.heights, edit held, edit left)
+      proof minimums_are_owned(lowest, before, held, cards, total)
     }
 
+    prove start < order.size
+      and have_won(lowest, held, cards, total)
+      and have_minimums(lowest, held, cards)
     tier = tier_at(order, ranks, start)
-    _ = grant(demands, tier, false, edit held, edit left)
-    pass_on_unused(demands, tier, edit held, edit left)
+    spec waiting = held
+    win_and_give_up(demands, tier, edit held, edit left)
+    spec priority = ranks[order[start]]
     start += tier.size
+    spec next = lowest_done(order, ranks, start)
+    proof one_more_has_won(lowest, priority, next, waiting, held, cards, total)
 
     // While a field is below its minimum, those after it may not use optional lines to save room.
     should_try = start == order.size or any_is_below_minimum(demands, tier, held)
@@ -82,12 +116,26 @@ fn most_important_first(ranks: [Int]) -> List<Size> {
 
 // Returns the fields from `start` in the order that are equally important.
 fn tier_at(order: [Size], ranks: [Int], start: Int) -> [Size] {
+  proved require is_order(order, ranks) and starts_tier(start, order, ranks) and start < order.size
+  claim result.size > 0 and starts_tier(start + result.size, order, ranks)
+  claim every index in result { index < ranks.size }
+  claim every index, rank in ranks {
+    is_in(result, index) == (rank == ranks[order[start]])
+      and (rank >= lowest_done(order, ranks, start)) == (rank > ranks[order[start]])
+      and (rank >= lowest_done(order, ranks, start + result.size)) == (rank >= ranks[order[start]])
+  }
+
   priority = ranks[order[start]]
   end = order.partition_point(index => ranks[index] >= priority)
+  proof tier_is_whole(order, ranks, start, end)
   order[start..end]
 }
 
 fn any_is_below_minimum(demands: Demands, tier: [Size], heights: [Int]) -> Bool {
+  proved require demands.are_sound() and can_grow(heights, 0, demands.cards)
+  proved require every index in tier { index < heights.size }
+  claim result == any index in tier { lacks_minimum(heights[index], demands.cards, index) }
+
   tier.any(index => demands.is_below_minimum(index, heights[index]))
 }
 
@@ -104,9 +152,11 @@ fn grant_in_order(
 ) -> Round {
   proved require demands.are_sound() and can_grow(heights, left, demands.cards)
   proved require ranks.size == heights.size and is_order(order, ranks)
+  proved require starts_tier(first, order, ranks) and (first == 0 or not allows_optional)
   claim is_growth(heights, left, old heights, old left, demands.cards, allows_optional)
   claim had_turns(
     result.cutoff,
+    lowest_done(order, ranks, first),
     ranks,
     old heights,
     heights,
@@ -116,19 +166,26 @@ fn grant_in_order(
   )
   claim if allows_optional {
     is_cutoff(result.cutoff, ranks, heights, demands.cards)
+      and result.leaves_room_unused == has_unused(result.cutoff, ranks, heights, demands.cards)
   } else {
     result.cutoff == Int.min_value()
   }
 
   spec total = heights.sum() + left
+  proof order_splits(order, ranks, first)
   var start = first, leaves_room_unused = false
   while start < order.size {
     decreases order.size - start
-    invariant 0 <= start <= order.size
-    invariant start == 0 or start == order.size or ranks[order[start - 1]] > ranks[order[start]]
+    invariant first <= start and starts_tier(start, order, ranks)
+    invariant if allows_optional {
+      leaves_room_unused
+        == has_unused(lowest_done(order, ranks, start), ranks, heights, demands.cards)
+    }
+
     invariant is_growth(heights, left, old heights, old left, demands.cards, allows_optional)
     invariant had_turns(
       lowest_done(order, ranks, start),
+      lowest_done(order, ranks, first),
       ranks,
       old heights,
       heights,
@@ -148,8 +205,10 @@ fn grant_in_order(
     spec before = heights
     if grant(demands, tier, allows_optional, edit heights, edit left) { leaves_room_unused = true }
     proof one_more_had_turn(
+      lowest_done(order, ranks, start),
       priority,
       lowest_done(order, ranks, end),
+      lowest_done(order, ranks, first),
       ranks,
       old heights,
       before,
@@ -186,13 +245,24 @@ fn grant(
     is_sated(heights[index], heights[index] + left, demands.cards, index, allows_optional)
   }
 
+  claim result == any index in tier {
+    not asks_for(heights[index], demands.cards, index, allows_optional)
+  }
+
   if tier.size > 1 {
     grow_evenly(demands, tier, allows_optional, edit heights, edit left)
   }
 
   var leaves_room_unused = false
-  for index in tier {
+  for at, index in tier {
     invariant is_growth(heights, left, old heights, old left, demands.cards, allows_optional)
+    invariant every done in tier[..at] {
+      is_sated(heights[done], heights[done] + left, demands.cards, done, allows_optional)
+    }
+
+    invariant leaves_room_unused == any done in tier[..at] {
+      not asks_for(heights[done], demands.cards, done, allows_optional)
+    }
 
     height = demands.height_used(index, heights[index] + left, allows_optional)
     if height < heights[index] { leaves_room_unused = true }
@@ -202,19 +272,55 @@ fn grant(
   leaves_room_unused
 }
 
-// Takes back the room that some equally important fields won for their required lines, and wouldn't
-// use with optional ones. Each in turn may then win more of it, and keeps only what it would use.
-fn pass_on_unused(demands: Demands, tier: [Size], edit heights: [Int], edit left: Int) {
-  for index in tier {
+// Gives some equally important fields the room for their required lines, and takes back what they
+// wouldn't use with optional ones. Each in turn may then win more of that, and keeps what it uses.
+fn win_and_give_up(demands: Demands, tier: [Size], edit heights: [Int], edit left: Int) {
+  proved require demands.are_sound() and can_grow(heights, left, demands.cards)
+  proved require every index in tier {
+    index < heights.size and heights[index] == first_line_height(demands.cards, index)
+  }
+
+  claim is_growth(heights, left, old heights, old left, demands.cards, true)
+  claim changes_only(tier, heights, old heights)
+  claim are_won(tier, heights, old left, demands.cards)
+  claim every index in tier {
+    asks_for(heights[index], demands.cards, index, true)
+      and is_content(heights[index], heights[index] + left, demands.cards, index, true)
+  }
+
+  spec cards = demands.cards
+  _ = grant(demands, tier, false, edit heights, edit left)
+  prove every index in tier { asks_for(heights[index], cards, index, false) } by {
+    aligning.first_line_is_asked_for(cards, index, false)
+  }
+
+  for at, index in tier {
+    invariant left >= 0 and heights.sum() + left == (old heights).sum() + old left
+    invariant grew_from(heights, old heights) and changes_only(tier, heights, old heights)
+    invariant are_won(tier, heights, old left, cards)
+    invariant every done in tier[..at] { asks_for(heights[done], cards, done, true) }
+
+    proof none_outgrows_all(heights, old heights)
     used = demands.height_used(index, heights[index], true)
+    prove is_won(used, first_line_height(cards, index) + old left, cards, index)
     left += heights[index] - used
     heights[index] = used
   }
 
-  for index in tier {
+  proof none_outgrows_all(heights, old heights)
+  for at, index in tier {
+    invariant is_growth(heights, left, old heights, old left, cards, true)
+    invariant changes_only(tier, heights, old heights) and are_won(tier, heights, old left, cards)
+    invariant every member in tier { asks_for(heights[member], cards, member, true) }
+    invariant every done in tier[..at] {
+      is_content(heights[done], heights[done] + left, cards, done, true)
+    }
+
     won = demands.height_used(index, heights[index] + left, false)
     if won <= heights[index] { continue }
     height = demands.height_used(index, won, true)
+    prove is_won(height, first_line_height(cards, index) + old left, cards, index)
+    prove is_content(height, heights[index] + left, cards, index, true)
     grow_if_it_fits(Request { index, height }, edit heights, edit left)
   }
 }
@@ -229,17 +335,48 @@ fn keep_minimums(
   edit heights: [Int],
   edit left: Int,
 ) {
-  for index in indexes {
+  proved require demands.are_sound() and can_grow(heights, left, demands.cards)
+  proved require grew_from(enough, heights) and enough.sum() <= heights.sum() + left
+  proved require every index in indexes {
+    index < heights.size and not lacks_minimum(enough[index], demands.cards, index)
+  }
+
+  claim is_growth(heights, left, old heights, old left, demands.cards, true)
+  claim changes_only(indexes, heights, old heights)
+    and reach_minimums(heights, old heights, demands.cards)
+  claim every index in indexes { not lacks_minimum(heights[index], demands.cards, index) }
+
+  for at, index in indexes {
+    invariant is_growth(heights, left, old heights, old left, demands.cards, true)
+      and grew_from(enough, heights)
+    invariant changes_only(indexes, heights, old heights)
+      and reach_minimums(heights, old heights, demands.cards)
+    invariant every done in indexes[..at] { not lacks_minimum(heights[done], demands.cards, done) }
+
     if not demands.is_below_minimum(index, heights[index]) { continue }
+    proof none_outgrows_all(enough, heights)
     height = least_with_minimum(demands, index, heights[index], enough[index])
+    proof aligning.minimum_is_asked_for(height, demands.cards, index)
     grow_if_it_fits(Request { index, height }, edit heights, edit left)
   }
 }
 
 // Returns the height at which a field gets past its minimum, by halving the distance between two.
 fn least_with_minimum(demands: Demands, index: Size, too_low: Int, enough: Int) -> Int {
+  proved require demands.are_sound() and index < demands.cards[0].fields.size
+  proved require 0 <= first_line_height(demands.cards, index) <= too_low <= enough <= max_length
+  proved require lacks_minimum(too_low, demands.cards, index)
+    and not lacks_minimum(enough, demands.cards, index)
+  claim too_low < result <= enough
+  claim lacks_minimum(result - 1, demands.cards, index)
+    and not lacks_minimum(result, demands.cards, index)
+
   var low = too_low, high = enough
   while high - low > 1 {
+    invariant too_low <= low < high <= enough
+    invariant lacks_minimum(low, demands.cards, index)
+      and not lacks_minimum(high, demands.cards, index)
+
     middle = (low + high) / 2
     if demands.is_below_minimum(index, middle) { low = middle } else { high = middle }
   }
@@ -366,18 +503,28 @@ pub spec fn Shares.are_settled(self, cards: [Card], total: Int) -> Bool {
   }
 }
 
-// A height that a field didn't get wouldn't fit in `total`, even with all that it outranks. A
-// required height outranks every optional line, and the required lines of a less important field
-// after its first. An optional one outranks only the optional lines of a less important field.
 pub spec fn Shares.follow_priorities(self, cards: [Card], total: Int) -> Bool {
+  any owned: List<Int> { @follow_priorities_with(owned, cards, total) }
+}
+
+// A height that a field didn't get wouldn't fit in `total`, even with all that it outranks.
+pub spec fn Shares.follow_priorities_with(self, owned: [Int], cards: [Card], total: Int) -> Bool {
+  opaque
+
   ranks = ranks_of(cards)
-  bases = required_parts(@heights, cards)
-  @heights.size == ranks.size and every index, height in @heights {
-    for_required = total - kept_from(index, ranks, firsts_of(cards), bases, ranks.size)
-    for_optional = total - kept_from(index, ranks, bases, @heights, ranks.size)
-    height <= for_optional
-      and is_sated(height, for_required, cards, index, false)
-      and is_sated(height, for_optional, cards, index, ranks[index] >= @cutoff)
+  @heights.size == ranks.size and are_at_most(owned, @heights) and every index, height in @heights {
+    for_optional = room_for_optional(index, owned, @heights, cards, total)
+    allows_optional = ranks[index] >= @cutoff
+    is_own(index, owned, cards, total)
+      and is_content(
+        height,
+        room_for_required(index, owned, cards, total),
+        cards,
+        index,
+        allows_optional,
+      )
+      and height <= for_optional
+      and is_sated(height, for_optional, cards, index, allows_optional)
   }
 }
 
@@ -390,19 +537,6 @@ spec fn is_cutoff(cutoff: Int, ranks: [Int], heights: [Int], cards: [Card]) -> B
     and (cutoff == Int.min_value() or any index, height in heights {
       ranks[index] == cutoff and lacks_minimum(height, cards, index)
     })
-}
-
-pub spec fn ranks_of(cards: [Card]) -> [Int] {
-  first = cards.first() else return []
-  first.fields.map(field => field.priority)
-}
-
-pub spec fn firsts_of(cards: [Card]) -> [Int] {
-  range_list(0, ranks_of(cards).size).map(index => first_line_height(cards, index))
-}
-
-pub spec fn required_parts(heights: [Int], cards: [Card]) -> [Int] {
-  range_list(0, heights.size).map(index => required_part(heights[index], cards, index))
 }
 
 // Each field has its first line, and no card is too short for it to take all that's left.

@@ -106,6 +106,38 @@ pub spec fn is_sated(
   every more in height + 1..=room { not asks_for(more, cards, index, allows_optional) }
 }
 
+// The field at `index` would show no better for any height that its required lines could win, up to
+// `room`.
+pub spec fn is_content(
+  height: Int,
+  room: Int,
+  cards: [Card],
+  index: Int,
+  allows_optional: Bool,
+) -> Bool {
+  every won in height + 1..=room {
+    if asks_for(won, cards, index, false) { is_sated(height, won, cards, index, allows_optional) }
+  }
+}
+
+// On one of the cards, the field at `index` is below its minimum at this height, even if it may
+// have optional lines.
+pub spec fn lacks_minimum(height: Int, cards: [Card], index: Int) -> Bool {
+  opaque
+
+  any card in cards {
+    card.fields.get(index) is some(field) and is_too_low(height, field, frame_of(card))
+  }
+}
+
+pub spec fn is_too_low(height: Int, field: Field, frame: Frame) -> Bool {
+  opaque
+
+  any fit: Fit {
+    is_best(fit, field, frame, height, true) and rules.is_below_minimum(fit, field, frame)
+  }
+}
+
 // Of two excerpts with one start, the one that ends further on is no shorter.
 pub proof fn later_ending_is_no_shorter(a: Fit, b: Fit, field: Field, frame: Frame) {
   require is_excerpt(a, field, frame) and is_excerpt(b, field, frame) and a.start == b.start

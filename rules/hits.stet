@@ -6,7 +6,7 @@ import ../layout/wrapping { Frame }
 import ../rules { frame_of }
 import ../textcards { Card, Field, FieldLayout }
 import ./excerpts { is_allowed, is_excerpt }
-import ./spare_room { may_have_optional, tallest, used_height }
+import ./spare_room { may_have_optional, within_reach }
 
 pub spec fn are_in_view(row: [List<FieldLayout>], cards: [Card]) -> Bool {
   opaque
@@ -17,7 +17,7 @@ pub spec fn are_in_view(row: [List<FieldLayout>], cards: [Card]) -> Bool {
         fit_of(row[at][index]),
         field,
         frame_of(card),
-        tallest(row, index) + card.height - used_height(row, card.fields.size, card.gap),
+        within_reach(row, card, index),
         may_have_optional(field.priority, row, cards),
       )
     }

@@ -3,55 +3,129 @@
 import ../layout/fitting { fit_of }
 import ../rules { frame_of }
 import ../textcards { Card, FieldLayout }
-import ./excerpts { asks_for, is_unbeaten }
+import ./excerpts { asks_for, is_sated, is_unbeaten, lacks_minimum }
 import ./refusals { first_line_height }
 import ./spare_room { makes_most_of, may_have_optional, tallest, used_height }
 
-// No field could do better, even with the spare room and all the room that it outranks.
+// No field could do better, even with the spare room and all the room that it outranks. A layout
+// doesn't say how much of each field's room is its own, so there has to be some account that's
+// fair.
 pub spec fn are_followed(row: [List<FieldLayout>], cards: [Card]) -> Bool {
+  opaque
+
+  cards.is_empty() or any owned: List<Int> { are_followed_with(owned, row, cards) }
+}
+
+pub spec fn are_followed_with(owned: [Int], row: [List<FieldLayout>], cards: [Card]) -> Bool {
   opaque
 
   first = cards.first() else return true
   count = first.fields.size
-  ranks = first.fields.map(field => field.priority)
-  firsts = range_list(0, count).map(index => first_line_height(cards, index))
-  bases = range_list(0, count).map(index => required_part(tallest(row, index), cards, index))
   shares = range_list(0, count).map(index => tallest(row, index))
   total = shares.sum() + first.height - used_height(row, count, first.gap)
-  row.size == cards.size and every at, card in cards {
+  row.size == cards.size and are_at_most(owned, shares) and every at, card in cards {
     row[at].size == card.fields.size and every index, field in card.fields {
-      // Its required lines outrank every optional line, and all but the first line of a less
-      // important field.
-      for_required = total - kept_from(index, ranks, firsts, bases, count)
-
-      // Its optional lines outrank only those of a less important field.
-      for_optional = total - kept_from(index, ranks, bases, shares, count)
+      for_required = room_for_required(index, owned, cards, total)
+      for_optional = room_for_optional(index, owned, shares, cards, total)
       allows_optional = may_have_optional(field.priority, row, cards)
-      is_unbeaten(fit_of(row[at][index]), field, frame_of(card), for_required, false)
+      is_own(index, owned, cards, total)
+        and is_unbeaten(fit_of(row[at][index]), field, frame_of(card), for_required, false)
         and makes_most_of(for_optional, allows_optional, row[at][index], field, card)
     }
   }
 }
 
-// How much of `share` the field would use, on any card, if it had no optional lines.
-pub spec fn required_part(share: Int, cards: [Card], index: Int) -> Int {
-  claim result <= share
-  claim every height in 0..=share {
-    if asks_for(height, cards, index, false) { height <= result }
-  }
-
-  if share <= 0 or asks_for(share, cards, index, false) { return share }
-  required_part(share - 1, cards, index)
+// Required lines outrank all room that isn't a field's own, and all but the first line of a less
+// important field.
+pub spec fn room_for_required(index: Int, owned: [Int], cards: [Card], total: Int) -> Int {
+  ranks = ranks_of(cards)
+  rank = ranks.get(index) else return 0
+  total - kept_from(index, rank, ranks, firsts_of(cards), owned, ranks.size)
 }
 
-// The total height that the first `count` fields may keep from the one at `index`. A less important
-// field keeps its height in `lesser`, and any other keeps its height in `others`.
-pub spec fn kept_from(index: Int, ranks: [Int], lesser: [Int], others: [Int], count: Int) -> Int {
+// Optional lines outrank only the room that isn't a less important field's own.
+pub spec fn room_for_optional(
+  index: Int,
+  owned: [Int],
+  shares: [Int],
+  cards: [Card],
+  total: Int,
+) -> Int {
+  ranks = ranks_of(cards)
+  rank = ranks.get(index) else return 0
+  total - kept_from(index, rank, ranks, owned, shares, ranks.size)
+}
+
+// The most that a field could win for its required lines, if it won every tie.
+pub spec fn most_to_win(index: Int, owned: [Int], cards: [Card], total: Int) -> Int {
+  ranks = ranks_of(cards)
+  rank = ranks.get(index) else return 0
+  total - kept_from(index, rank + 1, ranks, firsts_of(cards), owned, ranks.size)
+}
+
+// The field at `index` has a right to its height in `owned`, whatever lines it spends that on.
+pub spec fn is_own(index: Int, owned: [Int], cards: [Card], total: Int) -> Bool {
+  opaque
+
+  height = owned.get(index) else return false
+  is_won(height, most_to_win(index, owned, cards, total), cards, index)
+    or lets_others_give_up(height, cards, index)
+}
+
+// The field's required lines would fill this height, or else a greater one, of at most `limit`,
+// that it spends on an excerpt that's no taller than this.
+pub spec fn is_won(height: Int, limit: Int, cards: [Card], index: Int) -> Bool {
+  opaque
+
+  asks_for(height, cards, index, false) or any won in height + 1..=limit {
+    asks_for(won, cards, index, false) and is_sated(height, won, cards, index, true)
+  }
+}
+
+// With any less, the field would be below its minimum, and would hold back a less important one
+// whose optional lines can save room. This is the open question in NOTES.md.
+pub spec fn lets_others_give_up(height: Int, cards: [Card], index: Int) -> Bool {
+  opaque
+
+  ranks = ranks_of(cards)
+  own_rank = ranks.get(index) else return false
+  lacks_minimum(height - 1, cards, index)
+    and not lacks_minimum(height, cards, index)
+    and any other, rank in ranks { rank < own_rank and can_give_up(cards, other) }
+}
+
+// The field's required lines would fill some height that its best excerpt wouldn't.
+pub spec fn can_give_up(cards: [Card], index: Int) -> Bool {
+  any height: Int {
+    asks_for(height, cards, index, false) and not asks_for(height, cards, index, true)
+  }
+}
+
+pub spec fn ranks_of(cards: [Card]) -> [Int] {
+  first = cards.first() else return []
+  first.fields.map(field => field.priority)
+}
+
+pub spec fn firsts_of(cards: [Card]) -> [Int] {
+  range_list(0, ranks_of(cards).size).map(index => first_line_height(cards, index))
+}
+
+// The total height that the first `count` fields may keep from the one at `index`. A field whose
+// priority is below `lowest` keeps its height in `lesser`, and any other keeps its height in
+// `others`.
+pub spec fn kept_from(
+  index: Int,
+  lowest: Int,
+  ranks: [Int],
+  lesser: [Int],
+  others: [Int],
+  count: Int,
+) -> Int {
   if lesser.size != ranks.size or others.size != ranks.size { return 0 }
   if not (0 <= index < ranks.size and 0 < count <= ranks.size) { return 0 }
   last = count - 1
-  height = if ranks[last] < ranks[index] { lesser[last] } else { others[last] }
-  kept_from(index, ranks, lesser, others, last) + (if last == index { 0 } else { height })
+  height = if ranks[last] < lowest { lesser[last] } else { others[last] }
+  kept_from(index, lowest, ranks, lesser, others, last) + (if last == index { 0 } else { height })
 }
 
 pub spec fn are_at_most(smaller: [Int], larger: [Int]) -> Bool {
@@ -60,6 +134,7 @@ pub spec fn are_at_most(smaller: [Int], larger: [Int]) -> Bool {
 
 pub proof fn taller_fields_keep_more(
   index: Int,
+  lowest: Int,
   ranks: [Int],
   lesser: [Int],
   others: [Int],
@@ -67,25 +142,50 @@ pub proof fn taller_fields_keep_more(
   taller_others: [Int],
   count: Int,
 ) {
-  require are_at_most(lesser, taller_lesser) and are_at_most(others, taller_others)
-  claim kept_from(index, ranks, lesser, others, count)
-    <= kept_from(index, ranks, taller_lesser, taller_others, count)
+  require lesser.size == ranks.size and taller_lesser.size == ranks.size
+  require others.size == ranks.size and taller_others.size == ranks.size
+  require every other, rank in ranks {
+    if rank < lowest {
+      lesser[other] <= taller_lesser[other]
+    } else {
+      others[other] <= taller_others[other]
+    }
+  }
+
+  claim kept_from(index, lowest, ranks, lesser, others, count)
+    <= kept_from(index, lowest, ranks, taller_lesser, taller_others, count)
 
   if count > 0 {
-    taller_fields_keep_more(index, ranks, lesser, others, taller_lesser, taller_others, count - 1)
+    taller_fields_keep_more(
+      index,
+      lowest,
+      ranks,
+      lesser,
+      others,
+      taller_lesser,
+      taller_others,
+      count - 1,
+    )
   }
 }
 
 // If every less important field keeps all that it has, so do all the fields.
-pub proof fn all_is_kept(index: Int, ranks: [Int], lesser: [Int], others: [Int], count: Int) {
+pub proof fn all_is_kept(
+  index: Int,
+  lowest: Int,
+  ranks: [Int],
+  lesser: [Int],
+  others: [Int],
+  count: Int,
+) {
   require lesser.size == ranks.size and others.size == ranks.size
   require 0 <= index < ranks.size and 0 <= count <= ranks.size
   require every other, rank in ranks {
-    if rank < ranks[index] { lesser[other] == others[other] }
+    if rank < lowest { lesser[other] == others[other] }
   }
 
-  claim kept_from(index, ranks, lesser, others, count)
+  claim kept_from(index, lowest, ranks, lesser, others, count)
     == others[..count].sum() - (if index < count { others[index] } else { 0 })
 
-  if count > 0 { all_is_kept(index, ranks, lesser, others, count - 1) }
+  if count > 0 { all_is_kept(index, lowest, ranks, lesser, others, count - 1) }
 }

@@ -12,7 +12,7 @@ pub spec fn is_used(row: [List<FieldLayout>], cards: [Card]) -> Bool {
   row.size == cards.size and every at, card in cards {
     row[at].size == card.fields.size and every index, field in card.fields {
       makes_most_of(
-        tallest(row, index) + card.height - used_height(row, card.fields.size, card.gap),
+        within_reach(row, card, index),
         may_have_optional(field.priority, row, cards),
         row[at][index],
         field,
@@ -20,6 +20,11 @@ pub spec fn is_used(row: [List<FieldLayout>], cards: [Card]) -> Bool {
       )
     }
   }
+}
+
+// The field's own room, and all that no field or gap takes.
+pub spec fn within_reach(row: [List<FieldLayout>], card: Card, index: Int) -> Int {
+  tallest(row, index) + card.height - used_height(row, card.fields.size, card.gap)
 }
 
 // The field shows the best excerpt that all of `room` could hold.

@@ -19,9 +19,50 @@ proof fn best_decides_minimum(fit: Fit, field: Field, frame: Frame, height: Int)
 }
 
 // No excerpt is shorter than its first line.
-pub proof fn first_line_is_asked_for(cards: [Card], index: Int) {
+pub proof fn first_line_is_asked_for(cards: [Card], index: Int, allows_optional: Bool) {
   require cards.size > 0 and every card in cards { 0 <= index < card.fields.size }
-  claim asks_for(first_line_height(cards, index), cards, index, false)
+  claim asks_for(first_line_height(cards, index), cards, index, allows_optional)
+}
+
+// A field that's below its minimum has no optional lines, so it takes them to change that.
+pub proof fn minimum_stays(less: Int, more: Int, cards: [Card], index: Int) {
+  require less <= more and is_content(less, more, cards, index, true)
+  claim if lacks_minimum(more, cards, index) { lacks_minimum(less, cards, index) }
+
+  prove every card in cards {
+    every fit: Fit {
+      if card.fields.get(index) is some(field)
+          and is_best(fit, field, frame_of(card), more, true)
+          and rules.is_below_minimum(fit, field, frame_of(card)) {
+        is_best(fit, field, frame_of(card), less, true)
+      }
+    }
+  } by {
+    field = card.fields[index]
+    prove is_best(fit, field, frame_of(card), more, false)
+    excerpts.best_uses_all_it_can(fit, field, frame_of(card), more, false)
+    excerpts.best_uses_all_it_can(fit, field, frame_of(card), more, true)
+    prove asks_for(fit.height, cards, index, false) and asks_for(fit.height, cards, index, true)
+    prove fit.height <= less
+  }
+}
+
+// A field only gets past its minimum at a height that it asks for.
+pub proof fn minimum_is_asked_for(height: Int, cards: [Card], index: Int) {
+  require lacks_minimum(height - 1, cards, index) and not lacks_minimum(height, cards, index)
+  claim asks_for(height, cards, index, true)
+
+  prove every card in cards {
+    every fit: Fit {
+      if card.fields.get(index) is some(field)
+          and is_best(fit, field, frame_of(card), height - 1, true)
+          and not uses_all_of(height, field, frame_of(card), true) {
+        is_best(fit, field, frame_of(card), height, true)
+      }
+    }
+  } by {
+    excerpts.best_stays_best(fit, card.fields[index], frame_of(card), height - 1, height, true)
+  }
 }
 
 // A share is a height that some card asked for, so that card fills it.
@@ -68,33 +109,19 @@ proof fn cutoff_has_cause(row: [List<FieldLayout>], cards: [Card], shares: Share
 }
 
 pub proof fn chooses_well(row: [List<FieldLayout>], cards: [Card], shares: Shares) {
-  require is_made_from(row, cards, shares) and every card in cards { has_room(card) }
+  require is_made_from(row, cards, shares)
   claim every at, card in cards { spare_room.pads_no_field(row[at], card) }
   claim every at, card in cards {
     every other, rival in cards { rules.defers_to(row[at], card, row[other], rival) }
   }
 
-  claim hits.are_in_view(row, cards)
-
-  shares_are_filled(row, cards, shares)
   prove every at, card in cards {
     every index, field in card.fields {
       excerpts.needs_last_line(fit_of(row[at][index]), field, frame_of(card))
-        and hits.is_in_view(
-          fit_of(row[at][index]),
-          field,
-          frame_of(card),
-          shares.heights[index],
-          field.priority >= shares.cutoff,
-        )
         and (row[at][index].line_count <= field.min_lines
           or spare_room.may_have_optional(field.priority, row, cards))
     }
   } by {
-    fit = fit_of(row[at][index])
-    share = shares.heights[index]
-    allows_optional = field.priority >= shares.cutoff
-    hits.best_is_in_view(fit, field, frame_of(card), share, allows_optional)
     cutoff_has_cause(row, cards, shares, field.priority)
   }
 }
@@ -141,7 +168,8 @@ proof fn sated_field_makes_most_of(
   )
 }
 
-proof fn sated_on_each_card(
+proof fn content_field_is_unbeaten(
+  fit: Fit,
   share: Int,
   room: Int,
   cards: [Card],
@@ -150,9 +178,42 @@ proof fn sated_on_each_card(
   allows_optional: Bool,
 ) {
   require 0 <= at < cards.size and 0 <= index < cards[at].fields.size
-  require is_sated(share, room, cards, index, allows_optional)
-  claim every height in share + 1..=room {
-    not uses_all_of(height, cards[at].fields[index], frame_of(cards[at]), allows_optional)
+  require is_best(fit, cards[at].fields[index], frame_of(cards[at]), share, allows_optional)
+  require is_content(share, room, cards, index, allows_optional)
+  claim excerpts.is_unbeaten(fit, cards[at].fields[index], frame_of(cards[at]), room, false)
+
+  excerpts.best_beats_required(
+    fit,
+    cards[at].fields[index],
+    frame_of(cards[at]),
+    share,
+    room,
+    allows_optional,
+  )
+}
+
+pub proof fn keeps_hits_in_view(row: [List<FieldLayout>], cards: [Card]) {
+  require spare_room.is_used(row, cards) and every card in cards { has_room(card) }
+  claim hits.are_in_view(row, cards)
+
+  prove every at, card in cards {
+    every index, field in card.fields {
+      hits.is_in_view(
+        fit_of(row[at][index]),
+        field,
+        frame_of(card),
+        spare_room.within_reach(row, card, index),
+        spare_room.may_have_optional(field.priority, row, cards),
+      )
+    }
+  } by {
+    hits.best_is_in_view(
+      fit_of(row[at][index]),
+      field,
+      frame_of(card),
+      spare_room.within_reach(row, card, index),
+      spare_room.may_have_optional(field.priority, row, cards),
+    )
   }
 }
 
@@ -202,42 +263,58 @@ pub proof fn follows_priorities(
     == shares.heights.sum() + cards[0].height - rules.stacked_height(shares.heights, cards[0].gap)
   claim priorities.are_followed(row, cards)
 
+  prove every owned: List<Int> {
+    if shares.follow_priorities_with(owned, cards, total) {
+      priorities.are_followed_with(owned, row, cards)
+    }
+  } by {
+    follows_priorities_with(owned, row, cards, shares, total)
+  }
+}
+
+proof fn follows_priorities_with(
+  owned: [Int],
+  row: [List<FieldLayout>],
+  cards: [Card],
+  shares: Shares,
+  total: Int,
+) {
+  require is_made_from(row, cards, shares) and shares.follow_priorities_with(owned, cards, total)
+  require total
+    == shares.heights.sum() + cards[0].height - rules.stacked_height(shares.heights, cards[0].gap)
+  claim priorities.are_followed_with(owned, row, cards)
+
   heights = shares.heights
-  count = heights.size
-  ranks = sharing.ranks_of(cards)
-  firsts = sharing.firsts_of(cards)
-  bases = sharing.required_parts(heights, cards)
   shares_are_filled(row, cards, shares)
-  prove range_list(0, count)
-      .map(index => priorities.required_part(spare_room.tallest(row, index), cards, index))
-    == bases
+  prove range_list(0, heights.size).map(index => spare_room.tallest(row, index)) == heights
   prove every at, card in cards {
     every index, field in card.fields {
       excerpts.is_unbeaten(
         fit_of(row[at][index]),
         field,
         frame_of(card),
-        total - kept_from(index, ranks, firsts, bases, count),
+        room_for_required(index, owned, cards, total),
         false,
       )
     }
   } by {
-    room = total - kept_from(index, ranks, firsts, bases, count)
-    sated_on_each_card(heights[index], room, cards, at, index, false)
-    excerpts.best_beats_required(
+    room = room_for_required(index, owned, cards, total)
+    allows_optional = field.priority >= shares.cutoff
+    content_field_is_unbeaten(
       fit_of(row[at][index]),
-      field,
-      frame_of(card),
       heights[index],
       room,
-      field.priority >= shares.cutoff,
+      cards,
+      at,
+      index,
+      allows_optional,
     )
   }
 
   prove every at, card in cards {
     every index, field in card.fields {
       spare_room.makes_most_of(
-        total - kept_from(index, ranks, bases, heights, count),
+        room_for_optional(index, owned, heights, cards, total),
         spare_room.may_have_optional(field.priority, row, cards),
         row[at][index],
         field,
@@ -245,7 +322,7 @@ pub proof fn follows_priorities(
       )
     }
   } by {
-    room = total - kept_from(index, ranks, bases, heights, count)
+    room = room_for_optional(index, owned, heights, cards, total)
     sated_field_makes_most_of(row, cards, shares, at, index, room)
   }
 }

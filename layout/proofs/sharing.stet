@@ -38,6 +38,14 @@ spec fn is_order(order: [Size], ranks: [Int]) -> Bool {
     }
 }
 
+// No priority is on both sides of `start` in the order.
+spec fn starts_tier(start: Int, order: [Size], ranks: [Int]) -> Bool {
+  0 <= start <= order.size
+    and (start == 0
+      or start == order.size
+      or lowest_done(order, ranks, start - 1) > lowest_done(order, ranks, start))
+}
+
 // A field comes before `start` in the order exactly if its priority is at least this.
 spec fn lowest_done(order: [Size], ranks: [Int], start: Int) -> Int {
   if order.get(start) is some(index) and ranks.get(index) is some(next) {
@@ -47,10 +55,11 @@ spec fn lowest_done(order: [Size], ranks: [Int], start: Int) -> Int {
   }
 }
 
-// No field whose priority is at least `lowest` could use more, even if less important ones were
+// No field whose priority is in lowest..top could use more, even if less important ones were
 // still as they started. The others are as they started.
 spec fn had_turns(
   lowest: Int,
+  top: Int,
   ranks: [Int],
   start: [Int],
   heights: [Int],
@@ -61,10 +70,10 @@ spec fn had_turns(
   opaque
 
   start.size == ranks.size and heights.size == ranks.size and every index, height in heights {
-    if ranks[index] >= lowest {
+    if lowest <= ranks[index] < top {
       is_sated(
         height,
-        total - kept_from(index, ranks, start, heights, ranks.size),
+        total - kept_from(index, ranks[index], ranks, start, heights, ranks.size),
         cards,
         index,
         allows_optional,
@@ -73,6 +82,98 @@ spec fn had_turns(
       height == start[index]
     }
   }
+}
+
+// A field whose priority is at least `lowest` wouldn't use all of its height.
+spec fn has_unused(lowest: Int, ranks: [Int], heights: [Int], cards: [Card]) -> Bool {
+  heights.size == ranks.size and any index, rank in ranks {
+    rank >= lowest and not asks_for(heights[index], cards, index, true)
+  }
+}
+
+// Each field whose priority is at least `lowest` holds what it uses of all that it could win. The
+// others have their first lines.
+spec fn have_won(lowest: Int, held: [Int], cards: [Card], total: Int) -> Bool {
+  opaque
+
+  ranks = ranks_of(cards)
+  held.size == ranks.size and every index, height in held {
+    if ranks[index] >= lowest {
+      asks_for(height, cards, index, true)
+        and is_own(index, held, cards, total)
+        and is_content(height, room_for_required(index, held, cards, total), cards, index, true)
+    } else {
+      height == first_line_height(cards, index)
+    }
+  }
+}
+
+// Each field of the tier could have won its height when `left` was left.
+spec fn are_won(tier: [Size], heights: [Int], left: Int, cards: [Card]) -> Bool {
+  every index in tier {
+    index < heights.size
+      and is_won(heights[index], first_line_height(cards, index) + left, cards, index)
+  }
+}
+
+spec fn have_minimums(lowest: Int, heights: [Int], cards: [Card]) -> Bool {
+  ranks = ranks_of(cards)
+  heights.size == ranks.size and every index, rank in ranks {
+    if rank >= lowest { not lacks_minimum(heights[index], cards, index) }
+  }
+}
+
+// No field whose priority is at least `lowest` is held back by a more important one.
+spec fn are_let_through(lowest: Int, heights: [Int], cards: [Card]) -> Bool {
+  every rank in ranks_of(cards) {
+    if rank >= lowest { have_minimums(rank + 1, heights, cards) }
+  }
+}
+
+// A field has changed only if it was below its minimum, and then by just enough.
+spec fn reach_minimums(heights: [Int], before: [Int], cards: [Card]) -> Bool {
+  heights.size == before.size and every index, height in heights {
+    height == before[index]
+      or (lacks_minimum(before[index], cards, index)
+        and lacks_minimum(height - 1, cards, index)
+        and not lacks_minimum(height, cards, index))
+  }
+}
+
+// `middle` is `held` after a required round for the fields below `lowest`, and `shares` is that
+// after an optional round for them all.
+spec fn are_rounds_from(
+  lowest: Int,
+  top: Int,
+  held: [Int],
+  middle: [Int],
+  shares: Shares,
+  cards: [Card],
+  total: Int,
+) -> Bool {
+  ranks = ranks_of(cards)
+  cards.size > 0
+    and (every card in cards { card.fields.size == ranks.size })
+    and (every rank in ranks { Int.min_value() <= rank < top })
+    and are_at_most(firsts_of(cards), held)
+    and are_at_most(held, middle)
+    and are_at_most(middle, shares.heights)
+    and shares.heights.sum() <= total
+    and (every index, height in middle {
+      0 <= held[index]
+        and shares.heights[index] <= max_length
+        and (height == held[index] or asks_for(height, cards, index, false))
+        and (shares.heights[index] == height or asks_for(shares.heights[index], cards, index, true))
+    })
+    and have_won(lowest, held, cards, total)
+    and had_turns(Int.min_value(), lowest, ranks, held, middle, total, cards, false)
+    and had_turns(shares.cutoff, top, ranks, middle, shares.heights, total, cards, true)
+    and is_cutoff(shares.cutoff, ranks, shares.heights, cards)
+}
+
+// A field below `lowest` has optional lines that can save room.
+spec fn one_can_give_up(lowest: Int, cards: [Card]) -> Bool {
+  any index, rank in ranks_of(cards) { rank < lowest and priorities.can_give_up(cards, index) }
 }
 
 // The ceilings get lower, and are all above `decided`.
@@ -94,6 +195,19 @@ spec fn Request.is_real(self, cards: [Card], allows_optional: Bool) -> Bool {
   @height == 0 or @height > max_length or can_grow_to(@height, cards, @index, allows_optional)
 }
 
+proof fn order_splits(order: [Size], ranks: [Int], start: Int) {
+  require is_order(order, ranks) and starts_tier(start, order, ranks)
+  require every rank in ranks { rank >= Int.min_value() }
+  claim every index, rank in ranks {
+    is_in(order[..start], index) == (rank >= lowest_done(order, ranks, start))
+  }
+}
+
+proof fn none_outgrows_all(heights: [Int], before: [Int]) {
+  require are_at_most(before, heights)
+  claim every index, height in heights { height - before[index] <= heights.sum() - before.sum() }
+}
+
 proof fn tier_is_whole(order: [Size], ranks: [Int], start: Int, end: Int) {
   require is_order(order, ranks) and 0 <= start < order.size and 0 <= end <= order.size
   require every rank in ranks { rank >= Int.min_value() }
@@ -106,8 +220,10 @@ proof fn tier_is_whole(order: [Size], ranks: [Int], start: Int, end: Int) {
 }
 
 proof fn one_more_had_turn(
+  previous: Int,
   priority: Int,
   lowest: Int,
+  top: Int,
   ranks: [Int],
   start: [Int],
   before: [Int],
@@ -116,11 +232,13 @@ proof fn one_more_had_turn(
   cards: [Card],
   allows_optional: Bool,
 ) {
-  require had_turns(priority + 1, ranks, start, before, total, cards, allows_optional)
+  require priority < top
+    and had_turns(previous, top, ranks, start, before, total, cards, allows_optional)
   require heights.size == ranks.size
     and are_at_most(before, heights)
     and every index, rank in ranks {
       (rank >= lowest) == (rank >= priority)
+        and (rank >= previous) == (rank > priority)
         and if rank == priority {
           is_sated(
             heights[index],
@@ -134,14 +252,14 @@ proof fn one_more_had_turn(
         }
     }
 
-  claim had_turns(priority, ranks, start, heights, total, cards, allows_optional)
-  claim had_turns(lowest, ranks, start, heights, total, cards, allows_optional)
+  claim had_turns(priority, top, ranks, start, heights, total, cards, allows_optional)
+  claim had_turns(lowest, top, ranks, start, heights, total, cards, allows_optional)
 
   prove every index, height in heights {
-    if ranks[index] >= priority {
+    if priority <= ranks[index] < top {
       is_sated(
         height,
-        total - kept_from(index, ranks, start, heights, ranks.size),
+        total - kept_from(index, ranks[index], ranks, start, heights, ranks.size),
         cards,
         index,
         allows_optional,
@@ -149,51 +267,312 @@ proof fn one_more_had_turn(
     }
   } by {
     if ranks[index] == priority {
-      priorities.all_is_kept(index, ranks, start, heights, ranks.size)
+      priorities.all_is_kept(index, priority, ranks, start, heights, ranks.size)
+    } else {
+      priorities.taller_fields_keep_more(
+        index,
+        ranks[index],
+        ranks,
+        start,
+        before,
+        start,
+        heights,
+        ranks.size,
+      )
     }
   }
 }
 
-// `middle` is the heights after the required round, and before the optional one.
-proof fn rounds_follow_priorities(cards: [Card], middle: [Int], shares: Shares, total: Int) {
-  require cards.size > 0 and every card in cards { card.fields.size == middle.size }
-  require are_at_most(firsts_of(cards), middle)
-    and are_at_most(middle, shares.heights)
-    and shares.heights.sum() <= total
-  require every index, height in middle {
-    (height == first_line_height(cards, index) or asks_for(height, cards, index, false))
-      and (shares.heights[index] == height or asks_for(shares.heights[index], cards, index, true))
+proof fn nobody_has_won(order: [Size], cards: [Card], total: Int) {
+  require is_order(order, ranks_of(cards))
+  claim have_won(lowest_done(order, ranks_of(cards), 0), firsts_of(cards), cards, total)
+}
+
+// When others grow, a field has no more room to ask for. And what it won stays its own, unless a
+// more important field has grown.
+proof fn win_stays(index: Int, before: [Int], after: [Int], cards: [Card], total: Int) {
+  require before.size == ranks_of(cards).size
+    and are_at_most(before, after)
+    and 0 <= index < before.size
+  require every other, rank in ranks_of(cards) {
+    if rank > ranks_of(cards)[index] { after[other] == before[other] }
   }
 
-  require had_turns(Int.min_value(), ranks_of(cards), firsts_of(cards), middle, total, cards, false)
-  require had_turns(shares.cutoff, ranks_of(cards), middle, shares.heights, total, cards, true)
-  require is_cutoff(shares.cutoff, ranks_of(cards), shares.heights, cards)
+  claim room_for_required(index, after, cards, total)
+    <= room_for_required(index, before, cards, total)
+  claim most_to_win(index, after, cards, total) == most_to_win(index, before, cards, total)
+  claim if after[index] == before[index] and is_own(index, before, cards, total) {
+    is_own(index, after, cards, total)
+  }
+
+  ranks = ranks_of(cards)
+  firsts = firsts_of(cards)
+  priorities.taller_fields_keep_more(
+    index,
+    ranks[index],
+    ranks,
+    firsts,
+    before,
+    firsts,
+    after,
+    ranks.size,
+  )
+  priorities.taller_fields_keep_more(
+    index,
+    ranks[index] + 1,
+    ranks,
+    firsts,
+    before,
+    firsts,
+    after,
+    ranks.size,
+  )
+  priorities.taller_fields_keep_more(
+    index,
+    ranks[index] + 1,
+    ranks,
+    firsts,
+    after,
+    firsts,
+    before,
+    ranks.size,
+  )
+}
+
+proof fn one_more_has_won(
+  previous: Int,
+  priority: Int,
+  lowest: Int,
+  before: [Int],
+  held: [Int],
+  cards: [Card],
+  total: Int,
+) {
+  require have_won(previous, before, cards, total)
+    and have_minimums(previous, before, cards)
+    and are_at_most(before, held)
+  require every index, rank in ranks_of(cards) {
+    (rank >= lowest) == (rank >= priority)
+      and (rank >= previous) == (rank > priority)
+      and if rank == priority {
+        asks_for(held[index], cards, index, true)
+          and is_won(
+            held[index],
+            first_line_height(cards, index) + total - before.sum(),
+            cards,
+            index,
+          )
+          and is_content(held[index], held[index] + total - held.sum(), cards, index, true)
+      } else {
+        held[index] == before[index]
+      }
+  }
+
+  claim have_won(lowest, held, cards, total) and are_let_through(lowest, held, cards)
+
+  ranks = ranks_of(cards)
+  prove every index, height in held {
+    if ranks[index] >= priority {
+      is_own(index, held, cards, total)
+        and is_content(height, room_for_required(index, held, cards, total), cards, index, true)
+    }
+  } by {
+    win_stays(index, before, held, cards, total)
+    if ranks[index] == priority {
+      priorities.all_is_kept(index, priority, ranks, firsts_of(cards), held, ranks.size)
+      priorities.all_is_kept(index, priority + 1, ranks, firsts_of(cards), before, ranks.size)
+      prove most_to_win(index, before, cards, total)
+        == first_line_height(cards, index) + total - before.sum()
+      prove room_for_required(index, held, cards, total) == held[index] + total - held.sum()
+    }
+  }
+}
+
+proof fn minimums_are_owned(lowest: Int, before: [Int], held: [Int], cards: [Card], total: Int) {
+  require have_won(lowest, before, cards, total) and are_let_through(lowest, before, cards)
+  require are_at_most(before, held)
+    and reach_minimums(held, before, cards)
+    and one_can_give_up(lowest, cards)
+  require every index, rank in ranks_of(cards) {
+    held[index] == before[index] or (rank >= lowest and asks_for(held[index], cards, index, true))
+  }
+
+  claim have_won(lowest, held, cards, total)
+
+  prove every index, height in held {
+    if ranks_of(cards)[index] >= lowest {
+      is_own(index, held, cards, total)
+        and is_content(height, room_for_required(index, held, cards, total), cards, index, true)
+    }
+  } by {
+    prove have_minimums(ranks_of(cards)[index] + 1, before, cards)
+    win_stays(index, before, held, cards, total)
+    if height != before[index] { prove priorities.lets_others_give_up(height, cards, index) }
+  }
+}
+
+// The fields that have won use all that they hold, so it's a less important one that doesn't. It
+// had its turn, so none of them is below its minimum.
+proof fn unused_room_has_leave(
+  lowest: Int,
+  top: Int,
+  held: [Int],
+  middle: [Int],
+  shares: Shares,
+  cards: [Card],
+  total: Int,
+) {
+  require are_rounds_from(lowest, top, held, middle, shares, cards, total)
+  require has_unused(shares.cutoff, ranks_of(cards), shares.heights, cards)
+  claim one_can_give_up(lowest, cards) and have_minimums(lowest, shares.heights, cards)
+
+  prove every index, rank in ranks_of(cards) {
+    if not asks_for(shares.heights[index], cards, index, true) {
+      rank < lowest and priorities.can_give_up(cards, index)
+    }
+  } by {
+    aligning.first_line_is_asked_for(cards, index, true)
+    prove rank < lowest and asks_for(shares.heights[index], cards, index, false)
+  }
+}
+
+// A field that has given up room is never held back afterward.
+proof fn winners_had_turns(
+  lowest: Int,
+  top: Int,
+  held: [Int],
+  middle: [Int],
+  shares: Shares,
+  cards: [Card],
+  total: Int,
+) {
+  require are_rounds_from(lowest, top, held, middle, shares, cards, total)
+    and are_let_through(lowest, held, cards)
+  claim every rank in ranks_of(cards) {
+    if rank >= lowest { rank >= shares.cutoff }
+  }
+
+  ranks = ranks_of(cards)
+  prove every index, rank in ranks {
+    if rank >= lowest and lacks_minimum(shares.heights[index], cards, index) {
+      lacks_minimum(held[index], cards, index)
+    }
+  } by {
+    priorities.taller_fields_keep_more(
+      index,
+      rank,
+      ranks,
+      firsts_of(cards),
+      held,
+      shares.heights,
+      shares.heights,
+      ranks.size,
+    )
+    priorities.all_is_kept(index, rank, ranks, shares.heights, shares.heights, ranks.size)
+    prove shares.heights[index] <= room_for_required(index, held, cards, total)
+    aligning.minimum_stays(held[index], shares.heights[index], cards, index)
+  }
+}
+
+// After the required round, each field has a right to its height, and could win no more.
+proof fn middle_is_owned(
+  index: Int,
+  lowest: Int,
+  held: [Int],
+  middle: [Int],
+  cards: [Card],
+  total: Int,
+) {
+  require cards.size > 0 and every card in cards { card.fields.size == held.size }
+  require 0 <= index < held.size
+    and are_at_most(held, middle)
+    and have_won(lowest, held, cards, total)
+  require every rank in ranks_of(cards) { rank >= Int.min_value() }
+  require had_turns(Int.min_value(), lowest, ranks_of(cards), held, middle, total, cards, false)
+  require middle[index] == held[index] or asks_for(middle[index], cards, index, false)
+  claim is_own(index, middle, cards, total)
+  claim if ranks_of(cards)[index] >= lowest {
+    is_content(middle[index], room_for_required(index, middle, cards, total), cards, index, true)
+  } else {
+    asks_for(middle[index], cards, index, false)
+      and is_sated(
+        middle[index],
+        room_for_required(index, middle, cards, total),
+        cards,
+        index,
+        false,
+      )
+  }
+
+  ranks = ranks_of(cards)
+  if ranks[index] >= lowest {
+    win_stays(index, held, middle, cards, total)
+  } else {
+    aligning.first_line_is_asked_for(cards, index, false)
+    priorities.taller_fields_keep_more(
+      index,
+      ranks[index],
+      ranks,
+      held,
+      middle,
+      firsts_of(cards),
+      middle,
+      ranks.size,
+    )
+  }
+}
+
+proof fn rounds_follow_priorities(
+  lowest: Int,
+  top: Int,
+  held: [Int],
+  middle: List<Int>,
+  shares: Shares,
+  cards: [Card],
+  total: Int,
+) {
+  require are_rounds_from(lowest, top, held, middle, shares, cards, total)
+    and are_let_through(lowest, held, cards)
+  require not has_unused(shares.cutoff, ranks_of(cards), shares.heights, cards)
   claim shares.are_asked_for(cards)
   claim shares.are_settled(cards, total)
   claim shares.follow_priorities(cards, total)
 
   heights = shares.heights
-  count = heights.size
   ranks = ranks_of(cards)
-  firsts = firsts_of(cards)
-  bases = required_parts(heights, cards)
-  prove every index, height in middle {
-    height >= 0 and asks_for(height, cards, index, false) and asks_for(height, cards, index, true)
+  winners_had_turns(lowest, top, held, middle, shares, cards, total)
+  prove every index, height in heights {
+    for_optional = room_for_optional(index, middle, heights, cards, total)
+    allows_optional = ranks[index] >= shares.cutoff
+    is_own(index, middle, cards, total)
+      and asks_for(height, cards, index, allows_optional)
+      and is_content(
+        height,
+        room_for_required(index, middle, cards, total),
+        cards,
+        index,
+        allows_optional,
+      )
+      and height + total - heights.sum() <= for_optional
+      and is_sated(height, for_optional, cards, index, allows_optional)
   } by {
-    aligning.first_line_is_asked_for(cards, index)
+    rank = ranks[index]
+    middle_is_owned(index, lowest, held, middle, cards, total)
+    priorities.taller_fields_keep_more(
+      index,
+      rank,
+      ranks,
+      firsts_of(cards),
+      middle,
+      middle,
+      heights,
+      ranks.size,
+    )
+    priorities.taller_fields_keep_more(
+      index, rank, ranks, middle, heights, heights, heights, ranks.size,
+    )
+    priorities.all_is_kept(index, rank, ranks, heights, heights, ranks.size)
   }
 
-  prove are_at_most(middle, bases) and are_at_most(bases, heights)
-  prove every index in 0..count {
-    kept_from(index, ranks, firsts, middle, count)
-        <= kept_from(index, ranks, firsts, bases, count)
-        <= kept_from(index, ranks, bases, heights, count)
-      and kept_from(index, ranks, middle, heights, count)
-        <= kept_from(index, ranks, bases, heights, count)
-        <= heights.sum() - heights[index]
-  } by {
-    priorities.taller_fields_keep_more(index, ranks, firsts, middle, firsts, bases, count)
-    priorities.taller_fields_keep_more(index, ranks, middle, heights, bases, heights, count)
-    priorities.all_is_kept(index, ranks, heights, heights, count)
-  }
+  prove shares.follow_priorities_with(middle, cards, total)
 }
