@@ -197,9 +197,6 @@ export fn lay_out_row(cards: [Card]) -> List<List<FieldLayout>> fails LayoutErro
   check_row(cards)
   first_lines = aligning.first_lines(cards)
   needed_height = sharing.least_height(first_lines, first.gap)
-  prove first_lines
-    == range_list(0, first.fields.size).map(index => refusals.first_line_height(cards, index))
-  prove needed_height == refusals.needed_height(cards)
   prove every height in first_lines { 0 <= height <= needed_height }
   if needed_height > first.height { fail :too_short(TooShort { needed_height }) }
 

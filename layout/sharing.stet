@@ -172,17 +172,17 @@ fn grant_in_order(
   }
 
   spec total = heights.sum() + left
-  proof order_splits(order, ranks, first)
   var start = first, leaves_room_unused = false
   while start < order.size {
     decreases order.size - start
-    invariant first <= start and starts_tier(start, order, ranks)
     invariant if allows_optional {
       leaves_room_unused
         == has_unused(lowest_done(order, ranks, start), ranks, heights, demands.cards)
     }
 
     invariant is_growth(heights, left, old heights, old left, demands.cards, allows_optional)
+
+    // No field that has had its turn could use more, even with all that less important ones gain.
     invariant had_turns(
       lowest_done(order, ranks, start),
       lowest_done(order, ranks, first),
@@ -254,15 +254,8 @@ fn grant(
   }
 
   var leaves_room_unused = false
-  for at, index in tier {
+  for index in tier {
     invariant is_growth(heights, left, old heights, old left, demands.cards, allows_optional)
-    invariant every done in tier[..at] {
-      is_sated(heights[done], heights[done] + left, demands.cards, done, allows_optional)
-    }
-
-    invariant leaves_room_unused == any done in tier[..at] {
-      not asks_for(heights[done], demands.cards, done, allows_optional)
-    }
 
     height = demands.height_used(index, heights[index] + left, allows_optional)
     if height < heights[index] { leaves_room_unused = true }
@@ -307,10 +300,8 @@ fn win_and_give_up(demands: Demands, tier: [Size], edit heights: [Int], edit lef
     heights[index] = used
   }
 
-  proof none_outgrows_all(heights, old heights)
   for at, index in tier {
     invariant is_growth(heights, left, old heights, old left, cards, true)
-    invariant changes_only(tier, heights, old heights) and are_won(tier, heights, old left, cards)
     invariant every member in tier { asks_for(heights[member], cards, member, true) }
     invariant every done in tier[..at] {
       is_content(heights[done], heights[done] + left, cards, done, true)
@@ -320,7 +311,6 @@ fn win_and_give_up(demands: Demands, tier: [Size], edit heights: [Int], edit lef
     if won <= heights[index] { continue }
     height = demands.height_used(index, won, true)
     prove is_won(height, first_line_height(cards, index) + old left, cards, index)
-    prove is_content(height, heights[index] + left, cards, index, true)
     grow_if_it_fits(Request { index, height }, edit heights, edit left)
   }
 }
@@ -374,8 +364,6 @@ fn least_with_minimum(demands: Demands, index: Size, too_low: Int, enough: Int) 
   var low = too_low, high = enough
   while high - low > 1 {
     invariant too_low <= low < high <= enough
-    invariant lacks_minimum(low, demands.cards, index)
-      and not lacks_minimum(high, demands.cards, index)
 
     middle = (low + high) / 2
     if demands.is_below_minimum(index, middle) { low = middle } else { high = middle }
@@ -409,7 +397,6 @@ fn grow_evenly(
   while not batches.is_empty() {
     decreases (max_length - decided, batches.last()?.ceiling else 0)
     invariant is_growth(heights, left, old heights, old left, demands.cards, allows_optional)
-    invariant changes_only(tier, heights, old heights)
     invariant 0 <= decided <= max_length and are_nested(batches, decided)
     invariant every batch in batches { batch.is_from(tier, demands.cards, allows_optional) }
 

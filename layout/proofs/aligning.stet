@@ -39,11 +39,8 @@ pub proof fn minimum_stays(less: Int, more: Int, cards: [Card], index: Int) {
     }
   } by {
     field = card.fields[index]
-    prove is_best(fit, field, frame_of(card), more, false)
-    excerpts.best_uses_all_it_can(fit, field, frame_of(card), more, false)
     excerpts.best_uses_all_it_can(fit, field, frame_of(card), more, true)
     prove asks_for(fit.height, cards, index, false) and asks_for(fit.height, cards, index, true)
-    prove fit.height <= less
   }
 }
 
@@ -51,18 +48,6 @@ pub proof fn minimum_stays(less: Int, more: Int, cards: [Card], index: Int) {
 pub proof fn minimum_is_asked_for(height: Int, cards: [Card], index: Int) {
   require lacks_minimum(height - 1, cards, index) and not lacks_minimum(height, cards, index)
   claim asks_for(height, cards, index, true)
-
-  prove every card in cards {
-    every fit: Fit {
-      if card.fields.get(index) is some(field)
-          and is_best(fit, field, frame_of(card), height - 1, true)
-          and not uses_all_of(height, field, frame_of(card), true) {
-        is_best(fit, field, frame_of(card), height, true)
-      }
-    }
-  } by {
-    excerpts.best_stays_best(fit, card.fields[index], frame_of(card), height - 1, height, true)
-  }
 }
 
 // A share is a height that some card asked for, so that card fills it.
@@ -113,16 +98,6 @@ pub proof fn chooses_well(row: [List<FieldLayout>], cards: [Card], shares: Share
   claim every at, card in cards { spare_room.pads_no_field(row[at], card) }
   claim every at, card in cards {
     every other, rival in cards { rules.defers_to(row[at], card, row[other], rival) }
-  }
-
-  prove every at, card in cards {
-    every index, field in card.fields {
-      excerpts.needs_last_line(fit_of(row[at][index]), field, frame_of(card))
-        and (row[at][index].line_count <= field.min_lines
-          or spare_room.may_have_optional(field.priority, row, cards))
-    }
-  } by {
-    cutoff_has_cause(row, cards, shares, field.priority)
   }
 }
 
@@ -286,7 +261,6 @@ proof fn follows_priorities_with(
 
   heights = shares.heights
   shares_are_filled(row, cards, shares)
-  prove range_list(0, heights.size).map(index => spare_room.tallest(row, index)) == heights
   prove every at, card in cards {
     every index, field in card.fields {
       excerpts.is_unbeaten(

@@ -268,17 +268,6 @@ proof fn one_more_had_turn(
   } by {
     if ranks[index] == priority {
       priorities.all_is_kept(index, priority, ranks, start, heights, ranks.size)
-    } else {
-      priorities.taller_fields_keep_more(
-        index,
-        ranks[index],
-        ranks,
-        start,
-        before,
-        start,
-        heights,
-        ranks.size,
-      )
     }
   }
 }
@@ -304,39 +293,6 @@ proof fn win_stays(index: Int, before: [Int], after: [Int], cards: [Card], total
   claim if after[index] == before[index] and is_own(index, before, cards, total) {
     is_own(index, after, cards, total)
   }
-
-  ranks = ranks_of(cards)
-  firsts = firsts_of(cards)
-  priorities.taller_fields_keep_more(
-    index,
-    ranks[index],
-    ranks,
-    firsts,
-    before,
-    firsts,
-    after,
-    ranks.size,
-  )
-  priorities.taller_fields_keep_more(
-    index,
-    ranks[index] + 1,
-    ranks,
-    firsts,
-    before,
-    firsts,
-    after,
-    ranks.size,
-  )
-  priorities.taller_fields_keep_more(
-    index,
-    ranks[index] + 1,
-    ranks,
-    firsts,
-    after,
-    firsts,
-    before,
-    ranks.size,
-  )
 }
 
 proof fn one_more_has_won(
@@ -381,9 +337,6 @@ proof fn one_more_has_won(
     if ranks[index] == priority {
       priorities.all_is_kept(index, priority, ranks, firsts_of(cards), held, ranks.size)
       priorities.all_is_kept(index, priority + 1, ranks, firsts_of(cards), before, ranks.size)
-      prove most_to_win(index, before, cards, total)
-        == first_line_height(cards, index) + total - before.sum()
-      prove room_for_required(index, held, cards, total) == held[index] + total - held.sum()
     }
   }
 }
@@ -405,9 +358,7 @@ proof fn minimums_are_owned(lowest: Int, before: [Int], held: [Int], cards: [Car
         and is_content(height, room_for_required(index, held, cards, total), cards, index, true)
     }
   } by {
-    prove have_minimums(ranks_of(cards)[index] + 1, before, cards)
     win_stays(index, before, held, cards, total)
-    if height != before[index] { prove priorities.lets_others_give_up(height, cards, index) }
   }
 }
 
@@ -432,7 +383,6 @@ proof fn unused_room_has_leave(
     }
   } by {
     aligning.first_line_is_asked_for(cards, index, true)
-    prove rank < lowest and asks_for(shares.heights[index], cards, index, false)
   }
 }
 
@@ -469,7 +419,6 @@ proof fn winners_had_turns(
       ranks.size,
     )
     priorities.all_is_kept(index, rank, ranks, shares.heights, shares.heights, ranks.size)
-    prove shares.heights[index] <= room_for_required(index, held, cards, total)
     aligning.minimum_stays(held[index], shares.heights[index], cards, index)
   }
 }
@@ -505,9 +454,7 @@ proof fn middle_is_owned(
   }
 
   ranks = ranks_of(cards)
-  if ranks[index] >= lowest {
-    win_stays(index, held, middle, cards, total)
-  } else {
+  if ranks[index] < lowest {
     aligning.first_line_is_asked_for(cards, index, false)
     priorities.taller_fields_keep_more(
       index,
@@ -558,21 +505,6 @@ proof fn rounds_follow_priorities(
   } by {
     rank = ranks[index]
     middle_is_owned(index, lowest, held, middle, cards, total)
-    priorities.taller_fields_keep_more(
-      index,
-      rank,
-      ranks,
-      firsts_of(cards),
-      middle,
-      middle,
-      heights,
-      ranks.size,
-    )
-    priorities.taller_fields_keep_more(
-      index, rank, ranks, middle, heights, heights, heights, ranks.size,
-    )
     priorities.all_is_kept(index, rank, ranks, heights, heights, ranks.size)
   }
-
-  prove shares.follow_priorities_with(middle, cards, total)
 }
