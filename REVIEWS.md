@@ -1,4 +1,5 @@
 # Reviews
+These describe the program as it was at each review. The owner has since answered questions 1 to 7, and NOTES.md and README.md have today's rules.
 
 ## 2027-01-08, at 785f764: no bug found
 
