@@ -182,7 +182,7 @@ Where a rule says what a field could show, it assumes that each line is filled b
 - Required lines come first. No field could do better on its required lines, even with the spare room, all the room that isn't another field's own, and all but the first line of each less important field.
 - Optional lines go by priority. No field would show anything different, even with the spare room and all the room of less important fields that isn't their own.
 
-Room that a field wins for its required lines is its *own*, to spend on a better excerpt, even a shorter one. Lines within that room don't count as taken from another field. The proof counts as won any of a field's room that its required lines would fill, or that it could have won by winning every tie. It also lets a field own the fewest optional lines that get it past its minimum, if a less important field can save room with optional lines. That's the open question in NOTES.md.
+Room that a field wins for its required lines is its *own*, to spend on a better excerpt, even a shorter one. Lines within that room don't count as taken from another field. The proof counts as won any of a field's room that its required lines would fill, or that it could have won by winning every tie. It also lets a field own the fewest optional lines that get it past its minimum, if a less important field can save room with optional lines.
 
 **Refusals**
 - A card or a row is refused exactly when the table above says, so never for a hit. The failure names the first card and field at fault, or the exact height that's needed. For a field that's too wide, it gives the exact width too.

@@ -1,5 +1,6 @@
-// That a reader can see why a result matched, which is rule 8 of NOTES.md. These say nothing of how
-// excerpts are ranked, so that a slip there can't change them too. Only claims use these.
+// That a reader can see why a result matched, which is the end of rule 5 of NOTES.md. These say
+// nothing of how excerpts are ranked, so that a slip there can't change them too. Only claims use
+// these.
 
 import ../layout/fitting { Fit, fit_of }
 import ../layout/wrapping { Frame }

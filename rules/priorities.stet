@@ -83,7 +83,7 @@ pub spec fn is_won(height: Int, limit: Int, cards: [Card], index: Int) -> Bool {
 }
 
 // With any less, the field would be below its minimum, and would hold back a less important one
-// whose optional lines can save room. This is the open question in NOTES.md.
+// whose optional lines can save room. This is the second kind of own room in rule 7.
 pub spec fn lets_others_give_up(height: Int, cards: [Card], index: Int) -> Bool {
   opaque
 

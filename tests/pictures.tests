@@ -132,8 +132,8 @@ test "a field gives up nothing if it goes on to use all that it won" {
     == [(0, 5, "PIC one two / three four five / waterproof tent"), (5, 3, one_line)]
 }
 
-// This is the open question in NOTES.md. The last field could reach its minimum with the title's
-// two optional lines and the spare room, but then the summary couldn't have given up that room.
+// Rule 7 of NOTES.md allows this. The last field could reach its minimum with the title's two
+// optional lines and the spare room, but then the summary couldn't have given up that room.
 test "a field keeps the optional lines that let less important fields give up room" {
   var title = passage("our characterization tent PICTURE", "tent", priority: 2, min_lines: 2)
   title.field.items[3].height = 9

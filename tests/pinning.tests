@@ -77,7 +77,7 @@ test "each card of a row has its last field pinned" {
   for layouts in row { expect corners(layouts[2]) == [(:item(0), 0, 9)] }
 }
 
-// Here the bottom edge clashes with rule 6 of NOTES.md, which is kept.
+// Rule 6 of NOTES.md holds for pinned fields too.
 test "in a row, a shorter or empty pinned field starts level with the tallest" {
   cards = [pinned(10, [title, sale]), pinned(10, [title, summary]), pinned(10, [title, empty])]
   expect lay_out_row(cards).map(layouts => (layouts[1].top, layouts[1].height))

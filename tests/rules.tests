@@ -64,7 +64,7 @@ test "pinning moves the last field down as a whole, and changes nothing else" (s
   }
 }
 
-// Rule 10, and that pinning a whole row causes no refusal.
+// Rule 9, and what rule 8 says of pinning.
 fn check_pinning(cards: [Card]) {
   unpinned = cards.map(card => Card { ..card, pins_last_field: false })
   pinned = cards.map(card => Card { ..card, pins_last_field: true })
@@ -219,7 +219,7 @@ fn tallest(row: [List<FieldLayout>], index: Size) -> Int {
   row.map(layouts => layouts[index].height).max() else panic("the row has a card")
 }
 
-// Rules 3, 5 and 8.
+// Rules 3 and 5.
 fn check_sharing(cards: [Card], row: [List<FieldLayout>]) {
   heights = List.filled_by(row[0].size, index => tallest(row, index))
   spare = cards[0].height - plain.stacked(heights, cards[0].gap)
