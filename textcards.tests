@@ -1,19 +1,4 @@
-import ./tests/samples { text }
-
-// A field with one word on each of its lines, on a card that's 10 wide.
-fn lines(count: Size, priority: Int = 0, min_lines: LineCount = 1) -> Field {
-  Field { ..text(List.filled(count, Length(8))), priority, min_lines }
-}
-
-fn card(height: Length, take fields: List<Field>) -> Card { Card { width: 10, height, fields } }
-
-fn line_counts(layouts: [FieldLayout]) -> List<Int> {
-  layouts.map(layout => Int(layout.line_count))
-}
-
-fn corners(layout: FieldLayout) -> List<(PieceKind, Int, Int)> {
-  layout.pieces.map(piece => (piece.kind, piece.x, piece.y))
-}
+import ./tests/samples { card, corners, line_counts, lines, text, tops }
 
 test "a field that fits has no ellipsis, and no More link" {
   layout = lay_out(card(20, [Field { ..text([4, 5, 3]), link: Link { width: 4 } }]))[0]
@@ -89,8 +74,6 @@ test "the largest lengths don't overflow" {
   layout = lay_out(Card { width: most, height: most, gap: most, fields: [field] })[0]
   expect corners(layout) == [(:ellipsis, 0, 0)]
 }
-
-fn tops(layouts: [FieldLayout]) -> List<Int> { layouts.map(layout => layout.top) }
 
 test "in a row, each field starts below the tallest of the fields before it" {
   row = lay_out_row([card(60, [lines(1, 2), lines(9, 1)]), card(60, [lines(3, 2), lines(2, 1)])])

@@ -1,7 +1,6 @@
 // Examples of cards whose last field is pinned to the bottom.
-import ../textcards {
-  Card, Field, FieldLayout, Length, Mismatched, PieceKind, TooShort, lay_out, lay_out_row,
-}
+import ../textcards { Card, Field, Length, Mismatched, TooShort, lay_out, lay_out_row }
+import ./samples { corners, tops }
 import ./worded { field_of, more, numbers, reading, with_hit }
 
 const title = Field { ..field_of(["tent"]), priority: 2 }
@@ -15,12 +14,6 @@ fn pinned(height: Length, take fields: List<Field>) -> Card {
 }
 
 fn unpinned(card: Card) -> Card { Card { ..card, pins_last_field: false } }
-
-fn tops(layouts: [FieldLayout]) -> List<Int> { layouts.map(layout => layout.top) }
-
-fn corners(layout: FieldLayout) -> List<(PieceKind, Int, Int)> {
-  layout.pieces.map(piece => (piece.kind, piece.x, piece.y))
-}
 
 test "a pinned field ends at the bottom edge, and the others stay where they are" {
   card = pinned(10, [title, summary, price])
