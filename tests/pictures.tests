@@ -1,40 +1,10 @@
 // Examples of fields that have both a hit and a picture, so that a better excerpt can be shorter.
-import ../textcards { Card, Field, ItemRange, Length, LineCount, lay_out, lay_out_row }
-import ./worded { field_of, more, reading_of }
-
-// A field, and the words that it was measured from.
-data Passage { words: List<Text>, field: Field }
-
-// "PIC" is 3 tall, and "PICTURE" is 5 tall. `hit` is some of the words of `text`.
-fn passage(text: Str, hit: Str = "", priority: Int = 0, min_lines: LineCount = 1) -> Passage {
-  words = text.words().map(word => "{word}")
-  var field = Field { ..field_of(words), priority, min_lines }
-  for index, word in words {
-    field.items[index].height = match word {
-      "PIC" => 3
-      "PICTURE" => 5
-      else => 1
-    }
-  }
-
-  if not hit.is_empty() {
-    offset = text.find_bytes(hit) else panic("the hit is in the text")
-    start = text[..offset].words().count()
-    field.hit = ItemRange { start, end: start + hit.words().count() }
-  }
-
-  Passage { words, field }
-}
-
-fn numbers(priority: Int = 0, min_lines: LineCount = 1) -> Passage {
-  passage("one two three four five six seven eight nine ten", "", priority, min_lines)
-}
+import ../textcards { Card, lay_out, lay_out_row }
+import ./worded { Passage, card_of, more, numbers, passage, shown }
 
 fn summary(priority: Int = 1) -> Passage {
-  var result = passage("PIC one two three four five waterproof tent", "waterproof", priority)
-  result.field.max_lines = 2
-  result.field.link = more
-  result
+  text = "PIC one two three four five waterproof tent"
+  passage(text, "waterproof", priority, max_lines: 2, link: more)
 }
 
 const its_hit = "…three four five / waterproof… More"
@@ -42,25 +12,12 @@ const its_picture = "PIC one… More"
 const one_line = "one two three…"
 const two_lines = "one two three / four five six…"
 
-fn card(height: Length, passages: [Passage]) -> Card {
-  Card { width: 16, height, fields: passages.map(one => one.field) }
-}
-
-// Returns each field's top, height and text.
-fn shown(height: Length, passages: [Passage]) -> List<(Int, Int, Text)> {
-  layouts = lay_out(card(height, passages))
-  List.filled_by(layouts.size, index => {
-    layout = layouts[index]
-    (layout.top, layout.height, reading_of(layout, passages[index].words))
-  })
-}
-
 test "a taller card doesn't hide a hit behind a picture" {
   expect shown(each(2, 3, 100), [summary()]) == [(0, 2, its_hit)]
 }
 
 test "a pinned field ends at the bottom edge after it gives up room" {
-  expect lay_out(Card { ..card(100, [summary()]), pins_last_field: true })[0].top == 98
+  expect lay_out(Card { ..card_of(100, [summary()]), pins_last_field: true })[0].top == 98
 }
 
 test "text that fits stays whole on a taller card" {
@@ -70,20 +27,22 @@ test "text that fits stays whole on a taller card" {
 
 test "naming a hit that's already in view changes nothing" {
   first = passage("one two three four five PIC", each("", "five"), priority: 1)
-  expect shown(4, [first, numbers(min_lines: 2)])
+  expect shown(4, [first, passage(numbers, min_lines: 2)])
     == [(0, 2, "one two three / four five…"), (2, 2, two_lines)]
 }
 
 test "room that's given up goes to a less important minimum" {
-  expect shown(4, [summary(), numbers(min_lines: 3)]) == [(0, 2, its_hit), (2, 2, two_lines)]
+  expect shown(4, [summary(), passage(numbers, min_lines: 3)])
+    == [(0, 2, its_hit), (2, 2, two_lines)]
 }
 
 test "room that's given up goes to a more important optional line" {
-  expect shown(4, [numbers(priority: 2), summary()]) == [(0, 2, two_lines), (2, 2, its_hit)]
+  expect shown(4, [passage(numbers, priority: 2), summary()])
+    == [(0, 2, two_lines), (2, 2, its_hit)]
 }
 
 test "room that's given up goes to minimums before optional lines" {
-  expect shown(5, [numbers(priority: 2), summary(), numbers(min_lines: 2)])
+  expect shown(5, [passage(numbers, priority: 2), summary(), passage(numbers, min_lines: 2)])
     == [(0, 1, one_line), (1, 2, its_hit), (3, 2, two_lines)]
 }
 
@@ -95,9 +54,12 @@ test "a field that's held back gets no optional line, even one that would save r
 test "a row gives up only the room that none of its cards uses" {
   (beside, top) = each(("tent", 2), ("PIC tent", 3))
   sale = passage("sale")
-  row = lay_out_row([card(6, [summary(), sale]), card(6, [passage(beside, priority: 1), sale])])
+  row = lay_out_row([
+    card_of(6, [summary(), sale]),
+    card_of(6, [passage(beside, priority: 1), sale]),
+  ])
   expect row.map(layouts => layouts[1].top) == [top, top]
-  expect reading_of(row[0][0], summary().words) == its_hit and row[0][0].height == 2
+  expect summary().reading(row[0][0]) == its_hit and row[0][0].height == 2
 }
 
 test "room that's given up goes to a picture on a less important required line" {
@@ -106,28 +68,25 @@ test "room that's given up goes to a picture on a less important required line" 
 }
 
 test "a minimum takes back optional lines if room that's given up puts it within reach" {
-  var last = numbers(min_lines: 2)
-  last.field.line_height = 2
-  expect shown(7, [numbers(priority: 2), summary(), last])
+  last = passage(numbers, min_lines: 2, line_height: 2)
+  expect shown(7, [passage(numbers, priority: 2), summary(), last])
     == [(0, 1, one_line), (1, 2, its_hit), (3, 4, two_lines)]
 }
 
 test "a minimum takes back a less important picture if room that's given up puts it within reach" {
-  var middle = numbers(min_lines: 2)
-  middle.field.line_height = 3
+  middle = passage(numbers, min_lines: 2, line_height: 3)
   expect shown(9, [summary(), middle, summary(priority: -1)]).map(one => one.1) == [2, 6, 1]
 }
 
 test "equally important minimums are offered room that's given up in the card's order" {
-  long = numbers(min_lines: 4)
+  long = passage(numbers, min_lines: 4)
   expect shown(8, [summary(priority: 0), long, long]).map(one => one.1) == [2, 4, 2]
 }
 
 test "a field gives up nothing if it goes on to use all that it won" {
   var first = summary()
   first.field.max_lines = none
-  var last = numbers(min_lines: 2)
-  last.field.line_height = 3
+  last = passage(numbers, min_lines: 2, line_height: 3)
   expect shown(8, [first, last])
     == [(0, 5, "PIC one two / three four five / waterproof tent"), (5, 3, one_line)]
 }
@@ -137,27 +96,26 @@ test "a field gives up nothing if it goes on to use all that it won" {
 test "a field keeps the optional lines that let less important fields give up room" {
   var title = passage("our characterization tent PICTURE", "tent", priority: 2, min_lines: 2)
   title.field.items[3].height = 9
-  var last = numbers(min_lines: 2)
-  last.field.line_height = 3
+  last = passage(numbers, min_lines: 2, line_height: 3)
   expect shown(9, [title, summary(), last])
     == [(0, 3, "our / characterization / tent…"), (3, 2, its_hit), (5, 3, one_line)]
 }
 
 test "room that a field wins for a picture is its own to spend on plain lines" {
   text = "waterproof four person tents with two porches"
-  first = each(numbers(priority: 1), numbers(priority: -1, min_lines: 3))
+  first = each(passage(numbers, priority: 1), passage(numbers, priority: -1, min_lines: 3))
   expect shown(4, [first, passage("PIC {text}", text)])
     == [(0, 1, one_line), (1, 3, "…waterproof four / person tents / with two porches")]
 }
 
 test "prices of different heights start level in a pinned row" {
   prices = [passage("$12"), passage("$610 with free delivery")]
-  row = lay_out_row(prices.map(price => Card { ..card(10, [price]), pins_last_field: true }))
+  row = lay_out_row(prices.map(price => Card { ..card_of(10, [price]), pins_last_field: true }))
   expect row.map(layouts => layouts[0].top) == [8, 8]
 }
 
 test "an ellipsis alone counts toward a minimum" {
-  expect shown(5, [passage("PICTURE tent", priority: 1), numbers()])
+  expect shown(5, [passage("PICTURE tent", priority: 1), passage(numbers)])
     == [(0, 1, "…"), (1, 4, "one two three / four five six / seven eight nine / ten")]
 }
 

@@ -1,16 +1,16 @@
 // Examples of cards whose last field is pinned to the bottom.
-import ../textcards { Card, Field, Length, Mismatched, TooShort, lay_out, lay_out_row }
+import ../textcards { Card, Length, Mismatched, TooShort, lay_out, lay_out_row }
 import ./samples { corners, tops }
-import ./worded { field_of, more, numbers, reading, with_hit }
+import ./worded { Passage, card_of, more, numbers, passage }
 
-const title = Field { ..field_of(["tent"]), priority: 2 }
-const summary = field_of(numbers)
-const price = Field { ..field_of(["$610"]), priority: 1 }
-const sale = field_of(["sale"])
-const empty = field_of([])
+const title = passage("tent", priority: 2)
+const summary = passage(numbers)
+const price = passage("$610", priority: 1)
+const sale = passage("sale")
+const empty = passage("")
 
-fn pinned(height: Length, take fields: List<Field>) -> Card {
-  Card { width: 16, height, gap: 1, fields, pins_last_field: true }
+fn pinned(height: Length, passages: [Passage]) -> Card {
+  Card { ..card_of(height, passages), gap: 1, pins_last_field: true }
 }
 
 fn unpinned(card: Card) -> Card { Card { ..card, pins_last_field: false } }
@@ -26,28 +26,29 @@ test "a pinned field ends at the bottom edge, and the others stay where they are
 test "pinning changes nothing on a full card" {
   card = pinned(6, [title, summary, price])
   layouts = lay_out(card)
-  expect reading(layouts[1]) == "one two three / four five six…" and layouts[2].top == 5
+  expect summary.reading(layouts[1]) == "one two three / four five six…" and layouts[2].top == 5
   expect layouts == lay_out(unpinned(card))
 }
 
 test "room that's too little for another line lies above the pinned field" {
-  card = pinned(7, [title, Field { ..summary, line_height: 2 }, price])
+  card = pinned(7, [title, passage(numbers, line_height: 2), price])
   layouts = lay_out(card)
-  expect reading(layouts[1]) == "one two three…" and tops(layouts) == [0, 2, 6]
+  expect summary.reading(layouts[1]) == "one two three…" and tops(layouts) == [0, 2, 6]
   expect tops(lay_out(unpinned(card))) == [0, 2, 5]
 }
 
 test "a pinned field moves with its ellipses and link" {
-  layout = lay_out(pinned(8, [title, Field { ..with_hit(7, 8), max_lines: 2, link: more }]))[1]
-  expect reading(layout) == "…five six seven / eight nine… More"
+  last = passage(numbers, "eight", max_lines: 2, link: more)
+  layout = lay_out(pinned(8, [title, last]))[1]
+  expect last.reading(layout) == "…five six seven / eight nine… More"
   expect layout.top == 6 and layout.pieces.map(piece => piece.y) == [6, 6, 6, 6, 7, 7, 7, 7]
   expect corners(layout).last() == (:link, 12, 7)
 }
 
 test "a card's only field goes to the bottom, with the whole of its tall line" {
-  var field = field_of(["$610", "sale"])
-  field.items[1].height = 3
-  layout = lay_out(pinned(6, [field]))[0]
+  var only = passage("$610 sale")
+  only.field.items[1].height = 3
+  layout = lay_out(pinned(6, [only]))[0]
   expect layout.top == 3 and layout.height == 3
   expect corners(layout) == [(:item(0), 0, 4), (:item(1), 5, 3)]
 }
