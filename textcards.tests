@@ -1,4 +1,5 @@
 import ./tests/samples { card, corners, line_counts, lines, text, tops }
+import ./tests/worded { card_of, more, passage }
 
 test "a field that fits has no ellipsis, and no More link" {
   layout = lay_out(card(20, [Field { ..text([4, 5, 3]), link: Link { width: 4 } }]))[0]
@@ -21,11 +22,6 @@ test "a link that starts a line has no space before it" {
   expect corners(layout) == [(:item(0), 0, 0), (:link, 0, 10)]
 }
 
-test "a short title's unused minimum goes to the summary" {
-  layouts = lay_out(card(60, [lines(1, 3, min_lines: 3), lines(9, 2), lines(9, 1, min_lines: 2)]))
-  expect line_counts(layouts) == [1, 3, 2]
-}
-
 test "every field has a line for its ellipsis before any has a second" {
   layouts = lay_out(card(30, [lines(5, 9, min_lines: 3), lines(5)]))
   expect line_counts(layouts) == [2, 1]
@@ -44,6 +40,13 @@ test "pieces are centered on a tall item's line, which shrinks if that item is c
   field.items[1].height = 16
   expect corners(lay_out(card(16, [field]))[0]) == [(:item(0), 0, 3), (:item(1), 3, 0)]
   expect corners(lay_out(card(15, [field]))[0]) == [(:item(0), 0, 0), (:ellipsis, 2, 0)]
+}
+
+test "a short item is centered on its line, rounding toward the top" {
+  var line = passage("new icon tent", line_height: 4)
+  line.field.items[1].height = 1
+  expect corners(lay_out(card_of(4, [line]))[0])
+    == [(:item(0), 0, 0), (:item(1), 4, 1), (:item(2), 9, 0)]
 }
 
 test "a card with no room for a line of each field is refused" {
@@ -98,13 +101,6 @@ test "one card's huge item doesn't hold its neighbor back" {
   expect corners(row[0][0]) == [(:ellipsis, 0, 0)] and row[1][0].hidden.is_empty()
 }
 
-test "room that a neighbor opens up gives no optional line while a title is below its minimum" {
-  title = Field { ..lines(2, 9, min_lines: 2), line_height: 50 }
-  tall = Field { ..lines(1), line_height: 30 }
-  row = lay_out_row([card(90, [title, tall]), card(90, [lines(1, 9), lines(5)])])
-  expect row.map(line_counts) == [[1, 1], [1, 1]]
-}
-
 test "cards in a row may differ in width" {
   narrow = card(50, [lines(2), lines(1)])
   row = lay_out_row([narrow, Card { ..narrow, width: 17 }])
@@ -136,6 +132,21 @@ test "a card that's both mismatched and too narrow is refused for the mismatch" 
   })
 }
 
+test "a row's first faulty card is refused for its width before any height is judged" {
+  narrow = Card { ..card_of(0, [passage("tent", link: more)]), width: 5 }
+  expect lay_out_row([narrow, card_of(1, [passage("tent")])]) fails :too_narrow(TooNarrow {
+    card: 0,
+    field: 0,
+    needed_width: 6,
+  })
+
+  expect lay_out_row([card_of(0, [passage("tent")]), narrow]) fails :too_narrow(TooNarrow {
+    card: 1,
+    field: 0,
+    needed_width: 6,
+  })
+}
+
 test "a row needs the tallest first line of each field, which is more than any one card needs" {
   large = Field { ..lines(1), line_height: 25 }
   cards = [
@@ -157,30 +168,6 @@ test "each refusal's message says what to change" {
 }
 
 expect lay_out_row([]) == []
-
-test "a field that's cut at a tall item is below its minimum, unless the card could never hold it" {
-  (height, expected) = each((40, [1, 1]), (41, [1, 3]), (50, [1, 3]))
-  var title = Field { ..text([2, 2]), priority: 9, min_lines: 2 }
-  title.items[1].height = height
-  expect line_counts(lay_out(card(40, [title, lines(5)]))) == expected
-}
-
-test "a tall item on a required line comes before a less important field's minimum" {
-  var title = Field { ..text([2, 2]), priority: 9 }
-  title.items[1].height = 30
-  layouts = lay_out(card(40, [title, lines(5, min_lines: 3)]))
-  expect layouts.map(layout => layout.height) == [30, 10]
-}
-
-test "an item that's taller than the card costs the row's summaries no lines" {
-  title = Field { ..text([2, 2]), line_height: 60, priority: 9, min_lines: 2 }
-  summary = Field { ..lines(20, 1, min_lines: 2), line_height: 20 }
-  var with_poster = title
-  with_poster.items[1].height = 400
-  row = lay_out_row([card(300, [with_poster, summary]), card(300, [title, summary])])
-  expect row.map(line_counts) == [[1, 12], [1, 12]]
-  expect corners(row[0][0]) == [(:item(0), 0, 0), (:ellipsis, 2, 0)]
-}
 
 test "a line ends before an item that's larger than the card, so the link can go below it" {
   var field = Field { ..text([4, 3]), link: Link { width: 4 } }

@@ -2,7 +2,8 @@
 import sim
 import tasks
 import ../textcards { Card, Field, ItemRange, lay_out, lay_out_row }
-import ./worded { card_of, more, numbers, passage, readings, shown }
+import ./samples { corners }
+import ./worded { always_more, card_of, more, numbers, passage, readings, shown }
 
 test "an excerpt comes with its positions and its three ranges" {
   layout = lay_out(card_of(1, [passage(numbers, "eight")]))[0]
@@ -18,6 +19,27 @@ test "a field starts as early as it can and still show its hit" {
   expect readings(2, [text]) == ["…three four five / six seven eight…"]
   expect readings(3, [text]) == ["one two three / four five six / seven eight…"]
   expect readings(4, [text]) == ["one two three / four five six / seven eight nine / ten"]
+}
+
+test "an item that ends its line does so in an excerpt, but doesn't push the ellipsis down" {
+  var text = passage(numbers, "eight")
+  for index in [5, 7] { text.field.items[index].ends_line = true }
+  expect readings(1, [text]) == ["…seven eight…"]
+  expect readings(2, [text]) == ["…four five six / seven eight…"]
+}
+
+test "the leading ellipsis has a line to itself if the hit can't share one" {
+  text = passage("see our internationalization characterization guide", "characterization guide")
+  layout = lay_out(card_of(3, [text]))[0]
+  expect text.reading(layout) == "… / characterization / guide"
+  expect layout.hidden_before == ItemRange { start: 0, end: 3 } and layout.hidden.is_empty()
+}
+
+test "a link that's always shown follows an excerpt, or the whole text" {
+  text = passage(numbers, "eight", link: always_more)
+  expect readings(1, [text]) == ["…eight… More"]
+  expect corners(lay_out(card_of(1, [text]))[0]).last() == (:link, 8, 0)
+  expect readings(4, [text]) == ["one two three / four five six / seven eight nine / ten More"]
 }
 
 test "a More link is due when only the start is hidden" {
@@ -55,6 +77,11 @@ test "an item in the hit that's larger than the card isn't jumped over" {
   expect readings(1, [text]) == ["…five six seven…"]
 }
 
+test "an excerpt doesn't start after its hit's first item, even one that's too large" {
+  guide = passage("our internationalization guide is here", "internationalization guide")
+  expect shown(100, [guide]) == [(0, 1, "our…")]
+}
+
 test "a field asks for the room that a tall hit needs" {
   var first = passage(numbers, "eight", priority: 1, max_lines: 1)
   first.field.items[7].height = 2
@@ -74,39 +101,6 @@ test "a hit makes no field more important" {
     == ["one two three / four five six…", "…five six seven…"]
 }
 
-test "optional lines may leave a field as tall as it was, or make it shorter" {
-  height = each(2, 3)
-  var text = passage(numbers, "four five", max_lines: 2)
-  text.field.items[5].height = height
-  expect readings(height, [text]) == ["one two three / four five…"]
-}
-
-test "a better excerpt within the minimum holds others back, even if it's out of reach" {
-  var first = passage(numbers, "ten", priority: 1, min_lines: 2)
-  first.field.items[7].height = 4
-  expect readings(4, [first, passage(numbers)]) == ["…nine ten", "one two three…"]
-
-  // No excerpt can hold an item that's taller than the card.
-  expect readings(3, [first, passage(numbers)]) == ["…nine ten", "one two three / four five six…"]
-}
-
-test "a field gives up its minimum for a tall hit, and then holds others back" {
-  var first = passage(numbers, "eight", priority: 1, min_lines: 2, line_height: 2)
-  first.field.items[7].height = 5
-  expect readings(5, [first, passage(numbers)])
-    == ["one two three / four five six…", "one two three…"]
-  expect readings(7, [first, passage(numbers)]) == ["…seven eight…", "one two three…"]
-}
-
-test "a field that gets past its minimum only by optional lines holds nobody back" {
-  var first = passage(numbers, "eight", priority: 1, min_lines: 2, max_lines: 3)
-
-  // No excerpt with the hit has two lines, since "seven" can't share one with an ellipsis.
-  first.field.items[6].width = 16
-  first.field.items[8].height = 5
-  expect lay_out(card_of(5, [first, passage(numbers)])).map(layout => layout.height) == [3, 2]
-}
-
 test "the cards of a row may have different hits" {
   title = passage(numbers, "nine", priority: 1, min_lines: 2)
   short_title = passage("tent", priority: 1, min_lines: 2)
@@ -114,6 +108,16 @@ test "the cards of a row may have different hits" {
   row = lay_out_row([card_of(3, [title, passage("sale")]), card_of(3, [short_title, details])])
   expect title.reading(row[0][0]) == "…five six seven / eight nine ten"
   expect details.reading(row[1][1]) == "…four five six…"
+  expect row.map(layouts => layouts[1].top) == [2, 2]
+}
+
+test "a hit that's cut on a narrow card is shown with the whole text on a wide one" {
+  first = passage(numbers, "eight", priority: 1, max_lines: 2)
+  narrow = card_of(4, [first, passage(numbers)])
+  row = lay_out_row([narrow, Card { ..narrow, width: 50 }])
+  expect row[0].map(layout => first.reading(layout))
+    == ["…three four five / six seven eight…", "one two three / four five six…"]
+  expect row[1].map(layout => first.reading(layout)) == [numbers, numbers]
   expect row.map(layouts => layouts[1].top) == [2, 2]
 }
 

@@ -1,7 +1,7 @@
 // Examples of cards whose last field is pinned to the bottom.
 import ../textcards { Card, Length, Mismatched, TooShort, lay_out, lay_out_row }
 import ./samples { corners, tops }
-import ./worded { Passage, card_of, more, numbers, passage }
+import ./worded { Passage, always_more, card_of, more, numbers, passage }
 
 const title = passage("tent", priority: 2)
 const summary = passage(numbers)
@@ -63,6 +63,15 @@ test "an empty last field is at the bottom edge, and no other is pinned in its p
   expect layouts[2].height == 0 and layouts[2].pieces.is_empty()
 }
 
+test "a last field with only a link has content if the link is always shown" {
+  first = passage("tent", priority: 1)
+  linked = lay_out(pinned(6, [first, passage("", link: always_more)]))[1]
+  expect linked.height == 1 and corners(linked) == [(:link, 0, 5)]
+
+  blank = lay_out(pinned(6, [first, passage("", link: more)]))[1]
+  expect blank.top == 6 and blank.line_count == 0 and blank.pieces.is_empty()
+}
+
 expect lay_out(pinned(6, [])) == []
 
 test "each card of a row has its last field pinned" {
@@ -76,6 +85,12 @@ test "in a row, a shorter or empty pinned field starts level with the tallest" {
   cards = [pinned(10, [title, sale]), pinned(10, [title, summary]), pinned(10, [title, empty])]
   expect lay_out_row(cards).map(layouts => (layouts[1].top, layouts[1].height))
     == [(6, 1), (6, 4), (6, 0)]
+}
+
+test "prices of different heights start level in a pinned row" {
+  prices = [passage("$12"), passage("$610 with free delivery")]
+  row = lay_out_row(prices.map(one => Card { ..card_of(10, [one]), pins_last_field: true }))
+  expect row.map(layouts => layouts[0].top) == [8, 8]
 }
 
 test "a last field that's empty on every card of a row is at the bottom edge" {

@@ -121,6 +121,11 @@ pub fn Ways.best(self, line_count: Int, height: Int) -> Excerpt {
     else panic("an ellipsis fits on one line")
 }
 
+// `a` is better than `b`, or shows the same and comes nearer to the field's minimum.
+pub fn Ways.is_before(self, a: Excerpt, b: Excerpt) -> Bool {
+  (rank(a, @field), -a.line_count) < (rank(b, @field), -b.line_count)
+}
+
 pub fn Ways.choice(self, height: Int, allows_optional: Bool) -> Excerpt {
   @best(
     if allows_optional { @field.max_lines else Int.max_value() } else { @field.min_lines },

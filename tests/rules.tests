@@ -3,7 +3,7 @@ import random
 import ../textcards {
   Card, Field, FieldLayout, ItemRange, LayoutError, Piece, PieceKind, TooNarrow, TooShort,
 }
-import ./plain
+import ./plain { Ways }
 import ./random_cards { picture_row, random_row, with_hits }
 
 test "every rule holds on random rows" (seed: u64) {
@@ -219,11 +219,12 @@ fn tallest(row: [List<FieldLayout>], index: Size) -> Int {
   row.map(layouts => layouts[index].height).max() else panic("the row has a card")
 }
 
-// Rules 3 and 5.
+// Rules 3, 5 and 7.
 fn check_sharing(cards: [Card], row: [List<FieldLayout>]) {
   heights = List.filled_by(row[0].size, index => tallest(row, index))
   spare = cards[0].height - plain.stacked(heights, cards[0].gap)
   ways = cards.map(card => plain.ways_of(card))
+  takable = List.filled_by(heights.size, index => heights[index] - most_owned(ways, heights, index))
   var lacking = List<Int>()
   for at, card in cards {
     for index, layout in row[at] {
@@ -246,6 +247,33 @@ fn check_sharing(cards: [Card], row: [List<FieldLayout>]) {
           one.end >= hit.end and one.line_count <= allowed and one.height <= room
         })
       }
+
+      // The optional lines of less important fields wouldn't help it, nor any help its minimum.
+      var outranked = 0
+      for other, rival in card.fields {
+        if rival.priority < field.priority { outranked += takable[other] }
+      }
+
+      expect ways[at][index].best(allowed, room + outranked) == shown
+      required = ways[at][index].best(field.min_lines, room + takable.sum() - takable[index])
+      expect not ways[at][index].is_before(required, shown)
     }
   }
+}
+
+// Returns the most of a field's room that rule 7 could call its own. A layout doesn't say whether
+// room was given up, so wherever that could matter all of it counts, and model.tests is exact.
+fn most_owned(ways: [List<Ways>], heights: [Int], index: Size) -> Int {
+  own = ways.map(card => card[index])
+  priority = own[0].field.priority
+  could_matter = own.any(can_give_up)
+    or ways.any(card => card.any(one => one.field.priority < priority and can_give_up(one)))
+  if could_matter { return heights[index] }
+  own.map(one => one.choice(heights[index], false).height).max() else panic("the row has a card")
+}
+
+fn can_give_up(ways: Ways) -> Bool {
+  ways.excerpts.any(
+    one => ways.choice(one.height, true).height < ways.choice(one.height, false).height
+  )
 }

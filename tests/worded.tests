@@ -7,6 +7,7 @@ pub data Passage { words: List<Text>, field: Field }
 
 pub const numbers = "one two three four five six seven eight nine ten"
 pub const more = Link { width: 4, space_before: 1 }
+pub const always_more = Link { ..more, visibility: :always }
 
 // Each word is as wide as its letters. "PIC" is 3 tall, and "PICTURE" is 5 tall. `hit` is some of
 // the words of `text`.

@@ -1,6 +1,7 @@
-// Examples of fields that have both a hit and a picture, so that a better excerpt can be shorter.
+// Examples of giving up room. It takes both a hit and a picture for a better excerpt to be shorter.
 import ../textcards { Card, lay_out, lay_out_row }
-import ./worded { Passage, card_of, more, numbers, passage, shown }
+import ./samples { tops }
+import ./worded { Passage, card_of, more, numbers, passage, readings, shown }
 
 fn summary(priority: Int = 1) -> Passage {
   text = "PIC one two three four five waterproof tent"
@@ -31,9 +32,26 @@ test "naming a hit that's already in view changes nothing" {
     == [(0, 2, "one two three / four five…"), (2, 2, two_lines)]
 }
 
+test "optional lines may leave a field as tall as it was, or make it shorter" {
+  height = each(2, 3)
+  var text = passage(numbers, "four five", max_lines: 2)
+  text.field.items[5].height = height
+  expect readings(height, [text]) == ["one two three / four five…"]
+}
+
 test "room that's given up goes to a less important minimum" {
   expect shown(4, [summary(), passage(numbers, min_lines: 3)])
     == [(0, 2, its_hit), (2, 2, two_lines)]
+}
+
+test "room that's given up passes over a gap and an empty field" {
+  (height, last_top) = each((8, 7), (10, 9))
+  middle = passage(numbers, min_lines: 3, max_lines: 3)
+  passages = [summary(), passage(""), middle, passage("sale")]
+  layouts = lay_out(Card { ..card_of(height, passages), gap: 1, pins_last_field: true })
+  expect tops(layouts) == [0, 2, 3, last_top]
+  expect summary().reading(layouts[0]) == its_hit
+  expect middle.reading(layouts[2]) == "one two three / four five six / seven eight…"
 }
 
 test "room that's given up goes to a more important optional line" {
@@ -106,20 +124,4 @@ test "room that a field wins for a picture is its own to spend on plain lines" {
   first = each(passage(numbers, priority: 1), passage(numbers, priority: -1, min_lines: 3))
   expect shown(4, [first, passage("PIC {text}", text)])
     == [(0, 1, one_line), (1, 3, "…waterproof four / person tents / with two porches")]
-}
-
-test "prices of different heights start level in a pinned row" {
-  prices = [passage("$12"), passage("$610 with free delivery")]
-  row = lay_out_row(prices.map(price => Card { ..card_of(10, [price]), pins_last_field: true }))
-  expect row.map(layouts => layouts[0].top) == [8, 8]
-}
-
-test "an ellipsis alone counts toward a minimum" {
-  expect shown(5, [passage("PICTURE tent", priority: 1), passage(numbers)])
-    == [(0, 1, "…"), (1, 4, "one two three / four five six / seven eight nine / ten")]
-}
-
-test "an excerpt doesn't start after its hit's first item, even one that's too large" {
-  guide = passage("our internationalization guide is here", "internationalization guide")
-  expect shown(100, [guide]) == [(0, 1, "our…")]
 }
