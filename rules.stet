@@ -56,12 +56,12 @@ pub spec fn is_too_large(item: Item, frame: Frame) -> Bool {
   item.width > frame.width or (item.height is some(height) and height > frame.height)
 }
 
-// The field has fewer lines than its minimum, and either has a next item to show or could show a
-// better excerpt within that minimum, given the height.
+// The field has fewer lines than its minimum, and either is cut there or could show a better
+// excerpt within that minimum, however tall.
 pub spec fn is_below_minimum(fit: Fit, field: Field, frame: Frame) -> Bool {
   opaque
 
-  if stops_short(field, frame, fit.line_count, fit.end) { return true }
+  if is_cut_below_minimum(field, frame, fit.line_count, fit.end) { return true }
   fit.line_count < field.min_lines and field.hit is not none and any other: Fit {
     is_excerpt(other, field, frame)
       and is_allowed(other, field, Int.max_value(), false)
@@ -69,9 +69,9 @@ pub spec fn is_below_minimum(fit: Fit, field: Field, frame: Frame) -> Bool {
   }
 }
 
-// A field doesn't stop short of its minimum if it couldn't go on, because its last item is shown or
-// its next is wider or taller than the card.
-pub spec fn stops_short(field: Field, frame: Frame, line_count: Int, shown: Int) -> Bool {
+// The usual way to be below a minimum: the field has fewer lines than that, and could go on. It
+// couldn't if its last item is shown, or its next is wider or taller than the card.
+pub spec fn is_cut_below_minimum(field: Field, frame: Frame, line_count: Int, shown: Int) -> Bool {
   line_count < field.min_lines
     and field.items.get(shown) is some(next)
     and not is_too_large(next, frame)

@@ -127,7 +127,7 @@ LayoutError is Shown {
 // Returns a layout for each of the card's fields, in the same order.
 export fn lay_out(card: Card) -> List<FieldLayout> fails LayoutError {
   claim terminates
-  claim never panics except [wrapping.Line.bottom, sharing.least_height, prelude.Slice.sum]
+  claim never panics except [wrapping.Line.bottom, placing.total_height, prelude.Slice.sum]
   claim succeeds == refusals.is_acceptable([card])
   claim if fails error { refusals.explains(error, [card]) }
   claim if succeeds { rules.keeps_content(result, card) }
@@ -155,7 +155,7 @@ export fn lay_out_row(cards: [Card]) -> List<List<FieldLayout>> fails LayoutErro
   claim terminates
 
   // These only add up heights, which takes over a billion lines or fields to overflow.
-  claim never panics except [wrapping.Line.bottom, sharing.least_height, prelude.Slice.sum]
+  claim never panics except [wrapping.Line.bottom, placing.total_height, prelude.Slice.sum]
 
   claim succeeds == refusals.is_acceptable(cards)
   claim if fails error { refusals.explains(error, cards) }
@@ -196,7 +196,7 @@ export fn lay_out_row(cards: [Card]) -> List<List<FieldLayout>> fails LayoutErro
   first = cards.first() else return []
   check_row(cards)
   first_lines = aligning.first_lines(cards)
-  needed_height = sharing.least_height(first_lines, first.gap)
+  needed_height = placing.total_height(first_lines, first.gap)
   prove every height in first_lines { 0 <= height <= needed_height }
   if needed_height > first.height { fail :too_short(TooShort { needed_height }) }
 
@@ -212,7 +212,8 @@ export fn lay_out_row(cards: [Card]) -> List<List<FieldLayout>> fails LayoutErro
     cards.size,
     at => demands.place_card(at, tops, shares.heights, shares.cutoff),
   )
-  proof aligning.chooses_well(row, cards, shares)
+  proof aligning.pads_no_field(row, cards, shares)
+  proof aligning.defers_to_minimums(row, cards, shares)
   proof aligning.wastes_no_room(row, cards, shares, total)
   proof aligning.keeps_hits_in_view(row, cards)
   proof aligning.follows_priorities(row, cards, shares, total)

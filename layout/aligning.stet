@@ -5,11 +5,12 @@ part proofs/aligning
 import ../rules { frame_of }
 import ../rules/drawing
 import ../rules/excerpts {
-  asks_for, is_best, is_content, is_sated, is_too_low, lacks_minimum, uses_all_of,
+  asks_for, is_best, has_nothing_to_win, is_sated, is_below_minimum_at, is_below_minimum_in_row,
+  uses_all_of,
 }
 import ../rules/hits
 import ../rules/priorities { room_for_optional, room_for_required }
-import ../rules/refusals { first_line_height }
+import ../rules/refusals { tallest_first_line }
 import ../rules/spare_room
 import ../textcards { Card, Field, FieldLayout, max_length }
 import ./fitting { Fit, Options, fit_of }
@@ -29,14 +30,14 @@ pub fn can_align(a: Card, b: Card) -> Bool {
 pub fn first_lines(cards: [Card]) -> List<Int> {
   proved require cards.size > 0 and every card in cards { card.fields.size == cards[0].fields.size }
   claim result.size == cards[0].fields.size
-  claim every index, height in result { height == first_line_height(cards, index) }
+  claim every index, height in result { height == tallest_first_line(cards, index) }
 
   var heights = List.filled(cards[0].fields.size, 0)
   for at, card in cards {
-    invariant every index, height in heights { height == first_line_height(cards[..at], index) }
+    invariant every index, height in heights { height == tallest_first_line(cards[..at], index) }
 
     for index, field in card.fields {
-      heights[index] = max(heights[index], fitting.least_height(field))
+      heights[index] = max(heights[index], fitting.first_line_height(field))
     }
   }
 
@@ -67,10 +68,10 @@ pub fn Demands.priorities(self) -> List<Int> { @cards[0].fields.map(field => fie
 pub fn Demands.height_used(self, index: Size, room: Int, allows_optional: Bool) -> Int {
   proved require @are_sound()
     and index < @cards[0].fields.size
-    and room >= first_line_height(@cards, index)
-  claim first_line_height(@cards, index) <= result <= room
+    and room >= tallest_first_line(@cards, index)
+  claim tallest_first_line(@cards, index) <= result <= room
   claim asks_for(result, @cards, index, allows_optional)
-  claim result == 0 or first_line_height(@cards, index) > 0
+  claim result == 0 or tallest_first_line(@cards, index) > 0
   claim is_sated(result, room, @cards, index, allows_optional)
 
   proof first_line_is_asked_for(@cards, index, allows_optional)
@@ -99,15 +100,15 @@ pub fn Demands.height_used(self, index: Size, room: Int, allows_optional: Bool) 
 
 // Returns whether `height` leaves the field below its minimum on any card, even if it may have
 // optional lines.
-pub fn Demands.is_below_minimum(self, index: Size, height: Int) -> Bool {
+pub fn Demands.is_below_minimum_in_row(self, index: Size, height: Int) -> Bool {
   proved require @are_sound()
     and index < @cards[0].fields.size
-    and height >= first_line_height(@cards, index)
-  claim result == lacks_minimum(height, @cards, index)
+    and height >= tallest_first_line(@cards, index)
+  claim result == is_below_minimum_in_row(height, @cards, index)
 
   for at, card in @cards {
     invariant every done in 0..at {
-      not is_too_low(height, @cards[done].fields[index], frame_of(@cards[done]))
+      not is_below_minimum_at(height, @cards[done].fields[index], frame_of(@cards[done]))
     }
 
     field = card.fields[index]
@@ -131,7 +132,7 @@ pub fn Demands.place_card(
   cutoff: Int,
 ) -> List<FieldLayout> {
   proved require @are_sound() and at < @cards.size and heights.size == @cards[at].fields.size
-  proved require every index, height in heights { height >= first_line_height(@cards, index) }
+  proved require every index, height in heights { height >= tallest_first_line(@cards, index) }
   proved require placing.are_stacked(tops, heights, @cards[at].height)
   claim is_sound(result, @cards[at], tops)
   claim shows_the_best(result, @cards[at], heights, cutoff)
@@ -150,7 +151,7 @@ fn place_field(
   share: Int,
   allows_optional: Bool,
 ) -> FieldLayout {
-  proved require options.are_for(field) and share >= fitting.least_height(field)
+  proved require options.are_for(field) and share >= fitting.first_line_height(field)
   proved require 0 <= top and top + share <= max_length
   claim is_best(fit_of(result), field, options.frame, share, allows_optional)
   claim result.top == top and result.height <= share
@@ -170,7 +171,7 @@ spec fn are_for(options: [Options], card: Card) -> Bool {
 
 spec fn has_room(card: Card) -> Bool {
   every field in card.fields {
-    fitting.least_width(field) <= card.width and fitting.least_height(field) <= card.height
+    fitting.least_width(field) <= card.width and fitting.first_line_height(field) <= card.height
   }
 }
 
@@ -186,7 +187,7 @@ pub spec fn Demands.are_sound(self) -> Bool {
 
 // A field with no first line asks for nothing, so growing never adds a gap.
 pub spec fn can_grow_to(height: Int, cards: [Card], index: Int, allows_optional: Bool) -> Bool {
-  first_line_height(cards, index) > 0 and asks_for(height, cards, index, allows_optional)
+  tallest_first_line(cards, index) > 0 and asks_for(height, cards, index, allows_optional)
 }
 
 // Any two cards that are sound for the same tops are aligned.

@@ -88,7 +88,7 @@ fn Finder.unpadded(self, padded: Fit, field: Field) -> Fit {
     limits = Limits { line_count: fit.line_count - 1, height: fit.height }
     shorter = @furthest(fit.start, field, limits) else break
     proof later_ending_is_no_shorter(shorter, fit, field, @frame)
-    if shorter.end < fit.end or shorter.stops_short(field, @frame) { break }
+    if shorter.end < fit.end or shorter.is_cut_below_minimum(field, @frame) { break }
     fit = shorter
   }
 

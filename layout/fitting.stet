@@ -3,7 +3,7 @@
 
 part proofs/fitting
 
-import ../rules { has_content, stops_short }
+import ../rules { has_content, is_cut_below_minimum }
 import ../rules/excerpts { is_best, is_excerpt, needs_last_line }
 import ../rules/typesetting {
   can_end, height_of, line_start, line_top, run_height, width_with_ending,
@@ -24,7 +24,7 @@ fn Fit.count_within(self, range: ItemRange) -> Int {
 }
 
 // The field has fewer lines than its minimum, and a next item that the card could hold.
-pub fn Fit.stops_short(self, field: Field, frame: Frame) -> Bool {
+pub fn Fit.is_cut_below_minimum(self, field: Field, frame: Frame) -> Bool {
   @line_count < field.min_lines and field.items.get(@end) is some(next) and frame.can_hold(next)
 }
 
@@ -32,7 +32,7 @@ pub fn Fit.stops_short(self, field: Field, frame: Frame) -> Bool {
 pub type Options { pub readonly frame: Frame, fits: List<Fit>, finder: Box<Finder>? }
 
 pub fn Options.new(field: Field, frame: Frame) -> Options {
-  require least_width(field) <= frame.width and least_height(field) <= frame.height
+  require least_width(field) <= frame.width and first_line_height(field) <= frame.height
   claim result.are_for(field) and result.frame == frame
 
   Options {
@@ -44,7 +44,7 @@ pub fn Options.new(field: Field, frame: Frame) -> Options {
 
 // Returns the best excerpt that's no taller than `room`.
 pub fn Options.best_fit(self, field: Field, room: Int, allows_optional: Bool) -> Fit {
-  proved require @are_for(field) and room >= least_height(field)
+  proved require @are_for(field) and room >= first_line_height(field)
   claim is_best(result, field, @frame, room, allows_optional)
 
   line_count = if allows_optional { field.max_lines else Int.max_value() } else { field.min_lines }
@@ -63,13 +63,13 @@ pub fn Options.is_below_minimum(self, field: Field, fit: Fit) -> Bool {
   claim result == rules.is_below_minimum(fit, field, @frame)
 
   if fit.line_count >= field.min_lines { return false }
-  if fit.stops_short(field, @frame) { return true }
+  if fit.is_cut_below_minimum(field, @frame) { return true }
   hit = field.hit else return false
   @best_fit(field, Int.max_value(), false).is_better_than(fit, hit)
 }
 
 // Returns the height of the field's first line, which is always granted.
-pub fn least_height(field: Field) -> Length {
+pub fn first_line_height(field: Field) -> Length {
   if field.items.is_empty() and link_after(field, 0, 0) is none { 0 } else { field.line_height }
 }
 
@@ -106,11 +106,11 @@ fn fits_of(field: Field, lines: [Line], frame: Frame) -> List<Fit> {
   proved require wrapping.hold_all_they_can(lines, field, frame)
   claim are_complete(result, field, frame) and approach_minimum(result, field, frame)
   claim are_in_order(result) and last_has_minimum(result, field, frame)
-  claim are_all_blank_or_none(result) and starts_with_least(result, field)
+  claim are_all_blank_or_none(result) and starts_with_one_line(result, field)
   claim every fit in result { is_opening(fit, field, frame) }
   claim are_unpadded(result, field, frame)
 
-  if least_height(field) == 0 { return [Fit { line_count: 0, end: 0, height: 0 }] }
+  if first_line_height(field) == 0 { return [Fit { line_count: 0, end: 0, height: 0 }] }
 
   reachable = lines[lines.size - 1].end
   var fits = List<Fit>()
@@ -192,7 +192,7 @@ pub spec fn Options.are_for(self, field: Field) -> Bool {
     and approach_minimum(@fits, field, @frame)
     and are_unpadded(@fits, field, @frame)
     and are_all_blank_or_none(@fits)
-    and starts_with_least(@fits, field)
+    and starts_with_one_line(@fits, field)
     and last_has_minimum(@fits, field, @frame)
     and (if field.hit is not none { @finder is some(finder) and finder.is_for(field, @frame) })
     and every fit in @fits { is_opening(fit, field, @frame) }
@@ -237,7 +237,7 @@ spec fn approach_minimum(fits: [Fit], field: Field, frame: Frame) -> Bool {
     if fit.line_count > field.min_lines {
       index > 0 and fits[index - 1].line_count >= field.min_lines
     } else if fit.line_count < field.min_lines and index < fits.size - 1 {
-      stops_short(field, frame, fit.line_count, fit.end)
+      is_cut_below_minimum(field, frame, fit.line_count, fit.end)
     } else {
       true
     }
@@ -287,8 +287,8 @@ spec fn are_all_blank_or_none(fits: [Fit]) -> Bool {
   fits.all(fit => fit.height == 0) or fits.all(fit => fit.height > 0)
 }
 
-spec fn starts_with_least(fits: [Fit], field: Field) -> Bool {
-  fits.size > 0 and fits[0].height == least_height(field)
+spec fn starts_with_one_line(fits: [Fit], field: Field) -> Bool {
+  fits.size > 0 and fits[0].height == first_line_height(field)
 }
 
 spec fn has_lines(fits: [Fit], count: Int) -> Bool {
@@ -296,7 +296,7 @@ spec fn has_lines(fits: [Fit], count: Int) -> Bool {
 }
 
 spec fn last_has_minimum(fits: [Fit], field: Field, frame: Frame) -> Bool {
-  fits.last() is some(last) and not stops_short(field, frame, last.line_count, last.end)
+  fits.last() is some(last) and not is_cut_below_minimum(field, frame, last.line_count, last.end)
 }
 
 pub spec fn fit_of(layout: FieldLayout) -> Fit {

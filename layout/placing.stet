@@ -8,6 +8,14 @@ import ../textcards { Field, FieldLayout, ItemRange, Length, Piece, PieceKind, m
 import ./fitting { Fit }
 import ./wrapping { Frame, Line }
 
+// Returns the total of the heights, with `gap` between those that aren't 0.
+pub fn total_height(heights: [Int], gap: Int) -> Int {
+  claim result == rules.stacked_height(heights, gap)
+
+  gap_count = max(heights.count(height => height > 0) - 1, 0)
+  heights.sum() + gap_count * gap
+}
+
 // Stacks the heights, with `gap` between those that aren't 0, and returns where each starts.
 pub fn tops(heights: [Int], gap: Length) -> List<Int> {
   proved require every height in heights { height >= 0 }

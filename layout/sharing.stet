@@ -3,13 +3,12 @@
 
 part proofs/sharing
 
-import ../rules { stacked_height }
-import ../rules/excerpts { asks_for, is_content, is_sated, lacks_minimum }
+import ../rules/excerpts { asks_for, has_nothing_to_win, is_sated, is_below_minimum_in_row }
 import ../rules/priorities {
   are_at_most, firsts_of, is_own, is_won, kept_from, most_to_win, ranks_of, room_for_optional,
   room_for_required,
 }
-import ../rules/refusals { first_line_height }
+import ../rules/refusals { tallest_first_line }
 import ../textcards { Card, max_length }
 import ./aligning { Demands, can_grow_to }
 
@@ -25,14 +24,6 @@ data Request { index: Size, height: Int }
 
 // The most that some fields ask for, up to a ceiling.
 data Batch { ceiling: Int, requests: List<Request> }
-
-// Returns the height of every field's first line, with the gaps between them.
-pub fn least_height(first_lines: [Int], gap: Int) -> Int {
-  claim result == stacked_height(first_lines, gap)
-
-  gap_count = max(first_lines.count(height => height > 0) - 1, 0)
-  first_lines.sum() + gap_count * gap
-}
 
 // `spare` is the room that's left once each field has its first line.
 //
@@ -134,9 +125,11 @@ fn tier_at(order: [Size], ranks: [Int], start: Int) -> [Size] {
 fn any_is_below_minimum(demands: Demands, tier: [Size], heights: [Int]) -> Bool {
   proved require demands.are_sound() and can_grow(heights, 0, demands.cards)
   proved require every index in tier { index < heights.size }
-  claim result == any index in tier { lacks_minimum(heights[index], demands.cards, index) }
+  claim result == any index in tier {
+    is_below_minimum_in_row(heights[index], demands.cards, index)
+  }
 
-  tier.any(index => demands.is_below_minimum(index, heights[index]))
+  tier.any(index => demands.is_below_minimum_in_row(index, heights[index]))
 }
 
 // Gives the fields from `first` in the order all that they can use. Optional lines stop at the
@@ -195,7 +188,7 @@ fn grant_in_order(
     )
     invariant every index, rank in ranks {
       if allows_optional and rank >= lowest_done(order, ranks, start) {
-        not lacks_minimum(heights[index], demands.cards, index)
+        not is_below_minimum_in_row(heights[index], demands.cards, index)
       }
     }
 
@@ -270,7 +263,7 @@ fn grant(
 fn win_and_give_up(demands: Demands, tier: [Size], edit heights: [Int], edit left: Int) {
   proved require demands.are_sound() and can_grow(heights, left, demands.cards)
   proved require every index in tier {
-    index < heights.size and heights[index] == first_line_height(demands.cards, index)
+    index < heights.size and heights[index] == tallest_first_line(demands.cards, index)
   }
 
   claim is_growth(heights, left, old heights, old left, demands.cards, true)
@@ -278,7 +271,7 @@ fn win_and_give_up(demands: Demands, tier: [Size], edit heights: [Int], edit lef
   claim are_won(tier, heights, old left, demands.cards)
   claim every index in tier {
     asks_for(heights[index], demands.cards, index, true)
-      and is_content(heights[index], heights[index] + left, demands.cards, index, true)
+      and has_nothing_to_win(heights[index], heights[index] + left, demands.cards, index, true)
   }
 
   spec cards = demands.cards
@@ -295,7 +288,7 @@ fn win_and_give_up(demands: Demands, tier: [Size], edit heights: [Int], edit lef
 
     proof none_outgrows_all(heights, old heights)
     used = demands.height_used(index, heights[index], true)
-    prove is_won(used, first_line_height(cards, index) + old left, cards, index)
+    prove is_won(used, tallest_first_line(cards, index) + old left, cards, index)
     left += heights[index] - used
     heights[index] = used
   }
@@ -304,13 +297,13 @@ fn win_and_give_up(demands: Demands, tier: [Size], edit heights: [Int], edit lef
     invariant is_growth(heights, left, old heights, old left, cards, true)
     invariant every member in tier { asks_for(heights[member], cards, member, true) }
     invariant every done in tier[..at] {
-      is_content(heights[done], heights[done] + left, cards, done, true)
+      has_nothing_to_win(heights[done], heights[done] + left, cards, done, true)
     }
 
     won = demands.height_used(index, heights[index] + left, false)
     if won <= heights[index] { continue }
     height = demands.height_used(index, won, true)
-    prove is_won(height, first_line_height(cards, index) + old left, cards, index)
+    prove is_won(height, tallest_first_line(cards, index) + old left, cards, index)
     grow_if_it_fits(Request { index, height }, edit heights, edit left)
   }
 }
@@ -328,22 +321,26 @@ fn keep_minimums(
   proved require demands.are_sound() and can_grow(heights, left, demands.cards)
   proved require grew_from(enough, heights) and enough.sum() <= heights.sum() + left
   proved require every index in indexes {
-    index < heights.size and not lacks_minimum(enough[index], demands.cards, index)
+    index < heights.size and not is_below_minimum_in_row(enough[index], demands.cards, index)
   }
 
   claim is_growth(heights, left, old heights, old left, demands.cards, true)
   claim changes_only(indexes, heights, old heights)
     and reach_minimums(heights, old heights, demands.cards)
-  claim every index in indexes { not lacks_minimum(heights[index], demands.cards, index) }
+  claim every index in indexes {
+    not is_below_minimum_in_row(heights[index], demands.cards, index)
+  }
 
   for at, index in indexes {
     invariant is_growth(heights, left, old heights, old left, demands.cards, true)
       and grew_from(enough, heights)
     invariant changes_only(indexes, heights, old heights)
       and reach_minimums(heights, old heights, demands.cards)
-    invariant every done in indexes[..at] { not lacks_minimum(heights[done], demands.cards, done) }
+    invariant every done in indexes[..at] {
+      not is_below_minimum_in_row(heights[done], demands.cards, done)
+    }
 
-    if not demands.is_below_minimum(index, heights[index]) { continue }
+    if not demands.is_below_minimum_in_row(index, heights[index]) { continue }
     proof none_outgrows_all(enough, heights)
     height = least_with_minimum(demands, index, heights[index], enough[index])
     proof aligning.minimum_is_asked_for(height, demands.cards, index)
@@ -354,19 +351,19 @@ fn keep_minimums(
 // Returns the height at which a field gets past its minimum, by halving the distance between two.
 fn least_with_minimum(demands: Demands, index: Size, too_low: Int, enough: Int) -> Int {
   proved require demands.are_sound() and index < demands.cards[0].fields.size
-  proved require 0 <= first_line_height(demands.cards, index) <= too_low <= enough <= max_length
-  proved require lacks_minimum(too_low, demands.cards, index)
-    and not lacks_minimum(enough, demands.cards, index)
+  proved require 0 <= tallest_first_line(demands.cards, index) <= too_low <= enough <= max_length
+  proved require is_below_minimum_in_row(too_low, demands.cards, index)
+    and not is_below_minimum_in_row(enough, demands.cards, index)
   claim too_low < result <= enough
-  claim lacks_minimum(result - 1, demands.cards, index)
-    and not lacks_minimum(result, demands.cards, index)
+  claim is_below_minimum_in_row(result - 1, demands.cards, index)
+    and not is_below_minimum_in_row(result, demands.cards, index)
 
   var low = too_low, high = enough
   while high - low > 1 {
     invariant too_low <= low < high <= enough
 
     middle = (low + high) / 2
-    if demands.is_below_minimum(index, middle) { low = middle } else { high = middle }
+    if demands.is_below_minimum_in_row(index, middle) { low = middle } else { high = middle }
   }
 
   high
@@ -503,7 +500,7 @@ pub spec fn Shares.follow_priorities_with(self, owned: [Int], cards: [Card], tot
     for_optional = room_for_optional(index, owned, @heights, cards, total)
     allows_optional = ranks[index] >= @cutoff
     is_own(index, owned, cards, total)
-      and is_content(
+      and has_nothing_to_win(
         height,
         room_for_required(index, owned, cards, total),
         cards,
@@ -519,17 +516,17 @@ pub spec fn Shares.follow_priorities_with(self, owned: [Int], cards: [Card], tot
 spec fn is_cutoff(cutoff: Int, ranks: [Int], heights: [Int], cards: [Card]) -> Bool {
   heights.size == ranks.size
     and (every index, height in heights {
-      if ranks[index] > cutoff { not lacks_minimum(height, cards, index) }
+      if ranks[index] > cutoff { not is_below_minimum_in_row(height, cards, index) }
     })
     and (cutoff == Int.min_value() or any index, height in heights {
-      ranks[index] == cutoff and lacks_minimum(height, cards, index)
+      ranks[index] == cutoff and is_below_minimum_in_row(height, cards, index)
     })
 }
 
 // Each field has its first line, and no card is too short for it to take all that's left.
 spec fn can_grow(heights: [Int], left: Int, cards: [Card]) -> Bool {
   left >= 0 and heights.size == ranks_of(cards).size and every index, height in heights {
-    0 <= first_line_height(cards, index) <= height <= max_length - left
+    0 <= tallest_first_line(cards, index) <= height <= max_length - left
   }
 }
 

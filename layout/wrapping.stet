@@ -1,6 +1,6 @@
 // Breaks a field's items into lines, however many of them the card has room for.
 
-import ../rules { stops_short, is_too_large }
+import ../rules { is_cut_below_minimum, is_too_large }
 import ../rules/typesetting { line_end, line_start, line_top, run_height, run_width }
 import ../textcards { Field, Item, Length, max_length }
 
@@ -151,6 +151,6 @@ pub spec fn reaches_minimum(lines: [Line], field: Field, frame: Frame) -> Bool {
   last = lines.last() else return false
   (last.start == last.end or lines.size >= field.min_lines) and every index, line in lines {
     line.end <= last.end
-      and if line.end == last.end { not stops_short(field, frame, index + 1, line.end) }
+      and if line.end == last.end { not is_cut_below_minimum(field, frame, index + 1, line.end) }
   }
 }

@@ -2,7 +2,7 @@
 
 import ../layout/fitting { Fit }
 import ../layout/wrapping { Frame }
-import ../rules { frame_of, stops_short }
+import ../rules { frame_of, is_cut_below_minimum }
 import ../textcards { Card, Field }
 import ./typesetting { can_end, height_of, line_start, lines_advance, nothing_follows_empty_line }
 
@@ -26,10 +26,10 @@ spec fn hit_count(fit: Fit, field: Field) -> Int {
   max(min(fit.end, hit.end) - max(fit.start, hit.start), 0)
 }
 
-// `a` is better, or shows the same and comes nearer to a minimum that `b` stops short of.
+// `a` is better, or shows the same and comes nearer to a minimum that `b` is cut below.
 pub spec fn improves_on(a: Fit, b: Fit, field: Field, frame: Frame) -> Bool {
   if a.start != b.start or a.end != b.end { return is_better(a, b, field) }
-  a.line_count > b.line_count and stops_short(field, frame, b.line_count, b.end)
+  a.line_count > b.line_count and is_cut_below_minimum(field, frame, b.line_count, b.end)
 }
 
 pub spec fn is_allowed(fit: Fit, field: Field, room: Int, allows_optional: Bool) -> Bool {
@@ -53,12 +53,12 @@ pub spec fn is_unbeaten(
   }
 }
 
-// With one line fewer, the field would either show less or stop short of its minimum.
+// With one line fewer, the field would either show less or be cut below its minimum.
 pub spec fn needs_last_line(fit: Fit, field: Field, frame: Frame) -> Bool {
   opaque
 
   not can_end(field, frame, fit.start, fit.line_count - 1, fit.end)
-    or stops_short(field, frame, fit.line_count - 1, fit.end)
+    or is_cut_below_minimum(field, frame, fit.line_count - 1, fit.end)
 }
 
 pub spec fn is_best(
@@ -108,7 +108,7 @@ pub spec fn is_sated(
 
 // The field at `index` would show no better for any height that its required lines could win, up to
 // `room`.
-pub spec fn is_content(
+pub spec fn has_nothing_to_win(
   height: Int,
   room: Int,
   cards: [Card],
@@ -120,17 +120,17 @@ pub spec fn is_content(
   }
 }
 
-// On one of the cards, the field at `index` is below its minimum at this height, even if it may
-// have optional lines.
-pub spec fn lacks_minimum(height: Int, cards: [Card], index: Int) -> Bool {
+// On one of the cards, the field at `index` is below its minimum at this height.
+pub spec fn is_below_minimum_in_row(height: Int, cards: [Card], index: Int) -> Bool {
   opaque
 
   any card in cards {
-    card.fields.get(index) is some(field) and is_too_low(height, field, frame_of(card))
+    card.fields.get(index) is some(field) and is_below_minimum_at(height, field, frame_of(card))
   }
 }
 
-pub spec fn is_too_low(height: Int, field: Field, frame: Frame) -> Bool {
+// The best excerpt that this height holds is below the minimum, even if it may have optional lines.
+pub spec fn is_below_minimum_at(height: Int, field: Field, frame: Frame) -> Bool {
   opaque
 
   any fit: Fit {

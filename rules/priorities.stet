@@ -3,8 +3,8 @@
 import ../layout/fitting { fit_of }
 import ../rules { frame_of }
 import ../textcards { Card, FieldLayout }
-import ./excerpts { asks_for, is_sated, is_unbeaten, lacks_minimum }
-import ./refusals { first_line_height }
+import ./excerpts { asks_for, is_sated, is_unbeaten, is_below_minimum_in_row }
+import ./refusals { tallest_first_line }
 import ./spare_room { makes_most_of, may_have_optional, tallest, used_height }
 
 // No field could do better, even with the spare room and all the room that it outranks. A layout
@@ -89,8 +89,8 @@ pub spec fn lets_others_give_up(height: Int, cards: [Card], index: Int) -> Bool 
 
   ranks = ranks_of(cards)
   own_rank = ranks.get(index) else return false
-  lacks_minimum(height - 1, cards, index)
-    and not lacks_minimum(height, cards, index)
+  is_below_minimum_in_row(height - 1, cards, index)
+    and not is_below_minimum_in_row(height, cards, index)
     and any other, rank in ranks { rank < own_rank and can_give_up(cards, other) }
 }
 
@@ -107,7 +107,7 @@ pub spec fn ranks_of(cards: [Card]) -> [Int] {
 }
 
 pub spec fn firsts_of(cards: [Card]) -> [Int] {
-  range_list(0, ranks_of(cards).size).map(index => first_line_height(cards, index))
+  range_list(0, ranks_of(cards).size).map(index => tallest_first_line(cards, index))
 }
 
 // The total height that the first `count` fields may keep from the one at `index`. A field whose

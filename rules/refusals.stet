@@ -54,13 +54,13 @@ spec fn needed_width(field: Field) -> Int {
 pub spec fn needed_height(cards: [Card]) -> Int {
   first = cards.first() else return 0
   stacked_height(
-    range_list(0, first.fields.size).map(index => first_line_height(cards, index)),
+    range_list(0, first.fields.size).map(index => tallest_first_line(cards, index)),
     first.gap,
   )
 }
 
 // The field's greatest line height among the cards where it has content, or 0 if there are none.
-pub spec fn first_line_height(cards: [Card], index: Int) -> Int {
+pub spec fn tallest_first_line(cards: [Card], index: Int) -> Int {
   claim every card in cards {
     if card.fields.get(index) is some(field) and has_content(field) { result >= field.line_height }
   }
@@ -70,7 +70,7 @@ pub spec fn first_line_height(cards: [Card], index: Int) -> Int {
   }
 
   last = cards.last() else return 0
-  others = first_line_height(cards[..cards.size - 1], index)
+  others = tallest_first_line(cards[..cards.size - 1], index)
   if last.fields.get(index) is some(field) and has_content(field) {
     max(others, field.line_height)
   } else {

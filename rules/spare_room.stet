@@ -22,7 +22,7 @@ pub spec fn is_used(row: [List<FieldLayout>], cards: [Card]) -> Bool {
   }
 }
 
-// The field's own room, and all that no field or gap takes.
+// The field's room and the card's spare room, which is all that no field or gap takes.
 pub spec fn within_reach(row: [List<FieldLayout>], card: Card, index: Int) -> Int {
   tallest(row, index) + card.height - used_height(row, card.fields.size, card.gap)
 }

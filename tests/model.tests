@@ -35,7 +35,7 @@ fn compare(cards: [Card]) {
 // Returns the height that each field gets, on all the cards alike.
 fn model_shares(cards: [Card], ways: [List<Ways>]) -> List<Int> {
   indexes = List.filled_by(cards[0].fields.size, index => Size(index))
-  var held = indexes.map(index => plain.first_line_height(cards, index)), waiting = copy indexes
+  var held = indexes.map(index => plain.tallest_first_line(cards, index)), waiting = copy indexes
   loop {
     shares = grown(ways, grown(ways, held, waiting, false), indexes, true)
     is_all_used = indexes.all(index => {
@@ -46,7 +46,7 @@ fn model_shares(cards: [Card], ways: [List<Ways>]) -> List<Int> {
 
     // Room is given up only by leave of the more important fields, so they keep their minimums.
     for index in indexes.filter(index => not waiting.has(index)) {
-      while lacks_lines(ways, held, index) { held[index] += 1 }
+      while is_below_minimum_in_row(ways, held, index) { held[index] += 1 }
     }
 
     while not waiting.is_empty() and may_have_optional(ways, held, most_important(ways, waiting)) {
@@ -111,14 +111,15 @@ fn most_important(ways: [List<Ways>], indexes: [Size]) -> Size {
   indexes.max_by(index => priority_of(ways, index)) else panic("there's a field")
 }
 
-fn lacks_lines(ways: [List<Ways>], shares: [Int], index: Size) -> Bool {
-  ways.any(card => card[index].lacks_lines(card[index].choice(shares[index], true)))
+fn is_below_minimum_in_row(ways: [List<Ways>], shares: [Int], index: Size) -> Bool {
+  ways.any(card => card[index].is_below_minimum(card[index].choice(shares[index], true)))
 }
 
 // If a rival is held back itself, then whatever holds it back holds this field back too.
 fn may_have_optional(ways: [List<Ways>], shares: [Int], index: Size) -> Bool {
   for rival in 0..shares.size {
-    if priority_of(ways, rival) > priority_of(ways, index) and lacks_lines(ways, shares, rival) {
+    if priority_of(ways, rival) > priority_of(ways, index)
+        and is_below_minimum_in_row(ways, shares, rival) {
       return false
     }
   }

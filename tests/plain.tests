@@ -99,7 +99,8 @@ fn excerpts_from(start: Int, field: Field, card: Card) -> List<Excerpt> {
 
     // A field reaches its minimum by moving its ellipsis down to the line where the next item
     // belongs.
-    if stops_short(excerpt, field, card) and line_count_through(rest, count, card) > heights.size {
+    if is_cut_below_minimum(excerpt, field, card)
+        and line_count_through(rest, count, card) > heights.size {
       height = excerpt.height + field.line_height
       excerpts.push(Excerpt { ..excerpt, line_count: heights.size + 1, height })
     }
@@ -133,13 +134,14 @@ pub fn Ways.choice(self, height: Int, allows_optional: Bool) -> Excerpt {
   )
 }
 
-pub fn Ways.lacks_lines(self, shown: Excerpt) -> Bool {
+pub fn Ways.is_below_minimum(self, shown: Excerpt) -> Bool {
   could_be_better = rank(@best(@field.min_lines, Int.max_value()), @field) < rank(shown, @field)
-  stops_short(shown, @field, @card) or (shown.line_count < @field.min_lines and could_be_better)
+  is_cut_below_minimum(shown, @field, @card)
+    or (shown.line_count < @field.min_lines and could_be_better)
 }
 
 // Returns the height of a field's tallest first line on any card, or 0 if it's empty on all.
-pub fn first_line_height(cards: [Card], index: Size) -> Int {
+pub fn tallest_first_line(cards: [Card], index: Size) -> Int {
   fields = cards.map(card => card.fields[index]).filter(has_content)
   fields.map(field => Int(field.line_height)).max() else 0
 }
@@ -152,8 +154,8 @@ fn has_content(field: Field) -> Bool {
   not field.items.is_empty() or field.link?.visibility == :always
 }
 
-// A field that's shown to its end, or up to an item that's too large, doesn't stop short.
-fn stops_short(excerpt: Excerpt, field: Field, card: Card) -> Bool {
+// A field that's shown to its end, or up to an item that's too large, couldn't go on.
+fn is_cut_below_minimum(excerpt: Excerpt, field: Field, card: Card) -> Bool {
   excerpt.line_count < field.min_lines
     and field.items.get(excerpt.end) is some(next)
     and not is_too_large(next, card)

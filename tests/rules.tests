@@ -116,7 +116,7 @@ fn first_too_narrow(cards: [Card]) -> TooNarrow? {
 }
 
 fn first_lines_height(cards: [Card]) -> Int {
-  heights = List.filled_by(cards[0].fields.size, index => plain.first_line_height(cards, index))
+  heights = List.filled_by(cards[0].fields.size, index => plain.tallest_first_line(cards, index))
   plain.stacked(heights, cards[0].gap)
 }
 
@@ -228,7 +228,7 @@ fn check_sharing(cards: [Card], row: [List<FieldLayout>]) {
   var lacking = List<Int>()
   for at, card in cards {
     for index, layout in row[at] {
-      if ways[at][index].lacks_lines(plain.excerpt_of(layout)) {
+      if ways[at][index].is_below_minimum(plain.excerpt_of(layout)) {
         lacking.push(card.fields[index].priority)
       }
     }

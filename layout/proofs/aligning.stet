@@ -13,7 +13,7 @@ pub spec fn is_made_from(row: [List<FieldLayout>], cards: [Card], shares: Shares
 
 proof fn best_decides_minimum(fit: Fit, field: Field, frame: Frame, height: Int) {
   require is_best(fit, field, frame, height, true)
-  claim is_too_low(height, field, frame) == rules.is_below_minimum(fit, field, frame)
+  claim is_below_minimum_at(height, field, frame) == rules.is_below_minimum(fit, field, frame)
 
   excerpts.only_one_is_best(fit, field, frame, height)
 }
@@ -21,13 +21,15 @@ proof fn best_decides_minimum(fit: Fit, field: Field, frame: Frame, height: Int)
 // No excerpt is shorter than its first line.
 pub proof fn first_line_is_asked_for(cards: [Card], index: Int, allows_optional: Bool) {
   require cards.size > 0 and every card in cards { 0 <= index < card.fields.size }
-  claim asks_for(first_line_height(cards, index), cards, index, allows_optional)
+  claim asks_for(tallest_first_line(cards, index), cards, index, allows_optional)
 }
 
 // A field that's below its minimum has no optional lines, so it takes them to change that.
 pub proof fn minimum_stays(less: Int, more: Int, cards: [Card], index: Int) {
-  require less <= more and is_content(less, more, cards, index, true)
-  claim if lacks_minimum(more, cards, index) { lacks_minimum(less, cards, index) }
+  require less <= more and has_nothing_to_win(less, more, cards, index, true)
+  claim if is_below_minimum_in_row(more, cards, index) {
+    is_below_minimum_in_row(less, cards, index)
+  }
 
   prove every card in cards {
     every fit: Fit {
@@ -46,7 +48,8 @@ pub proof fn minimum_stays(less: Int, more: Int, cards: [Card], index: Int) {
 
 // A field only gets past its minimum at a height that it asks for.
 pub proof fn minimum_is_asked_for(height: Int, cards: [Card], index: Int) {
-  require lacks_minimum(height - 1, cards, index) and not lacks_minimum(height, cards, index)
+  require is_below_minimum_in_row(height - 1, cards, index)
+    and not is_below_minimum_in_row(height, cards, index)
   claim asks_for(height, cards, index, true)
 }
 
@@ -84,7 +87,7 @@ proof fn cutoff_has_cause(row: [List<FieldLayout>], cards: [Card], shares: Share
   prove every at, card in cards {
     every index, field in card.fields {
       if field.priority >= shares.cutoff {
-        is_too_low(shares.heights[index], field, frame_of(card))
+        is_below_minimum_at(shares.heights[index], field, frame_of(card))
           == rules.is_below_minimum(fit_of(row[at][index]), field, frame_of(card))
       }
     }
@@ -93,9 +96,13 @@ proof fn cutoff_has_cause(row: [List<FieldLayout>], cards: [Card], shares: Share
   }
 }
 
-pub proof fn chooses_well(row: [List<FieldLayout>], cards: [Card], shares: Shares) {
+pub proof fn pads_no_field(row: [List<FieldLayout>], cards: [Card], shares: Shares) {
   require is_made_from(row, cards, shares)
   claim every at, card in cards { spare_room.pads_no_field(row[at], card) }
+}
+
+pub proof fn defers_to_minimums(row: [List<FieldLayout>], cards: [Card], shares: Shares) {
+  require is_made_from(row, cards, shares)
   claim every at, card in cards {
     every other, rival in cards { rules.defers_to(row[at], card, row[other], rival) }
   }
@@ -143,7 +150,7 @@ proof fn sated_field_makes_most_of(
   )
 }
 
-proof fn content_field_is_unbeaten(
+proof fn nothing_to_win_is_unbeaten(
   fit: Fit,
   share: Int,
   room: Int,
@@ -154,7 +161,7 @@ proof fn content_field_is_unbeaten(
 ) {
   require 0 <= at < cards.size and 0 <= index < cards[at].fields.size
   require is_best(fit, cards[at].fields[index], frame_of(cards[at]), share, allows_optional)
-  require is_content(share, room, cards, index, allows_optional)
+  require has_nothing_to_win(share, room, cards, index, allows_optional)
   claim excerpts.is_unbeaten(fit, cards[at].fields[index], frame_of(cards[at]), room, false)
 
   excerpts.best_beats_required(
@@ -274,7 +281,7 @@ proof fn follows_priorities_with(
   } by {
     room = room_for_required(index, owned, cards, total)
     allows_optional = field.priority >= shares.cutoff
-    content_field_is_unbeaten(
+    nothing_to_win_is_unbeaten(
       fit_of(row[at][index]),
       heights[index],
       room,

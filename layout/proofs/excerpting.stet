@@ -65,7 +65,7 @@ spec fn ends_by(fit: Fit, number: Int, field: Field, frame: Frame, rest: Frame) 
   if fit.line_count > number + 1 {
     return number > 0
       and fit.end == start
-      and not rules.stops_short(field, frame, number + 1, start)
+      and not rules.is_cut_below_minimum(field, frame, number + 1, start)
   }
 
   indent = typesetting.indent_of(field, fit.start, number)
@@ -84,7 +84,7 @@ spec fn can_replace(fit: Fit, padded: Fit, field: Field, frame: Frame) -> Bool {
     and fit.start == padded.start
     and fit.end == padded.end
     and fit.is_within(padded)
-    and (fit == padded or not rules.stops_short(field, frame, fit.line_count, fit.end))
+    and (fit == padded or not rules.is_cut_below_minimum(field, frame, fit.line_count, fit.end))
 }
 
 proof fn blocks_add_up(field: Field, frame: Frame, start: Int, upper: Int, lower: Int) {

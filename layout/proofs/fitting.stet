@@ -8,7 +8,7 @@ spec fn are_listed_before(fits: [Fit], field: Field, frame: Frame, number: Int, 
   are_in_order(fits)
     and approach_minimum(fits, field, frame)
     and are_complete_before(fits, field, frame, number, next)
-    and (if number == 0 and next == 0 { fits.size == 0 } else { starts_with_least(fits, field) })
+    and (if number == 0 and next == 0 { fits.size == 0 } else { starts_with_one_line(fits, field) })
     and (if number > 0 { has_lines(fits, min(number, field.min_lines)) })
     and every fit in fits {
       fit.end <= next

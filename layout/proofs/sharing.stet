@@ -101,9 +101,15 @@ spec fn have_won(lowest: Int, held: [Int], cards: [Card], total: Int) -> Bool {
     if ranks[index] >= lowest {
       asks_for(height, cards, index, true)
         and is_own(index, held, cards, total)
-        and is_content(height, room_for_required(index, held, cards, total), cards, index, true)
+        and has_nothing_to_win(
+          height,
+          room_for_required(index, held, cards, total),
+          cards,
+          index,
+          true,
+        )
     } else {
-      height == first_line_height(cards, index)
+      height == tallest_first_line(cards, index)
     }
   }
 }
@@ -112,14 +118,14 @@ spec fn have_won(lowest: Int, held: [Int], cards: [Card], total: Int) -> Bool {
 spec fn are_won(tier: [Size], heights: [Int], left: Int, cards: [Card]) -> Bool {
   every index in tier {
     index < heights.size
-      and is_won(heights[index], first_line_height(cards, index) + left, cards, index)
+      and is_won(heights[index], tallest_first_line(cards, index) + left, cards, index)
   }
 }
 
 spec fn have_minimums(lowest: Int, heights: [Int], cards: [Card]) -> Bool {
   ranks = ranks_of(cards)
   heights.size == ranks.size and every index, rank in ranks {
-    if rank >= lowest { not lacks_minimum(heights[index], cards, index) }
+    if rank >= lowest { not is_below_minimum_in_row(heights[index], cards, index) }
   }
 }
 
@@ -134,9 +140,9 @@ spec fn are_let_through(lowest: Int, heights: [Int], cards: [Card]) -> Bool {
 spec fn reach_minimums(heights: [Int], before: [Int], cards: [Card]) -> Bool {
   heights.size == before.size and every index, height in heights {
     height == before[index]
-      or (lacks_minimum(before[index], cards, index)
-        and lacks_minimum(height - 1, cards, index)
-        and not lacks_minimum(height, cards, index))
+      or (is_below_minimum_in_row(before[index], cards, index)
+        and is_below_minimum_in_row(height - 1, cards, index)
+        and not is_below_minimum_in_row(height, cards, index))
   }
 }
 
@@ -314,11 +320,11 @@ proof fn one_more_has_won(
         asks_for(held[index], cards, index, true)
           and is_won(
             held[index],
-            first_line_height(cards, index) + total - before.sum(),
+            tallest_first_line(cards, index) + total - before.sum(),
             cards,
             index,
           )
-          and is_content(held[index], held[index] + total - held.sum(), cards, index, true)
+          and has_nothing_to_win(held[index], held[index] + total - held.sum(), cards, index, true)
       } else {
         held[index] == before[index]
       }
@@ -330,7 +336,13 @@ proof fn one_more_has_won(
   prove every index, height in held {
     if ranks[index] >= priority {
       is_own(index, held, cards, total)
-        and is_content(height, room_for_required(index, held, cards, total), cards, index, true)
+        and has_nothing_to_win(
+          height,
+          room_for_required(index, held, cards, total),
+          cards,
+          index,
+          true,
+        )
     }
   } by {
     win_stays(index, before, held, cards, total)
@@ -355,7 +367,13 @@ proof fn minimums_are_owned(lowest: Int, before: [Int], held: [Int], cards: [Car
   prove every index, height in held {
     if ranks_of(cards)[index] >= lowest {
       is_own(index, held, cards, total)
-        and is_content(height, room_for_required(index, held, cards, total), cards, index, true)
+        and has_nothing_to_win(
+          height,
+          room_for_required(index, held, cards, total),
+          cards,
+          index,
+          true,
+        )
     }
   } by {
     win_stays(index, before, held, cards, total)
@@ -404,8 +422,8 @@ proof fn winners_had_turns(
 
   ranks = ranks_of(cards)
   prove every index, rank in ranks {
-    if rank >= lowest and lacks_minimum(shares.heights[index], cards, index) {
-      lacks_minimum(held[index], cards, index)
+    if rank >= lowest and is_below_minimum_in_row(shares.heights[index], cards, index) {
+      is_below_minimum_in_row(held[index], cards, index)
     }
   } by {
     priorities.taller_fields_keep_more(
@@ -441,7 +459,13 @@ proof fn middle_is_owned(
   require middle[index] == held[index] or asks_for(middle[index], cards, index, false)
   claim is_own(index, middle, cards, total)
   claim if ranks_of(cards)[index] >= lowest {
-    is_content(middle[index], room_for_required(index, middle, cards, total), cards, index, true)
+    has_nothing_to_win(
+      middle[index],
+      room_for_required(index, middle, cards, total),
+      cards,
+      index,
+      true,
+    )
   } else {
     asks_for(middle[index], cards, index, false)
       and is_sated(
@@ -493,7 +517,7 @@ proof fn rounds_follow_priorities(
     allows_optional = ranks[index] >= shares.cutoff
     is_own(index, middle, cards, total)
       and asks_for(height, cards, index, allows_optional)
-      and is_content(
+      and has_nothing_to_win(
         height,
         room_for_required(index, middle, cards, total),
         cards,
