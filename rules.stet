@@ -39,9 +39,9 @@ pub spec fn accounts_for_content(layout: FieldLayout, field: Field) -> Bool {
     }
 }
 
-// How many pieces come before the items, in an excerpt that starts at `first`.
-pub spec fn leading_count(first: Int) -> Int {
-  if first > 0 { 1 } else { 0 }
+// How many pieces come before the items, in an excerpt that starts at `start`.
+pub spec fn leading_count(start: Int) -> Int {
+  if start > 0 { 1 } else { 0 }
 }
 
 pub spec fn keeps_content(layouts: [FieldLayout], card: Card) -> Bool {
@@ -71,9 +71,9 @@ pub spec fn is_below_minimum(fit: Fit, field: Field, frame: Frame) -> Bool {
 
 // The usual way to be below a minimum: the field has fewer lines than that, and could go on. It
 // couldn't if its last item is shown, or its next is wider or taller than the card.
-pub spec fn is_cut_below_minimum(field: Field, frame: Frame, line_count: Int, shown: Int) -> Bool {
+pub spec fn is_cut_below_minimum(field: Field, frame: Frame, line_count: Int, end: Int) -> Bool {
   line_count < field.min_lines
-    and field.items.get(shown) is some(next)
+    and field.items.get(end) is some(next)
     and not is_too_large(next, frame)
 }
 

@@ -85,14 +85,14 @@ pub fn link_after(field: Field, start: Size, end: Size) -> Link? {
   if link.visibility == :always or start > 0 or end < field.items.size { link } else { none }
 }
 
-// Returns the width of `line` if an excerpt that starts at `first` ends with it, including any
+// Returns the width of `line` if an excerpt that starts at `start` ends with it, including any
 // trailing ellipsis and link.
-pub fn width_as_last(field: Field, first: Size, line: Line) -> Int {
+pub fn width_as_last(field: Field, start: Size, line: Line) -> Int {
   proved require line.width <= max_length
 
   is_cut = line.end < field.items.size
   width = if is_cut { line.width + field.ellipsis_width } else { line.width }
-  link = link_after(field, first, line.end) else return width
+  link = link_after(field, start, line.end) else return width
   space = if line.is_empty() and not is_cut { 0 } else { link.space_before }
   width + space + link.width
 }
@@ -217,8 +217,8 @@ spec fn ends_in(fit: Fit, lines: [Line], field: Field, frame: Frame) -> Bool {
 }
 
 // A line that starts at this item wouldn't be blank.
-spec fn has_more(field: Field, start: Int) -> Bool {
-  start < field.items.size or (field.link is some(link) and link.visibility is :always)
+spec fn has_more(field: Field, from: Int) -> Bool {
+  from < field.items.size or (field.link is some(link) and link.visibility is :always)
 }
 
 spec fn are_in_order(fits: [Fit]) -> Bool {
@@ -250,31 +250,31 @@ spec fn are_complete(fits: [Fit], field: Field, frame: Frame) -> Bool {
 
   last = fits.last() else return false
   every line_count: Int {
-    every shown: Int {
-      if can_end(field, frame, 0, line_count, shown) {
+    every end: Int {
+      if can_end(field, frame, 0, line_count, end) {
         have_match(
           fits,
           field.min_lines,
           line_count,
-          shown,
-          height_of(field, frame, 0, line_count, shown),
-        ) or last.is_as_good(line_count, shown, height_of(field, frame, 0, line_count, shown))
+          end,
+          height_of(field, frame, 0, line_count, end),
+        ) or last.is_as_good(line_count, end, height_of(field, frame, 0, line_count, end))
       }
     }
   }
 }
 
 // A fit is as good as this ending, and as near to the field's minimum.
-spec fn have_match(fits: [Fit], min_lines: Int, line_count: Int, shown: Int, height: Int) -> Bool {
+spec fn have_match(fits: [Fit], min_lines: Int, line_count: Int, end: Int, height: Int) -> Bool {
   opaque
 
   any fit in fits {
-    fit.is_as_good(line_count, shown, height) and fit.line_count >= min(line_count, min_lines)
+    fit.is_as_good(line_count, end, height) and fit.line_count >= min(line_count, min_lines)
   }
 }
 
-spec fn Fit.is_as_good(self, line_count: Int, shown: Int, height: Int) -> Bool {
-  @line_count <= line_count and @end >= shown and @height <= height
+spec fn Fit.is_as_good(self, line_count: Int, end: Int, height: Int) -> Bool {
+  @line_count <= line_count and @end >= end and @height <= height
 }
 
 spec fn are_unpadded(fits: [Fit], field: Field, frame: Frame) -> Bool {

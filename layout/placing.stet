@@ -100,27 +100,27 @@ pub fn place(field: Field, frame: Frame, fit: Fit, top: Int) -> FieldLayout {
   }
 }
 
-// Places any leading ellipsis and then the line's items, in an excerpt that starts at `first`.
-fn place_line(edit pieces: List<Piece>, field: Field, first: Size, line: Line, number: Size) {
+// Places any leading ellipsis and then the line's items, in an excerpt that starts at `start`.
+fn place_line(edit pieces: List<Piece>, field: Field, start: Size, line: Line, number: Size) {
   proved require is_on_a_card(line) and line.is_measured(field)
-  proved require lead_up_to(pieces, first, line, number)
-  claim are_items(pieces, first, line.end)
-  claim adds_to_line(pieces, old pieces, line, wrapping.indent(field, first, number) + line.width)
-  claim draws_on_line(pieces, old pieces, field, first, line, number)
+  proved require lead_up_to(pieces, start, line, number)
+  claim are_items(pieces, start, line.end)
+  claim adds_to_line(pieces, old pieces, line, wrapping.indent(field, start, number) + line.width)
+  claim draws_on_line(pieces, old pieces, field, start, line, number)
   claim if drawing.fill_lines(old pieces, number) {
     drawing.fill_lines(pieces, if pieces.size == old pieces.size { number } else { number + 1 })
   }
 
-  if first > 0 and number == 0 {
+  if start > 0 and number == 0 {
     pieces.push(centered(:ellipsis, line, number, 0, field.ellipsis_width, field.line_height))
   }
 
-  var x: Int = wrapping.indent(field, first, number)
+  var x: Int = wrapping.indent(field, start, number)
   for index in line.start..line.end {
-    invariant are_items(pieces, first, index) and rules.are_apart(pieces)
+    invariant are_items(pieces, start, index) and rules.are_apart(pieces)
     invariant every piece in pieces { rules.ends_before(piece, x, line.top) }
     invariant x
-      == wrapping.indent(field, first, number)
+      == wrapping.indent(field, start, number)
         + run_width(field.items, line.start, index)
         + (if index == line.start { 0 } else { field.items[index - 1].space_after })
 
@@ -134,17 +134,17 @@ fn place_line(edit pieces: List<Piece>, field: Field, first: Size, line: Line, n
   }
 }
 
-fn place_ending(edit pieces: List<Piece>, field: Field, first: Size, line: Line, number: Size) {
+fn place_ending(edit pieces: List<Piece>, field: Field, start: Size, line: Line, number: Size) {
   proved require is_on_a_card(line)
 
-  indent = wrapping.indent(field, first, number)
+  indent = wrapping.indent(field, start, number)
   if line.end < field.items.size {
     x = indent + line.width
     pieces.push(centered(:ellipsis, line, number, x, field.ellipsis_width, field.line_height))
   }
 
-  if fitting.link_after(field, first, line.end) is some(link) {
-    x = indent + fitting.width_as_last(field, first, line) - link.width
+  if fitting.link_after(field, start, line.end) is some(link) {
+    x = indent + fitting.width_as_last(field, start, line) - link.width
     pieces.push(centered(:link, line, number, x, link.width, field.line_height))
   }
 }
@@ -167,24 +167,24 @@ spec fn is_on_a_card(line: Line) -> Bool {
   0 <= line.top <= max_length and 0 <= line.width <= max_length
 }
 
-// The pieces are any leading ellipsis, and then the items in first..end.
-spec fn are_items(pieces: [Piece], first: Int, end: Int) -> Bool {
-  lead = rules.leading_count(first)
-  first <= end and pieces.size == lead + end - first and every index, piece in pieces {
+// The pieces are any leading ellipsis, and then the items in start..end.
+spec fn are_items(pieces: [Piece], start: Int, end: Int) -> Bool {
+  lead = rules.leading_count(start)
+  start <= end and pieces.size == lead + end - start and every index, piece in pieces {
     if index < lead {
       piece.kind is :ellipsis
     } else {
-      piece.kind is :item(number) and number == first + index - lead
+      piece.kind is :item(number) and number == start + index - lead
     }
   }
 }
 
 // The pieces are all that comes before the line with `number`.
-spec fn lead_up_to(pieces: [Piece], first: Int, line: Line, number: Int) -> Bool {
+spec fn lead_up_to(pieces: [Piece], start: Int, line: Line, number: Int) -> Bool {
   (if number == 0 {
-    pieces.size == 0 and line.start == first
+    pieces.size == 0 and line.start == start
   } else {
-    are_items(pieces, first, line.start)
+    are_items(pieces, start, line.start)
   })
     and rules.are_apart(pieces)
     and every piece in pieces { piece.y + piece.height <= line.top }
@@ -206,12 +206,12 @@ spec fn draws_on_line(
   pieces: [Piece],
   before: [Piece],
   field: Field,
-  first: Int,
+  start: Int,
   line: Line,
   number: Int,
 ) -> Bool {
   pieces.size >= before.size and every index, piece in pieces {
-    left = piece.x - typesetting.indent_of(field, first, number)
+    left = piece.x - typesetting.indent_of(field, start, number)
     if index < before.size {
       piece == before[index]
     } else {
@@ -221,10 +221,10 @@ spec fn draws_on_line(
         and match piece.kind {
           :item(at) => line.start <= at < line.end
             and left + piece.width == run_width(field.items, line.start, at + 1)
-          :ellipsis if index < rules.leading_count(first) => number == 0 and piece.x == 0
+          :ellipsis if index < rules.leading_count(start) => number == 0 and piece.x == 0
           :ellipsis => left == line.width
           :link =>
-            left + piece.width == typesetting.width_with_ending(field, first, line.start, line.end)
+            left + piece.width == typesetting.width_with_ending(field, start, line.start, line.end)
         }
     }
   }

@@ -5,8 +5,8 @@ part proofs/sharing
 
 import ../rules/excerpts { asks_for, has_nothing_to_win, is_sated, is_below_minimum_in_row }
 import ../rules/priorities {
-  are_at_most, firsts_of, is_own, is_won, kept_from, most_to_win, ranks_of, room_for_optional,
-  room_for_required,
+  all_is_kept, can_give_up, taller_fields_keep_more, are_at_most, firsts_of, is_own, is_won,
+  kept_from, most_to_win, priorities_of, room_for_optional, room_for_required,
 }
 import ../rules/refusals { tallest_first_line }
 import ../textcards { Card, max_length }
@@ -39,34 +39,34 @@ pub fn share(demands: Demands, take first_lines: List<Int>, spare: Int) -> Share
   claim result.are_settled(demands.cards, (old first_lines).sum() + spare)
   claim result.follow_priorities(demands.cards, (old first_lines).sum() + spare)
 
-  ranks = demands.priorities()
-  order = most_important_first(ranks)
+  priorities = demands.priorities()
+  order = most_important_first(priorities)
 
   // The fields before `start` in the order have won their room, and given up what they don't use.
   // The others have only their first lines.
   var held = first_lines, left = spare, start = 0, should_try = true
   spec cards = demands.cards
   spec total = held.sum() + left
-  spec top = lowest_done(order, ranks, 0)
+  spec top = lowest_done(order, priorities, 0)
   proof nobody_has_won(order, cards, total)
   loop {
     decreases order.size - start
-    invariant starts_tier(start, order, ranks) and (should_try or start < order.size)
+    invariant starts_tier(start, order, priorities) and (should_try or start < order.size)
     invariant can_grow(held, left, cards)
       and held.sum() + left == total
       and grew_from(held, firsts_of(cards))
-    invariant have_won(lowest_done(order, ranks, start), held, cards, total)
-    invariant are_let_through(lowest_done(order, ranks, start), held, cards)
-    invariant should_try or have_minimums(lowest_done(order, ranks, start), held, cards)
+    invariant have_won(lowest_done(order, priorities, start), held, cards, total)
+    invariant are_let_through(lowest_done(order, priorities, start), held, cards)
+    invariant should_try or have_minimums(lowest_done(order, priorities, start), held, cards)
 
-    spec lowest = lowest_done(order, ranks, start)
-    proof order_splits(order, ranks, 0)
-    proof order_splits(order, ranks, start)
+    spec lowest = lowest_done(order, priorities, start)
+    proof order_splits(order, priorities, 0)
+    proof order_splits(order, priorities, start)
     if should_try {
       var heights = held, rest = left
-      _ = grant_in_order(demands, order, start, ranks, false, edit heights, edit rest)
+      _ = grant_in_order(demands, order, start, priorities, false, edit heights, edit rest)
       spec middle = heights
-      round = grant_in_order(demands, order, 0, ranks, true, edit heights, edit rest)
+      round = grant_in_order(demands, order, 0, priorities, true, edit heights, edit rest)
       shares = Shares { heights, cutoff: round.cutoff }
       if not round.leaves_room_unused {
         proof rounds_follow_priorities(lowest, top, held, middle, shares, cards, total)
@@ -82,12 +82,12 @@ pub fn share(demands: Demands, take first_lines: List<Int>, spare: Int) -> Share
     prove start < order.size
       and have_won(lowest, held, cards, total)
       and have_minimums(lowest, held, cards)
-    tier = tier_at(order, ranks, start)
+    tier = tier_at(order, priorities, start)
     spec waiting = held
     win_and_give_up(demands, tier, edit held, edit left)
-    spec priority = ranks[order[start]]
+    spec priority = priorities[order[start]]
     start += tier.size
-    spec next = lowest_done(order, ranks, start)
+    spec next = lowest_done(order, priorities, start)
     proof one_more_has_won(lowest, priority, next, waiting, held, cards, total)
 
     // While a field is below its minimum, those after it may not use optional lines to save room.
@@ -96,29 +96,33 @@ pub fn share(demands: Demands, take first_lines: List<Int>, spare: Int) -> Share
 }
 
 // Returns the indexes of the priorities, with equal ones still in order.
-fn most_important_first(ranks: [Int]) -> List<Size> {
-  claim is_order(result, ranks)
+fn most_important_first(priorities: [Int]) -> List<Size> {
+  claim is_order(result, priorities)
 
   // `~` reverses the order as `-` would, but can't overflow.
-  var keyed = List.filled_by(ranks.size, index => (~ranks[index], Size(index)))
+  var keyed = List.filled_by(priorities.size, index => (~priorities[index], Size(index)))
   keyed.sort_by(pair => pair.0)
   keyed.map(pair => pair.1)
 }
 
 // Returns the fields from `start` in the order that are equally important.
-fn tier_at(order: [Size], ranks: [Int], start: Int) -> [Size] {
-  proved require is_order(order, ranks) and starts_tier(start, order, ranks) and start < order.size
-  claim result.size > 0 and starts_tier(start + result.size, order, ranks)
-  claim every index in result { index < ranks.size }
-  claim every index, rank in ranks {
-    is_in(result, index) == (rank == ranks[order[start]])
-      and (rank >= lowest_done(order, ranks, start)) == (rank > ranks[order[start]])
-      and (rank >= lowest_done(order, ranks, start + result.size)) == (rank >= ranks[order[start]])
+fn tier_at(order: [Size], priorities: [Int], start: Int) -> [Size] {
+  proved require is_order(order, priorities)
+    and starts_tier(start, order, priorities)
+    and start < order.size
+  claim result.size > 0 and starts_tier(start + result.size, order, priorities)
+  claim every index in result { index < priorities.size }
+  claim every index, priority in priorities {
+    is_in(result, index) == (priority == priorities[order[start]])
+      and (priority >= lowest_done(order, priorities, start))
+        == (priority > priorities[order[start]])
+      and (priority >= lowest_done(order, priorities, start + result.size))
+        == (priority >= priorities[order[start]])
   }
 
-  priority = ranks[order[start]]
-  end = order.partition_point(index => ranks[index] >= priority)
-  proof tier_is_whole(order, ranks, start, end)
+  tier_priority = priorities[order[start]]
+  end = order.partition_point(index => priorities[index] >= tier_priority)
+  proof tier_is_whole(order, priorities, start, end)
   order[start..end]
 }
 
@@ -138,19 +142,19 @@ fn grant_in_order(
   demands: Demands,
   order: [Size],
   first: Int,
-  ranks: [Int],
+  priorities: [Int],
   allows_optional: Bool,
   edit heights: [Int],
   edit left: Int,
 ) -> Round {
   proved require demands.are_sound() and can_grow(heights, left, demands.cards)
-  proved require ranks.size == heights.size and is_order(order, ranks)
-  proved require starts_tier(first, order, ranks) and (first == 0 or not allows_optional)
+  proved require priorities.size == heights.size and is_order(order, priorities)
+  proved require starts_tier(first, order, priorities) and (first == 0 or not allows_optional)
   claim is_growth(heights, left, old heights, old left, demands.cards, allows_optional)
   claim had_turns(
     result.cutoff,
-    lowest_done(order, ranks, first),
-    ranks,
+    lowest_done(order, priorities, first),
+    priorities,
     old heights,
     heights,
     heights.sum() + left,
@@ -158,8 +162,8 @@ fn grant_in_order(
     allows_optional,
   )
   claim if allows_optional {
-    is_cutoff(result.cutoff, ranks, heights, demands.cards)
-      and result.leaves_room_unused == has_unused(result.cutoff, ranks, heights, demands.cards)
+    is_cutoff(result.cutoff, priorities, heights, demands.cards)
+      and result.leaves_room_unused == has_unused(result.cutoff, priorities, heights, demands.cards)
   } else {
     result.cutoff == Int.min_value()
   }
@@ -170,39 +174,39 @@ fn grant_in_order(
     decreases order.size - start
     invariant if allows_optional {
       leaves_room_unused
-        == has_unused(lowest_done(order, ranks, start), ranks, heights, demands.cards)
+        == has_unused(lowest_done(order, priorities, start), priorities, heights, demands.cards)
     }
 
     invariant is_growth(heights, left, old heights, old left, demands.cards, allows_optional)
 
     // No field that has had its turn could use more, even with all that less important ones gain.
     invariant had_turns(
-      lowest_done(order, ranks, start),
-      lowest_done(order, ranks, first),
-      ranks,
+      lowest_done(order, priorities, start),
+      lowest_done(order, priorities, first),
+      priorities,
       old heights,
       heights,
       total,
       demands.cards,
       allows_optional,
     )
-    invariant every index, rank in ranks {
-      if allows_optional and rank >= lowest_done(order, ranks, start) {
+    invariant every index, priority in priorities {
+      if allows_optional and priority >= lowest_done(order, priorities, start) {
         not is_below_minimum_in_row(heights[index], demands.cards, index)
       }
     }
 
-    priority = ranks[order[start]]
-    tier = tier_at(order, ranks, start)
+    tier_priority = priorities[order[start]]
+    tier = tier_at(order, priorities, start)
     end = start + tier.size
     spec before = heights
     if grant(demands, tier, allows_optional, edit heights, edit left) { leaves_room_unused = true }
     proof one_more_had_turn(
-      lowest_done(order, ranks, start),
-      priority,
-      lowest_done(order, ranks, end),
-      lowest_done(order, ranks, first),
-      ranks,
+      lowest_done(order, priorities, start),
+      tier_priority,
+      lowest_done(order, priorities, end),
+      lowest_done(order, priorities, first),
+      priorities,
       old heights,
       before,
       heights,
@@ -211,7 +215,7 @@ fn grant_in_order(
       allows_optional,
     )
     if allows_optional and any_is_below_minimum(demands, tier, heights) {
-      return Round { cutoff: priority, leaves_room_unused }
+      return Round { cutoff: tier_priority, leaves_room_unused }
     }
 
     start = end
@@ -473,17 +477,18 @@ fn grow_if_it_fits(request: Request, edit heights: [Int], edit left: Int) {
 
 // Each field has a height that it asked for, and the cutoff is where it should be.
 pub spec fn Shares.are_asked_for(self, cards: [Card]) -> Bool {
-  ranks = ranks_of(cards)
-  is_cutoff(@cutoff, ranks, @heights, cards)
-    and every index, height in @heights { asks_for(height, cards, index, ranks[index] >= @cutoff) }
+  priorities = priorities_of(cards)
+  is_cutoff(@cutoff, priorities, @heights, cards) and every index, height in @heights {
+    asks_for(height, cards, index, priorities[index] >= @cutoff)
+  }
 }
 
 // What's left of `total` is too little to give any field another height that it asks for.
 pub spec fn Shares.are_settled(self, cards: [Card], total: Int) -> Bool {
-  ranks = ranks_of(cards)
+  priorities = priorities_of(cards)
   left = total - @heights.sum()
-  left >= 0 and @heights.size == ranks.size and every index, height in @heights {
-    is_sated(height, height + left, cards, index, ranks[index] >= @cutoff)
+  left >= 0 and @heights.size == priorities.size and every index, height in @heights {
+    is_sated(height, height + left, cards, index, priorities[index] >= @cutoff)
   }
 }
 
@@ -495,37 +500,39 @@ pub spec fn Shares.follow_priorities(self, cards: [Card], total: Int) -> Bool {
 pub spec fn Shares.follow_priorities_with(self, owned: [Int], cards: [Card], total: Int) -> Bool {
   opaque
 
-  ranks = ranks_of(cards)
-  @heights.size == ranks.size and are_at_most(owned, @heights) and every index, height in @heights {
-    for_optional = room_for_optional(index, owned, @heights, cards, total)
-    allows_optional = ranks[index] >= @cutoff
-    is_own(index, owned, cards, total)
-      and has_nothing_to_win(
-        height,
-        room_for_required(index, owned, cards, total),
-        cards,
-        index,
-        allows_optional,
-      )
-      and height <= for_optional
-      and is_sated(height, for_optional, cards, index, allows_optional)
-  }
+  priorities = priorities_of(cards)
+  @heights.size == priorities.size
+    and are_at_most(owned, @heights)
+    and every index, height in @heights {
+      for_optional = room_for_optional(index, owned, @heights, cards, total)
+      allows_optional = priorities[index] >= @cutoff
+      is_own(index, owned, cards, total)
+        and has_nothing_to_win(
+          height,
+          room_for_required(index, owned, cards, total),
+          cards,
+          index,
+          allows_optional,
+        )
+        and height <= for_optional
+        and is_sated(height, for_optional, cards, index, allows_optional)
+    }
 }
 
 // `cutoff` is the priority of the most important field that's below its minimum, if there is one.
-spec fn is_cutoff(cutoff: Int, ranks: [Int], heights: [Int], cards: [Card]) -> Bool {
-  heights.size == ranks.size
+spec fn is_cutoff(cutoff: Int, priorities: [Int], heights: [Int], cards: [Card]) -> Bool {
+  heights.size == priorities.size
     and (every index, height in heights {
-      if ranks[index] > cutoff { not is_below_minimum_in_row(height, cards, index) }
+      if priorities[index] > cutoff { not is_below_minimum_in_row(height, cards, index) }
     })
     and (cutoff == Int.min_value() or any index, height in heights {
-      ranks[index] == cutoff and is_below_minimum_in_row(height, cards, index)
+      priorities[index] == cutoff and is_below_minimum_in_row(height, cards, index)
     })
 }
 
 // Each field has its first line, and no card is too short for it to take all that's left.
 spec fn can_grow(heights: [Int], left: Int, cards: [Card]) -> Bool {
-  left >= 0 and heights.size == ranks_of(cards).size and every index, height in heights {
+  left >= 0 and heights.size == priorities_of(cards).size and every index, height in heights {
     0 <= tallest_first_line(cards, index) <= height <= max_length - left
   }
 }

@@ -76,9 +76,9 @@ pub fn wrap(field: Field, frame: Frame) -> List<Line> {
   }
 }
 
-// Returns the room that the leading ellipsis takes on a line, in an excerpt that starts at `first`.
-pub fn indent(field: Field, first: Size, line_number: Int) -> Length {
-  if first > 0 and line_number == 0 { field.ellipsis_width } else { 0 }
+// Returns the room that the leading ellipsis takes on a line, in an excerpt that starts at `start`.
+pub fn indent(field: Field, start: Size, line_number: Int) -> Length {
+  if start > 0 and line_number == 0 { field.ellipsis_width } else { 0 }
 }
 
 // Returns the line with all the items that it can take, leaving `reserved` of its width free.

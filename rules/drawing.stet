@@ -69,17 +69,17 @@ pub spec fn is_in_place(
   opaque
 
   is_last = piece.line == fit.line_count - 1
-  start = line_start(field, frame, fit.start, piece.line)
-  end = if is_last { fit.end } else { line_start(field, frame, fit.start, piece.line + 1) }
+  from = line_start(field, frame, fit.start, piece.line)
+  to = if is_last { fit.end } else { line_start(field, frame, fit.start, piece.line + 1) }
   y = top + line_top(field, frame, fit.start, piece.line)
   left = piece.x - indent_of(field, fit.start, piece.line)
   right = left + piece.width
   piece.line < fit.line_count
-    and piece.y == y + (run_height(field, start, end) - piece.height) / 2
+    and piece.y == y + (run_height(field, from, to) - piece.height) / 2
     and match piece.kind {
-      :item(number) => start <= number < end and right == run_width(field.items, start, number + 1)
+      :item(number) => from <= number < to and right == run_width(field.items, from, number + 1)
       :ellipsis if index < leading_count(fit.start) => piece.line == 0 and piece.x == 0
-      :ellipsis => is_last and left == run_width(field.items, start, end)
-      :link => is_last and right == width_with_ending(field, fit.start, start, end)
+      :ellipsis => is_last and left == run_width(field.items, from, to)
+      :link => is_last and right == width_with_ending(field, fit.start, from, to)
     }
 }

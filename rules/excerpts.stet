@@ -145,8 +145,8 @@ pub proof fn later_ending_is_no_shorter(a: Fit, b: Fit, field: Field, frame: Fra
   claim a.end <= b.end and a.height <= b.height
   claim if a.end == b.end { can_end(field, frame, b.start, b.line_count - 1, b.end) }
 
-  start = line_start(field, frame, a.start, a.line_count - 1)
-  typesetting.runs_grow_taller(field, start, a.end, line_start(field, frame, a.start, a.line_count))
+  from = line_start(field, frame, a.start, a.line_count - 1)
+  typesetting.runs_grow_taller(field, from, a.end, line_start(field, frame, a.start, a.line_count))
   if a.line_count < b.line_count - 1 {
     lines_advance(field, frame, a.start, a.line_count, b.line_count - 2)
   }

@@ -28,7 +28,7 @@ pub spec fn are_in_view(row: [List<FieldLayout>], cards: [Card]) -> Bool {
 // The field shows its whole hit if any excerpt could, in `room` and the lines that it's allowed.
 // And it hides its start only to show some of the hit.
 pub spec fn is_in_view(
-  shown: Fit,
+  fit: Fit,
   field: Field,
   frame: Frame,
   room: Int,
@@ -36,12 +36,12 @@ pub spec fn is_in_view(
 ) -> Bool {
   opaque
 
-  hit = field.hit else return shown.start == 0
-  shown.start <= hit.start and (shown.start == 0 or shown.end > hit.start) and every other: Fit {
+  hit = field.hit else return fit.start == 0
+  fit.start <= hit.start and (fit.start == 0 or fit.end > hit.start) and every other: Fit {
     if is_excerpt(other, field, frame)
         and other.end >= hit.end
         and is_allowed(other, field, room, allows_optional) {
-      shown.end >= hit.end
+      fit.end >= hit.end
     }
   }
 }

@@ -38,9 +38,9 @@ pub spec fn are_followed_with(owned: [Int], row: [List<FieldLayout>], cards: [Ca
 // Required lines outrank all room that isn't a field's own, and all but the first line of a less
 // important field.
 pub spec fn room_for_required(index: Int, owned: [Int], cards: [Card], total: Int) -> Int {
-  ranks = ranks_of(cards)
-  rank = ranks.get(index) else return 0
-  total - kept_from(index, rank, ranks, firsts_of(cards), owned, ranks.size)
+  priorities = priorities_of(cards)
+  priority = priorities.get(index) else return 0
+  total - kept_from(index, priority, priorities, firsts_of(cards), owned, priorities.size)
 }
 
 // Optional lines outrank only the room that isn't a less important field's own.
@@ -51,16 +51,16 @@ pub spec fn room_for_optional(
   cards: [Card],
   total: Int,
 ) -> Int {
-  ranks = ranks_of(cards)
-  rank = ranks.get(index) else return 0
-  total - kept_from(index, rank, ranks, owned, shares, ranks.size)
+  priorities = priorities_of(cards)
+  priority = priorities.get(index) else return 0
+  total - kept_from(index, priority, priorities, owned, shares, priorities.size)
 }
 
 // The most that a field could win for its required lines, if it won every tie.
 pub spec fn most_to_win(index: Int, owned: [Int], cards: [Card], total: Int) -> Int {
-  ranks = ranks_of(cards)
-  rank = ranks.get(index) else return 0
-  total - kept_from(index, rank + 1, ranks, firsts_of(cards), owned, ranks.size)
+  priorities = priorities_of(cards)
+  priority = priorities.get(index) else return 0
+  total - kept_from(index, priority + 1, priorities, firsts_of(cards), owned, priorities.size)
 }
 
 // The field at `index` has a right to its height in `owned`, whatever lines it spends that on.
@@ -87,11 +87,11 @@ pub spec fn is_won(height: Int, limit: Int, cards: [Card], index: Int) -> Bool {
 pub spec fn lets_others_give_up(height: Int, cards: [Card], index: Int) -> Bool {
   opaque
 
-  ranks = ranks_of(cards)
-  own_rank = ranks.get(index) else return false
+  priorities = priorities_of(cards)
+  own_priority = priorities.get(index) else return false
   is_below_minimum_in_row(height - 1, cards, index)
     and not is_below_minimum_in_row(height, cards, index)
-    and any other, rank in ranks { rank < own_rank and can_give_up(cards, other) }
+    and any other, priority in priorities { priority < own_priority and can_give_up(cards, other) }
 }
 
 // The field's required lines would fill some height that its best excerpt wouldn't.
@@ -101,13 +101,13 @@ pub spec fn can_give_up(cards: [Card], index: Int) -> Bool {
   }
 }
 
-pub spec fn ranks_of(cards: [Card]) -> [Int] {
+pub spec fn priorities_of(cards: [Card]) -> [Int] {
   first = cards.first() else return []
   first.fields.map(field => field.priority)
 }
 
 pub spec fn firsts_of(cards: [Card]) -> [Int] {
-  range_list(0, ranks_of(cards).size).map(index => tallest_first_line(cards, index))
+  range_list(0, priorities_of(cards).size).map(index => tallest_first_line(cards, index))
 }
 
 // The total height that the first `count` fields may keep from the one at `index`. A field whose
@@ -116,16 +116,17 @@ pub spec fn firsts_of(cards: [Card]) -> [Int] {
 pub spec fn kept_from(
   index: Int,
   lowest: Int,
-  ranks: [Int],
+  priorities: [Int],
   lesser: [Int],
   others: [Int],
   count: Int,
 ) -> Int {
-  if lesser.size != ranks.size or others.size != ranks.size { return 0 }
-  if not (0 <= index < ranks.size and 0 < count <= ranks.size) { return 0 }
+  if lesser.size != priorities.size or others.size != priorities.size { return 0 }
+  if not (0 <= index < priorities.size and 0 < count <= priorities.size) { return 0 }
   last = count - 1
-  height = if ranks[last] < lowest { lesser[last] } else { others[last] }
-  kept_from(index, lowest, ranks, lesser, others, last) + (if last == index { 0 } else { height })
+  height = if priorities[last] < lowest { lesser[last] } else { others[last] }
+  kept_from(index, lowest, priorities, lesser, others, last)
+    + (if last == index { 0 } else { height })
 }
 
 pub spec fn are_at_most(smaller: [Int], larger: [Int]) -> Bool {
@@ -135,31 +136,31 @@ pub spec fn are_at_most(smaller: [Int], larger: [Int]) -> Bool {
 pub proof fn taller_fields_keep_more(
   index: Int,
   lowest: Int,
-  ranks: [Int],
+  priorities: [Int],
   lesser: [Int],
   others: [Int],
   taller_lesser: [Int],
   taller_others: [Int],
   count: Int,
 ) {
-  require lesser.size == ranks.size and taller_lesser.size == ranks.size
-  require others.size == ranks.size and taller_others.size == ranks.size
-  require every other, rank in ranks {
-    if rank < lowest {
+  require lesser.size == priorities.size and taller_lesser.size == priorities.size
+  require others.size == priorities.size and taller_others.size == priorities.size
+  require every other, priority in priorities {
+    if priority < lowest {
       lesser[other] <= taller_lesser[other]
     } else {
       others[other] <= taller_others[other]
     }
   }
 
-  claim kept_from(index, lowest, ranks, lesser, others, count)
-    <= kept_from(index, lowest, ranks, taller_lesser, taller_others, count)
+  claim kept_from(index, lowest, priorities, lesser, others, count)
+    <= kept_from(index, lowest, priorities, taller_lesser, taller_others, count)
 
   if count > 0 {
     taller_fields_keep_more(
       index,
       lowest,
-      ranks,
+      priorities,
       lesser,
       others,
       taller_lesser,
@@ -173,19 +174,21 @@ pub proof fn taller_fields_keep_more(
 pub proof fn all_is_kept(
   index: Int,
   lowest: Int,
-  ranks: [Int],
+  priorities: [Int],
   lesser: [Int],
   others: [Int],
   count: Int,
 ) {
-  require lesser.size == ranks.size and others.size == ranks.size
-  require 0 <= index < ranks.size and 0 <= count <= ranks.size
-  require every other, rank in ranks {
-    if rank < lowest { lesser[other] == others[other] }
+  require lesser.size == priorities.size and others.size == priorities.size
+  require 0 <= index < priorities.size and 0 <= count <= priorities.size
+  require every other, priority in priorities {
+    if priority < lowest { lesser[other] == others[other] }
   }
 
-  claim kept_from(index, lowest, ranks, lesser, others, count)
+  claim kept_from(index, lowest, priorities, lesser, others, count)
     == others[..count].sum() - (if index < count { others[index] } else { 0 })
 
-  if count > 0 { all_is_kept(index, lowest, ranks, lesser, others, count - 1) }
+  if count > 0 {
+    all_is_kept(index, lowest, priorities, lesser, others, count - 1)
+  }
 }

@@ -31,25 +31,25 @@ fn line_count_through(field: Field, index: Int, card: Card) -> Int {
   set_items(field, index + 1, card)?.heights.size else panic("the item can be shown")
 }
 
-// Sets the first `shown` items, and then the ellipsis and link as one block. Returns each line's
+// Sets the items before `end`, and then the ellipsis and link as one block. Returns each line's
 // height, or none if the field can't end there.
-fn line_heights(field: Field, shown: Int, card: Card) -> List<Int>? {
-  lines = try set_items(field, shown, card)
+fn line_heights(field: Field, end: Int, card: Card) -> List<Int>? {
+  lines = try set_items(field, end, card)
   var heights = lines.heights, x = lines.last_width
-  is_mid_line = field.items.get(shown - 1) is some(last)
-    and field.items.get(shown) is some(next)
+  is_mid_line = field.items.get(end - 1) is some(last)
+    and field.items.get(end) is some(next)
     and not last.ends_line
     and not is_too_large(next, card)
     and x + last.space_after + next.width <= card.width
 
-  is_cut = shown < field.items.size
+  is_cut = end < field.items.size
   if is_cut or field.link?.visibility == :always {
     if is_cut { x += field.ellipsis_width }
     if field.link is some(link) { x += link.space_before + link.width }
 
     // Only the final line is refitted, so the one before it can't be broken early.
     if x > card.width and is_mid_line { return none }
-    if shown == 0 or x > card.width { heights.push(field.line_height) }
+    if end == 0 or x > card.width { heights.push(field.line_height) }
   }
 
   heights
@@ -134,10 +134,10 @@ pub fn Ways.choice(self, height: Int, allows_optional: Bool) -> Excerpt {
   )
 }
 
-pub fn Ways.is_below_minimum(self, shown: Excerpt) -> Bool {
-  could_be_better = rank(@best(@field.min_lines, Int.max_value()), @field) < rank(shown, @field)
-  is_cut_below_minimum(shown, @field, @card)
-    or (shown.line_count < @field.min_lines and could_be_better)
+pub fn Ways.is_below_minimum(self, excerpt: Excerpt) -> Bool {
+  could_be_better = rank(@best(@field.min_lines, Int.max_value()), @field) < rank(excerpt, @field)
+  is_cut_below_minimum(excerpt, @field, @card)
+    or (excerpt.line_count < @field.min_lines and could_be_better)
 }
 
 // Returns the height of a field's tallest first line on any card, or 0 if it's empty on all.

@@ -2,30 +2,30 @@
 
 part of excerpting
 
-// Where `count` lines end, if the first has no ellipsis and starts at `start`.
-spec fn end_after(field: Field, frame: Frame, start: Int, count: Int) -> Int {
-  if count <= 0 { return start }
-  previous = end_after(field, frame, start, count - 1)
+// Where `count` lines end, if the first has no ellipsis and starts at `from`.
+spec fn end_after(field: Field, frame: Frame, from: Int, count: Int) -> Int {
+  if count <= 0 { return from }
+  previous = end_after(field, frame, from, count - 1)
   line_end(field, frame, 0, previous, previous)
 }
 
-spec fn height_after(field: Field, frame: Frame, start: Int, count: Int) -> Int {
+spec fn height_after(field: Field, frame: Frame, from: Int, count: Int) -> Int {
   if count <= 0 { return 0 }
-  previous = end_after(field, frame, start, count - 1)
-  height_after(field, frame, start, count - 1)
-    + run_height(field, previous, end_after(field, frame, start, count))
+  previous = end_after(field, frame, from, count - 1)
+  height_after(field, frame, from, count - 1)
+    + run_height(field, previous, end_after(field, frame, from, count))
 }
 
-spec fn Block.starts_at(self, start: Int, field: Field, frame: Frame) -> Bool {
-  start <= @end <= field.items.size
+spec fn Block.starts_at(self, from: Int, field: Field, frame: Frame) -> Bool {
+  from <= @end <= field.items.size
     and @line_count > 0
     and @height > 0
-    and @end == end_after(field, frame, start, @line_count)
-    and @height == height_after(field, frame, start, @line_count)
-    and (if line_end(field, frame, 0, start, start) == start {
-      @end == start
+    and @end == end_after(field, frame, from, @line_count)
+    and @height == height_after(field, frame, from, @line_count)
+    and (if line_end(field, frame, 0, from, from) == from {
+      @end == from
     } else {
-      @line_count <= @end - start
+      @line_count <= @end - from
     })
 }
 
@@ -42,39 +42,39 @@ spec fn are_tables(lines: [Line], blocks: [Block], field: Field, frame: Frame) -
     and every start, block in blocks { block.starts_at(start, field, frame) }
 }
 
-// The block is the first lines of an excerpt that starts at `first`, and another fits below it.
-spec fn Block.leaves_a_line(self, first: Int, field: Field, frame: Frame, limits: Limits) -> Bool {
-  @end == line_start(field, frame, first, @line_count)
-    and @height == line_top(field, frame, first, @line_count)
+// The block is the first lines of an excerpt that starts at `start`, and another fits below it.
+spec fn Block.leaves_a_line(self, start: Int, field: Field, frame: Frame, limits: Limits) -> Bool {
+  @end == line_start(field, frame, start, @line_count)
+    and @height == line_top(field, frame, start, @line_count)
     and @line_count <= @end
     and @line_count < limits.line_count
     and @height + field.line_height <= limits.height
 }
 
 // Either two more lines wouldn't fit, or the next has no items.
-spec fn Block.is_longest(self, first: Int, field: Field, frame: Frame, limits: Limits) -> Bool {
+spec fn Block.is_longest(self, start: Int, field: Field, frame: Frame, limits: Limits) -> Bool {
   @line_count + 1 >= limits.line_count
-    or line_top(field, frame, first, @line_count + 1) + field.line_height > limits.height
-    or (@line_count > 0 and line_start(field, frame, first, @line_count + 1) == @end)
+    or line_top(field, frame, start, @line_count + 1) + field.line_height > limits.height
+    or (@line_count > 0 and line_start(field, frame, start, @line_count + 1) == @end)
 }
 
 // `fit` shows nothing past what the line with `number` could end with, if that had to fit `rest`.
 spec fn ends_by(fit: Fit, number: Int, field: Field, frame: Frame, rest: Frame) -> Bool {
-  start = line_start(field, frame, fit.start, number)
-  if fit.line_count <= number { return fit.end <= start }
+  from = line_start(field, frame, fit.start, number)
+  if fit.line_count <= number { return fit.end <= from }
   if fit.line_count > number + 1 {
     return number > 0
-      and fit.end == start
-      and not rules.is_cut_below_minimum(field, frame, number + 1, start)
+      and fit.end == from
+      and not rules.is_cut_below_minimum(field, frame, number + 1, from)
   }
 
   indent = typesetting.indent_of(field, fit.start, number)
   reserved = indent + fitting.least_width(field)
-  fit.end <= line_end(field, rest, indent, start, start)
+  fit.end <= line_end(field, rest, indent, from, from)
     and if fit.end < field.items.size {
-      reserved <= frame.width and fit.end <= line_end(field, rest, reserved, start, start)
+      reserved <= frame.width and fit.end <= line_end(field, rest, reserved, from, from)
     } else {
-      indent + typesetting.width_with_ending(field, fit.start, start, fit.end) <= frame.width
+      indent + typesetting.width_with_ending(field, fit.start, from, fit.end) <= frame.width
     }
 }
 
@@ -87,26 +87,26 @@ spec fn can_replace(fit: Fit, padded: Fit, field: Field, frame: Frame) -> Bool {
     and (fit == padded or not rules.is_cut_below_minimum(field, frame, fit.line_count, fit.end))
 }
 
-proof fn blocks_add_up(field: Field, frame: Frame, start: Int, upper: Int, lower: Int) {
+proof fn blocks_add_up(field: Field, frame: Frame, from: Int, upper: Int, lower: Int) {
   require upper >= 0 and lower >= 0
-  claim end_after(field, frame, start, upper + lower)
-      == end_after(field, frame, end_after(field, frame, start, upper), lower)
-    and height_after(field, frame, start, upper + lower)
-      == height_after(field, frame, start, upper)
-        + height_after(field, frame, end_after(field, frame, start, upper), lower)
+  claim end_after(field, frame, from, upper + lower)
+      == end_after(field, frame, end_after(field, frame, from, upper), lower)
+    and height_after(field, frame, from, upper + lower)
+      == height_after(field, frame, from, upper)
+        + height_after(field, frame, end_after(field, frame, from, upper), lower)
 
-  if lower > 0 { blocks_add_up(field, frame, start, upper, lower - 1) }
+  if lower > 0 { blocks_add_up(field, frame, from, upper, lower - 1) }
 }
 
-proof fn block_continues(field: Field, frame: Frame, first: Int, number: Int, count: Int) {
+proof fn block_continues(field: Field, frame: Frame, start: Int, number: Int, count: Int) {
   require number > 0 and count >= 0
-  claim line_start(field, frame, first, number + count)
-      == end_after(field, frame, line_start(field, frame, first, number), count)
-    and line_top(field, frame, first, number + count)
-      == line_top(field, frame, first, number)
-        + height_after(field, frame, line_start(field, frame, first, number), count)
+  claim line_start(field, frame, start, number + count)
+      == end_after(field, frame, line_start(field, frame, start, number), count)
+    and line_top(field, frame, start, number + count)
+      == line_top(field, frame, start, number)
+        + height_after(field, frame, line_start(field, frame, start, number), count)
 
-  if count > 0 { block_continues(field, frame, first, number, count - 1) }
+  if count > 0 { block_continues(field, frame, start, number, count - 1) }
 }
 
 proof fn last_line_is_bounded(

@@ -2,7 +2,7 @@
 
 part of fitting
 
-// What holds of the fits found so far, if the next to try would show `next` items and end on the
+// What holds of the fits found so far, if the next to try would stop before `next` on the
 // line with this number.
 spec fn are_listed_before(fits: [Fit], field: Field, frame: Frame, number: Int, next: Int) -> Bool {
   are_in_order(fits)
@@ -29,15 +29,15 @@ spec fn are_complete_before(
   next: Int,
 ) -> Bool {
   every line_count: Int {
-    every shown: Int {
-      if can_end(field, frame, 0, line_count, shown)
-          and (line_count <= number or (line_count == number + 1 and shown < next)) {
+    every end: Int {
+      if can_end(field, frame, 0, line_count, end)
+          and (line_count <= number or (line_count == number + 1 and end < next)) {
         have_match(
           fits,
           field.min_lines,
           line_count,
-          shown,
-          height_of(field, frame, 0, line_count, shown),
+          end,
+          height_of(field, frame, 0, line_count, end),
         )
       }
     }

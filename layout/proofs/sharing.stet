@@ -30,25 +30,25 @@ spec fn is_in(indexes: [Size], index: Int) -> Bool {
   any member in indexes { member == index }
 }
 
-spec fn is_order(order: [Size], ranks: [Int]) -> Bool {
-  (every index in order { index < ranks.size })
-    and (every index in 0..ranks.size { is_in(order, index) })
+spec fn is_order(order: [Size], priorities: [Int]) -> Bool {
+  (every index in order { index < priorities.size })
+    and (every index in 0..priorities.size { is_in(order, index) })
     and every later in 0..order.size {
-      every earlier in 0..later { ranks[order[earlier]] >= ranks[order[later]] }
+      every earlier in 0..later { priorities[order[earlier]] >= priorities[order[later]] }
     }
 }
 
 // No priority is on both sides of `start` in the order.
-spec fn starts_tier(start: Int, order: [Size], ranks: [Int]) -> Bool {
+spec fn starts_tier(start: Int, order: [Size], priorities: [Int]) -> Bool {
   0 <= start <= order.size
     and (start == 0
       or start == order.size
-      or lowest_done(order, ranks, start - 1) > lowest_done(order, ranks, start))
+      or lowest_done(order, priorities, start - 1) > lowest_done(order, priorities, start))
 }
 
 // A field comes before `start` in the order exactly if its priority is at least this.
-spec fn lowest_done(order: [Size], ranks: [Int], start: Int) -> Int {
-  if order.get(start) is some(index) and ranks.get(index) is some(next) {
+spec fn lowest_done(order: [Size], priorities: [Int], start: Int) -> Int {
+  if order.get(start) is some(index) and priorities.get(index) is some(next) {
     next + 1
   } else {
     Int.min_value()
@@ -60,8 +60,8 @@ spec fn lowest_done(order: [Size], ranks: [Int], start: Int) -> Int {
 spec fn had_turns(
   lowest: Int,
   top: Int,
-  ranks: [Int],
-  start: [Int],
+  priorities: [Int],
+  initial: [Int],
   heights: [Int],
   total: Int,
   cards: [Card],
@@ -69,25 +69,28 @@ spec fn had_turns(
 ) -> Bool {
   opaque
 
-  start.size == ranks.size and heights.size == ranks.size and every index, height in heights {
-    if lowest <= ranks[index] < top {
-      is_sated(
-        height,
-        total - kept_from(index, ranks[index], ranks, start, heights, ranks.size),
-        cards,
-        index,
-        allows_optional,
-      )
-    } else {
-      height == start[index]
+  initial.size == priorities.size
+    and heights.size == priorities.size
+    and every index, height in heights {
+      if lowest <= priorities[index] < top {
+        is_sated(
+          height,
+          total
+            - kept_from(index, priorities[index], priorities, initial, heights, priorities.size),
+          cards,
+          index,
+          allows_optional,
+        )
+      } else {
+        height == initial[index]
+      }
     }
-  }
 }
 
 // A field whose priority is at least `lowest` wouldn't use all of its height.
-spec fn has_unused(lowest: Int, ranks: [Int], heights: [Int], cards: [Card]) -> Bool {
-  heights.size == ranks.size and any index, rank in ranks {
-    rank >= lowest and not asks_for(heights[index], cards, index, true)
+spec fn has_unused(lowest: Int, priorities: [Int], heights: [Int], cards: [Card]) -> Bool {
+  heights.size == priorities.size and any index, priority in priorities {
+    priority >= lowest and not asks_for(heights[index], cards, index, true)
   }
 }
 
@@ -96,9 +99,9 @@ spec fn has_unused(lowest: Int, ranks: [Int], heights: [Int], cards: [Card]) -> 
 spec fn have_won(lowest: Int, held: [Int], cards: [Card], total: Int) -> Bool {
   opaque
 
-  ranks = ranks_of(cards)
-  held.size == ranks.size and every index, height in held {
-    if ranks[index] >= lowest {
+  priorities = priorities_of(cards)
+  held.size == priorities.size and every index, height in held {
+    if priorities[index] >= lowest {
       asks_for(height, cards, index, true)
         and is_own(index, held, cards, total)
         and has_nothing_to_win(
@@ -123,16 +126,16 @@ spec fn are_won(tier: [Size], heights: [Int], left: Int, cards: [Card]) -> Bool 
 }
 
 spec fn have_minimums(lowest: Int, heights: [Int], cards: [Card]) -> Bool {
-  ranks = ranks_of(cards)
-  heights.size == ranks.size and every index, rank in ranks {
-    if rank >= lowest { not is_below_minimum_in_row(heights[index], cards, index) }
+  priorities = priorities_of(cards)
+  heights.size == priorities.size and every index, priority in priorities {
+    if priority >= lowest { not is_below_minimum_in_row(heights[index], cards, index) }
   }
 }
 
 // No field whose priority is at least `lowest` is held back by a more important one.
 spec fn are_let_through(lowest: Int, heights: [Int], cards: [Card]) -> Bool {
-  every rank in ranks_of(cards) {
-    if rank >= lowest { have_minimums(rank + 1, heights, cards) }
+  every priority in priorities_of(cards) {
+    if priority >= lowest { have_minimums(priority + 1, heights, cards) }
   }
 }
 
@@ -157,10 +160,10 @@ spec fn are_rounds_from(
   cards: [Card],
   total: Int,
 ) -> Bool {
-  ranks = ranks_of(cards)
+  priorities = priorities_of(cards)
   cards.size > 0
-    and (every card in cards { card.fields.size == ranks.size })
-    and (every rank in ranks { Int.min_value() <= rank < top })
+    and (every card in cards { card.fields.size == priorities.size })
+    and (every priority in priorities { Int.min_value() <= priority < top })
     and are_at_most(firsts_of(cards), held)
     and are_at_most(held, middle)
     and are_at_most(middle, shares.heights)
@@ -172,14 +175,14 @@ spec fn are_rounds_from(
         and (shares.heights[index] == height or asks_for(shares.heights[index], cards, index, true))
     })
     and have_won(lowest, held, cards, total)
-    and had_turns(Int.min_value(), lowest, ranks, held, middle, total, cards, false)
-    and had_turns(shares.cutoff, top, ranks, middle, shares.heights, total, cards, true)
-    and is_cutoff(shares.cutoff, ranks, shares.heights, cards)
+    and had_turns(Int.min_value(), lowest, priorities, held, middle, total, cards, false)
+    and had_turns(shares.cutoff, top, priorities, middle, shares.heights, total, cards, true)
+    and is_cutoff(shares.cutoff, priorities, shares.heights, cards)
 }
 
 // A field below `lowest` has optional lines that can save room.
 spec fn one_can_give_up(lowest: Int, cards: [Card]) -> Bool {
-  any index, rank in ranks_of(cards) { rank < lowest and priorities.can_give_up(cards, index) }
+  any index, priority in priorities_of(cards) { priority < lowest and can_give_up(cards, index) }
 }
 
 // The ceilings get lower, and are all above `decided`.
@@ -201,11 +204,11 @@ spec fn Request.is_real(self, cards: [Card], allows_optional: Bool) -> Bool {
   @height == 0 or @height > max_length or can_grow_to(@height, cards, @index, allows_optional)
 }
 
-proof fn order_splits(order: [Size], ranks: [Int], start: Int) {
-  require is_order(order, ranks) and starts_tier(start, order, ranks)
-  require every rank in ranks { rank >= Int.min_value() }
-  claim every index, rank in ranks {
-    is_in(order[..start], index) == (rank >= lowest_done(order, ranks, start))
+proof fn order_splits(order: [Size], priorities: [Int], start: Int) {
+  require is_order(order, priorities) and starts_tier(start, order, priorities)
+  require every priority in priorities { priority >= Int.min_value() }
+  claim every index, priority in priorities {
+    is_in(order[..start], index) == (priority >= lowest_done(order, priorities, start))
   }
 }
 
@@ -214,38 +217,42 @@ proof fn none_outgrows_all(heights: [Int], before: [Int]) {
   claim every index, height in heights { height - before[index] <= heights.sum() - before.sum() }
 }
 
-proof fn tier_is_whole(order: [Size], ranks: [Int], start: Int, end: Int) {
-  require is_order(order, ranks) and 0 <= start < order.size and 0 <= end <= order.size
-  require every rank in ranks { rank >= Int.min_value() }
-  require start == 0 or ranks[order[start - 1]] > ranks[order[start]]
-  require every at, index in order { (at < end) == (ranks[index] >= ranks[order[start]]) }
-  claim start < end and every index, rank in ranks {
-    is_in(order[start..end], index) == (rank == ranks[order[start]])
-      and (rank >= lowest_done(order, ranks, end)) == (rank >= ranks[order[start]])
+proof fn tier_is_whole(order: [Size], priorities: [Int], start: Int, end: Int) {
+  require is_order(order, priorities) and 0 <= start < order.size and 0 <= end <= order.size
+  require every priority in priorities { priority >= Int.min_value() }
+  require start == 0 or priorities[order[start - 1]] > priorities[order[start]]
+  require every at, index in order {
+    (at < end) == (priorities[index] >= priorities[order[start]])
+  }
+
+  claim start < end and every index, priority in priorities {
+    is_in(order[start..end], index) == (priority == priorities[order[start]])
+      and (priority >= lowest_done(order, priorities, end))
+        == (priority >= priorities[order[start]])
   }
 }
 
 proof fn one_more_had_turn(
   previous: Int,
-  priority: Int,
+  tier_priority: Int,
   lowest: Int,
   top: Int,
-  ranks: [Int],
-  start: [Int],
+  priorities: [Int],
+  initial: [Int],
   before: [Int],
   heights: [Int],
   total: Int,
   cards: [Card],
   allows_optional: Bool,
 ) {
-  require priority < top
-    and had_turns(previous, top, ranks, start, before, total, cards, allows_optional)
-  require heights.size == ranks.size
+  require tier_priority < top
+    and had_turns(previous, top, priorities, initial, before, total, cards, allows_optional)
+  require heights.size == priorities.size
     and are_at_most(before, heights)
-    and every index, rank in ranks {
-      (rank >= lowest) == (rank >= priority)
-        and (rank >= previous) == (rank > priority)
-        and if rank == priority {
+    and every index, priority in priorities {
+      (priority >= lowest) == (priority >= tier_priority)
+        and (priority >= previous) == (priority > tier_priority)
+        and if priority == tier_priority {
           is_sated(
             heights[index],
             heights[index] + total - heights.sum(),
@@ -258,39 +265,39 @@ proof fn one_more_had_turn(
         }
     }
 
-  claim had_turns(priority, top, ranks, start, heights, total, cards, allows_optional)
-  claim had_turns(lowest, top, ranks, start, heights, total, cards, allows_optional)
+  claim had_turns(tier_priority, top, priorities, initial, heights, total, cards, allows_optional)
+  claim had_turns(lowest, top, priorities, initial, heights, total, cards, allows_optional)
 
   prove every index, height in heights {
-    if priority <= ranks[index] < top {
+    if tier_priority <= priorities[index] < top {
       is_sated(
         height,
-        total - kept_from(index, ranks[index], ranks, start, heights, ranks.size),
+        total - kept_from(index, priorities[index], priorities, initial, heights, priorities.size),
         cards,
         index,
         allows_optional,
       )
     }
   } by {
-    if ranks[index] == priority {
-      priorities.all_is_kept(index, priority, ranks, start, heights, ranks.size)
+    if priorities[index] == tier_priority {
+      all_is_kept(index, tier_priority, priorities, initial, heights, priorities.size)
     }
   }
 }
 
 proof fn nobody_has_won(order: [Size], cards: [Card], total: Int) {
-  require is_order(order, ranks_of(cards))
-  claim have_won(lowest_done(order, ranks_of(cards), 0), firsts_of(cards), cards, total)
+  require is_order(order, priorities_of(cards))
+  claim have_won(lowest_done(order, priorities_of(cards), 0), firsts_of(cards), cards, total)
 }
 
 // When others grow, a field has no more room to ask for. And what it won stays its own, unless a
 // more important field has grown.
 proof fn win_stays(index: Int, before: [Int], after: [Int], cards: [Card], total: Int) {
-  require before.size == ranks_of(cards).size
+  require before.size == priorities_of(cards).size
     and are_at_most(before, after)
     and 0 <= index < before.size
-  require every other, rank in ranks_of(cards) {
-    if rank > ranks_of(cards)[index] { after[other] == before[other] }
+  require every other, priority in priorities_of(cards) {
+    if priority > priorities_of(cards)[index] { after[other] == before[other] }
   }
 
   claim room_for_required(index, after, cards, total)
@@ -303,7 +310,7 @@ proof fn win_stays(index: Int, before: [Int], after: [Int], cards: [Card], total
 
 proof fn one_more_has_won(
   previous: Int,
-  priority: Int,
+  tier_priority: Int,
   lowest: Int,
   before: [Int],
   held: [Int],
@@ -313,10 +320,10 @@ proof fn one_more_has_won(
   require have_won(previous, before, cards, total)
     and have_minimums(previous, before, cards)
     and are_at_most(before, held)
-  require every index, rank in ranks_of(cards) {
-    (rank >= lowest) == (rank >= priority)
-      and (rank >= previous) == (rank > priority)
-      and if rank == priority {
+  require every index, priority in priorities_of(cards) {
+    (priority >= lowest) == (priority >= tier_priority)
+      and (priority >= previous) == (priority > tier_priority)
+      and if priority == tier_priority {
         asks_for(held[index], cards, index, true)
           and is_won(
             held[index],
@@ -332,9 +339,9 @@ proof fn one_more_has_won(
 
   claim have_won(lowest, held, cards, total) and are_let_through(lowest, held, cards)
 
-  ranks = ranks_of(cards)
+  priorities = priorities_of(cards)
   prove every index, height in held {
-    if ranks[index] >= priority {
+    if priorities[index] >= tier_priority {
       is_own(index, held, cards, total)
         and has_nothing_to_win(
           height,
@@ -346,9 +353,9 @@ proof fn one_more_has_won(
     }
   } by {
     win_stays(index, before, held, cards, total)
-    if ranks[index] == priority {
-      priorities.all_is_kept(index, priority, ranks, firsts_of(cards), held, ranks.size)
-      priorities.all_is_kept(index, priority + 1, ranks, firsts_of(cards), before, ranks.size)
+    if priorities[index] == tier_priority {
+      all_is_kept(index, tier_priority, priorities, firsts_of(cards), held, priorities.size)
+      all_is_kept(index, tier_priority + 1, priorities, firsts_of(cards), before, priorities.size)
     }
   }
 }
@@ -358,14 +365,15 @@ proof fn minimums_are_owned(lowest: Int, before: [Int], held: [Int], cards: [Car
   require are_at_most(before, held)
     and reach_minimums(held, before, cards)
     and one_can_give_up(lowest, cards)
-  require every index, rank in ranks_of(cards) {
-    held[index] == before[index] or (rank >= lowest and asks_for(held[index], cards, index, true))
+  require every index, priority in priorities_of(cards) {
+    held[index] == before[index]
+      or (priority >= lowest and asks_for(held[index], cards, index, true))
   }
 
   claim have_won(lowest, held, cards, total)
 
   prove every index, height in held {
-    if ranks_of(cards)[index] >= lowest {
+    if priorities_of(cards)[index] >= lowest {
       is_own(index, held, cards, total)
         and has_nothing_to_win(
           height,
@@ -392,12 +400,12 @@ proof fn unused_room_has_leave(
   total: Int,
 ) {
   require are_rounds_from(lowest, top, held, middle, shares, cards, total)
-  require has_unused(shares.cutoff, ranks_of(cards), shares.heights, cards)
+  require has_unused(shares.cutoff, priorities_of(cards), shares.heights, cards)
   claim one_can_give_up(lowest, cards) and have_minimums(lowest, shares.heights, cards)
 
-  prove every index, rank in ranks_of(cards) {
+  prove every index, priority in priorities_of(cards) {
     if not asks_for(shares.heights[index], cards, index, true) {
-      rank < lowest and priorities.can_give_up(cards, index)
+      priority < lowest and can_give_up(cards, index)
     }
   } by {
     aligning.first_line_is_asked_for(cards, index, true)
@@ -416,27 +424,27 @@ proof fn winners_had_turns(
 ) {
   require are_rounds_from(lowest, top, held, middle, shares, cards, total)
     and are_let_through(lowest, held, cards)
-  claim every rank in ranks_of(cards) {
-    if rank >= lowest { rank >= shares.cutoff }
+  claim every priority in priorities_of(cards) {
+    if priority >= lowest { priority >= shares.cutoff }
   }
 
-  ranks = ranks_of(cards)
-  prove every index, rank in ranks {
-    if rank >= lowest and is_below_minimum_in_row(shares.heights[index], cards, index) {
+  priorities = priorities_of(cards)
+  prove every index, priority in priorities {
+    if priority >= lowest and is_below_minimum_in_row(shares.heights[index], cards, index) {
       is_below_minimum_in_row(held[index], cards, index)
     }
   } by {
-    priorities.taller_fields_keep_more(
+    taller_fields_keep_more(
       index,
-      rank,
-      ranks,
+      priority,
+      priorities,
       firsts_of(cards),
       held,
       shares.heights,
       shares.heights,
-      ranks.size,
+      priorities.size,
     )
-    priorities.all_is_kept(index, rank, ranks, shares.heights, shares.heights, ranks.size)
+    all_is_kept(index, priority, priorities, shares.heights, shares.heights, priorities.size)
     aligning.minimum_stays(held[index], shares.heights[index], cards, index)
   }
 }
@@ -454,11 +462,20 @@ proof fn middle_is_owned(
   require 0 <= index < held.size
     and are_at_most(held, middle)
     and have_won(lowest, held, cards, total)
-  require every rank in ranks_of(cards) { rank >= Int.min_value() }
-  require had_turns(Int.min_value(), lowest, ranks_of(cards), held, middle, total, cards, false)
+  require every priority in priorities_of(cards) { priority >= Int.min_value() }
+  require had_turns(
+    Int.min_value(),
+    lowest,
+    priorities_of(cards),
+    held,
+    middle,
+    total,
+    cards,
+    false,
+  )
   require middle[index] == held[index] or asks_for(middle[index], cards, index, false)
   claim is_own(index, middle, cards, total)
-  claim if ranks_of(cards)[index] >= lowest {
+  claim if priorities_of(cards)[index] >= lowest {
     has_nothing_to_win(
       middle[index],
       room_for_required(index, middle, cards, total),
@@ -477,18 +494,18 @@ proof fn middle_is_owned(
       )
   }
 
-  ranks = ranks_of(cards)
-  if ranks[index] < lowest {
+  priorities = priorities_of(cards)
+  if priorities[index] < lowest {
     aligning.first_line_is_asked_for(cards, index, false)
-    priorities.taller_fields_keep_more(
+    taller_fields_keep_more(
       index,
-      ranks[index],
-      ranks,
+      priorities[index],
+      priorities,
       held,
       middle,
       firsts_of(cards),
       middle,
-      ranks.size,
+      priorities.size,
     )
   }
 }
@@ -504,17 +521,17 @@ proof fn rounds_follow_priorities(
 ) {
   require are_rounds_from(lowest, top, held, middle, shares, cards, total)
     and are_let_through(lowest, held, cards)
-  require not has_unused(shares.cutoff, ranks_of(cards), shares.heights, cards)
+  require not has_unused(shares.cutoff, priorities_of(cards), shares.heights, cards)
   claim shares.are_asked_for(cards)
   claim shares.are_settled(cards, total)
   claim shares.follow_priorities(cards, total)
 
   heights = shares.heights
-  ranks = ranks_of(cards)
+  priorities = priorities_of(cards)
   winners_had_turns(lowest, top, held, middle, shares, cards, total)
   prove every index, height in heights {
     for_optional = room_for_optional(index, middle, heights, cards, total)
-    allows_optional = ranks[index] >= shares.cutoff
+    allows_optional = priorities[index] >= shares.cutoff
     is_own(index, middle, cards, total)
       and asks_for(height, cards, index, allows_optional)
       and has_nothing_to_win(
@@ -527,8 +544,8 @@ proof fn rounds_follow_priorities(
       and height + total - heights.sum() <= for_optional
       and is_sated(height, for_optional, cards, index, allows_optional)
   } by {
-    rank = ranks[index]
+    priority = priorities[index]
     middle_is_owned(index, lowest, held, middle, cards, total)
-    priorities.all_is_kept(index, rank, ranks, heights, heights, ranks.size)
+    all_is_kept(index, priority, priorities, heights, heights, priorities.size)
   }
 }
