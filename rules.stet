@@ -1,8 +1,7 @@
 // The rules of NOTES.md, in terms of what a caller passes in and gets back. Only claims use them.
 
-import ./layout/fitting { Fit, fit_of }
-import ./layout/wrapping { Frame }
 import ./rules/excerpts { is_allowed, is_better, is_excerpt }
+import ./shapes { Fit, Frame }
 import ./textcards { Card, Field, FieldLayout, Item, Piece }
 
 // An ellipsis comes before the items exactly if some are hidden before them, and the same after.
@@ -51,6 +50,15 @@ pub spec fn keeps_content(layouts: [FieldLayout], card: Card) -> Bool {
 }
 
 pub spec fn frame_of(card: Card) -> Frame { Frame { width: card.width, height: card.height } }
+
+pub spec fn fit_of(layout: FieldLayout) -> Fit {
+  Fit {
+    start: layout.shown.start,
+    end: layout.shown.end,
+    line_count: layout.line_count,
+    height: layout.height,
+  }
+}
 
 pub spec fn is_too_large(item: Item, frame: Frame) -> Bool {
   item.width > frame.width or (item.height is some(height) and height > frame.height)

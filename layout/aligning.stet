@@ -2,7 +2,7 @@
 
 part proofs/aligning
 
-import ../rules { frame_of }
+import ../rules { fit_of, frame_of }
 import ../rules/drawing
 import ../rules/excerpts {
   asks_for, is_best, has_nothing_to_win, is_sated, is_below_minimum_at, is_below_minimum_in_row,
@@ -12,11 +12,11 @@ import ../rules/hits
 import ../rules/priorities { room_for_optional, room_for_required }
 import ../rules/refusals { tallest_first_line }
 import ../rules/spare_room
+import ../shapes { Fit, Frame }
 import ../textcards { Card, Field, FieldLayout, max_length }
-import ./fitting { Fit, Options, fit_of }
+import ./fitting { Options }
 import ./placing
 import ./sharing { Shares }
-import ./wrapping { Frame }
 
 pub fn can_align(a: Card, b: Card) -> Bool {
   a.height == b.height

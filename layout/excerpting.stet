@@ -4,15 +4,14 @@
 part proofs/excerpting
 
 import ../rules
-import ../rules/excerpts { improves_on, is_excerpt, later_ending_is_no_shorter, needs_last_line }
+import ../rules/excerpts { is_excerpt, later_ending_is_no_shorter, needs_last_line }
 import ../rules/typesetting { can_end, height_of, line_end, line_start, line_top, run_height }
+import ../shapes { Fit, Frame }
 import ../textcards { Field, ItemRange }
-import ./fitting { Fit }
+import ./comparing { Limits, is_best_from, is_within }
+import ./fitting
 import ./runs { Runs }
-import ./wrapping { Frame, Line }
-
-// The most that an excerpt may take.
-pub data Limits { line_count: Int, height: Int }
+import ./wrapping { Line }
 
 // Some whole lines, the last of which stops before the item at `end`.
 data Block { end: Size, line_count: Size, height: Int }
@@ -66,7 +65,7 @@ pub fn Finder.best_fit(self, opening: Fit, field: Field, hit: ItemRange, limits:
 
     if best.end >= hit.end { break }
     fit = @furthest(start, field, limits) else continue
-    if fit.is_better_than(best, hit) { best = fit }
+    if comparing.is_better(fit, best, hit) { best = fit }
   }
 
   if best.start == 0 { best } else { @unpadded(best, field) }
@@ -88,7 +87,7 @@ fn Finder.unpadded(self, padded: Fit, field: Field) -> Fit {
     limits = Limits { line_count: fit.line_count - 1, height: fit.height }
     shorter = @furthest(fit.start, field, limits) else break
     proof later_ending_is_no_shorter(shorter, fit, field, @frame)
-    if shorter.end < fit.end or shorter.is_cut_below_minimum(field, @frame) { break }
+    if shorter.end < fit.end or comparing.is_cut_below_minimum(shorter, field, @frame) { break }
     fit = shorter
   }
 
@@ -167,29 +166,4 @@ pub spec fn Finder.is_for(self, field: Field, frame: Frame) -> Bool {
     and fitting.least_width(field) <= frame.width
     and @runs.are_for(field)
     and are_tables(@lines, @blocks, field, frame)
-}
-
-// The limits allow one line, and no more than the field's maximum.
-pub spec fn Limits.suit(self, field: Field) -> Bool {
-  @height >= field.line_height and 1 <= @line_count <= (field.max_lines else @line_count)
-}
-
-pub spec fn Limits.allow(self, fit: Fit, field: Field, frame: Frame) -> Bool {
-  is_excerpt(fit, field, frame) and fit.line_count <= @line_count and fit.height <= @height
-}
-
-// `fit` is within the limits, and nothing within them that starts in low..high improves on it.
-pub spec fn is_best_from(
-  low: Int,
-  high: Int,
-  fit: Fit,
-  field: Field,
-  frame: Frame,
-  limits: Limits,
-) -> Bool {
-  limits.allow(fit, field, frame) and every other: Fit {
-    if low <= other.start < high and limits.allow(other, field, frame) {
-      not improves_on(other, fit, field, frame)
-    }
-  }
 }

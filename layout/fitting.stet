@@ -8,25 +8,11 @@ import ../rules/excerpts { is_best, is_excerpt, needs_last_line }
 import ../rules/typesetting {
   can_end, height_of, line_start, line_top, run_height, width_with_ending,
 }
-import ../textcards { Field, FieldLayout, ItemRange, Length, Link, max_length }
-import ./excerpting { Finder, Limits }
-import ./wrapping { Frame, Line }
-
-// One way to show a field: the items in start..end, on `line_count` lines.
-pub data Fit { start: Size = 0, end: Size, line_count: Size, height: Int }
-
-pub fn Fit.is_better_than(self, other: Fit, hit: ItemRange) -> Bool {
-  (@count_within(hit), -@start, @end) > (other.count_within(hit), -other.start, other.end)
-}
-
-fn Fit.count_within(self, range: ItemRange) -> Int {
-  max(min(@end, range.end) - max(@start, range.start), 0)
-}
-
-// The field has fewer lines than its minimum, and a next item that the card could hold.
-pub fn Fit.is_cut_below_minimum(self, field: Field, frame: Frame) -> Bool {
-  @line_count < field.min_lines and field.items.get(@end) is some(next) and frame.can_hold(next)
-}
+import ../shapes { Fit, Frame }
+import ../textcards { Field, Length, Link, max_length }
+import ./comparing { Limits, is_within }
+import ./excerpting { Finder }
+import ./wrapping { Line }
 
 // The ways to show a field from its first item, shortest first, and a finder for any others.
 pub type Options { pub readonly frame: Frame, fits: List<Fit>, finder: Box<Finder>? }
@@ -63,9 +49,9 @@ pub fn Options.is_below_minimum(self, field: Field, fit: Fit) -> Bool {
   claim result == rules.is_below_minimum(fit, field, @frame)
 
   if fit.line_count >= field.min_lines { return false }
-  if fit.is_cut_below_minimum(field, @frame) { return true }
+  if comparing.is_cut_below_minimum(fit, field, @frame) { return true }
   hit = field.hit else return false
-  @best_fit(field, Int.max_value(), false).is_better_than(fit, hit)
+  comparing.is_better(@best_fit(field, Int.max_value(), false), fit, hit)
 }
 
 // Returns the height of the field's first line, which is always granted.
@@ -162,7 +148,7 @@ fn fits_of(field: Field, lines: [Line], frame: Frame) -> List<Fit> {
 
 fn keep_if_useful(edit fits: List<Fit>, fit: Fit, min_lines: Int) {
   proved require if fits.last() is some(previous) {
-    previous.is_within(fit)
+    is_within(previous, fit)
       and previous.line_count >= min(fit.line_count - 1, min_lines)
       and (previous.height < fit.height or previous.line_count == fit.line_count)
   }
@@ -223,12 +209,8 @@ spec fn has_more(field: Field, from: Int) -> Bool {
 
 spec fn are_in_order(fits: [Fit]) -> Bool {
   every later in 0..fits.size {
-    every earlier in 0..later { fits[earlier].is_within(fits[later]) }
+    every earlier in 0..later { is_within(fits[earlier], fits[later]) }
   }
-}
-
-pub spec fn Fit.is_within(self, other: Fit) -> Bool {
-  @line_count <= other.line_count and @end <= other.end and @height <= other.height
 }
 
 // No fit skips past the minimum, and only the last can have it with fewer lines.
@@ -258,7 +240,7 @@ spec fn are_complete(fits: [Fit], field: Field, frame: Frame) -> Bool {
           line_count,
           end,
           height_of(field, frame, 0, line_count, end),
-        ) or last.is_as_good(line_count, end, height_of(field, frame, 0, line_count, end))
+        ) or is_as_good(last, line_count, end, height_of(field, frame, 0, line_count, end))
       }
     }
   }
@@ -269,12 +251,12 @@ spec fn have_match(fits: [Fit], min_lines: Int, line_count: Int, end: Int, heigh
   opaque
 
   any fit in fits {
-    fit.is_as_good(line_count, end, height) and fit.line_count >= min(line_count, min_lines)
+    is_as_good(fit, line_count, end, height) and fit.line_count >= min(line_count, min_lines)
   }
 }
 
-spec fn Fit.is_as_good(self, line_count: Int, end: Int, height: Int) -> Bool {
-  @line_count <= line_count and @end >= end and @height <= height
+spec fn is_as_good(fit: Fit, line_count: Int, end: Int, height: Int) -> Bool {
+  fit.line_count <= line_count and fit.end >= end and fit.height <= height
 }
 
 spec fn are_unpadded(fits: [Fit], field: Field, frame: Frame) -> Bool {
@@ -297,13 +279,4 @@ spec fn has_lines(fits: [Fit], count: Int) -> Bool {
 
 spec fn last_has_minimum(fits: [Fit], field: Field, frame: Frame) -> Bool {
   fits.last() is some(last) and not is_cut_below_minimum(field, frame, last.line_count, last.end)
-}
-
-pub spec fn fit_of(layout: FieldLayout) -> Fit {
-  Fit {
-    start: layout.shown.start,
-    end: layout.shown.end,
-    line_count: layout.line_count,
-    height: layout.height,
-  }
 }

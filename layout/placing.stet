@@ -4,9 +4,10 @@ import ../rules
 import ../rules/drawing
 import ../rules/excerpts
 import ../rules/typesetting { line_start, line_top, lines_advance, run_width }
+import ../shapes { Fit, Frame }
 import ../textcards { Field, FieldLayout, ItemRange, Length, Piece, PieceKind, max_length }
-import ./fitting { Fit }
-import ./wrapping { Frame, Line }
+import ./fitting
+import ./wrapping { Line }
 
 // Returns the total of the heights, with `gap` between those that aren't 0.
 pub fn total_height(heights: [Int], gap: Int) -> Int {
@@ -49,7 +50,7 @@ pub fn place(field: Field, frame: Frame, fit: Fit, top: Int) -> FieldLayout {
   proved require field.ellipsis_width <= frame.width and 0 <= top and top + fit.height <= max_length
   claim rules.has_ellipsis_exactly_if_cut(result)
   claim rules.accounts_for_content(result, field)
-  claim fitting.fit_of(result) == fit and result.top == top
+  claim rules.fit_of(result) == fit and result.top == top
   claim rules.holds_its_pieces(result, frame.width)
   claim drawing.draws_field(result, field, frame)
 

@@ -2,8 +2,9 @@
 // excerpt tries every start, so taking them one at a time would be quadratic on a wide card.
 
 import ../rules/typesetting { line_end, lines_take_all_they_can, share_line }
+import ../shapes { Frame }
 import ../textcards { Field, Length, max_length }
-import ./wrapping { Frame, Line }
+import ./wrapping { Line }
 
 // For each item, a run of items that starts there and fits on a line. Where the two runs after an
 // item are equally long, its own run takes in both. So their lengths are 1, 3, 7, 15 and so on, and

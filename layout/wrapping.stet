@@ -2,13 +2,11 @@
 
 import ../rules { is_cut_below_minimum, is_too_large }
 import ../rules/typesetting { line_end, line_start, line_top, run_height, run_width }
+import ../shapes { Frame }
 import ../textcards { Field, Item, Length, max_length }
 
-// The size of a card.
-pub data Frame { width: Length, height: Length }
-
-pub fn Frame.can_hold(self, item: Item) -> Bool {
-  item.width <= @width and (item.height else 0) <= @height
+pub fn can_hold(frame: Frame, item: Item) -> Bool {
+  item.width <= frame.width and (item.height else 0) <= frame.height
 }
 
 // Holds the items in start..end. `top` is measured from the top of the field.
@@ -98,7 +96,7 @@ pub fn filled(empty: Line, field: Field, frame: Frame, reserved: Length) -> Line
     invariant line.is_empty() or not field.items[line.end - 1].ends_line
 
     longer = line.extended(field.items)
-    if reserved + longer.width > frame.width or not frame.can_hold(field.items[line.end]) { break }
+    if reserved + longer.width > frame.width or not can_hold(frame, field.items[line.end]) { break }
     line = longer
     if field.items[line.end - 1].ends_line { break }
   }

@@ -1,9 +1,8 @@
 // Ties every number in a field's layout to the caller's measurements, so that the rules about those
 // numbers hold on the screen too. Only claims use these.
 
-import ../layout/fitting { Fit, fit_of }
-import ../layout/wrapping { Frame }
-import ../rules { frame_of, leading_count }
+import ../rules { fit_of, frame_of, leading_count }
+import ../shapes { Fit, Frame }
 import ../textcards { Card, Field, FieldLayout, Piece }
 import ./typesetting {
   can_end, height_of, indent_of, line_start, line_top, run_height, run_width, width_with_ending,

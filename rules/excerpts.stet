@@ -1,8 +1,7 @@
 // Which of a field's excerpts it should show. Only claims use these.
 
-import ../layout/fitting { Fit }
-import ../layout/wrapping { Frame }
 import ../rules { frame_of, is_cut_below_minimum }
+import ../shapes { Fit, Frame }
 import ../textcards { Card, Field }
 import ./typesetting { can_end, height_of, line_start, lines_advance, nothing_follows_empty_line }
 

@@ -2,11 +2,11 @@
 // nothing of how excerpts are ranked, so that a slip there can't change them too. Only claims use
 // these.
 
-import ../layout/fitting { Fit, fit_of }
-import ../layout/wrapping { Frame }
-import ../rules { frame_of }
+import ../rules { fit_of, frame_of }
+import ../shapes { Fit, Frame }
 import ../textcards { Card, Field, FieldLayout }
 import ./excerpts { is_allowed, is_excerpt }
+import ./refusals
 import ./spare_room { may_have_optional, within_reach }
 
 pub spec fn are_in_view(row: [List<FieldLayout>], cards: [Card]) -> Bool {
@@ -54,7 +54,7 @@ pub proof fn best_is_in_view(
   allows_optional: Bool,
 ) {
   require excerpts.is_best(fit, field, frame, room, allows_optional)
-  require fitting.least_width(field) <= frame.width
+  require refusals.needed_width(field) <= frame.width
   claim is_in_view(fit, field, frame, room, allows_optional)
 
   prove if field.hit is not none {

@@ -1,7 +1,6 @@
 // That room goes to the field with the best right to it. Only claims use these.
 
-import ../layout/fitting { fit_of }
-import ../rules { frame_of }
+import ../rules { fit_of, frame_of }
 import ../textcards { Card, FieldLayout }
 import ./excerpts { asks_for, is_sated, is_unbeaten, is_below_minimum_in_row }
 import ./refusals { tallest_first_line }

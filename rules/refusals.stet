@@ -46,7 +46,7 @@ spec fn matches(card: Card, first: Card) -> Bool {
     and every index, field in card.fields { field.priority == first.fields[index].priority }
 }
 
-spec fn needed_width(field: Field) -> Int {
+pub spec fn needed_width(field: Field) -> Int {
   field.ellipsis_width + (if field.link is some(link) { link.space_before + link.width } else { 0 })
 }
 

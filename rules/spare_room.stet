@@ -1,7 +1,6 @@
 // That no room is wasted, which is rule 5 of NOTES.md. Only claims use these.
 
-import ../layout/fitting { fit_of }
-import ../rules { frame_of, meets_minimums_above, stacked_height }
+import ../rules { fit_of, frame_of, meets_minimums_above, stacked_height }
 import ../textcards { Card, Field, FieldLayout }
 import ./excerpts { is_best, needs_last_line }
 

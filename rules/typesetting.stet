@@ -2,8 +2,8 @@
 // claims use these, so that a slip in the code can't change them too. An excerpt shows the
 // items in start..end. Any other run of items, such as a line, is from..to.
 
-import ../layout/wrapping { Frame }
 import ../rules { has_content, is_too_large }
+import ../shapes { Frame }
 import ../textcards { Field, Item }
 
 // The width of the items in from..to, with the spaces between them.

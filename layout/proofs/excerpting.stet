@@ -83,7 +83,7 @@ spec fn can_replace(fit: Fit, padded: Fit, field: Field, frame: Frame) -> Bool {
   is_excerpt(fit, field, frame)
     and fit.start == padded.start
     and fit.end == padded.end
-    and fit.is_within(padded)
+    and is_within(fit, padded)
     and (fit == padded or not rules.is_cut_below_minimum(field, frame, fit.line_count, fit.end))
 }
 

@@ -116,7 +116,7 @@ proof fn later_endings_add_nothing(
   require every line in lines { line.end <= lines[number].end }
   require are_complete_before(fits, field, frame, number, lines[number].end + 1)
   require fits.last() is some(last)
-    and last.is_as_good(number + 1, lines[number].end, line_top(field, frame, 0, number + 1))
+    and is_as_good(last, number + 1, lines[number].end, line_top(field, frame, 0, number + 1))
   claim are_complete(fits, field, frame)
 
   prove every line_count: Int {
@@ -141,5 +141,5 @@ proof fn last_within_is_best(fits: [Fit], count: Int, field: Field, frame: Frame
     (index < count) == (fit.height <= limits.height and fit.line_count <= limits.line_count)
   }
 
-  claim excerpting.is_best_from(0, 1, fits[count - 1], field, frame, limits)
+  claim comparing.is_best_from(0, 1, fits[count - 1], field, frame, limits)
 }
