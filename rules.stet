@@ -1,4 +1,6 @@
 // The rules of NOTES.md, in terms of what a caller passes in and gets back. Only claims use them.
+// This file has rules 1 to 4 and 6, and rules/ has the rest of what textcards.stet claims. To know
+// what's promised, you needn't read anything in layout/ or in a folder called proofs.
 
 import ./rules/excerpts { is_allowed, is_better, is_excerpt }
 import ./shapes { Fit, Frame }

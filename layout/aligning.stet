@@ -3,11 +3,11 @@
 part proofs/aligning
 
 import ../rules { fit_of, frame_of }
-import ../rules/drawing
-import ../rules/excerpts {
-  asks_for, is_best, has_nothing_to_win, is_sated, is_below_minimum_at, is_below_minimum_in_row,
-  uses_all_of,
+import ../rules/asking {
+  asks_for, has_nothing_to_win, is_below_minimum_at, is_below_minimum_in_row, is_sated, uses_all_of,
 }
+import ../rules/drawing
+import ../rules/excerpts { is_best }
 import ../rules/hits
 import ../rules/priorities { room_for_optional, room_for_required }
 import ../rules/refusals { tallest_first_line }
@@ -74,7 +74,7 @@ pub fn Demands.height_used(self, index: Size, room: Int, allows_optional: Bool) 
   claim result == 0 or tallest_first_line(@cards, index) > 0
   claim is_sated(result, room, @cards, index, allows_optional)
 
-  proof first_line_is_asked_for(@cards, index, allows_optional)
+  proof asking.first_line_is_asked_for(@cards, index, allows_optional)
   var height = 0
   for at, card in @cards {
     invariant every done in 0..at {
@@ -84,7 +84,7 @@ pub fn Demands.height_used(self, index: Size, room: Int, allows_optional: Bool) 
     }
 
     fit = @options[at][index].best_fit(card.fields[index], room, allows_optional)
-    proof excerpts.best_uses_all_it_can(
+    proof asking.best_uses_all_it_can(
       fit,
       card.fields[index],
       frame_of(card),
@@ -115,7 +115,7 @@ pub fn Demands.is_below_minimum_in_row(self, index: Size, height: Int) -> Bool {
     if field.min_lines == 1 { continue }  // Its first line is always granted.
     options = @options[at][index]
     fit = options.best_fit(field, height, true)
-    proof best_decides_minimum(fit, field, options.frame, height)
+    proof asking.best_decides_minimum(fit, field, options.frame, height)
     if options.is_below_minimum(field, fit) { return true }
   }
 

@@ -3,7 +3,7 @@
 
 part proofs/sharing
 
-import ../rules/excerpts { asks_for, has_nothing_to_win, is_sated, is_below_minimum_in_row }
+import ../rules/asking { asks_for, has_nothing_to_win, is_below_minimum_in_row, is_sated }
 import ../rules/priorities {
   all_is_kept, can_give_up, taller_fields_keep_more, are_at_most, firsts_of, is_own, is_won,
   kept_from, most_to_win, priorities_of, room_for_optional, room_for_required,
@@ -281,7 +281,7 @@ fn win_and_give_up(demands: Demands, tier: [Size], edit heights: [Int], edit lef
   spec cards = demands.cards
   _ = grant(demands, tier, false, edit heights, edit left)
   prove every index in tier { asks_for(heights[index], cards, index, false) } by {
-    aligning.first_line_is_asked_for(cards, index, false)
+    asking.first_line_is_asked_for(cards, index, false)
   }
 
   for at, index in tier {
@@ -347,7 +347,7 @@ fn keep_minimums(
     if not demands.is_below_minimum_in_row(index, heights[index]) { continue }
     proof none_outgrows_all(enough, heights)
     height = least_with_minimum(demands, index, heights[index], enough[index])
-    proof aligning.minimum_is_asked_for(height, demands.cards, index)
+    proof asking.minimum_is_asked_for(height, demands.cards, index)
     grow_if_it_fits(Request { index, height }, edit heights, edit left)
   }
 }

@@ -2,6 +2,8 @@
 // nothing of how excerpts are ranked, so that a slip there can't change them too. Only claims use
 // these.
 
+part proofs/hits
+
 import ../rules { fit_of, frame_of }
 import ../shapes { Fit, Frame }
 import ../textcards { Card, Field, FieldLayout }
@@ -43,22 +45,5 @@ pub spec fn is_in_view(
         and is_allowed(other, field, room, allows_optional) {
       fit.end >= hit.end
     }
-  }
-}
-
-pub proof fn best_is_in_view(
-  fit: Fit,
-  field: Field,
-  frame: Frame,
-  room: Int,
-  allows_optional: Bool,
-) {
-  require excerpts.is_best(fit, field, frame, room, allows_optional)
-  require refusals.needed_width(field) <= frame.width
-  claim is_in_view(fit, field, frame, room, allows_optional)
-
-  prove if field.hit is not none {
-    field.line_height <= room
-      and is_excerpt(Fit { end: 0, line_count: 1, height: field.line_height }, field, frame)
   }
 }

@@ -1,8 +1,12 @@
-// That room goes to the field with the best right to it. Only claims use these.
+// That room goes to the field with the best right to it, which is rule 7 of NOTES.md. Only claims
+// use these.
+
+part proofs/priorities
 
 import ../rules { fit_of, frame_of }
 import ../textcards { Card, FieldLayout }
-import ./excerpts { asks_for, is_sated, is_unbeaten, is_below_minimum_in_row }
+import ./asking { asks_for, is_below_minimum_in_row, is_sated }
+import ./excerpts { is_unbeaten }
 import ./refusals { tallest_first_line }
 import ./spare_room { makes_most_of, may_have_optional, tallest, used_height }
 
@@ -130,64 +134,4 @@ pub spec fn kept_from(
 
 pub spec fn are_at_most(smaller: [Int], larger: [Int]) -> Bool {
   smaller.size == larger.size and every index, height in smaller { height <= larger[index] }
-}
-
-pub proof fn taller_fields_keep_more(
-  index: Int,
-  lowest: Int,
-  priorities: [Int],
-  lesser: [Int],
-  others: [Int],
-  taller_lesser: [Int],
-  taller_others: [Int],
-  count: Int,
-) {
-  require lesser.size == priorities.size and taller_lesser.size == priorities.size
-  require others.size == priorities.size and taller_others.size == priorities.size
-  require every other, priority in priorities {
-    if priority < lowest {
-      lesser[other] <= taller_lesser[other]
-    } else {
-      others[other] <= taller_others[other]
-    }
-  }
-
-  claim kept_from(index, lowest, priorities, lesser, others, count)
-    <= kept_from(index, lowest, priorities, taller_lesser, taller_others, count)
-
-  if count > 0 {
-    taller_fields_keep_more(
-      index,
-      lowest,
-      priorities,
-      lesser,
-      others,
-      taller_lesser,
-      taller_others,
-      count - 1,
-    )
-  }
-}
-
-// If every less important field keeps all that it has, so do all the fields.
-pub proof fn all_is_kept(
-  index: Int,
-  lowest: Int,
-  priorities: [Int],
-  lesser: [Int],
-  others: [Int],
-  count: Int,
-) {
-  require lesser.size == priorities.size and others.size == priorities.size
-  require 0 <= index < priorities.size and 0 <= count <= priorities.size
-  require every other, priority in priorities {
-    if priority < lowest { lesser[other] == others[other] }
-  }
-
-  claim kept_from(index, lowest, priorities, lesser, others, count)
-    == others[..count].sum() - (if index < count { others[index] } else { 0 })
-
-  if count > 0 {
-    all_is_kept(index, lowest, priorities, lesser, others, count - 1)
-  }
 }

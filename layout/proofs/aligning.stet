@@ -11,48 +11,6 @@ pub spec fn is_made_from(row: [List<FieldLayout>], cards: [Card], shares: Shares
   }
 }
 
-proof fn best_decides_minimum(fit: Fit, field: Field, frame: Frame, height: Int) {
-  require is_best(fit, field, frame, height, true)
-  claim is_below_minimum_at(height, field, frame) == rules.is_below_minimum(fit, field, frame)
-
-  excerpts.only_one_is_best(fit, field, frame, height)
-}
-
-// No excerpt is shorter than its first line.
-pub proof fn first_line_is_asked_for(cards: [Card], index: Int, allows_optional: Bool) {
-  require cards.size > 0 and every card in cards { 0 <= index < card.fields.size }
-  claim asks_for(tallest_first_line(cards, index), cards, index, allows_optional)
-}
-
-// A field that's below its minimum has no optional lines, so it takes them to change that.
-pub proof fn minimum_stays(less: Int, more: Int, cards: [Card], index: Int) {
-  require less <= more and has_nothing_to_win(less, more, cards, index, true)
-  claim if is_below_minimum_in_row(more, cards, index) {
-    is_below_minimum_in_row(less, cards, index)
-  }
-
-  prove every card in cards {
-    every fit: Fit {
-      if card.fields.get(index) is some(field)
-          and is_best(fit, field, frame_of(card), more, true)
-          and rules.is_below_minimum(fit, field, frame_of(card)) {
-        is_best(fit, field, frame_of(card), less, true)
-      }
-    }
-  } by {
-    field = card.fields[index]
-    excerpts.best_uses_all_it_can(fit, field, frame_of(card), more, true)
-    prove asks_for(fit.height, cards, index, false) and asks_for(fit.height, cards, index, true)
-  }
-}
-
-// A field only gets past its minimum at a height that it asks for.
-pub proof fn minimum_is_asked_for(height: Int, cards: [Card], index: Int) {
-  require is_below_minimum_in_row(height - 1, cards, index)
-    and not is_below_minimum_in_row(height, cards, index)
-  claim asks_for(height, cards, index, true)
-}
-
 // A share is a height that some card asked for, so that card fills it.
 proof fn shares_are_filled(row: [List<FieldLayout>], cards: [Card], shares: Shares) {
   require is_made_from(row, cards, shares)
@@ -65,7 +23,7 @@ proof fn shares_are_filled(row: [List<FieldLayout>], cards: [Card], shares: Shar
           layouts[index].height == height
         }
     } by {
-      excerpts.best_uses_all_it_can(
+      asking.best_uses_all_it_can(
         fit_of(layouts[index]),
         cards[at].fields[index],
         frame_of(cards[at]),
@@ -92,7 +50,12 @@ proof fn cutoff_has_cause(row: [List<FieldLayout>], cards: [Card], shares: Share
       }
     }
   } by {
-    best_decides_minimum(fit_of(row[at][index]), field, frame_of(card), shares.heights[index])
+    asking.best_decides_minimum(
+      fit_of(row[at][index]),
+      field,
+      frame_of(card),
+      shares.heights[index],
+    )
   }
 }
 
@@ -140,7 +103,7 @@ proof fn sated_field_makes_most_of(
   share = shares.heights[index]
   allows_optional = field.priority >= shares.cutoff
   cutoff_has_cause(row, cards, shares, field.priority)
-  excerpts.best_stays_best(
+  asking.best_stays_best(
     fit_of(row[at][index]),
     field,
     frame_of(cards[at]),
@@ -164,7 +127,7 @@ proof fn nothing_to_win_is_unbeaten(
   require has_nothing_to_win(share, room, cards, index, allows_optional)
   claim excerpts.is_unbeaten(fit, cards[at].fields[index], frame_of(cards[at]), room, false)
 
-  excerpts.best_beats_required(
+  asking.best_beats_required(
     fit,
     cards[at].fields[index],
     frame_of(cards[at]),

@@ -408,7 +408,7 @@ proof fn unused_room_has_leave(
       priority < lowest and can_give_up(cards, index)
     }
   } by {
-    aligning.first_line_is_asked_for(cards, index, true)
+    asking.first_line_is_asked_for(cards, index, true)
   }
 }
 
@@ -445,7 +445,7 @@ proof fn winners_had_turns(
       priorities.size,
     )
     all_is_kept(index, priority, priorities, shares.heights, shares.heights, priorities.size)
-    aligning.minimum_stays(held[index], shares.heights[index], cards, index)
+    asking.minimum_stays(held[index], shares.heights[index], cards, index)
   }
 }
 
@@ -496,7 +496,7 @@ proof fn middle_is_owned(
 
   priorities = priorities_of(cards)
   if priorities[index] < lowest {
-    aligning.first_line_is_asked_for(cards, index, false)
+    asking.first_line_is_asked_for(cards, index, false)
     taller_fields_keep_more(
       index,
       priorities[index],
