@@ -4,7 +4,7 @@
 pub module
 
 import ./layout/aligning
-import ./layout/fitting
+import ./layout/endings
 import ./layout/placing
 import ./layout/sharing
 import ./layout/wrapping
@@ -229,7 +229,7 @@ fn check_row(cards: [Card]) fails LayoutError {
 
     if not aligning.can_align(card, cards[0]) { fail :mismatched(Mismatched { card: at }) }
     for index, field in card.fields {
-      needed_width = fitting.least_width(field)
+      needed_width = endings.least_width(field)
       if needed_width > card.width {
         fail :too_narrow(TooNarrow { card: at, field: index, needed_width })
       }

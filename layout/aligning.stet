@@ -14,7 +14,8 @@ import ../rules/refusals { tallest_first_line }
 import ../rules/spare_room
 import ../shapes { Fit, Frame }
 import ../textcards { Card, Field, FieldLayout, max_length }
-import ./fitting { Options }
+import ./choosing { Options }
+import ./endings
 import ./placing
 import ./sharing { Shares }
 
@@ -37,7 +38,7 @@ pub fn first_lines(cards: [Card]) -> List<Int> {
     invariant every index, height in heights { height == tallest_first_line(cards[..at], index) }
 
     for index, field in card.fields {
-      heights[index] = max(heights[index], fitting.first_line_height(field))
+      heights[index] = max(heights[index], endings.first_line_height(field))
     }
   }
 
@@ -151,7 +152,7 @@ fn place_field(
   share: Int,
   allows_optional: Bool,
 ) -> FieldLayout {
-  proved require options.are_for(field) and share >= fitting.first_line_height(field)
+  proved require options.are_for(field) and share >= endings.first_line_height(field)
   proved require 0 <= top and top + share <= max_length
   claim is_best(fit_of(result), field, options.frame, share, allows_optional)
   claim result.top == top and result.height <= share
@@ -171,7 +172,7 @@ spec fn are_for(options: [Options], card: Card) -> Bool {
 
 spec fn has_room(card: Card) -> Bool {
   every field in card.fields {
-    fitting.least_width(field) <= card.width and fitting.first_line_height(field) <= card.height
+    endings.least_width(field) <= card.width and endings.first_line_height(field) <= card.height
   }
 }
 

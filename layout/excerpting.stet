@@ -9,7 +9,7 @@ import ../rules/typesetting { can_end, height_of, line_end, line_start, line_top
 import ../shapes { Fit, Frame }
 import ../textcards { Field, ItemRange }
 import ./comparing { Limits, is_best_from, is_within }
-import ./fitting
+import ./endings
 import ./runs { Runs }
 import ./wrapping { Line }
 
@@ -21,7 +21,7 @@ data Block { end: Size, line_count: Size, height: Int }
 pub type Finder { frame: Frame, runs: Runs, lines: List<Line>, blocks: List<Block> }
 
 pub fn Finder.new(field: Field, frame: Frame) -> Finder {
-  proved require field.line_height <= frame.height and fitting.least_width(field) <= frame.width
+  proved require field.line_height <= frame.height and endings.least_width(field) <= frame.width
   claim result.is_for(field, frame)
 
   runs = Runs(field, frame)
@@ -120,8 +120,8 @@ fn Finder.furthest(self, start: Size, field: Field, limits: Limits) -> Fit? {
     last_line_is_bounded(other, above, field, @frame, frame, limits)
   }
 
-  if indent + fitting.width_as_last(field, start, last) > frame.width {
-    reserved = indent + fitting.least_width(field)
+  if indent + endings.width_as_last(field, start, last) > frame.width {
+    reserved = indent + endings.least_width(field)
     if reserved > frame.width { return none }
     last = @runs.filled(above.end, field, frame, reserved)
   }
@@ -163,7 +163,7 @@ fn Block.joined(self, next: Block, limits: Limits) -> Block? {
 pub spec fn Finder.is_for(self, field: Field, frame: Frame) -> Bool {
   @frame == frame
     and field.line_height <= frame.height
-    and fitting.least_width(field) <= frame.width
+    and endings.least_width(field) <= frame.width
     and @runs.are_for(field)
     and are_tables(@lines, @blocks, field, frame)
 }

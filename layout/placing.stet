@@ -6,7 +6,7 @@ import ../rules/excerpts
 import ../rules/typesetting { line_start, line_top, lines_advance, run_width }
 import ../shapes { Fit, Frame }
 import ../textcards { Field, FieldLayout, ItemRange, Length, Piece, PieceKind, max_length }
-import ./fitting
+import ./endings
 import ./wrapping { Line }
 
 // Returns the total of the heights, with `gap` between those that aren't 0.
@@ -144,8 +144,8 @@ fn place_ending(edit pieces: List<Piece>, field: Field, start: Size, line: Line,
     pieces.push(centered(:ellipsis, line, number, x, field.ellipsis_width, field.line_height))
   }
 
-  if fitting.link_after(field, start, line.end) is some(link) {
-    x = indent + fitting.width_as_last(field, start, line) - link.width
+  if endings.link_after(field, start, line.end) is some(link) {
+    x = indent + endings.width_as_last(field, start, line) - link.width
     pieces.push(centered(:link, line, number, x, link.width, field.line_height))
   }
 }

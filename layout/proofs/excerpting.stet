@@ -69,7 +69,7 @@ spec fn ends_by(fit: Fit, number: Int, field: Field, frame: Frame, rest: Frame) 
   }
 
   indent = typesetting.indent_of(field, fit.start, number)
-  reserved = indent + fitting.least_width(field)
+  reserved = indent + endings.least_width(field)
   fit.end <= line_end(field, rest, indent, from, from)
     and if fit.end < field.items.size {
       reserved <= frame.width and fit.end <= line_end(field, rest, reserved, from, from)
@@ -139,7 +139,7 @@ proof fn last_line_is_bounded(
       typesetting.lines_take_all_they_can(
         field,
         rest,
-        indent + fitting.least_width(field),
+        indent + endings.least_width(field),
         above.end,
         fit.end,
       )

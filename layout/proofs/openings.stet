@@ -1,6 +1,116 @@
 // Shows that `fits_of` misses no way for a field to end, so the best fit is the best of them all.
 
-part of fitting
+part of openings
+
+pub spec fn Openings.are_for(self, field: Field, frame: Frame) -> Bool {
+  opaque
+
+  are_in_order(@fits)
+    and are_complete(@fits, field, frame)
+    and approach_minimum(@fits, field, frame)
+    and are_unpadded(@fits, field, frame)
+    and are_all_blank_or_none(@fits)
+    and starts_with_one_line(@fits, field)
+    and last_has_minimum(@fits, field, frame)
+    and every fit in @fits { is_opening(fit, field, frame) }
+}
+
+spec fn is_opening(fit: Fit, field: Field, frame: Frame) -> Bool {
+  fit.start == 0 and is_excerpt(fit, field, frame)
+}
+
+// The fit stops somewhere on its last line, and leaves room there for its ending.
+spec fn ends_in(fit: Fit, lines: [Line], field: Field, frame: Frame) -> Bool {
+  if not has_content(field) {
+    return fit.line_count == 0 and fit.end == 0 and fit.height == 0
+  }
+
+  line = lines.get(fit.line_count - 1) else return false
+  fit.start == 0
+    and line.start <= fit.end <= line.end
+    and has_more(field, line.start)
+    and fit.height == line.top + run_height(field, line.start, fit.end)
+    and width_with_ending(field, 0, line.start, fit.end) <= frame.width
+}
+
+// A line that starts at this item wouldn't be blank.
+spec fn has_more(field: Field, from: Int) -> Bool {
+  from < field.items.size or (field.link is some(link) and link.visibility is :always)
+}
+
+spec fn are_in_order(fits: [Fit]) -> Bool {
+  every later in 0..fits.size {
+    every earlier in 0..later { is_within(fits[earlier], fits[later]) }
+  }
+}
+
+// No fit skips past the minimum, and only the last can have it with fewer lines.
+spec fn approach_minimum(fits: [Fit], field: Field, frame: Frame) -> Bool {
+  every index, fit in fits {
+    if fit.line_count > field.min_lines {
+      index > 0 and fits[index - 1].line_count >= field.min_lines
+    } else if fit.line_count < field.min_lines and index < fits.size - 1 {
+      is_cut_below_minimum(field, frame, fit.line_count, fit.end)
+    } else {
+      true
+    }
+  }
+}
+
+// Wherever the field could end, one of the fits is as good.
+spec fn are_complete(fits: [Fit], field: Field, frame: Frame) -> Bool {
+  opaque
+
+  last = fits.last() else return false
+  every line_count: Int {
+    every end: Int {
+      if can_end(field, frame, 0, line_count, end) {
+        have_match(
+          fits,
+          field.min_lines,
+          line_count,
+          end,
+          height_of(field, frame, 0, line_count, end),
+        ) or is_as_good(last, line_count, end, height_of(field, frame, 0, line_count, end))
+      }
+    }
+  }
+}
+
+// A fit is as good as this ending, and as near to the field's minimum.
+spec fn have_match(fits: [Fit], min_lines: Int, line_count: Int, end: Int, height: Int) -> Bool {
+  opaque
+
+  any fit in fits {
+    is_as_good(fit, line_count, end, height) and fit.line_count >= min(line_count, min_lines)
+  }
+}
+
+spec fn is_as_good(fit: Fit, line_count: Int, end: Int, height: Int) -> Bool {
+  fit.line_count <= line_count and fit.end >= end and fit.height <= height
+}
+
+spec fn are_unpadded(fits: [Fit], field: Field, frame: Frame) -> Bool {
+  opaque
+
+  every fit in fits { needs_last_line(fit, field, frame) }
+}
+
+spec fn are_all_blank_or_none(fits: [Fit]) -> Bool {
+  fits.all(fit => fit.height == 0) or fits.all(fit => fit.height > 0)
+}
+
+spec fn starts_with_one_line(fits: [Fit], field: Field) -> Bool {
+  fits.size > 0 and fits[0].height == first_line_height(field)
+}
+
+spec fn has_lines(fits: [Fit], count: Int) -> Bool {
+  fits.last() is some(last) and last.line_count >= count
+}
+
+spec fn last_has_minimum(fits: [Fit], field: Field, frame: Frame) -> Bool {
+  fits.last() is some(last) and not is_cut_below_minimum(field, frame, last.line_count, last.end)
+}
 
 // What holds of the fits found so far, if the next to try would stop before `next` on the
 // line with this number.
@@ -141,5 +251,5 @@ proof fn last_within_is_best(fits: [Fit], count: Int, field: Field, frame: Frame
     (index < count) == (fit.height <= limits.height and fit.line_count <= limits.line_count)
   }
 
-  claim comparing.is_best_from(0, 1, fits[count - 1], field, frame, limits)
+  claim is_best_from(0, 1, fits[count - 1], field, frame, limits)
 }

@@ -1,4 +1,5 @@
 import ../tests/samples { text }
+import ../textcards { Link }
 
 // Returns the line count, shown items and height of each fit, on a card that's 10 wide.
 fn fits(field: Field) -> List<(Int, Int, Int)> {
