@@ -8,6 +8,7 @@ import ./layout/endings
 import ./layout/placing
 import ./layout/sharing
 import ./layout/wrapping
+import ./proofs/whole_row
 import ./rules
 import ./rules/drawing
 import ./rules/hits
@@ -212,11 +213,11 @@ export fn lay_out_row(cards: [Card]) -> List<List<FieldLayout>> fails LayoutErro
     cards.size,
     at => demands.place_card(at, tops, shares.heights, shares.cutoff),
   )
-  proof aligning.pads_no_field(row, cards, shares)
-  proof aligning.defers_to_minimums(row, cards, shares)
-  proof aligning.wastes_no_room(row, cards, shares, total)
-  proof aligning.keeps_hits_in_view(row, cards)
-  proof aligning.follows_priorities(row, cards, shares, total)
+  proof whole_row.pads_no_field(row, cards, shares)
+  proof whole_row.defers_to_minimums(row, cards, shares)
+  proof whole_row.wastes_no_room(row, cards, shares, total)
+  proof whole_row.keeps_hits_in_view(row, cards)
+  proof whole_row.follows_priorities(row, cards, shares, total)
   row
 }
 

@@ -4,20 +4,16 @@ part proofs/aligning
 
 import ../rules { fit_of, frame_of }
 import ../rules/asking {
-  asks_for, has_nothing_to_win, is_below_minimum_at, is_below_minimum_in_row, is_sated, uses_all_of,
+  asks_for, is_below_minimum_at, is_below_minimum_in_row, is_sated, uses_all_of,
 }
 import ../rules/drawing
 import ../rules/excerpts { is_best }
-import ../rules/hits
-import ../rules/priorities { room_for_optional, room_for_required }
 import ../rules/refusals { tallest_first_line }
-import ../rules/spare_room
-import ../shapes { Fit, Frame }
+import ../shapes { Frame }
 import ../textcards { Card, Field, FieldLayout, max_length }
 import ./choosing { Options }
 import ./endings
 import ./placing
-import ./sharing { Shares }
 
 pub fn can_align(a: Card, b: Card) -> Bool {
   a.height == b.height
@@ -162,59 +158,4 @@ fn place_field(
 
   fit = options.best_fit(field, share, allows_optional)
   placing.place(field, options.frame, fit, top)
-}
-
-spec fn are_for(options: [Options], card: Card) -> Bool {
-  options.size == card.fields.size and every index, field in card.fields {
-    options[index].are_for(field) and options[index].frame == rules.frame_of(card)
-  }
-}
-
-spec fn has_room(card: Card) -> Bool {
-  every field in card.fields {
-    endings.least_width(field) <= card.width and endings.first_line_height(field) <= card.height
-  }
-}
-
-spec fn suits(card: Card, first: Card) -> Bool {
-  card.fields.size == first.fields.size and has_room(card)
-}
-
-pub spec fn Demands.are_sound(self) -> Bool {
-  @cards.size > 0
-    and @options.size == @cards.size
-    and every at, card in @cards { suits(card, @cards[0]) and are_for(@options[at], card) }
-}
-
-// A field with no first line asks for nothing, so growing never adds a gap.
-pub spec fn can_grow_to(height: Int, cards: [Card], index: Int, allows_optional: Bool) -> Bool {
-  tallest_first_line(cards, index) > 0 and asks_for(height, cards, index, allows_optional)
-}
-
-// Any two cards that are sound for the same tops are aligned.
-pub spec fn is_sound(layouts: [FieldLayout], card: Card, tops: [Int]) -> Bool {
-  rules.keeps_content(layouts, card)
-    and rules.fits_without_overlap(layouts, card)
-    and drawing.draws_card(layouts, card)
-    and tops.size == layouts.size
-    and every index, layout in layouts { layout.top == tops[index] }
-}
-
-pub spec fn shows_the_best(
-  layouts: [FieldLayout],
-  card: Card,
-  heights: [Int],
-  cutoff: Int,
-) -> Bool {
-  layouts.size == card.fields.size
-    and heights.size == layouts.size
-    and every index, field in card.fields {
-      is_best(
-        fit_of(layouts[index]),
-        field,
-        frame_of(card),
-        heights[index],
-        field.priority >= cutoff,
-      )
-    }
 }

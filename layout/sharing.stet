@@ -10,7 +10,7 @@ import ../rules/priorities {
 }
 import ../rules/refusals { tallest_first_line }
 import ../textcards { Card, max_length }
-import ./aligning { Demands, can_grow_to }
+import ./aligning { Demands }
 
 // A height for each field, and the lowest priority that may have optional lines.
 pub data Shares { heights: List<Int>, cutoff: Int }

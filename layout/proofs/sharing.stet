@@ -204,6 +204,11 @@ spec fn Request.is_real(self, cards: [Card], allows_optional: Bool) -> Bool {
   @height == 0 or @height > max_length or can_grow_to(@height, cards, @index, allows_optional)
 }
 
+// A field with no first line asks for nothing, so growing never adds a gap.
+spec fn can_grow_to(height: Int, cards: [Card], index: Int, allows_optional: Bool) -> Bool {
+  tallest_first_line(cards, index) > 0 and asks_for(height, cards, index, allows_optional)
+}
+
 proof fn order_splits(order: [Size], priorities: [Int], start: Int) {
   require is_order(order, priorities) and starts_tier(start, order, priorities)
   require every priority in priorities { priority >= Int.min_value() }
