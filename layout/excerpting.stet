@@ -159,11 +159,3 @@ fn Block.joined(self, next: Block, limits: Limits) -> Block? {
   if line_count > limits.line_count or next.height > limits.height - @height { return none }
   Block { end: next.end, line_count, height: @height + next.height }
 }
-
-pub spec fn Finder.is_for(self, field: Field, frame: Frame) -> Bool {
-  @frame == frame
-    and field.line_height <= frame.height
-    and endings.least_width(field) <= frame.width
-    and @runs.are_for(field)
-    and are_tables(@lines, @blocks, field, frame)
-}

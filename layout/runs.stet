@@ -1,6 +1,8 @@
 // Fills a line from any item in logarithmic time, however many items the line holds. Finding an
 // excerpt tries every start, so taking them one at a time would be quadratic on a wide card.
 
+part proofs/runs
+
 import ../rules/typesetting { line_end, lines_take_all_they_can, share_line }
 import ../shapes { Frame }
 import ../textcards { Field, Length, max_length }
@@ -77,18 +79,4 @@ inline fn joined(line: Line, run: Line, field: Field, frame: Frame, reserved: Le
   height = max(line.height, run.height)
   if reserved + width > frame.width or height > frame.height { return none }
   Line { ..line, end: run.end, width, height }
-}
-
-pub spec fn Runs.are_for(self, field: Field) -> Bool {
-  opaque
-
-  @runs.size == field.items.size and every start, run in @runs {
-    run.start == start and start < run.end and is_run(run, field)
-  }
-}
-
-spec fn is_run(run: Line, field: Field) -> Bool {
-  run.is_measured(field)
-    and run.width <= max_length
-    and every index in run.start..run.end - 1 { not field.items[index].ends_line }
 }

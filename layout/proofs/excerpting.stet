@@ -2,6 +2,14 @@
 
 part of excerpting
 
+pub spec fn Finder.is_for(self, field: Field, frame: Frame) -> Bool {
+  @frame == frame
+    and field.line_height <= frame.height
+    and endings.least_width(field) <= frame.width
+    and @runs.are_for(field)
+    and are_tables(@lines, @blocks, field, frame)
+}
+
 // Where `count` lines end, if the first has no ellipsis and starts at `from`.
 spec fn end_after(field: Field, frame: Frame, from: Int, count: Int) -> Int {
   if count <= 0 { return from }
