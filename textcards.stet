@@ -204,11 +204,7 @@ export fn lay_out_row(cards: [Card]) -> List<List<FieldLayout>> fails LayoutErro
   demands = aligning.Demands(cards)
   spec total = first_lines.sum() + first.height - needed_height
   shares = sharing.share(demands, first_lines, first.height - needed_height)
-  var tops = placing.tops(shares.heights, first.gap)
-  if first.pins_last_field and shares.heights.last() is some(height) {
-    tops[tops.size - 1] = first.height - height
-  }
-
+  tops = placing.tops(shares.heights, first)
   row = List.filled_by(
     cards.size,
     at => demands.place_card(at, tops, shares.heights, shares.cutoff),

@@ -7,7 +7,7 @@ import ../rules/drawing
 import ../rules/excerpts
 import ../rules/typesetting { line_start, line_top, lines_advance, run_width }
 import ../shapes { Fit, Frame }
-import ../textcards { Field, FieldLayout, ItemRange, Length, Piece, PieceKind, max_length }
+import ../textcards { Card, Field, FieldLayout, ItemRange, Length, Piece, PieceKind, max_length }
 import ./endings
 import ./wrapping { Line }
 
@@ -19,27 +19,30 @@ pub fn total_height(heights: [Int], gap: Int) -> Int {
   heights.sum() + gap_count * gap
 }
 
-// Stacks the heights, with `gap` between those that aren't 0, and returns where each starts.
-pub fn tops(heights: [Int], gap: Length) -> List<Int> {
+// Returns where each field of the card starts, given its room. They're stacked from the top, with a
+// gap between those that aren't empty, except that a pinned last field ends at the bottom edge.
+pub fn tops(heights: [Int], card: Card) -> List<Int> {
   proved require every height in heights { height >= 0 }
-  proved require rules.stacked_height(heights, gap) <= max_length
-  claim are_stacked(result, heights, rules.stacked_height(heights, gap))
-  claim every index, start in result {
-    start + heights[index] == rules.stacked_height(heights[..index + 1], gap)
-  }
+  proved require rules.stacked_height(heights, card.gap) <= card.height
+  claim are_stacked(result, heights, card.height)
+  claim every index, top in result { is_where_asked(top, index, heights, card) }
 
   var starts = List<Int>(), bottom = 0
   for index, height in heights {
-    invariant bottom == rules.stacked_height(heights[..index], gap)
-    invariant are_stacked(starts, heights[..index], bottom)
-    invariant every done, start in starts {
-      start + heights[done] == rules.stacked_height(heights[..done + 1], gap)
-    }
+    invariant bottom == rules.stacked_height(heights[..index], card.gap)
+    invariant are_stacked(
+      starts,
+      heights[..index],
+      if index == heights.size { card.height } else { bottom },
+    )
+    invariant every done, top in starts { is_where_asked(top, done, heights, card) }
 
-    prove rules.stacked_height(heights[..index + 1], gap) <= rules.stacked_height(heights, gap)
-    top = if bottom > 0 and height > 0 { bottom + gap } else { bottom }
-    starts.push(top)
-    bottom = top + height
+    prove rules.stacked_height(heights[..index + 1], card.gap)
+      <= rules.stacked_height(heights, card.gap)
+    stacked = if bottom > 0 and height > 0 { bottom + card.gap } else { bottom }
+    is_pinned = card.pins_last_field and index == heights.size - 1
+    starts.push(if is_pinned { card.height - height } else { stacked })
+    bottom = stacked + height
   }
 
   starts

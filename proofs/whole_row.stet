@@ -2,6 +2,7 @@
 // shows its best, the row wastes no room, follows its priorities and keeps its hits in view.
 
 import ../layout/aligning { can_align, has_room, shows_the_best }
+import ../layout/placing
 import ../layout/sharing { Shares }
 import ../rules { fit_of, frame_of }
 import ../rules/asking { asks_for, has_nothing_to_win, is_below_minimum_at, is_sated, uses_all_of }
@@ -177,11 +178,7 @@ pub proof fn wastes_no_room(row: [List<FieldLayout>], cards: [Card], shares: Sha
     == shares.heights.sum() + cards[0].height - rules.stacked_height(shares.heights, cards[0].gap)
   require every layouts in row {
     layouts.size == shares.heights.size and every index, layout in layouts {
-      is_pinned = cards[0].pins_last_field and index == layouts.size - 1
-      stacked = rules.stacked_height(shares.heights[..index + 1], cards[0].gap)
-      stacked <= cards[0].height
-        and layout.top + shares.heights[index]
-          == (if is_pinned { cards[0].height } else { stacked })
+      placing.is_where_asked(layout.top, index, shares.heights, cards[0])
     }
   }
 

@@ -86,6 +86,14 @@ pub spec fn are_stacked(starts: [Int], heights: [Int], bottom: Int) -> Bool {
   }
 }
 
+// The field at `index` ends where the fields up to it would, or at the bottom edge if it's pinned.
+pub spec fn is_where_asked(top: Int, index: Int, heights: [Int], card: Card) -> Bool {
+  height = heights.get(index) else return false
+  is_pinned = card.pins_last_field and index == heights.size - 1
+  stacked = rules.stacked_height(heights[..index + 1], card.gap)
+  stacked <= card.height and top + height == (if is_pinned { card.height } else { stacked })
+}
+
 proof fn one_more_is_drawn(
   pieces: [Piece],
   before: [Piece],
