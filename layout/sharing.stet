@@ -11,6 +11,7 @@ import ../rules/priorities {
 import ../rules/refusals { tallest_first_line }
 import ../textcards { Card, max_length }
 import ./aligning { Demands }
+import ./ordering { Order, is_in }
 
 // A height for each field, and the lowest priority that may have optional lines.
 pub data Shares { heights: List<Int>, cutoff: Int }
@@ -39,34 +40,33 @@ pub fn share(demands: Demands, take first_lines: List<Int>, spare: Int) -> Share
   claim result.are_settled(demands.cards, (old first_lines).sum() + spare)
   claim result.follow_priorities(demands.cards, (old first_lines).sum() + spare)
 
-  priorities = demands.priorities()
-  order = most_important_first(priorities)
+  order = Order(demands.priorities())
 
-  // The fields before `start` in the order have won their room, and given up what they don't use.
+  // The fields that are `done` have won their room, and given up what they don't use.
   // The others have only their first lines.
-  var held = first_lines, left = spare, start = 0, should_try = true
+  var held = first_lines, left = spare, done = 0, should_try = true
   spec cards = demands.cards
   spec total = held.sum() + left
-  spec top = lowest_done(order, priorities, 0)
+  spec top = order.lowest_done(0)
   proof nobody_has_won(order, cards, total)
   loop {
-    decreases order.size - start
-    invariant starts_tier(start, order, priorities) and (should_try or start < order.size)
+    decreases order.size() - done
+    invariant order.starts_tier(done) and (should_try or done < order.size())
     invariant can_grow(held, left, cards)
       and held.sum() + left == total
       and grew_from(held, firsts_of(cards))
-    invariant have_won(lowest_done(order, priorities, start), held, cards, total)
-    invariant are_let_through(lowest_done(order, priorities, start), held, cards)
-    invariant should_try or have_minimums(lowest_done(order, priorities, start), held, cards)
+    invariant have_won(order.lowest_done(done), held, cards, total)
+    invariant are_let_through(order.lowest_done(done), held, cards)
+    invariant should_try or have_minimums(order.lowest_done(done), held, cards)
 
-    spec lowest = lowest_done(order, priorities, start)
-    proof order_splits(order, priorities, 0)
-    proof order_splits(order, priorities, start)
+    spec lowest = order.lowest_done(done)
+    proof ordering.order_splits(order, 0)
+    proof ordering.order_splits(order, done)
     if should_try {
       var heights = held, rest = left
-      _ = grant_in_order(demands, order, start, priorities, false, edit heights, edit rest)
+      _ = grant_in_order(demands, order, done, false, edit heights, edit rest)
       spec middle = heights
-      round = grant_in_order(demands, order, 0, priorities, true, edit heights, edit rest)
+      round = grant_in_order(demands, order, 0, true, edit heights, edit rest)
       shares = Shares { heights, cutoff: round.cutoff }
       if not round.leaves_room_unused {
         proof rounds_follow_priorities(lowest, top, held, middle, shares, cards, total)
@@ -75,55 +75,24 @@ pub fn share(demands: Demands, take first_lines: List<Int>, spare: Int) -> Share
 
       proof unused_room_has_leave(lowest, top, held, middle, shares, cards, total)
       spec before = held
-      keep_minimums(demands, order[..start], shares.heights, edit held, edit left)
+      keep_minimums(demands, order.indexes[..done], shares.heights, edit held, edit left)
       proof minimums_are_owned(lowest, before, held, cards, total)
     }
 
-    prove start < order.size
+    prove done < order.size()
       and have_won(lowest, held, cards, total)
       and have_minimums(lowest, held, cards)
-    tier = tier_at(order, priorities, start)
+    tier = order.next_tier(done)
     spec waiting = held
     win_and_give_up(demands, tier, edit held, edit left)
-    spec priority = priorities[order[start]]
-    start += tier.size
-    spec next = lowest_done(order, priorities, start)
+    spec priority = order.next_priority(done)
+    done += tier.size
+    spec next = order.lowest_done(done)
     proof one_more_has_won(lowest, priority, next, waiting, held, cards, total)
 
     // While a field is below its minimum, those after it may not use optional lines to save room.
-    should_try = start == order.size or any_is_below_minimum(demands, tier, held)
+    should_try = done == order.size() or any_is_below_minimum(demands, tier, held)
   }
-}
-
-// Returns the indexes of the priorities, with equal ones still in order.
-fn most_important_first(priorities: [Int]) -> List<Size> {
-  claim is_order(result, priorities)
-
-  // `~` reverses the order as `-` would, but can't overflow.
-  var keyed = List.filled_by(priorities.size, index => (~priorities[index], Size(index)))
-  keyed.sort_by(pair => pair.0)
-  keyed.map(pair => pair.1)
-}
-
-// Returns the fields from `start` in the order that are equally important.
-fn tier_at(order: [Size], priorities: [Int], start: Int) -> [Size] {
-  proved require is_order(order, priorities)
-    and starts_tier(start, order, priorities)
-    and start < order.size
-  claim result.size > 0 and starts_tier(start + result.size, order, priorities)
-  claim every index in result { index < priorities.size }
-  claim every index, priority in priorities {
-    is_in(result, index) == (priority == priorities[order[start]])
-      and (priority >= lowest_done(order, priorities, start))
-        == (priority > priorities[order[start]])
-      and (priority >= lowest_done(order, priorities, start + result.size))
-        == (priority >= priorities[order[start]])
-  }
-
-  tier_priority = priorities[order[start]]
-  end = order.partition_point(index => priorities[index] >= tier_priority)
-  proof tier_is_whole(order, priorities, start, end)
-  order[start..end]
 }
 
 fn any_is_below_minimum(demands: Demands, tier: [Size], heights: [Int]) -> Bool {
@@ -140,20 +109,20 @@ fn any_is_below_minimum(demands: Demands, tier: [Size], heights: [Int]) -> Bool 
 // first priority where a field is left below its minimum.
 fn grant_in_order(
   demands: Demands,
-  order: [Size],
+  order: Order,
   first: Int,
-  priorities: [Int],
   allows_optional: Bool,
   edit heights: [Int],
   edit left: Int,
 ) -> Round {
+  spec priorities = order.priorities
   proved require demands.are_sound() and can_grow(heights, left, demands.cards)
-  proved require priorities.size == heights.size and is_order(order, priorities)
-  proved require starts_tier(first, order, priorities) and (first == 0 or not allows_optional)
+  proved require priorities.size == heights.size
+  proved require order.starts_tier(first) and (first == 0 or not allows_optional)
   claim is_growth(heights, left, old heights, old left, demands.cards, allows_optional)
   claim had_turns(
     result.cutoff,
-    lowest_done(order, priorities, first),
+    order.lowest_done(first),
     priorities,
     old heights,
     heights,
@@ -169,20 +138,19 @@ fn grant_in_order(
   }
 
   spec total = heights.sum() + left
-  var start = first, leaves_room_unused = false
-  while start < order.size {
-    decreases order.size - start
+  var done = first, leaves_room_unused = false
+  while done < order.size() {
+    decreases order.size() - done
     invariant if allows_optional {
-      leaves_room_unused
-        == has_unused(lowest_done(order, priorities, start), priorities, heights, demands.cards)
+      leaves_room_unused == has_unused(order.lowest_done(done), priorities, heights, demands.cards)
     }
 
     invariant is_growth(heights, left, old heights, old left, demands.cards, allows_optional)
 
     // No field that has had its turn could use more, even with all that less important ones gain.
     invariant had_turns(
-      lowest_done(order, priorities, start),
-      lowest_done(order, priorities, first),
+      order.lowest_done(done),
+      order.lowest_done(first),
       priorities,
       old heights,
       heights,
@@ -191,21 +159,21 @@ fn grant_in_order(
       allows_optional,
     )
     invariant every index, priority in priorities {
-      if allows_optional and priority >= lowest_done(order, priorities, start) {
+      if allows_optional and priority >= order.lowest_done(done) {
         not is_below_minimum_in_row(heights[index], demands.cards, index)
       }
     }
 
-    tier_priority = priorities[order[start]]
-    tier = tier_at(order, priorities, start)
-    end = start + tier.size
+    tier_priority = order.next_priority(done)
+    tier = order.next_tier(done)
+    end = done + tier.size
     spec before = heights
     if grant(demands, tier, allows_optional, edit heights, edit left) { leaves_room_unused = true }
     proof one_more_had_turn(
-      lowest_done(order, priorities, start),
+      order.lowest_done(done),
       tier_priority,
-      lowest_done(order, priorities, end),
-      lowest_done(order, priorities, first),
+      order.lowest_done(end),
+      order.lowest_done(first),
       priorities,
       old heights,
       before,
@@ -218,7 +186,7 @@ fn grant_in_order(
       return Round { cutoff: tier_priority, leaves_room_unused }
     }
 
-    start = end
+    done = end
   }
 
   Round { cutoff: Int.min_value(), leaves_room_unused }

@@ -26,35 +26,6 @@ spec fn changes_only(tier: [Size], heights: [Int], before: [Int]) -> Bool {
     and every index, height in heights { height == before[index] or is_in(tier, index) }
 }
 
-spec fn is_in(indexes: [Size], index: Int) -> Bool {
-  any member in indexes { member == index }
-}
-
-spec fn is_order(order: [Size], priorities: [Int]) -> Bool {
-  (every index in order { index < priorities.size })
-    and (every index in 0..priorities.size { is_in(order, index) })
-    and every later in 0..order.size {
-      every earlier in 0..later { priorities[order[earlier]] >= priorities[order[later]] }
-    }
-}
-
-// No priority is on both sides of `start` in the order.
-spec fn starts_tier(start: Int, order: [Size], priorities: [Int]) -> Bool {
-  0 <= start <= order.size
-    and (start == 0
-      or start == order.size
-      or lowest_done(order, priorities, start - 1) > lowest_done(order, priorities, start))
-}
-
-// A field comes before `start` in the order exactly if its priority is at least this.
-spec fn lowest_done(order: [Size], priorities: [Int], start: Int) -> Int {
-  if order.get(start) is some(index) and priorities.get(index) is some(next) {
-    next + 1
-  } else {
-    Int.min_value()
-  }
-}
-
 // No field whose priority is in lowest..top could use more, even if less important ones were
 // still as they started. The others are as they started.
 spec fn had_turns(
@@ -209,32 +180,9 @@ spec fn can_grow_to(height: Int, cards: [Card], index: Int, allows_optional: Boo
   tallest_first_line(cards, index) > 0 and asks_for(height, cards, index, allows_optional)
 }
 
-proof fn order_splits(order: [Size], priorities: [Int], start: Int) {
-  require is_order(order, priorities) and starts_tier(start, order, priorities)
-  require every priority in priorities { priority >= Int.min_value() }
-  claim every index, priority in priorities {
-    is_in(order[..start], index) == (priority >= lowest_done(order, priorities, start))
-  }
-}
-
 proof fn none_outgrows_all(heights: [Int], before: [Int]) {
   require are_at_most(before, heights)
   claim every index, height in heights { height - before[index] <= heights.sum() - before.sum() }
-}
-
-proof fn tier_is_whole(order: [Size], priorities: [Int], start: Int, end: Int) {
-  require is_order(order, priorities) and 0 <= start < order.size and 0 <= end <= order.size
-  require every priority in priorities { priority >= Int.min_value() }
-  require start == 0 or priorities[order[start - 1]] > priorities[order[start]]
-  require every at, index in order {
-    (at < end) == (priorities[index] >= priorities[order[start]])
-  }
-
-  claim start < end and every index, priority in priorities {
-    is_in(order[start..end], index) == (priority == priorities[order[start]])
-      and (priority >= lowest_done(order, priorities, end))
-        == (priority >= priorities[order[start]])
-  }
 }
 
 proof fn one_more_had_turn(
@@ -290,9 +238,9 @@ proof fn one_more_had_turn(
   }
 }
 
-proof fn nobody_has_won(order: [Size], cards: [Card], total: Int) {
-  require is_order(order, priorities_of(cards))
-  claim have_won(lowest_done(order, priorities_of(cards), 0), firsts_of(cards), cards, total)
+proof fn nobody_has_won(order: Order, cards: [Card], total: Int) {
+  require order.priorities == priorities_of(cards)
+  claim have_won(order.lowest_done(0), firsts_of(cards), cards, total)
 }
 
 // When others grow, a field has no more room to ask for. And what it won stays its own, unless a
