@@ -11,7 +11,9 @@ import ../rules/priorities {
 import ../rules/refusals { tallest_first_line }
 import ../textcards { Card, max_length }
 import ./aligning { Demands }
+import ./budgeting { Budget, Request, can_grow, changes_only, grew_from }
 import ./ordering { Order, is_in }
+import ./ties
 
 // A height for each field, and the lowest priority that may have optional lines.
 pub data Shares { heights: List<Int>, cutoff: Int }
@@ -19,12 +21,6 @@ pub data Shares { heights: List<Int>, cutoff: Int }
 // The lowest priority that had its turn, and whether a field that had one has room that it doesn't
 // use.
 data Round { cutoff: Int, leaves_room_unused: Bool }
-
-// Asks that the field at `index` grow to `height`.
-data Request { index: Size, height: Int }
-
-// The most that some fields ask for, up to a ceiling.
-data Batch { ceiling: Int, requests: List<Request> }
 
 // `spare` is the room that's left once each field has its first line.
 //
@@ -44,54 +40,54 @@ pub fn share(demands: Demands, take first_lines: List<Int>, spare: Int) -> Share
 
   // The fields that are `done` have won their room, and given up what they don't use.
   // The others have only their first lines.
-  var held = first_lines, left = spare, done = 0, should_try = true
+  var kept = Budget { heights: first_lines, left: spare }, done = 0, should_try = true
   spec cards = demands.cards
-  spec total = held.sum() + left
+  spec total = kept.total()
   spec top = order.lowest_done(0)
   proof nobody_has_won(order, cards, total)
   loop {
     decreases order.size() - done
     invariant order.starts_tier(done) and (should_try or done < order.size())
-    invariant can_grow(held, left, cards)
-      and held.sum() + left == total
-      and grew_from(held, firsts_of(cards))
-    invariant have_won(order.lowest_done(done), held, cards, total)
-    invariant are_let_through(order.lowest_done(done), held, cards)
-    invariant should_try or have_minimums(order.lowest_done(done), held, cards)
+    invariant kept.suits(cards)
+      and kept.total() == total
+      and grew_from(kept.heights, firsts_of(cards))
+    invariant have_won(order.lowest_done(done), kept.heights, cards, total)
+    invariant are_let_through(order.lowest_done(done), kept.heights, cards)
+    invariant should_try or have_minimums(order.lowest_done(done), kept.heights, cards)
 
     spec lowest = order.lowest_done(done)
     proof ordering.order_splits(order, 0)
     proof ordering.order_splits(order, done)
     if should_try {
-      var heights = held, rest = left
-      _ = grant_in_order(demands, order, done, false, edit heights, edit rest)
-      spec middle = heights
-      round = grant_in_order(demands, order, 0, true, edit heights, edit rest)
-      shares = Shares { heights, cutoff: round.cutoff }
+      var budget = copy kept
+      _ = grant_in_order(demands, order, done, false, edit budget)
+      spec middle = budget.heights
+      round = grant_in_order(demands, order, 0, true, edit budget)
+      shares = Shares { heights: budget.heights, cutoff: round.cutoff }
       if not round.leaves_room_unused {
-        proof rounds_follow_priorities(lowest, top, held, middle, shares, cards, total)
+        proof rounds_follow_priorities(lowest, top, kept.heights, middle, shares, cards, total)
         return shares
       }
 
-      proof unused_room_has_leave(lowest, top, held, middle, shares, cards, total)
-      spec before = held
-      keep_minimums(demands, order.indexes[..done], shares.heights, edit held, edit left)
-      proof minimums_are_owned(lowest, before, held, cards, total)
+      proof unused_room_has_leave(lowest, top, kept.heights, middle, shares, cards, total)
+      spec before = kept.heights
+      keep_minimums(demands, order.indexes[..done], shares.heights, edit kept)
+      proof minimums_are_owned(lowest, before, kept.heights, cards, total)
     }
 
     prove done < order.size()
-      and have_won(lowest, held, cards, total)
-      and have_minimums(lowest, held, cards)
+      and have_won(lowest, kept.heights, cards, total)
+      and have_minimums(lowest, kept.heights, cards)
     tier = order.next_tier(done)
-    spec waiting = held
-    win_and_give_up(demands, tier, edit held, edit left)
+    spec waiting = kept.heights
+    win_and_give_up(demands, tier, edit kept)
     spec priority = order.next_priority(done)
     done += tier.size
     spec next = order.lowest_done(done)
-    proof one_more_has_won(lowest, priority, next, waiting, held, cards, total)
+    proof one_more_has_won(lowest, priority, next, waiting, kept.heights, cards, total)
 
     // While a field is below its minimum, those after it may not use optional lines to save room.
-    should_try = done == order.size() or any_is_below_minimum(demands, tier, held)
+    should_try = done == order.size() or any_is_below_minimum(demands, tier, kept.heights)
   }
 }
 
@@ -112,77 +108,78 @@ fn grant_in_order(
   order: Order,
   first: Int,
   allows_optional: Bool,
-  edit heights: [Int],
-  edit left: Int,
+  edit budget: Budget,
 ) -> Round {
   spec priorities = order.priorities
-  proved require demands.are_sound() and can_grow(heights, left, demands.cards)
-  proved require priorities.size == heights.size
+  proved require demands.are_sound() and budget.suits(demands.cards)
+  proved require priorities.size == budget.heights.size
   proved require order.starts_tier(first) and (first == 0 or not allows_optional)
-  claim is_growth(heights, left, old heights, old left, demands.cards, allows_optional)
+  claim budget.is_growth_of(old budget, demands.cards, allows_optional)
   claim had_turns(
     result.cutoff,
     order.lowest_done(first),
     priorities,
-    old heights,
-    heights,
-    heights.sum() + left,
+    old budget.heights,
+    budget.heights,
+    budget.total(),
     demands.cards,
     allows_optional,
   )
   claim if allows_optional {
-    is_cutoff(result.cutoff, priorities, heights, demands.cards)
-      and result.leaves_room_unused == has_unused(result.cutoff, priorities, heights, demands.cards)
+    is_cutoff(result.cutoff, priorities, budget.heights, demands.cards)
+      and result.leaves_room_unused
+        == has_unused(result.cutoff, priorities, budget.heights, demands.cards)
   } else {
     result.cutoff == Int.min_value()
   }
 
-  spec total = heights.sum() + left
+  spec total = budget.total()
   var done = first, leaves_room_unused = false
   while done < order.size() {
     decreases order.size() - done
     invariant if allows_optional {
-      leaves_room_unused == has_unused(order.lowest_done(done), priorities, heights, demands.cards)
+      leaves_room_unused
+        == has_unused(order.lowest_done(done), priorities, budget.heights, demands.cards)
     }
 
-    invariant is_growth(heights, left, old heights, old left, demands.cards, allows_optional)
+    invariant budget.is_growth_of(old budget, demands.cards, allows_optional)
 
     // No field that has had its turn could use more, even with all that less important ones gain.
     invariant had_turns(
       order.lowest_done(done),
       order.lowest_done(first),
       priorities,
-      old heights,
-      heights,
+      old budget.heights,
+      budget.heights,
       total,
       demands.cards,
       allows_optional,
     )
     invariant every index, priority in priorities {
       if allows_optional and priority >= order.lowest_done(done) {
-        not is_below_minimum_in_row(heights[index], demands.cards, index)
+        not is_below_minimum_in_row(budget.heights[index], demands.cards, index)
       }
     }
 
     tier_priority = order.next_priority(done)
     tier = order.next_tier(done)
     end = done + tier.size
-    spec before = heights
-    if grant(demands, tier, allows_optional, edit heights, edit left) { leaves_room_unused = true }
+    spec before = budget.heights
+    if grant(demands, tier, allows_optional, edit budget) { leaves_room_unused = true }
     proof one_more_had_turn(
       order.lowest_done(done),
       tier_priority,
       order.lowest_done(end),
       order.lowest_done(first),
       priorities,
-      old heights,
+      old budget.heights,
       before,
-      heights,
+      budget.heights,
       total,
       demands.cards,
       allows_optional,
     )
-    if allows_optional and any_is_below_minimum(demands, tier, heights) {
+    if allows_optional and any_is_below_minimum(demands, tier, budget.heights) {
       return Round { cutoff: tier_priority, leaves_room_unused }
     }
 
@@ -195,36 +192,36 @@ fn grant_in_order(
 // Gives some equally important fields all that they can use of what's left. `grow_evenly` settles
 // their ties, and the loop after it is what the claims rest on. Returns whether any of them has
 // more than it would use.
-fn grant(
-  demands: Demands,
-  tier: [Size],
-  allows_optional: Bool,
-  edit heights: [Int],
-  edit left: Int,
-) -> Bool {
-  proved require demands.are_sound() and can_grow(heights, left, demands.cards)
-  proved require every index in tier { index < heights.size }
-  claim is_growth(heights, left, old heights, old left, demands.cards, allows_optional)
-  claim changes_only(tier, heights, old heights)
+fn grant(demands: Demands, tier: [Size], allows_optional: Bool, edit budget: Budget) -> Bool {
+  proved require demands.are_sound() and budget.suits(demands.cards)
+  proved require every index in tier { index < budget.heights.size }
+  claim budget.is_growth_of(old budget, demands.cards, allows_optional)
+  claim changes_only(tier, budget.heights, old budget.heights)
   claim every index in tier {
-    is_sated(heights[index], heights[index] + left, demands.cards, index, allows_optional)
+    is_sated(
+      budget.heights[index],
+      budget.heights[index] + budget.left,
+      demands.cards,
+      index,
+      allows_optional,
+    )
   }
 
   claim result == any index in tier {
-    not asks_for(heights[index], demands.cards, index, allows_optional)
+    not asks_for(budget.heights[index], demands.cards, index, allows_optional)
   }
 
   if tier.size > 1 {
-    grow_evenly(demands, tier, allows_optional, edit heights, edit left)
+    ties.grow_evenly(demands, tier, allows_optional, edit budget)
   }
 
   var leaves_room_unused = false
   for index in tier {
-    invariant is_growth(heights, left, old heights, old left, demands.cards, allows_optional)
+    invariant budget.is_growth_of(old budget, demands.cards, allows_optional)
 
-    height = demands.height_used(index, heights[index] + left, allows_optional)
-    if height < heights[index] { leaves_room_unused = true }
-    grow_if_it_fits(Request { index, height }, edit heights, edit left)
+    height = demands.height_used(index, budget.reach(index), allows_optional)
+    if height < budget.heights[index] { leaves_room_unused = true }
+    budget.grow_if_it_fits(Request { index, height })
   }
 
   leaves_room_unused
@@ -232,91 +229,99 @@ fn grant(
 
 // Gives some equally important fields the room for their required lines, and takes back what they
 // wouldn't use with optional ones. Each in turn may then win more of that, and keeps what it uses.
-fn win_and_give_up(demands: Demands, tier: [Size], edit heights: [Int], edit left: Int) {
-  proved require demands.are_sound() and can_grow(heights, left, demands.cards)
+fn win_and_give_up(demands: Demands, tier: [Size], edit budget: Budget) {
+  proved require demands.are_sound() and budget.suits(demands.cards)
   proved require every index in tier {
-    index < heights.size and heights[index] == tallest_first_line(demands.cards, index)
+    index < budget.heights.size
+      and budget.heights[index] == tallest_first_line(demands.cards, index)
   }
 
-  claim is_growth(heights, left, old heights, old left, demands.cards, true)
-  claim changes_only(tier, heights, old heights)
-  claim are_won(tier, heights, old left, demands.cards)
+  claim budget.is_growth_of(old budget, demands.cards, true)
+  claim changes_only(tier, budget.heights, old budget.heights)
+  claim are_won(tier, budget.heights, old budget.left, demands.cards)
   claim every index in tier {
-    asks_for(heights[index], demands.cards, index, true)
-      and has_nothing_to_win(heights[index], heights[index] + left, demands.cards, index, true)
+    asks_for(budget.heights[index], demands.cards, index, true)
+      and has_nothing_to_win(
+        budget.heights[index],
+        budget.heights[index] + budget.left,
+        demands.cards,
+        index,
+        true,
+      )
   }
 
   spec cards = demands.cards
-  _ = grant(demands, tier, false, edit heights, edit left)
-  prove every index in tier { asks_for(heights[index], cards, index, false) } by {
+  _ = grant(demands, tier, false, edit budget)
+  prove every index in tier { asks_for(budget.heights[index], cards, index, false) } by {
     asking.first_line_is_asked_for(cards, index, false)
   }
 
   for at, index in tier {
-    invariant left >= 0 and heights.sum() + left == (old heights).sum() + old left
-    invariant grew_from(heights, old heights) and changes_only(tier, heights, old heights)
-    invariant are_won(tier, heights, old left, cards)
-    invariant every done in tier[..at] { asks_for(heights[done], cards, done, true) }
+    invariant budget.left >= 0 and budget.total() == (old budget).total()
+    invariant grew_from(budget.heights, old budget.heights)
+      and changes_only(tier, budget.heights, old budget.heights)
+    invariant are_won(tier, budget.heights, old budget.left, cards)
+    invariant every done in tier[..at] { asks_for(budget.heights[done], cards, done, true) }
 
-    proof none_outgrows_all(heights, old heights)
-    used = demands.height_used(index, heights[index], true)
-    prove is_won(used, tallest_first_line(cards, index) + old left, cards, index)
-    left += heights[index] - used
-    heights[index] = used
+    proof none_outgrows_all(budget.heights, old budget.heights)
+    used = demands.height_used(index, budget.heights[index], true)
+    prove is_won(used, tallest_first_line(cards, index) + old budget.left, cards, index)
+    budget.left += budget.heights[index] - used
+    budget.heights[index] = used
   }
 
   for at, index in tier {
-    invariant is_growth(heights, left, old heights, old left, cards, true)
-    invariant every member in tier { asks_for(heights[member], cards, member, true) }
+    invariant budget.is_growth_of(old budget, cards, true)
+    invariant every member in tier { asks_for(budget.heights[member], cards, member, true) }
     invariant every done in tier[..at] {
-      has_nothing_to_win(heights[done], heights[done] + left, cards, done, true)
+      has_nothing_to_win(
+        budget.heights[done],
+        budget.heights[done] + budget.left,
+        cards,
+        done,
+        true,
+      )
     }
 
-    won = demands.height_used(index, heights[index] + left, false)
-    if won <= heights[index] { continue }
+    won = demands.height_used(index, budget.reach(index), false)
+    if won <= budget.heights[index] { continue }
     height = demands.height_used(index, won, true)
-    prove is_won(height, tallest_first_line(cards, index) + old left, cards, index)
-    grow_if_it_fits(Request { index, height }, edit heights, edit left)
+    prove is_won(height, tallest_first_line(cards, index) + old budget.left, cards, index)
+    budget.grow_if_it_fits(Request { index, height })
   }
 }
 
 // Some of these fields may have needed optional lines to get past their minimums, as they did in
 // `enough`. They keep just those lines, since without them no less important field could give up
 // room.
-fn keep_minimums(
-  demands: Demands,
-  indexes: [Size],
-  enough: [Int],
-  edit heights: [Int],
-  edit left: Int,
-) {
-  proved require demands.are_sound() and can_grow(heights, left, demands.cards)
-  proved require grew_from(enough, heights) and enough.sum() <= heights.sum() + left
+fn keep_minimums(demands: Demands, indexes: [Size], enough: [Int], edit budget: Budget) {
+  proved require demands.are_sound() and budget.suits(demands.cards)
+  proved require grew_from(enough, budget.heights) and enough.sum() <= budget.total()
   proved require every index in indexes {
-    index < heights.size and not is_below_minimum_in_row(enough[index], demands.cards, index)
+    index < budget.heights.size and not is_below_minimum_in_row(enough[index], demands.cards, index)
   }
 
-  claim is_growth(heights, left, old heights, old left, demands.cards, true)
-  claim changes_only(indexes, heights, old heights)
-    and reach_minimums(heights, old heights, demands.cards)
+  claim budget.is_growth_of(old budget, demands.cards, true)
+  claim changes_only(indexes, budget.heights, old budget.heights)
+    and reach_minimums(budget.heights, old budget.heights, demands.cards)
   claim every index in indexes {
-    not is_below_minimum_in_row(heights[index], demands.cards, index)
+    not is_below_minimum_in_row(budget.heights[index], demands.cards, index)
   }
 
   for at, index in indexes {
-    invariant is_growth(heights, left, old heights, old left, demands.cards, true)
-      and grew_from(enough, heights)
-    invariant changes_only(indexes, heights, old heights)
-      and reach_minimums(heights, old heights, demands.cards)
+    invariant budget.is_growth_of(old budget, demands.cards, true)
+      and grew_from(enough, budget.heights)
+    invariant changes_only(indexes, budget.heights, old budget.heights)
+      and reach_minimums(budget.heights, old budget.heights, demands.cards)
     invariant every done in indexes[..at] {
-      not is_below_minimum_in_row(heights[done], demands.cards, done)
+      not is_below_minimum_in_row(budget.heights[done], demands.cards, done)
     }
 
-    if not demands.is_below_minimum_in_row(index, heights[index]) { continue }
-    proof none_outgrows_all(enough, heights)
-    height = least_with_minimum(demands, index, heights[index], enough[index])
+    if not demands.is_below_minimum_in_row(index, budget.heights[index]) { continue }
+    proof none_outgrows_all(enough, budget.heights)
+    height = least_with_minimum(demands, index, budget.heights[index], enough[index])
     proof asking.minimum_is_asked_for(height, demands.cards, index)
-    grow_if_it_fits(Request { index, height }, edit heights, edit left)
+    budget.grow_if_it_fits(Request { index, height })
   }
 }
 
@@ -339,108 +344,6 @@ fn least_with_minimum(demands: Demands, index: Size, too_low: Int, enough: Int) 
   }
 
   high
-}
-
-// Has the effect of granting each height that the fields ask for, the lowest first, if it fits. A
-// field with a hit can ask for far more heights than it has items, so they aren't listed. All those
-// up to a ceiling are granted at once, and the ceiling is lowered for as long as they don't all
-// fit.
-fn grow_evenly(
-  demands: Demands,
-  tier: [Size],
-  allows_optional: Bool,
-  edit heights: [Int],
-  edit left: Int,
-) {
-  proved require demands.are_sound() and can_grow(heights, left, demands.cards)
-  proved require every index in tier { index < heights.size }
-  claim is_growth(heights, left, old heights, old left, demands.cards, allows_optional)
-  claim changes_only(tier, heights, old heights)
-
-  unlimited = tier.map(index => Request { index, height: Int.max_value() })
-  var batches: List<Batch> = [Batch { ceiling: max_length, requests: unlimited }]
-
-  // Every height up to this one has been granted or refused.
-  var decided = 0
-  var found_nothing = false
-  while not batches.is_empty() {
-    decreases (max_length - decided, batches.last()?.ceiling else 0)
-    invariant is_growth(heights, left, old heights, old left, demands.cards, allows_optional)
-    invariant 0 <= decided <= max_length and are_nested(batches, decided)
-    invariant every batch in batches { batch.is_from(tier, demands.cards, allows_optional) }
-
-    var batch = batches.remove(batches.size - 1)
-    batch.trim(demands, allows_optional, heights, left)
-    highest = batch.requests.max_by(request => request.height)?.height else 0
-    if highest > decided + 1 and not batch.fits(heights, left) {
-      // If the lower half was empty, the fields probably tie for one height, and this settles it.
-      ceiling = if found_nothing { highest - 1 } else { (decided + highest) / 2 }
-      found_nothing = false
-      lower = Batch { ceiling, requests: batch.requests }
-      batches.push(batch)
-      batches.push(lower)
-    } else {
-      for request in batch.requests {
-        invariant is_growth(heights, left, old heights, old left, demands.cards, allows_optional)
-
-        grow_if_it_fits(request, edit heights, edit left)
-      }
-
-      decided = batch.ceiling
-      found_nothing = batch.requests.is_empty()
-    }
-  }
-}
-
-fn Batch.fits(self, heights: [Int], left: Int) -> Bool {
-  proved require left >= 0 and every request in @requests {
-    request.index < heights.size and 0 <= heights[request.index] < request.height
-  }
-
-  var rest = left
-  for request in @requests {
-    rest -= request.height - heights[request.index]
-    if rest < 0 { return false }
-  }
-
-  true
-}
-
-// Lowers each request to what its field would use of the room that it could still get, and drops
-// those that are met.
-fn Batch.trim(edit self, demands: Demands, allows_optional: Bool, heights: [Int], left: Int) {
-  proved require demands.are_sound() and can_grow(heights, left, demands.cards)
-  proved require every request in @requests {
-    request.index < heights.size and request.is_real(demands.cards, allows_optional)
-  }
-
-  claim @ceiling == old @ceiling and every request in @requests {
-    request.is_real(demands.cards, allows_optional)
-      and request.index < heights.size
-      and heights[request.index] < request.height <= @ceiling
-      and any earlier in old @requests { earlier.index == request.index }
-  }
-
-  for edit request in @requests {
-    room = @ceiling.clamp(heights[request.index], heights[request.index] + left)
-    if request.height > room {
-      request.height = demands.height_used(request.index, room, allows_optional)
-    }
-  }
-
-  @requests.retain(request => request.height > heights[request.index])
-}
-
-fn grow_if_it_fits(request: Request, edit heights: [Int], edit left: Int) {
-  proved require request.index < heights.size
-    and request.height >= 0
-    and heights[request.index] >= 0
-
-  extra = request.height - heights[request.index]
-  if 0 < extra <= left {
-    heights[request.index] = request.height
-    left -= extra
-  }
 }
 
 // Each field has a height that it asked for, and the cutoff is where it should be.
@@ -496,17 +399,4 @@ spec fn is_cutoff(cutoff: Int, priorities: [Int], heights: [Int], cards: [Card])
     and (cutoff == Int.min_value() or any index, height in heights {
       priorities[index] == cutoff and is_below_minimum_in_row(height, cards, index)
     })
-}
-
-// Each field has its first line, and no card is too short for it to take all that's left.
-spec fn can_grow(heights: [Int], left: Int, cards: [Card]) -> Bool {
-  left >= 0 and heights.size == priorities_of(cards).size and every index, height in heights {
-    0 <= tallest_first_line(cards, index) <= height <= max_length - left
-  }
-}
-
-spec fn grew_from(heights: [Int], before: [Int]) -> Bool {
-  heights.size == before.size
-    and heights.count(height => height > 0) == before.count(height => height > 0)
-    and every index, height in heights { height >= before[index] }
 }

@@ -2,30 +2,6 @@
 
 part of sharing
 
-// Room has only moved from what's left to fields that asked for it, which is why the card never
-// overflows. The most that a field could reach never rises, so a height that didn't fit never will.
-spec fn is_growth(
-  heights: [Int],
-  left: Int,
-  before: [Int],
-  left_before: Int,
-  cards: [Card],
-  allows_optional: Bool,
-) -> Bool {
-  left >= 0
-    and heights.sum() + left == before.sum() + left_before
-    and grew_from(heights, before)
-    and every index, height in heights {
-      height + left <= before[index] + left_before
-        and (height == before[index] or asks_for(height, cards, index, allows_optional))
-    }
-}
-
-spec fn changes_only(tier: [Size], heights: [Int], before: [Int]) -> Bool {
-  heights.size == before.size
-    and every index, height in heights { height == before[index] or is_in(tier, index) }
-}
-
 // No field whose priority is in lowest..top could use more, even if less important ones were
 // still as they started. The others are as they started.
 spec fn had_turns(
@@ -154,30 +130,6 @@ spec fn are_rounds_from(
 // A field below `lowest` has optional lines that can save room.
 spec fn one_can_give_up(lowest: Int, cards: [Card]) -> Bool {
   any index, priority in priorities_of(cards) { priority < lowest and can_give_up(cards, index) }
-}
-
-// The ceilings get lower, and are all above `decided`.
-spec fn are_nested(batches: [Batch], decided: Int) -> Bool {
-  every at, batch in batches {
-    decided < batch.ceiling <= max_length
-      and every outer in 0..at { batch.ceiling < batches[outer].ceiling }
-  }
-}
-
-spec fn Batch.is_from(self, tier: [Size], cards: [Card], allows_optional: Bool) -> Bool {
-  every request in @requests {
-    is_in(tier, request.index) and request.is_real(cards, allows_optional)
-  }
-}
-
-// The field asks for this height, if it's one that could be granted.
-spec fn Request.is_real(self, cards: [Card], allows_optional: Bool) -> Bool {
-  @height == 0 or @height > max_length or can_grow_to(@height, cards, @index, allows_optional)
-}
-
-// A field with no first line asks for nothing, so growing never adds a gap.
-spec fn can_grow_to(height: Int, cards: [Card], index: Int, allows_optional: Bool) -> Bool {
-  tallest_first_line(cards, index) > 0 and asks_for(height, cards, index, allows_optional)
 }
 
 proof fn none_outgrows_all(heights: [Int], before: [Int]) {
