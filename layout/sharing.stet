@@ -18,9 +18,8 @@ import ./ties
 // A height for each field, and the lowest priority that may have optional lines.
 pub data Shares { heights: List<Int>, cutoff: Int }
 
-// The lowest priority that had its turn, and whether a field that had one has room that it doesn't
-// use.
-data Round { cutoff: Int, leaves_room_unused: Bool }
+// What steps 2 and 3 came to. The shares are final unless they leave a field with unused room.
+pub data Outcome { shares: Shares, leaves_room_unused: Bool }
 
 // `spare` is the room that's left once each field has its first line.
 //
@@ -43,7 +42,6 @@ pub fn share(demands: Demands, take first_lines: List<Int>, spare: Int) -> Share
   var kept = Budget { heights: first_lines, left: spare }, done = 0, should_try = true
   spec cards = demands.cards
   spec total = kept.total()
-  spec top = order.lowest_done(0)
   proof nobody_has_won(order, cards, total)
   loop {
     decreases order.size() - done
@@ -59,19 +57,10 @@ pub fn share(demands: Demands, take first_lines: List<Int>, spare: Int) -> Share
     proof ordering.order_splits(order, 0)
     proof ordering.order_splits(order, done)
     if should_try {
-      var budget = copy kept
-      _ = grant_in_order(demands, order, done, false, edit budget)
-      spec middle = budget.heights
-      round = grant_in_order(demands, order, 0, true, edit budget)
-      shares = Shares { heights: budget.heights, cutoff: round.cutoff }
-      if not round.leaves_room_unused {
-        proof rounds_follow_priorities(lowest, top, kept.heights, middle, shares, cards, total)
-        return shares
-      }
-
-      proof unused_room_has_leave(lowest, top, kept.heights, middle, shares, cards, total)
+      outcome = hand_out(demands, order, done, kept)
+      if not outcome.leaves_room_unused { return outcome.shares }
       spec before = kept.heights
-      keep_minimums(demands, order.indexes[..done], shares.heights, edit kept)
+      keep_minimums(demands, order.indexes[..done], outcome.shares.heights, edit kept)
       proof minimums_are_owned(lowest, before, kept.heights, cards, total)
     }
 
@@ -91,6 +80,149 @@ pub fn share(demands: Demands, take first_lines: List<Int>, spare: Int) -> Share
   }
 }
 
+// Runs steps 2 and 3 from `kept`. The first `winners` fields in the order already have the room for
+// their required lines, and the others have only their first lines.
+pub fn hand_out(demands: Demands, order: Order, winners: Int, kept: Budget) -> Outcome {
+  spec cards = demands.cards
+  spec lowest = order.lowest_done(winners)
+  proved require demands.are_sound() and can_start_from(kept, order, winners, cards)
+  claim grew_from(result.shares.heights, kept.heights)
+    and result.shares.heights.sum() <= kept.total()
+  claim if result.leaves_room_unused {
+    one_can_give_up(lowest, cards) and have_minimums(lowest, result.shares.heights, cards)
+  } else {
+    result.shares.are_final(cards, kept.total())
+  }
+
+  var budget = kept
+  grant_required_lines(demands, order, winners, edit budget)
+  spec middle = budget
+  outcome = grant_optional_lines(demands, order, budget)
+  proof {
+    ordering.order_splits(order, 0)
+    if outcome.leaves_room_unused {
+      unused_room_has_leave(lowest, order.lowest_done(0), kept, middle, outcome, cards)
+    } else {
+      rounds_follow_priorities(lowest, order.lowest_done(0), kept, middle, outcome, cards)
+    }
+  }
+
+  outcome
+}
+
+// Step 2: fields grow to their minimums, the most important first.
+fn grant_required_lines(demands: Demands, order: Order, winners: Int, edit budget: Budget) {
+  spec cards = demands.cards
+  spec top = order.lowest_done(winners)
+  proved require demands.are_sound() and budget.suits(cards)
+  proved require order.priorities.size == budget.heights.size and order.starts_tier(winners)
+  claim budget.is_growth_of(old budget, cards, false)
+  claim had_turns(Int.min_value(), top, order.priorities, old budget, budget.heights, cards, false)
+
+  var done = winners
+  while done < order.size() {
+    decreases order.size() - done
+    invariant budget.is_growth_of(old budget, cards, false)
+    invariant had_turns(
+      order.lowest_done(done),
+      top,
+      order.priorities,
+      old budget,
+      budget.heights,
+      cards,
+      false,
+    )
+
+    tier = order.next_tier(done)
+    spec before = budget.heights
+    grant_required(demands, tier, edit budget)
+    proof one_more_had_turn(order, done, tier.size, top, old budget, before, budget, cards, false)
+    done += tier.size
+  }
+}
+
+// Step 3: the rest goes to optional lines, the most important first, until a field is left below
+// its minimum.
+fn grant_optional_lines(demands: Demands, order: Order, take budget: Budget) -> Outcome {
+  spec cards = demands.cards
+  spec priorities = order.priorities
+  spec top = order.lowest_done(0)
+  proved require demands.are_sound()
+    and budget.suits(cards)
+    and priorities.size == budget.heights.size
+  claim result.is_optional_round_of(old budget, top, priorities, cards)
+
+  var done = 0, leaves_room_unused = false
+  while done < order.size() {
+    spec lowest = order.lowest_done(done)
+
+    decreases order.size() - done
+    invariant budget.is_growth_of(old budget, cards, true)
+    invariant had_turns(lowest, top, priorities, old budget, budget.heights, cards, true)
+    invariant leaves_room_unused == has_unused(lowest, priorities, budget.heights, cards)
+    invariant every index, priority in priorities {
+      if priority >= lowest {
+        not is_below_minimum_in_row(budget.heights[index], cards, index)
+      }
+    }
+
+    tier = order.next_tier(done)
+    spec before = budget.heights
+    if grant_optional(demands, tier, edit budget) { leaves_room_unused = true }
+    proof one_more_had_turn(order, done, tier.size, top, old budget, before, budget, cards, true)
+    if any_is_below_minimum(demands, tier, budget.heights) {
+      shares = Shares { heights: budget.heights, cutoff: order.next_priority(done) }
+      return Outcome { shares, leaves_room_unused }
+    }
+
+    done += tier.size
+  }
+
+  Outcome {
+    shares: Shares { heights: budget.heights, cutoff: Int.min_value() },
+    leaves_room_unused,
+  }
+}
+
+// Gives a tier all that its required lines can use. `grow_evenly` settles any ties, and the loop
+// after it is what the claims rest on.
+pub fn grant_required(demands: Demands, tier: [Size], edit budget: Budget) {
+  proved require demands.are_sound() and budget.suits(demands.cards)
+  proved require every index in tier { index < budget.heights.size }
+  claim sates_tier(tier, budget, old budget, demands.cards, false)
+
+  if tier.size > 1 { ties.grow_evenly(demands, tier, false, edit budget) }
+  for index in tier {
+    invariant budget.is_growth_of(old budget, demands.cards, false)
+
+    height = demands.height_used(index, budget.reach(index), false)
+    budget.grow_if_it_fits(Request { index, height })
+  }
+}
+
+// The same for optional lines, which unlike required ones can make a field shorter. Returns whether
+// one has more room than it would use, since asking afterward would search its excerpts again.
+fn grant_optional(demands: Demands, tier: [Size], edit budget: Budget) -> Bool {
+  proved require demands.are_sound() and budget.suits(demands.cards)
+  proved require every index in tier { index < budget.heights.size }
+  claim sates_tier(tier, budget, old budget, demands.cards, true)
+  claim result == any index in tier {
+    not asks_for(budget.heights[index], demands.cards, index, true)
+  }
+
+  if tier.size > 1 { ties.grow_evenly(demands, tier, true, edit budget) }
+  var leaves_room_unused = false
+  for index in tier {
+    invariant budget.is_growth_of(old budget, demands.cards, true)
+
+    height = demands.height_used(index, budget.reach(index), true)
+    if height < budget.heights[index] { leaves_room_unused = true }
+    budget.grow_if_it_fits(Request { index, height })
+  }
+
+  leaves_room_unused
+}
+
 fn any_is_below_minimum(demands: Demands, tier: [Size], heights: [Int]) -> Bool {
   proved require demands.are_sound() and can_grow(heights, 0, demands.cards)
   proved require every index in tier { index < heights.size }
@@ -99,132 +231,6 @@ fn any_is_below_minimum(demands: Demands, tier: [Size], heights: [Int]) -> Bool 
   }
 
   tier.any(index => demands.is_below_minimum_in_row(index, heights[index]))
-}
-
-// Gives the fields from `first` in the order all that they can use. Optional lines stop at the
-// first priority where a field is left below its minimum.
-fn grant_in_order(
-  demands: Demands,
-  order: Order,
-  first: Int,
-  allows_optional: Bool,
-  edit budget: Budget,
-) -> Round {
-  spec priorities = order.priorities
-  proved require demands.are_sound() and budget.suits(demands.cards)
-  proved require priorities.size == budget.heights.size
-  proved require order.starts_tier(first) and (first == 0 or not allows_optional)
-  claim budget.is_growth_of(old budget, demands.cards, allows_optional)
-  claim had_turns(
-    result.cutoff,
-    order.lowest_done(first),
-    priorities,
-    old budget.heights,
-    budget.heights,
-    budget.total(),
-    demands.cards,
-    allows_optional,
-  )
-  claim if allows_optional {
-    is_cutoff(result.cutoff, priorities, budget.heights, demands.cards)
-      and result.leaves_room_unused
-        == has_unused(result.cutoff, priorities, budget.heights, demands.cards)
-  } else {
-    result.cutoff == Int.min_value()
-  }
-
-  spec total = budget.total()
-  var done = first, leaves_room_unused = false
-  while done < order.size() {
-    decreases order.size() - done
-    invariant if allows_optional {
-      leaves_room_unused
-        == has_unused(order.lowest_done(done), priorities, budget.heights, demands.cards)
-    }
-
-    invariant budget.is_growth_of(old budget, demands.cards, allows_optional)
-
-    // No field that has had its turn could use more, even with all that less important ones gain.
-    invariant had_turns(
-      order.lowest_done(done),
-      order.lowest_done(first),
-      priorities,
-      old budget.heights,
-      budget.heights,
-      total,
-      demands.cards,
-      allows_optional,
-    )
-    invariant every index, priority in priorities {
-      if allows_optional and priority >= order.lowest_done(done) {
-        not is_below_minimum_in_row(budget.heights[index], demands.cards, index)
-      }
-    }
-
-    tier_priority = order.next_priority(done)
-    tier = order.next_tier(done)
-    end = done + tier.size
-    spec before = budget.heights
-    if grant(demands, tier, allows_optional, edit budget) { leaves_room_unused = true }
-    proof one_more_had_turn(
-      order.lowest_done(done),
-      tier_priority,
-      order.lowest_done(end),
-      order.lowest_done(first),
-      priorities,
-      old budget.heights,
-      before,
-      budget.heights,
-      total,
-      demands.cards,
-      allows_optional,
-    )
-    if allows_optional and any_is_below_minimum(demands, tier, budget.heights) {
-      return Round { cutoff: tier_priority, leaves_room_unused }
-    }
-
-    done = end
-  }
-
-  Round { cutoff: Int.min_value(), leaves_room_unused }
-}
-
-// Gives some equally important fields all that they can use of what's left. `grow_evenly` settles
-// their ties, and the loop after it is what the claims rest on. Returns whether any of them has
-// more than it would use.
-fn grant(demands: Demands, tier: [Size], allows_optional: Bool, edit budget: Budget) -> Bool {
-  proved require demands.are_sound() and budget.suits(demands.cards)
-  proved require every index in tier { index < budget.heights.size }
-  claim budget.is_growth_of(old budget, demands.cards, allows_optional)
-  claim changes_only(tier, budget.heights, old budget.heights)
-  claim every index in tier {
-    is_sated(
-      budget.heights[index],
-      budget.heights[index] + budget.left,
-      demands.cards,
-      index,
-      allows_optional,
-    )
-  }
-
-  claim result == any index in tier {
-    not asks_for(budget.heights[index], demands.cards, index, allows_optional)
-  }
-
-  if tier.size > 1 {
-    ties.grow_evenly(demands, tier, allows_optional, edit budget)
-  }
-
-  var leaves_room_unused = false
-  for index in tier {
-    invariant budget.is_growth_of(old budget, demands.cards, allows_optional)
-
-    height = demands.height_used(index, budget.reach(index), allows_optional)
-    if height < budget.heights[index] { leaves_room_unused = true }
-    budget.grow_if_it_fits(Request { index, height })
-  }
-
-  leaves_room_unused
 }
 
 // Gives some equally important fields the room for their required lines, and takes back what they
@@ -251,7 +257,7 @@ fn win_and_give_up(demands: Demands, tier: [Size], edit budget: Budget) {
   }
 
   spec cards = demands.cards
-  _ = grant(demands, tier, false, edit budget)
+  grant_required(demands, tier, edit budget)
   prove every index in tier { asks_for(budget.heights[index], cards, index, false) } by {
     asking.first_line_is_asked_for(cards, index, false)
   }
@@ -344,59 +350,4 @@ fn least_with_minimum(demands: Demands, index: Size, too_low: Int, enough: Int) 
   }
 
   high
-}
-
-// Each field has a height that it asked for, and the cutoff is where it should be.
-pub spec fn Shares.are_asked_for(self, cards: [Card]) -> Bool {
-  priorities = priorities_of(cards)
-  is_cutoff(@cutoff, priorities, @heights, cards) and every index, height in @heights {
-    asks_for(height, cards, index, priorities[index] >= @cutoff)
-  }
-}
-
-// What's left of `total` is too little to give any field another height that it asks for.
-pub spec fn Shares.are_settled(self, cards: [Card], total: Int) -> Bool {
-  priorities = priorities_of(cards)
-  left = total - @heights.sum()
-  left >= 0 and @heights.size == priorities.size and every index, height in @heights {
-    is_sated(height, height + left, cards, index, priorities[index] >= @cutoff)
-  }
-}
-
-pub spec fn Shares.follow_priorities(self, cards: [Card], total: Int) -> Bool {
-  any owned: List<Int> { @follow_priorities_with(owned, cards, total) }
-}
-
-// A height that a field didn't get wouldn't fit in `total`, even with all that it outranks.
-pub spec fn Shares.follow_priorities_with(self, owned: [Int], cards: [Card], total: Int) -> Bool {
-  opaque
-
-  priorities = priorities_of(cards)
-  @heights.size == priorities.size
-    and are_at_most(owned, @heights)
-    and every index, height in @heights {
-      for_optional = room_for_optional(index, owned, @heights, cards, total)
-      allows_optional = priorities[index] >= @cutoff
-      is_own(index, owned, cards, total)
-        and has_nothing_to_win(
-          height,
-          room_for_required(index, owned, cards, total),
-          cards,
-          index,
-          allows_optional,
-        )
-        and height <= for_optional
-        and is_sated(height, for_optional, cards, index, allows_optional)
-    }
-}
-
-// `cutoff` is the priority of the most important field that's below its minimum, if there is one.
-spec fn is_cutoff(cutoff: Int, priorities: [Int], heights: [Int], cards: [Card]) -> Bool {
-  heights.size == priorities.size
-    and (every index, height in heights {
-      if priorities[index] > cutoff { not is_below_minimum_in_row(height, cards, index) }
-    })
-    and (cutoff == Int.min_value() or any index, height in heights {
-      priorities[index] == cutoff and is_below_minimum_in_row(height, cards, index)
-    })
 }

@@ -2,34 +2,133 @@
 
 part of sharing
 
-// No field whose priority is in lowest..top could use more, even if less important ones were
-// still as they started. The others are as they started.
+// Each field has a height that it asked for, and the cutoff is where it should be.
+pub spec fn Shares.are_asked_for(self, cards: [Card]) -> Bool {
+  priorities = priorities_of(cards)
+  is_cutoff(@cutoff, priorities, @heights, cards) and every index, height in @heights {
+    asks_for(height, cards, index, priorities[index] >= @cutoff)
+  }
+}
+
+// What's left of `total` is too little to give any field another height that it asks for.
+pub spec fn Shares.are_settled(self, cards: [Card], total: Int) -> Bool {
+  priorities = priorities_of(cards)
+  left = total - @heights.sum()
+  left >= 0 and @heights.size == priorities.size and every index, height in @heights {
+    is_sated(height, height + left, cards, index, priorities[index] >= @cutoff)
+  }
+}
+
+pub spec fn Shares.follow_priorities(self, cards: [Card], total: Int) -> Bool {
+  any owned: List<Int> { @follow_priorities_with(owned, cards, total) }
+}
+
+// A height that a field didn't get wouldn't fit in `total`, even with all that it outranks.
+pub spec fn Shares.follow_priorities_with(self, owned: [Int], cards: [Card], total: Int) -> Bool {
+  opaque
+
+  priorities = priorities_of(cards)
+  @heights.size == priorities.size
+    and are_at_most(owned, @heights)
+    and every index, height in @heights {
+      for_optional = room_for_optional(index, owned, @heights, cards, total)
+      allows_optional = priorities[index] >= @cutoff
+      is_own(index, owned, cards, total)
+        and has_nothing_to_win(
+          height,
+          room_for_required(index, owned, cards, total),
+          cards,
+          index,
+          allows_optional,
+        )
+        and height <= for_optional
+        and is_sated(height, for_optional, cards, index, allows_optional)
+    }
+}
+
+// `cutoff` is the priority of the most important field that's below its minimum, if there is one.
+spec fn is_cutoff(cutoff: Int, priorities: [Int], heights: [Int], cards: [Card]) -> Bool {
+  heights.size == priorities.size
+    and (every index, height in heights {
+      if priorities[index] > cutoff { not is_below_minimum_in_row(height, cards, index) }
+    })
+    and (cutoff == Int.min_value() or any index, height in heights {
+      priorities[index] == cutoff and is_below_minimum_in_row(height, cards, index)
+    })
+}
+
+pub spec fn Shares.are_final(self, cards: [Card], total: Int) -> Bool {
+  @are_asked_for(cards) and @are_settled(cards, total) and @follow_priorities(cards, total)
+}
+
+// The first `winners` fields in the order hold what they've won, and none of them is held back.
+pub spec fn can_start_from(kept: Budget, order: Order, winners: Int, cards: [Card]) -> Bool {
+  order.priorities == priorities_of(cards)
+    and order.starts_tier(winners)
+    and kept.suits(cards)
+    and have_won(order.lowest_done(winners), kept.heights, cards, kept.total())
+    and are_let_through(order.lowest_done(winners), kept.heights, cards)
+}
+
+// Only the tier has grown, and none of it has any use for what's left.
+spec fn sates_tier(
+  tier: [Size],
+  budget: Budget,
+  before: Budget,
+  cards: [Card],
+  allows_optional: Bool,
+) -> Bool {
+  budget.is_growth_of(before, cards, allows_optional)
+    and changes_only(tier, budget.heights, before.heights)
+    and every index, height in budget.heights {
+      if is_in(tier, index) {
+        is_sated(height, height + budget.left, cards, index, allows_optional)
+      }
+    }
+}
+
+// Fields have grown from `initial` by optional lines, in turn, down to the cutoff.
+spec fn Outcome.is_optional_round_of(
+  self,
+  initial: Budget,
+  top: Int,
+  priorities: [Int],
+  cards: [Card],
+) -> Bool {
+  heights = @shares.heights
+  grew_from(heights, initial.heights)
+    and heights.sum() <= initial.total()
+    and (every index, height in heights {
+      height <= max_length
+        and (height == initial.heights[index] or asks_for(height, cards, index, true))
+    })
+    and had_turns(@shares.cutoff, top, priorities, initial, heights, cards, true)
+    and is_cutoff(@shares.cutoff, priorities, heights, cards)
+    and @leaves_room_unused == has_unused(@shares.cutoff, priorities, heights, cards)
+}
+
+// No field whose priority is in lowest..top could use more, even if less important ones were still
+// as in `initial`. The others are as in `initial`.
 spec fn had_turns(
   lowest: Int,
   top: Int,
   priorities: [Int],
-  initial: [Int],
+  initial: Budget,
   heights: [Int],
-  total: Int,
   cards: [Card],
   allows_optional: Bool,
 ) -> Bool {
   opaque
 
-  initial.size == priorities.size
+  initial.heights.size == priorities.size
     and heights.size == priorities.size
     and every index, height in heights {
+      kept =
+        kept_from(index, priorities[index], priorities, initial.heights, heights, priorities.size)
       if lowest <= priorities[index] < top {
-        is_sated(
-          height,
-          total
-            - kept_from(index, priorities[index], priorities, initial, heights, priorities.size),
-          cards,
-          index,
-          allows_optional,
-        )
+        is_sated(height, initial.total() - kept, cards, index, allows_optional)
       } else {
-        height == initial[index]
+        height == initial.heights[index]
       }
     }
 }
@@ -96,35 +195,25 @@ spec fn reach_minimums(heights: [Int], before: [Int], cards: [Card]) -> Bool {
   }
 }
 
-// `middle` is `held` after a required round for the fields below `lowest`, and `shares` is that
+// `middle` is `kept` after a required round for the fields below `lowest`, and `outcome` is that
 // after an optional round for them all.
 spec fn are_rounds_from(
   lowest: Int,
   top: Int,
-  held: [Int],
-  middle: [Int],
-  shares: Shares,
+  kept: Budget,
+  middle: Budget,
+  outcome: Outcome,
   cards: [Card],
-  total: Int,
 ) -> Bool {
   priorities = priorities_of(cards)
   cards.size > 0
     and (every card in cards { card.fields.size == priorities.size })
     and (every priority in priorities { Int.min_value() <= priority < top })
-    and are_at_most(firsts_of(cards), held)
-    and are_at_most(held, middle)
-    and are_at_most(middle, shares.heights)
-    and shares.heights.sum() <= total
-    and (every index, height in middle {
-      0 <= held[index]
-        and shares.heights[index] <= max_length
-        and (height == held[index] or asks_for(height, cards, index, false))
-        and (shares.heights[index] == height or asks_for(shares.heights[index], cards, index, true))
-    })
-    and have_won(lowest, held, cards, total)
-    and had_turns(Int.min_value(), lowest, priorities, held, middle, total, cards, false)
-    and had_turns(shares.cutoff, top, priorities, middle, shares.heights, total, cards, true)
-    and is_cutoff(shares.cutoff, priorities, shares.heights, cards)
+    and kept.suits(cards)
+    and have_won(lowest, kept.heights, cards, kept.total())
+    and middle.is_growth_of(kept, cards, false)
+    and had_turns(Int.min_value(), lowest, priorities, kept, middle.heights, cards, false)
+    and outcome.is_optional_round_of(middle, top, priorities, cards)
 }
 
 // A field below `lowest` has optional lines that can save room.
@@ -138,54 +227,46 @@ proof fn none_outgrows_all(heights: [Int], before: [Int]) {
 }
 
 proof fn one_more_had_turn(
-  previous: Int,
-  tier_priority: Int,
-  lowest: Int,
+  order: Order,
+  done: Int,
+  tier_size: Int,
   top: Int,
-  priorities: [Int],
-  initial: [Int],
+  initial: Budget,
   before: [Int],
-  heights: [Int],
-  total: Int,
+  budget: Budget,
   cards: [Card],
   allows_optional: Bool,
 ) {
-  require tier_priority < top
-    and had_turns(previous, top, priorities, initial, before, total, cards, allows_optional)
-  require heights.size == priorities.size
-    and are_at_most(before, heights)
-    and every index, priority in priorities {
-      (priority >= lowest) == (priority >= tier_priority)
-        and (priority >= previous) == (priority > tier_priority)
-        and if priority == tier_priority {
-          is_sated(
-            heights[index],
-            heights[index] + total - heights.sum(),
-            cards,
-            index,
-            allows_optional,
-          )
-        } else {
-          heights[index] == before[index]
-        }
-    }
+  spec priorities = order.priorities
+  spec heights = budget.heights
+  spec previous = order.lowest_done(done)
+  spec tier_priority = previous - 1
+  spec lowest = order.lowest_done(done + tier_size)
 
-  claim had_turns(tier_priority, top, priorities, initial, heights, total, cards, allows_optional)
-  claim had_turns(lowest, top, priorities, initial, heights, total, cards, allows_optional)
+  require tier_priority < top and budget.total() == initial.total()
+  require had_turns(previous, top, priorities, initial, before, cards, allows_optional)
+  require heights.size == priorities.size and are_at_most(before, heights)
+  require every index, priority in priorities {
+    (priority >= lowest) == (priority >= tier_priority)
+      and if priority == tier_priority {
+        is_sated(heights[index], heights[index] + budget.left, cards, index, allows_optional)
+      } else {
+        heights[index] == before[index]
+      }
+  }
+
+  claim had_turns(tier_priority, top, priorities, initial, heights, cards, allows_optional)
+  claim had_turns(lowest, top, priorities, initial, heights, cards, allows_optional)
 
   prove every index, height in heights {
+    kept =
+      kept_from(index, priorities[index], priorities, initial.heights, heights, priorities.size)
     if tier_priority <= priorities[index] < top {
-      is_sated(
-        height,
-        total - kept_from(index, priorities[index], priorities, initial, heights, priorities.size),
-        cards,
-        index,
-        allows_optional,
-      )
+      is_sated(height, initial.total() - kept, cards, index, allows_optional)
     }
   } by {
     if priorities[index] == tier_priority {
-      all_is_kept(index, tier_priority, priorities, initial, heights, priorities.size)
+      all_is_kept(index, tier_priority, priorities, initial.heights, heights, priorities.size)
     }
   }
 }
@@ -298,18 +379,16 @@ proof fn minimums_are_owned(lowest: Int, before: [Int], held: [Int], cards: [Car
 proof fn unused_room_has_leave(
   lowest: Int,
   top: Int,
-  held: [Int],
-  middle: [Int],
-  shares: Shares,
+  kept: Budget,
+  middle: Budget,
+  outcome: Outcome,
   cards: [Card],
-  total: Int,
 ) {
-  require are_rounds_from(lowest, top, held, middle, shares, cards, total)
-  require has_unused(shares.cutoff, priorities_of(cards), shares.heights, cards)
-  claim one_can_give_up(lowest, cards) and have_minimums(lowest, shares.heights, cards)
+  require are_rounds_from(lowest, top, kept, middle, outcome, cards) and outcome.leaves_room_unused
+  claim one_can_give_up(lowest, cards) and have_minimums(lowest, outcome.shares.heights, cards)
 
   prove every index, priority in priorities_of(cards) {
-    if not asks_for(shares.heights[index], cards, index, true) {
+    if not asks_for(outcome.shares.heights[index], cards, index, true) {
       priority < lowest and can_give_up(cards, index)
     }
   } by {
@@ -321,22 +400,22 @@ proof fn unused_room_has_leave(
 proof fn winners_had_turns(
   lowest: Int,
   top: Int,
-  held: [Int],
-  middle: [Int],
-  shares: Shares,
+  kept: Budget,
+  middle: Budget,
+  outcome: Outcome,
   cards: [Card],
-  total: Int,
 ) {
-  require are_rounds_from(lowest, top, held, middle, shares, cards, total)
-    and are_let_through(lowest, held, cards)
+  require are_rounds_from(lowest, top, kept, middle, outcome, cards)
+    and are_let_through(lowest, kept.heights, cards)
   claim every priority in priorities_of(cards) {
-    if priority >= lowest { priority >= shares.cutoff }
+    if priority >= lowest { priority >= outcome.shares.cutoff }
   }
 
   priorities = priorities_of(cards)
+  heights = outcome.shares.heights
   prove every index, priority in priorities {
-    if priority >= lowest and is_below_minimum_in_row(shares.heights[index], cards, index) {
-      is_below_minimum_in_row(held[index], cards, index)
+    if priority >= lowest and is_below_minimum_in_row(heights[index], cards, index) {
+      is_below_minimum_in_row(kept.heights[index], cards, index)
     }
   } by {
     taller_fields_keep_more(
@@ -344,69 +423,43 @@ proof fn winners_had_turns(
       priority,
       priorities,
       firsts_of(cards),
-      held,
-      shares.heights,
-      shares.heights,
+      kept.heights,
+      heights,
+      heights,
       priorities.size,
     )
-    all_is_kept(index, priority, priorities, shares.heights, shares.heights, priorities.size)
-    asking.minimum_stays(held[index], shares.heights[index], cards, index)
+    all_is_kept(index, priority, priorities, heights, heights, priorities.size)
+    asking.minimum_stays(kept.heights[index], heights[index], cards, index)
   }
 }
 
 // After the required round, each field has a right to its height, and could win no more.
-proof fn middle_is_owned(
-  index: Int,
-  lowest: Int,
-  held: [Int],
-  middle: [Int],
-  cards: [Card],
-  total: Int,
-) {
-  require cards.size > 0 and every card in cards { card.fields.size == held.size }
-  require 0 <= index < held.size
-    and are_at_most(held, middle)
-    and have_won(lowest, held, cards, total)
-  require every priority in priorities_of(cards) { priority >= Int.min_value() }
-  require had_turns(
-    Int.min_value(),
-    lowest,
-    priorities_of(cards),
-    held,
-    middle,
-    total,
-    cards,
-    false,
-  )
-  require middle[index] == held[index] or asks_for(middle[index], cards, index, false)
-  claim is_own(index, middle, cards, total)
-  claim if priorities_of(cards)[index] >= lowest {
-    has_nothing_to_win(
-      middle[index],
-      room_for_required(index, middle, cards, total),
-      cards,
-      index,
-      true,
-    )
+proof fn middle_is_owned(index: Int, lowest: Int, kept: Budget, middle: [Int], cards: [Card]) {
+  spec priorities = priorities_of(cards)
+  spec room = room_for_required(index, middle, cards, kept.total())
+
+  require cards.size > 0 and every card in cards { card.fields.size == middle.size }
+  require 0 <= index < middle.size and are_at_most(kept.heights, middle)
+  require have_won(lowest, kept.heights, cards, kept.total())
+  require every priority in priorities { priority >= Int.min_value() }
+  require had_turns(Int.min_value(), lowest, priorities, kept, middle, cards, false)
+  require middle[index] == kept.heights[index] or asks_for(middle[index], cards, index, false)
+
+  claim is_own(index, middle, cards, kept.total())
+  claim if priorities[index] >= lowest {
+    has_nothing_to_win(middle[index], room, cards, index, true)
   } else {
     asks_for(middle[index], cards, index, false)
-      and is_sated(
-        middle[index],
-        room_for_required(index, middle, cards, total),
-        cards,
-        index,
-        false,
-      )
+      and is_sated(middle[index], room, cards, index, false)
   }
 
-  priorities = priorities_of(cards)
   if priorities[index] < lowest {
     asking.first_line_is_asked_for(cards, index, false)
     taller_fields_keep_more(
       index,
       priorities[index],
       priorities,
-      held,
+      kept.heights,
       middle,
       firsts_of(cards),
       middle,
@@ -418,39 +471,38 @@ proof fn middle_is_owned(
 proof fn rounds_follow_priorities(
   lowest: Int,
   top: Int,
-  held: [Int],
-  middle: List<Int>,
-  shares: Shares,
+  kept: Budget,
+  middle: Budget,
+  outcome: Outcome,
   cards: [Card],
-  total: Int,
 ) {
-  require are_rounds_from(lowest, top, held, middle, shares, cards, total)
-    and are_let_through(lowest, held, cards)
-  require not has_unused(shares.cutoff, priorities_of(cards), shares.heights, cards)
+  spec shares = outcome.shares
+  spec total = kept.total()
+
+  require are_rounds_from(lowest, top, kept, middle, outcome, cards)
+    and are_let_through(lowest, kept.heights, cards)
+  require not outcome.leaves_room_unused
+
   claim shares.are_asked_for(cards)
   claim shares.are_settled(cards, total)
   claim shares.follow_priorities(cards, total)
 
   heights = shares.heights
   priorities = priorities_of(cards)
-  winners_had_turns(lowest, top, held, middle, shares, cards, total)
+  winners_had_turns(lowest, top, kept, middle, outcome, cards)
   prove every index, height in heights {
-    for_optional = room_for_optional(index, middle, heights, cards, total)
+    for_required = room_for_required(index, middle.heights, cards, total)
+    for_optional = room_for_optional(index, middle.heights, heights, cards, total)
     allows_optional = priorities[index] >= shares.cutoff
-    is_own(index, middle, cards, total)
+    is_own(index, middle.heights, cards, total)
       and asks_for(height, cards, index, allows_optional)
-      and has_nothing_to_win(
-        height,
-        room_for_required(index, middle, cards, total),
-        cards,
-        index,
-        allows_optional,
-      )
+      and has_nothing_to_win(height, for_required, cards, index, allows_optional)
       and height + total - heights.sum() <= for_optional
       and is_sated(height, for_optional, cards, index, allows_optional)
   } by {
-    priority = priorities[index]
-    middle_is_owned(index, lowest, held, middle, cards, total)
-    all_is_kept(index, priority, priorities, heights, heights, priorities.size)
+    middle_is_owned(index, lowest, kept, middle.heights, cards)
+    all_is_kept(index, priorities[index], priorities, heights, heights, priorities.size)
   }
+
+  prove shares.follow_priorities_with(middle.heights, cards, total)
 }
