@@ -142,17 +142,17 @@ spec fn has_unused(lowest: Int, priorities: [Int], heights: [Int], cards: [Card]
 
 // Each field whose priority is at least `lowest` holds what it uses of all that it could win. The
 // others have their first lines.
-spec fn have_won(lowest: Int, held: [Int], cards: [Card], total: Int) -> Bool {
+pub spec fn have_won(lowest: Int, kept: [Int], cards: [Card], total: Int) -> Bool {
   opaque
 
   priorities = priorities_of(cards)
-  held.size == priorities.size and every index, height in held {
+  kept.size == priorities.size and every index, height in kept {
     if priorities[index] >= lowest {
       asks_for(height, cards, index, true)
-        and is_own(index, held, cards, total)
+        and is_own(index, kept, cards, total)
         and has_nothing_to_win(
           height,
-          room_for_required(index, held, cards, total),
+          room_for_required(index, kept, cards, total),
           cards,
           index,
           true,
@@ -163,15 +163,7 @@ spec fn have_won(lowest: Int, held: [Int], cards: [Card], total: Int) -> Bool {
   }
 }
 
-// Each field of the tier could have won its height when `left` was left.
-spec fn are_won(tier: [Size], heights: [Int], left: Int, cards: [Card]) -> Bool {
-  every index in tier {
-    index < heights.size
-      and is_won(heights[index], tallest_first_line(cards, index) + left, cards, index)
-  }
-}
-
-spec fn have_minimums(lowest: Int, heights: [Int], cards: [Card]) -> Bool {
+pub spec fn have_minimums(lowest: Int, heights: [Int], cards: [Card]) -> Bool {
   priorities = priorities_of(cards)
   heights.size == priorities.size and every index, priority in priorities {
     if priority >= lowest { not is_below_minimum_in_row(heights[index], cards, index) }
@@ -179,19 +171,9 @@ spec fn have_minimums(lowest: Int, heights: [Int], cards: [Card]) -> Bool {
 }
 
 // No field whose priority is at least `lowest` is held back by a more important one.
-spec fn are_let_through(lowest: Int, heights: [Int], cards: [Card]) -> Bool {
+pub spec fn are_let_through(lowest: Int, heights: [Int], cards: [Card]) -> Bool {
   every priority in priorities_of(cards) {
     if priority >= lowest { have_minimums(priority + 1, heights, cards) }
-  }
-}
-
-// A field has changed only if it was below its minimum, and then by just enough.
-spec fn reach_minimums(heights: [Int], before: [Int], cards: [Card]) -> Bool {
-  heights.size == before.size and every index, height in heights {
-    height == before[index]
-      or (is_below_minimum_in_row(before[index], cards, index)
-        and is_below_minimum_in_row(height - 1, cards, index)
-        and not is_below_minimum_in_row(height, cards, index))
   }
 }
 
@@ -217,13 +199,8 @@ spec fn are_rounds_from(
 }
 
 // A field below `lowest` has optional lines that can save room.
-spec fn one_can_give_up(lowest: Int, cards: [Card]) -> Bool {
+pub spec fn one_can_give_up(lowest: Int, cards: [Card]) -> Bool {
   any index, priority in priorities_of(cards) { priority < lowest and can_give_up(cards, index) }
-}
-
-proof fn none_outgrows_all(heights: [Int], before: [Int]) {
-  require are_at_most(before, heights)
-  claim every index, height in heights { height - before[index] <= heights.sum() - before.sum() }
 }
 
 proof fn one_more_had_turn(
@@ -274,104 +251,6 @@ proof fn one_more_had_turn(
 proof fn nobody_has_won(order: Order, cards: [Card], total: Int) {
   require order.priorities == priorities_of(cards)
   claim have_won(order.lowest_done(0), firsts_of(cards), cards, total)
-}
-
-// When others grow, a field has no more room to ask for. And what it won stays its own, unless a
-// more important field has grown.
-proof fn win_stays(index: Int, before: [Int], after: [Int], cards: [Card], total: Int) {
-  require before.size == priorities_of(cards).size
-    and are_at_most(before, after)
-    and 0 <= index < before.size
-  require every other, priority in priorities_of(cards) {
-    if priority > priorities_of(cards)[index] { after[other] == before[other] }
-  }
-
-  claim room_for_required(index, after, cards, total)
-    <= room_for_required(index, before, cards, total)
-  claim most_to_win(index, after, cards, total) == most_to_win(index, before, cards, total)
-  claim if after[index] == before[index] and is_own(index, before, cards, total) {
-    is_own(index, after, cards, total)
-  }
-}
-
-proof fn one_more_has_won(
-  previous: Int,
-  tier_priority: Int,
-  lowest: Int,
-  before: [Int],
-  held: [Int],
-  cards: [Card],
-  total: Int,
-) {
-  require have_won(previous, before, cards, total)
-    and have_minimums(previous, before, cards)
-    and are_at_most(before, held)
-  require every index, priority in priorities_of(cards) {
-    (priority >= lowest) == (priority >= tier_priority)
-      and (priority >= previous) == (priority > tier_priority)
-      and if priority == tier_priority {
-        asks_for(held[index], cards, index, true)
-          and is_won(
-            held[index],
-            tallest_first_line(cards, index) + total - before.sum(),
-            cards,
-            index,
-          )
-          and has_nothing_to_win(held[index], held[index] + total - held.sum(), cards, index, true)
-      } else {
-        held[index] == before[index]
-      }
-  }
-
-  claim have_won(lowest, held, cards, total) and are_let_through(lowest, held, cards)
-
-  priorities = priorities_of(cards)
-  prove every index, height in held {
-    if priorities[index] >= tier_priority {
-      is_own(index, held, cards, total)
-        and has_nothing_to_win(
-          height,
-          room_for_required(index, held, cards, total),
-          cards,
-          index,
-          true,
-        )
-    }
-  } by {
-    win_stays(index, before, held, cards, total)
-    if priorities[index] == tier_priority {
-      all_is_kept(index, tier_priority, priorities, firsts_of(cards), held, priorities.size)
-      all_is_kept(index, tier_priority + 1, priorities, firsts_of(cards), before, priorities.size)
-    }
-  }
-}
-
-proof fn minimums_are_owned(lowest: Int, before: [Int], held: [Int], cards: [Card], total: Int) {
-  require have_won(lowest, before, cards, total) and are_let_through(lowest, before, cards)
-  require are_at_most(before, held)
-    and reach_minimums(held, before, cards)
-    and one_can_give_up(lowest, cards)
-  require every index, priority in priorities_of(cards) {
-    held[index] == before[index]
-      or (priority >= lowest and asks_for(held[index], cards, index, true))
-  }
-
-  claim have_won(lowest, held, cards, total)
-
-  prove every index, height in held {
-    if priorities_of(cards)[index] >= lowest {
-      is_own(index, held, cards, total)
-        and has_nothing_to_win(
-          height,
-          room_for_required(index, held, cards, total),
-          cards,
-          index,
-          true,
-        )
-    }
-  } by {
-    win_stays(index, before, held, cards, total)
-  }
 }
 
 // The fields that have won use all that they hold, so it's a less important one that doesn't. It
