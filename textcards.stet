@@ -196,6 +196,8 @@ export fn lay_out_row(cards: [Card]) -> List<List<FieldLayout>> fails LayoutErro
 
   first = cards.first() else return []
   check_row(cards)
+
+  // Each field with content gets one line, and then they share the rest.
   first_lines = aligning.first_lines(cards)
   needed_height = placing.total_height(first_lines, first.gap)
   prove every height in first_lines { 0 <= height <= needed_height }
@@ -205,10 +207,7 @@ export fn lay_out_row(cards: [Card]) -> List<List<FieldLayout>> fails LayoutErro
   spec total = first_lines.sum() + first.height - needed_height
   shares = sharing.share(demands, first_lines, first.height - needed_height)
   tops = placing.tops(shares.heights, first)
-  row = List.filled_by(
-    cards.size,
-    at => demands.place_card(at, tops, shares.heights, shares.cutoff),
-  )
+  row = List.filled_by(cards.size, at => demands.place_card(at, tops, shares))
   proof whole_row.pads_no_field(row, cards, shares)
   proof whole_row.defers_to_minimums(row, cards, shares)
   proof whole_row.wastes_no_room(row, cards, shares, total)

@@ -14,6 +14,7 @@ import ../textcards { Card, Field, FieldLayout, max_length }
 import ./choosing { Options }
 import ./endings
 import ./placing
+import ./sharing { Shares }
 
 pub fn can_align(a: Card, b: Card) -> Bool {
   a.height == b.height
@@ -119,25 +120,22 @@ pub fn Demands.is_below_minimum_in_row(self, index: Size, height: Int) -> Bool {
   false
 }
 
-// Shows the best of each field that its share of the height allows, on the card at `at`. A field
-// has optional lines only if its priority is at least `cutoff`.
-pub fn Demands.place_card(
-  self,
-  at: Size,
-  tops: [Int],
-  heights: [Int],
-  cutoff: Int,
-) -> List<FieldLayout> {
-  proved require @are_sound() and at < @cards.size and heights.size == @cards[at].fields.size
-  proved require every index, height in heights { height >= tallest_first_line(@cards, index) }
-  proved require placing.are_stacked(tops, heights, @cards[at].height)
+// Shows the best of each field that its share allows, on the card at `at`.
+pub fn Demands.place_card(self, at: Size, tops: [Int], shares: Shares) -> List<FieldLayout> {
+  proved require @are_sound() and at < @cards.size and shares.heights.size == @cards[at].fields.size
+  proved require every index, height in shares.heights {
+    height >= tallest_first_line(@cards, index)
+  }
+
+  proved require placing.are_stacked(tops, shares.heights, @cards[at].height)
   claim is_sound(result, @cards[at], tops)
-  claim shows_the_best(result, @cards[at], heights, cutoff)
+  claim shows_the_best(result, @cards[at], shares)
 
   card = @cards[at]
   List.filled_by(card.fields.size, index => {
     field = card.fields[index]
-    place_field(field, @options[at][index], tops[index], heights[index], field.priority >= cutoff)
+    allows_optional = shares.allows_optional(field.priority)
+    place_field(field, @options[at][index], tops[index], shares.heights[index], allows_optional)
   })
 }
 

@@ -16,8 +16,17 @@ import ./giving_up
 import ./ordering { Order, is_in }
 import ./ties
 
-// A height for each field, and the lowest priority that may have optional lines.
-pub data Shares { heights: List<Int>, cutoff: Int }
+pub data Shares {
+  // Each field's room.
+  heights: List<Int>,
+  // The priority of the most important field that's below its minimum, which holds back those that
+  // are less important. It's none if every field has its minimum.
+  cutoff: Int?,
+}
+
+pub fn Shares.allows_optional(self, priority: Int) -> Bool {
+  if @cutoff is some(cutoff) { priority >= cutoff } else { true }
+}
 
 // What steps 2 and 3 came to. The shares are final unless they leave a field with unused room.
 pub data Outcome { shares: Shares, leaves_room_unused: Bool }
@@ -139,10 +148,7 @@ fn grant_optional_lines(demands: Demands, order: Order, take budget: Budget) -> 
     done += tier.size
   }
 
-  Outcome {
-    shares: Shares { heights: budget.heights, cutoff: Int.min_value() },
-    leaves_room_unused,
-  }
+  Outcome { shares: Shares { heights: budget.heights, cutoff: none }, leaves_room_unused }
 }
 
 // Gives a tier all that its required lines can use. `grow_evenly` settles any ties, and the loop

@@ -1,9 +1,13 @@
 import ../tests/samples { card, lines }
 import ../textcards { Field }
 
-fn heights_of(take fields: List<Field>, spare: Int) -> List<Int> {
+fn shares_of(take fields: List<Field>, spare: Int) -> Shares {
   cards = [card(1000, fields)]
-  share(Demands(cards), aligning.first_lines(cards), spare).heights
+  share(Demands(cards), aligning.first_lines(cards), spare)
+}
+
+fn heights_of(take fields: List<Field>, spare: Int) -> List<Int> {
+  shares_of(fields, spare).heights
 }
 
 test "minimums are met in order of priority, wherever a field is on the card" {
@@ -34,6 +38,12 @@ test "equally important fields grow evenly, and the earlier wins a tie" {
 
 test "an equally important field goes on growing once another's next line doesn't fit" {
   expect heights_of([lines(9, 0, height: 40), lines(20, 0)], 90) == [40, 100]
+}
+
+test "there's a cutoff only while a field is below its minimum" {
+  priority = each(Int.min_value(), 2)
+  (spare, cutoff) = each((9, some(priority)), (10, none))
+  expect shares_of([lines(9, priority, min_lines: 2)], spare).cutoff == cutoff
 }
 
 test "any Int is a priority" {

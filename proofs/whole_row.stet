@@ -17,7 +17,7 @@ import ../textcards { Card, FieldLayout }
 pub spec fn is_made_from(row: [List<FieldLayout>], cards: [Card], shares: Shares) -> Bool {
   first = cards.first() else return false
   row.size == cards.size and shares.are_asked_for(cards) and every at, card in cards {
-    can_align(card, first) and shows_the_best(row[at], card, shares.heights, shares.cutoff)
+    can_align(card, first) and shows_the_best(row[at], card, shares)
   }
 }
 
@@ -25,7 +25,7 @@ pub spec fn is_made_from(row: [List<FieldLayout>], cards: [Card], shares: Shares
 proof fn shares_are_filled(row: [List<FieldLayout>], cards: [Card], shares: Shares) {
   require is_made_from(row, cards, shares)
   claim every index, height in shares.heights { spare_room.tallest(row, index) == height } by {
-    allows_optional = cards[0].fields[index].priority >= shares.cutoff
+    allows_optional = cards[0].fields[index].priority >= shares.lowest_allowed()
     prove every at, layouts in row {
       index < layouts.size
         and layouts[index].height <= height
@@ -50,11 +50,11 @@ proof fn shares_are_filled(row: [List<FieldLayout>], cards: [Card], shares: Shar
 // minimum.
 proof fn cutoff_has_cause(row: [List<FieldLayout>], cards: [Card], shares: Shares, priority: Int) {
   require is_made_from(row, cards, shares) and priority >= Int.min_value()
-  claim spare_room.may_have_optional(priority, row, cards) == (priority >= shares.cutoff)
+  claim spare_room.may_have_optional(priority, row, cards) == (priority >= shares.lowest_allowed())
 
   prove every at, card in cards {
     every index, field in card.fields {
-      if field.priority >= shares.cutoff {
+      if field.priority >= shares.lowest_allowed() {
         is_below_minimum_at(shares.heights[index], field, frame_of(card))
           == rules.is_below_minimum(fit_of(row[at][index]), field, frame_of(card))
       }
@@ -99,7 +99,7 @@ proof fn sated_field_makes_most_of(
     room,
     cards,
     index,
-    cards[0].fields[index].priority >= shares.cutoff,
+    cards[0].fields[index].priority >= shares.lowest_allowed(),
   )
   claim spare_room.makes_most_of(
     room,
@@ -111,7 +111,7 @@ proof fn sated_field_makes_most_of(
 
   field = cards[at].fields[index]
   share = shares.heights[index]
-  allows_optional = field.priority >= shares.cutoff
+  allows_optional = field.priority >= shares.lowest_allowed()
   cutoff_has_cause(row, cards, shares, field.priority)
   asking.best_stays_best(
     fit_of(row[at][index]),
@@ -249,7 +249,7 @@ proof fn follows_priorities_with(
     }
   } by {
     room = room_for_required(index, owned, cards, total)
-    allows_optional = field.priority >= shares.cutoff
+    allows_optional = field.priority >= shares.lowest_allowed()
     nothing_to_win_is_unbeaten(
       fit_of(row[at][index]),
       heights[index],

@@ -33,21 +33,11 @@ pub spec fn is_sound(layouts: [FieldLayout], card: Card, tops: [Int]) -> Bool {
     and every index, layout in layouts { layout.top == tops[index] }
 }
 
-pub spec fn shows_the_best(
-  layouts: [FieldLayout],
-  card: Card,
-  heights: [Int],
-  cutoff: Int,
-) -> Bool {
+pub spec fn shows_the_best(layouts: [FieldLayout], card: Card, shares: Shares) -> Bool {
   layouts.size == card.fields.size
-    and heights.size == layouts.size
+    and shares.heights.size == layouts.size
     and every index, field in card.fields {
-      is_best(
-        fit_of(layouts[index]),
-        field,
-        frame_of(card),
-        heights[index],
-        field.priority >= cutoff,
-      )
+      allows_optional = field.priority >= shares.lowest_allowed()
+      is_best(fit_of(layouts[index]), field, frame_of(card), shares.heights[index], allows_optional)
     }
 }

@@ -2,11 +2,19 @@
 
 part of sharing
 
+// All that sharing promises of its answer.
+pub spec fn Shares.are_final(self, cards: [Card], total: Int) -> Bool {
+  @are_asked_for(cards) and @are_settled(cards, total) and @follow_priorities(cards, total)
+}
+
+// The lowest priority that may have optional lines.
+pub spec fn Shares.lowest_allowed(self) -> Int { @cutoff else Int.min_value() }
+
 // Each field has a height that it asked for, and the cutoff is where it should be.
 pub spec fn Shares.are_asked_for(self, cards: [Card]) -> Bool {
   priorities = priorities_of(cards)
-  is_cutoff(@cutoff, priorities, @heights, cards) and every index, height in @heights {
-    asks_for(height, cards, index, priorities[index] >= @cutoff)
+  @has_right_cutoff(priorities, cards) and every index, height in @heights {
+    asks_for(height, cards, index, priorities[index] >= @lowest_allowed())
   }
 }
 
@@ -15,7 +23,7 @@ pub spec fn Shares.are_settled(self, cards: [Card], total: Int) -> Bool {
   priorities = priorities_of(cards)
   left = total - @heights.sum()
   left >= 0 and @heights.size == priorities.size and every index, height in @heights {
-    is_sated(height, height + left, cards, index, priorities[index] >= @cutoff)
+    is_sated(height, height + left, cards, index, priorities[index] >= @lowest_allowed())
   }
 }
 
@@ -32,7 +40,7 @@ pub spec fn Shares.follow_priorities_with(self, owned: [Int], cards: [Card], tot
     and are_at_most(owned, @heights)
     and every index, height in @heights {
       for_optional = room_for_optional(index, owned, @heights, cards, total)
-      allows_optional = priorities[index] >= @cutoff
+      allows_optional = priorities[index] >= @lowest_allowed()
       is_own(index, owned, cards, total)
         and has_nothing_to_win(
           height,
@@ -46,19 +54,19 @@ pub spec fn Shares.follow_priorities_with(self, owned: [Int], cards: [Card], tot
     }
 }
 
-// `cutoff` is the priority of the most important field that's below its minimum, if there is one.
-spec fn is_cutoff(cutoff: Int, priorities: [Int], heights: [Int], cards: [Card]) -> Bool {
-  heights.size == priorities.size
-    and (every index, height in heights {
-      if priorities[index] > cutoff { not is_below_minimum_in_row(height, cards, index) }
+// The cutoff is the priority of the most important field that's below its minimum, if there is one.
+spec fn Shares.has_right_cutoff(self, priorities: [Int], cards: [Card]) -> Bool {
+  @heights.size == priorities.size
+    and (every index, height in @heights {
+      if priorities[index] > @lowest_allowed() or @cutoff is none {
+        not is_below_minimum_in_row(height, cards, index)
+      }
     })
-    and (cutoff == Int.min_value() or any index, height in heights {
-      priorities[index] == cutoff and is_below_minimum_in_row(height, cards, index)
-    })
-}
-
-pub spec fn Shares.are_final(self, cards: [Card], total: Int) -> Bool {
-  @are_asked_for(cards) and @are_settled(cards, total) and @follow_priorities(cards, total)
+    and if @cutoff is some(cutoff) {
+      any index, height in @heights {
+        priorities[index] == cutoff and is_below_minimum_in_row(height, cards, index)
+      }
+    }
 }
 
 // The first `winners` fields in the order hold what they've won, and none of them is held back.
@@ -102,9 +110,9 @@ spec fn Outcome.is_optional_round_of(
       height <= max_length
         and (height == initial.heights[index] or asks_for(height, cards, index, true))
     })
-    and had_turns(@shares.cutoff, top, priorities, initial, heights, cards, true)
-    and is_cutoff(@shares.cutoff, priorities, heights, cards)
-    and @leaves_room_unused == has_unused(@shares.cutoff, priorities, heights, cards)
+    and had_turns(@shares.lowest_allowed(), top, priorities, initial, heights, cards, true)
+    and @shares.has_right_cutoff(priorities, cards)
+    and @leaves_room_unused == has_unused(@shares.lowest_allowed(), priorities, heights, cards)
 }
 
 // No field whose priority is in lowest..top could use more, even if less important ones were still
@@ -287,7 +295,7 @@ proof fn winners_had_turns(
   require are_rounds_from(lowest, top, kept, middle, outcome, cards)
     and are_let_through(lowest, kept.heights, cards)
   claim every priority in priorities_of(cards) {
-    if priority >= lowest { priority >= outcome.shares.cutoff }
+    if priority >= lowest { priority >= outcome.shares.lowest_allowed() }
   }
 
   priorities = priorities_of(cards)
@@ -372,7 +380,7 @@ proof fn rounds_follow_priorities(
   prove every index, height in heights {
     for_required = room_for_required(index, middle.heights, cards, total)
     for_optional = room_for_optional(index, middle.heights, heights, cards, total)
-    allows_optional = priorities[index] >= shares.cutoff
+    allows_optional = priorities[index] >= shares.lowest_allowed()
     is_own(index, middle.heights, cards, total)
       and asks_for(height, cards, index, allows_optional)
       and has_nothing_to_win(height, for_required, cards, index, allows_optional)
