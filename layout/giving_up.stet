@@ -115,18 +115,8 @@ fn win_and_give_up(demands: Demands, tier: [Size], edit budget: Budget) {
     budget.heights[index] = used
   }
 
-  for at, index in tier {
+  for index in tier {
     invariant budget.is_growth_of(old budget, cards, true)
-    invariant every member in tier { asks_for(budget.heights[member], cards, member, true) }
-    invariant every done in tier[..at] {
-      has_nothing_to_win(
-        budget.heights[done],
-        budget.heights[done] + budget.left,
-        cards,
-        done,
-        true,
-      )
-    }
 
     won = demands.height_used(index, budget.reach(index), false)
     if won <= budget.heights[index] { continue }

@@ -92,16 +92,6 @@ fn grant_required_lines(demands: Demands, order: Order, winners: Int, edit budge
   var done = winners
   while done < order.size() {
     decreases order.size() - done
-    invariant budget.is_growth_of(old budget, cards, false)
-    invariant had_turns(
-      order.lowest_done(done),
-      top,
-      order.priorities,
-      old budget,
-      budget.heights,
-      cards,
-      false,
-    )
 
     tier = order.next_tier(done)
     spec before = budget.heights

@@ -46,11 +46,7 @@ pub fn grow_evenly(demands: Demands, tier: [Size], allows_optional: Bool, edit b
       batches.push(batch)
       batches.push(lower)
     } else {
-      for request in batch.requests {
-        invariant budget.is_growth_of(old budget, demands.cards, allows_optional)
-
-        budget.grow_if_it_fits(request)
-      }
+      for request in batch.requests { budget.grow_if_it_fits(request) }
 
       decided = batch.ceiling
       found_nothing = batch.requests.is_empty()

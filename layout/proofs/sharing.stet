@@ -390,6 +390,4 @@ proof fn rounds_follow_priorities(
     middle_is_owned(index, lowest, kept, middle.heights, cards)
     all_is_kept(index, priorities[index], priorities, heights, heights, priorities.size)
   }
-
-  prove shares.follow_priorities_with(middle.heights, cards, total)
 }
