@@ -39,6 +39,7 @@ test "optional lines may leave a field as tall as it was, or make it shorter" {
   expect readings(height, [text]) == ["one two three / four five…"]
 }
 
+// README.md shows this card.
 test "room that's given up goes to a less important minimum" {
   expect shown(4, [summary(), passage(numbers, min_lines: 3)])
     == [(0, 2, its_hit), (2, 2, two_lines)]
